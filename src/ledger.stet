@@ -1,0 +1,109 @@
+// Every probe that has been sent, and what became of it.
+import ./entries { Hop, Load, ProbeId, Reply }
+
+// A probe that has had no reply for longer than this is lost.
+pub const timeout = 5s
+
+pub type Outcome = waiting | answered(Reply) | lost
+
+// `sent` is on the ledger's clock. `load` is none if the log hadn't said yet.
+pub data Probe { id: ProbeId, sent: Duration, hop: Hop, load: Load?, outcome: Outcome }
+
+pub data Counts { answered: Int = 0, lost: Int = 0, waiting: Int = 0 }
+
+pub fn Counts.sent(self) -> Int { @answered + @lost + @waiting }
+
+// How many probes have been either answered or lost.
+pub fn Counts.settled(self) -> Int { @answered + @lost }
+
+pub type Ledger {
+  // These are in the order they were sent.
+  pub readonly probes: List<Probe> = [],
+  pub readonly counts: Counts = Counts {},
+  pub readonly now: Duration = 0s,
+  // How many probes are past their timeout. Their outcomes are final, and their ids are free again.
+  pub readonly expired: Size = 0,
+  // The position of each of the other probes.
+  positions: Map<ProbeId, Size> = Map(),
+}
+  // Every probe is counted exactly once, under its own outcome.
+  claim @counts.answered == @probes.count(probe => probe.outcome is :answered(_))
+  claim @counts.lost == @probes.count(probe => probe.outcome is :lost)
+  claim @counts.waiting == @probes.count(probe => probe.outcome is :waiting)
+  claim @counts.answered + @counts.lost + @counts.waiting == @probes.size
+  // No probe is left waiting beyond the timeout.
+  claim every probe in @probes {
+    if probe.outcome is :waiting { @now - probe.sent <= timeout }
+  }
+  claim every at, probe in @probes {
+    if at < @expired { probe.outcome is not :waiting }
+  }
+  claim @expired <= @probes.size
+  claim every probe in @probes { probe.sent <= @now }
+  claim every later in 0..@probes.size {
+    every earlier in 0..later { @probes[earlier].sent <= @probes[later].sent }
+  }
+  claim every id, at in @positions { at < @probes.size and @probes[at].id == id }
+
+pub fn Ledger.new() -> Ledger { Ledger {} }
+
+// Adds a probe that's sent now. Returns false if a probe that hasn't expired has its id.
+pub fn Ledger.send(edit self, id: ProbeId, hop: Hop, load: Load?) -> Bool {
+  claim result == not (old @positions).has(id)
+  claim if result {
+    @probes == old @probes + [Probe { id, sent: @now, hop, load, outcome: :waiting }]
+  } else {
+    @probes == old @probes
+  }
+
+  if @positions.has(id) { return false }
+  @positions[id] = @probes.size
+  @probes.push(Probe { id, sent: @now, hop, load, outcome: :waiting })
+  @counts.waiting += 1
+  true
+}
+
+// Returns false if the reply is late, repeats an earlier one, or is to a probe that wasn't sent.
+pub fn Ledger.answer(edit self, id: ProbeId, reply: Reply) -> Bool {
+  // A reply answers at most one waiting probe, which has its id, and never changes one that's
+  // answered or lost.
+  claim @probes.size == (old @probes).size
+  claim @counts.answered == old @counts.answered + if result { 1 } else { 0 }
+  claim every at, was in old @probes {
+    @probes[at] == was
+      or (was.outcome is :waiting
+        and was.id == id
+        and @probes[at] == Probe { ..was, outcome: :answered(reply) })
+  }
+
+  at = @positions.get(id) else return false
+  if @probes[at].outcome is not :waiting or reply.round_trip > timeout { return false }
+  @probes[at].outcome = :answered(reply)
+  @counts.waiting -= 1
+  @counts.answered += 1
+  true
+}
+
+// Moves the clock forward, and gives up on the probes that have waited too long.
+pub fn Ledger.advance(edit self, time: Duration) {
+  // Only a probe that has waited longer than the timeout becomes lost, and nothing else changes.
+  claim @probes.size == (old @probes).size
+  claim every at, was in old @probes {
+    @probes[at] == was
+      or (was.outcome is :waiting
+        and @now - was.sent > timeout
+        and @probes[at] == Probe { ..was, outcome: :lost })
+  }
+
+  @now = max(@now, time)
+  while @expired < @probes.size and @now - @probes[@expired].sent > timeout {
+    if @probes[@expired].outcome is :waiting {
+      @probes[@expired].outcome = :lost
+      @counts.waiting -= 1
+      @counts.lost += 1
+    }
+
+    _ = @positions.swap_remove(@probes[@expired].id)
+    @expired += 1
+  }
+}
