@@ -32,6 +32,7 @@ pub table Problem | message: Str {
   bad_address     | "the address isn't an IP address"
   bad_round_trip  | "the round trip isn't a number of milliseconds"
   bad_network     | "the network isn't like 198.51.100.0/24"
+  id_in_use       | "another probe was sent with that id in the last 5 seconds"
 }
 
 // Returns none for a blank line or a comment.

@@ -1,0 +1,64 @@
+// All that a log has said so far.
+import addr { Net }
+import ./entries { Entry, Hop, Load, ProbeId, Problem }
+import ./ledger { Ledger }
+import ./timeline { Timeline }
+
+pub data SkippedLine { number: Int, problem: Problem }
+
+pub type History {
+  pub readonly timeline: Timeline = Timeline.new(),
+  pub readonly ledger: Ledger = Ledger.new(),
+  // For each target, the positions of its probes in the ledger.
+  pub readonly targets: Map<Text, List<Size>> = Map(),
+  pub readonly home_networks: List<Net> = [],
+  pub readonly provider_networks: List<Net> = [],
+  // Replies that were late, repeated or to no known probe.
+  pub readonly stray_replies: Int = 0,
+  pub readonly skipped_lines: Int = 0,
+  pub readonly last_skipped: SkippedLine? = none,
+  line_count: Int = 0,
+  load: Load? = none,
+}
+
+pub fn History.new() -> History { History {} }
+
+pub fn History.of(log: Str) -> History {
+  var history = History.new()
+  for line in log.lines() { history.add_line(line) }
+  history
+}
+
+pub fn History.add_line(edit self, line: [u8]) {
+  {
+    if entries.parse(line) is some(entry) { @add_entry(entry) }
+  } catch problem {
+    return @skip_line(problem)
+  }
+
+  @line_count += 1
+}
+
+pub fn History.skip_line(edit self, problem: Problem) {
+  @line_count += 1
+  @skipped_lines += 1
+  @last_skipped = SkippedLine { number: @line_count, problem }
+}
+
+fn History.add_entry(edit self, entry: Entry) {
+  @timeline.advance(entry.stamp)
+  @ledger.advance(@timeline.now)
+  match entry.event {
+    :sent(id, target, hop) => @add_probe(id, target, hop)
+    :reply(id, reply) => if not @ledger.answer(id, reply) { @stray_replies += 1 }
+    :load(load) => @load = load
+    :network(:home, network) => @home_networks.push_unique(network)
+    :network(:provider, network) => @provider_networks.push_unique(network)
+  }
+}
+
+fn History.add_probe(edit self, id: ProbeId, target: Str, hop: Hop) {
+  position = @ledger.probes.size
+  if not @ledger.send(id, hop, @load) { fail Problem.id_in_use }
+  @targets.get_or_insert(target, []).push(position)
+}

@@ -1,0 +1,60 @@
+// A steady clock, made from the times on a log's lines. A router's clock can be set backward or
+// forward, and neither may stop probes from timing out or put them out of order.
+
+// A line may be written this much later than one with a newer time, and still be on the same clock.
+const max_disorder = 5s
+
+// A longer silence is shortened to this, so that one wild time can't use up the clock's range. It
+// has to be at least the longest period that the screen shows.
+pub const max_gap = 1h
+
+// From `start` on, the steady clock runs together with a log's clock that read `stamp` then.
+data Stretch { start: Duration, stamp: Moment }
+
+pub type Timeline { pub readonly now: Duration = 0s, stretches: List<Stretch> = [] }
+
+pub fn Timeline.new() -> Timeline { Timeline {} }
+
+// Takes in the time on the log's next line.
+pub fn Timeline.advance(edit self, stamp: Moment) {
+  claim @now >= old @now
+
+  if @stamp_at(@now) is some(latest) {
+    step = stamp - latest
+    @now += step.clamp(0s, max_gap)
+    if -max_disorder <= step <= max_gap { return }
+  }
+
+  @stretches.push(Stretch { start: @now, stamp })
+}
+
+// What the log's clock read at that time. Returns none before the log's first line.
+pub fn Timeline.stamp_at(self, time: Duration) -> Moment? {
+  begun = @stretches.partition_point(stretch => stretch.start <= time)
+  current = try @stretches.get(begun - 1)
+  current.stamp + (time - current.start)
+}
+
+fn after_lines_at(seconds: [Int]) -> Timeline {
+  var timeline = Timeline.new()
+  for second in seconds { timeline.advance(Moment.from_seconds(second)) }
+  timeline
+}
+
+test "the clock starts at the first line, and stands still for a line that's a little late" {
+  expect after_lines_at([]).stamp_at(0s) is none
+  expect after_lines_at([100, 110, 107]).now == 10s
+  expect after_lines_at([100, 110, 107, 111]).now == 11s
+}
+
+test "time goes on after the log's clock is set back" {
+  timeline = after_lines_at([1000, 1010, 400, 403])
+  expect timeline.now == 13s
+  expect timeline.stamp_at(9s) == Moment.from_seconds(1009)
+  expect timeline.stamp_at(13s) == Moment.from_seconds(403)
+}
+
+test "one line from the far future doesn't stop the clock" {
+  timeline = after_lines_at([1000, 9_000_000_000, 1001, 1002])
+  expect timeline.now == 1h + 1s and timeline.stamp_at(timeline.now) == Moment.from_seconds(1002)
+}
