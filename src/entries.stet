@@ -25,6 +25,7 @@ pub data Entry { stamp: Moment, event: Event }
 // Why a line was skipped.
 pub table Problem | message: Str {
   not_text        | "it isn't plain text"
+  too_long        | "it's too long"
   bad_time        | "it doesn't begin with a time such as 2027-01-07T20:00:00Z"
   unknown_event   | "it isn't a whole sent, reply, load or network line"
   bad_id          | "the probe's id isn't a whole number"
