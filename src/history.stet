@@ -2,6 +2,7 @@
 import addr { Net }
 import ./entries { Entry, Hop, Load, ProbeId, Problem }
 import ./ledger { Ledger }
+import ./routes { Trace }
 import ./timeline { Timeline }
 
 pub data SkippedLine { number: Int, problem: Problem }
@@ -9,8 +10,8 @@ pub data SkippedLine { number: Int, problem: Problem }
 pub type History {
   pub readonly timeline: Timeline = Timeline.new(),
   pub readonly ledger: Ledger = Ledger.new(),
-  // For each target, the positions of its probes in the ledger.
-  pub readonly targets: Map<Text, List<Size>> = Map(),
+  // These are by the name of their target.
+  pub readonly traces: Map<Text, Trace> = Map(),
   pub readonly home_networks: List<Net> = [],
   pub readonly provider_networks: List<Net> = [],
   // Replies that were late, repeated or to no known probe.
@@ -60,5 +61,5 @@ fn History.add_entry(edit self, entry: Entry) {
 fn History.add_probe(edit self, id: ProbeId, target: Str, hop: Hop) {
   position = @ledger.probes.size
   if not @ledger.send(id, hop, @load) { fail Problem.id_in_use }
-  @targets.get_or_insert(target, []).push(position)
+  @traces.get_or_insert(target, Trace.new()).add(position, @ledger)
 }

@@ -1,0 +1,112 @@
+// Works out from the replies which path each of a target's probes took.
+//
+// Probes are taken a sweep at a time. A sweep is a run of a target's probes in which no hop comes
+// twice, and all of it is put on one route.
+import addr { Addr }
+import ./entries { Hop, Reply }
+import ./ledger { Ledger }
+
+// Who answers at a hop, and the quickest that they have done so.
+pub data Responder { address: Addr, best: Duration }
+
+// One path, for as long as it stayed the same. `first` is the number of the target's probes that
+// were sent before it. A hop that has never answered has no responder.
+pub data Route { first: Size, responders: Map<Hop, Responder> = Map() }
+
+pub fn Route.address_at(self, hop: Hop) -> Addr? { @responders.get(hop)?.address }
+
+fn Route.fits(self, sweep: Map<Hop, Reply>) -> Bool {
+  sweep.all((hop, reply) => {
+    if @address_at(hop) is some(known) {
+      known == reply.address
+    } else {
+      not @has_moved(reply.address, sweep)
+    }
+  })
+}
+
+// For an address that turns up at a hop that was silent. If it still answers where it used to, it's
+// only a target that answers the probes aimed past it.
+fn Route.has_moved(self, address: Addr, sweep: Map<Hop, Reply>) -> Bool {
+  @responders.any((hop, known) => known.address == address and sweep.get(hop)?.address != address)
+}
+
+fn Route.learn(edit self, sweep: Map<Hop, Reply>) {
+  for hop, reply in sweep {
+    edit responder =
+      @responders.get_or_insert(hop, Responder { address: reply.address, best: reply.round_trip })
+    responder.best = min(responder.best, reply.round_trip)
+  }
+}
+
+// Puts the sweep that begins at probe `first` on the last route, or else on a new one.
+fn place_sweep(edit routes: List<Route>, first: Size, sweep: Map<Hop, Reply>) {
+  // A reply from another address than the route has at that hop starts a new route, and leaves the
+  // old ones as they were.
+  claim if (old routes).last() is some(was) {
+    every hop, reply in sweep {
+      if was.address_at(hop) is some(known) and known != reply.address {
+        routes.size == (old routes).size + 1
+          and routes[routes.size - 1].first == first
+          and identical(routes[..routes.size - 1], (old routes)[..])
+      }
+    }
+  }
+
+  // A sweep whose replies all come from the known addresses doesn't.
+  claim if (old routes).last() is some(was)
+      and every hop, reply in sweep { was.address_at(hop) == reply.address } {
+    routes.size == (old routes).size
+  }
+
+  if not (routes.last() is some(current) and current.fits(sweep)) { routes.push(Route { first }) }
+  routes[routes.size - 1].learn(sweep)
+}
+
+// One target's probes, and the routes that they took.
+pub type Trace {
+  // These are positions in the ledger.
+  pub readonly probes: List<Size> = [],
+  // These cover only the first `placed` probes, since the others may still get replies.
+  routes: List<Route> = [],
+  placed: Size = 0,
+}
+
+pub fn Trace.new() -> Trace { Trace {} }
+
+pub fn Trace.add(edit self, position: Size, ledger: Ledger) {
+  @probes.push(position)
+  while @probes[@placed] < ledger.expired {
+    (end, sweep) = @sweep_from(@placed, ledger)
+    if end == @probes.size or @probes[end - 1] >= ledger.expired { return }
+    place_sweep(edit @routes, @placed, sweep)
+    @placed = end
+  }
+}
+
+// Returns where the sweep ends, and its replies so far.
+fn Trace.sweep_from(self, first: Size, ledger: Ledger) -> (Size, Map<Hop, Reply>) {
+  var is_probed = [false; 256], replies = Map<Hop, Reply>()
+  for index in first..@probes.size {
+    probe = ledger.probes[@probes[index]]
+    if replace(edit is_probed[probe.hop], true) { return (index, replies) }
+    if probe.outcome is :answered(reply) { replies[probe.hop] = reply }
+  }
+
+  (@probes.size, replies)
+}
+
+// The route that one of this target's probes took, as far as the replies so far tell.
+pub fn Trace.route_of(self, index: Size, ledger: Ledger) -> Route {
+  require index < @probes.size
+
+  var latest = @routes.last_items(1).list(), next = @placed
+  while next < @probes.size {
+    (end, sweep) = @sweep_from(next, ledger)
+    place_sweep(edit latest, next, sweep)
+    next = end
+  }
+
+  if latest.last_where(route => route.first <= index) is some(found) { return found }
+  @routes[@routes.partition_point(route => route.first <= index) - 1]
+}

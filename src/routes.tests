@@ -1,0 +1,72 @@
+// Sends a sweep each second. In a sweep, each letter is a hop's address, and * is no reply.
+fn trace_of(sweeps: [Str]) -> (Trace, Ledger) {
+  var trace = Trace.new(), ledger = Ledger.new()
+  for second, sweep in sweeps {
+    ledger.advance(1s * second)
+    for at, letter in sweep.bytes {
+      position = ledger.probes.size
+      expect ledger.send(u64(position), at + 1, none)
+      trace.add(position, ledger)
+      if letter == '*' { continue }
+      expect ledger.answer(u64(position), Reply { address: :v4(letter), round_trip: 1ms })
+    }
+  }
+
+  (trace, ledger)
+}
+
+// The probes at which a route begins.
+fn starts(sweeps: [Str]) -> List<Int> {
+  (trace, ledger) = trace_of(sweeps)
+  var found = List<Int>()
+  for index in 0..trace.probes.size { found.push_unique(trace.route_of(index, ledger).first) }
+  found
+}
+
+test "losing probes doesn't change the path" { expect starts(["a**", "ab*", "***", "abc"]) == [0] }
+
+test "a new address starts a new route with its whole sweep, and so does a change back" {
+  expect starts(["abc", "abc", "axc", "abc"]) == [0, 6, 9]
+}
+
+test "a path that gets shorter or longer across a silent hop has changed" {
+  expect starts(["a*c", "ac"]) == [0, 3] and starts(["ac", "a*c"]) == [0, 2]
+}
+
+test "a target that answers probes aimed past it hasn't moved" {
+  expect starts(["ac*", "acc", "a*c"]) == [0]
+}
+
+test "a slow reply from a new address still changes the path at its own sweep" {
+  var (trace, ledger) = trace_of(["ab", "a*", "a*", "a*"])
+  expect ledger.answer(3, Reply { address: :v4('x'), round_trip: 2s })
+  expect trace.route_of(1, ledger).address_at(2) == :v4('b')
+  expect trace.route_of(2, ledger).first == 2 and trace.route_of(7, ledger).first == 2
+}
+
+test "a new route has its own best round trip" {
+  var routes = List<Route>()
+  for first, (address, round_trip) in [(1, 9ms), (1, 5ms), (1, 7ms), (2, 30ms)] {
+    place_sweep(edit routes, first, Map.of_pairs([
+      (Hop(1), Reply { address: :v4(u32(address)), round_trip }),
+    ]))
+  }
+
+  expect routes.map(route => route.responders[1].best) == [5ms, 30ms]
+}
+
+table Answer | letter: Str {
+  from_a     | "a"
+  from_b     | "b"
+  silence    | "*"
+}
+
+test "every reply comes from the address that its route has" (sweeps: List<List<Answer>>) {
+  texts = sweeps.map(sweep => sweep.first_items(4).map(answer => answer.letter).join(""))
+  (trace, ledger) = trace_of(texts.map(text => text[..]))
+  for index, probe in ledger.probes {
+    if probe.outcome is :answered(reply) {
+      expect trace.route_of(index, ledger).address_at(probe.hop) == reply.address
+    }
+  }
+}
