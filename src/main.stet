@@ -1,4 +1,5 @@
 // locator LOG
+// locator --sample
 //
 // Follows a log of probes, and shows where on the way trouble begins.
 import cli
@@ -8,11 +9,15 @@ import terminal
 import extra/term_ui as ui
 import ./app { App }
 import ./follower { Follower }
+import ./sample
 import ./view
 
 // Follows a probe log, and shows whether trouble begins in the home, at the provider or farther
 // away.
-data Options { log: cli.File }
+data Options {
+  log: cli.File?,
+  sample: Bool,  // print a made-up log to try, and exit
+} where sample == (log is none), "give either a LOG or --sample"
 
 Options is cli.Cli { log as "LOG" }
 
@@ -53,9 +58,14 @@ fn run_on_screen(log: Path, edit follower: Follower, edit app: App) -> ui.Ending
   ending
 }
 
+fn print_sample() -> u8 {
+  io.write_stdout(sample.log()) catch e { return io.report(1, "locator: output was lost: {e}") }
+  0
+}
+
 fn main() -> u8 {
   options = cli.read<Options>("locator") catch e { return cli.report(e) }
-  log = options.log.path()
+  log = options.log?.path() else return print_sample()
   var app = App.new(), follower = Follower.new()
   read_more(log, edit follower, edit app) catch e {
     return io.report(1, "locator: can't read the log: {e}")

@@ -2,6 +2,7 @@
 import sockets { FakeSignals }
 import system { FakeDisk, FakeEnv, FakeLog, FakeStdin, FakeStdout }
 import unix { FakeTerminal }
+import ./history { History }
 
 fn disk_with_log() -> FakeDisk {
   var disk = FakeDisk.new()
@@ -46,4 +47,17 @@ test "it says so if there's no terminal" {
 test "it says so if there's no log" {
   io.remove("probes.log")
   expect main() == 1 and Log.lines.any(line => line.contains("can't read the log"))
+}
+
+test "--sample prints a log that's read without complaint" {
+  Env.arguments = ["--sample"]
+  expect main() == 0
+  sampled = History.of(Stdout.out.utf8_lossy())
+  expect sampled.ledger.counts.sent() == 16 * 60 * 17 + 8 * 60 * 16
+  expect sampled.skipped_lines == 0 and sampled.stray_replies == 0
+}
+
+test "it needs either a log or --sample" {
+  Env.arguments = if each(true, false) { [] } else { ["probes.log", "--sample"] }
+  expect main() == 2 and Log.lines.any(line => line.contains("give either a LOG or --sample"))
 }
