@@ -1,9 +1,9 @@
 // All that a log has said so far.
-import addr { Net }
 import ./entries { Entry, Hop, Load, ProbeId, Problem }
 import ./ledger { Ledger }
 import ./routes { Trace }
 import ./timeline { Timeline }
+import ./zones { Networks }
 
 pub data SkippedLine { number: Int, problem: Problem }
 
@@ -12,8 +12,7 @@ pub type History {
   pub readonly ledger: Ledger = Ledger.new(),
   // These are by the name of their target.
   pub readonly traces: Map<Text, Trace> = Map(),
-  pub readonly home_networks: List<Net> = [],
-  pub readonly provider_networks: List<Net> = [],
+  pub readonly networks: Networks = Networks {},
   // Replies that were late, repeated or to no known probe.
   pub readonly stray_replies: Int = 0,
   pub readonly skipped_lines: Int = 0,
@@ -53,8 +52,8 @@ fn History.add_entry(edit self, entry: Entry) {
     :sent(id, target, hop) => @add_probe(id, target, hop)
     :reply(id, reply) => if not @ledger.answer(id, reply) { @stray_replies += 1 }
     :load(load) => @load = load
-    :network(:home, network) => @home_networks.push_unique(network)
-    :network(:provider, network) => @provider_networks.push_unique(network)
+    :network(:home, network) => @networks.home.push_unique(network)
+    :network(:provider, network) => @networks.provider.push_unique(network)
   }
 }
 
