@@ -1,0 +1,170 @@
+// One period of the history, with every target's path merged into a tree.
+import addr { Addr }
+import ./entries { Hop }
+import ./history { History }
+import ./ledger { Probe }
+import ./routes { Route, Trace }
+import ./tallies { Fate, Reading, Tally }
+import ./zones { Zone }
+
+// The probes that were sent in `length` before `end`, on the history's steady clock.
+pub data Period { end: Duration, length: Duration }
+
+pub fn Period.start(self) -> Duration { @end - @length }
+
+// Where a stop comes among those that directly follow the same stop.
+pub type Branch = only | fork | last_fork
+
+pub data Stop {
+  // The address at each hop up to and including this one, or none where nobody has answered. Two
+  // stops are the same only if all of these are, so a router that's reached another way is another
+  // stop.
+  path: List<Addr?>,
+  zone: Zone,
+  branch: Branch,
+  // The targets whose paths include this stop, as positions in the snapshot's list.
+  targets: List<Size>,
+  readings: List<Reading>,
+  total: Tally,
+  busy: Tally,
+  idle: Tally,
+}
+
+pub fn Stop.hop(self) -> Size { @path.size }
+
+pub fn Stop.address(self) -> Addr? { @path[@path.size - 1] }
+
+// `hops` is the length of its path, and `changed` is when it took that path, if that was during the
+// period.
+pub data Target { name: Text, hops: Size, changed: Moment? }
+
+pub data Snapshot {
+  period: Period,
+  // The period's end by the log's clock, or none if the log is empty.
+  stamp: Moment?,
+  targets: List<Target>,
+  // Each stop is directly followed by all the stops beyond it.
+  stops: List<Stop>,
+  // The probes that a target was sent before its path changed. They count toward no stop.
+  on_earlier_paths: Tally,
+}
+
+// One target's path at the end of a period, and the readings at each of its hops.
+data Leg { path: List<Addr?>, zones: List<Zone>, readings: List<List<Reading>> }
+
+pub fn Snapshot.of(history: History, period: Period) -> Snapshot {
+  var targets = List<Target>(), legs = List<Leg>(), on_earlier_paths = Tally {}
+  probes = history.ledger.probes
+  for name, trace in history.traces {
+    from = trace.probes.partition_point(at => probes[at].sent < period.start())
+    to = trace.probes.partition_point(at => probes[at].sent < period.end)
+    if from == to { continue }
+
+    route = trace.route_of(to - 1, history.ledger)
+    route_from = max(from, route.first)
+    for at in trace.probes[from..route_from] {
+      on_earlier_paths.add(fate_of(probes[at], Route { first: from }))
+    }
+
+    leg = Leg.of(history, trace.probes[route_from..to], route, legs.size)
+    changed = if route_from > from {
+      history.timeline.stamp_at(probes[trace.probes[route_from]].sent)
+    } else {
+      none
+    }
+
+    targets.push(Target { name, hops: leg.path.size, changed })
+    legs.push(leg)
+  }
+
+  var stops = List<Stop>()
+  add_stops(edit stops, legs, List.filled_by(legs.size, target => Size(target)), 0)
+  Snapshot {
+    period,
+    stamp: history.timeline.stamp_at(period.end),
+    targets,
+    stops,
+    on_earlier_paths,
+  }
+}
+
+fn Leg.of(history: History, positions: [Size], route: Route, target: Size) -> Leg {
+  var readings = List<List<Reading>>()
+  for at in positions {
+    probe = history.ledger.probes[at]
+    readings.grow_to(probe.hop, [])
+    readings[probe.hop - 1].push(Reading {
+      target,
+      sent: probe.sent,
+      load: probe.load,
+      fate: fate_of(probe, route),
+    })
+  }
+
+  path = List.filled_by(readings.size, at => route.address_at(Hop(at + 1)))
+  Leg { path, zones: zones.of_path(path, history.networks), readings }
+}
+
+fn fate_of(probe: Probe, route: Route) -> Fate {
+  match probe.outcome {
+    :waiting => :waiting
+    :lost => :lost
+    :answered(reply) => {
+      best = route.responders.get(probe.hop)?.best else reply.round_trip
+      :answered(reply.round_trip, reply.round_trip - best)
+    }
+  }
+}
+
+// Adds the rest of the stops for targets that share their first `depth` stops.
+fn add_stops(edit stops: List<Stop>, legs: [Leg], targets: [Size], depth: Size) {
+  going_on = targets.filter(target => legs[target].path.size > depth)
+  groups = going_on.group_by(target => legs[target].path[depth]).values()
+  for at, group in groups {
+    branch: Branch = if groups.size == 1 {
+      :only
+    } else if at < groups.size - 1 {
+      :fork
+    } else {
+      :last_fork
+    }
+
+    stops.push(merged_stop(legs, group, depth, branch))
+    add_stops(edit stops, legs, group, depth + 1)
+  }
+}
+
+fn merged_stop(legs: [Leg], targets: [Size], depth: Size, branch: Branch) -> Stop {
+  var readings = List<Reading>(), zone = Zone.beyond
+  for target in targets {
+    readings.extend(legs[target].readings[depth])
+    zone = zones.nearer(zone, legs[target].zones[depth])
+  }
+
+  Stop {
+    path: legs[targets[0]].path[..depth + 1],
+    zone,
+    branch,
+    targets,
+    total: Tally.of(readings, _ => true),
+    busy: Tally.of(readings, reading => reading.load == :busy),
+    idle: Tally.of(readings, reading => reading.load == :idle),
+    readings,
+  }
+}
+
+// The stops that probes reach by way of this one.
+pub fn later_stops(stops: [Stop], at: Size) -> [Stop] {
+  rest = stops[at + 1..]
+  rest[..rest.find_where(stop => stop.hop() <= stops[at].hop()) else rest.size]
+}
+
+// The position of the stop just before this one, or none for a first hop.
+pub fn previous_stop(stops: [Stop], at: Size) -> Size? {
+  stops[..at].find_last_where(stop => stop.hop() < stops[at].hop())
+}
+
+// The targets whose paths end at this stop.
+pub fn Snapshot.targets_at(self, stop: Stop) -> List<Target> {
+  stop.targets.map(target => @targets[target]).filter(target => target.hops == stop.hop())
+}
