@@ -9,7 +9,7 @@ pub type Outcome = waiting | answered(Reply) | lost
 // `sent` is on the ledger's clock. `load` is none if the log hadn't said yet.
 pub data Probe { id: ProbeId, sent: Duration, hop: Hop, load: Load?, outcome: Outcome }
 
-pub data Counts { answered: Int = 0, lost: Int = 0, waiting: Int = 0 }
+pub data Counts { answered: Size = 0, lost: Size = 0, waiting: Size = 0 }
 
 pub fn Counts.sent(self) -> Int { @answered + @lost + @waiting }
 

@@ -1,0 +1,86 @@
+// Finds the stops where trouble begins.
+//
+// Routers answer probes only when they have time, so a stop's own numbers prove nothing. Real
+// trouble on the way to a stop also shows at every stop beyond it.
+import ./snapshots { Stop, later_stops, previous_stop }
+import ./tallies { Symptom, Tally }
+
+// In a snapshot's order, the stops beyond one are the unbroken run of deeper stops after it.
+pub spec fn is_beyond(stops: [Stop], later: Int, at: Int) -> Bool {
+  0 <= at < later < stops.size
+    and every between in at + 1..later + 1 { stops[between].path.size > stops[at].path.size }
+}
+
+// True if a later stop shows that this one passes traffic on better than it answers probes.
+pub fn is_cleared(stops: [Stop], at: Size, symptom: Symptom) -> Bool {
+  claim every later in 0..stops.size {
+    if is_beyond(stops, later, at) and stops[later].total.is_normal(symptom) { result }
+  }
+
+  later_stops(stops, at).any(later => {
+    later.total.is_normal(symptom) or stops[at].total.is_clearly_worse(later.total, symptom)
+  })
+}
+
+// A stop that has never answered can't be seen to get worse.
+fn passes_trouble_on(stops: [Stop], at: Size, symptom: Symptom) -> Bool {
+  stops[at].address() is not none
+    and stops[at].total.is_troubled(symptom)
+    and not is_cleared(stops, at, symptom)
+}
+
+// The first stop on each path that has trouble which continues downstream.
+pub fn origins(stops: [Stop], symptom: Symptom) -> List<Size> {
+  claim every at in result { at < stops.size and stops[at].total.is_troubled(symptom) }
+
+  // A stop is never blamed when a later stop answers normally.
+  claim every at in result {
+    every later in 0..stops.size {
+      if is_beyond(stops, later, at) { not stops[later].total.is_normal(symptom) }
+    }
+  }
+
+  // Trouble that continues is never passed over.
+  claim every at in 0..stops.size {
+    if passes_trouble_on(stops, at, symptom) { not result.is_empty() }
+  }
+
+  var found = List<Size>(), covered_until = 0
+  for at in 0..stops.size {
+    invariant if found.is_empty() {
+      covered_until == 0 and every done in 0..at { not passes_trouble_on(stops, done, symptom) }
+    }
+
+    if at >= covered_until and passes_trouble_on(stops, at, symptom) {
+      found.push(at)
+      covered_until = at + 1 + later_stops(stops, at).size
+    }
+  }
+
+  found
+}
+
+// Trouble that's first seen at `origin` may have begun sooner, behind a stop that's silent or whose
+// numbers are no clear improvement. Returns the stops where it may begin, nearest first.
+pub fn suspects(stops: [Stop], origin: Size, symptom: Symptom) -> List<Size> {
+  var found: List<Size> = [origin]
+  while previous_stop(stops, found[0]) is some(before)
+      and not is_ruled_out(stops, before, stops[origin], symptom) {
+    found.insert(0, before)
+  }
+
+  found
+}
+
+fn is_ruled_out(stops: [Stop], at: Size, origin: Stop, symptom: Symptom) -> Bool {
+  if stops[at].address() is none { return false }
+
+  // Other targets may have been probed at other times, as when one's path has just changed.
+  targets = Set.of(origin.targets)
+  own = Tally.of(stops[at].readings, reading => targets.has(reading.target))
+  if origin.total.is_clearly_worse(own, symptom) { return true }
+
+  // A stop that ignores probes can still be ruled out by another path through it.
+  own.is_clearly_worse(origin.total, symptom)
+    and later_stops(stops, at).any(later => origin.total.is_clearly_worse(later.total, symptom))
+}
