@@ -1,0 +1,129 @@
+// Works out what a snapshot means: whether there's trouble, and whose it is.
+import ./blame
+import ./snapshots { Snapshot, Stop, later_stops, previous_stop }
+import ./tallies { Symptom, min_probes }
+import ./zones { Zone }
+
+// How trouble relates to the home's own traffic. It's `maybe_when_busy` if it shows while the home
+// is busy, and the idle probes are too few to settle it.
+pub type LoadLink = only_when_busy | maybe_when_busy | also_when_idle | unknown
+
+// Trouble that begins somewhere from the zone `nearest` to the zone `farthest`.
+pub data Finding {
+  symptom: Symptom,
+  // The stop that's blamed, and the stops where the trouble may begin, which end with that one.
+  origin: Size,
+  suspects: List<Size>,
+  nearest: Zone,
+  farthest: Zone,
+  load_link: LoadLink,
+  // If no later stop answers at all, the origin might just be ignoring probes.
+  is_confirmed: Bool,
+}
+
+// `unanswered` means that some target has never answered on its path, and `slight` that something
+// continues downstream but is too small to call trouble.
+pub type Verdict = no_probes | too_few_probes | trouble | unanswered | slight | calm
+
+// `findings` has the confirmed ones first, and then goes from the home outward.
+pub data Diagnosis { snapshot: Snapshot, findings: List<Finding>, verdict: Verdict }
+
+pub fn diagnose(take snapshot: Snapshot) -> Diagnosis {
+  // A stop is never blamed for loss when a later stop has answered, and lost no probes.
+  claim every finding in result.findings {
+    every at, later in result.snapshot.stops {
+      if finding.symptom is :loss and blame.is_beyond(result.snapshot.stops, at, finding.origin) {
+        not (later.total.counts.answered > 0 and later.total.counts.lost == 0)
+      }
+    }
+  }
+
+  var findings = findings_of(snapshot.stops, :loss) + findings_of(snapshot.stops, :delay)
+  findings.sort_by(finding => (not finding.is_confirmed, Int(finding.nearest)))
+  verdict = if findings.is_empty() { verdict_without_trouble(snapshot) } else { :trouble }
+  Diagnosis { snapshot, findings, verdict }
+}
+
+fn findings_of(stops: [Stop], symptom: Symptom) -> List<Finding> {
+  blame.origins(stops, symptom).map(origin => finding_at(stops, origin, symptom))
+}
+
+fn finding_at(stops: [Stop], origin: Size, symptom: Symptom) -> Finding {
+  suspects = blame.suspects(stops, origin, symptom)
+  load_link = load_link_of(stops[origin], symptom)
+  var nearest = stops[suspects[0]].zone, farthest = stops[origin].zone
+
+  // When the home fills its own line, the queue first shows at the provider's end of it.
+  if previous_stop(stops, suspects[0]).map(at => stops[at].zone) is none | some(:home) {
+    if load_link is :only_when_busy | :maybe_when_busy { nearest = :home }
+    if load_link is :only_when_busy { farthest = :home }
+  }
+
+  is_confirmed = later_stops(stops, origin).any(later => later.address() is not none)
+  Finding { symptom, origin, suspects, nearest, farthest, load_link, is_confirmed }
+}
+
+fn load_link_of(stop: Stop, symptom: Symptom) -> LoadLink {
+  if stop.idle.is_troubled(symptom) { return :also_when_idle }
+  if stop.busy.is_clearly_worse(stop.idle, symptom) { return :only_when_busy }
+  if stop.busy.evidence(symptom) == 0 or stop.busy.is_normal(symptom) { return :unknown }
+  :maybe_when_busy
+}
+
+fn verdict_without_trouble(snapshot: Snapshot) -> Verdict {
+  if snapshot.stops.is_empty() { return :no_probes }
+  ends = judged_ends(snapshot)
+  if ends.is_empty() { return :too_few_probes }
+  if ends.any(stop => stop.address() is none) { return :unanswered }
+  for at in 0..snapshot.stops.size {
+    if Symptom.all.any(symptom => own_role(snapshot.stops, at, symptom) is :slight) {
+      return :slight
+    }
+  }
+
+  :calm
+}
+
+// The stops where a path ends, if they've had enough probes to be judged.
+fn judged_ends(snapshot: Snapshot) -> List<read Stop> {
+  var ends = List<read Stop>()
+  for stop in snapshot.stops {
+    if stop.total.counts.settled() >= min_probes and not snapshot.targets_at(stop).is_empty() {
+      ends.push(stop)
+    }
+  }
+
+  ends
+}
+
+// True if probes are getting through to some target, and there's no trouble.
+pub fn Diagnosis.is_calm(self) -> Bool {
+  @findings.is_empty() and judged_ends(@snapshot).any(stop => stop.address() is not none)
+}
+
+// A stop's part in one symptom. `harmless` is a stop whose numbers are bad, but that later stops
+// clear.
+pub type Role = origin | suspect | downstream | silent | harmless | slight | unjudged | normal
+
+pub fn Diagnosis.role(self, at: Size, symptom: Symptom) -> Role {
+  stop = @snapshot.stops[at]
+  for finding in @findings {
+    if finding.symptom != symptom { continue }
+    if finding.origin == at { return :origin }
+    if finding.suspects.has(at) { return :suspect }
+    if stop.address() is not none and stop.path.starts_with(@snapshot.stops[finding.origin].path) {
+      return :downstream
+    }
+  }
+
+  own_role(@snapshot.stops, at, symptom)
+}
+
+fn own_role(stops: [Stop], at: Size, symptom: Symptom) -> Role {
+  stop = stops[at]
+  if stop.total.counts.settled() < min_probes { return :unjudged }
+  if stop.address() is none { return :silent }
+  if stop.total.is_normal(symptom) { return :normal }
+  if stop.total.evidence(symptom) < min_probes { return :unjudged }
+  if blame.is_cleared(stops, at, symptom) { :harmless } else { :slight }
+}

@@ -1,0 +1,112 @@
+import ./helpers { latest, scripted, simulated }
+import ./sample { Conditions, Fault, Router }
+
+// The last two minutes of these phases, which follow some calm.
+fn after(phases: [(Duration, Conditions)], seed: Int = 1) -> Diagnosis {
+  diagnose(latest(simulated([(20s, Conditions {})] + phases, seed)))
+}
+
+fn places(found: Diagnosis) -> List<(Symptom, Zone, Zone)> {
+  found.findings.map(finding => (finding.symptom, finding.nearest, finding.farthest))
+}
+
+table Link | router: Router | zone: Zone {
+  wifi     | :home_router   | :home
+  line     | :access        | :provider
+  backbone | :core          | :provider
+  abroad   | :transit       | :beyond
+  video    | :video_edge    | :beyond
+}
+
+test "a healthy connection is calm, although two of its routers ignore probes" {
+  found = after([(2m, Conditions {})], seed: each(1..=5))
+  expect found.verdict == :calm and found.is_calm()
+  expect List.filled_by(found.snapshot.stops.size, at => found.role(at, :loss))
+    == [:normal, :normal, :harmless, :normal, :normal, :normal, :normal, :silent, :normal, :normal]
+}
+
+test "heavy loss is placed in the zone where it's caused" {
+  link = each(Link.all)
+  fault = Fault { at: link.router, loss: each(0.2, 0.6, 1.0) }
+  expect places(after([(2m, Conditions { faults: [fault] })])) == [(:loss, link.zone, link.zone)]
+}
+
+test "heavy delay is placed in the zone where it's caused" {
+  link = each(Link.all)
+  fault = Fault { at: link.router, ms: each(40.0, 400.0) }
+  expect places(after([(2m, Conditions { faults: [fault] })])) == [(:delay, link.zone, link.zone)]
+}
+
+test "loss that's barely trouble may be missed or placed vaguely, but not wrongly" {
+  set_time_limit(120s)
+  link = each(Link.all)
+  fault = Fault { at: link.router, loss: each(0.03, 0.05, 0.08) }
+  for seed in 1..=10 {
+    for finding in after([(2m, Conditions { faults: [fault] })], seed).findings {
+      expect Int(finding.nearest) <= Int(link.zone) <= Int(finding.farthest)
+    }
+  }
+}
+
+test "two faults are both found, the nearer first" {
+  faults: List<Fault> = [Fault { at: :transit, loss: 0.3 }, Fault { at: :home_router, ms: 80.0 }]
+  expect places(after([(2m, Conditions { faults })]))
+    == [(:delay, :home, :home), (:loss, :beyond, :beyond)]
+}
+
+fn slow_at(router: Router, is_busy: Bool) -> Conditions {
+  Conditions { is_busy, faults: [Fault { at: router, ms: 150.0 }] }
+}
+
+test "delay on the line that comes and goes with the home's traffic is the home's" {
+  found = after([(1m, Conditions {}), (1m, slow_at(:access, true))])
+  expect places(found) == [(:delay, :home, :home)]
+  expect found.findings[0].load_link == :only_when_busy
+}
+
+test "delay on the line that's there when the home is idle too is the provider's" {
+  found = after([(1m, slow_at(:access, false)), (1m, slow_at(:access, true))])
+  expect places(found) == [(:delay, :provider, :provider)]
+  expect found.findings[0].load_link == :also_when_idle
+}
+
+test "if the home is never idle, delay on the line could be either's" {
+  expect places(after([(2m, slow_at(:access, true))])) == [(:delay, :home, :provider)]
+}
+
+test "a busy home isn't blamed for delay that begins far from its line" {
+  expect places(after([(1m, Conditions {}), (1m, slow_at(:transit, true))]))
+    == [(:delay, :beyond, :beyond)]
+}
+
+fn of_script(seconds: Int, paths: fn(Int) -> Text) -> Diagnosis {
+  diagnose(latest(scripted(seconds, paths)))
+}
+
+test "a silent stop at a border leaves both zones open" {
+  found = of_script(60, second => if second % 2 == 0 { "ab*xy" } else { "ab***" })
+  expect places(found) == [(:loss, :provider, :beyond)]
+  expect List.filled_by(5, at => found.role(at, :loss))
+    == [:normal, :normal, :suspect, :origin, :downstream]
+}
+
+test "loss at the last stop that answers isn't confirmed" {
+  found = of_script(60, second => if second % 2 == 0 { "abx*" } else { "ab**" })
+  expect found.findings.map(finding => finding.is_confirmed) == [false]
+}
+
+test "a period without evidence isn't called calm" {
+  (empty, short, dead) =
+    (of_script(0, _ => ""), of_script(19, _ => "abx"), of_script(60, _ => "a**"))
+  expect [empty.verdict, short.verdict, dead.verdict] == [:no_probes, :too_few_probes, :unanswered]
+  expect not empty.is_calm() and not short.is_calm() and not dead.is_calm()
+}
+
+test "a target that never answers doesn't keep a period from being calm" {
+  found = of_script(60, _ => "abx ab*")
+  expect found.verdict == :unanswered and found.is_calm()
+}
+
+test "a little loss that continues is slight" {
+  expect of_script(120, second => if second % 30 == 1 { "a**" } else { "abx" }).verdict == :slight
+}
