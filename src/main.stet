@@ -9,6 +9,7 @@ import terminal
 import extra/term_ui as ui
 import ./app { App }
 import ./follower { Follower }
+import ./history { History }
 import ./sample
 import ./view
 
@@ -27,7 +28,7 @@ const time_to_stop = 5s
 const poll_interval = 250ms
 
 fn read_more(log: Path, edit follower: Follower, edit app: App) {
-  _ = follower.poll(log, edit app.history)
+  if follower.poll(log, edit app.history) is not :unchanged { app.log_grew() }
   app.reading = if follower.is_behind() {
     :behind(follower.bytes_read * 100 / follower.file_size)
   } else {
@@ -45,7 +46,7 @@ fn keep_reading(log: Path, edit follower: Follower, edit app: App) {
 fn run_on_screen(log: Path, edit follower: Follower, edit app: App) -> ui.Ending {
   (ending, received) = terminal.full_screen(time_to_stop, screen => with ScreenIo = screen.io() {
     // `ui.run` would copy the whole history at every key. With the mouse off, text can be selected.
-    ui.run_without_undo(ui.Options { uses_mouse: false }, (edit provider) => {
+    ui.run_without_undo(ui.Options { theme: view.theme, uses_mouse: false }, (edit provider) => {
       with ui.View = edit provider {
         keep_reading(log, edit follower, edit app)
         view.show(edit app)
@@ -66,7 +67,7 @@ fn print_sample() -> u8 {
 fn main() -> u8 {
   options = cli.read<Options>("locator") catch e { return cli.report(e) }
   log = options.log?.path() else return print_sample()
-  var app = App.new(), follower = Follower.new()
+  var app = App.new(History.new()), follower = Follower.new()
   read_more(log, edit follower, edit app) catch e {
     return io.report(1, "locator: can't read the log: {e}")
   }

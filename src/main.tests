@@ -2,7 +2,6 @@
 import sockets { FakeSignals }
 import system { FakeDisk, FakeEnv, FakeLog, FakeStdin, FakeStdout }
 import unix { FakeTerminal }
-import ./history { History }
 
 fn disk_with_log() -> FakeDisk {
   var disk = FakeDisk.new()

@@ -168,3 +168,8 @@ pub fn previous_stop(stops: [Stop], at: Size) -> Size? {
 pub fn Snapshot.targets_at(self, stop: Stop) -> List<Target> {
   stop.targets.map(target => @targets[target]).filter(target => target.hops == stop.hop())
 }
+
+// Finds a stop from another snapshot in this one.
+pub fn Snapshot.position_of(self, stop: Stop) -> Size? {
+  @stops.find_where(own => own.path == stop.path)
+}

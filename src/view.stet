@@ -2,15 +2,21 @@
 import extra/term_ui as ui
 import extra/tui { Style }
 import ./app { App }
-import ./history { History }
+import ./tree_view
 import ./wording
+
+// The usual reversed colors would turn the selected row's graphs upside down.
+pub const theme = ui.Theme { selection: Style { bold: true } }
 
 const warning = Style { color: :yellow }
 
 // This runs again after every key or timer, so change the state only inside a handler, such as
 // `if ui.is_pressed(…)` or `if ui.every(…)`.
 pub fn show(edit app: App) {
-  ui.spacer()
+  ui.with_size((columns, _) => {
+    app.selected = tree_view.show(app.shown, app.selected, columns)
+  })
+
   log_status(app)
   if ui.is_pressed(:char('q'), help: "quit") { ui.quit() }
   ui.key_help()

@@ -1,17 +1,45 @@
 // A Session runs the view with no terminal.
+import ./helpers { scripted }
+import ./history { History }
+
+const down = "\x1b[B"
 
 // Returns the text on the screen after these keys are typed.
-fn screen_after(log: Str, keys: Str) -> Text {
-  var app = App.new(), session = ui.Session.new((80, 24))
-  app.history = History.of(log)
+fn screen_after(edit app: App, keys: Str, size: (Int, Int) = (80, 24)) -> Text {
+  var session = ui.Session.new(size, theme)
   session.send_keys(keys)
   frame = session.render((edit provider) => with ui.View = edit provider { show(edit app) })
   frame.text()
 }
 
+// The provider's first stop ignores probes. After a minute one path breaks, and the other slows.
+fn forked() -> App {
+  App.new(scripted(120, second => {
+    if second == 0 { "abcx ab*y" } else if second < 60 { "a*cx a**y" } else { "a*** a**Y" }
+  }))
+}
+
 test "the screen says what in the log couldn't be used" {
-  screen = screen_after("2027-01-07T20:00:00Z reply 1 ::1 1\n2027-01-07T20:00:00Z sent 1 a 0", "")
-  expect screen.contains(
-    "Ignored 1 stray reply. Skipped 1 line. Line 2: the hop isn't from 1 to 255."
-  )
+  var app =
+    App.new(History.of("2027-01-07T20:00:00Z reply 1 ::1 1\n2027-01-07T20:00:00Z sent 1 a 0"))
+  expect screen_after(edit app, "")
+    .contains("Ignored 1 stray reply. Skipped 1 line. Line 2: the hop isn't from 1 to 255.")
+}
+
+test "the paths are drawn as a tree, with graphs at every stop" {
+  var app = forked()
+  expect screen_after(edit app, down).contains("""
+    Hop Stop            Zone Loss                   Delay
+      1 192.168.1.1     home   0% ▁▁▁▁▁▁▁▁▁▁▁▁▁▁▁   10 ms ▁▁▁▁▁▁▁▁▁▁▁▁▁▁▁
+    › 2 198.51.100.1    ISP   99% ▇██████████████   10 ms ▁               or here
+      3 ├ 198.51.100.2  ISP   47% ▁▁▁▁▁▁▁▆███████   10 ms ▁▁▁▁▁▁▁▁        ◀ BEGINS
+      4 │ ▸ target0     far   47% ▁▁▁▁▁▁▁▆███████   10 ms ▁▁▁▁▁▁▁▁        carries
+      3 └ (no reply)    ?    100% ███████████████       -                 or here
+      4   ▸ target1     far    0% ▁▁▁▁▁▁▁▁▁▁▁▁▁▁▁   60 ms ▁▁▁▁▁▁▁▃▄▄▄▄▄▄▄ ◀ BEGINS
+    """)
+}
+
+test "the screen can be any size" {
+  var app = forked()
+  expect screen_after(edit app, down, (each(0, 1, 20, 49, 50, 300), each(0, 1, 5, 100))) succeeds
 }

@@ -1,6 +1,8 @@
 // The words and numbers that the screen and a saved explanation share.
 import ./history { History }
 import ./ledger { Counts }
+import ./snapshots { Snapshot, Stop }
+import ./tallies { Symptom, Tally }
 
 pub fn counts(of: Counts) -> Text {
   "{of.sent().with_commas()} sent = {of.answered.with_commas()} answered"
@@ -20,4 +22,40 @@ pub fn log_damage(history: History) -> Text? {
   }
 
   if parts.is_empty() { none } else { parts.join(" ") }
+}
+
+pub fn milliseconds(time: Duration) -> Text {
+  "{(time.float_seconds() * 1000.0).to_fixed(if time < 9950us { 1 } else { 0 })} ms"
+}
+
+// Rounding never turns some into none or all.
+pub fn percent(share: F64) -> Text {
+  if 0.0 < share < 0.01 { return "<1%" }
+  if 0.99 < share < 1.0 { return "99%" }
+  "{(share * 100.0).to_fixed(0)}%"
+}
+
+// The loss or the average round trip, or a dash if no probe shows it.
+pub fn measure(tally: Tally, symptom: Symptom) -> Text {
+  shown = match symptom {
+    :loss => tally.loss().map(share => percent(share))
+    :delay => tally.average_round_trip().map(time => milliseconds(time))
+  }
+
+  shown else "-"
+}
+
+pub fn address(stop: Stop) -> Text { stop.address().map(known => "{known}") else "(no reply)" }
+
+// A stop where paths end goes by the names of their targets.
+pub fn stop_name(snapshot: Snapshot, stop: Stop) -> Text {
+  targets = snapshot.targets_at(stop)
+  if targets.is_empty() { return address(stop) }
+  "▸ {targets.map(target => target.name).join(", ")}"
+}
+
+test "numbers are rounded without hiding anything" {
+  expect [0.0, 0.001, 0.256, 0.999, 1.0].map(share => percent(share))
+    == ["0%", "<1%", "26%", "99%", "100%"]
+  expect [1540us, 9960us, 2s].map(time => milliseconds(time)) == ["1.5 ms", "10 ms", "2000 ms"]
 }
