@@ -17,7 +17,7 @@ pub data Finding {
   nearest: Zone,
   farthest: Zone,
   load_link: LoadLink,
-  // If no later stop answers at all, the origin might just be ignoring probes.
+  // If no later stop shows the symptom, the origin might just be neglecting probes.
   is_confirmed: Bool,
 }
 
@@ -59,7 +59,10 @@ fn finding_at(stops: [Stop], origin: Size, symptom: Symptom) -> Finding {
     if load_link is :only_when_busy { farthest = :home }
   }
 
-  is_confirmed = later_stops(stops, origin).any(later => later.address() is not none)
+  is_confirmed = later_stops(stops, origin).any(later => {
+    later.address() is not none and later.total.evidence(symptom) > 0
+  })
+
   Finding { symptom, origin, suspects, nearest, farthest, load_link, is_confirmed }
 }
 

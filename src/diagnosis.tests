@@ -95,6 +95,12 @@ test "loss at the last stop that answers isn't confirmed" {
   expect found.findings.map(finding => finding.is_confirmed) == [false]
 }
 
+test "stops that have gone dark don't confirm delay before them" {
+  found = of_script(150, second => if second < 30 { "abxy" } else { "aB**" })
+  expect found.findings.map(finding => (finding.symptom, finding.is_confirmed))
+    == [(:loss, true), (:delay, false)]
+}
+
 test "a period without evidence isn't called calm" {
   (empty, short, dead) =
     (of_script(0, _ => ""), of_script(19, _ => "abx"), of_script(60, _ => "a**"))

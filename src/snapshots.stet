@@ -47,6 +47,7 @@ pub data Snapshot {
   stops: List<Stop>,
   // The probes that a target was sent before its path changed. They count toward no stop.
   on_earlier_paths: Tally,
+  provider_is_guessed: Bool,
 }
 
 // One target's path at the end of a period, and the readings at each of its hops.
@@ -85,6 +86,7 @@ pub fn Snapshot.of(history: History, period: Period) -> Snapshot {
     targets,
     stops,
     on_earlier_paths,
+    provider_is_guessed: history.networks.provider.is_empty(),
   }
 }
 

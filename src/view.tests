@@ -43,3 +43,11 @@ test "the screen can be any size" {
   var app = forked()
   expect screen_after(edit app, down, (each(0, 1, 20, 49, 50, 300), each(0, 1, 5, 100))) succeeds
 }
+
+test "the verdict is at the top, and the selected stop's numbers are below the tree" {
+  var app = forked()
+  screen = screen_after(edit app, down + down)
+  expect screen.lines()[0].contains("2 min up to 1970-01-01 00:01:59 UTC")
+  expect screen.lines()[1] == "Trouble begins at the provider."
+  expect screen.contains("198.51.100.2 (hop 3): 120 sent = 60 answered + 54 lost + 6 waiting")
+}

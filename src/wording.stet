@@ -1,4 +1,5 @@
 // The words and numbers that the screen and a saved explanation share.
+import time
 import ./history { History }
 import ./ledger { Counts }
 import ./snapshots { Snapshot, Stop }
@@ -24,8 +25,8 @@ pub fn log_damage(history: History) -> Text? {
   if parts.is_empty() { none } else { parts.join(" ") }
 }
 
-pub fn milliseconds(time: Duration) -> Text {
-  "{(time.float_seconds() * 1000.0).to_fixed(if time < 9950us { 1 } else { 0 })} ms"
+pub fn milliseconds(length: Duration) -> Text {
+  "{(length.float_seconds() * 1000.0).to_fixed(if length < 9950us { 1 } else { 0 })} ms"
 }
 
 // Rounding never turns some into none or all.
@@ -39,10 +40,25 @@ pub fn percent(share: F64) -> Text {
 pub fn measure(tally: Tally, symptom: Symptom) -> Text {
   shown = match symptom {
     :loss => tally.loss().map(share => percent(share))
-    :delay => tally.average_round_trip().map(time => milliseconds(time))
+    :delay => tally.average_round_trip().map(length => milliseconds(length))
   }
 
   shown else "-"
+}
+
+pub fn clock(moment: Moment) -> Text {
+  at = time.time_of_day(moment)
+  "{at.hour.zero_pad(2)}:{at.minute.zero_pad(2)}:{at.second.zero_pad(2)}"
+}
+
+// Joins up to three names, or else the first two and a count of the others.
+pub fn listed(names: [Text]) -> Text {
+  match names {
+    [a, b] => "{a} and {b}"
+    [a, b, c] => "{a}, {b} and {c}"
+    [a, b, _, _, ..] => "{a}, {b} and {names.size - 2} more"
+    else => names.join("")
+  }
 }
 
 pub fn address(stop: Stop) -> Text { stop.address().map(known => "{known}") else "(no reply)" }
@@ -57,5 +73,11 @@ pub fn stop_name(snapshot: Snapshot, stop: Stop) -> Text {
 test "numbers are rounded without hiding anything" {
   expect [0.0, 0.001, 0.256, 0.999, 1.0].map(share => percent(share))
     == ["0%", "<1%", "26%", "99%", "100%"]
-  expect [1540us, 9960us, 2s].map(time => milliseconds(time)) == ["1.5 ms", "10 ms", "2000 ms"]
+  expect [1540us, 9960us, 2s].map(length => milliseconds(length)) == ["1.5 ms", "10 ms", "2000 ms"]
+}
+
+test "a long list of names is cut short" {
+  names: List<Text> = ["a", "b", "c", "d"]
+  expect List.filled_by(4, last => listed(names[..last + 1]))
+    == ["a", "a and b", "a, b and c", "a, b and 2 more"]
 }

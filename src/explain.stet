@@ -1,0 +1,107 @@
+// Puts a diagnosis into plain sentences.
+import time
+import ./diagnosis { Diagnosis, Finding, LoadLink }
+import ./snapshots { Snapshot, Stop }
+import ./wording { milliseconds }
+import ./zones { Zone }
+
+table place(nearest: Zone, farthest: Zone) -> Str {
+  _         | :home     => "in the home"
+  :home     | :provider => "in the home or at the provider"
+  :home     | :beyond   => "somewhere that these probes can't narrow down"
+  _         | :provider => "at the provider"
+  :provider | :beyond   => "at the provider or farther away"
+  :beyond   | :beyond   => "farther away than the provider"
+}
+
+pub fn headline(found: Diagnosis) -> Text {
+  match found.verdict {
+    :no_probes => "No probes were sent in this period."
+    :too_few_probes => "There are too few probes in this period to judge."
+    :trouble => trouble_headline(found.findings)
+    :unanswered if found.is_calm() => "No trouble found, but not every target answers."
+    :unanswered => "No target has answered. The line is down, or the far stops ignore probes."
+    :slight => "There's slight loss or delay, too little to call trouble."
+    :calm => "No trouble found."
+  }
+}
+
+fn trouble_headline(findings: [Finding]) -> Text {
+  var certain = List<Text>(), possible = List<Text>()
+  for finding in findings {
+    edit places = if finding.is_confirmed { certain } else { possible }
+    places.push_unique(place(finding.nearest, finding.farthest))
+  }
+
+  if certain.is_empty() { return "Trouble may begin {possible.join(", and also ")}." }
+  "Trouble begins {certain.join(", and also ")}."
+}
+
+// The reasons for the headline, most important first, with a paragraph for each.
+pub fn reasons(found: Diagnosis) -> List<Text> {
+  snapshot = found.snapshot
+  var paragraphs = found.findings.map(finding => describe(snapshot, finding))
+  if snapshot.provider_is_guessed and found.findings.any(finding => finding.farthest is not :home) {
+    paragraphs.push("The log doesn't name the provider's networks, so where they end is a guess.")
+  }
+
+  if busy_and_idle(found) is some(comparison) { paragraphs.push(comparison) }
+  for target in snapshot.targets {
+    changed = target.changed else continue
+    paragraphs.push(
+      "The path to {target.name} changed at {wording.clock(changed)}, and its numbers start then."
+    )
+  }
+
+  paragraphs
+}
+
+fn describe(snapshot: Snapshot, finding: Finding) -> Text {
+  origin = snapshot.stops[finding.origin]
+  amount = match finding.symptom {
+    :loss => "Loss of {wording.measure(origin.total, :loss)}"
+    :delay =>
+      "An extra {milliseconds(origin.total.average_extra() else panic("it has replies"))} of delay"
+  }
+
+  var text = "{amount} shows at {located(origin)}"
+  if finding.is_confirmed {
+    targets = origin.targets.map(target => snapshot.targets[target].name)
+    text.add(" and continues toward {wording.listed(targets)}.")
+  } else {
+    text.add(". No later stop confirms it, so that stop may only be neglecting probes.")
+  }
+
+  first_hop = snapshot.stops[finding.suspects[0]].hop()
+  if first_hop < origin.hop() { text.add(" It may begin as early as hop {first_hop}.") }
+  text + load_remark(finding.load_link, finding.nearest)
+}
+
+table load_remark(link: LoadLink, nearest: Zone) -> Str {
+  :only_when_busy  | :home => " It comes when the home is busy, which points to its own traffic."
+  :only_when_busy  | _     => " It came while the home was busy, but past the home's own line."
+  :maybe_when_busy | :home => " The home was busy, so its own traffic may be the cause."
+  :also_when_idle  | _     => " It's there even when the home is idle."
+  _                | _     => ""
+}
+
+pub fn located(stop: Stop) -> Text { "{wording.address(stop)} (hop {stop.hop()})" }
+
+// Compares delay at the nearest stop outside the home, since that's where a full line shows.
+fn busy_and_idle(found: Diagnosis) -> Text? {
+  for at, stop in found.snapshot.stops {
+    if stop.zone is :home or found.role(at, :delay) is :harmless { continue }
+    busy = stop.busy.average_round_trip() else continue
+    idle = stop.idle.average_round_trip() else continue
+    return "A round trip to hop {stop.hop()} takes {milliseconds(busy)} when the home is busy,"
+      + " and {milliseconds(idle)} when it's idle."
+  }
+
+  none
+}
+
+// Says when a snapshot is from, as in "2 min up to 2027-01-07 20:04:00 UTC".
+pub fn period(snapshot: Snapshot) -> Text {
+  end = snapshot.stamp else return "Nothing in the log yet"
+  "{snapshot.period.length / 1m} min up to {time.date(end)} {wording.clock(end)} UTC"
+}
