@@ -17,6 +17,8 @@ pub fn is_cleared(stops: [Stop], at: Size, symptom: Symptom) -> Bool {
     if is_beyond(stops, later, at) and stops[later].total.is_normal(symptom) { result }
   }
 
+  // During an incident the later stops lose probes too, so only its past can speak for a stop.
+  if symptom is :loss and stops[at].ignores_probes { return true }
   later_stops(stops, at).any(later => {
     later.total.is_normal(symptom) or stops[at].total.is_clearly_worse(later.total, symptom)
   })

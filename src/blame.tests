@@ -74,3 +74,12 @@ test "a new path isn't singled out for trouble that the older ones' averages hid
 
   expect found == ["bz"]
 }
+
+test "a stop that's known to ignore probes doesn't take the blame for a break right after it" {
+  found = blamed(:loss, second => {
+    second_hop = if second % 2 == 0 { "b" } else { "*" }
+    if second < 40 { "a{second_hop}xy" } else { "a{second_hop}**" }
+  })
+
+  expect found == ["bx"]
+}

@@ -4,14 +4,22 @@
 // twice, and all of it is put on one route.
 import addr { Addr }
 import ./entries { Hop, Reply }
-import ./ledger { Ledger }
+import ./ledger { Counts, Ledger, Probe }
+import ./tallies { Tally }
 
 // Who answers at a hop, and the quickest that they have done so.
 pub data Responder { address: Addr, best: Duration }
 
 // One path, for as long as it stayed the same. `first` is the number of the target's probes that
 // were sent before it. A hop that has never answered has no responder.
-pub data Route { first: Size, responders: Map<Hop, Responder> = Map() }
+pub data Route {
+  first: Size,
+  responders: Map<Hop, Responder> = Map(),
+  // What has become of each hop's probes, once they've expired.
+  counts: Map<Hop, Counts> = Map(),
+  // The hops that have at some time been seen to lose probes while a later one answered normally.
+  ignoring: Set<Hop> = Set(),
+}
 
 pub fn Route.address_at(self, hop: Hop) -> Addr? { @responders.get(hop)?.address }
 
@@ -37,6 +45,20 @@ fn Route.learn(edit self, sweep: Map<Hop, Reply>) {
       @responders.get_or_insert(hop, Responder { address: reply.address, best: reply.round_trip })
     responder.best = min(responder.best, reply.round_trip)
   }
+}
+
+fn Route.count_expired(edit self, probe: Probe) {
+  edit counts = @counts.get_or_insert(probe.hop, Counts {})
+  if probe.outcome is :lost { counts.lost += 1 } else { counts.answered += 1 }
+
+  own = Tally { counts }
+  if @ignoring.has(probe.hop) or not own.is_troubled(:loss) { return }
+  is_ignoring = @counts.any((hop, other) => {
+    later = Tally { counts: other }
+    hop > probe.hop and later.is_normal(:loss) and own.is_clearly_worse(later, :loss)
+  })
+
+  if is_ignoring { @ignoring.add(probe.hop) }
 }
 
 // Puts the sweep that begins at probe `first` on the last route, or else on a new one.
@@ -80,6 +102,7 @@ pub fn Trace.add(edit self, position: Size, ledger: Ledger) {
     (end, sweep) = @sweep_from(@placed, ledger)
     if end == @probes.size or @probes[end - 1] >= ledger.expired { return }
     place_sweep(edit @routes, @placed, sweep)
+    for at in @probes[@placed..end] { @routes[@routes.size - 1].count_expired(ledger.probes[at]) }
     @placed = end
   }
 }

@@ -22,6 +22,8 @@ pub data Stop {
   path: List<Addr?>,
   zone: Zone,
   branch: Branch,
+  // Whether it's known to ignore probes, from this period or any other on the same route.
+  ignores_probes: Bool,
   // The targets whose paths include this stop, as positions in the snapshot's list.
   targets: List<Size>,
   readings: List<Reading>,
@@ -51,7 +53,7 @@ pub data Snapshot {
 }
 
 // One target's path at the end of a period, and the readings at each of its hops.
-data Leg { path: List<Addr?>, zones: List<Zone>, readings: List<List<Reading>> }
+data Leg { path: List<Addr?>, zones: List<Zone>, ignoring: Set<Hop>, readings: List<List<Reading>> }
 
 pub fn Snapshot.of(history: History, period: Period) -> Snapshot {
   var targets = List<Target>(), legs = List<Leg>(), on_earlier_paths = Tally {}
@@ -104,7 +106,7 @@ fn Leg.of(history: History, positions: [Size], route: Route, target: Size) -> Le
   }
 
   path = List.filled_by(readings.size, at => route.address_at(Hop(at + 1)))
-  Leg { path, zones: zones.of_path(path, history.networks), readings }
+  Leg { path, zones: zones.of_path(path, history.networks), ignoring: route.ignoring, readings }
 }
 
 fn fate_of(probe: Probe, route: Route) -> Fate {
@@ -147,6 +149,7 @@ fn merged_stop(legs: [Leg], targets: [Size], depth: Size, branch: Branch) -> Sto
     path: legs[targets[0]].path[..depth + 1],
     zone,
     branch,
+    ignores_probes: targets.any(target => legs[target].ignoring.has(Hop(depth + 1))),
     targets,
     total: Tally.of(readings, _ => true),
     busy: Tally.of(readings, reading => reading.load == :busy),
