@@ -31,7 +31,8 @@ fn passes_trouble_on(stops: [Stop], at: Size, symptom: Symptom) -> Bool {
     and not is_cleared(stops, at, symptom)
 }
 
-// The first stop on each path that has trouble which continues downstream.
+// The first stop on each path that has trouble which continues downstream, and any later one where
+// it gets clearly worse.
 pub fn origins(stops: [Stop], symptom: Symptom) -> List<Size> {
   claim every at in result { at < stops.size and stops[at].total.is_troubled(symptom) }
 
@@ -47,15 +48,16 @@ pub fn origins(stops: [Stop], symptom: Symptom) -> List<Size> {
     if passes_trouble_on(stops, at, symptom) { not result.is_empty() }
   }
 
-  var found = List<Size>(), covered_until = 0
-  for at in 0..stops.size {
+  var found = List<Size>()
+  for at, stop in stops {
     invariant if found.is_empty() {
-      covered_until == 0 and every done in 0..at { not passes_trouble_on(stops, done, symptom) }
+      every done in 0..at { not passes_trouble_on(stops, done, symptom) }
     }
 
-    if at >= covered_until and passes_trouble_on(stops, at, symptom) {
+    if not passes_trouble_on(stops, at, symptom) { continue }
+    upstream = found.last_where(origin => stop.path.starts_with(stops[origin].path))
+    if upstream.map(origin => stop.total.is_clearly_worse(stops[origin].total, symptom)) else true {
       found.push(at)
-      covered_until = at + 1 + later_stops(stops, at).size
     }
   }
 

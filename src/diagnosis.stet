@@ -109,17 +109,19 @@ pub fn Diagnosis.is_calm(self) -> Bool {
 pub type Role = origin | suspect | downstream | silent | harmless | slight | unjudged | normal
 
 pub fn Diagnosis.role(self, at: Size, symptom: Symptom) -> Role {
-  stop = @snapshot.stops[at]
-  for finding in @findings {
-    if finding.symptom != symptom { continue }
-    if finding.origin == at { return :origin }
-    if finding.suspects.has(at) { return :suspect }
-    if stop.address() is not none and stop.path.starts_with(@snapshot.stops[finding.origin].path) {
-      return :downstream
-    }
+  stops = @snapshot.stops
+  if @has_finding(symptom, finding => finding.origin == at) { return :origin }
+  if @has_finding(symptom, finding => finding.suspects.has(at)) { return :suspect }
+  if stops[at].address() is not none
+      and @has_finding(symptom, finding => stops[at].path.starts_with(stops[finding.origin].path)) {
+    return :downstream
   }
 
-  own_role(@snapshot.stops, at, symptom)
+  own_role(stops, at, symptom)
+}
+
+fn Diagnosis.has_finding(self, symptom: Symptom, matches: fn(Finding) -> Bool) -> Bool {
+  @findings.any(finding => finding.symptom == symptom and matches(finding))
 }
 
 fn own_role(stops: [Stop], at: Size, symptom: Symptom) -> Role {

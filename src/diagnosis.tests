@@ -116,3 +116,10 @@ test "a target that never answers doesn't keep a period from being calm" {
 test "a little loss that continues is slight" {
   expect of_script(120, second => if second % 30 == 1 { "a**" } else { "abx" }).verdict == :slight
 }
+
+test "some loss in the home doesn't hide a break farther away" {
+  faults: List<Fault> = [Fault { at: :home_router, loss: 0.1 }, Fault { at: :transit, loss: 1.0 }]
+  found = after([(2m, Conditions { faults })])
+  expect places(found) == [(:loss, :home, :home), (:loss, :beyond, :beyond)]
+  expect found.findings.all(finding => found.role(finding.origin, :loss) == :origin)
+}
