@@ -1,37 +1,85 @@
 // The state of the interface, and what the user can do to it. It uses no ports.
-import ./diagnosis { Diagnosis, diagnose }
+import ./diagnosis { Diagnosis }
 import ./history { History }
-import ./snapshots { Period, Snapshot }
+import ./search { Direction }
+import ./snapshots { Period }
 
+const lengths = [1m, 2m, 5m, 15m, 1h]
 const usual_length = 2m
+
+// An arrow key moves a period by this part of its length.
+const steps_per_period = 4
 
 // How the last attempt to read the log went.
 pub type Reading = up_to_date | behind(percent: Int) | failed(Text)
 
 pub type App {
-  // Call `log_grew` after adding to this.
+  // Call `log_grew` or `log_replaced` after changing this.
   pub history: History,
   pub reading: Reading = :up_to_date,
   pub readonly shown: Diagnosis,
+  // Where the user has put the end of the period, or none to keep up with the log. It's kept apart
+  // from `shown`, so that a long period that's pushed along by the start of the log can come back.
+  chosen_end: Duration? = none,
   // A position in the shown stops, if there are any.
   pub selected: Size = 0,
+  // A message that stays until the next key.
+  pub notice: Text = "",
 }
 
 pub fn App.new(take history: History) -> App {
-  shown = diagnose(Snapshot.of(history, latest_period(history, usual_length)))
+  shown = search.look_at(history, Period { end: search.latest_end(history), length: usual_length })
   App { history, shown }
 }
 
-// A period leaves out its own end, so this one ends just after the log does.
-fn latest_period(history: History, length: Duration) -> Period {
-  Period { end: history.timeline.now + 1us, length }
+fn App.period(self) -> Period { @shown.snapshot.period }
+
+pub fn App.is_live(self) -> Bool { @chosen_end is none }
+
+// A period in the past is looked at again too, since some of its probes may have been waiting.
+pub fn App.log_grew(edit self) { @refresh(@period().length) }
+
+pub fn App.log_replaced(edit self) {
+  @notice = "The file holds another log now, so it's being read from the top."
+  @go_live()
 }
 
-pub fn App.log_grew(edit self) { @show(latest_period(@history, usual_length)) }
+pub fn App.go_live(edit self) { @move_end_to(search.latest_end(@history)) }
+
+pub fn App.go_to_start(edit self) { @move_end_to(0s) }
+
+pub fn App.step(edit self, direction: Direction) {
+  @move_end_to(@period().end + @period().length * direction.sign / steps_per_period)
+}
+
+pub fn App.jump_to_incident(edit self, direction: Direction) {
+  found = search.next_incident(@history, @shown, direction) else {
+    @notice = "There's no {direction.name} incident."
+    return
+  }
+
+  @move_end_to(found.end)
+  @selected = @shown.findings[0].origin
+}
+
+pub fn App.lengthen(edit self) {
+  if lengths.first_where(length => length > @period().length) is some(length) { @refresh(length) }
+}
+
+pub fn App.shorten(edit self) {
+  if lengths.last_where(length => length < @period().length) is some(length) { @refresh(length) }
+}
+
+fn App.move_end_to(edit self, wanted: Duration) {
+  period = search.within(@history, Period { ..@period(), end: wanted })
+  @chosen_end = if period.end == search.latest_end(@history) { none } else { period.end }
+  @refresh(period.length)
+}
 
 // The selection stays on the same stop, if the new tree has it.
-fn App.show(edit self, period: Period) {
-  next = diagnose(Snapshot.of(@history, period))
+fn App.refresh(edit self, length: Duration) {
+  end = @chosen_end else search.latest_end(@history)
+  next = search.look_at(@history, search.within(@history, Period { end, length }))
   if @shown.snapshot.stops.get(@selected) is some(stop) {
     @selected = next.snapshot.position_of(stop) else 0
   }

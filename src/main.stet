@@ -28,7 +28,12 @@ const time_to_stop = 5s
 const poll_interval = 250ms
 
 fn read_more(log: Path, edit follower: Follower, edit app: App) {
-  if follower.poll(log, edit app.history) is not :unchanged { app.log_grew() }
+  match follower.poll(log, edit app.history) {
+    :unchanged => {}
+    :grew => app.log_grew()
+    :replaced => app.log_replaced()
+  }
+
   app.reading = if follower.is_behind() {
     :behind(follower.bytes_read * 100 / follower.file_size)
   } else {

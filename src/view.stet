@@ -1,6 +1,6 @@
 // What the screen shows, and what each key does.
 import extra/term_ui as ui
-import extra/tui { Run, Style }
+import extra/tui { Color, Run, Style }
 import ./app { App }
 import ./diagnosis { Diagnosis, Verdict }
 import ./explain
@@ -27,7 +27,7 @@ table verdict_style(verdict: Verdict) -> Style {
 // This runs again after every key or timer, so change the state only inside a handler, such as
 // `if ui.is_pressed(…)` or `if ui.every(…)`.
 pub fn show(edit app: App) {
-  ui.label(explain.period(app.shown.snapshot))
+  title(app)
   verdict(app.shown)
   ui.with_size((columns, _) => {
     app.selected = tree_view.show(app.shown, app.selected, columns)
@@ -37,8 +37,40 @@ pub fn show(edit app: App) {
   })
 
   log_status(app)
-  if ui.is_pressed(:char('q'), help: "quit") { ui.quit() }
-  ui.key_help()
+  keys(edit app)
+}
+
+fn keys(edit app: App) {
+  // Returning false lets the key go on to its own handler.
+  ui.intercept_keys(_ => {
+    app.notice.clear()
+    false
+  })
+
+  if ui.is_pressed(:left) { app.step(:earlier) }
+  if ui.is_pressed(:right) { app.step(:later) }
+  if ui.is_pressed(:char('[')) { app.jump_to_incident(:earlier) }
+  if ui.is_pressed(:char(']')) { app.jump_to_incident(:later) }
+  if ui.is_pressed(:char('+')) or ui.is_pressed(:char('=')) { app.lengthen() }
+  if ui.is_pressed(:char('-')) { app.shorten() }
+  if ui.is_pressed(:char('g')) { app.go_to_start() }
+  if ui.is_pressed(:char('l')) { app.go_live() }
+  if ui.is_pressed(:char('q')) { ui.quit() }
+
+  if app.notice.is_empty() {
+    ui.label("←→ time  [] incidents  +- length  l live  q quit")
+  } else {
+    ui.text(app.notice, style: Style { bold: true })
+  }
+}
+
+fn title(app: App) {
+  (state, color) = if app.is_live() { (" LIVE ", Color.green) } else { (" PAST ", Color.yellow) }
+  runs: List<Run> = [
+    Run { text: state, style: Style { color, reverse: true } },
+    Run { text: " {explain.period(app.shown.snapshot)}" },
+  ]
+  ui.styled_text(runs, wraps: false)
 }
 
 fn verdict(found: Diagnosis) {
@@ -52,15 +84,15 @@ fn stop_details(found: Diagnosis, at: Size, columns: Size) {
   ui.label("{explain.located(stop)}: {wording.counts(stop.total.counts)}")
   ui.label("Home busy: {under_load(stop.busy)}   Home idle: {under_load(stop.idle)}")
   for symptom in Symptom.all {
-    title = Run {
+    heading = Run {
       text: if symptom is :loss { "Loss        " } else { "Extra delay " },
       style: muted,
     }
 
     style = tree_view.role_style(found.role(at, symptom))
-    width = Size(max(columns - title.text.size, 0))
+    width = Size(max(columns - heading.text.size, 0))
     graph = graphs.draw(stop.readings, found.snapshot.period, symptom, width, style)
-    ui.styled_text([title] + graph, wraps: false)
+    ui.styled_text([heading] + graph, wraps: false)
   }
 }
 

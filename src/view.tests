@@ -51,3 +51,23 @@ test "the verdict is at the top, and the selected stop's numbers are below the t
   expect screen.lines()[1] == "Trouble begins at the provider."
   expect screen.contains("198.51.100.2 (hop 3): 120 sent = 60 answered + 54 lost + 6 waiting")
 }
+
+const left = "\x1b[D"
+const right = "\x1b[C"
+
+test "keys move through time" {
+  var app = App.new(scripted(600, _ => "abx"))
+  for (typed, heading) in [
+    (left + left + right, " PAST  2 min up to 1970-01-01 00:09:29 UTC"),
+    ("g++-", " PAST  5 min up to 1970-01-01 00:05:00 UTC"),
+    ("l", " LIVE  5 min up to 1970-01-01 00:09:59 UTC"),
+  ] {
+    expect screen_after(edit app, typed).lines()[0] == heading
+  }
+}
+
+test "a notice stays until the next key" {
+  var app = forked()
+  expect screen_after(edit app, "[").contains("There's no earlier incident.")
+  expect not screen_after(edit app, down).contains("There's no earlier incident.")
+}

@@ -1,0 +1,85 @@
+import ./explain
+import ./helpers { scripted }
+import ./sample
+
+// Ten minutes, with loss at the provider in the fifth and sixth.
+fn with_incident() -> App {
+  App.new(scripted(600, second => if 240 <= second < 360 and second % 2 == 0 {
+    "a**"
+  } else {
+    "abx"
+  }))
+}
+
+fn App.hear(edit self, line: Str) {
+  @history.add_line(line)
+  @log_grew()
+}
+
+test "a live period follows the log, and one in the past stays put" {
+  var app = with_incident()
+  app.hear("1970-01-01T00:10:30Z load idle")
+  expect app.is_live() and app.period().end.seconds() == 630
+  app.step(:earlier)
+  app.hear("1970-01-01T00:11:00Z load idle")
+  expect not app.is_live() and app.period().end.seconds() == 600
+}
+
+test "moving stops at the ends of the log, and the far end is live" {
+  var app = with_incident()
+  app.go_to_start()
+  app.step(:earlier)
+  expect app.period().start() == 0s
+  for _ in 0..30 { app.step(:later) }
+  expect app.is_live() and app.period().end.seconds() == 599
+}
+
+test "a period is from a minute to an hour long" {
+  var app = with_incident()
+  for _ in 0..9 { app.lengthen() }
+  expect app.period().length == 1h and app.shown.snapshot.stops[0].total.counts.sent() == 600
+  for _ in 0..9 { app.shorten() }
+  expect app.period().length == 1m and app.shown.snapshot.stops[0].total.counts.sent() == 60
+}
+
+test "a jump lands on the worst of an incident, and selects where it begins" {
+  var app = with_incident()
+  app.step(:earlier)
+  app.jump_to_incident(:earlier)
+  expect app.period().end.seconds() == 329 and app.selected == 1
+
+  direction = each(Direction.all)
+  app.jump_to_incident(direction)
+  expect app.notice == "There's no {direction.name} incident." and app.period().end.seconds() == 329
+}
+
+test "jumps visit each of the sample's incidents once" {
+  var app = App.new(History.of(sample.log())), headlines = List<Text>()
+  app.go_to_start()
+  loop {
+    app.jump_to_incident(:later)
+    if not app.notice.is_empty() { break }
+    headlines.push(explain.headline(app.shown))
+  }
+
+  expect headlines == [
+    "Trouble begins in the home.",
+    "Trouble begins farther away than the provider.",
+    "Trouble begins at the provider.",
+  ]
+}
+
+test "the selection stays on its stop when the tree changes" {
+  var app = App.new(scripted(60, _ => "ab ax"))
+  app.selected = 2
+  app.hear("1970-01-01T00:00:59Z sent 9999 target0 3")
+  expect app.selected == 3
+}
+
+test "another log is shown from its end" {
+  var app = with_incident()
+  app.go_to_start()
+  app.history = History.new()
+  app.log_replaced()
+  expect app.is_live() and app.shown.verdict == :no_probes
+}
