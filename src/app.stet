@@ -21,11 +21,20 @@ pub type App {
   // Where the user has put the end of the period, or none to keep up with the log. It's kept apart
   // from `shown`, so that a long period that's pushed along by the start of the log can come back.
   chosen_end: Duration? = none,
+  // While this is true, `shown` is the incident.
+  pub readonly is_frozen: Bool = false,
   // A position in the shown stops, if there are any.
   pub selected: Size = 0,
   // A message that stays until the next key.
   pub notice: Text = "",
 }
+  // A frozen incident doesn't change until it's released.
+  claim every method {
+    if old @is_frozen and @is_frozen { identical(@shown, old @shown) }
+  }
+  claim every method except [toggle_freeze] {
+    if old @is_frozen { @is_frozen }
+  }
 
 pub fn App.new(take history: History) -> App {
   shown = search.look_at(history, Period { end: search.latest_end(history), length: usual_length })
@@ -39,9 +48,15 @@ pub fn App.is_live(self) -> Bool { @chosen_end is none }
 // A period in the past is looked at again too, since some of its probes may have been waiting.
 pub fn App.log_grew(edit self) { @refresh(@period().length) }
 
+pub fn App.toggle_freeze(edit self) {
+  @is_frozen = not @is_frozen
+  @refresh(@period().length)
+}
+
 pub fn App.log_replaced(edit self) {
   @notice = "The file holds another log now, so it's being read from the top."
-  @go_live()
+  @chosen_end = none
+  @refresh(@period().length)
 }
 
 pub fn App.go_live(edit self) { @move_end_to(search.latest_end(@history)) }
@@ -53,6 +68,7 @@ pub fn App.step(edit self, direction: Direction) {
 }
 
 pub fn App.jump_to_incident(edit self, direction: Direction) {
+  if @refuses_to_move() { return }
   found = search.next_incident(@history, @shown, direction) else {
     @notice = "There's no {direction.name} incident."
     return
@@ -63,14 +79,26 @@ pub fn App.jump_to_incident(edit self, direction: Direction) {
 }
 
 pub fn App.lengthen(edit self) {
-  if lengths.first_where(length => length > @period().length) is some(length) { @refresh(length) }
+  if lengths.first_where(length => length > @period().length) is some(length) {
+    @set_length(length)
+  }
 }
 
 pub fn App.shorten(edit self) {
-  if lengths.last_where(length => length < @period().length) is some(length) { @refresh(length) }
+  if lengths.last_where(length => length < @period().length) is some(length) { @set_length(length) }
+}
+
+fn App.refuses_to_move(edit self) -> Bool {
+  if @is_frozen { @notice = "This period is frozen. Press f to release it." }
+  @is_frozen
+}
+
+fn App.set_length(edit self, length: Duration) {
+  if not @refuses_to_move() { @refresh(length) }
 }
 
 fn App.move_end_to(edit self, wanted: Duration) {
+  if @refuses_to_move() { return }
   period = search.within(@history, Period { ..@period(), end: wanted })
   @chosen_end = if period.end == search.latest_end(@history) { none } else { period.end }
   @refresh(period.length)
@@ -78,6 +106,7 @@ fn App.move_end_to(edit self, wanted: Duration) {
 
 // The selection stays on the same stop, if the new tree has it.
 fn App.refresh(edit self, length: Duration) {
+  if @is_frozen { return }
   end = @chosen_end else search.latest_end(@history)
   next = search.look_at(@history, search.within(@history, Period { end, length }))
   if @shown.snapshot.stops.get(@selected) is some(stop) {

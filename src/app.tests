@@ -83,3 +83,27 @@ test "another log is shown from its end" {
   app.log_replaced()
   expect app.is_live() and app.shown.verdict == :no_probes
 }
+
+test "a frozen period stays as it was, and catches up when it's released" {
+  var app = with_incident()
+  app.toggle_freeze()
+  frozen = app.shown
+  app.hear("1970-01-01T00:10:30Z load idle")
+  expect app.shown == frozen
+  app.toggle_freeze()
+  expect app.period().end.seconds() == 630
+}
+
+test "a frozen period can't be moved, and says so" {
+  var app = with_incident()
+  app.toggle_freeze()
+  match each(0..3) {
+    0 => app.step(:earlier)
+    1 => app.jump_to_incident(:earlier)
+    else => app.lengthen()
+  }
+
+  expect app.notice.contains("Press f")
+  app.toggle_freeze()
+  expect app.is_live() and app.period().length == 2m
+}

@@ -55,17 +55,25 @@ fn keys(edit app: App) {
   if ui.is_pressed(:char('-')) { app.shorten() }
   if ui.is_pressed(:char('g')) { app.go_to_start() }
   if ui.is_pressed(:char('l')) { app.go_live() }
+  if ui.is_pressed(:char('f')) { app.toggle_freeze() }
   if ui.is_pressed(:char('q')) { ui.quit() }
 
   if app.notice.is_empty() {
-    ui.label("←→ time  [] incidents  +- length  l live  q quit")
+    ui.label("←→ time  [] incidents  +- length  l live  f freeze  q quit")
   } else {
     ui.text(app.notice, style: Style { bold: true })
   }
 }
 
 fn title(app: App) {
-  (state, color) = if app.is_live() { (" LIVE ", Color.green) } else { (" PAST ", Color.yellow) }
+  (state, color) = if app.is_frozen {
+    (" FROZEN ", Color.cyan)
+  } else if app.is_live() {
+    (" LIVE ", Color.green)
+  } else {
+    (" PAST ", Color.yellow)
+  }
+
   runs: List<Run> = [
     Run { text: state, style: Style { color, reverse: true } },
     Run { text: " {explain.period(app.shown.snapshot)}" },

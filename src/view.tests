@@ -61,6 +61,7 @@ test "keys move through time" {
     (left + left + right, " PAST  2 min up to 1970-01-01 00:09:29 UTC"),
     ("g++-", " PAST  5 min up to 1970-01-01 00:05:00 UTC"),
     ("l", " LIVE  5 min up to 1970-01-01 00:09:59 UTC"),
+    ("fg", " FROZEN  5 min up to 1970-01-01 00:09:59 UTC"),
   ] {
     expect screen_after(edit app, typed).lines()[0] == heading
   }
