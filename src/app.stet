@@ -23,6 +23,9 @@ pub type App {
   chosen_end: Duration? = none,
   // While this is true, `shown` is the incident.
   pub readonly is_frozen: Bool = false,
+  // The period that the frozen incident is compared with, once there is one.
+  pub readonly calm: Diagnosis? = none,
+  pub readonly is_comparing: Bool = false,
   // A position in the shown stops, if there are any.
   pub selected: Size = 0,
   // A message that stays until the next key.
@@ -50,7 +53,20 @@ pub fn App.log_grew(edit self) { @refresh(@period().length) }
 
 pub fn App.toggle_freeze(edit self) {
   @is_frozen = not @is_frozen
+  @is_comparing = false
+  @calm = none
   @refresh(@period().length)
+}
+
+// Freezes the shown period, and looks for a calm one unless it has one already.
+pub fn App.freeze_with_calm(edit self) {
+  @is_frozen = true
+  if @calm is none { @calm = search.calm_period(@history, @shown.snapshot) }
+}
+
+pub fn App.toggle_comparison(edit self) {
+  @is_comparing = not @is_comparing
+  if @is_comparing { @freeze_with_calm() }
 }
 
 pub fn App.log_replaced(edit self) {
@@ -63,8 +79,19 @@ pub fn App.go_live(edit self) { @move_end_to(search.latest_end(@history)) }
 
 pub fn App.go_to_start(edit self) { @move_end_to(0s) }
 
+// During a comparison this moves the calm period, and otherwise the shown one.
 pub fn App.step(edit self, direction: Direction) {
-  @move_end_to(@period().end + @period().length * direction.sign / steps_per_period)
+  distance = @period().length / steps_per_period
+  if not @is_comparing {
+    return @move_end_to(@period().end + distance * direction.sign)
+  }
+
+  from = if @calm is some(calm) { calm.snapshot.period } else { @period() }
+  if search.step_around(@history, from, @period(), direction, distance) is some(period) {
+    @calm = search.look_at(@history, period)
+  } else {
+    @notice = "The log has no {direction.name} period to compare with."
+  }
 }
 
 pub fn App.jump_to_incident(edit self, direction: Direction) {

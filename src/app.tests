@@ -107,3 +107,41 @@ test "a frozen period can't be moved, and says so" {
   app.toggle_freeze()
   expect app.is_live() and app.period().length == 2m
 }
+
+fn App.calm_end(self) -> Int? { @calm.map(calm => calm.snapshot.period.end.seconds()) }
+
+test "comparing freezes the incident, and finds the nearest calm before it" {
+  var app = with_incident()
+  app.jump_to_incident(:earlier)
+  app.toggle_comparison()
+  expect app.is_frozen and app.period().end.seconds() == 359 and app.calm_end() == 239
+  app.toggle_freeze()
+  expect not app.is_comparing and app.calm is none
+}
+
+test "a later calm on the same path is better than an earlier one on another" {
+  var app = App.new(scripted(360, second => match second {
+    0..=119 => "acx"
+    121..=239 => "a**"
+    else => "abx"
+  }))
+
+  app.go_to_start()
+  app.jump_to_incident(:later)
+  app.toggle_comparison()
+  expect app.calm_end() == 360
+}
+
+test "the calm period can be moved, but never into the incident or out of the log" {
+  var app = with_incident(), ends = List<Int?>()
+  app.jump_to_incident(:earlier)
+  app.toggle_comparison()
+  for direction in [Direction.earlier, :later, :later, :earlier] {
+    app.step(direction)
+    ends.push(app.calm_end())
+  }
+
+  expect ends == [209, 239, 479, 239]
+  for _ in 0..20 { app.step(:earlier) }
+  expect app.calm_end() == 29 and app.notice.contains("no earlier period")
+}

@@ -100,6 +100,34 @@ fn busy_and_idle(found: Diagnosis) -> Text? {
   none
 }
 
+// Sets the stops that are blamed beside the same stops in another period.
+pub fn comparison(incident: Diagnosis, other: Diagnosis) -> List<Text> {
+  var paragraphs: List<Text> = [
+    if other.is_calm() {
+      "Compared with the calm {period(other.snapshot)}."
+    } else {
+      "Compared with the {period(other.snapshot)}, which wasn't calm. {headline(other)}"
+    },
+  ]
+  for finding in incident.findings {
+    stop = incident.snapshot.stops[finding.origin]
+    if other.snapshot.position_of(stop) is none {
+      paragraphs.push(
+        "The paths didn't reach {located(stop)} the same way then, so it can't be compared."
+      )
+      continue
+    }
+
+    before = wording.measure_at(other.snapshot, stop, finding.symptom)
+    during = wording.measure(stop.total, finding.symptom)
+    paragraphs.push(
+      "At {located(stop)}, {finding.symptom.name} was {before} then, and {during} in the incident."
+    )
+  }
+
+  paragraphs
+}
+
 // Says when a snapshot is from, as in "2 min up to 2027-01-07 20:04:00 UTC".
 pub fn period(snapshot: Snapshot) -> Text {
   end = snapshot.stamp else return "Nothing in the log yet"

@@ -78,3 +78,56 @@ fn severity(found: Diagnosis, finding: Finding) -> F64 {
 
   amount else panic("a stop is only blamed on evidence")
 }
+
+// The period of the same length that directly adjoins this one, if any of it is in the log.
+fn adjoining(history: History, period: Period, direction: Direction) -> Period? {
+  next = Period { ..period, end: period.end + period.length * direction.sign }
+  if is_in_log(history, next) { next } else { none }
+}
+
+fn is_in_log(history: History, period: Period) -> Bool {
+  period.end > 0s and period.start() < latest_end(history)
+}
+
+// Finds a calm period outside the incident. One on the same paths is best, and then one without
+// even slight trouble. Among equals it takes the nearest before the incident, or else the nearest
+// after.
+pub fn calm_period(history: History, incident: Snapshot) -> Diagnosis? {
+  var best: Diagnosis? = none
+  for direction in Direction.all {
+    var period = incident.period
+    while adjoining(history, period, direction) is some(next) {
+      period = next
+      candidate = look_at(history, period)
+      if not candidate.is_calm() { continue }
+      merits = merits_of(candidate, incident)
+      if merits == (true, true) { return candidate }
+      if best is some(rival) and merits <= merits_of(rival, incident) { continue }
+      best = candidate
+    }
+  }
+
+  best
+}
+
+fn merits_of(candidate: Diagnosis, incident: Snapshot) -> (Bool, Bool) {
+  has_same_paths = incident.stops.all(stop => candidate.snapshot.position_of(stop) is not none)
+  (has_same_paths, candidate.verdict is not :slight)
+}
+
+// Moves a period by `distance`, and on past the incident if they would overlap. Returns none if
+// that leaves the log.
+pub fn step_around(
+  history: History,
+  from: Period,
+  incident: Period,
+  direction: Direction,
+  distance: Duration,
+) -> Period? {
+  next = Period { ..from, end: from.end + distance * direction.sign }
+  if next.start() < incident.end and incident.start() < next.end {
+    return adjoining(history, incident, direction)
+  }
+
+  if is_in_log(history, next) { next } else { none }
+}

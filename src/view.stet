@@ -2,6 +2,7 @@
 import extra/term_ui as ui
 import extra/tui { Color, Run, Style }
 import ./app { App }
+import ./comparison_view
 import ./diagnosis { Diagnosis, Verdict }
 import ./explain
 import ./graphs
@@ -15,7 +16,9 @@ pub const theme = ui.Theme { selection: Style { bold: true } }
 const warning = Style { color: :yellow }
 
 // The reasons always get this many rows, so that the tree doesn't jump as they change.
-const reason_rows = 3
+const reason_rows = 4
+
+const graph_heading_width = 12
 
 table verdict_style(verdict: Verdict) -> Style {
   :trouble                      => Style { color: :red, bold: true }
@@ -28,14 +31,9 @@ table verdict_style(verdict: Verdict) -> Style {
 // `if ui.is_pressed(…)` or `if ui.every(…)`.
 pub fn show(edit app: App) {
   title(app)
-  verdict(app.shown)
-  ui.with_size((columns, _) => {
-    app.selected = tree_view.show(app.shown, app.selected, columns)
-    if app.selected < app.shown.snapshot.stops.size {
-      stop_details(app.shown, app.selected, columns)
-    }
-  })
-
+  ui.label(explain.headline(app.shown), style: verdict_style(app.shown.verdict))
+  ui.column(height: :fixed(reason_rows), () => ui.text(reasons(app).join(" ")))
+  ui.with_size((columns, _) => { app.selected = stops(app, columns) })
   log_status(app)
   keys(edit app)
 }
@@ -56,13 +54,20 @@ fn keys(edit app: App) {
   if ui.is_pressed(:char('g')) { app.go_to_start() }
   if ui.is_pressed(:char('l')) { app.go_live() }
   if ui.is_pressed(:char('f')) { app.toggle_freeze() }
+  if ui.is_pressed(:char('c')) { app.toggle_comparison() }
   if ui.is_pressed(:char('q')) { ui.quit() }
 
   if app.notice.is_empty() {
-    ui.label("←→ time  [] incidents  +- length  l live  f freeze  q quit")
+    ui.label(key_hints(app.is_frozen, app.is_comparing))
   } else {
     ui.text(app.notice, style: Style { bold: true })
   }
+}
+
+table key_hints(is_frozen: Bool, is_comparing: Bool) -> Str {
+  _     | true  => "←→ move the calm period  c back  f release  q quit"
+  true  | false => "f release  c compare  q quit"
+  false | false => "←→ time  [] incidents  l live  f freeze  c compare  q quit"
 }
 
 fn title(app: App) {
@@ -81,9 +86,24 @@ fn title(app: App) {
   ui.styled_text(runs, wraps: false)
 }
 
-fn verdict(found: Diagnosis) {
-  ui.label(explain.headline(found), style: verdict_style(found.verdict))
-  ui.column(height: :fixed(reason_rows), () => ui.text(explain.reasons(found).join(" ")))
+fn reasons(app: App) -> List<Text> {
+  if not app.is_comparing { return explain.reasons(app.shown) }
+  if app.calm is some(calm) { return explain.comparison(app.shown, calm) }
+  ["The log has no calm period outside this one. Press ← or → to compare with any other."]
+}
+
+// Draws the stops and the details of one, and returns which that is.
+fn stops(app: App, columns: Size) -> Size {
+  if app.shown.snapshot.stops.is_empty() { return 0 }
+  if app.is_comparing and app.calm is some(calm) {
+    selected = comparison_view.show(app.shown, calm.snapshot, app.selected, columns)
+    compared_details(app.shown, selected, calm, columns)
+    return selected
+  }
+
+  selected = tree_view.show(app.shown, app.selected, columns)
+  stop_details(app.shown, selected, columns)
+  selected
 }
 
 fn stop_details(found: Diagnosis, at: Size, columns: Size) {
@@ -91,17 +111,28 @@ fn stop_details(found: Diagnosis, at: Size, columns: Size) {
   ui.separator()
   ui.label("{explain.located(stop)}: {wording.counts(stop.total.counts)}")
   ui.label("Home busy: {under_load(stop.busy)}   Home idle: {under_load(stop.idle)}")
-  for symptom in Symptom.all {
-    heading = Run {
-      text: if symptom is :loss { "Loss        " } else { "Extra delay " },
-      style: muted,
-    }
+  wide_graph("Loss", found, at, :loss, columns)
+  wide_graph("Extra delay", found, at, :delay, columns)
+}
 
-    style = tree_view.role_style(found.role(at, symptom))
-    width = Size(max(columns - heading.text.size, 0))
-    graph = graphs.draw(stop.readings, found.snapshot.period, symptom, width, style)
-    ui.styled_text([heading] + graph, wraps: false)
+fn compared_details(incident: Diagnosis, at: Size, calm: Diagnosis, columns: Size) {
+  ui.separator()
+  calm_at = calm.snapshot.position_of(incident.snapshot.stops[at])
+  for (symptom, name) in [(Symptom.loss, "Loss"), (Symptom.delay, "Delay")] {
+    wide_graph("{name}, calm", calm, calm_at, symptom, columns)
+    wide_graph("{name}, this", incident, at, symptom, columns)
   }
+}
+
+// `position` is none for a stop that the period doesn't have.
+fn wide_graph(name: Str, found: Diagnosis, position: Size?, symptom: Symptom, columns: Size) {
+  heading = Run { text: name.pad_end(graph_heading_width), style: muted }
+  at = position else return ui.styled_text([heading], wraps: false)
+  style = tree_view.role_style(found.role(at, symptom))
+  width = Size(max(columns - graph_heading_width, 0))
+  graph =
+    graphs.draw(found.snapshot.stops[at].readings, found.snapshot.period, symptom, width, style)
+  ui.styled_text([heading] + graph, wraps: false)
 }
 
 fn under_load(tally: Tally) -> Text {

@@ -72,3 +72,25 @@ test "a notice stays until the next key" {
   expect screen_after(edit app, "[").contains("There's no earlier incident.")
   expect not screen_after(edit app, down).contains("There's no earlier incident.")
 }
+
+test "c sets the incident beside a calm period, but not across a change of path" {
+  var app = App.new(scripted(240, second => {
+    if second < 120 { "abx aby" } else if second % 2 == 0 { "abx abz" } else { "a** a**" }
+  }))
+
+  screen = screen_after(edit app, "c")
+  expect screen.contains("Compared with the calm 2 min up to 1970-01-01 00:01:59 UTC.")
+  expect screen.contains("""
+    Hop Stop            Zone Loss: calm → this  Delay: calm → this
+    › 1 192.168.1.1     home         0% →   0%        10 ms → 10 ms
+      2 198.51.100.1    ISP          0% →  49%        10 ms → 10 ms   worse
+      3 ├ ▸ target0     far          0% →  49%        10 ms → 10 ms   worse
+      3 └ ▸ target1     far           - →  49%            - → 10 ms   new path
+    """)
+}
+
+test "with no calm period, c says so and lets the user pick any other" {
+  var app = App.new(scripted(240, second => if second % 2 == 0 { "abx" } else { "a**" }))
+  expect screen_after(edit app, "c").contains("The log has no calm period")
+  expect screen_after(edit app, left).contains("which wasn't calm")
+}

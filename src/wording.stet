@@ -46,6 +46,11 @@ pub fn measure(tally: Tally, symptom: Symptom) -> Text {
   shown else "-"
 }
 
+// The same for a stop from another snapshot, which this one's paths may not include.
+pub fn measure_at(snapshot: Snapshot, stop: Stop, symptom: Symptom) -> Text {
+  snapshot.position_of(stop).map(at => measure(snapshot.stops[at].total, symptom)) else "-"
+}
+
 pub fn clock(moment: Moment) -> Text {
   at = time.time_of_day(moment)
   "{at.hour.zero_pad(2)}:{at.minute.zero_pad(2)}:{at.second.zero_pad(2)}"
