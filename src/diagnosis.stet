@@ -5,7 +5,7 @@ import ./tallies { Symptom, min_probes }
 import ./zones { Zone }
 
 // How trouble relates to the home's own traffic. It's `maybe_when_busy` if it shows while the home
-// is busy, and the idle probes are too few to settle it.
+// is busy, but the probes can't settle whether that's why.
 pub type LoadLink = only_when_busy | maybe_when_busy | also_when_idle | unknown
 
 // Trouble that begins somewhere from the zone `nearest` to the zone `farthest`.
@@ -68,7 +68,10 @@ fn finding_at(stops: [Stop], origin: Size, symptom: Symptom) -> Finding {
 
 fn load_link_of(stop: Stop, symptom: Symptom) -> LoadLink {
   if stop.idle.is_troubled(symptom) { return :also_when_idle }
-  if stop.busy.is_clearly_worse(stop.idle, symptom) { return :only_when_busy }
+
+  // A full queue delays probes before it drops them, so loss alone may be a coincidence.
+  is_queueing = stop.busy.is_clearly_worse(stop.idle, :delay)
+  if is_queueing and stop.busy.is_clearly_worse(stop.idle, symptom) { return :only_when_busy }
   if stop.busy.evidence(symptom) == 0 or stop.busy.is_normal(symptom) { return :unknown }
   :maybe_when_busy
 }

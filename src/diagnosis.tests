@@ -74,6 +74,15 @@ test "if the home is never idle, delay on the line could be either's" {
   expect places(after([(2m, slow_at(:access, true))])) == [(:delay, :home, :provider)]
 }
 
+test "loss while the home is busy is only the home's if it comes with delay" {
+  full = Conditions { is_busy: true, faults: [Fault { at: :access, loss: 0.3, ms: 150.0 }] }
+  expect places(after([(1m, Conditions {}), (1m, full)]))
+    == [(:loss, :home, :home), (:delay, :home, :home)]
+
+  broken = Conditions { is_busy: true, faults: [Fault { at: :access, loss: 1.0 }] }
+  expect places(after([(1m, Conditions {}), (1m, broken)])) == [(:loss, :home, :provider)]
+}
+
 test "a busy home isn't blamed for delay that begins far from its line" {
   expect places(after([(1m, Conditions {}), (1m, slow_at(:transit, true))]))
     == [(:delay, :beyond, :beyond)]
