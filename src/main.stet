@@ -1,4 +1,4 @@
-// locator LOG
+// locator LOG [--out FOLDER]
 // locator --sample
 //
 // Follows a log of probes, and shows where on the way trouble begins.
@@ -17,10 +17,14 @@ import ./view
 // away.
 data Options {
   log: cli.File?,
-  sample: Bool,  // print a made-up log to try, and exit
+  out: cli.File?,  // save explanations here, and not in the working folder
+  sample: Bool,    // print a made-up log to try, and exit
 } where sample == (log is none), "give either a LOG or --sample"
 
-Options is cli.Cli { log as "LOG" }
+Options is cli.Cli { log as "LOG", out as "--out FOLDER" }
+
+// No file is ever overwritten or removed, since the only call that writes one needs a free name.
+claim never uses files except [files.read, io.save_new]
 
 // How long the program has to finish after a signal such as SIGTERM.
 const time_to_stop = 5s
@@ -48,13 +52,18 @@ fn keep_reading(log: Path, edit follower: Follower, edit app: App) {
 }
 
 // Takes over the terminal, runs the view until it ends, and then puts the terminal back.
-fn run_on_screen(log: Path, edit follower: Follower, edit app: App) -> ui.Ending {
+fn run_on_screen(
+  log: Path,
+  report_folder: Path,
+  edit follower: Follower,
+  edit app: App,
+) -> ui.Ending {
   (ending, received) = terminal.full_screen(time_to_stop, screen => with ScreenIo = screen.io() {
     // `ui.run` would copy the whole history at every key. With the mouse off, text can be selected.
     ui.run_without_undo(ui.Options { theme: view.theme, uses_mouse: false }, (edit provider) => {
       with ui.View = edit provider {
         keep_reading(log, edit follower, edit app)
-        view.show(edit app)
+        view.show(edit app, report_folder)
       }
     })
   })
@@ -72,12 +81,13 @@ fn print_sample() -> u8 {
 fn main() -> u8 {
   options = cli.read<Options>("locator") catch e { return cli.report(e) }
   log = options.log?.path() else return print_sample()
+  report_folder: Path = if options.out is some(folder) { folder.path() } else { "." }
   var app = App.new(History.new()), follower = Follower.new()
   read_more(log, edit follower, edit app) catch e {
     return io.report(1, "locator: can't read the log: {e}")
   }
 
-  ending = run_on_screen(log, edit follower, edit app) catch e {
+  ending = run_on_screen(log, report_folder, edit follower, edit app) catch e {
     return io.report(1, "locator: can't use the terminal: {e}")
   }
 

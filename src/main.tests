@@ -60,3 +60,11 @@ test "it needs either a log or --sample" {
   Env.arguments = if each(true, false) { [] } else { ["probes.log", "--sample"] }
   expect main() == 2 and Log.lines.any(line => line.contains("give either a LOG or --sample"))
 }
+
+test "--out says where explanations are saved" {
+  run_as_written()
+  io.make_folders("tickets")
+  Env.arguments = ["probes.log", "--out", "tickets"]
+  Stdin.after(1s, "sq")
+  expect main() == 0 and io.list_names("tickets") == ["incident-2027-01-07-200000.txt"]
+}

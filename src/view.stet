@@ -6,6 +6,7 @@ import ./comparison_view
 import ./diagnosis { Diagnosis, Verdict }
 import ./explain
 import ./graphs
+import ./reports
 import ./tallies { Symptom, Tally }
 import ./tree_view { muted }
 import ./wording
@@ -29,16 +30,16 @@ table verdict_style(verdict: Verdict) -> Style {
 
 // This runs again after every key or timer, so change the state only inside a handler, such as
 // `if ui.is_pressed(…)` or `if ui.every(…)`.
-pub fn show(edit app: App) {
+pub fn show(edit app: App, report_folder: Path) {
   title(app)
   ui.label(explain.headline(app.shown), style: verdict_style(app.shown.verdict))
   ui.column(height: :fixed(reason_rows), () => ui.text(reasons(app).join(" ")))
   ui.with_size((columns, _) => { app.selected = stops(app, columns) })
   log_status(app)
-  keys(edit app)
+  keys(edit app, report_folder)
 }
 
-fn keys(edit app: App) {
+fn keys(edit app: App, report_folder: Path) {
   // Returning false lets the key go on to its own handler.
   ui.intercept_keys(_ => {
     app.notice.clear()
@@ -55,6 +56,7 @@ fn keys(edit app: App) {
   if ui.is_pressed(:char('l')) { app.go_live() }
   if ui.is_pressed(:char('f')) { app.toggle_freeze() }
   if ui.is_pressed(:char('c')) { app.toggle_comparison() }
+  if ui.is_pressed(:char('s')) { save_report(edit app, report_folder) }
   if ui.is_pressed(:char('q')) { ui.quit() }
 
   if app.notice.is_empty() {
@@ -64,10 +66,26 @@ fn keys(edit app: App) {
   }
 }
 
+fn save_report(edit app: App, folder: Path) {
+  end = app.shown.snapshot.stamp else {
+    app.notice = "There's nothing to save yet."
+    return
+  }
+
+  app.freeze_with_calm()
+  report = reports.write(app.shown, app.calm, wording.log_damage(app.history))
+  name = reports.save(folder, end, report) catch e {
+    app.notice = "Not saved: {e}"
+    return
+  }
+
+  app.notice = "Saved {name}."
+}
+
 table key_hints(is_frozen: Bool, is_comparing: Bool) -> Str {
-  _     | true  => "←→ move the calm period  c back  f release  q quit"
-  true  | false => "f release  c compare  q quit"
-  false | false => "←→ time  [] incidents  l live  f freeze  c compare  q quit"
+  _     | true  => "←→ move the calm period  c back  f release  s save  q quit"
+  true  | false => "f release  c compare  s save  q quit"
+  false | false => "←→ time  [] incidents  l live  f freeze  c compare  s save  q quit"
 }
 
 fn title(app: App) {

@@ -1,6 +1,9 @@
 // A Session runs the view with no terminal.
+import system { FakeDisk }
 import ./helpers { scripted }
 import ./history { History }
+
+with Fs, Disk, FileInfo, FileControl = FakeDisk.new()
 
 const down = "\x1b[B"
 
@@ -8,7 +11,7 @@ const down = "\x1b[B"
 fn screen_after(edit app: App, keys: Str, size: (Int, Int) = (80, 24)) -> Text {
   var session = ui.Session.new(size, theme)
   session.send_keys(keys)
-  frame = session.render((edit provider) => with ui.View = edit provider { show(edit app) })
+  frame = session.render((edit provider) => with ui.View = edit provider { show(edit app, ".") })
   frame.text()
 }
 
@@ -93,4 +96,24 @@ test "with no calm period, c says so and lets the user pick any other" {
   var app = App.new(scripted(240, second => if second % 2 == 0 { "abx" } else { "a**" }))
   expect screen_after(edit app, "c").contains("The log has no calm period")
   expect screen_after(edit app, left).contains("which wasn't calm")
+}
+
+test "s freezes the period and saves its explanation" {
+  var app = forked()
+  expect screen_after(edit app, "s").contains("Saved incident-1970-01-01-000159.txt.")
+  expect app.is_frozen
+  expect Fs.files["incident-1970-01-01-000159.txt"].contains("Trouble begins at the provider.")
+}
+
+test "a save that fails says so, and can be tried again" {
+  var app = forked()
+  Fs.free_bytes = 0
+  expect screen_after(edit app, "s").contains("Not saved")
+  Fs.free_bytes = 1_000_000
+  expect screen_after(edit app, "s").contains("Saved incident-1970-01-01-000159.txt.")
+}
+
+test "an empty log has nothing to save" {
+  var app = App.new(History.new())
+  expect screen_after(edit app, "s").contains("nothing to save") and Fs.files.is_empty()
 }
