@@ -30,6 +30,8 @@ pub type App {
   pub selected: Size = 0,
   // A message that stays until the next key.
   pub notice: Text = "",
+  // Text that covers the screen until it's closed.
+  pub page: Text? = none,
 }
   // A frozen incident doesn't change until it's released.
   claim every method {

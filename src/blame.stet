@@ -85,6 +85,8 @@ fn is_ruled_out(stops: [Stop], at: Size, origin: Stop, symptom: Symptom) -> Bool
   if origin.total.is_clearly_worse(own, symptom) { return true }
 
   // A stop that ignores probes can still be ruled out by another path through it.
-  own.is_clearly_worse(origin.total, symptom)
+  is_neglectful =
+    (symptom is :loss and stops[at].ignores_probes) or own.is_clearly_worse(origin.total, symptom)
+  is_neglectful
     and later_stops(stops, at).any(later => origin.total.is_clearly_worse(later.total, symptom))
 }

@@ -31,7 +31,7 @@ test "a stop that ignores probes isn't blamed" {
 }
 
 test "one normal path through a stop is enough to clear it" {
-  expect blamed_when(:loss, "abx aby", "a** a*y") == ["bx"]
+  expect blamed_when(:loss, "abx aby", "a** a*y") == ["x"]
 }
 
 test "a stop isn't blamed while the later ones have had only a few probes" {

@@ -18,8 +18,10 @@ test "a report gives the verdict, the reasons, the calm period and the numbers" 
 
     Trouble begins at the provider.
 
-    Loss of 49% shows at 198.51.100.2 (hop 4) and continues toward target0. It may
-    begin as early as hop 3.
+    Loss of 49% shows at 198.51.100.2 (hop 4) and continues toward target0.
+
+    Some stops ignore test messages but pass traffic on, as later stops show. That
+    alone isn't a fault, and it's seen at 198.51.100.1 (hop 3).
 
     Compared with the calm 2 min up to 1970-01-01 00:01:59 UTC. At 198.51.100.2
     (hop 4), loss was 0% then, and 49% in the incident.

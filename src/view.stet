@@ -6,6 +6,7 @@ import ./comparison_view
 import ./diagnosis { Diagnosis, Verdict }
 import ./explain
 import ./graphs
+import ./pages
 import ./reports
 import ./tallies { Symptom, Tally }
 import ./tree_view { muted }
@@ -31,6 +32,11 @@ table verdict_style(verdict: Verdict) -> Style {
 // This runs again after every key or timer, so change the state only inside a handler, such as
 // `if ui.is_pressed(…)` or `if ui.every(…)`.
 pub fn show(edit app: App, report_folder: Path) {
+  if app.page is some(text) {
+    if pages.show(text) { app.page = none }
+    return
+  }
+
   title(app)
   ui.label(explain.headline(app.shown), style: verdict_style(app.shown.verdict))
   ui.column(height: :fixed(reason_rows), () => ui.text(reasons(app).join(" ")))
@@ -56,6 +62,8 @@ fn keys(edit app: App, report_folder: Path) {
   if ui.is_pressed(:char('l')) { app.go_live() }
   if ui.is_pressed(:char('f')) { app.toggle_freeze() }
   if ui.is_pressed(:char('c')) { app.toggle_comparison() }
+  if ui.is_pressed(:char('e')) { app.page = freeze_and_explain(edit app) }
+  if ui.is_pressed(:char('?')) { app.page = pages.help }
   if ui.is_pressed(:char('s')) { save_report(edit app, report_folder) }
   if ui.is_pressed(:char('q')) { ui.quit() }
 
@@ -66,14 +74,18 @@ fn keys(edit app: App, report_folder: Path) {
   }
 }
 
+fn freeze_and_explain(edit app: App) -> Text {
+  app.freeze_with_calm()
+  reports.write(app.shown, app.calm, wording.log_damage(app.history))
+}
+
 fn save_report(edit app: App, folder: Path) {
   end = app.shown.snapshot.stamp else {
     app.notice = "There's nothing to save yet."
     return
   }
 
-  app.freeze_with_calm()
-  report = reports.write(app.shown, app.calm, wording.log_damage(app.history))
+  report = freeze_and_explain(edit app)
   name = reports.save(folder, end, report) catch e {
     app.notice = "Not saved: {e}"
     return
@@ -83,9 +95,9 @@ fn save_report(edit app: App, folder: Path) {
 }
 
 table key_hints(is_frozen: Bool, is_comparing: Bool) -> Str {
-  _     | true  => "←→ move the calm period  c back  f release  s save  q quit"
-  true  | false => "f release  c compare  s save  q quit"
-  false | false => "←→ time  [] incidents  l live  f freeze  c compare  s save  q quit"
+  _     | true  => "←→ move the calm period  c back  f release  e explain  s save  ? help  q quit"
+  true  | false => "f release  c compare  e explain  s save  ? help  q quit"
+  false | false => "←→ time  [] incidents  f freeze  c compare  e explain  s save  ? help  q quit"
 }
 
 fn title(app: App) {

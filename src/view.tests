@@ -44,7 +44,11 @@ test "the paths are drawn as a tree, with graphs at every stop" {
 
 test "the screen can be any size" {
   var app = forked()
-  expect screen_after(edit app, down, (each(0, 1, 20, 49, 50, 300), each(0, 1, 5, 100))) succeeds
+  expect screen_after(
+    edit app,
+    each(down, "c" + left, "?"),
+    (each(0, 1, 20, 49, 50, 300), each(0, 1, 5, 100)),
+  ) succeeds
 }
 
 test "the verdict is at the top, and the selected stop's numbers are below the tree" {
@@ -116,4 +120,32 @@ test "a save that fails says so, and can be tried again" {
 test "an empty log has nothing to save" {
   var app = App.new(History.new())
   expect screen_after(edit app, "s").contains("nothing to save") and Fs.files.is_empty()
+}
+
+test "? shows the help, and e the explanation that s would save" {
+  var app = forked()
+  expect screen_after(edit app, "?").contains("freeze this period, or release it")
+  expect screen_after(edit app, "?e").contains("Connection report for the 2 min")
+  explanation = app.page else panic("the page is open")
+  expect screen_after(edit app, "es").contains("Saved")
+  expect Fs.files["incident-1970-01-01-000159.txt"] == explanation.bytes
+}
+
+test "no run of keys breaks the screen, while the log grows or is replaced" (choices: List<u8>) {
+  var app = forked(), session = ui.Session.new((60, 20), theme)
+  for second, choice in choices.first_items(30) {
+    _ = session.render((edit provider) => with ui.View = edit provider { show(edit app, ".") })
+    events = session.active_events()
+    session.send_event(events[choice % events.size])
+    if choice == 255 {
+      app.history = History.new()
+      app.log_replaced()
+    } else {
+      app.history.add_line("1970-01-01T00:{second + 10}:00Z sent {choice} target0 {choice % 7}")
+      app.log_grew()
+    }
+
+    stop_count = app.shown.snapshot.stops.size
+    expect app.selected < stop_count or stop_count == 0
+  }
 }
