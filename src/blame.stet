@@ -67,13 +67,22 @@ pub fn origins(stops: [Stop], symptom: Symptom) -> List<Size> {
 // Trouble that's first seen at `origin` may have begun sooner, behind a stop that's silent or whose
 // numbers are no clear improvement. Returns the stops where it may begin, nearest first.
 pub fn suspects(stops: [Stop], origin: Size, symptom: Symptom) -> List<Size> {
-  var found: List<Size> = [origin]
-  while previous_stop(stops, found[0]) is some(before)
+  var found: List<Size> = [origin], at = origin
+  while previous_stop(stops, at) is some(before)
       and not is_ruled_out(stops, before, stops[origin], symptom) {
-    found.insert(0, before)
+    at = before
+    if not (symptom is :loss and only_ignores_probes(stops, at)) { found.insert(0, at) }
   }
 
   found
+}
+
+// Such a stop isn't even named as a suspect, however little is known about the ones around it.
+fn only_ignores_probes(stops: [Stop], at: Size) -> Bool {
+  later_stops(stops, at).any(later => {
+    later.total.is_normal(:loss)
+      and (stops[at].ignores_probes or stops[at].total.is_clearly_worse(later.total, :loss))
+  })
 }
 
 fn is_ruled_out(stops: [Stop], at: Size, origin: Stop, symptom: Symptom) -> Bool {

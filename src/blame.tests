@@ -83,3 +83,18 @@ test "a stop that's known to ignore probes doesn't take the blame for a break ri
 
   expect found == ["bx"]
 }
+
+test "a stop that ignores probes isn't a suspect when another path through it is normal" {
+  // 5% loss is too little to rule out the stops before it.
+  found = blamed(:loss, second => {
+    second_hop = if second % 3 == 0 { "b" } else { "*" }
+    if second % 20 == 1 {
+      "a{second_hop}** a{second_hop}z"
+    } else {
+      "a{second_hop}xy a{second_hop}z"
+    }
+  })
+
+  expect found == ["ax"]
+  expect blamed_when(:loss, "a*xy a*z", "a*** a*z") == ["x"]
+}

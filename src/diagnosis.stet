@@ -29,11 +29,12 @@ pub type Verdict = no_probes | too_few_probes | trouble | unanswered | slight | 
 pub data Diagnosis { snapshot: Snapshot, findings: List<Finding>, verdict: Verdict }
 
 pub fn diagnose(take snapshot: Snapshot) -> Diagnosis {
-  // A stop is never blamed for loss when a later stop has answered, and lost no probes.
+  // A stop is never blamed for loss when a later stop has answered at least 98% of its probes.
   claim every finding in result.findings {
     every at, later in result.snapshot.stops {
       if finding.symptom is :loss and blame.is_beyond(result.snapshot.stops, at, finding.origin) {
-        not (later.total.counts.answered > 0 and later.total.counts.lost == 0)
+        not (later.total.counts.answered > 0
+          and later.total.counts.lost * 49 <= later.total.counts.answered)
       }
     }
   }
