@@ -33,6 +33,7 @@ pub fn Follower.is_behind(self) -> Bool { @bytes_read < @file_size }
 pub fn Follower.poll(edit self, path: Path, edit history: History) -> Change {
   file = io.open(path)
   stat = file.stat()
+  if stat.kind is :folder { fail file.error(:is_folder) }
   if stat.kind is not :file { fail file.error(:not_file) }
 
   unread = (stat.size - @bytes_read).clamp(0, chunk_bytes)

@@ -64,3 +64,9 @@ test "a log that's missing for a while loses nothing" {
   expect deliver(probes(0, 3), edit follower, edit history) == :grew
   expect history.ledger.counts.sent() == 3
 }
+
+test "a folder isn't a log" {
+  io.make_folders("logs")
+  var follower = Follower.new(), history = History.new()
+  expect follower.poll("logs", edit history) fails io.Error { reason: :is_folder, .. }
+}
