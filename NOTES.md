@@ -10,6 +10,27 @@
 1. Every probe is counted exactly once, as answered, lost or still waiting.
 2. A stop that ignores probes is never blamed for loss when later stops answer normally.
 3. A changed path starts separate statistics.
-4. Trouble that's placed in the home, at the provider or farther away really begins there. If the probes can't tell, it says so.
+4. Trouble is placed in the home, at the provider or farther away only when the probes rule out the other zones. If they can't, it says so.
 5. A frozen incident doesn't change, however the log grows.
 6. Saving an explanation never overwrites a file.
+
+## Other rules
+- Time is the log's own, in UTC. If the log stops, its last probes stay waiting.
+- If the log's clock jumps back more than 5 seconds, time carries on from where it was. A jump forward counts as an hour at most.
+- A line is read once its newline arrives. A bad line, one over 4,096 bytes, or a probe whose id is still in use is skipped, and the screen and explanations say so.
+- A late, repeated or unknown reply is counted as a stray, and changes no probe.
+- A longer copy of the log is read on from where the last one ended. Any other new contents, such as after a rotation, replace the history.
+- The tree shows each target's path as of the period's end. Probes on its earlier paths count toward no stop, even the ones that both paths share. Move back in time to see them.
+- An address that moves to a hop that was silent is a change of path too.
+- Silent stops at the same place in the tree are drawn as one. A silent stop is never the one that's blamed, and may belong to the zone on either side.
+- A stop needs 20 answered or lost probes in the period to be judged, and loss needs 3 lost probes to be trouble.
+- One set of probes is clearly worse than another if it's at least twice as bad, and 3 standard errors apart.
+- A stop that has been seen to ignore probes isn't blamed for loss again on that path. The stop after it is.
+- A later stop's replies clear a stop however few they are, and wherever in the period they came.
+- Trouble at the last stop that answers is reported as "may begin", since nothing confirms it.
+- A later stop is blamed as well if the trouble gets clearly worse there.
+- Delay that's constant for the whole life of a path looks like distance, and isn't trouble.
+- Busy and idle probes are compared within the period. If the home was busy throughout, trouble on its line is "in the home or at the provider". So is loss that comes when it's busy but brings no delay.
+- The first hop is always the home's, and the next one outside the home is the provider's. With no `network` lines, the home also has the 192.168 addresses that follow the first hop. The provider has the private and carrier NAT addresses after those, and the /16 (or for IPv6 the /32) of the first public one.
+- A calm period has no trouble, reaches some target, and doesn't overlap the incident. One on the same paths is preferred, then one with no slight trouble, and then the nearest earlier one. A stop is compared only if it was reached by the same addresses.
+- `c`, `e` and `s` freeze the period first. If an explanation's name is taken, a number is added to it.
