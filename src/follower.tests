@@ -70,3 +70,27 @@ test "a folder isn't a log" {
   var follower = Follower.new(), history = History.new()
   expect follower.poll("logs", edit history) fails io.Error { reason: :is_folder, .. }
 }
+
+table Line   | text: Str {
+  first      | "2027-01-07T20:00:00Z sent 1 café 1\n"
+  second     | "2027-01-07T20:00:03Z sent 2 café 2\r\n"
+  answer     | "2027-01-07T20:00:04Z reply 2 198.51.100.1 9\n"
+  much_later | "2027-01-07T20:00:30Z load busy\n"
+  blank      | "\n"
+  damaged    | "nonsense\n"
+}
+
+test "a log gives the same history however it's cut into pieces" (
+  lines: List<Line>,
+  sizes: List<u8>,
+) {
+  log = lines.map(line => line.text).join("")
+  var follower = Follower.new(), history = History.new(), written = 0
+  for size in sizes {
+    written += size
+    expect deliver(log.bytes.first_items(written), edit follower, edit history) != :replaced
+  }
+
+  _ = deliver(log, edit follower, edit history)
+  expect history == History.of(log)
+}

@@ -1,6 +1,6 @@
 // All that a log has said so far.
-import ./entries { Entry, Hop, Load, ProbeId, Problem }
-import ./ledger { Ledger }
+import ./entries { Entry, Event, Hop, Load, ProbeId, Problem }
+import ./ledger { Ledger, Outcome, Probe }
 import ./routes { Trace }
 import ./timeline { Timeline }
 import ./zones { Networks }
@@ -20,6 +20,21 @@ pub type History {
   line_count: Int = 0,
   load: Load? = none,
 }
+  // Probes time out by the log's clock.
+  claim @ledger.now == @timeline.now
+  // Every probe belongs to exactly one target.
+  claim every _, trace in @traces {
+    every at in trace.probes { at < @ledger.probes.size }
+  }
+  claim every at in 0..@ledger.probes.size {
+    @traces.values().sum(trace => trace.probes.count(own => own == at)) == 1
+  }
+  // It stays with that target.
+  claim every method {
+    every name, was in old @traces {
+      @traces.get(name) is some(trace) and was.probes.is_prefix_of(trace.probes)
+    }
+  }
 
 pub fn History.new() -> History { History {} }
 
@@ -29,7 +44,61 @@ pub fn History.of(log: Str) -> History {
   history
 }
 
+// What has become of a probe, once the log has told of `event` at the time `now`.
+spec fn outcome_after(probe: Probe, event: Event, now: Duration) -> Outcome {
+  if probe.outcome is not :waiting { return probe.outcome }
+  if now - probe.sent > 5s { return :lost }
+  if event is :reply(id, reply) and id == probe.id and reply.round_trip <= 5s {
+    return :answered(reply)
+  }
+
+  :waiting
+}
+
+// True if the probes that were there before are as they were, apart from what `event` settles.
+spec fn settles_probes(before: History, after: History, event: Event) -> Bool {
+  before.ledger.probes.size <= after.ledger.probes.size and every at, was in before.ledger.probes {
+    after.ledger.probes[at]
+      == Probe { ..was, outcome: outcome_after(was, event, after.timeline.now) }
+  }
+}
+
+spec fn is_free(id: ProbeId, probes: [Probe], now: Duration) -> Bool {
+  every probe in probes { probe.id != id or now - probe.sent > 5s }
+}
+
+// True if a `sent` event with a free id added its probe, under its target, and nothing else did.
+spec fn adds_probe(before: History, after: History, event: Event) -> Bool {
+  (count, now) = (before.ledger.probes.size, after.timeline.now)
+  if event is :sent(id, target, hop) and is_free(id, before.ledger.probes, now) {
+    after.ledger.probes.size == count + 1
+      and after.ledger.probes[count]
+        == Probe { id, sent: now, hop, load: before.load, outcome: :waiting }
+      and after.traces.get(target) is some(trace)
+      and trace.probes.last() == count
+  } else {
+    after.ledger.probes.size == count
+  }
+}
+
 pub fn History.add_line(edit self, line: [u8]) {
+  // Each probe and reply reaches the ledger, and no other line adds or answers a probe.
+  claim if entries.parse(line) returns some(entry) {
+    settles_probes(old self, self, entry.event)
+      and adds_probe(old self, self, entry.event)
+      and @load == if entry.event is :load(load) { some(load) } else { old @load }
+  }
+
+  claim if entries.parse(line) returns none { identical(@ledger, old @ledger) }
+  claim if entries.parse(line) fails {
+    identical(@ledger, old @ledger) and @skipped_lines == old @skipped_lines + 1
+  }
+
+  // A probe is never left out without a word.
+  claim if entries.parse(line) returns some(entry) and entry.event is :sent(_, _, _) {
+    @ledger.probes.size + @skipped_lines == (old @ledger).probes.size + old @skipped_lines + 1
+  }
+
   {
     if entries.parse(line) is some(entry) { @add_entry(entry) }
   } catch problem {

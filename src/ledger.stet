@@ -43,13 +43,17 @@ pub type Ledger {
   claim every later in 0..@probes.size {
     every earlier in 0..later { @probes[earlier].sent <= @probes[later].sent }
   }
-  claim every id, at in @positions { at < @probes.size and @probes[at].id == id }
+  // `positions` has just the probes that were sent within the timeout, so a reply can find its own.
+  claim every id, at in @positions { @expired <= at < @probes.size and @probes[at].id == id }
+  claim every at in @expired..@probes.size { @positions.get(@probes[at].id) == at }
+  claim every at, probe in @probes { (at < @expired) == (@now - probe.sent > timeout) }
 
 pub fn Ledger.new() -> Ledger { Ledger {} }
 
 // Adds a probe that's sent now. Returns false if a probe that hasn't expired has its id.
 pub fn Ledger.send(edit self, id: ProbeId, hop: Hop, load: Load?) -> Bool {
-  claim result == not (old @positions).has(id)
+  claim result == every was in old @probes { was.id != id or @now - was.sent > timeout }
+  claim @now == old @now
   claim if result {
     @probes == old @probes + [Probe { id, sent: @now, hop, load, outcome: :waiting }]
   } else {
@@ -76,6 +80,16 @@ pub fn Ledger.answer(edit self, id: ProbeId, reply: Reply) -> Bool {
         and @probes[at] == Probe { ..was, outcome: :answered(reply) })
   }
 
+  // A reply that comes in time is never turned away.
+  claim every at, was in old @probes {
+    if was.id == id and was.outcome is :waiting and reply.round_trip <= timeout {
+      result and @probes[at].outcome == :answered(reply)
+    }
+  }
+
+  claim if not result { @probes == old @probes }
+  claim if result { reply.round_trip <= timeout }
+
   at = @positions.get(id) else return false
   if @probes[at].outcome is not :waiting or reply.round_trip > timeout { return false }
   @probes[at].outcome = :answered(reply)
@@ -94,6 +108,8 @@ pub fn Ledger.advance(edit self, time: Duration) {
         and @now - was.sent > timeout
         and @probes[at] == Probe { ..was, outcome: :lost })
   }
+
+  claim @now == max(old @now, time)
 
   @now = max(@now, time)
   while @expired < @probes.size and @now - @probes[@expired].sent > timeout {

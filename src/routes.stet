@@ -97,6 +97,8 @@ pub type Trace {
 pub fn Trace.new() -> Trace { Trace {} }
 
 pub fn Trace.add(edit self, position: Size, ledger: Ledger) {
+  claim @probes == old @probes + [position]
+
   @probes.push(position)
   while @probes[@placed] < ledger.expired {
     (end, sweep) = @sweep_from(@placed, ledger)
