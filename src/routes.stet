@@ -40,6 +40,8 @@ fn Route.has_moved(self, address: Addr, sweep: Map<Hop, Reply>) -> Bool {
 }
 
 fn Route.learn(edit self, sweep: Map<Hop, Reply>) {
+  claim has_learned(old self, sweep, self)
+
   for hop, reply in sweep {
     edit responder =
       @responders.get_or_insert(hop, Responder { address: reply.address, best: reply.round_trip })
@@ -61,25 +63,49 @@ fn Route.count_expired(edit self, probe: Probe) {
   if is_ignoring { @ignoring.add(probe.hop) }
 }
 
-// Puts the sweep that begins at probe `first` on the last route, or else on a new one.
-fn place_sweep(edit routes: List<Route>, first: Size, sweep: Map<Hop, Reply>) {
-  // A reply from another address than the route has at that hop starts a new route, and leaves the
-  // old ones as they were.
-  claim if (old routes).last() is some(was) {
-    every hop, reply in sweep {
-      if was.address_at(hop) is some(known) and known != reply.address {
-        routes.size == (old routes).size + 1
-          and routes[routes.size - 1].first == first
-          and identical(routes[..routes.size - 1], (old routes)[..])
+// True if another address answers at a hop, or an address has left its hop for one that was silent.
+spec fn shows_change(route: Route, sweep: Map<Hop, Reply>) -> Bool {
+  any hop, reply in sweep {
+    any known_hop, known in route.responders {
+      if known_hop == hop {
+        known.address != reply.address
+      } else {
+        known.address == reply.address
+          and not route.responders.has(hop)
+          and sweep.get(known_hop)?.address != known.address
       }
     }
   }
+}
 
-  // A sweep whose replies all come from the known addresses doesn't.
-  claim if (old routes).last() is some(was)
-      and every hop, reply in sweep { was.address_at(hop) == reply.address } {
-    routes.size == (old routes).size
+// True if `after` is `before` with this sweep's addresses and best times, and nothing else.
+spec fn has_learned(before: Route, sweep: Map<Hop, Reply>, after: Route) -> Bool {
+  identical(after, Route { ..before, responders: after.responders }) and every hop: Hop {
+    after.responders.get(hop) == match (before.responders.get(hop), sweep.get(hop)) {
+      (none, none) => none
+      (some(known), none) => some(known)
+      (none, some(reply)) => some(Responder { address: reply.address, best: reply.round_trip })
+      (some(known), some(reply)) =>
+        some(Responder { ..known, best: min(known.best, reply.round_trip) })
+    }
   }
+}
+
+// Puts the sweep that begins at probe `first` on the last route, or else on a new one.
+fn place_sweep(edit routes: List<Route>, first: Size, sweep: Map<Hop, Reply>) {
+  // A route goes on until a sweep shows a change. The next one then inherits no best time, count or
+  // ignoring hop, and the old ones stay as they were.
+  claim routes.last() is some(now)
+    and if (old routes).last() is some(was) and not shows_change(was, sweep) {
+      has_learned(was, sweep, now)
+        and identical(routes[..routes.size - 1], (old routes)[..(old routes).size - 1])
+    } else {
+      has_learned(Route { first }, sweep, now)
+        and identical(routes[..routes.size - 1], (old routes)[..])
+    }
+
+  // No reply is put on a route that has another address at its hop.
+  claim every hop, reply in sweep { routes[routes.size - 1].address_at(hop) == reply.address }
 
   if not (routes.last() is some(current) and current.fits(sweep)) { routes.push(Route { first }) }
   routes[routes.size - 1].learn(sweep)
