@@ -29,6 +29,7 @@ pub type History {
   claim every at in 0..@ledger.probes.size {
     @traces.values().sum(trace => trace.probes.count(own => own == at)) == 1
   }
+  claim every _, trace in @traces { trace.agrees_with(@ledger) }
   // It stays with that target.
   claim every method {
     every name, was in old @traces {

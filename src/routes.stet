@@ -50,6 +50,8 @@ fn Route.learn(edit self, sweep: Map<Hop, Reply>) {
 }
 
 fn Route.count_expired(edit self, probe: Probe) {
+  claim @first == old @first and identical(@responders, old @responders)
+
   edit counts = @counts.get_or_insert(probe.hop, Counts {})
   if probe.outcome is :lost { counts.lost += 1 } else { counts.answered += 1 }
 
@@ -120,10 +122,50 @@ pub type Trace {
   placed: Size = 0,
 }
 
+// True unless the probe's reply came from another address than the route has, or beat its best.
+pub spec fn Route.explains(self, probe: Probe) -> Bool {
+  :answered(reply) = probe.outcome else return true
+  @responders.get(probe.hop) is some(known)
+    and known.address == reply.address
+    and known.best <= reply.round_trip
+}
+
+// True if these routes are in order, and each explains its own share of the first `end` probes.
+spec fn are_routes_of(routes: [Route], positions: [Size], end: Int, probes: [Probe]) -> Bool {
+  end <= positions.size
+    and (every at in positions { at < probes.size })
+    and (every route in routes { route.first < end })
+    and (every later in 0..routes.size {
+      every earlier in 0..later { routes[earlier].first < routes[later].first }
+    })
+    and every at, route in routes {
+      every index in route.first..end {
+        if at == routes.size - 1 or index < routes[at + 1].first {
+          route.explains(probes[positions[index]])
+        }
+      }
+    }
+}
+
+// What History keeps true of each trace. Placed probes have expired, so no reply can upset them.
+pub spec fn Trace.agrees_with(self, ledger: Ledger) -> Bool {
+  are_routes_of(@routes, @probes, @placed, ledger.probes)
+    and (@routes.first()?.first else @placed) == 0
+    and (every index in 0..@placed { @probes[index] < ledger.expired })
+    and every later in 0..@probes.size {
+      every earlier in 0..later { @probes[earlier] < @probes[later] }
+    }
+}
+
 pub fn Trace.new() -> Trace { Trace {} }
 
 pub fn Trace.add(edit self, position: Size, ledger: Ledger) {
   claim @probes == old @probes + [position]
+  claim if (old self).agrees_with(ledger)
+      and position < ledger.probes.size
+      and every at in old @probes { at < position } {
+    @agrees_with(ledger)
+  }
 
   @probes.push(position)
   while @probes[@placed] < ledger.expired {
@@ -137,6 +179,14 @@ pub fn Trace.add(edit self, position: Size, ledger: Ledger) {
 
 // Returns where the sweep ends, and its replies so far.
 fn Trace.sweep_from(self, first: Size, ledger: Ledger) -> (Size, Map<Hop, Reply>) {
+  require first < @probes.size
+  claim first < result.0 <= @probes.size
+  claim every index in first..result.0 {
+    if ledger.probes.get(@probes[index]) is some(probe) and probe.outcome is :answered(reply) {
+      result.1.get(probe.hop) == reply
+    }
+  }
+
   var is_probed = [false; 256], replies = Map<Hop, Reply>()
   for index in first..@probes.size {
     probe = ledger.probes[@probes[index]]
@@ -150,9 +200,19 @@ fn Trace.sweep_from(self, first: Size, ledger: Ledger) -> (Size, Map<Hop, Reply>
 // The route that one of this target's probes took, as far as the replies so far tell.
 pub fn Trace.route_of(self, index: Size, ledger: Ledger) -> Route {
   require index < @probes.size
+  proved require @agrees_with(ledger)
+
+  // From the route's start up to this probe, every reply came from the route's own addresses.
+  claim result.first <= index
+  claim every earlier in result.first..index + 1 {
+    result.explains(ledger.probes[@probes[earlier]])
+  }
 
   var latest = @routes.last_items(1).list(), next = @placed
   while next < @probes.size {
+    invariant are_routes_of(latest, @probes, next, ledger.probes)
+    invariant (latest.first()?.first else next) == (@routes.last()?.first else 0)
+
     (end, sweep) = @sweep_from(next, ledger)
     place_sweep(edit latest, next, sweep)
     next = end
