@@ -2,14 +2,8 @@
 //
 // Routers answer probes only when they have time, so a stop's own numbers prove nothing. Real
 // trouble on the way to a stop also shows at every stop beyond it.
-import ./snapshots { Stop, later_stops, previous_stop }
+import ./snapshots { Stop, is_beyond, later_stops, previous_stop }
 import ./tallies { Symptom, Tally }
-
-// In a snapshot's order, the stops beyond one are the unbroken run of deeper stops after it.
-pub spec fn is_beyond(stops: [Stop], later: Int, at: Int) -> Bool {
-  0 <= at < later < stops.size
-    and every between in at + 1..later + 1 { stops[between].path.size > stops[at].path.size }
-}
 
 // True if a later stop shows that this one passes traffic on better than it answers probes.
 pub fn is_cleared(stops: [Stop], at: Size, symptom: Symptom) -> Bool {

@@ -1,6 +1,6 @@
 // Works out what a snapshot means: whether there's trouble, and whose it is.
 import ./blame
-import ./snapshots { Snapshot, Stop, later_stops, previous_stop }
+import ./snapshots { Snapshot, Stop, goes_through, is_tree, later_stops, previous_stop }
 import ./tallies { Symptom, min_probes }
 import ./zones { Zone }
 
@@ -28,13 +28,20 @@ pub type Verdict = no_probes | too_few_probes | trouble | unanswered | slight | 
 // `findings` has the confirmed ones first, and then goes from the home outward.
 pub data Diagnosis { snapshot: Snapshot, findings: List<Finding>, verdict: Verdict }
 
+spec fn answers_normally(stop: Stop) -> Bool {
+  stop.total.counts.answered > 0 and stop.total.counts.lost * 49 <= stop.total.counts.answered
+}
+
 pub fn diagnose(take snapshot: Snapshot) -> Diagnosis {
-  // A stop is never blamed for loss when a later stop has answered at least 98% of its probes.
+  proved require is_tree(snapshot.stops)
+  claim identical(result.snapshot, old snapshot)
+
+  // A stop is never blamed for loss when a stop that's reached through it has answered at least 98%
+  // of its probes.
   claim every finding in result.findings {
-    every at, later in result.snapshot.stops {
-      if finding.symptom is :loss and blame.is_beyond(result.snapshot.stops, at, finding.origin) {
-        not (later.total.counts.answered > 0
-          and later.total.counts.lost * 49 <= later.total.counts.answered)
+    every later in result.snapshot.stops {
+      if finding.symptom is :loss and goes_through(later, result.snapshot.stops[finding.origin]) {
+        not answers_normally(later)
       }
     }
   }

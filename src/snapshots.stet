@@ -36,6 +36,30 @@ pub fn Stop.hop(self) -> Size { @path.size }
 
 pub fn Stop.address(self) -> Addr? { @path[@path.size - 1] }
 
+// True if probes reach `later` by way of `earlier`.
+pub spec fn goes_through(later: Stop, earlier: Stop) -> Bool {
+  later.path.size > earlier.path.size and start_alike(later.path, earlier.path, earlier.path.size)
+}
+
+pub spec fn start_alike(a: [Addr?], b: [Addr?], hops: Int) -> Bool {
+  hops <= a.size and hops <= b.size and every at in 0..hops { a[at] == b[at] }
+}
+
+// In a snapshot's order, the stops beyond one are the unbroken run of deeper stops after it.
+pub spec fn is_beyond(stops: [Stop], later: Int, at: Int) -> Bool {
+  0 <= at < later < stops.size
+    and every between in at + 1..later + 1 { stops[between].path.size > stops[at].path.size }
+}
+
+// True if the stops beyond each one are just those whose paths go through it.
+pub spec fn is_tree(stops: [Stop]) -> Bool {
+  every at in 0..stops.size {
+    every later in 0..stops.size {
+      is_beyond(stops, later, at) == goes_through(stops[later], stops[at])
+    }
+  }
+}
+
 // `hops` is the length of its path, and `changed` is when it took that path, if that was during the
 // period.
 pub data Target { name: Text, hops: Size, changed: Moment? }
@@ -56,6 +80,8 @@ pub data Snapshot {
 data Leg { path: List<Addr?>, zones: List<Zone>, ignoring: Set<Hop>, readings: List<List<Reading>> }
 
 pub fn Snapshot.of(history: History, period: Period) -> Snapshot {
+  claim is_tree(result.stops) and result.period == period
+
   var targets = List<Target>(), legs = List<Leg>(), on_earlier_paths = Tally {}
   probes = history.ledger.probes
   for name, trace in history.traces {
@@ -122,9 +148,48 @@ fn fate_of(probe: Probe, route: Route) -> Fate {
 
 // Adds the rest of the stops for targets that share their first `depth` stops.
 fn add_stops(edit stops: List<Stop>, legs: [Leg], targets: [Size], depth: Size) {
+  proved require every target in targets {
+    target < legs.size and start_alike(legs[target].path, legs[targets[0]].path, depth)
+  }
+
+  claim (old stops).size <= stops.size and identical(stops[..(old stops).size], (old stops)[..])
+  claim is_tree(stops[(old stops).size..])
+  claim every stop in stops[(old stops).size..] {
+    stop.path.size > depth
+      and targets.size > 0
+      and start_alike(stop.path, legs[targets[0]].path, depth)
+  }
+
+  spec start = stops.size
   going_on = targets.filter(target => legs[target].path.size > depth)
   groups = going_on.group_by(target => legs[target].path[depth]).values()
+  prove every group in groups {
+    group.size > 0 and every target in group {
+      going_on.has(target) and legs[target].path[depth] == legs[group[0]].path[depth]
+    }
+  }
+
+  prove every later in 0..groups.size {
+    every earlier in 0..later {
+      legs[groups[earlier][0]].path[depth] != legs[groups[later][0]].path[depth]
+    }
+  }
+
   for at, group in groups {
+    invariant start <= stops.size and identical(stops[..start], (old stops)[..])
+    invariant is_tree(stops[start..])
+    invariant every stop in stops[start..] {
+      stop.path.size > depth
+        and targets.size > 0
+        and start_alike(stop.path, legs[targets[0]].path, depth)
+    }
+
+    invariant every stop in stops[start..] {
+      every next in at..groups.size { stop.path[depth] != legs[groups[next][0]].path[depth] }
+    }
+
+    spec head = stops.size
+    spec before = stops[start..]
     branch: Branch = if groups.size == 1 {
       :only
     } else if at < groups.size - 1 {
@@ -135,10 +200,47 @@ fn add_stops(edit stops: List<Stop>, legs: [Leg], targets: [Size], depth: Size) 
 
     stops.push(merged_stop(legs, group, depth, branch))
     add_stops(edit stops, legs, group, depth + 1)
+    prove identical(stops[start..head], before)
+    proof branch_keeps_tree(before, stops[head], stops[head + 1..])
+    prove identical(stops[start..], before + [stops[head]] + stops[head + 1..])
+  }
+}
+
+// A tree stays one when it gets a branch whose first stop has a new address for its hop.
+proof fn branch_keeps_tree(tree: [Stop], head: Stop, rest: [Stop]) {
+  require is_tree(tree), is_tree(rest), head.path.size > 0
+  require every stop in rest { goes_through(stop, head) }
+  require every stop in tree {
+    stop.path.size >= head.path.size
+      and stop.path[head.path.size - 1] != head.path[head.path.size - 1]
+  }
+
+  claim is_tree(tree + [head] + rest)
+
+  whole = tree + [head] + rest
+  prove every at in 0..tree.size {
+    every later in 0..tree.size { is_beyond(whole, later, at) == is_beyond(tree, later, at) }
+  }
+
+  prove every at in 0..tree.size {
+    every later in tree.size..whole.size {
+      whole[tree.size].path.size <= whole[at].path.size
+        and not is_beyond(whole, later, at)
+        and not goes_through(whole[later], whole[at])
+        and not goes_through(whole[at], whole[later])
+    }
+  }
+
+  prove every at in tree.size + 1..whole.size {
+    every later in tree.size + 1..whole.size {
+      is_beyond(whole, later, at) == is_beyond(rest, later - tree.size - 1, at - tree.size - 1)
+    }
   }
 }
 
 fn merged_stop(legs: [Leg], targets: [Size], depth: Size, branch: Branch) -> Stop {
+  claim result.path == legs[targets[0]].path[..depth + 1]
+
   var readings = List<Reading>(), zone = Zone.beyond
   for target in targets {
     readings.extend(legs[target].readings[depth])
