@@ -36,6 +36,12 @@ pub fn Stop.hop(self) -> Size { @path.size }
 
 pub fn Stop.address(self) -> Addr? { @path[@path.size - 1] }
 
+pub spec fn Stop.counts_its_readings(self) -> Bool {
+  @total.counts_just(@readings)
+    and @busy.counts_just(@readings.filter(reading => reading.load == :busy))
+    and @idle.counts_just(@readings.filter(reading => reading.load == :idle))
+}
+
 // True if probes reach `later` by way of `earlier`.
 pub spec fn goes_through(later: Stop, earlier: Stop) -> Bool {
   later.path.size > earlier.path.size and start_alike(later.path, earlier.path, earlier.path.size)
@@ -81,6 +87,7 @@ data Leg { path: List<Addr?>, zones: List<Zone>, ignoring: Set<Hop>, readings: L
 
 pub fn Snapshot.of(history: History, period: Period) -> Snapshot {
   claim is_tree(result.stops) and result.period == period
+  claim every stop in result.stops { stop.counts_its_readings() }
 
   var targets = List<Target>(), legs = List<Leg>(), on_earlier_paths = Tally {}
   probes = history.ledger.probes
@@ -118,9 +125,47 @@ pub fn Snapshot.of(history: History, period: Period) -> Snapshot {
   }
 }
 
+spec fn readings_at(
+  hop: Hop,
+  positions: [Size],
+  probes: [Probe],
+  route: Route,
+  target: Size,
+) -> [Reading] {
+  at = positions.last() else return []
+  earlier = readings_at(hop, positions[..positions.size - 1], probes, route, target)
+  if probes.get(at) is some(probe) and probe.hop == hop {
+    earlier + [Reading { target, sent: probe.sent, load: probe.load, fate: fate_of(probe, route) }]
+  } else {
+    earlier
+  }
+}
+
 fn Leg.of(history: History, positions: [Size], route: Route, target: Size) -> Leg {
+  // A reply from another path is never counted on this one.
+  proved require every at in positions {
+    at < history.ledger.probes.size and route.explains(history.ledger.probes[at])
+  }
+
+  // Each probe is read once, at its own hop, and with its own time, load and outcome.
+  spec probes = history.ledger.probes
+  claim result.path.size == result.readings.size
+  claim every at in positions { probes[at].hop <= result.readings.size }
+  claim every hop: Hop {
+    if hop <= result.readings.size {
+      result.path[hop - 1] == route.address_at(hop)
+        and result.readings[hop - 1] == readings_at(hop, positions, probes, route, target)
+    }
+  }
+
   var readings = List<List<Reading>>()
-  for at in positions {
+  for done, at in positions {
+    invariant every seen in positions[..done] { probes[seen].hop <= readings.size }
+    invariant every hop: Hop {
+      readings_at(hop, positions[..done], probes, route, target)
+        == if hop <= readings.size { readings[hop - 1][..] } else { [] }
+    }
+
     probe = history.ledger.probes[at]
     readings.grow_to(probe.hop, [])
     readings[probe.hop - 1].push(Reading {
@@ -129,6 +174,8 @@ fn Leg.of(history: History, positions: [Size], route: Route, target: Size) -> Le
       load: probe.load,
       fate: fate_of(probe, route),
     })
+
+    prove identical(positions[..done + 1][..done], positions[..done])
   }
 
   path = List.filled_by(readings.size, at => route.address_at(Hop(at + 1)))
@@ -136,6 +183,9 @@ fn Leg.of(history: History, positions: [Size], route: Route, target: Size) -> Le
 }
 
 fn fate_of(probe: Probe, route: Route) -> Fate {
+  claim (result is :waiting) == (probe.outcome is :waiting)
+  claim (result is :lost) == (probe.outcome is :lost)
+
   match probe.outcome {
     :waiting => :waiting
     :lost => :lost
@@ -154,6 +204,7 @@ fn add_stops(edit stops: List<Stop>, legs: [Leg], targets: [Size], depth: Size) 
 
   claim (old stops).size <= stops.size and identical(stops[..(old stops).size], (old stops)[..])
   claim is_tree(stops[(old stops).size..])
+  claim every stop in stops[(old stops).size..] { stop.counts_its_readings() }
   claim every stop in stops[(old stops).size..] {
     stop.path.size > depth
       and targets.size > 0
@@ -178,6 +229,7 @@ fn add_stops(edit stops: List<Stop>, legs: [Leg], targets: [Size], depth: Size) 
   for at, group in groups {
     invariant start <= stops.size and identical(stops[..start], (old stops)[..])
     invariant is_tree(stops[start..])
+    invariant every stop in stops[start..] { stop.counts_its_readings() }
     invariant every stop in stops[start..] {
       stop.path.size > depth
         and targets.size > 0
@@ -240,6 +292,8 @@ proof fn branch_keeps_tree(tree: [Stop], head: Stop, rest: [Stop]) {
 
 fn merged_stop(legs: [Leg], targets: [Size], depth: Size, branch: Branch) -> Stop {
   claim result.path == legs[targets[0]].path[..depth + 1]
+  claim result.readings == targets.flat_map(target => legs[target].readings[depth])
+  claim result.counts_its_readings()
 
   var readings = List<Reading>(), zone = Zone.beyond
   for target in targets {

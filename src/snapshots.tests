@@ -1,3 +1,5 @@
+import time
+import ./entries { Load }
 import ./helpers { address_of, latest, scripted }
 import ./ledger { Counts }
 
@@ -43,6 +45,17 @@ test "a changed path starts from nothing, even at the stops that it keeps" {
   expect before.stops[2].total.counts == Counts { answered: 1, lost: 49 }
 }
 
+test "a stop that ignored probes on one path starts afresh on the next" {
+  history = scripted(120, second => match second {
+    0 => "abcx"
+    1..=59 => "a*cx"
+    else => "abdx"
+  })
+
+  expect Snapshot.of(history, Period { end: 1m, length: 1m }).stops[1].ignores_probes
+  expect not latest(history).stops[1].ignores_probes
+}
+
 test "a longer path isn't extra delay, but the same path getting slower is" {
   rerouted = latest(scripted(20, second => if second < 10 { "abx" } else { "aCX" }))
   expect rerouted.stops[2].total.average_extra() == 0ms
@@ -84,4 +97,155 @@ test "periods that follow one another count every probe once" (
   }
 
   expect history.ledger.counts.sent() == sweeps.sum(sweep => sweep.paths.replace(" ", "").size)
+}
+
+// What follows is a slow model of a period, which knows only the probes that the test has sent.
+type TargetName = red | green | blue
+type Router = Int where 1 <= it <= 3
+type Milliseconds = Int where 1 <= it <= 9
+type Pause = Int where 0 <= it <= 6
+data Answer { router: Router, ms: Milliseconds }
+type Answers = List<Answer?> where it.size <= 4
+
+// `reply` is to the probe that was sent that many before the latest.
+type Step = sweep(TargetName, Answers) | reply(Pause, Answer) | load(Load) | wait(Pause)
+
+data Sent { target: TargetName, hop: Int, second: Int, load: Load?, answer: Answer? = none }
+data Model { log: Text = "", sent: List<Sent> = [], now: Int = 0, load: Load? = none }
+
+fn Model.write(edit self, event: Str) {
+  @log.add("{time.format(Moment.from_seconds(@now))} {event}\n")
+}
+
+fn Model.reply(edit self, id: Int, answer: Answer) {
+  @write("reply {id} 10.0.0.{answer.router} {answer.ms}")
+  if @sent[id].answer is none and @now - @sent[id].second <= 5 { @sent[id].answer = answer }
+}
+
+fn Model.apply(edit self, step: Step) {
+  match step {
+    :sweep(target, answers) => for at, answer in answers {
+      @write("sent {@sent.size} {target.name} {at + 1}")
+      @sent.push(Sent { target, hop: at + 1, second: @now, load: @load })
+      if answer is some(given) { @reply(@sent.size - 1, given) }
+    }
+    :reply(back, answer) => if back < @sent.size { @reply(@sent.size - 1 - back, answer) }
+    :load(load) => {
+      @load = load
+      @write("load {load.name}")
+    }
+    :wait(seconds) => {
+      @now += seconds
+      @write("network home 192.168.0.0/16")  // Only a line can move the log's clock.
+    }
+  }
+}
+
+fn routers_at(probes: [Sent], hop: Int) -> List<Router> {
+  probes.filter(probe => probe.hop == hop).filter_map(probe => probe.answer?.router)
+}
+
+fn took_another_path(sweep: [Sent], earlier: [Sent]) -> Bool {
+  sweep.any(probe => {
+    router = probe.answer?.router else return false
+    if routers_at(earlier, probe.hop).first() is some(known) { return known != router }
+    earlier.any(
+      other => other.answer?.router == router and not routers_at(sweep, other.hop).has(router)
+    )
+  })
+}
+
+// One target's probes, cut wherever its path changed.
+fn Model.runs_of(self, target: TargetName) -> List<List<Sent>> {
+  var sweeps = List<List<Sent>>(), runs = List<List<Sent>>()
+  for probe in @sent.filter(probe => probe.target == target) {
+    if probe.hop == 1 { sweeps.push([]) }
+    sweeps[sweeps.size - 1].push(probe)
+  }
+
+  for sweep in sweeps {
+    if runs.is_empty() or took_another_path(sweep, runs[runs.size - 1]) { runs.push([]) }
+    runs[runs.size - 1].extend(sweep)
+  }
+
+  runs
+}
+
+// A probe, with the path of the stop where it's counted.
+data Counted { path: List<Addr?>, target: Text, sent: Duration, load: Load?, fate: Fate }
+
+fn Model.count_on(self, run: [Sent], probe: Sent) -> Counted {
+  path = List.filled_by(probe.hop, at => addr.parse("10.0.0.{try routers_at(run, at + 1).first()}"))
+  fate: Fate = if probe.answer is some(answer) {
+    times = run.filter(other => other.hop == probe.hop).filter_map(other => other.answer?.ms)
+    :answered(1ms * answer.ms, 1ms * (answer.ms - times.sorted()[0]))
+  } else if @now - probe.second > 5 {
+    :lost
+  } else {
+    :waiting
+  }
+
+  Counted { path, target: probe.target.name, sent: 1s * probe.second, load: probe.load, fate }
+}
+
+fn Model.counted_between(self, start: Int, end: Int) -> List<Counted> {
+  var counted = List<Counted>()
+  for target in TargetName.all {
+    runs = @runs_of(target)
+    run = runs.last_where(run => run.any(probe => start <= probe.second < end)) else continue
+    for probe in run {
+      if start <= probe.second < end { counted.push(@count_on(run, probe)) }
+    }
+  }
+
+  counted
+}
+
+fn counts_of(probes: [Counted]) -> Counts {
+  Counts {
+    answered: probes.count(probe => probe.fate is :answered(_, _)),
+    lost: probes.count(probe => probe.fate is :lost),
+    waiting: probes.count(probe => probe.fate is :waiting),
+  }
+}
+
+fn check_stop(snapshot: Snapshot, stop: Stop, expected: [Counted]) {
+  found = stop.readings.map(reading => Counted {
+    path: stop.path,
+    target: snapshot.targets[reading.target].name,
+    sent: reading.sent,
+    load: reading.load,
+    fate: reading.fate,
+  })
+
+  expect found.group_by(probe => probe.target) == expected.group_by(probe => probe.target)
+  expect Set.of(stop.targets.map(target => snapshot.targets[target].name))
+    == Set.of(expected.map(probe => probe.target))
+  expect stop.total.counts == counts_of(expected)
+  expect stop.busy.counts == counts_of(expected.filter(probe => probe.load == :busy))
+  expect stop.idle.counts == counts_of(expected.filter(probe => probe.load == :idle))
+}
+
+test "each probe is counted at its own stop, on its own path and under its own load" (
+  steps: List<Step>,
+  seconds: Seconds,
+) {
+  var model = Model {}
+  model.apply(:wait(0))
+  for step in steps { model.apply(step) }
+
+  history = History.of(model.log)
+  for end in 1..=model.now + 1 {
+    snapshot = Snapshot.of(history, Period { end: 1s * end, length: 1s * seconds })
+    counted = model.counted_between(end - seconds, end)
+    by_stop = counted.group_by(probe => probe.path)
+    expect snapshot.stops.size == by_stop.size
+    for path, expected in by_stop {
+      stop = snapshot.stops.first_where(stop => stop.path == path) else panic("a stop is missing")
+      check_stop(snapshot, stop, expected)
+    }
+
+    in_period = model.sent.count(probe => end - seconds <= probe.second < end)
+    expect snapshot.on_earlier_paths.counts.sent() == in_period - counted.size
+  }
 }

@@ -53,7 +53,16 @@ pub fn Tally.add(edit self, fate: Fate) {
   }
 }
 
+// True if this counts each of these readings once, under its own fate, and nothing else.
+pub spec fn Tally.counts_just(self, readings: [Reading]) -> Bool {
+  @counts.answered == readings.count(reading => reading.fate is :answered(_, _))
+    and @counts.lost == readings.count(reading => reading.fate is :lost)
+    and @counts.waiting == readings.count(reading => reading.fate is :waiting)
+}
+
 pub fn Tally.of(readings: [Reading], includes: fn(Reading) -> Bool) -> Tally {
+  claim result.counts_just(readings.filter(includes))
+
   var tally = Tally {}
   for reading in readings {
     if includes(reading) { tally.add(reading.fate) }
