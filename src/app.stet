@@ -7,9 +7,6 @@ import ./snapshots { Period }
 const lengths = [1m, 2m, 5m, 15m, 1h]
 const usual_length = 2m
 
-// An arrow key moves a period by this part of its length.
-const steps_per_period = 4
-
 // How the last attempt to read the log went.
 pub type Reading = up_to_date | behind(percent: Int) | failed(Text)
 
@@ -83,13 +80,12 @@ pub fn App.go_to_start(edit self) { @move_end_to(0s) }
 
 // During a comparison this moves the calm period, and otherwise the shown one.
 pub fn App.step(edit self, direction: Direction) {
-  distance = @period().length / steps_per_period
   if not @is_comparing {
-    return @move_end_to(@period().end + distance * direction.sign)
+    return @move_end_to(@period().end + search.step(@period().length, direction))
   }
 
   from = if @calm is some(calm) { calm.snapshot.period } else { @period() }
-  if search.step_around(@history, from, @period(), direction, distance) is some(period) {
+  if search.step_around(@history, from, @period(), direction) is some(period) {
     @calm = search.look_at(@history, period)
   } else {
     @notice = "The log has no {direction.name} period to compare with."

@@ -129,7 +129,7 @@ test "a later calm on the same path is better than an earlier one on another" {
   app.go_to_start()
   app.jump_to_incident(:later)
   app.toggle_comparison()
-  expect app.calm_end() == 360
+  expect app.calm_end() == 359 and app.calm?.snapshot.period.start() == 4m
 }
 
 test "the calm period can be moved, but never into the incident or out of the log" {
@@ -144,4 +144,17 @@ test "the calm period can be moved, but never into the incident or out of the lo
   expect ends == [209, 239, 479, 239]
   for _ in 0..20 { app.step(:earlier) }
   expect app.calm_end() == 29 and app.notice.contains("no earlier period")
+}
+
+test "a calm period that an end of the log has cut short grows back when it's moved away" {
+  (out, back) = each((Direction.earlier, Direction.later), (Direction.later, Direction.earlier))
+  var app = with_incident()
+  app.jump_to_incident(:earlier)
+  app.hear("1970-01-01T00:10:10Z load idle")
+  app.toggle_comparison()
+  for _ in 0..20 { app.step(out) }
+  expect app.calm?.snapshot.period.length.seconds() == if out is :earlier { 29 } else { 11 }
+  for _ in 0..4 { app.step(back) }
+  expect app.calm?.snapshot.period.length == 2m
+  expect app.calm_end() == if out is :earlier { 149 } else { 599 }
 }

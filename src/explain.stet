@@ -131,5 +131,5 @@ pub fn comparison(incident: Diagnosis, other: Diagnosis) -> List<Text> {
 // Says when a snapshot is from, as in "2 min up to 2027-01-07 20:04:00 UTC".
 pub fn period(snapshot: Snapshot) -> Text {
   end = snapshot.stamp else return "Nothing in the log yet"
-  "{snapshot.period.length / 1m} min up to {time.date(end)} {wording.clock(end)} UTC"
+  "{wording.minutes(snapshot.period.length)} up to {time.date(end)} {wording.clock(end)} UTC"
 }

@@ -23,8 +23,8 @@ test "a report gives the verdict, the reasons, the calm period and the numbers" 
     Some stops ignore test messages but pass traffic on, as later stops show. That
     alone isn't a fault, and it's seen at 198.51.100.1 (hop 3).
 
-    Compared with the calm 2 min up to 1970-01-01 00:01:59 UTC. At 198.51.100.2
-    (hop 4), loss was 0% then, and 49% in the incident.
+    Compared with the calm 1 min 59 s up to 1970-01-01 00:01:59 UTC. At
+    198.51.100.2 (hop 4), loss was 0% then, and 49% in the incident.
 
     Test messages in this period: 1,080 sent = 780 answered + 284 lost + 16
     waiting.

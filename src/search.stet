@@ -3,6 +3,9 @@ import ./diagnosis { Diagnosis, Finding, diagnose }
 import ./history { History }
 import ./snapshots { Period, Snapshot }
 
+// An arrow key, or the search for a calm period, moves a period by this part of its length.
+const steps_per_period = 4
+
 pub table Direction | sign: Int {
   earlier           | -1
   later             | 1
@@ -19,6 +22,10 @@ pub fn within(history: History, period: Period) -> Period {
 
 pub fn look_at(history: History, period: Period) -> Diagnosis {
   diagnose(Snapshot.of(history, period))
+}
+
+pub fn step(length: Duration, direction: Direction) -> Duration {
+  length / steps_per_period * direction.sign
 }
 
 // Returns none at the end of the log.
@@ -79,25 +86,44 @@ fn severity(found: Diagnosis, finding: Finding) -> F64 {
   amount else panic("a stop is only blamed on evidence")
 }
 
-// The period of the same length that directly adjoins this one, if any of it is in the log.
-fn adjoining(history: History, period: Period, direction: Direction) -> Period? {
-  next = Period { ..period, end: period.end + period.length * direction.sign }
-  if is_in_log(history, next) { next } else { none }
+fn edge_of(period: Period, side: Direction) -> Duration {
+  if side is :earlier { period.start() } else { period.end }
 }
 
-fn is_in_log(history: History, period: Period) -> Bool {
-  period.end > 0s and period.start() < latest_end(history)
+// The period that lies on one side of `edge`, cut short if it reaches an end of the log. Returns
+// none if there's too little left to draw.
+fn beside(history: History, edge: Duration, side: Direction, length: Duration) -> Period? {
+  (from, to) = if side is :earlier { (edge - length, edge) } else { (edge, edge + length) }
+  (start, end) = (max(from, 0s), min(to, latest_end(history)))
+  if end - start < 1s { none } else { Period { end, length: end - start } }
+}
+
+// True if all of the period is in the log, and none of it is in the incident.
+pub spec fn can_compare(history: History, period: Period, incident: Period) -> Bool {
+  0s <= period.start() < period.end <= latest_end(history)
+    and (period.end <= incident.start() or incident.end <= period.start())
 }
 
 // Finds a calm period outside the incident. One on the same paths is best, and then one without
 // even slight trouble. Among equals it takes the nearest before the incident, or else the nearest
 // after.
 pub fn calm_period(history: History, incident: Snapshot) -> Diagnosis? {
+  claim if result is some(calm) {
+    calm.findings.is_empty() and can_compare(history, calm.snapshot.period, incident.period)
+  }
+
   var best: Diagnosis? = none
-  for direction in Direction.all {
-    var period = incident.period
-    while adjoining(history, period, direction) is some(next) {
-      period = next
+  length = incident.period.length
+  for side in Direction.all {
+    var edge = edge_of(incident.period, side)
+    while beside(history, edge, side, length) is some(period) {
+      invariant if side is :earlier {
+        edge <= incident.period.start()
+      } else {
+        edge >= incident.period.end
+      }
+
+      edge += step(length, side)
       candidate = look_at(history, period)
       if not candidate.is_calm() { continue }
       merits = merits_of(candidate, incident)
@@ -115,19 +141,26 @@ fn merits_of(candidate: Diagnosis, incident: Snapshot) -> (Bool, Bool) {
   (has_same_paths, candidate.verdict is not :slight)
 }
 
-// Moves a period by `distance`, and on past the incident if they would overlap. Returns none if
-// that leaves the log.
+// Moves the period that an incident is compared with by a step, and on past the incident if they
+// would overlap. Returns none if that leaves the log.
 pub fn step_around(
   history: History,
   from: Period,
   incident: Period,
   direction: Direction,
-  distance: Duration,
 ) -> Period? {
-  next = Period { ..from, end: from.end + distance * direction.sign }
-  if next.start() < incident.end and incident.start() < next.end {
-    return adjoining(history, incident, direction)
+  claim if result is some(period) { can_compare(history, period, incident) }
+
+  (side, near_edge) = if from.end <= incident.start() {
+    (Direction.earlier, from.end)
+  } else {
+    (Direction.later, from.start())
   }
 
-  if is_in_log(history, next) { next } else { none }
+  edge = near_edge + step(incident.length, direction)
+  if (edge - edge_of(incident, side)) * side.sign < 0s {
+    return beside(history, edge_of(incident, direction), direction, incident.length)
+  }
+
+  beside(history, edge, side, incident.length)
 }

@@ -86,7 +86,7 @@ test "c sets the incident beside a calm period, but not across a change of path"
   }))
 
   screen = screen_after(edit app, "c")
-  expect screen.contains("Compared with the calm 2 min up to 1970-01-01 00:01:59 UTC.")
+  expect screen.contains("Compared with the calm 1 min 59 s up to 1970-01-01 00:01:59 UTC.")
   expect screen.contains("""
     Hop Stop            Zone Loss: calm → this  Delay: calm → this
     › 1 192.168.1.1     home         0% →   0%        10 ms → 10 ms

@@ -29,6 +29,15 @@ pub fn milliseconds(length: Duration) -> Text {
   "{(length.float_seconds() * 1000.0).to_fixed(if length < 9950us { 1 } else { 0 })} ms"
 }
 
+// Only a period that an end of the log has cut short has seconds.
+pub fn minutes(length: Duration) -> Text {
+  match (length / 1m, length.seconds() % 60) {
+    (whole, 0) => "{whole} min"
+    (0, seconds) => "{seconds} s"
+    (whole, seconds) => "{whole} min {seconds} s"
+  }
+}
+
 // Rounding never turns some into none or all.
 pub fn percent(share: F64) -> Text {
   if 0.0 < share < 0.01 { return "<1%" }
