@@ -22,11 +22,11 @@
 - A longer copy of the log is read on from where the last one ended. Any other new contents, such as after a rotation, replace the history.
 - The tree shows each target's path as of the period's end. Probes on its earlier paths count toward no stop, even the ones that both paths share. Move back in time to see them.
 - An address that moves to a hop that was silent is a change of path too.
-- Silent stops at the same place in the tree are drawn as one. A silent stop is never the one that's blamed, and may belong to the zone on either side.
+- Silent stops at the same place in the tree are drawn as one. A silent stop is never the one that's blamed, and may belong to the zone on either side. A healthy path through it doesn't rule it out, since it may be another router on that path.
 - A stop needs 20 answered or lost probes in the period to be judged, and loss needs 3 lost probes to be trouble.
 - One set of probes is clearly worse than another if it's at least twice as bad, and 3 standard errors apart.
 - A stop that has been seen to ignore probes isn't blamed for loss again on that path. The stop after it is.
-- A later stop's replies clear a stop however few they are, and wherever in the period they came.
+- A later stop's replies clear a stop however few they are, and wherever in the period they came. It isn't blamed then, and isn't marked "or here" for loss if it ignores probes, but its zone stays open until the probes rule that out.
 - Trouble at the last stop that answers is reported as "may begin", since nothing confirms it.
 - A later stop is blamed as well if the trouble gets clearly worse there.
 - Delay that's constant for the whole life of a path looks like distance, and isn't trouble.

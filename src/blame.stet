@@ -59,11 +59,52 @@ pub fn origins(stops: [Stop], symptom: Symptom) -> List<Size> {
 }
 
 // Trouble that's first seen at `origin` may have begun sooner, behind a stop that's silent or whose
-// numbers are no clear improvement. Returns the stops where it may begin, nearest first.
-pub fn suspects(stops: [Stop], origin: Size, symptom: Symptom) -> List<Size> {
-  var found: List<Size> = [origin], at = origin
+// numbers are no clear improvement. Returns the nearest stop where it may begin.
+pub fn earliest_start(stops: [Stop], origin: Size, symptom: Symptom) -> Size {
+  require origin < stops.size
+  claim result == origin or is_beyond(stops, origin, result)
+
+  // It's a first hop, or else the probes rule out the stop before it.
+  claim if previous_stop(stops, result) is some(before) {
+    stops[before].address() is not none and is_ruled_out(stops, before, stops[origin], symptom)
+  }
+
+  var at = origin
   while previous_stop(stops, at) is some(before)
       and not is_ruled_out(stops, before, stops[origin], symptom) {
+    invariant at == origin or is_beyond(stops, origin, at)
+
+    at = before
+  }
+
+  at
+}
+
+// False for a stop that drops probes while a later one answers normally.
+pub spec fn may_be_named_for_loss(stops: [Stop], at: Int) -> Bool {
+  every later in 0..stops.size {
+    if is_beyond(stops, later, at) and stops[later].total.is_normal(:loss) {
+      not stops[at].ignores_probes and not stops[at].total.is_troubled(:loss)
+    }
+  }
+}
+
+// The stops from `earliest` to `origin` that are named as where trouble may begin, nearest first.
+pub fn suspects(stops: [Stop], earliest: Size, origin: Size, symptom: Symptom) -> List<Size> {
+  require origin < stops.size
+  claim result.last() == origin
+  claim every at in result {
+    at == origin or (earliest <= at and is_beyond(stops, origin, at))
+  }
+
+  claim every at in result {
+    if symptom is :loss and at != origin { may_be_named_for_loss(stops, at) }
+  }
+
+  var found: List<Size> = [origin], at = origin
+  while previous_stop(stops, at) is some(before) and before >= earliest {
+    invariant at == origin or is_beyond(stops, origin, at)
+
     at = before
     if not (symptom is :loss and only_ignores_probes(stops, at)) { found.insert(0, at) }
   }
@@ -71,11 +112,18 @@ pub fn suspects(stops: [Stop], origin: Size, symptom: Symptom) -> List<Size> {
   found
 }
 
-// Such a stop isn't even named as a suspect, however little is known about the ones around it.
+// Such a stop isn't even named as a suspect, however little is known about the ones around it. That
+// doesn't rule out its zone: the later stop may have been lucky, or be behind another silent
+// router.
 fn only_ignores_probes(stops: [Stop], at: Size) -> Bool {
+  require at < stops.size
+  claim result or may_be_named_for_loss(stops, at)
+
+  stop = stops[at]
+  drops_probes = stop.ignores_probes or stop.total.is_troubled(:loss)
   later_stops(stops, at).any(later => {
     later.total.is_normal(:loss)
-      and (stops[at].ignores_probes or stops[at].total.is_clearly_worse(later.total, :loss))
+      and (drops_probes or stop.total.is_clearly_worse(later.total, :loss))
   })
 }
 
@@ -88,8 +136,9 @@ fn is_ruled_out(stops: [Stop], at: Size, origin: Stop, symptom: Symptom) -> Bool
   if origin.total.is_clearly_worse(own, symptom) { return true }
 
   // A stop that ignores probes can still be ruled out by another path through it.
-  is_neglectful =
-    (symptom is :loss and stops[at].ignores_probes) or own.is_clearly_worse(origin.total, symptom)
+  is_neglectful = (symptom is :loss
+      and (stops[at].ignores_probes or only_ignores_probes(stops, at)))
+    or own.is_clearly_worse(origin.total, symptom)
   is_neglectful
     and later_stops(stops, at).any(later => origin.total.is_clearly_worse(later.total, symptom))
 }

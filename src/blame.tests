@@ -4,7 +4,8 @@ import ./helpers { address_of, latest, scripted }
 fn blamed(symptom: Symptom, seconds: Int = 120, paths: fn(Int) -> Text) -> List<Text> {
   stops = latest(scripted(seconds, paths), 1s * seconds).stops
   origins(stops, symptom).map(origin => {
-    suspects(stops, origin, symptom).map(at => letter_of(stops[at])).join("")
+    earliest = earliest_start(stops, origin, symptom)
+    suspects(stops, earliest, origin, symptom).map(at => letter_of(stops[at])).join("")
   })
 }
 
@@ -97,4 +98,13 @@ test "a stop that ignores probes isn't a suspect when another path through it is
 
   expect found == ["ax"]
   expect blamed_when(:loss, "a*xy a*z", "a*** a*z") == ["x"]
+}
+
+test "a stop that ignores probes isn't a suspect when a later one has answered its only probe" {
+  found = blamed(:loss, second => match second {
+    119 => "abxy abz"
+    else => if second % 2 == 0 { "abxy" } else { "a***" }
+  })
+
+  expect found == ["x"]
 }

@@ -14,6 +14,8 @@ pub data Finding {
   // The stop that's blamed, and the stops where the trouble may begin, which end with that one.
   origin: Size,
   suspects: List<Size>,
+  // The nearest stop that isn't ruled out. It's left out of the suspects if it only ignores probes.
+  earliest: Size,
   nearest: Zone,
   farthest: Zone,
   load_link: LoadLink,
@@ -32,6 +34,14 @@ spec fn answers_normally(stop: Stop) -> Bool {
   stop.total.counts.answered > 0 and stop.total.counts.lost * 49 <= stop.total.counts.answered
 }
 
+spec fn drops_probes(stop: Stop) -> Bool {
+  counts = stop.total.counts
+  stop.ignores_probes
+    or (counts.answered + counts.lost >= 20
+      and counts.lost >= 3
+      and counts.lost * 19 >= counts.answered)
+}
+
 pub fn diagnose(take snapshot: Snapshot) -> Diagnosis {
   proved require is_tree(snapshot.stops)
   claim identical(result.snapshot, old snapshot)
@@ -42,6 +52,19 @@ pub fn diagnose(take snapshot: Snapshot) -> Diagnosis {
     every later in result.snapshot.stops {
       if finding.symptom is :loss and goes_through(later, result.snapshot.stops[finding.origin]) {
         not answers_normally(later)
+      }
+    }
+  }
+
+  // Nor is a stop that ignores probes so much as a suspect then.
+  claim every finding in result.findings {
+    every at in finding.suspects {
+      every later in result.snapshot.stops {
+        if finding.symptom is :loss
+            and drops_probes(result.snapshot.stops[at])
+            and goes_through(later, result.snapshot.stops[at]) {
+          not answers_normally(later)
+        }
       }
     }
   }
@@ -57,12 +80,13 @@ fn findings_of(stops: [Stop], symptom: Symptom) -> List<Finding> {
 }
 
 fn finding_at(stops: [Stop], origin: Size, symptom: Symptom) -> Finding {
-  suspects = blame.suspects(stops, origin, symptom)
+  earliest = blame.earliest_start(stops, origin, symptom)
+  suspects = blame.suspects(stops, earliest, origin, symptom)
   load_link = load_link_of(stops[origin], symptom)
-  var nearest = stops[suspects[0]].zone, farthest = stops[origin].zone
+  var nearest = stops[earliest].zone, farthest = stops[origin].zone
 
   // When the home fills its own line, the queue first shows at the provider's end of it.
-  if previous_stop(stops, suspects[0]).map(at => stops[at].zone) is none | some(:home) {
+  if previous_stop(stops, earliest).map(at => stops[at].zone) is none | some(:home) {
     if load_link is :only_when_busy | :maybe_when_busy { nearest = :home }
     if load_link is :only_when_busy { farthest = :home }
   }
@@ -71,7 +95,7 @@ fn finding_at(stops: [Stop], origin: Size, symptom: Symptom) -> Finding {
     later.address() is not none and later.total.evidence(symptom) > 0
   })
 
-  Finding { symptom, origin, suspects, nearest, farthest, load_link, is_confirmed }
+  Finding { symptom, origin, suspects, earliest, nearest, farthest, load_link, is_confirmed }
 }
 
 fn load_link_of(stop: Stop, symptom: Symptom) -> LoadLink {

@@ -1,3 +1,4 @@
+import ./explain
 import ./helpers { latest, scripted, simulated }
 import ./sample { Conditions, Fault, Router }
 
@@ -43,7 +44,7 @@ test "loss that's barely trouble may be missed or placed vaguely, but not wrongl
   fault = Fault { at: link.router, loss: each(0.03, 0.05, 0.08) }
   for seed in 1..=10 {
     for finding in after([(2m, Conditions { faults: [fault] })], seed).findings {
-      expect Int(finding.nearest) <= Int(link.zone) <= Int(finding.farthest)
+      expect may_be_in(finding, link.zone)
     }
   }
 }
@@ -131,4 +132,15 @@ test "some loss in the home doesn't hide a break farther away" {
   found = after([(2m, Conditions { faults })])
   expect places(found) == [(:loss, :home, :home), (:loss, :beyond, :beyond)]
   expect found.findings.all(finding => found.role(finding.origin, :loss) == :origin)
+}
+
+test "a healthy path doesn't rule out a silent stop, which may be another router on that path" {
+  found = of_script(60, second => if second < 10 { "ab*xy ab*z" } else { "ab*** ab*z" })
+  expect places(found) == [(:loss, :provider, :beyond)]
+  expect found.role(2, :loss) == :silent
+  expect explain.reasons(found)[0].ends_with("The probes can't rule out that it begins sooner.")
+}
+
+fn may_be_in(finding: Finding, zone: Zone) -> Bool {
+  Int(finding.nearest) <= Int(zone) <= Int(finding.farthest)
 }

@@ -74,6 +74,10 @@ fn describe(snapshot: Snapshot, finding: Finding) -> Text {
 
   first_hop = snapshot.stops[finding.suspects[0]].hop()
   if first_hop < origin.hop() { text.add(" It may begin as early as hop {first_hop}.") }
+  if finding.earliest < finding.suspects[0] {
+    text.add(" The probes can't rule out that it begins sooner.")
+  }
+
   text + load_remark(finding.load_link, finding.nearest)
 }
 
