@@ -5,6 +5,7 @@
 - **When is a probe lost?** We say after 5 seconds with no reply, by the log's clock. A later reply doesn't bring it back.
 - **How much loss or delay is trouble?** The limits in README.md are our choice, and haven't been tried on real customers' logs.
 - **Does the prober keep to one path?** Every change of path starts separate statistics, even a change back. If a load balancer spreads one target's probes over several paths, that target never gathers enough probes to be judged.
+- **Will a log have some calm in it?** A stop is only seen to ignore probes, or to answer late, while the later ones are normal. If trouble past it lasts for the whole log, and its own numbers aren't clearly worse than theirs, it looks like the place where that begins, and it's blamed.
 
 ## Rules that must always hold
 1. Every probe is counted exactly once, as answered, lost or still waiting.
@@ -25,7 +26,7 @@
 - Silent stops at the same place in the tree are drawn as one. A silent stop is never the one that's blamed, and may belong to the zone on either side. A healthy path through it doesn't rule it out, since it may be another router on that path.
 - A stop needs 20 answered or lost probes in the period to be judged, and loss needs 3 lost probes to be trouble.
 - One set of probes is clearly worse than another if it's at least twice as bad, and 3 standard errors apart.
-- A stop that has been seen to ignore probes isn't blamed for loss again on that path. The stop after it is.
+- A stop that has been seen to ignore probes isn't blamed for loss again on that path. The stop after it is. The same goes for delay, at a stop that has been seen to answer late while a later one was prompt.
 - A later stop's replies clear a stop however few they are, and wherever in the period they came. It isn't blamed then, and isn't marked "or here" for loss if it ignores probes, but its zone stays open until the probes rule that out.
 - Trouble at the last stop that answers is reported as "may begin", since nothing confirms it.
 - A later stop is blamed as well if the trouble gets clearly worse there.

@@ -12,7 +12,7 @@ pub fn is_cleared(stops: [Stop], at: Size, symptom: Symptom) -> Bool {
   }
 
   // During an incident the later stops lose probes too, so only its past can speak for a stop.
-  if symptom is :loss and stops[at].ignores_probes { return true }
+  if stops[at].has_habit(symptom) { return true }
   later_stops(stops, at).any(later => {
     later.total.is_normal(symptom) or stops[at].total.is_clearly_worse(later.total, symptom)
   })
@@ -136,8 +136,8 @@ fn is_ruled_out(stops: [Stop], at: Size, origin: Stop, symptom: Symptom) -> Bool
   if origin.total.is_clearly_worse(own, symptom) { return true }
 
   // A stop that ignores probes can still be ruled out by another path through it.
-  is_neglectful = (symptom is :loss
-      and (stops[at].ignores_probes or only_ignores_probes(stops, at)))
+  is_neglectful = stops[at].has_habit(symptom)
+    or (symptom is :loss and only_ignores_probes(stops, at))
     or own.is_clearly_worse(origin.total, symptom)
   is_neglectful
     and later_stops(stops, at).any(later => origin.total.is_clearly_worse(later.total, symptom))

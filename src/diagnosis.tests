@@ -1,3 +1,5 @@
+import random
+import ./drawn { Network, Trouble }
 import ./explain
 import ./helpers { latest, scripted, simulated }
 import ./sample { Conditions, Fault, Router }
@@ -143,4 +145,29 @@ test "a healthy path doesn't rule out a silent stop, which may be another router
 
 fn may_be_in(finding: Finding, zone: Zone) -> Bool {
   Int(finding.nearest) <= Int(zone) <= Int(finding.farthest)
+}
+
+test "a lazy stop isn't blamed for delay that begins after it, or for a break there" {
+  // The provider's stop b has always put off half of its answers.
+  (later, symptom) = each(("*XY", Symptom.delay), ("***", Symptom.loss))
+  found = of_script(180, second => {
+    "a{if second % 2 == 0 { "b" } else { "B" }}{if second < 60 { "*xy" } else { later }}"
+  })
+
+  expect places(found) == [(symptom, :provider, :beyond)]
+}
+
+// The seeds are fixed, since chance can mislead any test of significance once in a while.
+test "in a drawn tree, heavy trouble is found and is never placed in a wrong zone" {
+  set_time_limit(120s)
+  symptom = each(Symptom.all)
+  var rng = random.new(each(0..65))
+  network = Network.draw(edit rng)
+  at = rng.below(network.routers.size)
+  trouble = if symptom is :loss { Trouble { at, loss: 1.0 } } else { Trouble { at, ms: 100.0 } }
+  found = diagnose(latest(network.history(trouble, edit rng)))
+  expect found.verdict == :trouble
+  for finding in found.findings {
+    expect finding.symptom == symptom and may_be_in(finding, network.routers[at].zone)
+  }
 }

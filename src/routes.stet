@@ -5,10 +5,12 @@
 import addr { Addr }
 import ./entries { Hop, Reply }
 import ./ledger { Counts, Ledger, Probe }
-import ./tallies { Tally }
+import ./tallies { Fate, Tally }
 
 // Who answers at a hop, and the quickest that they have done so.
 pub data Responder { address: Addr, best: Duration }
+
+pub data Delays { own: Tally = Tally {}, farthest: Tally = Tally {} }
 
 // One path, for as long as it stayed the same. `first` is the number of the target's probes that
 // were sent before it. A hop that has never answered has no responder.
@@ -19,6 +21,10 @@ pub data Route {
   counts: Map<Hop, Counts> = Map(),
   // The hops that have at some time been seen to lose probes while a later one answered normally.
   ignoring: Set<Hop> = Set(),
+  // Each hop's replies once they've expired, beside the farthest reply of the same sweeps.
+  delays: Map<Hop, Delays> = Map(),
+  // The hops that have at some time been seen to answer late while a later one was prompt.
+  lazy: Set<Hop> = Set(),
 }
 
 pub fn Route.address_at(self, hop: Hop) -> Addr? { @responders.get(hop)?.address }
@@ -63,6 +69,31 @@ fn Route.count_expired(edit self, probe: Probe) {
   })
 
   if is_ignoring { @ignoring.add(probe.hop) }
+}
+
+// Only replies from the same sweep are compared, or a later hop that had gone dark would make real
+// delay look like laziness.
+fn Route.compare_delays(edit self, sweep: Map<Hop, Reply>) {
+  claim @first == old @first and identical(@responders, old @responders)
+
+  last_hop = sweep.keys().max() else return
+  farthest = @fate_of_reply(last_hop, sweep[last_hop])
+  for hop, reply in sweep {
+    own = @fate_of_reply(hop, reply)
+    edit delays = @delays.get_or_insert(hop, Delays {})
+    delays.own.add(own)
+    delays.farthest.add(farthest)
+    if delays.own.is_troubled(:delay)
+        and delays.farthest.is_normal(:delay)
+        and delays.own.is_clearly_worse(delays.farthest, :delay) {
+      @lazy.add(hop)
+    }
+  }
+}
+
+pub fn Route.fate_of_reply(self, hop: Hop, reply: Reply) -> Fate {
+  best = @responders.get(hop)?.best else reply.round_trip
+  :answered(reply.round_trip, reply.round_trip - best)
 }
 
 // True if another address answers at a hop, or an address has left its hop for one that was silent.
@@ -173,6 +204,7 @@ pub fn Trace.add(edit self, position: Size, ledger: Ledger) {
     if end == @probes.size or @probes[end - 1] >= ledger.expired { return }
     place_sweep(edit @routes, @placed, sweep)
     for at in @probes[@placed..end] { @routes[@routes.size - 1].count_expired(ledger.probes[at]) }
+    @routes[@routes.size - 1].compare_delays(sweep)
     @placed = end
   }
 }

@@ -4,7 +4,7 @@ import ./entries { Hop }
 import ./history { History }
 import ./ledger { Probe }
 import ./routes { Route, Trace }
-import ./tallies { Fate, Reading, Tally }
+import ./tallies { Fate, Reading, Symptom, Tally }
 import ./zones { Zone }
 
 // The probes that were sent in `length` before `end`, on the history's steady clock.
@@ -22,8 +22,10 @@ pub data Stop {
   path: List<Addr?>,
   zone: Zone,
   branch: Branch,
-  // Whether it's known to ignore probes, from this period or any other on the same route.
+  // Whether it's known to ignore probes, or to answer them late, from this period or any other on
+  // the same route.
   ignores_probes: Bool,
+  is_lazy: Bool,
   // The targets whose paths include this stop, as positions in the snapshot's list.
   targets: List<Size>,
   readings: List<Reading>,
@@ -35,6 +37,14 @@ pub data Stop {
 pub fn Stop.hop(self) -> Size { @path.size }
 
 pub fn Stop.address(self) -> Addr? { @path[@path.size - 1] }
+
+// True if it's known to show this symptom even when the way to it is clear.
+pub fn Stop.has_habit(self, symptom: Symptom) -> Bool {
+  match symptom {
+    :loss => @ignores_probes
+    :delay => @is_lazy
+  }
+}
 
 pub spec fn Stop.counts_its_readings(self) -> Bool {
   @total.counts_just(@readings)
@@ -83,7 +93,13 @@ pub data Snapshot {
 }
 
 // One target's path at the end of a period, and the readings at each of its hops.
-data Leg { path: List<Addr?>, zones: List<Zone>, ignoring: Set<Hop>, readings: List<List<Reading>> }
+data Leg {
+  path: List<Addr?>,
+  zones: List<Zone>,
+  ignoring: Set<Hop>,
+  lazy: Set<Hop>,
+  readings: List<List<Reading>>,
+}
 
 pub fn Snapshot.of(history: History, period: Period) -> Snapshot {
   claim is_tree(result.stops) and result.period == period
@@ -179,7 +195,13 @@ fn Leg.of(history: History, positions: [Size], route: Route, target: Size) -> Le
   }
 
   path = List.filled_by(readings.size, at => route.address_at(Hop(at + 1)))
-  Leg { path, zones: zones.of_path(path, history.networks), ignoring: route.ignoring, readings }
+  Leg {
+    path,
+    zones: zones.of_path(path, history.networks),
+    ignoring: route.ignoring,
+    lazy: route.lazy,
+    readings,
+  }
 }
 
 fn fate_of(probe: Probe, route: Route) -> Fate {
@@ -189,10 +211,7 @@ fn fate_of(probe: Probe, route: Route) -> Fate {
   match probe.outcome {
     :waiting => :waiting
     :lost => :lost
-    :answered(reply) => {
-      best = route.responders.get(probe.hop)?.best else reply.round_trip
-      :answered(reply.round_trip, reply.round_trip - best)
-    }
+    :answered(reply) => route.fate_of_reply(probe.hop, reply)
   }
 }
 
@@ -306,6 +325,7 @@ fn merged_stop(legs: [Leg], targets: [Size], depth: Size, branch: Branch) -> Sto
     zone,
     branch,
     ignores_probes: targets.any(target => legs[target].ignoring.has(Hop(depth + 1))),
+    is_lazy: targets.any(target => legs[target].lazy.has(Hop(depth + 1))),
     targets,
     total: Tally.of(readings, _ => true),
     busy: Tally.of(readings, reading => reading.load == :busy),

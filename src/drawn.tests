@@ -1,0 +1,100 @@
+// Simulates networks of any shape, so that tests aren't tied to the sample's.
+import random { Rng }
+import time
+import ./history { History }
+import ./zones { Zone }
+
+// `ignores` is the share of its own probes that a router doesn't answer, and `lazy_ms` is the most
+// that it puts off an answer.
+pub data Router { parent: Size?, zone: Zone, ignores: F64 = 0.0, lazy_ms: F64 = 0.0 }
+
+// Trouble on the way into a router. `loss` is a share of the probes, and `ms` is the average delay.
+pub data Trouble { at: Size, loss: F64 = 0.0, ms: F64 = 0.0 }
+
+// A router comes after its parent, and one that has no children is a target.
+pub data Network { routers: List<Router> }
+
+// Adds a chain of routers, and returns the last one.
+pub fn Network.extend(edit self, from: Size, zones: [Zone]) -> Size {
+  var parent = from
+  for zone in zones {
+    @routers.push(Router { parent, zone })
+    parent = @routers.size - 1
+  }
+
+  parent
+}
+
+pub fn Network.new() -> Network { Network { routers: [Router { parent: none, zone: :home }] } }
+
+// Up to five paths that fork anywhere. Targets answer every probe, since one that didn't would look
+// just like loss.
+pub fn Network.draw(edit rng: Rng) -> Network {
+  var network = Network.new()
+  var forks: List<Size> = [network.extend(0, List.filled(rng.below(2), Zone.home))]
+  for _ in 0..=rng.below(5) {
+    from = forks[rng.below(forks.size)]
+    provider_hops = match network.routers[from].zone {
+      :home => 1 + rng.below(3)
+      :provider => rng.below(2)
+      :beyond => 0
+    }
+
+    far_hops = if provider_hops == 0 { 1 + rng.below(3) } else { rng.below(4) }
+    first = network.routers.size
+    target = network.extend(
+      from,
+      List.filled(provider_hops, Zone.provider) + List.filled(far_hops, Zone.beyond),
+    )
+    for at in first..target { forks.push(at) }
+  }
+
+  for at in forks {
+    network.routers[at].ignores = [0.0, 0.0, 0.0, 0.3, 0.8, 1.0][rng.below(6)]
+    if rng.chance(0.2) { network.routers[at].lazy_ms = 400.0 }
+  }
+
+  network
+}
+
+fn Network.path_to(self, at: Size) -> List<Size> {
+  if @routers[at].parent is some(parent) { @path_to(parent) + [at] } else { [at] }
+}
+
+table prefix(zone: Zone) -> Str {
+  :home     => "192.168.1"
+  :provider => "198.51.100"
+  :beyond   => "203.0.113"
+}
+
+// Probes every hop of every path once a second, for three calm minutes and then two with the
+// trouble. It takes that long to learn the habits of a router that seldom answers.
+pub fn Network.history(self, trouble: Trouble, edit rng: Rng) -> History {
+  var history = History.of("1970-01-01T00:00:00Z network provider 198.51.100.0/24")
+  var paths = List<List<Size>>()
+  var id = 0
+  for at in 0..@routers.size {
+    if not @routers.any(router => router.parent == at) { paths.push(@path_to(at)) }
+  }
+
+  for second in 0..300 {
+    stamp = time.format(Moment.from_seconds(second))
+    for target, path in paths {
+      for hop in 1..=path.size {
+        id += 1
+        history.add_line("{stamp} sent {id} target{target} {hop}")
+        router = @routers[path[hop - 1]]
+        is_hit = second >= 180 and path[..hop].has(trouble.at)
+        if rng.chance(router.ignores) or (is_hit and rng.chance(trouble.loss)) { continue }
+
+        var ms = 3.0 * F64(hop) + (2.0 + router.lazy_ms) * rng.float()
+        if is_hit { ms += trouble.ms * (0.5 + rng.float()) }
+        history.add_line(
+          "{stamp} reply {id} {prefix(router.zone)}.{path[hop - 1]} {ms.to_fixed(1)}"
+        )
+      }
+    }
+  }
+
+  history
+}
