@@ -42,6 +42,7 @@ pub fn origins(stops: [Stop], symptom: Symptom) -> List<Size> {
     if passes_trouble_on(stops, at, symptom) { not result.is_empty() }
   }
 
+  tries = candidates(stops, symptom)
   var found = List<Size>()
   for at, stop in stops {
     invariant if found.is_empty() {
@@ -50,12 +51,21 @@ pub fn origins(stops: [Stop], symptom: Symptom) -> List<Size> {
 
     if not passes_trouble_on(stops, at, symptom) { continue }
     upstream = found.last_where(origin => stop.path.starts_with(stops[origin].path))
-    if upstream.map(origin => stop.total.is_clearly_worse(stops[origin].total, symptom)) else true {
-      found.push(at)
-    }
+    is_worse =
+      upstream.map(origin => stop.total.is_clearly_worse(stops[origin].total, symptom, tries))
+    if is_worse else true { found.push(at) }
   }
 
   found
+}
+
+// How many stops might have stood out just by being the unluckiest.
+fn candidates(stops: [Stop], symptom: Symptom) -> Int {
+  count = stops.count(stop => {
+    stop.address() is not none and not stop.has_habit(symptom) and stop.total.is_troubled(symptom)
+  })
+
+  max(count, 1)
 }
 
 // Trouble that's first seen at `origin` may have begun sooner, behind a stop that's silent or whose
@@ -133,12 +143,16 @@ fn is_ruled_out(stops: [Stop], at: Size, origin: Stop, symptom: Symptom) -> Bool
   // Other targets may have been probed at other times, as when one's path has just changed.
   targets = Set.of(origin.targets)
   own = Tally.of(stops[at].readings, reading => targets.has(reading.target))
-  if origin.total.is_clearly_worse(own, symptom) { return true }
+  tries = candidates(stops, symptom)
+  if origin.total.is_clearly_worse(own, symptom, tries) { return true }
 
   // A stop that ignores probes can still be ruled out by another path through it.
   is_neglectful = stops[at].has_habit(symptom)
     or (symptom is :loss and only_ignores_probes(stops, at))
     or own.is_clearly_worse(origin.total, symptom)
+  others = later_stops(stops, at)
   is_neglectful
-    and later_stops(stops, at).any(later => origin.total.is_clearly_worse(later.total, symptom))
+    and others.any(
+      other => origin.total.is_clearly_worse(other.total, symptom, tries * others.size)
+    )
 }

@@ -171,3 +171,30 @@ test "in a drawn tree, heavy trouble is found and is never placed in a wrong zon
     expect finding.symptom == symptom and may_be_in(finding, network.routers[at].zone)
   }
 }
+
+// The provider's last router, and the first one after it on one of the paths.
+const fork = 2
+const after_fork = 3
+
+fn forking(ways: Int, ignores: F64, trouble: Trouble, seed: Int) -> Diagnosis {
+  var network = Network.new(), rng = random.new(seed)
+  _ = network.extend(0, [:provider, :provider])
+  network.routers[fork].ignores = ignores
+  for _ in 0..ways { _ = network.extend(fork, [:beyond, :beyond]) }
+  diagnose(latest(network.history(trouble, edit rng)))
+}
+
+test "loss at a fork that ignores probes isn't pinned on the unluckiest path" {
+  set_time_limit(120s)
+  (ways, runs) = each((2, 25), (20, 3))
+  found =
+    forking(ways, each(0.3, 0.8, 1.0), Trouble { at: fork, loss: each(0.1, 0.3) }, each(0..runs))
+  expect found.verdict == :trouble
+  expect found.findings.all(finding => may_be_in(finding, :provider))
+}
+
+test "loss after a fork that ignores probes is still placed exactly" {
+  set_time_limit(120s)
+  found = forking(each(2, 20), each(0.3, 0.8), Trouble { at: after_fork, loss: 0.3 }, each(0..3))
+  expect places(found) == [(:loss, :beyond, :beyond)]
+}

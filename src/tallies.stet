@@ -119,8 +119,11 @@ fn Tally.sample(self, symptom: Symptom) -> Sample {
 }
 
 // True if this is at least twice as bad as the other, and by more than chance would explain. That's
-// a z-test, with the variance of the two samples taken together.
-pub fn Tally.is_clearly_worse(self, other: Tally, symptom: Symptom) -> Bool {
+// a z-test, with the variance of the two samples taken together. If this is one of several `tries`
+// at finding a difference, the bar is raised so that a fluke is no likelier in all than in one.
+pub fn Tally.is_clearly_worse(self, other: Tally, symptom: Symptom, tries: Int = 1) -> Bool {
+  require tries >= 1
+
   if @evidence(symptom) == 0 or other.evidence(symptom) == 0 { return false }
   (worse, better) = (@sample(symptom), other.sample(symptom))
   (high, low) = (worse.sum / worse.size, better.sum / better.size)
@@ -129,5 +132,6 @@ pub fn Tally.is_clearly_worse(self, other: Tally, symptom: Symptom) -> Bool {
   squared_error = variance * (1.0 / worse.size + 1.0 / better.size)
   high > low
     and high >= 2.0 * low
-    and (high - low).powi(2) >= min_standard_errors.powi(2) * squared_error
+    and (high - low).powi(2)
+      >= (min_standard_errors.powi(2) + 2.0 * F64(tries).ln()) * squared_error
 }

@@ -41,3 +41,8 @@ test "one very slow reply isn't a clear difference" {
   spiked.add(:answered(4s, 4s))
   expect not spiked.is_clearly_worse(slowed(0ms, 120), :delay)
 }
+
+test "a difference has to be larger if it's the best of many tries" {
+  expect not losing(16, 120).is_clearly_worse(losing(0, 120), :loss, tries: 100)
+  expect losing(17, 120).is_clearly_worse(losing(0, 120), :loss, tries: 100)
+}
