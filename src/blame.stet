@@ -3,7 +3,10 @@
 // Routers answer probes only when they have time, so a stop's own numbers prove nothing. Real
 // trouble on the way to a stop also shows at every stop beyond it.
 import ./snapshots { Stop, is_beyond, later_stops, previous_stop }
-import ./tallies { Symptom, Tally }
+import ./tallies { Reading, Symptom, Tally }
+
+// A prober starts on its targets one by one, so paths that began this close began together.
+const same_start = 5s
 
 // True if a later stop shows that this one passes traffic on better than it answers probes.
 pub fn is_cleared(stops: [Stop], at: Size, symptom: Symptom) -> Bool {
@@ -142,17 +145,39 @@ fn is_ruled_out(stops: [Stop], at: Size, origin: Stop, symptom: Symptom) -> Bool
 
   // Other targets may have been probed at other times, as when one's path has just changed.
   targets = Set.of(origin.targets)
-  own = Tally.of(stops[at].readings, reading => targets.has(reading.target))
+  readings = stops[at].readings.filter(reading => targets.has(reading.target))
+  own = Tally.of(readings, _ => true)
   tries = candidates(stops, symptom)
-  if origin.total.is_clearly_worse(own, symptom, tries) { return true }
+  if is_spared(own, readings, origin, symptom, tries) { return true }
 
   // A stop that ignores probes can still be ruled out by another path through it.
   is_neglectful = stops[at].has_habit(symptom)
     or (symptom is :loss and only_ignores_probes(stops, at))
     or own.is_clearly_worse(origin.total, symptom)
   others = later_stops(stops, at)
-  is_neglectful
-    and others.any(
-      other => origin.total.is_clearly_worse(other.total, symptom, tries * others.size)
-    )
+  is_neglectful and others.any(other => {
+    // A path that began during the delay has it in its best times, and only looks prompt.
+    (symptom is :loss or other.newest_path <= origin.oldest_path + same_start)
+      and is_spared(other.total, other.readings, origin, symptom, tries * others.size)
+  })
+}
+
+// True if these readings, which add up to `total`, are clearly better than the origin's. That has
+// to hold of the time when both were probed too, or they might simply have missed the trouble.
+fn is_spared(
+  total: Tally,
+  readings: [Reading],
+  origin: Stop,
+  symptom: Symptom,
+  tries: Int,
+) -> Bool {
+  origin.total.is_clearly_worse(total, symptom, tries)
+    and tally_during(origin.readings, readings)
+      .is_clearly_worse(tally_during(readings, origin.readings), symptom, tries)
+}
+
+fn tally_during(readings: [Reading], others: [Reading]) -> Tally {
+  times = others.map(reading => reading.sent)
+  (some(first), some(last)) = (times.min(), times.max()) else return Tally {}
+  Tally.of(readings, reading => first <= reading.sent <= last)
 }

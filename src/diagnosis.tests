@@ -198,3 +198,50 @@ test "loss after a fork that ignores probes is still placed exactly" {
   found = forking(each(2, 20), each(0.3, 0.8), Trouble { at: after_fork, loss: 0.3 }, each(0..3))
   expect places(found) == [(:loss, :beyond, :beyond)]
 }
+
+test "a path that began after the trouble was over doesn't rule out its fork" {
+  // The fork b answers one probe in three. The way into it is down in the second minute.
+  found = of_script(180, second => {
+    b = if second % 3 == 0 { "b" } else { "*" }
+    match second {
+      0..=59 => "a{b}xy a{b}z"
+      60..=119 => "a*** a**"
+      else => "a{b}xy a{b}w"
+    }
+  })
+
+  expect places(found) == [(:loss, :provider, :beyond)]
+}
+
+test "a path that began during the delay doesn't rule out its fork" {
+  // The fork b is lazy. The new path's best already has the delay in it, so it looks prompt.
+  found = of_script(240, second => match second {
+    0..=59 => if second % 2 == 0 { "abxy abz" } else { "aBxy aBz" }
+    60..=89 => "aBXY aBZ"
+    else => "aBXY aBW"
+  })
+
+  expect places(found) == [(:delay, :provider, :beyond)]
+}
+
+test "a stop isn't ruled out by probes from before the later ones were probed" {
+  found = of_script(120, second => if second < 80 {
+    "ab"
+  } else if second % 4 == 0 {
+    "abxy"
+  } else {
+    "a***"
+  })
+
+  expect found.verdict == :trouble
+  expect found.findings.all(finding => may_be_in(finding, :provider))
+}
+
+test "a prompt path that's as old as the slow one rules out a lazy fork" {
+  found = of_script(240, second => {
+    b = if second % 2 == 0 { "b" } else { "B" }
+    if second < 60 { "a{b}xy a{b}z" } else { "a{b}XY a{b}z" }
+  })
+
+  expect places(found) == [(:delay, :beyond, :beyond)]
+}

@@ -28,6 +28,9 @@ pub data Stop {
   is_lazy: Bool,
   // The targets whose paths include this stop, as positions in the snapshot's list.
   targets: List<Size>,
+  // When the first and the last of those targets took their paths, which may be before the period.
+  oldest_path: Duration,
+  newest_path: Duration,
   readings: List<Reading>,
   total: Tally,
   busy: Tally,
@@ -98,6 +101,7 @@ data Leg {
   zones: List<Zone>,
   ignoring: Set<Hop>,
   lazy: Set<Hop>,
+  began: Duration,
   readings: List<List<Reading>>,
 }
 
@@ -118,13 +122,9 @@ pub fn Snapshot.of(history: History, period: Period) -> Snapshot {
       on_earlier_paths.add(fate_of(probes[at], Route { first: from }))
     }
 
-    leg = Leg.of(history, trace.probes[route_from..to], route, legs.size)
-    changed = if route_from > from {
-      history.timeline.stamp_at(probes[trace.probes[route_from]].sent)
-    } else {
-      none
-    }
-
+    began = probes[trace.probes[route.first]].sent
+    leg = Leg.of(history, trace.probes[route_from..to], route, began, legs.size)
+    changed = if route_from > from { history.timeline.stamp_at(began) } else { none }
     targets.push(Target { name, hops: leg.path.size, changed })
     legs.push(leg)
   }
@@ -157,7 +157,7 @@ spec fn readings_at(
   }
 }
 
-fn Leg.of(history: History, positions: [Size], route: Route, target: Size) -> Leg {
+fn Leg.of(history: History, positions: [Size], route: Route, began: Duration, target: Size) -> Leg {
   // A reply from another path is never counted on this one.
   proved require every at in positions {
     at < history.ledger.probes.size and route.explains(history.ledger.probes[at])
@@ -200,6 +200,7 @@ fn Leg.of(history: History, positions: [Size], route: Route, target: Size) -> Le
     zones: zones.of_path(path, history.networks),
     ignoring: route.ignoring,
     lazy: route.lazy,
+    began,
     readings,
   }
 }
@@ -320,6 +321,7 @@ fn merged_stop(legs: [Leg], targets: [Size], depth: Size, branch: Branch) -> Sto
     zone = zones.nearer(zone, legs[target].zones[depth])
   }
 
+  starts = targets.map(target => legs[target].began).sorted()
   Stop {
     path: legs[targets[0]].path[..depth + 1],
     zone,
@@ -327,6 +329,8 @@ fn merged_stop(legs: [Leg], targets: [Size], depth: Size, branch: Branch) -> Sto
     ignores_probes: targets.any(target => legs[target].ignoring.has(Hop(depth + 1))),
     is_lazy: targets.any(target => legs[target].lazy.has(Hop(depth + 1))),
     targets,
+    oldest_path: starts[0],
+    newest_path: starts[starts.size - 1],
     total: Tally.of(readings, _ => true),
     busy: Tally.of(readings, reading => reading.load == :busy),
     idle: Tally.of(readings, reading => reading.load == :idle),
