@@ -31,6 +31,7 @@
 - A stop is ruled out only by probes from the same time as the troubled ones: its own, or if it neglects probes, those of another path through it. For delay, that path mustn't be newer than the troubled one.
 - Trouble at the last stop that answers is reported as "may begin", since nothing confirms it.
 - A later stop is blamed as well if the trouble gets clearly worse there.
+- Trouble on several paths is told as one fault if it may begin at a stop that they share, and none is clearly worse. The path that places it best gives the zone, and the explanation says if a second fault farther on is possible.
 - Delay that's constant for the whole life of a path looks like distance, and isn't trouble.
 - Busy and idle probes are compared within the period. If the home was busy throughout, trouble on its line is "in the home or at the provider". So is loss that comes when it's busy but brings no delay.
 - The first hop is always the home's, and the next one outside the home is the provider's. With no `network` lines, the home also has the 192.168 addresses that follow the first hop. The provider has the private and carrier NAT addresses after those, and the /16 (or for IPv6 the /32) of the first public one.

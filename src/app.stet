@@ -1,5 +1,6 @@
 // The state of the interface, and what the user can do to it. It uses no ports.
 import ./diagnosis { Diagnosis }
+import ./faults
 import ./history { History }
 import ./search { Direction }
 import ./snapshots { Period }
@@ -100,7 +101,7 @@ pub fn App.jump_to_incident(edit self, direction: Direction) {
   }
 
   @move_end_to(found.end)
-  @selected = @shown.findings[0].origin
+  @selected = faults.of(@shown)[0].lead.origin
 }
 
 pub fn App.lengthen(edit self) {

@@ -63,7 +63,7 @@ pub fn origins(stops: [Stop], symptom: Symptom) -> List<Size> {
 }
 
 // How many stops might have stood out just by being the unluckiest.
-fn candidates(stops: [Stop], symptom: Symptom) -> Int {
+pub fn candidates(stops: [Stop], symptom: Symptom) -> Int {
   count = stops.count(stop => {
     stop.address() is not none and not stop.has_habit(symptom) and stop.total.is_troubled(symptom)
   })
@@ -160,6 +160,12 @@ fn is_ruled_out(stops: [Stop], at: Size, origin: Stop, symptom: Symptom) -> Bool
     (symptom is :loss or other.newest_path <= origin.oldest_path + same_start)
       and is_spared(other.total, other.readings, origin, symptom, tries * others.size)
   })
+}
+
+// True if one of these stops is so much worse than the other that no one fault explains both.
+pub fn differ_clearly(a: Stop, b: Stop, symptom: Symptom, tries: Int) -> Bool {
+  is_spared(a.total, a.readings, b, symptom, tries)
+    or is_spared(b.total, b.readings, a, symptom, tries)
 }
 
 // True if these readings, which add up to `total`, are clearly better than the origin's. That has

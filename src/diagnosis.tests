@@ -1,6 +1,7 @@
 import random
 import ./drawn { Network, Trouble }
 import ./explain
+import ./faults
 import ./helpers { latest, scripted, simulated }
 import ./sample { Conditions, Fault, Router }
 
@@ -166,7 +167,7 @@ test "in a drawn tree, heavy trouble is found and is never placed in a wrong zon
   at = rng.below(network.routers.size)
   trouble = if symptom is :loss { Trouble { at, loss: 1.0 } } else { Trouble { at, ms: 100.0 } }
   found = diagnose(latest(network.history(trouble, edit rng)))
-  expect found.verdict == :trouble
+  expect found.verdict == :trouble and faults.of(found).size == 1
   for finding in found.findings {
     expect finding.symptom == symptom and may_be_in(finding, network.routers[at].zone)
   }
@@ -189,7 +190,7 @@ test "loss at a fork that ignores probes isn't pinned on the unluckiest path" {
   (ways, runs) = each((2, 25), (20, 3))
   found =
     forking(ways, each(0.3, 0.8, 1.0), Trouble { at: fork, loss: each(0.1, 0.3) }, each(0..runs))
-  expect found.verdict == :trouble
+  expect found.verdict == :trouble and faults.of(found).size == 1
   expect found.findings.all(finding => may_be_in(finding, :provider))
 }
 

@@ -1,6 +1,7 @@
 // Puts a diagnosis into plain sentences.
 import time
 import ./diagnosis { Diagnosis, Finding, LoadLink }
+import ./faults { Fault }
 import ./snapshots { Snapshot, Stop }
 import ./wording { milliseconds }
 import ./zones { Zone }
@@ -18,7 +19,7 @@ pub fn headline(found: Diagnosis) -> Text {
   match found.verdict {
     :no_probes => "No probes were sent in this period."
     :too_few_probes => "There are too few probes in this period to judge."
-    :trouble => trouble_headline(found.findings)
+    :trouble => trouble_headline(faults.of(found).map(fault => fault.lead))
     :unanswered if found.is_calm() => "No trouble found, but not every target answers."
     :unanswered => "No target has answered. The line is down, or the far stops ignore probes."
     :slight => "There's slight loss or delay, too little to call trouble."
@@ -40,7 +41,8 @@ fn trouble_headline(findings: [Finding]) -> Text {
 // The reasons for the headline, most important first, with a paragraph for each.
 pub fn reasons(found: Diagnosis) -> List<Text> {
   snapshot = found.snapshot
-  var paragraphs = found.findings.map(finding => describe(snapshot, finding))
+  var paragraphs =
+    faults.of(found).map(fault => describe(snapshot, fault.lead) + describe_others(snapshot, fault))
   if snapshot.provider_is_guessed and found.findings.any(finding => finding.farthest is not :home) {
     paragraphs.push("The log doesn't name the provider's networks, so where they end is a guess.")
   }
@@ -79,6 +81,17 @@ fn describe(snapshot: Snapshot, finding: Finding) -> Text {
   }
 
   text + load_remark(finding.load_link, finding.nearest)
+}
+
+fn describe_others(snapshot: Snapshot, fault: Fault) -> Text {
+  if fault.others.is_empty() { return "" }
+  names = fault.others.map(other => located(snapshot.stops[other.origin]))
+  text = " The same fault would explain the {fault.lead.symptom.name} at {wording.listed(names)}"
+  if fault.others.any(other => Int(other.farthest) > Int(fault.lead.farthest)) {
+    "{text}, though a second one farther on isn't ruled out."
+  } else {
+    "{text}."
+  }
 }
 
 table load_remark(link: LoadLink, nearest: Zone) -> Str {

@@ -1,7 +1,7 @@
 import ./diagnosis { diagnose }
 import ./helpers { latest, scripted, simulated }
 import ./history { History }
-import ./sample { Conditions, Fault }
+import ./sample { Conditions }
 
 fn told(history: History) -> List<Text> {
   found = diagnose(latest(history))
@@ -17,7 +17,7 @@ test "loss at the provider" {
 }
 
 test "delay that the home's own traffic causes" {
-  busy = Conditions { is_busy: true, faults: [Fault { at: :access, ms: 200.0 }] }
+  busy = Conditions { is_busy: true, faults: [sample.Fault { at: :access, ms: 200.0 }] }
   expect told(simulated([(1m, Conditions {}), (1m, busy)])) == [
     "Trouble begins in the home.",
     "An extra 94 ms of delay shows at 100.64.0.1 (hop 2) and continues toward video.example,"
@@ -54,4 +54,44 @@ test "a guess at the provider is owned up to" {
 
   history.add_line("1970-01-01T00:00:10Z load idle")
   expect told(history).any(text => text.contains("where they end is a guess"))
+}
+
+// After some calm, the paths are `troubled` in every other second.
+fn told_when(usual: Str, troubled: Str) -> List<Text> {
+  told(scripted(150, second => if second >= 30 and second % 2 == 0 { troubled } else { usual }))
+}
+
+test "one fault before a silent fork is told once" {
+  expect told_when("ab*xy ab*zw", "ab*** ab***") == [
+    "Trouble begins at the provider or farther away.",
+    "Loss of 49% shows at 203.0.113.23 (hop 4) and continues toward target0. It may begin as early"
+      + " as hop 3. The same fault would explain the loss at 203.0.113.25 (hop 4).",
+  ]
+}
+
+test "the path that stays with the provider places the fault, and the doubt is owned up to" {
+  expect told_when("ab*xy ab*cd", "ab*** ab***") == [
+    "Trouble begins at the provider.",
+    "Loss of 49% shows at 198.51.100.2 (hop 4) and continues toward target1. It may begin as early"
+      + " as hop 3. The same fault would explain the loss at 203.0.113.23 (hop 4), though a second"
+      + " one farther on isn't ruled out.",
+  ]
+}
+
+test "two faults are still told as two, if their fork is clear or one is far worse" {
+  expect told_when("abxy abcd", "ab** ab**")[0]
+    == "Trouble begins at the provider, and also farther away than the provider."
+
+  unequal = scripted(150, second => {
+    if second < 30 {
+      "ab*xy ab*cd"
+    } else if second % 4 == 0 {
+      "ab*** ab***"
+    } else {
+      "ab*** ab*cd"
+    }
+  })
+
+  expect told(unequal)[0]
+    == "Trouble begins at the provider, and also at the provider or farther away."
 }
