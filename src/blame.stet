@@ -140,7 +140,7 @@ fn only_ignores_probes(stops: [Stop], at: Size) -> Bool {
   })
 }
 
-fn is_ruled_out(stops: [Stop], at: Size, origin: Stop, symptom: Symptom) -> Bool {
+pub fn is_ruled_out(stops: [Stop], at: Size, origin: Stop, symptom: Symptom) -> Bool {
   if stops[at].address() is none { return false }
 
   // Other targets may have been probed at other times, as when one's path has just changed.

@@ -1,6 +1,8 @@
 // Works out what a snapshot means: whether there's trouble, and whose it is.
 import ./blame
-import ./snapshots { Snapshot, Stop, goes_through, is_tree, later_stops, previous_stop }
+import ./snapshots {
+  Snapshot, Stop, goes_through, is_tree, later_stops, previous_stop, zones_lead_outward,
+}
 import ./tallies { Symptom, min_probes }
 import ./zones { Zone }
 
@@ -42,8 +44,22 @@ spec fn drops_probes(stop: Stop) -> Bool {
       and counts.lost * 19 >= counts.answered)
 }
 
+// True if the finding has the zone of every stop from its earliest to its origin. The exception is
+// trouble on the home's own line that comes only when the home is busy.
+spec fn leaves_out_no_zone(stops: [Stop], finding: Finding) -> Bool {
+  every at, stop in stops {
+    if at == finding.origin
+        or (finding.earliest <= at and snapshots.is_beyond(stops, finding.origin, at)) {
+      Int(finding.nearest) <= Int(stop.zone) <= Int(finding.farthest)
+        or (finding.load_link is :only_when_busy
+          and finding.nearest is :home
+          and finding.farthest is :home)
+    }
+  }
+}
+
 pub fn diagnose(take snapshot: Snapshot) -> Diagnosis {
-  proved require is_tree(snapshot.stops)
+  proved require is_tree(snapshot.stops) and zones_lead_outward(snapshot.stops)
   claim identical(result.snapshot, old snapshot)
 
   // A stop is never blamed for loss when a stop that's reached through it has answered at least 98%
@@ -69,6 +85,8 @@ pub fn diagnose(take snapshot: Snapshot) -> Diagnosis {
     }
   }
 
+  claim every finding in result.findings { leaves_out_no_zone(result.snapshot.stops, finding) }
+
   var findings = findings_of(snapshot.stops, :loss) + findings_of(snapshot.stops, :delay)
   findings.sort_by(finding => (not finding.is_confirmed, Int(finding.nearest)))
   verdict = if findings.is_empty() { verdict_without_trouble(snapshot) } else { :trouble }
@@ -80,6 +98,21 @@ fn findings_of(stops: [Stop], symptom: Symptom) -> List<Finding> {
 }
 
 fn finding_at(stops: [Stop], origin: Size, symptom: Symptom) -> Finding {
+  claim result.origin == origin and result.symptom == symptom
+  claim every at in result.suspects {
+    at < stops.size
+      and (at == origin or symptom is :delay or blame.may_be_named_for_loss(stops, at))
+  }
+
+  claim if is_tree(stops) and zones_lead_outward(stops) { leaves_out_no_zone(stops, result) }
+
+  // The stops before the earliest are left out only because the probes rule out the last of them.
+  claim result.earliest == origin or snapshots.is_beyond(stops, origin, result.earliest)
+  claim if previous_stop(stops, result.earliest) is some(before) {
+    stops[before].address() is not none
+      and blame.is_ruled_out(stops, before, stops[origin], symptom)
+  }
+
   earliest = blame.earliest_start(stops, origin, symptom)
   suspects = blame.suspects(stops, earliest, origin, symptom)
   load_link = load_link_of(stops[origin], symptom)

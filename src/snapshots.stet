@@ -79,6 +79,14 @@ pub spec fn is_tree(stops: [Stop]) -> Bool {
   }
 }
 
+pub spec fn zones_lead_outward(stops: [Stop]) -> Bool {
+  every earlier in stops {
+    every later in stops {
+      if goes_through(later, earlier) { Int(earlier.zone) <= Int(later.zone) }
+    }
+  }
+}
+
 // `hops` is the length of its path, and `changed` is when it took that path, if that was during the
 // period.
 pub data Target { name: Text, hops: Size, changed: Moment? }
@@ -105,13 +113,19 @@ data Leg {
   readings: List<List<Reading>>,
 }
 
+spec fn Leg.has_zones_in_order(self) -> Bool {
+  @zones.size == @path.size and zones.lead_outward(@zones)
+}
+
 pub fn Snapshot.of(history: History, period: Period) -> Snapshot {
-  claim is_tree(result.stops) and result.period == period
+  claim is_tree(result.stops) and zones_lead_outward(result.stops) and result.period == period
   claim every stop in result.stops { stop.counts_its_readings() }
 
   var targets = List<Target>(), legs = List<Leg>(), on_earlier_paths = Tally {}
   probes = history.ledger.probes
   for name, trace in history.traces {
+    invariant every leg in legs { leg.has_zones_in_order() }
+
     from = trace.probes.partition_point(at => probes[at].sent < period.start())
     to = trace.probes.partition_point(at => probes[at].sent < period.end)
     if from == to { continue }
@@ -165,7 +179,7 @@ fn Leg.of(history: History, positions: [Size], route: Route, began: Duration, ta
 
   // Each probe is read once, at its own hop, and with its own time, load and outcome.
   spec probes = history.ledger.probes
-  claim result.path.size == result.readings.size
+  claim result.path.size == result.readings.size and result.has_zones_in_order()
   claim every at in positions { probes[at].hop <= result.readings.size }
   claim every hop: Hop {
     if hop <= result.readings.size {
@@ -216,14 +230,23 @@ fn fate_of(probe: Probe, route: Route) -> Fate {
   }
 }
 
+spec fn has_zone_from(stop: Stop, legs: [Leg], targets: [Size]) -> Bool {
+  any target in targets {
+    legs.get(target) is some(leg) and leg.zones.get(stop.path.size - 1) == stop.zone
+  }
+}
+
 // Adds the rest of the stops for targets that share their first `depth` stops.
 fn add_stops(edit stops: List<Stop>, legs: [Leg], targets: [Size], depth: Size) {
   proved require every target in targets {
     target < legs.size and start_alike(legs[target].path, legs[targets[0]].path, depth)
   }
 
+  proved require every leg in legs { leg.has_zones_in_order() }
+
   claim (old stops).size <= stops.size and identical(stops[..(old stops).size], (old stops)[..])
-  claim is_tree(stops[(old stops).size..])
+  claim is_tree(stops[(old stops).size..]) and zones_lead_outward(stops[(old stops).size..])
+  claim every stop in stops[(old stops).size..] { has_zone_from(stop, legs, targets) }
   claim every stop in stops[(old stops).size..] { stop.counts_its_readings() }
   claim every stop in stops[(old stops).size..] {
     stop.path.size > depth
@@ -248,7 +271,8 @@ fn add_stops(edit stops: List<Stop>, legs: [Leg], targets: [Size], depth: Size) 
 
   for at, group in groups {
     invariant start <= stops.size and identical(stops[..start], (old stops)[..])
-    invariant is_tree(stops[start..])
+    invariant is_tree(stops[start..]) and zones_lead_outward(stops[start..])
+    invariant every stop in stops[start..] { has_zone_from(stop, legs, targets) }
     invariant every stop in stops[start..] { stop.counts_its_readings() }
     invariant every stop in stops[start..] {
       stop.path.size > depth
@@ -281,13 +305,17 @@ fn add_stops(edit stops: List<Stop>, legs: [Leg], targets: [Size], depth: Size) 
 // A tree stays one when it gets a branch whose first stop has a new address for its hop.
 proof fn branch_keeps_tree(tree: [Stop], head: Stop, rest: [Stop]) {
   require is_tree(tree), is_tree(rest), head.path.size > 0
-  require every stop in rest { goes_through(stop, head) }
+  require every stop in rest {
+    goes_through(stop, head) and Int(head.zone) <= Int(stop.zone)
+  }
+
+  require zones_lead_outward(tree), zones_lead_outward(rest)
   require every stop in tree {
     stop.path.size >= head.path.size
       and stop.path[head.path.size - 1] != head.path[head.path.size - 1]
   }
 
-  claim is_tree(tree + [head] + rest)
+  claim is_tree(tree + [head] + rest) and zones_lead_outward(tree + [head] + rest)
 
   whole = tree + [head] + rest
   prove every at in 0..tree.size {
@@ -314,9 +342,17 @@ fn merged_stop(legs: [Leg], targets: [Size], depth: Size, branch: Branch) -> Sto
   claim result.path == legs[targets[0]].path[..depth + 1]
   claim result.readings == targets.flat_map(target => legs[target].readings[depth])
   claim result.counts_its_readings()
+  claim has_zone_from(result, legs, targets)
+  claim every target in targets { Int(result.zone) <= Int(legs[target].zones[depth]) }
 
   var readings = List<Reading>(), zone = Zone.beyond
-  for target in targets {
+  for done, target in targets {
+    invariant if done == 0 {
+      zone is :beyond
+    } else {
+      any seen in 0..done { legs[targets[seen]].zones[depth] == zone }
+    }
+
     readings.extend(legs[target].readings[depth])
     zone = zones.nearer(zone, legs[target].zones[depth])
   }

@@ -8,6 +8,12 @@ pub fn nearer(a: Zone, b: Zone) -> Zone {
   if Int(a) <= Int(b) { a } else { b }
 }
 
+pub spec fn lead_outward(zones: [Zone]) -> Bool {
+  every later in 0..zones.size {
+    every earlier in 0..later { Int(zones[earlier]) <= Int(zones[later]) }
+  }
+}
+
 // The networks that the log has named.
 pub data Networks { home: List<Net> = [], provider: List<Net> = [] }
 
@@ -17,10 +23,16 @@ const carrier_nat = addr.parse_net("100.64.0.0/10") else panic("it's a valid net
 // Takes the address at each hop of a path. A stop that has never answered might be in the zone of
 // the stop before it or of the one after, and is given the first.
 pub fn of_path(path: [Addr?], networks: Networks) -> List<Zone> {
+  claim result.size == path.size and lead_outward(result)
+
   home_end = end_of_home(path, networks.home)
   provider_end = home_end + provider_hops(path[home_end..], networks.provider)
   var zones = List<Zone>(), zone = Zone.home
   for at, address in path {
+    invariant zones.size == at and lead_outward(zones)
+    invariant every earlier in zones { Int(earlier) <= Int(zone) }
+    invariant if zone is :beyond { at >= provider_end }
+
     if address is not none and at >= home_end {
       zone = if at < provider_end { :provider } else { :beyond }
     }
