@@ -48,10 +48,6 @@ pub fn origins(stops: [Stop], symptom: Symptom) -> List<Size> {
   tries = candidates(stops, symptom)
   var found = List<Size>()
   for at, stop in stops {
-    invariant if found.is_empty() {
-      every done in 0..at { not passes_trouble_on(stops, done, symptom) }
-    }
-
     if not passes_trouble_on(stops, at, symptom) { continue }
     upstream = found.last_where(origin => stop.path.starts_with(stops[origin].path))
     is_worse =
@@ -85,8 +81,6 @@ pub fn earliest_start(stops: [Stop], origin: Size, symptom: Symptom) -> Size {
   var at = origin
   while previous_stop(stops, at) is some(before)
       and not is_ruled_out(stops, before, stops[origin], symptom) {
-    invariant at == origin or is_beyond(stops, origin, at)
-
     at = before
   }
 

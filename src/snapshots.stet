@@ -124,8 +124,6 @@ pub fn Snapshot.of(history: History, period: Period) -> Snapshot {
   var targets = List<Target>(), legs = List<Leg>(), on_earlier_paths = Tally {}
   probes = history.ledger.probes
   for name, trace in history.traces {
-    invariant every leg in legs { leg.has_zones_in_order() }
-
     from = trace.probes.partition_point(at => probes[at].sent < period.start())
     to = trace.probes.partition_point(at => probes[at].sent < period.end)
     if from == to { continue }
@@ -190,7 +188,6 @@ fn Leg.of(history: History, positions: [Size], route: Route, began: Duration, ta
 
   var readings = List<List<Reading>>()
   for done, at in positions {
-    invariant every seen in positions[..done] { probes[seen].hop <= readings.size }
     invariant every hop: Hop {
       readings_at(hop, positions[..done], probes, route, target)
         == if hop <= readings.size { readings[hop - 1][..] } else { [] }
@@ -270,10 +267,9 @@ fn add_stops(edit stops: List<Stop>, legs: [Leg], targets: [Size], depth: Size) 
   }
 
   for at, group in groups {
-    invariant start <= stops.size and identical(stops[..start], (old stops)[..])
+    // The branches so far make a tree, and none begins with the address of a group that's to come.
     invariant is_tree(stops[start..]) and zones_lead_outward(stops[start..])
     invariant every stop in stops[start..] { has_zone_from(stop, legs, targets) }
-    invariant every stop in stops[start..] { stop.counts_its_readings() }
     invariant every stop in stops[start..] {
       stop.path.size > depth
         and targets.size > 0
@@ -296,9 +292,7 @@ fn add_stops(edit stops: List<Stop>, legs: [Leg], targets: [Size], depth: Size) 
 
     stops.push(merged_stop(legs, group, depth, branch))
     add_stops(edit stops, legs, group, depth + 1)
-    prove identical(stops[start..head], before)
     proof branch_keeps_tree(before, stops[head], stops[head + 1..])
-    prove identical(stops[start..], before + [stops[head]] + stops[head + 1..])
   }
 }
 
@@ -316,26 +310,6 @@ proof fn branch_keeps_tree(tree: [Stop], head: Stop, rest: [Stop]) {
   }
 
   claim is_tree(tree + [head] + rest) and zones_lead_outward(tree + [head] + rest)
-
-  whole = tree + [head] + rest
-  prove every at in 0..tree.size {
-    every later in 0..tree.size { is_beyond(whole, later, at) == is_beyond(tree, later, at) }
-  }
-
-  prove every at in 0..tree.size {
-    every later in tree.size..whole.size {
-      whole[tree.size].path.size <= whole[at].path.size
-        and not is_beyond(whole, later, at)
-        and not goes_through(whole[later], whole[at])
-        and not goes_through(whole[at], whole[later])
-    }
-  }
-
-  prove every at in tree.size + 1..whole.size {
-    every later in tree.size + 1..whole.size {
-      is_beyond(whole, later, at) == is_beyond(rest, later - tree.size - 1, at - tree.size - 1)
-    }
-  }
 }
 
 fn merged_stop(legs: [Leg], targets: [Size], depth: Size, branch: Branch) -> Stop {

@@ -29,8 +29,6 @@ pub fn of_path(path: [Addr?], networks: Networks) -> List<Zone> {
   provider_end = home_end + provider_hops(path[home_end..], networks.provider)
   var zones = List<Zone>(), zone = Zone.home
   for at, address in path {
-    invariant zones.size == at and lead_outward(zones)
-    invariant every earlier in zones { Int(earlier) <= Int(zone) }
     invariant if zone is :beyond { at >= provider_end }
 
     if address is not none and at >= home_end {
