@@ -56,6 +56,28 @@ test "a stop that ignored probes on one path starts afresh on the next" {
   expect not latest(history).stops[1].ignores_probes
 }
 
+test "a habit that's learned on a new path belongs to that path alone" {
+  history = scripted(120, second => {
+    if second < 30 { "abcx" } else { ["abdx", "aBdx", "a*dx"][second % 3] }
+  })
+
+  (before, after) = (Snapshot.of(history, Period { end: 30s, length: 30s }), latest(history))
+  symptom = each(Symptom.all)
+  expect after.stops[1].has_habit(symptom) and not before.stops[1].has_habit(symptom)
+}
+
+test "a stop isn't taken for lazy unless a later one is prompt" {
+  history =
+    scripted(120, second => if second == 0 { "abx" } else { ["aBX", "aBx", "aBx"][second % 3] })
+  expect not latest(history).stops[1].is_lazy
+}
+
+test "a stop knows when its oldest and newest paths began" {
+  stops = latest(scripted(60, second => if second < 20 { "abx aby" } else { "abz aby" }), 10s).stops
+  expect stops.map(stop => (stop.oldest_path, stop.newest_path))
+    == [(0s, 20s), (0s, 20s), (20s, 20s), (0s, 0s)]
+}
+
 test "a longer path isn't extra delay, but the same path getting slower is" {
   rerouted = latest(scripted(20, second => if second < 10 { "abx" } else { "aCX" }))
   expect rerouted.stops[2].total.average_extra() == 0ms
