@@ -23,9 +23,9 @@ test "loss and delay at one stop are each told" {
 test "trouble that gets worse farther on is a second fault, even if only just" {
   // Loss goes from 10% to 30%, which rules out b, but isn't enough for `differ_clearly`.
   history = scripted(150, second => match second % 10 {
-    1 => "a***"
-    2 | 3 => "ab**"
-    else => "abxy"
+    1 => "a******"
+    2 | 3 => "ab*****"
+    else => "abvwxyz"
   })
 
   expect of(diagnose(latest(history))).map(fault => fault.lead.nearest) == [:provider, :beyond]
