@@ -16,6 +16,11 @@ test "named networks take the place of the guess" {
   expect letters(path, provider: "198.18.0.0/16") == "hppbbb"
 }
 
+test "a network that's named as the provider's isn't guessed to be the home's" {
+  path = "192.168.1.1 192.168.0.1 192.168.100.1 192.168.100.2 203.0.113.1"
+  expect letters(path, provider: "192.168.100.0/24") == "hhppb"
+}
+
 test "a second router is in the home, but the same kind of address farther on isn't" {
   expect letters("192.168.1.1 192.168.0.1 198.51.100.1 203.0.113.1 192.168.0.9") == "hhpbb"
 }
