@@ -25,6 +25,15 @@ const carrier_nat = addr.parse_net("100.64.0.0/10") else panic("it's a valid net
 pub fn of_path(path: [Addr?], networks: Networks) -> List<Zone> {
   claim result.size == path.size and lead_outward(result)
 
+  // Past the first hop, no guess overrules a log that says an address is the provider's.
+  claim every at in 1..path.size {
+    if path[at] is some(address)
+        and networks.provider.any(net => net.contains(address))
+        and not networks.home.any(net => net.contains(address)) {
+      result[at] is :provider
+    }
+  }
+
   home_end = end_of_home(path, networks.home)
   provider_end = home_end + provider_hops(path[home_end..], networks.provider)
   var zones = List<Zone>(), zone = Zone.home
