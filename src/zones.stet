@@ -34,11 +34,14 @@ pub fn of_path(path: [Addr?], networks: Networks) -> List<Zone> {
     }
   }
 
-  home_end = end_of_home(path, networks.home)
+  home_end = end_of_home(path, networks)
   provider_end = home_end + provider_hops(path[home_end..], networks.provider)
   var zones = List<Zone>(), zone = Zone.home
   for at, address in path {
     invariant if zone is :beyond { at >= provider_end }
+    invariant every done in home_end..min(at, provider_end) {
+      path[done] is none or zones[done] is :provider
+    }
 
     if address is not none and at >= home_end {
       zone = if at < provider_end { :provider } else { :beyond }
@@ -52,11 +55,22 @@ pub fn of_path(path: [Addr?], networks: Networks) -> List<Zone> {
 
 // The first stop is always in the home. Other networks use the same private addresses as homes do,
 // so the home ends at the first address that isn't one of its own.
-fn end_of_home(path: [Addr?], named: [Net]) -> Size {
+fn end_of_home(path: [Addr?], networks: Networks) -> Size {
+  claim every at in 1..result {
+    if path[at] is some(address) and is_in(networks.provider, address) {
+      is_in(networks.home, address)
+    }
+  }
+
   var end = min(path.size, 1)
   for at in 1..path.size {
     address = path[at] else continue
-    is_home = if named.is_empty() { usual_home.contains(address) } else { is_in(named, address) }
+    is_home = if networks.home.is_empty() {
+      usual_home.contains(address) and not is_in(networks.provider, address)
+    } else {
+      is_in(networks.home, address)
+    }
+
     if not is_home { break }
     end = at + 1
   }
@@ -67,6 +81,10 @@ fn end_of_home(path: [Addr?], named: [Net]) -> Size {
 // How many of the stops after the home are the provider's. The first always is, and so is every one
 // up to the last that has an address of the provider's.
 fn provider_hops(path: [Addr?], named: [Net]) -> Size {
+  claim every at, stop in path {
+    if stop is some(address) and is_in(named, address) { at < result }
+  }
+
   first_public = path.find_where(stop => stop is some(address) and not is_internal(address))
     else return path.size
   networks = if named.is_empty() { guessed_network(path[first_public]) } else { named.list() }
