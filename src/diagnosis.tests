@@ -92,6 +92,23 @@ test "a busy home isn't blamed for delay that begins far from its line" {
     == [(:delay, :beyond, :beyond)]
 }
 
+test "the home isn't blamed alone for delay that its few idle probes have too" {
+  full = Conditions { is_busy: true, faults: [Fault { at: :access, ms: 600.0 }] }
+  expect places(after([(115s, full), (5s, slow_at(:access, false))]))
+    == [(:delay, :home, :provider)]
+}
+
+test "a busy home isn't blamed for delay on one path while another is prompt" {
+  // The provider's only router is silent, and the paths fork there.
+  var network = Network.new(), rng = random.new(1)
+  silent = network.extend(0, [:provider])
+  network.routers[silent].ignores = 1.0
+  slow = network.extend(silent, [:beyond])
+  _ = network.extend(silent, [:beyond])
+  history = network.history(Trouble { at: slow, ms: 100.0, is_busy: true }, edit rng)
+  expect places(diagnose(latest(history, 3m))) == [(:delay, :home, :beyond)]
+}
+
 fn of_script(seconds: Int, paths: fn(Int) -> Text) -> Diagnosis {
   diagnose(latest(scripted(seconds, paths)))
 }

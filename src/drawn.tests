@@ -9,7 +9,8 @@ import ./zones { Zone }
 pub data Router { parent: Size?, zone: Zone, ignores: F64 = 0.0, lazy_ms: F64 = 0.0 }
 
 // Trouble on the way into a router. `loss` is a share of the probes, and `ms` is the average delay.
-pub data Trouble { at: Size, loss: F64 = 0.0, ms: F64 = 0.0 }
+// With `is_busy`, the home is idle until the trouble begins and busy from then on.
+pub data Trouble { at: Size, loss: F64 = 0.0, ms: F64 = 0.0, is_busy: Bool = false }
 
 // A router comes after its parent, and one that has no children is a target.
 pub data Network { routers: List<Router> }
@@ -79,6 +80,10 @@ pub fn Network.history(self, trouble: Trouble, edit rng: Rng) -> History {
 
   for second in 0..300 {
     stamp = time.format(Moment.from_seconds(second))
+    if trouble.is_busy {
+      history.add_line("{stamp} load {if second < 180 { "idle" } else { "busy" }}")
+    }
+
     for target, path in paths {
       for hop in 1..=path.size {
         id += 1
