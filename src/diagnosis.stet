@@ -58,6 +58,17 @@ spec fn leaves_out_no_zone(stops: [Stop], finding: Finding) -> Bool {
   }
 }
 
+// Delay that shows outside the home is put down to the home alone only if that stop has answered
+// while the home was idle, and was then under 30 ms late on average.
+spec fn is_fair_to_home(stops: [Stop], finding: Finding) -> Bool {
+  origin = stops.get(finding.origin) else return false
+  if finding.symptom is :delay and finding.farthest is :home and origin.zone is not :home {
+    origin.idle.counts.answered > 0 and origin.idle.extra / origin.idle.counts.answered < 30ms
+  } else {
+    true
+  }
+}
+
 pub fn diagnose(take snapshot: Snapshot) -> Diagnosis {
   proved require is_tree(snapshot.stops) and zones_lead_outward(snapshot.stops)
   claim identical(result.snapshot, old snapshot)
@@ -86,6 +97,7 @@ pub fn diagnose(take snapshot: Snapshot) -> Diagnosis {
   }
 
   claim every finding in result.findings { leaves_out_no_zone(result.snapshot.stops, finding) }
+  claim every finding in result.findings { is_fair_to_home(result.snapshot.stops, finding) }
 
   var findings = findings_of(snapshot.stops, :loss) + findings_of(snapshot.stops, :delay)
   findings.sort_by(finding => (not finding.is_confirmed, Int(finding.nearest)))
@@ -105,6 +117,7 @@ fn finding_at(stops: [Stop], origin: Size, symptom: Symptom) -> Finding {
   }
 
   claim if is_tree(stops) and zones_lead_outward(stops) { leaves_out_no_zone(stops, result) }
+  claim is_fair_to_home(stops, result)
 
   // The stops before the earliest are left out only because the probes rule out the last of them.
   claim result.earliest == origin or snapshots.is_beyond(stops, origin, result.earliest)

@@ -190,6 +190,21 @@ test "in a drawn tree, heavy trouble is found and is never placed in a wrong zon
   }
 }
 
+// Delay on every path that comes with the home's traffic looks just like a full line.
+test "in a drawn tree, delay that comes with the home's traffic is the home's only on every path" {
+  set_time_limit(120s)
+  var rng = random.new(each(0..65))
+  network = Network.draw(edit rng)
+  at = rng.below(network.routers.size)
+  trouble = Trouble { at, ms: 150.0, is_busy: true }
+  found = diagnose(latest(network.history(trouble, edit rng), 3m))
+  expect found.verdict == :trouble
+  for finding in found.findings {
+    expect may_be_in(finding, network.routers[at].zone)
+      or (network.is_on_every_path(at) and finding.farthest is :home)
+  }
+}
+
 // The provider's last router, and the first one after it on one of the paths.
 const fork = 2
 const after_fork = 3

@@ -58,6 +58,18 @@ pub fn Network.draw(edit rng: Rng) -> Network {
   network
 }
 
+// True if every target is reached by way of this router.
+pub fn Network.is_on_every_path(self, at: Size) -> Bool { @paths().all(path => path.has(at)) }
+
+fn Network.paths(self) -> List<List<Size>> {
+  var paths = List<List<Size>>()
+  for at in 0..@routers.size {
+    if not @routers.any(router => router.parent == at) { paths.push(@path_to(at)) }
+  }
+
+  paths
+}
+
 fn Network.path_to(self, at: Size) -> List<Size> {
   if @routers[at].parent is some(parent) { @path_to(parent) + [at] } else { [at] }
 }
@@ -72,12 +84,8 @@ table prefix(zone: Zone) -> Str {
 // trouble. It takes that long to learn the habits of a router that seldom answers.
 pub fn Network.history(self, trouble: Trouble, edit rng: Rng) -> History {
   var history = History.of("1970-01-01T00:00:00Z network provider 198.51.100.0/24")
-  var paths = List<List<Size>>()
+  paths = @paths()
   var id = 0
-  for at in 0..@routers.size {
-    if not @routers.any(router => router.parent == at) { paths.push(@path_to(at)) }
-  }
-
   for second in 0..300 {
     stamp = time.format(Moment.from_seconds(second))
     if trouble.is_busy {
