@@ -128,11 +128,15 @@ fn finding_at(stops: [Stop], origin: Size, symptom: Symptom) -> Finding {
 
   earliest = blame.earliest_start(stops, origin, symptom)
   suspects = blame.suspects(stops, earliest, origin, symptom)
-  load_link = load_link_of(stops[origin], symptom)
+  var load_link = load_link_of(stops[origin], symptom)
   var nearest = stops[earliest].zone, farthest = stops[origin].zone
 
   // When the home fills its own line, the queue first shows at the provider's end of it.
   if previous_stop(stops, earliest).map(at => stops[at].zone) is none | some(:home) {
+    if load_link is :only_when_busy and spares_a_path(stops, stops[origin], symptom) {
+      load_link = :maybe_when_busy
+    }
+
     if load_link is :only_when_busy | :maybe_when_busy { nearest = :home }
     if load_link is :only_when_busy { farthest = :home }
   }
@@ -149,9 +153,24 @@ fn load_link_of(stop: Stop, symptom: Symptom) -> LoadLink {
 
   // A full queue delays probes before it drops them, so loss alone may be a coincidence.
   is_queueing = stop.busy.is_clearly_worse(stop.idle, :delay)
-  if is_queueing and stop.busy.is_clearly_worse(stop.idle, symptom) { return :only_when_busy }
+
+  // A few probes never count as trouble, however bad they are.
+  is_idle_clear = stop.idle.evidence(symptom) >= min_probes or stop.idle.is_normal(symptom)
+  if is_queueing and is_idle_clear and stop.busy.is_clearly_worse(stop.idle, symptom) {
+    return :only_when_busy
+  }
+
   if stop.busy.evidence(symptom) == 0 or stop.busy.is_normal(symptom) { return :unknown }
   :maybe_when_busy
+}
+
+// True if some stop outside the home stays normal while the home is busy. A full line spares none.
+fn spares_a_path(stops: [Stop], origin: Stop, symptom: Symptom) -> Bool {
+  stops.any(other => {
+    other.zone is not :home
+      and other.busy.is_normal(symptom)
+      and origin.busy.is_clearly_worse(other.busy, symptom, tries: stops.size)
+  })
 }
 
 fn verdict_without_trouble(snapshot: Snapshot) -> Verdict {
