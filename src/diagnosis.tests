@@ -125,6 +125,11 @@ test "loss at the last stop that answers isn't confirmed" {
   expect found.findings.map(finding => finding.is_confirmed) == [false]
 }
 
+test "a target that answers probes aimed past it doesn't confirm its own loss" {
+  found = of_script(60, second => if second % 2 == 0 { "abxxx" } else { "ab***" })
+  expect found.findings.map(finding => finding.is_confirmed) == [false]
+}
+
 test "stops that have gone dark don't confirm delay before them" {
   found = of_script(150, second => if second < 30 { "abxy" } else { "aB**" })
   expect found.findings.map(finding => (finding.symptom, finding.is_confirmed))
