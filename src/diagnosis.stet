@@ -119,6 +119,15 @@ fn finding_at(stops: [Stop], origin: Size, symptom: Symptom) -> Finding {
   claim if is_tree(stops) and zones_lead_outward(stops) { leaves_out_no_zone(stops, result) }
   claim is_fair_to_home(stops, result)
 
+  // It takes a second machine to show that trouble continues.
+  claim if result.is_confirmed {
+    any at, later in stops {
+      snapshots.is_beyond(stops, at, origin)
+        and later.address() is not none
+        and later.address() != stops[origin].address()
+    }
+  }
+
   // The stops before the earliest are left out only because the probes rule out the last of them.
   claim result.earliest == origin or snapshots.is_beyond(stops, origin, result.earliest)
   claim if previous_stop(stops, result.earliest) is some(before) {
