@@ -29,7 +29,7 @@
 - A stop that has been seen to ignore probes isn't blamed for loss again on that path. The stop after it is. The same goes for delay, at a stop that has been seen to answer late while a later one was prompt.
 - A later stop's replies clear a stop however few they are, and wherever in the period they came. It isn't blamed then, and isn't marked "or here" for loss if it ignores probes, but its zone stays open until the probes rule that out.
 - A stop is ruled out only by probes from the same time as the troubled ones: its own, or if it neglects probes, those of another path through it. For delay, that path mustn't be newer than the troubled one.
-- Trouble at the last stop that answers is reported as "may begin", since nothing confirms it.
+- Trouble at the last stop that answers is reported as "may begin", since nothing confirms it. A target that answers probes aimed past it doesn't confirm itself.
 - A later stop is blamed as well if the trouble gets clearly worse there.
 - Trouble on several paths is told as one fault if it may begin at a stop that they share, and none is clearly worse. The path that places it best gives the zone, and the explanation says if a second fault farther on is possible.
 - Delay that's constant for the whole life of a path looks like distance, and isn't trouble.

@@ -150,8 +150,11 @@ fn finding_at(stops: [Stop], origin: Size, symptom: Symptom) -> Finding {
     if load_link is :only_when_busy { farthest = :home }
   }
 
+  // A target also answers the probes that are aimed past it.
   is_confirmed = later_stops(stops, origin).any(later => {
-    later.address() is not none and later.total.evidence(symptom) > 0
+    later.address() is not none
+      and later.address() != stops[origin].address()
+      and later.total.evidence(symptom) > 0
   })
 
   Finding { symptom, origin, suspects, earliest, nearest, farthest, load_link, is_confirmed }
