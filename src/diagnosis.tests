@@ -180,6 +180,23 @@ test "a lazy stop isn't blamed for delay that begins after it, or for a break th
   expect places(found) == [(symptom, :provider, :beyond)]
 }
 
+test "an earlier incident doesn't keep a stop's habit from being learned" {
+  // There are four calm minutes between the incidents, and b neglects probes throughout.
+  (neglect, later, symptom) = each(("*", "**", Symptom.loss), ("B", "XY", Symptom.delay))
+  found = of_script(480, second => {
+    b = if second % 2 == 0 { "b" } else { neglect }
+    "a{b}{if 5 <= second < 120 or second >= 360 { later } else { "xy" }}"
+  })
+
+  expect found.role(1, symptom) != :origin
+  expect found.findings.all(finding => may_be_in(finding, :beyond))
+}
+
+test "stops that the prober gave up on don't make an outage look like a habit" {
+  found = of_script(300, second => if second < 150 { "abcdxy" } else { "a***" })
+  expect places(found) == [(:loss, :provider, :provider)]
+}
+
 // The seeds are fixed, since chance can mislead any test of significance once in a while.
 test "in a drawn tree, heavy trouble is found and is never placed in a wrong zone" {
   set_time_limit(120s)
