@@ -72,6 +72,42 @@ test "a stop isn't taken for lazy unless a later one is prompt" {
   expect not latest(history).stops[1].is_lazy
 }
 
+table Spell    | path: Str {
+  calm         | "abcx"
+  broken       | "a***"
+  broken_later | "ab**"
+  given_up     | "a*"
+  slow         | "aBCX"
+  slow_later   | "abCX"
+}
+
+type SpellSeconds = Int where 1 <= it <= 300
+type Past = List<(Spell, SpellSeconds)> where it.size <= 4
+
+test "whatever a path has been through, a stop has just the habit that it shows" (
+  past: Past,
+  habit: Symptom?,
+) {
+  var paths: List<Text> = ["abcx"]
+  for (spell, seconds) in past { paths.grow_by(seconds, spell.path) }
+  neglected = match habit {
+    none => "abcx"
+    some(:loss) => "a*cx"
+    some(:delay) => "aBcx"
+  }
+
+  for second in 0..120 {
+    paths.push(if second % 2 == 0 { "abcx" } else { neglected })
+  }
+
+  stops = latest(scripted(paths.size, second => paths[second])).stops
+  for stop in stops {
+    for symptom in Symptom.all {
+      expect stop.has_habit(symptom) == (stop.hop() == 2 and habit == symptom)
+    }
+  }
+}
+
 test "a stop knows when its oldest and newest paths began" {
   stops = latest(scripted(60, second => if second < 20 { "abx aby" } else { "abz aby" }), 10s).stops
   expect stops.map(stop => (stop.oldest_path, stop.newest_path))
