@@ -4,27 +4,19 @@
 // twice, and all of it is put on one route.
 import addr { Addr }
 import ./entries { Hop, Reply }
-import ./ledger { Counts, Ledger, Probe }
-import ./tallies { Fate, Tally }
+import ./habits { Habits }
+import ./ledger { Ledger, Probe }
+import ./tallies { Fate }
 
 // Who answers at a hop, and the quickest that they have done so.
 pub data Responder { address: Addr, best: Duration }
-
-pub data Delays { own: Tally = Tally {}, farthest: Tally = Tally {} }
 
 // One path, for as long as it stayed the same. `first` is the number of the target's probes that
 // were sent before it. A hop that has never answered has no responder.
 pub data Route {
   first: Size,
   responders: Map<Hop, Responder> = Map(),
-  // What has become of each hop's probes, once they've expired.
-  counts: Map<Hop, Counts> = Map(),
-  // The hops that have at some time been seen to lose probes while a later one answered normally.
-  ignoring: Set<Hop> = Set(),
-  // Each hop's replies once they've expired, beside the farthest reply of the same sweeps.
-  delays: Map<Hop, Delays> = Map(),
-  // The hops that have at some time been seen to answer late while a later one was prompt.
-  lazy: Set<Hop> = Set(),
+  habits: Habits = Habits.new(),
 }
 
 pub fn Route.address_at(self, hop: Hop) -> Addr? { @responders.get(hop)?.address }
@@ -55,40 +47,12 @@ fn Route.learn(edit self, sweep: Map<Hop, Reply>) {
   }
 }
 
-fn Route.count_expired(edit self, probe: Probe) {
+// Takes in a sweep whose probes have all expired.
+fn Route.learn_habits(edit self, probes: [Probe], sweep: Map<Hop, Reply>) {
   claim @first == old @first and identical(@responders, old @responders)
 
-  edit counts = @counts.get_or_insert(probe.hop, Counts {})
-  if probe.outcome is :lost { counts.lost += 1 } else { counts.answered += 1 }
-
-  own = Tally { counts }
-  if @ignoring.has(probe.hop) or not own.is_troubled(:loss) { return }
-  is_ignoring = @counts.any((hop, other) => {
-    later = Tally { counts: other }
-    hop > probe.hop and later.is_normal(:loss) and own.is_clearly_worse(later, :loss)
-  })
-
-  if is_ignoring { @ignoring.add(probe.hop) }
-}
-
-// Only replies from the same sweep are compared, or a later hop that had gone dark would make real
-// delay look like laziness.
-fn Route.compare_delays(edit self, sweep: Map<Hop, Reply>) {
-  claim @first == old @first and identical(@responders, old @responders)
-
-  last_hop = sweep.keys().max() else return
-  farthest = @fate_of_reply(last_hop, sweep[last_hop])
-  for hop, reply in sweep {
-    own = @fate_of_reply(hop, reply)
-    edit delays = @delays.get_or_insert(hop, Delays {})
-    delays.own.add(own)
-    delays.farthest.add(farthest)
-    if delays.own.is_troubled(:delay)
-        and delays.farthest.is_normal(:delay)
-        and delays.own.is_clearly_worse(delays.farthest, :delay) {
-      @lazy.add(hop)
-    }
-  }
+  @habits.add_losses(probes)
+  @habits.add_delays(Map.of_pairs(sweep.map((hop, reply) => (hop, @fate_of_reply(hop, reply)))))
 }
 
 pub fn Route.fate_of_reply(self, hop: Hop, reply: Reply) -> Fate {
@@ -126,8 +90,8 @@ spec fn has_learned(before: Route, sweep: Map<Hop, Reply>, after: Route) -> Bool
 
 // Puts the sweep that begins at probe `first` on the last route, or else on a new one.
 fn place_sweep(edit routes: List<Route>, first: Size, sweep: Map<Hop, Reply>) {
-  // A route goes on until a sweep shows a change. The next one then inherits no best time, count or
-  // ignoring hop, and the old ones stay as they were.
+  // A route goes on until a sweep shows a change. The next one then inherits no best time or
+  // habit, and the old ones stay as they were.
   claim routes.last() is some(now)
     and if (old routes).last() is some(was) and not shows_change(was, sweep) {
       has_learned(was, sweep, now)
@@ -203,8 +167,8 @@ pub fn Trace.add(edit self, position: Size, ledger: Ledger) {
     (end, sweep) = @sweep_from(@placed, ledger)
     if end == @probes.size or @probes[end - 1] >= ledger.expired { return }
     place_sweep(edit @routes, @placed, sweep)
-    for at in @probes[@placed..end] { @routes[@routes.size - 1].count_expired(ledger.probes[at]) }
-    @routes[@routes.size - 1].compare_delays(sweep)
+    expired = @probes[@placed..end].map(at => ledger.probes[at])
+    @routes[@routes.size - 1].learn_habits(expired, sweep)
     @placed = end
   }
 }

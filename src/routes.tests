@@ -74,5 +74,5 @@ test "every reply comes from the address that its route has" (sweeps: List<List<
 test "a route remembers a hop that lost probes while a later one answered" {
   sweeps: List<Str> = List.filled(30, "a*c") + List.filled(60, "***")
   (trace, ledger) = trace_of(sweeps)
-  expect trace.route_of(0, ledger).ignoring.keys() == [2]
+  expect trace.route_of(0, ledger).habits.ignoring.keys() == [2]
 }

@@ -209,8 +209,8 @@ fn Leg.of(history: History, positions: [Size], route: Route, began: Duration, ta
   Leg {
     path,
     zones: zones.of_path(path, history.networks),
-    ignoring: route.ignoring,
-    lazy: route.lazy,
+    ignoring: route.habits.ignoring,
+    lazy: route.habits.lazy,
     began,
     readings,
   }
