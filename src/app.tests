@@ -53,6 +53,24 @@ test "a jump lands on the worst of an incident, and selects where it begins" {
   expect app.notice == "There's no {direction.name} incident." and app.period().end.seconds() == 329
 }
 
+test "a jump finds an outage that ended with a change of path" {
+  var app = App.new(scripted(900, second => match second {
+    0..=429 => "abx"
+    430..=499 => "a**"
+    else => "acx"
+  }))
+
+  app.jump_to_incident(:earlier)
+  expect explain.headline(app.shown) == "Trouble begins at the provider."
+  expect app.period().end == 500s
+}
+
+test "a jump finds a short outage that's a whole number of periods back" {
+  var app = App.new(scripted(900, second => if 536 <= second < 544 { "a**" } else { "abx" }))
+  app.jump_to_incident(:earlier)
+  expect app.shown.verdict == :trouble
+}
+
 test "jumps visit each of the sample's incidents once" {
   var app = App.new(History.of(sample.log())), headlines = List<Text>()
   app.go_to_start()
