@@ -58,3 +58,32 @@ test "the calm period is the nearest clean one before, or else after" (
   expect calm_period(history, incident)?.snapshot.period.end
     == expected.map(other => 15s * other + 1m)
 }
+
+type OutageStart = Int where 120 <= it <= 360
+type OutageSeconds = Int where 6 <= it <= 200
+
+// Six seconds is 5% of a period.
+test "an outage is found once from either end of the log, wherever it falls and however it ends" (
+  start: OutageStart,
+  seconds: OutageSeconds,
+  changes_path: Bool,
+) {
+  end = start + seconds
+  history = scripted(700, second => {
+    if start <= second < end {
+      "a**"
+    } else if second >= end and changes_path {
+      "acx"
+    } else {
+      "abx"
+    }
+  })
+
+  for (direction, from) in [(Direction.later, 2m), (Direction.earlier, latest_end(history))] {
+    found = next_incident(history, look_at(history, Period { end: from, length: 2m }), direction)
+      else panic("the outage wasn't found")
+    expect found.start() < 1s * end and 1s * start < found.end
+    incident = look_at(history, found)
+    expect incident.verdict == :trouble and next_incident(history, incident, direction) is none
+  }
+}
