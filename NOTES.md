@@ -36,4 +36,5 @@
 - Busy and idle probes are compared within the period. If the home was busy throughout, trouble on its line is "in the home or at the provider". So is loss that comes when it's busy but brings no delay. Nor is the home blamed alone if its idle probes are too few to judge and aren't normal, or if another stop outside the home stays normal while it's busy.
 - The first hop is always the home's, and the next one outside the home is the provider's. With no `network home` line, the home also has the 192.168 addresses that follow the first hop, unless they're named as the provider's. With no `network provider` line, the provider has the private and carrier NAT addresses after those, and the /16 (or for IPv6 the /32) of the first public one.
 - A calm period has no trouble, reaches some target, and doesn't overlap the incident. One on the same paths is preferred, then one with no slight trouble, and then the nearest earlier one, or else the nearest later one, in steps of a quarter of its length. If it reaches an end of the log, it's cut short there, and its true length is given. A stop is compared only if it was reached by the same addresses.
+- `[` and `]` look at a period every quarter of its length, and at each one that ends where a target left a path. They can't reach a path that was left before the log was one period long.
 - `c`, `e` and `s` freeze the period first. If an explanation's name is taken, a number is added to it.

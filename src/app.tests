@@ -46,11 +46,11 @@ test "a jump lands on the worst of an incident, and selects where it begins" {
   var app = with_incident()
   app.step(:earlier)
   app.jump_to_incident(:earlier)
-  expect app.period().end.seconds() == 329 and app.selected == 1
+  expect app.period().end.seconds() == 359 and app.selected == 1
 
   direction = each(Direction.all)
   app.jump_to_incident(direction)
-  expect app.notice == "There's no {direction.name} incident." and app.period().end.seconds() == 329
+  expect app.notice == "There's no {direction.name} incident." and app.period().end.seconds() == 359
 }
 
 test "a jump finds an outage that ended with a change of path" {

@@ -6,7 +6,7 @@ import addr { Addr }
 import ./entries { Hop, Reply }
 import ./habits { Habits }
 import ./ledger { Ledger, Probe }
-import ./tallies { Fate }
+import ./tallies { Fate, min_probes }
 
 // Who answers at a hop, and the quickest that they have done so.
 pub data Responder { address: Addr, best: Duration }
@@ -204,6 +204,17 @@ pub fn Trace.route_of(self, index: Size, ledger: Ledger) -> Route {
     result.explains(ledger.probes[@probes[earlier]])
   }
 
+  latest = @latest_routes(ledger)
+  if latest.last_where(route => route.first <= index) is some(found) { return found }
+  @routes[@routes.partition_point(route => route.first <= index) - 1]
+}
+
+// The last route that's placed, and those after it as far as the replies so far tell.
+fn Trace.latest_routes(self, ledger: Ledger) -> List<Route> {
+  proved require @agrees_with(ledger)
+  claim are_routes_of(result, @probes, @probes.size, ledger.probes)
+  claim (result.first()?.first else @probes.size) == (@routes.last()?.first else 0)
+
   var latest = @routes.last_items(1).list(), next = @placed
   while next < @probes.size {
     invariant are_routes_of(latest, @probes, next, ledger.probes)
@@ -214,6 +225,25 @@ pub fn Trace.route_of(self, index: Size, ledger: Ledger) -> Route {
     next = end
   }
 
-  if latest.last_where(route => route.first <= index) is some(found) { return found }
-  @routes[@routes.partition_point(route => route.first <= index) - 1]
+  latest
+}
+
+// The times when this target left a path that had lasted long enough to be judged.
+pub fn Trace.departures(self, ledger: Ledger) -> List<Duration> {
+  proved require @agrees_with(ledger)
+
+  departures_from(@routes, @probes, ledger)
+    + departures_from(@latest_routes(ledger), @probes, ledger)
+}
+
+fn departures_from(routes: [Route], positions: [Size], ledger: Ledger) -> List<Duration> {
+  var times = List<Duration>()
+  for at in 1..routes.size {
+    (left, next) = (routes[at - 1], routes[at])
+    if next.first - left.first >= min_probes * left.responders.size {
+      times.push(ledger.probes[positions[next.first]].sent)
+    }
+  }
+
+  times
 }

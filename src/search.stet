@@ -3,7 +3,7 @@ import ./diagnosis { Diagnosis, Finding, diagnose }
 import ./history { History }
 import ./snapshots { Period, Snapshot }
 
-// An arrow key, or the search for a calm period, moves a period by this part of its length.
+// An arrow key, or a search, moves a period by this part of its length.
 const steps_per_period = 4
 
 pub table Direction | sign: Int {
@@ -28,21 +28,47 @@ pub fn step(length: Duration, direction: Direction) -> Duration {
   length / steps_per_period * direction.sign
 }
 
-// Returns none at the end of the log.
-fn neighbor(history: History, period: Period, direction: Direction) -> Diagnosis? {
-  next = within(history, Period { ..period, end: period.end + period.length * direction.sign })
+// When any target left a path, in order.
+fn departures_in(history: History) -> List<Duration> {
+  var times = List<Duration>()
+  for _, trace in history.traces { times.append(trace.departures(history.ledger)) }
+  times.sorted()
+}
+
+// The period that's a step away, or none at the end of the log. It stops short at a departure,
+// since trouble on a path doesn't show in any period that ends after the path was left.
+fn neighbor(
+  history: History,
+  departures: [Duration],
+  period: Period,
+  direction: Direction,
+) -> Diagnosis? {
+  stepped = period.end + step(period.length, direction)
+  end = match direction {
+    :earlier => {
+      before = departures[..departures.partition_point(time => time < period.end)]
+      max(stepped, before.last() else stepped)
+    }
+    :later => {
+      after = departures[departures.partition_point(time => time <= period.end)..]
+      min(stepped, after.first() else stepped)
+    }
+  }
+
+  next = within(history, Period { ..period, end })
   if (next.end - period.end) * direction.sign <= 0s { return none }
   look_at(history, next)
 }
 
 // Finds the nearest trouble that isn't just more of what `from` has.
 pub fn next_incident(history: History, from: Diagnosis, direction: Direction) -> Period? {
+  departures = departures_in(history)
   var previous = copy from
   loop {
-    current = try neighbor(history, previous.snapshot.period, direction)
+    current = try neighbor(history, departures, previous.snapshot.period, direction)
     for finding in current.findings {
       if same_trouble(previous, current, finding) is none {
-        return peak(history, current, finding, direction)
+        return peak(history, departures, current, finding, direction)
       }
     }
 
@@ -53,12 +79,13 @@ pub fn next_incident(history: History, from: Diagnosis, direction: Direction) ->
 // The first period that shows an incident may hold only its edge, so this goes on while it worsens.
 fn peak(
   history: History,
+  departures: [Duration],
   take start: Diagnosis,
   take first: Finding,
   direction: Direction,
 ) -> Period {
   var best = start, finding = first
-  while neighbor(history, best.snapshot.period, direction) is some(next)
+  while neighbor(history, departures, best.snapshot.period, direction) is some(next)
       and same_trouble(next, best, finding) is some(again)
       and severity(next, again) > severity(best, finding) {
     (best, finding) = (next, again)
