@@ -131,6 +131,27 @@ test "? shows the help, and e the explanation that s would save" {
   expect Fs.files["incident-1970-01-01-000159.txt"] == explanation.bytes
 }
 
+// Five minutes and a bad line. The provider's line is down for the last two.
+fn frozen_outage() -> App {
+  var app = App.new(scripted(300, second => if second < 180 { "abx" } else { "a**" }))
+  app.history.add_line("nonsense")
+  app.toggle_freeze()
+  app
+}
+
+fn replace_log(edit app: App, take other: History) {
+  app.history = other
+  app.log_replaced()
+}
+
+test "a frozen incident is explained from its own log after a rotation" {
+  var app = frozen_outage()
+  replace_log(edit app, History.new())
+  screen = screen_after(edit app, "e")
+  expect screen.contains("Compared with the calm 2 min up to 1970-01-01 00:02:59 UTC.")
+  expect screen.contains("Skipped 1 line.")
+}
+
 test "no run of keys breaks the screen, while the log grows or is replaced" (choices: List<u8>) {
   var app = forked(), session = ui.Session.new((60, 20), theme)
   for second, choice in choices.first_items(30) {
@@ -138,8 +159,7 @@ test "no run of keys breaks the screen, while the log grows or is replaced" (cho
     events = session.active_events()
     session.send_event(events[choice % events.size])
     if choice == 255 {
-      app.history = History.new()
-      app.log_replaced()
+      replace_log(edit app, History.new())
     } else {
       app.history.add_line("1970-01-01T00:{second + 10}:00Z sent {choice} target0 {choice % 7}")
       app.log_grew()
