@@ -152,6 +152,30 @@ test "a frozen incident is explained from its own log after a rotation" {
   expect screen.contains("Skipped 1 line.")
 }
 
+table Move | keys: Str {
+  compare  | "c"
+  earlier  | "\x1b[D"
+  later    | "\x1b[C"
+  explain  | "ee"
+  rotate   | ""
+}
+
+test "other logs never change what's said of a frozen incident" (moves: List<Move>, seconds: u8) {
+  var undisturbed = frozen_outage(), app = frozen_outage()
+  for move in moves.first_items(8) {
+    if move is :rotate { replace_log(edit app, scripted(seconds, _ => "abx")) }
+    _ = screen_after(edit undisturbed, move.keys)
+    _ = screen_after(edit app, move.keys)
+  }
+
+  expect freeze_and_explain(edit app) == freeze_and_explain(edit undisturbed)
+
+  // Once it's released, the next incident comes from the log that's there now.
+  app.toggle_freeze()
+  var fresh = App.new(app.history)
+  expect freeze_and_explain(edit app) == freeze_and_explain(edit fresh)
+}
+
 test "no run of keys breaks the screen, while the log grows or is replaced" (choices: List<u8>) {
   var app = forked(), session = ui.Session.new((60, 20), theme)
   for second, choice in choices.first_items(30) {
