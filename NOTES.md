@@ -20,7 +20,7 @@
 - If the log's clock jumps back more than 5 seconds, time carries on from where it was. A jump forward counts as an hour at most.
 - A line is read once its newline arrives. A bad line, one over 4,096 bytes, or a probe whose id is still in use is skipped, and the screen and explanations say so.
 - A late, repeated or unknown reply is counted as a stray, and changes no probe.
-- A longer copy of the log is read on from where the last one ended. Any other new contents, such as after a rotation, replace the history.
+- A longer copy of the log is read on from where the last one ended. Any other new contents, such as after a rotation, replace the history. A frozen incident is still compared and explained from its own log, until it's released.
 - The tree shows each target's path as of the period's end. Probes on its earlier paths count toward no stop, even the ones that both paths share. Move back in time to see them.
 - An address that moves to a hop that was silent is a change of path too.
 - Silent stops at the same place in the tree are drawn as one. A silent stop is never the one that's blamed, and may belong to the zone on either side. A healthy path through it doesn't rule it out, since it may be another router on that path.

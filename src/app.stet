@@ -21,6 +21,8 @@ pub type App {
   chosen_end: Duration? = none,
   // While this is true, `shown` is the incident.
   pub readonly is_frozen: Bool = false,
+  // The log that the frozen incident came from, if the file has held another since.
+  former_history: History? = none,
   // The period that the frozen incident is compared with, once there is one.
   pub readonly calm: Diagnosis? = none,
   pub readonly is_comparing: Bool = false,
@@ -46,6 +48,11 @@ pub fn App.new(take history: History) -> App {
 
 fn App.period(self) -> Period { @shown.snapshot.period }
 
+// The log that the shown period is from. A period means nothing on another log's clock.
+pub fn App.shown_history(self) -> read History {
+  if @former_history is some(former) { former } else { @history }
+}
+
 pub fn App.is_live(self) -> Bool { @chosen_end is none }
 
 // A period in the past is looked at again too, since some of its probes may have been waiting.
@@ -55,13 +62,16 @@ pub fn App.toggle_freeze(edit self) {
   @is_frozen = not @is_frozen
   @is_comparing = false
   @calm = none
+  @former_history = none
   @refresh(@period().length)
 }
 
 // Freezes the shown period, and looks for a calm one unless it has one already.
 pub fn App.freeze_with_calm(edit self) {
   @is_frozen = true
-  if @calm is none { @calm = search.calm_period(@history, @shown.snapshot) }
+  if @calm is none {
+    @calm = search.calm_period(@shown_history(), @shown.snapshot)
+  }
 }
 
 pub fn App.toggle_comparison(edit self) {
@@ -69,7 +79,8 @@ pub fn App.toggle_comparison(edit self) {
   if @is_comparing { @freeze_with_calm() }
 }
 
-pub fn App.log_replaced(edit self) {
+pub fn App.log_replaced(edit self, take former: History) {
+  if @is_frozen and @former_history is none { @former_history = former }
   @notice = "The file holds another log now, so it's being read from the top."
   @chosen_end = none
   @refresh(@period().length)
@@ -86,8 +97,8 @@ pub fn App.step(edit self, direction: Direction) {
   }
 
   from = if @calm is some(calm) { calm.snapshot.period } else { @period() }
-  if search.step_around(@history, from, @period(), direction) is some(period) {
-    @calm = search.look_at(@history, period)
+  if search.step_around(@shown_history(), from, @period(), direction) is some(period) {
+    @calm = search.look_at(@shown_history(), period)
   } else {
     @notice = "The log has no {direction.name} period to compare with."
   }

@@ -97,8 +97,7 @@ test "the selection stays on its stop when the tree changes" {
 test "another log is shown from its end" {
   var app = with_incident()
   app.go_to_start()
-  app.history = History.new()
-  app.log_replaced()
+  app.log_replaced(replace(edit app.history, History.new()))
   expect app.is_live() and app.shown.verdict == :no_probes
 }
 

@@ -15,7 +15,8 @@ const chunk_bytes = 1 << 20
 // If the file still has this much of what was read last, in the same place, it's the same log.
 const overlap_bytes = 4096
 
-pub type Change = unchanged | grew | replaced
+// `replaced` holds the history of the log that was there before.
+pub type Change = unchanged | grew | replaced(History)
 
 pub type Follower {
   pub readonly bytes_read: Int = 0,
@@ -47,8 +48,7 @@ pub fn Follower.poll(edit self, path: Path, edit history: History) -> Change {
   }
 
   self = Follower { file_size: stat.size }
-  history = History.new()
-  :replaced
+  :replaced(replace(edit history, History.new()))
 }
 
 fn Follower.add_lines(edit self, take bytes: List<u8>, edit history: History) {

@@ -35,7 +35,7 @@ test "another log is read from the top, whether it's shorter or longer" {
   count = each(0, 5, 10, 15)
   var follower = Follower.new(), history = History.new()
   _ = deliver(probes(10, 20), edit follower, edit history)
-  expect deliver(probes(50, 50 + count), edit follower, edit history) == :replaced
+  expect deliver(probes(50, 50 + count), edit follower, edit history) is :replaced(_)
   _ = follower.poll("probes.log", edit history)
   expect history.ledger.counts.sent() == count and not follower.is_behind()
 }
@@ -88,7 +88,7 @@ test "a log gives the same history however it's cut into pieces" (
   var follower = Follower.new(), history = History.new(), written = 0
   for size in sizes {
     written += size
-    expect deliver(log.bytes.first_items(written), edit follower, edit history) != :replaced
+    expect deliver(log.bytes.first_items(written), edit follower, edit history) is not :replaced(_)
   }
 
   _ = deliver(log, edit follower, edit history)

@@ -35,7 +35,7 @@ fn read_more(log: Path, edit follower: Follower, edit app: App) {
   match follower.poll(log, edit app.history) {
     :unchanged => {}
     :grew => app.log_grew()
-    :replaced => app.log_replaced()
+    :replaced(former) => app.log_replaced(former)
   }
 
   app.reading = if follower.is_behind() {

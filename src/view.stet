@@ -76,7 +76,7 @@ fn keys(edit app: App, report_folder: Path) {
 
 fn freeze_and_explain(edit app: App) -> Text {
   app.freeze_with_calm()
-  reports.write(app.shown, app.calm, wording.log_damage(app.history))
+  reports.write(app.shown, app.calm, wording.log_damage(app.shown_history()))
 }
 
 fn save_report(edit app: App, folder: Path) {

@@ -140,8 +140,7 @@ fn frozen_outage() -> App {
 }
 
 fn replace_log(edit app: App, take other: History) {
-  app.history = other
-  app.log_replaced()
+  app.log_replaced(replace(edit app.history, other))
 }
 
 test "a frozen incident is explained from its own log after a rotation" {
