@@ -38,3 +38,12 @@ test "probes still time out after the clock is set back" {
     History.of("{short_log}\n2020-01-01T00:00:00Z load idle\n2020-01-01T00:00:05Z load idle")
   expect history.ledger.counts == Counts { answered: 1, lost: 2 }
 }
+
+test "a line that's written late doesn't time out the probes that are waiting" {
+  history = History.of("""
+    2027-01-07T20:00:10.000Z sent 1 a.example 1
+    2027-01-07T20:00:04.000Z load idle
+    2027-01-07T20:00:10.020Z reply 1 192.168.1.1 20
+    """)
+  expect history.ledger.counts == Counts { answered: 1 } and history.stray_replies == 0
+}
