@@ -58,3 +58,17 @@ test "one line from the far future doesn't stop the clock" {
   timeline = after_lines_at([1000, 9_000_000_000, 1001, 1002])
   expect timeline.now == 1h + 1s and timeline.stamp_at(timeline.now) == Moment.from_seconds(1002)
 }
+
+test "lines from the past, one at a time, leave the clock as it would have been" (
+  gaps: List<(u8, u32?)>,
+) {
+  var steady: List<Int> = [0], mixed: List<Int> = [0], second = 0
+  for (gap, lateness) in gaps {
+    if lateness is some(seconds) { mixed.push(second - seconds) }
+    second += gap
+    steady.push(second)
+    mixed.push(second)
+  }
+
+  expect after_lines_at(mixed) == after_lines_at(steady)
+}
