@@ -17,7 +17,7 @@
 
 ## Other rules
 - Time is the log's own, in UTC. If the log stops, its last probes stay waiting.
-- If the log's clock jumps back more than 5 seconds, time carries on from where it was. A jump forward counts as an hour at most.
+- If the log's clock jumps back more than 5 seconds, time carries on from where it was. If it returns within 5 seconds, the lines between were only written late, and the return takes no time. Any other jump forward counts as an hour at most.
 - A line is read once its newline arrives. A bad line, one over 4,096 bytes, or a probe whose id is still in use is skipped, and the screen and explanations say so.
 - A late, repeated or unknown reply is counted as a stray, and changes no probe.
 - A longer copy of the log is read on from where the last one ended. Any other new contents, such as after a rotation, replace the history. A frozen incident is still compared and explained from its own log, until it's released.

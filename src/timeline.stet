@@ -11,6 +11,8 @@ pub const max_gap = 1h
 // From `start` on, the steady clock runs together with a log's clock that read `stamp` then.
 data Stretch { start: Duration, stamp: Moment }
 
+fn Stretch.stamp_at(self, time: Duration) -> Moment { @stamp + (time - @start) }
+
 pub type Timeline { pub readonly now: Duration = 0s, stretches: List<Stretch> = [] }
 
 pub fn Timeline.new() -> Timeline { Timeline {} }
@@ -19,6 +21,7 @@ pub fn Timeline.new() -> Timeline { Timeline {} }
 pub fn Timeline.advance(edit self, stamp: Moment) {
   claim @now >= old @now
 
+  while @undoes_jump_back(stamp) { _ = @stretches.pop() }
   if @stamp_at(@now) is some(latest) {
     step = stamp - latest
     @now += step.clamp(0s, max_gap)
@@ -28,11 +31,22 @@ pub fn Timeline.advance(edit self, stamp: Moment) {
   @stretches.push(Stretch { start: @now, stamp })
 }
 
+// True if the log has only just jumped back, and now jumps forward to the clock that it left. That
+// was a line written late, and taking it for time gone by would lose every waiting probe.
+fn Timeline.undoes_jump_back(self, stamp: Moment) -> Bool {
+  [before, current] = @stretches.last_items(2) else return false
+  (left, latest) = (before.stamp_at(@now), current.stamp_at(@now))
+  @now - current.start <= max_disorder
+    and latest < left
+    and stamp - latest > max_disorder
+    and left - stamp <= max_disorder
+}
+
 // What the log's clock read at that time. Returns none before the log's first line.
 pub fn Timeline.stamp_at(self, time: Duration) -> Moment? {
   begun = @stretches.partition_point(stretch => stretch.start <= time)
   current = try @stretches.get(begun - 1)
-  current.stamp + (time - current.start)
+  current.stamp_at(time)
 }
 
 fn after_lines_at(seconds: [Int]) -> Timeline {
