@@ -45,6 +45,15 @@ test "a changed path" {
     == ["No trouble found.", "The path to target0 changed at 00:01:01, and its numbers start then."]
 }
 
+test "the headline doesn't speak for a target whose path keeps changing" {
+  beside_healthy = scripted(120, second => ["abz abxy", "abz abw*"][second % 2])
+  expect told(beside_healthy)[0]
+    == "No trouble found, but some targets have too few probes to judge."
+
+  beside_silent = scripted(120, second => ["ab* abxy", "ab* abwy"][second % 2])
+  expect told(beside_silent)[0] == "There are too few probes in this period to judge."
+}
+
 test "a guess at the provider is owned up to" {
   var history = History.new()
   for id in 0..60 {

@@ -34,6 +34,14 @@ test "a clean period is better than a nearer one with slight trouble, which is b
   expect calm_for(never_clean, 480) == "2 min up to 1970-01-01 00:06:00 UTC"
 }
 
+test "a target that never answers doesn't hide slight trouble from the search" {
+  history = scripted(600, second => {
+    if second < 120 or (second < 360 and second % 30 != 1) { "abx ab*" } else { "a** a**" }
+  })
+
+  expect calm_for(history, 480) == "2 min up to 1970-01-01 00:03:00 UTC"
+}
+
 type Quarters = List<Bool> where 4 <= it.size <= 24
 
 test "the calm period is the nearest clean one before, or else after" (
