@@ -99,6 +99,13 @@ pub fn diagnose(take snapshot: Snapshot) -> Diagnosis {
   claim every finding in result.findings { leaves_out_no_zone(result.snapshot.stops, finding) }
   claim every finding in result.findings { is_fair_to_home(result.snapshot.stops, finding) }
 
+  // The all-clear is given only if every path ends at a stop that has answered and can be judged.
+  claim every stop in result.snapshot.stops {
+    if result.verdict is :calm and not result.snapshot.targets_at(stop).is_empty() {
+      stop.address() is not none and stop.total.counts.answered + stop.total.counts.lost >= 20
+    }
+  }
+
   var findings = findings_of(snapshot.stops, :loss) + findings_of(snapshot.stops, :delay)
   findings.sort_by(finding => (not finding.is_confirmed, Int(finding.nearest)))
   verdict = if findings.is_empty() { verdict_without_trouble(snapshot) } else { :trouble }
