@@ -26,8 +26,9 @@ pub data Finding {
 }
 
 // `unanswered` means that some target has never answered on its path, and `slight` that something
-// continues downstream but is too small to call trouble.
-pub type Verdict = no_probes | too_few_probes | trouble | unanswered | slight | calm
+// continues downstream but is too small to call trouble. With `partly_judged`, some targets are
+// fine and the others have had too few probes.
+pub type Verdict = no_probes | too_few_probes | trouble | unanswered | slight | partly_judged | calm
 
 // `findings` has the confirmed ones first, and then goes from the home outward.
 pub data Diagnosis { snapshot: Snapshot, findings: List<Finding>, verdict: Verdict }
@@ -194,34 +195,34 @@ fn spares_a_path(stops: [Stop], origin: Stop, symptom: Symptom) -> Bool {
 
 fn verdict_without_trouble(snapshot: Snapshot) -> Verdict {
   if snapshot.stops.is_empty() { return :no_probes }
-  ends = judged_ends(snapshot)
-  if ends.is_empty() { return :too_few_probes }
-  if ends.any(stop => stop.address() is none) { return :unanswered }
-  for at in 0..snapshot.stops.size {
-    if Symptom.all.any(symptom => own_role(snapshot.stops, at, symptom) is :slight) {
-      return :slight
-    }
-  }
-
-  :calm
+  if has_end(snapshot, :unjudged) and not has_end(snapshot, :reached) { return :too_few_probes }
+  if has_end(snapshot, :silent) { return :unanswered }
+  if has_slight_trouble(snapshot.stops) { return :slight }
+  if has_end(snapshot, :unjudged) { :partly_judged } else { :calm }
 }
 
-// The stops where a path ends, if they've had enough probes to be judged.
-fn judged_ends(snapshot: Snapshot) -> List<read Stop> {
-  var ends = List<read Stop>()
-  for stop in snapshot.stops {
-    if stop.total.counts.settled() >= min_probes and not snapshot.targets_at(stop).is_empty() {
-      ends.push(stop)
-    }
+// What the probes show of a stop where a path ends.
+type End = unjudged | silent | reached
+
+fn end_at(stop: Stop) -> End {
+  if stop.total.counts.settled() < min_probes { return :unjudged }
+  if stop.address() is none { :silent } else { :reached }
+}
+
+fn has_end(snapshot: Snapshot, end: End) -> Bool {
+  snapshot.stops.any(stop => end_at(stop) == end and not snapshot.targets_at(stop).is_empty())
+}
+
+pub fn has_slight_trouble(stops: [Stop]) -> Bool {
+  for at in 0..stops.size {
+    if Symptom.all.any(symptom => own_role(stops, at, symptom) is :slight) { return true }
   }
 
-  ends
+  false
 }
 
 // True if probes are getting through to some target, and there's no trouble.
-pub fn Diagnosis.is_calm(self) -> Bool {
-  @findings.is_empty() and judged_ends(@snapshot).any(stop => stop.address() is not none)
-}
+pub fn Diagnosis.is_calm(self) -> Bool { @findings.is_empty() and has_end(@snapshot, :reached) }
 
 // A stop's part in one symptom. `harmless` is a stop whose numbers are bad, but that later stops
 // clear.

@@ -23,6 +23,7 @@ pub fn headline(found: Diagnosis) -> Text {
     :unanswered if found.is_calm() => "No trouble found, but not every target answers."
     :unanswered => "No target has answered. The line is down, or the far stops ignore probes."
     :slight => "There's slight loss or delay, too little to call trouble."
+    :partly_judged => "No trouble found, but some targets have too few probes to judge."
     :calm => "No trouble found."
   }
 }

@@ -1,5 +1,5 @@
 // Moves through the history a period at a time, and looks for incidents.
-import ./diagnosis { Diagnosis, Finding, diagnose }
+import ./diagnosis { Diagnosis, Finding, diagnose, has_slight_trouble }
 import ./history { History }
 import ./snapshots { Period, Snapshot }
 
@@ -165,7 +165,7 @@ pub fn calm_period(history: History, incident: Snapshot) -> Diagnosis? {
 
 fn merits_of(candidate: Diagnosis, incident: Snapshot) -> (Bool, Bool) {
   has_same_paths = incident.stops.all(stop => candidate.snapshot.position_of(stop) is not none)
-  (has_same_paths, candidate.verdict is not :slight)
+  (has_same_paths, not has_slight_trouble(candidate.snapshot.stops))
 }
 
 // Moves the period that an incident is compared with by a step, and on past the incident if they
