@@ -5,6 +5,12 @@
 - **When is a probe lost?** We say after 5 seconds with no reply, by the log's clock. A later reply doesn't bring it back.
 - **How much loss or delay is trouble?** The limits in README.md are our choice, and haven't been tried on real customers' logs.
 - **Does the prober keep to one path?** Every change of path starts separate statistics, even a change back. If a load balancer spreads one target's probes over several paths, that target never gathers enough probes to be judged.
+- **Does the prober send to the same hops every time?** We assume so, and two kinds of prober mislead the program.
+  - If it gives up on the far hops during an outage, their replies from the rest of the period clear the dead stops, by rule 2. So an outage that's shorter than the period reads "No trouble found." The alternative is to let a later stop clear one only if it was probed at the same time, which narrows rule 2.
+  - If it goes a hop farther whenever the target doesn't answer, as traceroute does, each lost reply looks like a change of path, by rule 3, and a lossy target is never judged. The alternative is to wait several sweeps before believing that a target has moved.
+- **Should a target that's no longer reached be trouble?** The log doesn't give a target's address, so the last hop that's probed is taken for it. A routing loop in which every hop answers reads "No trouble found." A new path that leads nowhere reads "not every target answers", and `[` and `]` pass over it. The alternative is to log each target's address, and report not reaching it.
+- **Is one busy spell enough to blame the home?** We say so. If the provider's delay happens to begin while the home is busy, and the period's idle probes all came before it, the home is blamed. The alternative is to say "in the home or at the provider" until the delay has also ended with the load.
+- **Is the whole log on one clock?** A line that's stamped over 5 seconds ahead of the others, or a run of late lines whose own times span 5 seconds, makes the waiting probes lost. Their replies are shown as strays, but the loss can be called trouble. The alternative is to hold such lines back until later ones confirm the new time.
 - **Will a log have some calm in it?** A stop is only seen to ignore probes, or to answer late, while the later ones are normal. If trouble past it lasts for the whole log, and its own numbers aren't clearly worse than theirs, it looks like the place where that begins, and it's blamed.
 
 ## Rules that must always hold
