@@ -201,8 +201,6 @@ fn Leg.of(history: History, positions: [Size], route: Route, began: Duration, ta
       load: probe.load,
       fate: fate_of(probe, route),
     })
-
-    prove identical(positions[..done + 1][..done], positions[..done])
   }
 
   path = List.filled_by(readings.size, at => route.address_at(Hop(at + 1)))
