@@ -1,0 +1,65 @@
+// Whole cases, from a log to the screen. Each is ten minutes of one target, with something amiss.
+import system { FakeDisk }
+import time
+import extra/term_ui as ui
+import ./app { App }
+import ./history { History }
+import ./view
+
+with Fs, Disk, FileInfo, FileControl = FakeDisk.new()
+
+table address(letter: u8) -> Str {
+  'a'  => "192.168.1.1"
+  'b'  => "100.64.0.1"
+  'c'  => "198.51.100.1"
+  'd'  => "198.51.100.2"
+  'x'  => "203.0.113.1"
+  else => "203.0.113.50"
+}
+
+// In `path`, each letter is a hop that answers and * is one that doesn't. A capital answers 100 ms
+// late. With `ahead`, a load line that's stamped so far ahead comes before the replies.
+data Sweep { path: Text = "abcxv", is_busy: Bool = false, ahead: Duration? = none }
+
+// Sweeps video once a second, from 20:00:00 to 20:09:59. Hop n answers in 3n ms.
+fn watching(sweep_at: fn(Int) -> Sweep) -> App {
+  start = time.parse("2027-01-07T20:00:00Z") else panic("it's a valid time")
+  var log = "{time.format(start)} network provider 198.51.100.0/24\n"
+  for second in 0..600 {
+    (sweep, now) = (sweep_at(second), start + 1s * second)
+    load = if sweep.is_busy { "load busy" } else { "load idle" }
+    log.add("{time.format(now)} {load}\n")
+    for hop in 1..=sweep.path.size {
+      log.add("{time.format(now)} sent {100 * second + hop} video {hop}\n")
+    }
+
+    if sweep.ahead is some(ahead) { log.add("{time.format(now + ahead)} {load}\n") }
+    for at, letter in sweep.path.bytes {
+      if letter == '*' { continue }
+      ms = 3 * (at + 1) + if letter is 'A'..='Z' { 100 } else { 0 }
+      reply = "reply {100 * second + at + 1} {address(letter.lower_ascii())} {ms}"
+      log.add("{time.format(now + 1ms * ms)} {reply}\n")
+    }
+  }
+
+  App.new(History.of(log))
+}
+
+// The screen's text after these keys are typed, with its lines run together.
+fn screen_after(edit app: App, keys: Str = "") -> Text {
+  var session = ui.Session.new((80, 24), view.theme)
+  session.send_keys(keys)
+  frame =
+    session.render((edit provider) => with ui.View = edit provider { view.show(edit app, ".") })
+
+  frame.text().words().list().join(" ")
+}
+
+test "a line that's stamped ahead doesn't make a perfect connection lossy" {
+  (interval, ahead) = each((10, 8s), (600, 1h))
+  var app = watching(second => Sweep { ahead: if second % interval == 5 { ahead } else { none } })
+  screen = screen_after(edit app)
+  expect screen.contains("2 min up to 2027-01-07 20:09:59 UTC No trouble found.")
+  expect screen.contains("3,000 sent = 3,000 answered") and not screen.contains("stray")
+  expect app.history.timeline.now.seconds() == 599
+}
