@@ -1,3 +1,4 @@
+import time
 import ./ledger { Counts }
 
 const short_log = """
@@ -46,4 +47,54 @@ test "a line that's written late doesn't time out the probes that are waiting" {
     2027-01-07T20:00:10.020Z reply 1 192.168.1.1 20
     """)
   expect history.ledger.counts == Counts { answered: 1 } and history.stray_replies == 0
+}
+
+type Pause = Int where 0 <= it <= 7
+type Lead = Int where 6 <= it <= 10_000
+
+// `answer` is to the probe that was sent that many before the latest.
+type Happening = send | answer(Pause) | load(Load)
+
+// With a `lead`, the line is stamped that many seconds ahead of the next one.
+data Line { pause: Pause, happening: Happening, lead: Lead? }
+
+// Every reply comes in time. Only lines that have a sound one on each side are stamped ahead.
+fn log_of(lines: [Line], has_leads: Bool) -> Text {
+  var rows: List<(Int, Text, Lead?)> = [(0, "load idle", none)], sent = List<Int>(), now = 0
+  for line in lines {
+    now += line.pause
+    event = match line.happening {
+      :send => {
+        sent.push(now)
+        "sent {sent.size} a.example 1"
+      }
+      :answer(back) => {
+        if back >= sent.size or now - sent[sent.size - 1 - back] > 5 { continue }
+        "reply {sent.size - back} 192.168.1.1 1"
+      }
+      :load(load) => "load {load.name}"
+    }
+
+    rows.push(
+      (now, event, if has_leads and rows[rows.size - 1].2 is none { line.lead } else { none })
+    )
+  }
+
+  rows.append([(now, "load idle", none), (now + 10, "load idle", none)])
+  var log = ""
+  for at, (second, event, lead) in rows {
+    stamp = if lead is some(seconds) { rows[at + 1].0 + seconds } else { second }
+    log.add("{time.format(Moment.from_seconds(stamp))} {event}\n")
+  }
+
+  log
+}
+
+test "lines that are stamped ahead, one at a time, take no time and change no probe's fate" (
+  lines: List<Line>,
+) {
+  (sound, mixed) = (History.of(log_of(lines, false)), History.of(log_of(lines, true)))
+  expect mixed.ledger.probes.map(probe => (probe.id, probe.load, probe.outcome))
+    == sound.ledger.probes.map(probe => (probe.id, probe.load, probe.outcome))
+  expect mixed.timeline == sound.timeline and mixed.stray_replies == sound.stray_replies
 }
