@@ -10,7 +10,6 @@
   - If it goes a hop farther whenever the target doesn't answer, as traceroute does, each lost reply looks like a change of path, by rule 3, and a lossy target is never judged. The alternative is to wait several sweeps before believing that a target has moved.
 - **Should a target that's no longer reached be trouble?** The log doesn't give a target's address, so the last hop that's probed is taken for it. A routing loop in which every hop answers reads "No trouble found." A new path that leads nowhere reads "not every target answers", and `[` and `]` pass over it. The alternative is to log each target's address, and report not reaching it.
 - **Is one busy spell enough to blame the home?** We say so. If the provider's delay happens to begin while the home is busy, and the period's idle probes all came before it, the home is blamed. The alternative is to say "in the home or at the provider" until the delay has also ended with the load.
-- **Is the whole log on one clock?** A line that's stamped over 5 seconds ahead of the others, or a run of late lines whose own times span 5 seconds, makes the waiting probes lost. Their replies are shown as strays, but the loss can be called trouble. The alternative is to hold such lines back until later ones confirm the new time.
 - **Will a log have some calm in it?** A stop is only seen to ignore probes, or to answer late, while the later ones are normal. If trouble past it lasts for the whole log, and its own numbers aren't clearly worse than theirs, it looks like the place where that begins, and it's blamed.
 
 ## Rules that must always hold
@@ -24,6 +23,7 @@
 ## Other rules
 - Time is the log's own, in UTC. If the log stops, its last probes stay waiting.
 - If the log's clock jumps back more than 5 seconds, time carries on from where it was. If it returns within 5 seconds, the lines between were only written late, and the return takes no time. Any other jump forward counts as an hour at most.
+- A single line that's over 5 seconds ahead of the lines on both sides of it takes no time and loses no probe. Its event still counts: a reply at the earlier line's time, and a probe at the later one's. While it's the log's last line it's believed, so a probe that's shown as lost can go back to waiting. It stays believed if it sends a probe whose id would otherwise still be in use.
 - A line is read once its newline arrives. A bad line, one over 4,096 bytes, or a probe whose id is still in use is skipped, and the screen and explanations say so.
 - A late, repeated or unknown reply is counted as a stray, and changes no probe.
 - A longer copy of the log is read on from where the last one ended. Any other new contents, such as after a rotation, replace the history. A frozen incident is still compared and explained from its own log, until it's released.

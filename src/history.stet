@@ -2,10 +2,14 @@
 import ./entries { Entry, Event, Hop, Load, ProbeId, Problem }
 import ./ledger { Ledger, Outcome, Probe }
 import ./routes { Trace }
-import ./timeline { Timeline }
+import ./timeline { Timeline, max_disorder }
 import ./zones { Networks }
 
 pub data SkippedLine { number: Int, problem: Problem }
+
+// A line whose time is well ahead of the one before it. It's believed, since it may be the log's
+// last, but the next line may show that it was stamped wrongly.
+data Leap { entry: Entry, before: Timeline }
 
 pub type History {
   pub readonly timeline: Timeline = Timeline.new(),
@@ -19,6 +23,7 @@ pub type History {
   pub readonly last_skipped: SkippedLine? = none,
   line_count: Int = 0,
   load: Load? = none,
+  leap: Leap? = none,
 }
   // Probes time out by the log's clock.
   claim @ledger.now == @timeline.now
@@ -82,12 +87,21 @@ spec fn adds_probe(before: History, after: History, event: Event) -> Bool {
   }
 }
 
+// True if a line with this time shows that the last one was over 5 seconds ahead of both its
+// neighbors.
+spec fn History.is_corrected_by(self, stamp: Moment) -> Bool {
+  @leap is some(leap) and leap.entry.stamp - stamp > 5s
+}
+
 pub fn History.add_line(edit self, line: [u8]) {
-  // Each probe and reply reaches the ledger, and no other line adds or answers a probe.
+  // Each probe and reply reaches the ledger, and no other line adds or answers a probe. After a
+  // correction, that's true of the corrected history, as `add_entry` claims.
+  claim if entries.parse(line) returns some(entry) and not (old self).is_corrected_by(entry.stamp) {
+    settles_probes(old self, self, entry.event) and adds_probe(old self, self, entry.event)
+  }
+
   claim if entries.parse(line) returns some(entry) {
-    settles_probes(old self, self, entry.event)
-      and adds_probe(old self, self, entry.event)
-      and @load == if entry.event is :load(load) { some(load) } else { old @load }
+    @load == if entry.event is :load(load) { some(load) } else { old @load }
   }
 
   claim if entries.parse(line) returns none { identical(@ledger, old @ledger) }
@@ -101,7 +115,13 @@ pub fn History.add_line(edit self, line: [u8]) {
   }
 
   {
-    if entries.parse(line) is some(entry) { @add_entry(entry) }
+    if entries.parse(line) is some(entry) {
+      if @leap.take() is some(leap) and leap.entry.stamp - entry.stamp > max_disorder {
+        @take_back(leap, entry.stamp)
+      }
+
+      @add_entry(entry)
+    }
   } catch problem {
     return @skip_line(problem)
   }
@@ -115,7 +135,30 @@ pub fn History.skip_line(edit self, problem: Problem) {
   @last_skipped = SkippedLine { number: @line_count, problem }
 }
 
+// Undoes the time that a wrongly stamped line took, and keeps its event. That came somewhere
+// between its neighbors, so a reply counts at the earlier one's time and a probe at the later
+// one's, which is `next`. Neither can then be too late.
+fn History.take_back(edit self, take leap: Leap, next: Moment) {
+  // No probe comes or goes, none becomes lost, and none loses its answer.
+  claim @ledger.probes.size == (old @ledger).probes.size
+  claim every at, was in (old @ledger).probes {
+    probe = @ledger.probes[at]
+    (probe.id, probe.hop, probe.load) == (was.id, was.hop, was.load)
+      and (was.outcome is :lost or probe.outcome is not :lost)
+      and (was.outcome is not :answered(_) or probe.outcome == was.outcome)
+  }
+
+  var timeline = take leap.before
+  if leap.entry.event is :sent(_, _, _) { timeline.advance(next) }
+  if timeline.now > @ledger.now or not @ledger.rewind(timeline.now) { return }
+  @timeline = timeline
+  if leap.entry.event is :reply(id, reply) and @ledger.answer(id, reply) { @stray_replies -= 1 }
+}
+
 fn History.add_entry(edit self, entry: Entry) {
+  claim settles_probes(old self, self, entry.event) and adds_probe(old self, self, entry.event)
+
+  if @timeline.is_leap(entry.stamp) { @leap = Leap { entry, before: @timeline } }
   @timeline.advance(entry.stamp)
   @ledger.advance(@timeline.now)
   match entry.event {

@@ -98,3 +98,33 @@ test "lines that are stamped ahead, one at a time, take no time and change no pr
     == sound.ledger.probes.map(probe => (probe.id, probe.load, probe.outcome))
   expect mixed.timeline == sound.timeline and mixed.stray_replies == sound.stray_replies
 }
+
+test "a line that's far ahead is believed until the next one says otherwise" {
+  var history = History.of("""
+    2027-01-07T20:00:00Z sent 1 a.example 1
+    2027-01-07T21:00:00Z reply 1 192.168.1.1 20
+    """)
+  expect history.ledger.counts == Counts { lost: 1 } and history.stray_replies == 1
+  history.add_line("2027-01-07T20:00:10Z load idle")
+  expect history.ledger.counts == Counts { answered: 1 } and history.stray_replies == 0
+}
+
+test "a line between two late ones isn't taken to be ahead" {
+  history = History.of("""
+    2027-01-07T20:10:00Z sent 1 a.example 1
+    2027-01-07T20:00:00Z load idle
+    2027-01-07T20:10:01Z sent 2 a.example 2
+    2027-01-07T20:05:00Z load idle
+    2027-01-07T20:10:02Z reply 1 192.168.1.1 2000
+    """)
+  expect history.timeline.now == 2s and history.ledger.counts == Counts { answered: 1, waiting: 1 }
+}
+
+test "a probe that has been counted stays so, even if only its wrong time freed its id" {
+  history = History.of("""
+    2027-01-07T20:00:00Z sent 1 a.example 1
+    2027-01-07T20:00:08Z sent 1 a.example 1
+    2027-01-07T20:00:01Z reply 1 192.168.1.1 20
+    """)
+  expect history.ledger.counts == Counts { answered: 1, lost: 1 }
+}

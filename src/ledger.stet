@@ -21,10 +21,14 @@ pub type Ledger {
   pub readonly probes: List<Probe> = [],
   pub readonly counts: Counts = Counts {},
   pub readonly now: Duration = 0s,
-  // How many probes are past their timeout. Their outcomes are final, and their ids are free again.
-  pub readonly expired: Size = 0,
+  // How many probes are past their timeout. Their ids are free again.
+  expired: Size = 0,
   // The position of each of the other probes.
   positions: Map<ProbeId, Size> = Map(),
+  // The time before the latest advance, which is the only one that can be taken back.
+  pub readonly previous: Duration = 0s,
+  // How many probes had expired by then. Their outcomes are final.
+  pub readonly closed: Size = 0,
 }
   // Every probe is counted exactly once, under its own outcome.
   claim @counts.answered == @probes.count(probe => probe.outcome is :answered(_))
@@ -35,10 +39,14 @@ pub type Ledger {
   claim every probe in @probes {
     if probe.outcome is :waiting { @now - probe.sent <= timeout }
   }
+  // None is lost before it.
+  claim every at, probe in @probes {
+    if probe.outcome is :lost { at < @expired }
+  }
   claim every at, probe in @probes {
     if at < @expired { probe.outcome is not :waiting }
   }
-  claim @expired <= @probes.size
+  claim @closed <= @expired <= @probes.size and @previous <= @now
   claim every probe in @probes { probe.sent <= @now }
   claim every later in 0..@probes.size {
     every earlier in 0..later { @probes[earlier].sent <= @probes[later].sent }
@@ -47,6 +55,10 @@ pub type Ledger {
   claim every id, at in @positions { @expired <= at < @probes.size and @probes[at].id == id }
   claim every at in @expired..@probes.size { @positions.get(@probes[at].id) == at }
   claim every at, probe in @probes { (at < @expired) == (@now - probe.sent > timeout) }
+  claim every probe in @probes[..@closed] { @previous - probe.sent > timeout }
+  claim every later in @closed..@expired {
+    every earlier in @closed..later { @probes[earlier].id != @probes[later].id }
+  }
 
 pub fn Ledger.new() -> Ledger { Ledger {} }
 
@@ -109,8 +121,9 @@ pub fn Ledger.advance(edit self, time: Duration) {
         and @probes[at] == Probe { ..was, outcome: :lost })
   }
 
-  claim @now == max(old @now, time)
+  claim @now == max(old @now, time) and @previous == old @now and @closed >= old @closed
 
+  (@previous, @closed) = (@now, @expired)
   @now = max(@now, time)
   while @expired < @probes.size and @now - @probes[@expired].sent > timeout {
     if @probes[@expired].outcome is :waiting {
@@ -122,4 +135,45 @@ pub fn Ledger.advance(edit self, time: Duration) {
     _ = @positions.swap_remove(@probes[@expired].id)
     @expired += 1
   }
+}
+
+// Sets the clock back to `time`, because the latest advance went too far. A probe that has been
+// sent since then counts as sent at that time. Returns false, and changes nothing, if two probes
+// would then be using one id.
+pub fn Ledger.rewind(edit self, time: Duration) -> Bool {
+  require @previous <= time <= @now
+
+  claim if result { @now == time } else { identical(self, old self) }
+  claim @probes.size == (old @probes).size and @closed == old @closed
+
+  // A lost probe goes back to waiting if its time isn't up after all, and no other outcome changes.
+  claim every at, was in old @probes {
+    sent = min(was.sent, @now)
+    @probes[at] == Probe {
+      ..was,
+      sent,
+      outcome: if was.outcome is :lost and @now - sent <= timeout { :waiting } else { was.outcome },
+    }
+  }
+
+  if @probes[@closed..@expired].any(
+    probe => time - probe.sent <= timeout and @positions.has(probe.id)
+  ) {
+    return false
+  }
+
+  @now = time
+  for at in @closed..@probes.size { @probes[at].sent = min(@probes[at].sent, time) }
+  while @expired > @closed and time - @probes[@expired - 1].sent <= timeout {
+    @expired -= 1
+    if @probes[@expired].outcome is :lost {
+      @probes[@expired].outcome = :waiting
+      @counts.lost -= 1
+      @counts.waiting += 1
+    }
+
+    @positions[@probes[@expired].id] = @expired
+  }
+
+  true
 }

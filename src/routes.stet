@@ -142,11 +142,11 @@ spec fn are_routes_of(routes: [Route], positions: [Size], end: Int, probes: [Pro
     }
 }
 
-// What History keeps true of each trace. Placed probes have expired, so no reply can upset them.
+// What History keeps true of each trace. Placed probes are closed, so no reply can upset them.
 pub spec fn Trace.agrees_with(self, ledger: Ledger) -> Bool {
   are_routes_of(@routes, @probes, @placed, ledger.probes)
     and (@routes.first()?.first else @placed) == 0
-    and (every index in 0..@placed { @probes[index] < ledger.expired })
+    and (every index in 0..@placed { @probes[index] < ledger.closed })
     and every later in 0..@probes.size {
       every earlier in 0..later { @probes[earlier] < @probes[later] }
     }
@@ -163,9 +163,9 @@ pub fn Trace.add(edit self, position: Size, ledger: Ledger) {
   }
 
   @probes.push(position)
-  while @probes[@placed] < ledger.expired {
+  while @probes[@placed] < ledger.closed {
     (end, sweep) = @sweep_from(@placed, ledger)
-    if end == @probes.size or @probes[end - 1] >= ledger.expired { return }
+    if end == @probes.size or @probes[end - 1] >= ledger.closed { return }
     place_sweep(edit @routes, @placed, sweep)
     expired = @probes[@placed..end].map(at => ledger.probes[at])
     @routes[@routes.size - 1].learn_habits(expired, sweep)

@@ -2,7 +2,7 @@
 // forward, and neither may stop probes from timing out or put them out of order.
 
 // A line may be written this much later than one with a newer time, and still be on the same clock.
-const max_disorder = 5s
+pub const max_disorder = 5s
 
 // A longer silence is shortened to this, so that one wild time can't use up the clock's range. It
 // has to be at least the longest period that the screen shows.
@@ -13,7 +13,11 @@ data Stretch { start: Duration, stamp: Moment }
 
 fn Stretch.stamp_at(self, time: Duration) -> Moment { @stamp + (time - @start) }
 
-pub type Timeline { pub readonly now: Duration = 0s, stretches: List<Stretch> = [] }
+pub type Timeline {
+  pub readonly now: Duration = 0s,
+  stretches: List<Stretch> = [],
+  last_line: Moment? = none,
+}
 
 pub fn Timeline.new() -> Timeline { Timeline {} }
 
@@ -21,6 +25,7 @@ pub fn Timeline.new() -> Timeline { Timeline {} }
 pub fn Timeline.advance(edit self, stamp: Moment) {
   claim @now >= old @now
 
+  @last_line = stamp
   while @undoes_jump_back(stamp) { _ = @stretches.pop() }
   if @stamp_at(@now) is some(latest) {
     step = stamp - latest
@@ -29,6 +34,18 @@ pub fn Timeline.advance(edit self, stamp: Moment) {
   }
 
   @stretches.push(Stretch { start: @now, stamp })
+}
+
+// True if this is well ahead of the last line. If that one was only written late, it's the clock
+// before it that counts.
+pub fn Timeline.is_leap(self, stamp: Moment) -> Bool {
+  last = if @undoes_jump_back(stamp) {
+    some(@stretches[@stretches.size - 2].stamp_at(@now))
+  } else {
+    @last_line
+  }
+
+  last is some(before) and stamp - before > max_disorder
 }
 
 // True if the log has only just jumped back, and now jumps forward to the clock that it left. That
