@@ -63,3 +63,12 @@ test "a line that's stamped ahead doesn't make a perfect connection lossy" {
   expect screen.contains("3,000 sent = 3,000 answered") and not screen.contains("stray")
   expect app.history.timeline.now.seconds() == 599
 }
+
+test "delay that begins partway through a busy spell isn't put down to the home alone" {
+  (start, place) = each((560, "in the home or at the provider"), (540, "in the home"))
+  var app = watching(second => {
+    Sweep { path: if second >= start { "aBCXV" } else { "abcxv" }, is_busy: second >= 540 }
+  })
+
+  expect screen_after(edit app).contains("UTC Trouble begins {place}.")
+}
