@@ -72,3 +72,31 @@ test "delay that begins partway through a busy spell isn't put down to the home 
 
   expect screen_after(edit app).contains("UTC Trouble begins {place}.")
 }
+
+type Offset = Int where -10 <= it <= 10
+
+// The home is busy from 20:08:30. The offsets are how many sweeps later the delay begins and ends.
+test "a busy home is blamed alone just if the delay began or ended with its load" (
+  start: Offset,
+  end: Offset?,
+  has_spike: Bool,
+) {
+  (load_end, delay_end) = if end is some(offset) { (570, 570 + offset) } else { (600, 600) }
+  var app = watching(second => {
+    is_slow = 510 + start <= second < delay_end or (has_spike and start > 6 and second == 510)
+    Sweep { path: if is_slow { "aBCXV" } else { "abcxv" }, is_busy: 510 <= second < load_end }
+  })
+
+  // With 18 slow sweeps of 60 the home's idle probes are in trouble too, which clears it.
+  idle_slow = max(-start, 0) + max(end else 0, 0)
+  is_in_step = start.abs() <= 3 or (end is some(offset) and offset.abs() <= 3)
+  place = if idle_slow >= 18 {
+    "at the provider"
+  } else if is_in_step {
+    "in the home"
+  } else {
+    "in the home or at the provider"
+  }
+
+  expect screen_after(edit app).contains("UTC Trouble begins {place}.")
+}
