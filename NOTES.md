@@ -9,7 +9,6 @@
   - If it gives up on the far hops during an outage, their replies from the rest of the period clear the dead stops, by rule 2. So an outage that's shorter than the period reads "No trouble found." The alternative is to let a later stop clear one only if it was probed at the same time, which narrows rule 2.
   - If it goes a hop farther whenever the target doesn't answer, as traceroute does, each lost reply looks like a change of path, by rule 3, and a lossy target is never judged. The alternative is to wait several sweeps before believing that a target has moved.
 - **Should a target that's no longer reached be trouble?** The log doesn't give a target's address, so the last hop that's probed is taken for it. A routing loop in which every hop answers reads "No trouble found." A new path that leads nowhere reads "not every target answers", and `[` and `]` pass over it. The alternative is to log each target's address, and report not reaching it.
-- **Is one busy spell enough to blame the home?** We say so. If the provider's delay happens to begin while the home is busy, and the period's idle probes all came before it, the home is blamed. The alternative is to say "in the home or at the provider" until the delay has also ended with the load.
 - **Will a log have some calm in it?** A stop is only seen to ignore probes, or to answer late, while the later ones are normal. If trouble past it lasts for the whole log, and its own numbers aren't clearly worse than theirs, it looks like the place where that begins, and it's blamed.
 
 ## Rules that must always hold
@@ -41,6 +40,7 @@
 - Trouble on several paths is told as one fault if it may begin at a stop that they share, and none is clearly worse. The path that places it best gives the zone, and the explanation says if a second fault farther on is possible.
 - Delay that's constant for the whole life of a path looks like distance, and isn't trouble.
 - Busy and idle probes are compared within the period. If the home was busy throughout, trouble on its line is "in the home or at the provider". So is loss that comes when it's busy but brings no delay. Nor is the home blamed alone if its idle probes are too few to judge and aren't normal, or if another stop outside the home stays normal while it's busy.
+- A busy home is blamed alone only if the delay began within three sweeps of the load, before or after, or ended that close to the load's end. One such moment in the period is enough. The change has to hold for most of the five replies on each side. A reply is late for this from 30 ms of extra delay, or from halfway between the idle and busy averages if that's less.
 - The first hop is always the home's, and the next one outside the home is the provider's. With no `network home` line, the home also has the 192.168 addresses that follow the first hop, unless they're named as the provider's. With no `network provider` line, the provider has the private and carrier NAT addresses after those, and the /16 (or for IPv6 the /32) of the first public one.
 - A calm period has no trouble, reaches some target, and doesn't overlap the incident. One on the same paths is preferred, then one with no slight trouble, and then the nearest earlier one, or else the nearest later one, in steps of a quarter of its length. If it reaches an end of the log, it's cut short there, and its true length is given. A stop is compared only if it was reached by the same addresses.
 - `[` and `]` look at a period every quarter of its length, and at each one that ends where a target left a path. They can't reach a path that was left before the log was one period long.

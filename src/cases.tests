@@ -87,10 +87,10 @@ test "a busy home is blamed alone just if the delay began or ended with its load
     Sweep { path: if is_slow { "aBCXV" } else { "abcxv" }, is_busy: 510 <= second < load_end }
   })
 
-  // With 18 slow sweeps of 60 the home's idle probes are in trouble too, which clears it.
+  // If the idle probes average 30 ms late too, the home is cleared.
   idle_slow = max(-start, 0) + max(end else 0, 0)
   is_in_step = start.abs() <= 3 or (end is some(offset) and offset.abs() <= 3)
-  place = if idle_slow >= 18 {
+  place = if 100 * idle_slow >= 30 * (120 - (load_end - 510)) {
     "at the provider"
   } else if is_in_step {
     "in the home"

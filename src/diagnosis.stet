@@ -4,6 +4,7 @@ import ./snapshots {
   Snapshot, Stop, goes_through, is_tree, later_stops, previous_stop, zones_lead_outward,
 }
 import ./tallies { Symptom, min_probes }
+import ./timing
 import ./zones { Zone }
 
 // How trouble relates to the home's own traffic. It's `maybe_when_busy` if it shows while the home
@@ -150,7 +151,9 @@ fn finding_at(stops: [Stop], origin: Size, symptom: Symptom) -> Finding {
 
   // When the home fills its own line, the queue first shows at the provider's end of it.
   if previous_stop(stops, earliest).map(at => stops[at].zone) is none | some(:home) {
-    if load_link is :only_when_busy and spares_a_path(stops, stops[origin], symptom) {
+    if load_link is :only_when_busy
+        and (spares_a_path(stops, stops[origin], symptom)
+          or not timing.delay_follows_load(stops[origin])) {
       load_link = :maybe_when_busy
     }
 

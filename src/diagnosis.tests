@@ -87,6 +87,17 @@ test "loss while the home is busy is only the home's if it comes with delay" {
   expect places(after([(1m, Conditions {}), (1m, broken)])) == [(:loss, :home, :provider)]
 }
 
+test "a short queue that drops probes as soon as the home is busy is the home's" {
+  short = Conditions { is_busy: true, faults: [Fault { at: :access, loss: 0.3, ms: 20.0 }] }
+  expect places(after([(1m, Conditions {}), (1m, short)])) == [(:loss, :home, :home)]
+}
+
+test "a little delay that comes with the load doesn't make later trouble the home's" {
+  slight = Conditions { is_busy: true, faults: [Fault { at: :access, ms: 15.0 }] }
+  expect places(after([(1m, Conditions {}), (20s, slight), (40s, slow_at(:access, true))]))
+    == [(:delay, :home, :provider)]
+}
+
 test "a busy home isn't blamed for delay that begins far from its line" {
   expect places(after([(1m, Conditions {}), (1m, slow_at(:transit, true))]))
     == [(:delay, :beyond, :beyond)]

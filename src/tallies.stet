@@ -20,7 +20,7 @@ const min_lost = 3
 const normal_loss_percent = 2
 const trouble_loss_percent = 5
 const normal_extra = 15ms
-const trouble_extra = 30ms
+pub const trouble_extra = 30ms
 
 // How many standard errors apart two averages have to be, for the difference not to be chance.
 const min_standard_errors = 3.0
