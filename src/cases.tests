@@ -100,3 +100,20 @@ test "a busy home is blamed alone just if the delay began or ended with its load
 
   expect screen_after(edit app).contains("UTC Trouble begins {place}.")
 }
+
+fn with_early_outage() -> App {
+  watching(second => Sweep {
+    path: match second {
+      0..=29 => "abcxv"
+      30..=89 => "ab***"
+      else => "abdxv"
+    },
+  })
+}
+
+test "[ lands on an outage on a path that was left within the log's first period" {
+  var app = with_early_outage()
+  screen = screen_after(edit app, "[")
+  expect screen.contains("20:01:30 UTC Trouble begins at the provider.")
+  expect screen.contains("Loss of 67% shows at 198.51.100.1 (hop 3)")
+}
