@@ -175,3 +175,25 @@ test "a calm period that an end of the log has cut short grows back when it's mo
   expect app.calm?.snapshot.period.length == 2m
   expect app.calm_end() == if out is :earlier { 149 } else { 599 }
 }
+
+type EarlySecond = Int where 1 <= it <= 150
+type OutageSeconds = Int where 30 <= it <= 150
+type LengthSteps = Int where 0 <= it <= 4
+
+test "a jump finds an outage that ended in a new path, however early and at any period's length" (
+  start: EarlySecond,
+  seconds: OutageSeconds,
+  steps: LengthSteps,
+) {
+  end = start + seconds
+  var app = App.new(scripted(400, second => {
+    if second < start { "abx" } else if second < end { "a**" } else { "acx" }
+  }))
+
+  app.shorten()
+  for _ in 0..steps { app.lengthen() }
+  app.jump_to_incident(:earlier)
+  app.hear("1970-01-01T00:06:40Z load idle")
+  expect explain.headline(app.shown) == "Trouble begins at the provider."
+  expect 1s * start < app.period().end <= 1s * end
+}
