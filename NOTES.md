@@ -43,5 +43,5 @@
 - A busy home is blamed alone only if the delay began within three sweeps of the load, before or after, or ended that close to the load's end. One such moment in the period is enough. The change has to hold for most of the five replies on each side. A reply is late for this from 30 ms of extra delay, or from halfway between the idle and busy averages if that's less.
 - The first hop is always the home's, and the next one outside the home is the provider's. With no `network home` line, the home also has the 192.168 addresses that follow the first hop, unless they're named as the provider's. With no `network provider` line, the provider has the private and carrier NAT addresses after those, and the /16 (or for IPv6 the /32) of the first public one.
 - A calm period has no trouble, reaches some target, and doesn't overlap the incident. One on the same paths is preferred, then one with no slight trouble, and then the nearest earlier one, or else the nearest later one, in steps of a quarter of its length. If it reaches an end of the log, it's cut short there, and its true length is given. A stop is compared only if it was reached by the same addresses.
-- `[` and `]` look at a period every quarter of its length, and at each one that ends where a target left a path. They can't reach a path that was left before the log was one period long.
+- `[` and `]` look at a period every quarter of its length, and at each one that ends where a target left a path. That one may hang over the start of the log, and then `←` can't move it.
 - `c`, `e` and `s` freeze the period first. If an explanation's name is taken, a number is added to it.

@@ -11,14 +11,18 @@ const usual_length = 2m
 // How the last attempt to read the log went.
 pub type Reading = up_to_date | behind(percent: Int) | failed(Text)
 
+// Where the period ends. `live` keeps up with the log, and `at` gives way if the period would hang
+// over the log's start. `pinned` doesn't, since it's on a path that was left soon after that.
+type Anchor = live | at(Duration) | pinned(Duration)
+
 pub type App {
   // Call `log_grew` or `log_replaced` after changing this.
   pub history: History,
   pub reading: Reading = :up_to_date,
   pub readonly shown: Diagnosis,
-  // Where the user has put the end of the period, or none to keep up with the log. It's kept apart
-  // from `shown`, so that a long period that's pushed along by the start of the log can come back.
-  chosen_end: Duration? = none,
+  // It's kept apart from `shown`, so that a long period that's pushed along by the start of the log
+  // can come back.
+  anchor: Anchor = :live,
   // While this is true, `shown` is the incident.
   pub readonly is_frozen: Bool = false,
   // The log that the frozen incident came from, if the file has held another since.
@@ -53,7 +57,7 @@ pub fn App.shown_history(self) -> read History {
   if @former_history is some(former) { former } else { @history }
 }
 
-pub fn App.is_live(self) -> Bool { @chosen_end is none }
+pub fn App.is_live(self) -> Bool { @anchor is :live }
 
 // A period in the past is looked at again too, since some of its probes may have been waiting.
 pub fn App.log_grew(edit self) { @refresh(@period().length) }
@@ -82,7 +86,7 @@ pub fn App.toggle_comparison(edit self) {
 pub fn App.log_replaced(edit self, take former: History) {
   if @is_frozen and @former_history is none { @former_history = former }
   @notice = "The file holds another log now, so it's being read from the top."
-  @chosen_end = none
+  @anchor = :live
   @refresh(@period().length)
 }
 
@@ -93,6 +97,8 @@ pub fn App.go_to_start(edit self) { @move_end_to(0s) }
 // During a comparison this moves the calm period, and otherwise the shown one.
 pub fn App.step(edit self, direction: Direction) {
   if not @is_comparing {
+    if @refuses_to_move() { return }
+    if direction is :earlier and @anchor is :pinned(_) and @period().start() < 0s { return }
     return @move_end_to(@period().end + search.step(@period().length, direction))
   }
 
@@ -111,7 +117,13 @@ pub fn App.jump_to_incident(edit self, direction: Direction) {
     return
   }
 
-  @move_end_to(found.end)
+  if search.within(@history, found) == found {
+    @move_end_to(found.end)
+  } else {
+    @anchor = :pinned(found.end)
+    @refresh(found.length)
+  }
+
   @selected = faults.of(@shown)[0].lead.origin
 }
 
@@ -137,15 +149,20 @@ fn App.set_length(edit self, length: Duration) {
 fn App.move_end_to(edit self, wanted: Duration) {
   if @refuses_to_move() { return }
   period = search.within(@history, Period { ..@period(), end: wanted })
-  @chosen_end = if period.end == search.latest_end(@history) { none } else { period.end }
+  @anchor = if period.end == search.latest_end(@history) { :live } else { :at(period.end) }
   @refresh(period.length)
 }
 
 // The selection stays on the same stop, if the new tree has it.
 fn App.refresh(edit self, length: Duration) {
   if @is_frozen { return }
-  end = @chosen_end else search.latest_end(@history)
-  next = search.look_at(@history, search.within(@history, Period { end, length }))
+  period = match @anchor {
+    :live => Period { end: search.latest_end(@history), length }
+    :at(end) => search.within(@history, Period { end, length })
+    :pinned(end) => Period { end, length }
+  }
+
+  next = search.look_at(@history, period)
   if @shown.snapshot.stops.get(@selected) is some(stop) {
     @selected = next.snapshot.position_of(stop) else 0
   }

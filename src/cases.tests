@@ -117,3 +117,11 @@ test "[ lands on an outage on a path that was left within the log's first period
   expect screen.contains("20:01:30 UTC Trouble begins at the provider.")
   expect screen.contains("Loss of 67% shows at 198.51.100.1 (hop 3)")
 }
+
+test "a period that hangs over the start of the log stays until it's moved later" {
+  var app = with_early_outage()
+  expect screen_after(edit app, "[\x1b[D+").contains("5 min up to 2027-01-07 20:01:30 UTC Trouble")
+  expect screen_after(edit app, "-[").contains("There's no earlier incident.")
+  expect screen_after(edit app, "cf\x1b[C")
+    .contains("2 min up to 2027-01-07 20:02:00 UTC No trouble")
+}

@@ -36,28 +36,27 @@ fn departures_in(history: History) -> List<Duration> {
 }
 
 // The period that's a step away, or none at the end of the log. It stops short at a departure,
-// since trouble on a path doesn't show in any period that ends after the path was left.
+// since trouble on a path doesn't show in any period that ends after the path was left. It does
+// that even if the period then hangs over the start of the log.
 fn neighbor(
   history: History,
   departures: [Duration],
   period: Period,
   direction: Direction,
 ) -> Diagnosis? {
-  stepped = period.end + step(period.length, direction)
-  end = match direction {
+  stepped = within(history, Period { ..period, end: period.end + step(period.length, direction) })
+  end = try match direction {
     :earlier => {
       before = departures[..departures.partition_point(time => time < period.end)]
-      max(stepped, before.last() else stepped)
+      (before.last_items(1) + [stepped.end]).filter(time => time < period.end).max()
     }
     :later => {
       after = departures[departures.partition_point(time => time <= period.end)..]
-      min(stepped, after.first() else stepped)
+      (after.first_items(1) + [stepped.end]).filter(time => time > period.end).min()
     }
   }
 
-  next = within(history, Period { ..period, end })
-  if (next.end - period.end) * direction.sign <= 0s { return none }
-  look_at(history, next)
+  look_at(history, Period { ..period, end })
 }
 
 // Finds the nearest trouble that isn't just more of what `from` has.
