@@ -125,3 +125,22 @@ test "a period that hangs over the start of the log stays until it's moved later
   expect screen_after(edit app, "cf\x1b[C")
     .contains("2 min up to 2027-01-07 20:02:00 UTC No trouble")
 }
+
+test "a lossy target is judged, though the prober goes a hop farther after each lost reply" {
+  var app = watching(second => {
+    Sweep { path: if second >= 300 and second % 5 == 0 { "abc**v" } else { "abcxv" } }
+  })
+
+  screen = screen_after(edit app)
+  expect screen.contains("UTC Trouble begins farther away than the provider.")
+  expect screen.contains("shows at 203.0.113.1 (hop 4)") and not screen.contains("changed")
+  expect screen.contains("3,060 sent = 2,940 answered + 118 lost + 2 waiting")
+  expect app.shown.snapshot.stops.map(stop => stop.total.counts.sent()) == [120, 120, 120, 120, 144]
+}
+
+test "a target that stays a hop farther has moved, as of the first sweep that showed it" {
+  var app = watching(second => Sweep { path: if second >= 300 { "abcx*v" } else { "abcxv" } })
+  expect screen_after(edit app).contains("UTC No trouble found.")
+  expect screen_after(edit app, "[").contains("There's no earlier incident.")
+  expect screen_after(edit app, "++").contains("The path to video changed at 20:05:00")
+}
