@@ -157,6 +157,38 @@ test "periods that follow one another count every probe once" (
   expect history.ledger.counts.sent() == sweeps.sum(sweep => sweep.paths.replace(" ", "").size)
 }
 
+// The target x is at hop 3, and the prober may go past it.
+table Overshoot | path: Str | is_farther: Bool {
+  usual         | "abx"     | false
+  lost          | "ab***"   | false
+  answered_both | "abxx"    | false
+  one_farther   | "ab*x"    | true
+  two_farther   | "a***x"   | true
+}
+
+type Repeats = Int where 1 <= it <= 12
+
+test "a target keeps its path and the probes aimed past it, until ten sweeps in a row move it" (
+  runs: List<(Overshoot, Repeats)>,
+) {
+  var sweeps: List<Overshoot> = [:usual]
+  for (sweep, repeats) in runs.first_items(6) { sweeps.grow_by(repeats, sweep) }
+  var move: Int? = none
+  for at in reverse 0..sweeps.size - 9 {
+    if sweeps[at..at + 10].all(sweep => sweep.is_farther) { move = at }
+  }
+
+  history = scripted(sweeps.size, second => sweeps[second].path)
+  end = move else sweeps.size
+  before = Snapshot.of(history, Period { end: 1s * end, length: 1h })
+  expect outline(before.stops) == "1a 2b 3x" and before.targets[0].changed is none
+  expect before.stops[2].total.counts.sent() == sweeps[..end].sum(sweep => sweep.path.size - 2)
+  expect not before.stops[2].ignores_probes
+
+  after = Snapshot.of(history, Period { end: 1s * (end + 1), length: 1h })
+  expect after.targets[0].changed == move.map(second => Moment.from_seconds(second))
+}
+
 // What follows is a slow model of a period, which knows only the probes that the test has sent.
 type TargetName = red | green | blue
 type Router = Int where 1 <= it <= 3
