@@ -7,7 +7,6 @@
 - **Does the prober keep to one path?** Every change of path starts separate statistics, even a change back. If a load balancer spreads one target's probes over several paths, that target never gathers enough probes to be judged.
 - **Does the prober send to the same hops every time?** We assume so, and two kinds of prober mislead the program.
   - If it gives up on the far hops during an outage, their replies from the rest of the period clear the dead stops, by rule 2. So an outage that's shorter than the period reads "No trouble found." The alternative is to let a later stop clear one only if it was probed at the same time, which narrows rule 2.
-  - If it goes a hop farther whenever the target doesn't answer, as traceroute does, each lost reply looks like a change of path, by rule 3, and a lossy target is never judged. The alternative is to wait several sweeps before believing that a target has moved.
 - **Should a target that's no longer reached be trouble?** The log doesn't give a target's address, so the last hop that's probed is taken for it. A routing loop in which every hop answers reads "No trouble found." A new path that leads nowhere reads "not every target answers", and `[` and `]` pass over it. The alternative is to log each target's address, and report not reaching it.
 - **Will a log have some calm in it?** A stop is only seen to ignore probes, or to answer late, while the later ones are normal. If trouble past it lasts for the whole log, and its own numbers aren't clearly worse than theirs, it looks like the place where that begins, and it's blamed.
 
@@ -27,7 +26,9 @@
 - A late, repeated or unknown reply is counted as a stray, and changes no probe.
 - A longer copy of the log is read on from where the last one ended. Any other new contents, such as after a rotation, replace the history. A frozen incident is still compared and explained from its own log, until it's released.
 - The tree shows each target's path as of the period's end. Probes on its earlier paths count toward no stop, even the ones that both paths share. Move back in time to see them.
-- An address that moves to a hop that was silent is a change of path too.
+- An address that moves to a hop that was silent is a change of path too. But if the only news is that the target answers at a later hop while its own is silent, it takes 10 such sweeps in a row, and the new path starts at the first. A sweep in which it doesn't answer at all ends the row. A target that answers at an earlier hop has moved at once.
+- The target is taken to be the farthest address that answers on a path, unless that's a loop, or the prober goes on past its answers to hops that never answer, in 20 sweeps or in half of them.
+- Probes aimed past a target count as its own, in its row, its graphs and its delay. But it's judged only after 20 sweeps, and blamed only if the probes aimed at its own hop show the trouble too. Otherwise a prober that tries 30 hops in an outage would move the blame to the target, against rule 4.
 - Silent stops at the same place in the tree are drawn as one. A silent stop is never the one that's blamed, and may belong to the zone on either side. A healthy path through it doesn't rule it out, since it may be another router on that path.
 - A plain "No trouble found." needs every target to have been judged. If only some have, the headline says so.
 - A stop needs 20 answered or lost probes in the period to be judged, and loss needs 3 lost probes to be trouble.

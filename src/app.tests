@@ -91,6 +91,7 @@ test "the selection stays on its stop when the tree changes" {
   var app = App.new(scripted(60, _ => "ab ax"))
   app.selected = 2
   app.hear("1970-01-01T00:00:59Z sent 9999 target0 3")
+  app.hear("1970-01-01T00:00:59Z reply 9999 203.0.113.9 10")
   expect app.selected == 3
 }
 

@@ -1,7 +1,8 @@
 // Finds the stops where trouble begins.
 //
 // Routers answer probes only when they have time, so a stop's own numbers prove nothing. Real
-// trouble on the way to a stop also shows at every stop beyond it.
+// trouble on the way to a stop also shows at every stop beyond it. Stops are compared by their
+// direct probes, since each sweep has one of those for each.
 import ./snapshots { Stop, is_beyond, later_stops, previous_stop }
 import ./tallies { Reading, Symptom, Tally }
 
@@ -17,7 +18,9 @@ pub fn is_cleared(stops: [Stop], at: Size, symptom: Symptom) -> Bool {
   // During an incident the later stops lose probes too, so only its past can speak for a stop.
   if stops[at].has_habit(symptom) { return true }
   later_stops(stops, at).any(later => {
-    later.total.is_normal(symptom) or stops[at].total.is_clearly_worse(later.total, symptom)
+    later.total.is_normal(symptom)
+      or later.direct.is_normal(symptom)
+      or stops[at].direct.is_clearly_worse(later.direct, symptom)
   })
 }
 
@@ -25,6 +28,7 @@ pub fn is_cleared(stops: [Stop], at: Size, symptom: Symptom) -> Bool {
 fn passes_trouble_on(stops: [Stop], at: Size, symptom: Symptom) -> Bool {
   stops[at].address() is not none
     and stops[at].total.is_troubled(symptom)
+    and stops[at].direct.is_troubled(symptom)
     and not is_cleared(stops, at, symptom)
 }
 
@@ -51,7 +55,7 @@ pub fn origins(stops: [Stop], symptom: Symptom) -> List<Size> {
     if not passes_trouble_on(stops, at, symptom) { continue }
     upstream = found.last_where(origin => stop.path.starts_with(stops[origin].path))
     is_worse =
-      upstream.map(origin => stop.total.is_clearly_worse(stops[origin].total, symptom, tries))
+      upstream.map(origin => stop.direct.is_clearly_worse(stops[origin].direct, symptom, tries))
     if is_worse else true { found.push(at) }
   }
 
@@ -140,38 +144,39 @@ pub fn is_ruled_out(stops: [Stop], at: Size, origin: Stop, symptom: Symptom) -> 
   // Other targets may have been probed at other times, as when one's path has just changed.
   targets = Set.of(origin.targets)
   readings = stops[at].readings.filter(reading => targets.has(reading.target))
-  own = Tally.of(readings, _ => true)
+  own = Tally.of(readings, reading => not reading.is_aimed_past)
   tries = candidates(stops, symptom)
   if is_spared(own, readings, origin, symptom, tries) { return true }
 
   // A stop that ignores probes can still be ruled out by another path through it.
   is_neglectful = stops[at].has_habit(symptom)
     or (symptom is :loss and only_ignores_probes(stops, at))
-    or own.is_clearly_worse(origin.total, symptom)
+    or own.is_clearly_worse(origin.direct, symptom)
   others = later_stops(stops, at)
   is_neglectful and others.any(other => {
     // A path that began during the delay has it in its best times, and only looks prompt.
     (symptom is :loss or other.newest_path <= origin.oldest_path + same_start)
-      and is_spared(other.total, other.readings, origin, symptom, tries * others.size)
+      and is_spared(other.direct, other.readings, origin, symptom, tries * others.size)
   })
 }
 
 // True if one of these stops is so much worse than the other that no one fault explains both.
 pub fn differ_clearly(a: Stop, b: Stop, symptom: Symptom, tries: Int) -> Bool {
-  is_spared(a.total, a.readings, b, symptom, tries)
-    or is_spared(b.total, b.readings, a, symptom, tries)
+  is_spared(a.direct, a.readings, b, symptom, tries)
+    or is_spared(b.direct, b.readings, a, symptom, tries)
 }
 
-// True if these readings, which add up to `total`, are clearly better than the origin's. That has
-// to hold of the time when both were probed too, or they might simply have missed the trouble.
+// True if these readings, whose direct ones add up to `direct`, are clearly better than the
+// origin's. That has to hold of the time when both were probed too, or they might simply have
+// missed the trouble.
 fn is_spared(
-  total: Tally,
+  direct: Tally,
   readings: [Reading],
   origin: Stop,
   symptom: Symptom,
   tries: Int,
 ) -> Bool {
-  origin.total.is_clearly_worse(total, symptom, tries)
+  origin.direct.is_clearly_worse(direct, symptom, tries)
     and tally_during(origin.readings, readings)
       .is_clearly_worse(tally_during(readings, origin.readings), symptom, tries)
 }
@@ -179,5 +184,5 @@ fn is_spared(
 fn tally_during(readings: [Reading], others: [Reading]) -> Tally {
   times = others.map(reading => reading.sent)
   (some(first), some(last)) = (times.min(), times.max()) else return Tally {}
-  Tally.of(readings, reading => first <= reading.sent <= last)
+  Tally.of(readings, reading => first <= reading.sent <= last and not reading.is_aimed_past)
 }

@@ -104,7 +104,7 @@ pub fn diagnose(take snapshot: Snapshot) -> Diagnosis {
   // The all-clear is given only if every path ends at a stop that has answered and can be judged.
   claim every stop in result.snapshot.stops {
     if result.verdict is :calm and not result.snapshot.targets_at(stop).is_empty() {
-      stop.address() is not none and stop.total.counts.answered + stop.total.counts.lost >= 20
+      stop.address() is not none and stop.direct.counts.answered + stop.direct.counts.lost >= 20
     }
   }
 
@@ -208,7 +208,7 @@ fn verdict_without_trouble(snapshot: Snapshot) -> Verdict {
 type End = unjudged | silent | reached
 
 fn end_at(stop: Stop) -> End {
-  if stop.total.counts.settled() < min_probes { return :unjudged }
+  if stop.direct.counts.settled() < min_probes { return :unjudged }
   if stop.address() is none { :silent } else { :reached }
 }
 
@@ -249,7 +249,7 @@ fn Diagnosis.has_finding(self, symptom: Symptom, matches: fn(Finding) -> Bool) -
 
 fn own_role(stops: [Stop], at: Size, symptom: Symptom) -> Role {
   stop = stops[at]
-  if stop.total.counts.settled() < min_probes { return :unjudged }
+  if stop.direct.counts.settled() < min_probes { return :unjudged }
   if stop.address() is none { return :silent }
   if stop.total.is_normal(symptom) { return :normal }
   if stop.total.evidence(symptom) < min_probes { return :unjudged }

@@ -141,6 +141,26 @@ test "a target that answers probes aimed past it doesn't confirm its own loss" {
   expect found.findings.map(finding => finding.is_confirmed) == [false]
 }
 
+test "a prober that goes far past the target in an outage doesn't put the blame there" {
+  seconds = each(1, 4, 30)
+  found = of_script(120, second => {
+    if 60 <= second < 60 + seconds { "a" + "*".repeat(29) } else { "abxy" }
+  })
+
+  expect found.snapshot.stops.size == 4
+  expect places(found)
+    == if seconds < 6 { [] } else { [(Symptom.loss, Zone.provider, Zone.provider)] }
+}
+
+test "a target's replies past its hop are as late as its own" {
+  found = of_script(150, second => if second < 30 { "abxy" } else { ["abXY", "abX*Y"][second % 2] })
+  expect found.snapshot.stops[3].total.average_extra() == 100ms
+}
+
+test "probes aimed past a target don't make one sweep enough to judge it" {
+  expect of_script(1, _ => "ab" + "x".repeat(28)).verdict == :too_few_probes
+}
+
 test "stops that have gone dark don't confirm delay before them" {
   found = of_script(150, second => if second < 30 { "abxy" } else { "aB**" })
   expect found.findings.map(finding => (finding.symptom, finding.is_confirmed))

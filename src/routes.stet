@@ -8,8 +8,19 @@ import ./habits { Habits }
 import ./ledger { Ledger, Probe }
 import ./tallies { Fate, min_probes }
 
+// It takes this many sweeps in a row to believe that a target is farther away. Some probers go a
+// hop farther whenever a reply is lost, which looks just the same.
+const sweeps_to_move = 10
+
 // Who answers at a hop, and the quickest that they have done so.
 pub data Responder { address: Addr, best: Duration }
+
+// The target's own hop, which is the first where its address answers, and its best at any hop.
+pub data Destination { hop: Hop, address: Addr, best: Duration }
+
+// The farthest address that answers. Of the sweeps in which it has, some `stopped` there, and the
+// others `passed` on to hops that never answer.
+pub data Tail { address: Addr? = none, stopped: Int = 0, passed: Int = 0 }
 
 // One path, for as long as it stayed the same. `first` is the number of the target's probes that
 // were sent before it. A hop that has never answered has no responder.
@@ -17,23 +28,56 @@ pub data Route {
   first: Size,
   responders: Map<Hop, Responder> = Map(),
   habits: Habits = Habits.new(),
+  sweeps: Int = 0,
+  tail: Tail = Tail {},
+  // This is none unless the target has answered on this route.
+  target: Destination? = none,
 }
 
 pub fn Route.address_at(self, hop: Hop) -> Addr? { @responders.get(hop)?.address }
+
+// The hop of the stop that a probe counts toward. One that's aimed past the target is the target's.
+pub fn Route.stop_of(self, hop: Hop) -> Hop { min(hop, @target?.hop else hop) }
+
+// True if the address at this hop also answers at an earlier one, with another address between.
+fn Route.loops_at(self, hop: Hop) -> Bool {
+  address = @address_at(hop) else return false
+  first = @first_hop_of(address)
+  @responders.any((between, known) => first < between < hop and known.address != address)
+}
+
+fn Route.first_hop_of(self, address: Addr) -> Hop {
+  @responders.filter_map((hop, known) => if known.address == address { hop } else { none }).min()
+    else panic("the address is on this route")
+}
 
 fn Route.fits(self, sweep: Map<Hop, Reply>) -> Bool {
   sweep.all((hop, reply) => {
     if @address_at(hop) is some(known) {
       known == reply.address
     } else {
-      not @has_moved(reply.address, sweep)
+      @is_overshoot(hop, sweep) or not @has_moved(hop, reply.address, sweep)
     }
   })
 }
 
-// For an address that turns up at a hop that was silent. If it still answers where it used to, it's
-// only a target that answers the probes aimed past it.
-fn Route.has_moved(self, address: Addr, sweep: Map<Hop, Reply>) -> Bool {
+// True if this hop is past the target, and nobody else answers there.
+fn Route.is_overshoot(self, hop: Hop, sweep: Map<Hop, Reply>) -> Bool {
+  target = @target else return false
+  hop > target.hop
+    and sweep.all((other, reply) => other <= target.hop or reply.address == target.address)
+}
+
+// True if the only news is that the target answers at a later hop while its own is silent.
+fn Route.has_target_farther(self, sweep: Map<Hop, Reply>) -> Bool {
+  target = @target else return false
+  not sweep.has(target.hop) and sweep.any((hop, _) => @is_overshoot(hop, sweep)) and @fits(sweep)
+}
+
+// For an address that turns up at a hop that was silent. If it still answers where it used to, it
+// hasn't moved, unless it's a target that has come nearer and now answers probes aimed past it.
+fn Route.has_moved(self, new_hop: Hop, address: Addr, sweep: Map<Hop, Reply>) -> Bool {
+  if @target is some(target) and target.address == address and new_hop < target.hop { return true }
   @responders.any((hop, known) => known.address == address and sweep.get(hop)?.address != address)
 }
 
@@ -47,29 +91,72 @@ fn Route.learn(edit self, sweep: Map<Hop, Reply>) {
   }
 }
 
-// Takes in a sweep whose probes have all expired.
+// A log doesn't give a target's address. It's taken to be the farthest one that answers, if the
+// prober usually stops once that has, and it's no loop. `reach` is the sweep's farthest hop.
+fn Route.learn_target(edit self, reach: Hop, sweep: Map<Hop, Reply>) {
+  claim @first == old @first and identical(@responders, old @responders)
+
+  @sweeps += 1
+  last_hop = @responders.keys().max() else return
+  address = @responders[last_hop].address
+  if @tail.address != address { @tail = Tail { address } }
+  if sweep.any((_, reply) => reply.address == address) {
+    if reach > last_hop { @tail.passed += 1 } else { @tail.stopped += 1 }
+  }
+
+  @target = none
+  if @tail.passed >= min(@tail.stopped, min_probes) or @loops_at(last_hop) { return }
+  var hop = last_hop, best = @responders[last_hop].best
+  for other, known in @responders {
+    if known.address == address { (hop, best) = (min(hop, other), min(best, known.best)) }
+  }
+
+  @target = Destination { hop, address, best }
+}
+
+// Takes in a sweep whose probes have all expired. Those aimed past the target are left out, or it
+// would seem to ignore probes that a later stop answers.
 fn Route.learn_habits(edit self, probes: [Probe], sweep: Map<Hop, Reply>) {
   claim @first == old @first and identical(@responders, old @responders)
 
-  @habits.add_losses(probes)
-  @habits.add_delays(Map.of_pairs(sweep.map((hop, reply) => (hop, @fate_of_reply(hop, reply)))))
+  @habits.add_losses(probes.filter(probe => @stop_of(probe.hop) == probe.hop))
+  fates = sweep.filter_map((hop, reply) => {
+    if @stop_of(hop) == hop { (hop, @fate_of_reply(hop, reply)) } else { none }
+  })
+
+  @habits.add_delays(Map.of_pairs(fates))
 }
 
 pub fn Route.fate_of_reply(self, hop: Hop, reply: Reply) -> Fate {
-  best = @responders.get(hop)?.best else reply.round_trip
+  best = if @target is some(target) and hop >= target.hop {
+    target.best
+  } else {
+    @responders.get(hop)?.best else reply.round_trip
+  }
+
   :answered(reply.round_trip, reply.round_trip - best)
 }
 
-// True if another address answers at a hop, or an address has left its hop for one that was silent.
+// True if another address answers at a hop, an address has left its hop for one that was silent, or
+// the target has come nearer. It's no change if just the target answers past its own hop.
 spec fn shows_change(route: Route, sweep: Map<Hop, Reply>) -> Bool {
   any hop, reply in sweep {
-    any known_hop, known in route.responders {
+    is_nearer =
+      route.target is some(target) and target.address == reply.address and hop < target.hop
+    is_just_target = route.target is some(target)
+      and hop > target.hop
+      and every later, other in sweep {
+        if later > target.hop { other.address == target.address }
+      }
+
+    (is_nearer and not route.responders.has(hop)) or any known_hop, known in route.responders {
       if known_hop == hop {
         known.address != reply.address
       } else {
         known.address == reply.address
           and not route.responders.has(hop)
           and sweep.get(known_hop)?.address != known.address
+          and not is_just_target
       }
     }
   }
@@ -88,12 +175,18 @@ spec fn has_learned(before: Route, sweep: Map<Hop, Reply>, after: Route) -> Bool
   }
 }
 
-// Puts the sweep that begins at probe `first` on the last route, or else on a new one.
-fn place_sweep(edit routes: List<Route>, first: Size, sweep: Map<Hop, Reply>) {
+// Puts the sweep that begins at probe `first` on the last route, or else on a new one. With
+// `is_move`, it's the first of the sweeps that show the target to be farther away.
+fn place_sweep(
+  edit routes: List<Route>,
+  first: Size,
+  sweep: Map<Hop, Reply>,
+  is_move: Bool = false,
+) {
   // A route goes on until a sweep shows a change. The next one then inherits no best time or
   // habit, and the old ones stay as they were.
   claim routes.last() is some(now)
-    and if (old routes).last() is some(was) and not shows_change(was, sweep) {
+    and if (old routes).last() is some(was) and not is_move and not shows_change(was, sweep) {
       has_learned(was, sweep, now)
         and identical(routes[..routes.size - 1], (old routes)[..(old routes).size - 1])
     } else {
@@ -104,7 +197,10 @@ fn place_sweep(edit routes: List<Route>, first: Size, sweep: Map<Hop, Reply>) {
   // No reply is put on a route that has another address at its hop.
   claim every hop, reply in sweep { routes[routes.size - 1].address_at(hop) == reply.address }
 
-  if not (routes.last() is some(current) and current.fits(sweep)) { routes.push(Route { first }) }
+  if is_move or not (routes.last() is some(current) and current.fits(sweep)) {
+    routes.push(Route { first })
+  }
+
   routes[routes.size - 1].learn(sweep)
 }
 
@@ -165,8 +261,11 @@ pub fn Trace.add(edit self, position: Size, ledger: Ledger) {
   @probes.push(position)
   while @probes[@placed] < ledger.closed {
     (end, sweep) = @sweep_from(@placed, ledger)
-    if end == @probes.size or @probes[end - 1] >= ledger.closed { return }
-    place_sweep(edit @routes, @placed, sweep)
+    (is_move, seen) = @look_for_move(@routes, sweep, end, ledger)
+    if seen == @probes.size or @probes[seen - 1] >= ledger.closed { return }
+    place_sweep(edit @routes, @placed, sweep, is_move)
+    reach = @farthest_probe(@placed, end, ledger).hop
+    @routes[@routes.size - 1].learn_target(reach, sweep)
     expired = @probes[@placed..end].map(at => ledger.probes[at])
     @routes[@routes.size - 1].learn_habits(expired, sweep)
     @placed = end
@@ -191,6 +290,36 @@ fn Trace.sweep_from(self, first: Size, ledger: Ledger) -> (Size, Map<Hop, Reply>
   }
 
   (@probes.size, replies)
+}
+
+fn Trace.farthest_probe(self, first: Size, end: Size, ledger: Ledger) -> read Probe {
+  position = @probes[first..end].max_by(at => ledger.probes[at].hop) else panic("it has a probe")
+  ledger.probes[position]
+}
+
+// Says whether the sweep that ends at `end` is the first of enough to show that the target has
+// moved from the last route. Also returns the end of the last sweep that it took to tell.
+fn Trace.look_for_move(
+  self,
+  routes: [Route],
+  sweep: Map<Hop, Reply>,
+  end: Size,
+  ledger: Ledger,
+) -> (Bool, Size) {
+  require end <= @probes.size
+  claim end <= result.1 <= @probes.size
+
+  route = routes.last() else return (false, end)
+  if not route.has_target_farther(sweep) { return (false, end) }
+  var seen = end
+  for _ in 1..sweeps_to_move {
+    if seen == @probes.size { return (false, seen) }
+    (next_end, next) = @sweep_from(seen, ledger)
+    seen = next_end
+    if not route.has_target_farther(next) { return (false, seen) }
+  }
+
+  (true, seen)
 }
 
 // The route that one of this target's probes took, as far as the replies so far tell.
@@ -221,7 +350,9 @@ fn Trace.latest_routes(self, ledger: Ledger) -> List<Route> {
     invariant (latest.first()?.first else next) == (@routes.last()?.first else 0)
 
     (end, sweep) = @sweep_from(next, ledger)
-    place_sweep(edit latest, next, sweep)
+    (is_move, _) = @look_for_move(latest, sweep, end, ledger)
+    place_sweep(edit latest, next, sweep, is_move)
+    latest[latest.size - 1].learn_target(@farthest_probe(next, end, ledger).hop, sweep)
     next = end
   }
 
@@ -239,9 +370,8 @@ pub fn Trace.departures(self, ledger: Ledger) -> List<Duration> {
 fn departures_from(routes: [Route], positions: [Size], ledger: Ledger) -> List<Duration> {
   var times = List<Duration>()
   for at in 1..routes.size {
-    (left, next) = (routes[at - 1], routes[at])
-    if next.first - left.first >= min_probes * left.responders.size {
-      times.push(ledger.probes[positions[next.first]].sent)
+    if routes[at - 1].sweeps >= min_probes {
+      times.push(ledger.probes[positions[routes[at].first]].sent)
     }
   }
 

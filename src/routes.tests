@@ -30,7 +30,21 @@ test "a new address starts a new route with its whole sweep, and so does a chang
 }
 
 test "a path that gets shorter or longer across a silent hop has changed" {
-  expect starts(["a*c", "ac"]) == [0, 3] and starts(["ac", "a*c"]) == [0, 2]
+  expect starts(["a*c", "ac"]) == [0, 3] and starts(["abc", "a*bc"]) == [0, 3]
+  expect starts(["a*cc", "accc"]) == [0, 4]
+}
+
+test "a target has moved farther only after ten sweeps in a row" {
+  (nine, ten): (List<Str>, List<Str>) = (List.filled(9, "a*c"), List.filled(10, "a*c"))
+  expect starts(["ac"] + ten) == [0, 2]
+  expect starts(["ac"] + nine + [each("ac", "a**")] + nine) == [0]
+}
+
+test "any other news is believed at once" {
+  expect starts(["ac", "x*c"]) == [0, 2] and starts(["ac", "a*bc"]) == [0, 2]
+
+  // Here c is no target, since the prober goes on past its answer.
+  expect starts(["ac*", "a*c*"]) == [0, 3]
 }
 
 test "a target that answers probes aimed past it hasn't moved" {

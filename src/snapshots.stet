@@ -33,6 +33,10 @@ pub data Stop {
   newest_path: Duration,
   readings: List<Reading>,
   total: Tally,
+  // This leaves out the probes that were aimed past it, so it has one for each sweep. In an outage
+  // a prober may send dozens of those, which would make a target look worse than the stops before
+  // it.
+  direct: Tally,
   busy: Tally,
   idle: Tally,
 }
@@ -51,6 +55,7 @@ pub fn Stop.has_habit(self, symptom: Symptom) -> Bool {
 
 pub spec fn Stop.counts_its_readings(self) -> Bool {
   @total.counts_just(@readings)
+    and @direct.counts_just(@readings.filter(reading => not reading.is_aimed_past))
     and @busy.counts_just(@readings.filter(reading => reading.load == :busy))
     and @idle.counts_just(@readings.filter(reading => reading.load == :idle))
 }
@@ -162,8 +167,16 @@ spec fn readings_at(
 ) -> [Reading] {
   at = positions.last() else return []
   earlier = readings_at(hop, positions[..positions.size - 1], probes, route, target)
-  if probes.get(at) is some(probe) and probe.hop == hop {
-    earlier + [Reading { target, sent: probe.sent, load: probe.load, fate: fate_of(probe, route) }]
+  if probes.get(at) is some(probe) and route.stop_of(probe.hop) == hop {
+    earlier + [
+      Reading {
+        target,
+        sent: probe.sent,
+        load: probe.load,
+        fate: fate_of(probe, route),
+        is_aimed_past: probe.hop > hop,
+      },
+    ]
   } else {
     earlier
   }
@@ -175,10 +188,10 @@ fn Leg.of(history: History, positions: [Size], route: Route, began: Duration, ta
     at < history.ledger.probes.size and route.explains(history.ledger.probes[at])
   }
 
-  // Each probe is read once, at its own hop, and with its own time, load and outcome.
+  // Each probe is read once, at its own stop, and with its own time, load and outcome.
   spec probes = history.ledger.probes
   claim result.path.size == result.readings.size and result.has_zones_in_order()
-  claim every at in positions { probes[at].hop <= result.readings.size }
+  claim every at in positions { route.stop_of(probes[at].hop) <= result.readings.size }
   claim every hop: Hop {
     if hop <= result.readings.size {
       result.path[hop - 1] == route.address_at(hop)
@@ -194,12 +207,14 @@ fn Leg.of(history: History, positions: [Size], route: Route, began: Duration, ta
     }
 
     probe = history.ledger.probes[at]
-    readings.grow_to(probe.hop, [])
-    readings[probe.hop - 1].push(Reading {
+    stop = route.stop_of(probe.hop)
+    readings.grow_to(stop, [])
+    readings[stop - 1].push(Reading {
       target,
       sent: probe.sent,
       load: probe.load,
       fate: fate_of(probe, route),
+      is_aimed_past: probe.hop > stop,
     })
   }
 
@@ -340,6 +355,7 @@ fn merged_stop(legs: [Leg], targets: [Size], depth: Size, branch: Branch) -> Sto
     oldest_path: starts[0],
     newest_path: starts[starts.size - 1],
     total: Tally.of(readings, _ => true),
+    direct: Tally.of(readings, reading => not reading.is_aimed_past),
     busy: Tally.of(readings, reading => reading.load == :busy),
     idle: Tally.of(readings, reading => reading.load == :idle),
     readings,

@@ -235,10 +235,65 @@ fn routers_at(probes: [Sent], hop: Int) -> List<Router> {
   probes.filter(probe => probe.hop == hop).filter_map(probe => probe.answer?.router)
 }
 
+fn sweeps_of(probes: [Sent]) -> List<List<Sent>> {
+  var sweeps = List<List<Sent>>()
+  for probe in probes {
+    if probe.hop == 1 { sweeps.push([]) }
+    sweeps[sweeps.size - 1].push(probe)
+  }
+
+  sweeps
+}
+
+// The hop and router of each answer, nearest first.
+fn answers_in(probes: [Sent]) -> List<(Int, Router)> {
+  probes.filter_map(probe => probe.answer.map(answer => (probe.hop, answer.router))).sorted()
+}
+
+// The hop and router of the target, if it has answered on this path.
+fn target_in(run: [Sent]) -> (Int, Router)? {
+  answers = answers_in(run)
+  (_, last) = try answers.last()
+  own = answers[try answers.find_where(answer => answer.1 == last)..]
+  if own.any(answer => answer.1 != last) { return none }
+
+  var seen = List<Sent>(), went_on = List<Bool>()
+  for sweep in sweeps_of(run) {
+    seen.extend(sweep)
+    (hop, router) = answers_in(seen).last() else continue
+    if router != last {
+      went_on.clear()
+    } else if answers_in(sweep).any(answer => answer.1 == last) {
+      went_on.push(sweep.size > hop)
+    }
+  }
+
+  times = went_on.count(did => did)
+  if 2 * times < went_on.size and times < 20 { own[0] } else { none }
+}
+
+fn has_only_target_past_it(sweep: [Sent], earlier: [Sent]) -> Bool {
+  (hop, router) = target_in(earlier) else return false
+  past = answers_in(sweep).filter(answer => answer.0 > hop)
+  not past.is_empty() and past.all(answer => answer.1 == router)
+}
+
+fn hints_at_move(sweep: [Sent], earlier: [Sent]) -> Bool {
+  (hop, _) = target_in(earlier) else return false
+  routers_at(sweep, hop).is_empty()
+    and has_only_target_past_it(sweep, earlier)
+    and not took_another_path(sweep, earlier)
+}
+
 fn took_another_path(sweep: [Sent], earlier: [Sent]) -> Bool {
   sweep.any(probe => {
     router = probe.answer?.router else return false
     if routers_at(earlier, probe.hop).first() is some(known) { return known != router }
+    if target_in(earlier) is some((hop, target)) and router == target {
+      if probe.hop < hop { return true }
+      if has_only_target_past_it(sweep, earlier) { return false }
+    }
+
     earlier.any(
       other => other.answer?.router == router and not routers_at(sweep, other.hop).has(router)
     )
@@ -247,14 +302,15 @@ fn took_another_path(sweep: [Sent], earlier: [Sent]) -> Bool {
 
 // One target's probes, cut wherever its path changed.
 fn Model.runs_of(self, target: TargetName) -> List<List<Sent>> {
-  var sweeps = List<List<Sent>>(), runs = List<List<Sent>>()
-  for probe in @sent.filter(probe => probe.target == target) {
-    if probe.hop == 1 { sweeps.push([]) }
-    sweeps[sweeps.size - 1].push(probe)
-  }
+  sweeps = sweeps_of(@sent.filter(probe => probe.target == target))
+  var runs = List<List<Sent>>()
+  for at, sweep in sweeps {
+    is_new = runs.last().map(run => {
+      took_another_path(sweep, run)
+        or sweeps[at..].first_items(10).count(next => hints_at_move(next, run)) == 10
+    })
 
-  for sweep in sweeps {
-    if runs.is_empty() or took_another_path(sweep, runs[runs.size - 1]) { runs.push([]) }
+    if is_new else true { runs.push([]) }
     runs[runs.size - 1].extend(sweep)
   }
 
@@ -265,9 +321,12 @@ fn Model.runs_of(self, target: TargetName) -> List<List<Sent>> {
 data Counted { path: List<Addr?>, target: Text, sent: Duration, load: Load?, fate: Fate }
 
 fn Model.count_on(self, run: [Sent], probe: Sent) -> Counted {
-  path = List.filled_by(probe.hop, at => addr.parse("10.0.0.{try routers_at(run, at + 1).first()}"))
+  last_hop = target_in(run)?.0 else 255
+  hop = min(probe.hop, last_hop)
+  path = List.filled_by(hop, at => addr.parse("10.0.0.{try routers_at(run, at + 1).first()}"))
   fate: Fate = if probe.answer is some(answer) {
-    times = run.filter(other => other.hop == probe.hop).filter_map(other => other.answer?.ms)
+    times =
+      run.filter(other => min(other.hop, last_hop) == hop).filter_map(other => other.answer?.ms)
     :answered(1ms * answer.ms, 1ms * (answer.ms - times.sorted()[0]))
   } else if @now - probe.second > 5 {
     :lost

@@ -6,8 +6,15 @@ import ./ledger { Counts }
 // isn't trouble, so delay is judged by that and not by the round trip.
 pub type Fate = waiting | lost | answered(round_trip: Duration, extra: Duration)
 
-// One probe, as its stop sees it. `target` is a position in its snapshot's targets.
-pub data Reading { target: Size, sent: Duration, load: Load?, fate: Fate }
+// One probe, as its stop sees it. `target` is a position in its snapshot's targets. Only a stop
+// that's a target has probes that were aimed past it.
+pub data Reading {
+  target: Size,
+  sent: Duration,
+  load: Load?,
+  fate: Fate,
+  is_aimed_past: Bool = false,
+}
 
 pub type Symptom = loss | delay
 

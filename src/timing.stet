@@ -15,7 +15,8 @@ pub fn delay_follows_load(stop: Stop) -> Bool {
 
   // A short queue drops probes before it delays them much.
   late = min(trouble_extra, (idle + busy) / 2)
-  spells = stop.readings.chunks_by(reading => (reading.target, reading.load))
+  direct = stop.readings.filter(reading => not reading.is_aimed_past)
+  spells = direct.chunks_by(reading => (reading.target, reading.load))
   for at in 1..spells.size {
     (before, after) = (spells[at - 1], spells[at])
     if before[0].target != after[0].target or before[0].load is none { continue }
