@@ -144,3 +144,36 @@ test "a target that stays a hop farther has moved, as of the first sweep that sh
   expect screen_after(edit app, "[").contains("There's no earlier incident.")
   expect screen_after(edit app, "++").contains("The path to video changed at 20:05:00")
 }
+
+fn with_outage(start: Int, path: Str) -> App {
+  watching(second => Sweep { path: if start <= second < start + 60 { path } else { "abcxv" } })
+}
+
+test "an outage in which the prober gave up on the target isn't an all-clear, and blames no stop" {
+  var app = with_outage(500, "ab**")
+  screen = screen_after(edit app)
+  expect screen.contains("UTC video went unprobed.")
+  expect screen.contains("The last stop that kept answering is 100.64.0.1 (hop 2).")
+  expect screen.contains("2,940 sent = 2,820 answered + 120 lost")
+  expect app.shown.findings.is_empty()
+
+  var probed = with_outage(500, "ab***")
+  expect screen_after(edit probed).contains("UTC Trouble begins at the provider. Loss of 50%")
+}
+
+// The explanation that e shows and s saves, with its lines run together.
+fn explanation(edit app: App) -> Text {
+  _ = screen_after(edit app, "es")
+  page = app.page else panic("the page is open")
+  page.words().list().join(" ")
+}
+
+test "a period in which the target went unprobed is an incident" {
+  var app = with_outage(200, "ab**")
+  expect screen_after(edit app, each("[", "g]")).contains("went unprobed in 60 of its 120 sweeps")
+  expect app.selected == 1
+
+  report = explanation(edit app)
+  expect report.contains("video went unprobed.") and report.contains("100.64.0.1 (hop 2)")
+  expect report.contains("Compared with the calm") and not report.contains("isn't a fault")
+}
