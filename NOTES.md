@@ -5,8 +5,6 @@
 - **When is a probe lost?** We say after 5 seconds with no reply, by the log's clock. A later reply doesn't bring it back.
 - **How much loss or delay is trouble?** The limits in README.md are our choice, and haven't been tried on real customers' logs.
 - **Does the prober keep to one path?** Every change of path starts separate statistics, even a change back. If a load balancer spreads one target's probes over several paths, that target never gathers enough probes to be judged.
-- **Does the prober send to the same hops every time?** We assume so, and two kinds of prober mislead the program.
-  - If it gives up on the far hops during an outage, their replies from the rest of the period clear the dead stops, by rule 2. So an outage that's shorter than the period reads "No trouble found." The alternative is to let a later stop clear one only if it was probed at the same time, which narrows rule 2.
 - **Should a target that's no longer reached be trouble?** The log doesn't give a target's address, so the last hop that's probed is taken for it. A routing loop in which every hop answers reads "No trouble found." A new path that leads nowhere reads "not every target answers", and `[` and `]` pass over it. The alternative is to log each target's address, and report not reaching it.
 - **Will a log have some calm in it?** A stop is only seen to ignore probes, or to answer late, while the later ones are normal. If trouble past it lasts for the whole log, and its own numbers aren't clearly worse than theirs, it looks like the place where that begins, and it's blamed.
 
@@ -31,6 +29,7 @@
 - Probes aimed past a target count as its own, in its row, its graphs and its delay. But it's judged only after 20 sweeps, and blamed only if the probes aimed at its own hop show the trouble too. Otherwise a prober that tries 30 hops in an outage would move the blame to the target, against rule 4.
 - Silent stops at the same place in the tree are drawn as one. A silent stop is never the one that's blamed, and may belong to the zone on either side. A healthy path through it doesn't rule it out, since it may be another router on that path.
 - A plain "No trouble found." needs every target to have been judged. If only some have, the headline says so.
+- A target went unprobed if at least 3, and at least 5%, of its sweeps in the period end at a lost probe short of it. That counts the sweeps on its earlier paths too. No stop is blamed for it. The stop that's named is the farthest that answered in half of those sweeps, or in any if it's known to ignore probes. A saved explanation doesn't call the loss past that stop harmless.
 - A stop needs 20 answered or lost probes in the period to be judged, and loss needs 3 lost probes to be trouble.
 - One set of probes is clearly worse than another if it's at least twice as bad, and 3 standard errors apart. To rule out a stop, or to blame a second one, it takes more the more stops are troubled, since one of them may just be unlucky.
 - A stop that has been seen to ignore probes isn't blamed for loss again on that path. The stop after it is. The same goes for delay, at a stop that has been seen to answer late while a later one was prompt. A habit is learned from any stretch of the path's life that shows it, but not from probes that the later stop wasn't sent.

@@ -124,7 +124,11 @@ pub fn App.jump_to_incident(edit self, direction: Direction) {
     @refresh(found.length)
   }
 
-  @selected = faults.of(@shown)[0].lead.origin
+  if faults.of(@shown).first() is some(fault) {
+    @selected = fault.lead.origin
+  } else {
+    @selected = @shown.snapshot.end_of(@shown.snapshot.lapses[0].path) else 0
+  }
 }
 
 pub fn App.lengthen(edit self) {

@@ -26,10 +26,19 @@ pub data Finding {
   is_confirmed: Bool,
 }
 
+// With `lapse`, no stop is blamed, but probes didn't get to some target.
 // `unanswered` means that some target has never answered on its path, and `slight` that something
 // continues downstream but is too small to call trouble. With `partly_judged`, some targets are
 // fine and the others have had too few probes.
-pub type Verdict = no_probes | too_few_probes | trouble | unanswered | slight | partly_judged | calm
+pub type Verdict =
+  | no_probes
+  | too_few_probes
+  | trouble
+  | lapse
+  | unanswered
+  | slight
+  | partly_judged
+  | calm
 
 // `findings` has the confirmed ones first, and then goes from the home outward.
 pub data Diagnosis { snapshot: Snapshot, findings: List<Finding>, verdict: Verdict }
@@ -106,6 +115,11 @@ pub fn diagnose(take snapshot: Snapshot) -> Diagnosis {
     if result.verdict is :calm and not result.snapshot.targets_at(stop).is_empty() {
       stop.address() is not none and stop.direct.counts.answered + stop.direct.counts.lost >= 20
     }
+  }
+
+  // A target that probes didn't get to is an incident, whatever the stops' numbers are.
+  claim if not result.snapshot.lapses.is_empty() {
+    result.verdict is :trouble | :lapse and not result.is_calm()
   }
 
   var findings = findings_of(snapshot.stops, :loss) + findings_of(snapshot.stops, :delay)
@@ -197,6 +211,7 @@ fn spares_a_path(stops: [Stop], origin: Stop, symptom: Symptom) -> Bool {
 }
 
 fn verdict_without_trouble(snapshot: Snapshot) -> Verdict {
+  if not snapshot.lapses.is_empty() { return :lapse }
   if snapshot.stops.is_empty() { return :no_probes }
   if has_end(snapshot, :unjudged) and not has_end(snapshot, :reached) { return :too_few_probes }
   if has_end(snapshot, :silent) { return :unanswered }
@@ -225,7 +240,9 @@ pub fn has_slight_trouble(stops: [Stop]) -> Bool {
 }
 
 // True if probes are getting through to some target, and there's no trouble.
-pub fn Diagnosis.is_calm(self) -> Bool { @findings.is_empty() and has_end(@snapshot, :reached) }
+pub fn Diagnosis.is_calm(self) -> Bool {
+  @findings.is_empty() and @snapshot.lapses.is_empty() and has_end(@snapshot, :reached)
+}
 
 // A stop's part in one symptom. `harmless` is a stop whose numbers are bad, but that later stops
 // clear.

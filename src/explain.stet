@@ -2,6 +2,7 @@
 import time
 import ./diagnosis { Diagnosis, Finding, LoadLink }
 import ./faults { Fault }
+import ./lapses { Lapse }
 import ./snapshots { Snapshot, Stop }
 import ./wording { milliseconds }
 import ./zones { Zone }
@@ -19,7 +20,10 @@ pub fn headline(found: Diagnosis) -> Text {
   match found.verdict {
     :no_probes => "No probes were sent in this period."
     :too_few_probes => "There are too few probes in this period to judge."
-    :trouble => trouble_headline(faults.of(found).map(fault => fault.lead))
+    :trouble | :lapse => (
+      trouble_headline(faults.of(found).map(fault => fault.lead))
+        + lapse_headlines(found.snapshot.lapses)
+    ).join(" ")
     :unanswered if found.is_calm() => "No trouble found, but not every target answers."
     :unanswered => "No target has answered. The line is down, or the far stops ignore probes."
     :slight => "There's slight loss or delay, too little to call trouble."
@@ -28,15 +32,39 @@ pub fn headline(found: Diagnosis) -> Text {
   }
 }
 
-fn trouble_headline(findings: [Finding]) -> Text {
+// Returns one sentence, or none if there are no findings.
+fn trouble_headline(findings: [Finding]) -> List<Text> {
+  if findings.is_empty() { return [] }
   var certain = List<Text>(), possible = List<Text>()
   for finding in findings {
     edit places = if finding.is_confirmed { certain } else { possible }
     places.push_unique(place(finding.nearest, finding.farthest))
   }
 
-  if certain.is_empty() { return "Trouble may begin {possible.join(", and also ")}." }
-  "Trouble begins {certain.join(", and also ")}."
+  if certain.is_empty() { return ["Trouble may begin {possible.join(", and also ")}."] }
+  ["Trouble begins {certain.join(", and also ")}."]
+}
+
+fn lapse_headlines(all: [Lapse]) -> List<Text> {
+  if all.is_empty() {
+    []
+  } else {
+    ["{wording.listed(all.map(lapse => lapse.target))} went unprobed."]
+  }
+}
+
+fn describe_lapse(lapse: Lapse) -> Text {
+  last_stop = if lapse.path.last() is some(some(address)) {
+    some("{address} (hop {lapse.path.size})")
+  } else {
+    none
+  }
+
+  match lapse.cause {
+    :unprobed(total) => "{lapse.target} went unprobed in {lapse.sweeps} of its {total} sweeps, which ended at a lost probe short of it. "
+      + (last_stop.map(stop => "The last stop that kept answering is {stop}.")
+        else "No stop kept answering.")
+  }
 }
 
 // The reasons for the headline, most important first, with a paragraph for each.
@@ -44,6 +72,7 @@ pub fn reasons(found: Diagnosis) -> List<Text> {
   snapshot = found.snapshot
   var paragraphs =
     faults.of(found).map(fault => describe(snapshot, fault.lead) + describe_others(snapshot, fault))
+  paragraphs.append(snapshot.lapses.map(lapse => describe_lapse(lapse)))
   if snapshot.provider_is_guessed and found.findings.any(finding => finding.farthest is not :home) {
     paragraphs.push("The log doesn't name the provider's networks, so where they end is a guess.")
   }

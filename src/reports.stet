@@ -6,7 +6,7 @@ import unicode/wrapping
 import ./diagnosis { Diagnosis }
 import ./explain
 import ./ledger { Counts }
-import ./snapshots { Snapshot }
+import ./snapshots { Snapshot, Stop }
 import ./tallies { Symptom }
 import ./tree_view
 import ./wording
@@ -53,7 +53,9 @@ fn wrapped(paragraph: Str) -> Text {
 fn harmless_stops(found: Diagnosis, symptom: Symptom) -> Text? {
   var names = List<Text>()
   for at, stop in found.snapshot.stops {
-    if found.role(at, symptom) is :harmless { names.push(explain.located(stop)) }
+    if found.role(at, symptom) is not :harmless { continue }
+    if symptom is :loss and may_have_been_cut_off(found.snapshot, stop) { continue }
+    names.push(explain.located(stop))
   }
 
   if names.is_empty() { return none }
@@ -64,6 +66,14 @@ fn harmless_stops(found: Diagnosis, symptom: Symptom) -> Text? {
 
   "Some stops {habit} but pass traffic on, as later stops show. That alone isn't a fault, and it's"
     + " seen at {wording.listed(names)}."
+}
+
+// Later stops don't show a stop's loss to be harmless if they went unprobed at the time.
+fn may_have_been_cut_off(snapshot: Snapshot, stop: Stop) -> Bool {
+  not stop.ignores_probes and snapshot.lapses.any(lapse => {
+    stop.hop() > lapse.path.size
+      and stop.targets.any(at => snapshot.targets[at].name == lapse.target)
+  })
 }
 
 fn probe_totals(snapshot: Snapshot) -> Text {

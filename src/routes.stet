@@ -36,11 +36,16 @@ pub data Route {
 
 pub fn Route.address_at(self, hop: Hop) -> Addr? { @responders.get(hop)?.address }
 
+// The address at each hop up to and including this one.
+pub fn Route.path_to(self, hop: Hop?) -> List<Addr?> {
+  List.filled_by(hop else 0, at => @address_at(Hop(at + 1)))
+}
+
 // The hop of the stop that a probe counts toward. One that's aimed past the target is the target's.
 pub fn Route.stop_of(self, hop: Hop) -> Hop { min(hop, @target?.hop else hop) }
 
 // True if the address at this hop also answers at an earlier one, with another address between.
-fn Route.loops_at(self, hop: Hop) -> Bool {
+pub fn Route.loops_at(self, hop: Hop) -> Bool {
   address = @address_at(hop) else return false
   first = @first_hop_of(address)
   @responders.any((between, known) => first < between < hop and known.address != address)
@@ -204,6 +209,9 @@ fn place_sweep(
   routes[routes.size - 1].learn(sweep)
 }
 
+// `probes` are positions in the ledger, and `farthest` is the one that was aimed farthest.
+pub data Sweep { probes: [Size], farthest: Probe }
+
 // One target's probes, and the routes that they took.
 pub type Trace {
   // These are positions in the ledger.
@@ -211,6 +219,8 @@ pub type Trace {
   // These cover only the first `placed` probes, since the others may still get replies.
   routes: List<Route> = [],
   placed: Size = 0,
+  // Where each sweep of those probes begins.
+  sweep_starts: List<Size> = [],
 }
 
 // True unless the probe's reply came from another address than the route has, or beat its best.
@@ -268,6 +278,7 @@ pub fn Trace.add(edit self, position: Size, ledger: Ledger) {
     @routes[@routes.size - 1].learn_target(reach, sweep)
     expired = @probes[@placed..end].map(at => ledger.probes[at])
     @routes[@routes.size - 1].learn_habits(expired, sweep)
+    @sweep_starts.push(@placed)
     @placed = end
   }
 }
@@ -357,6 +368,41 @@ fn Trace.latest_routes(self, ledger: Ledger) -> List<Route> {
   }
 
   latest
+}
+
+// Visits, in order, each route that has sweeps which begin among this target's probes `from..to`.
+pub fn Trace.for_each_route(self, from: Size, to: Size, ledger: Ledger, visit: fn(Route, [Sweep])) {
+  proved require @agrees_with(ledger)
+
+  latest = @latest_routes(ledger)
+  earlier = @routes[..max(@routes.size - 1, 0)]
+  for (routes, last_end) in [(earlier, latest.first()?.first else 0), (latest[..], @probes.size)] {
+    for at in max(routes.partition_point(route => route.first <= from) - 1, 0)..routes.size {
+      if routes[at].first >= to { break }
+      end = routes.get(at + 1)?.first else last_end
+      sweeps = @sweeps_in(max(routes[at].first, from), min(end, to), ledger)
+      if not sweeps.is_empty() { visit(routes[at], sweeps) }
+    }
+  }
+}
+
+fn Trace.sweeps_in(self, from: Size, to: Size, ledger: Ledger) -> List<Sweep> {
+  var sweeps = List<Sweep>(), number = @sweep_starts.partition_point(start => start < from)
+  var first = @sweep_starts.get(number) else @placed
+  while first < to {
+    number += 1
+    end = @sweep_starts.get(number) else @sweep_from(first, ledger).0
+    if first >= from {
+      sweeps.push(Sweep {
+        probes: @probes[first..end],
+        farthest: @farthest_probe(first, end, ledger),
+      })
+    }
+
+    first = end
+  }
+
+  sweeps
 }
 
 // The times when this target left a path that had lasted long enough to be judged.

@@ -1,6 +1,7 @@
 // Moves through the history a period at a time, and looks for incidents.
 import ./diagnosis { Diagnosis, Finding, diagnose, has_slight_trouble }
 import ./history { History }
+import ./lapses { Lapse }
 import ./snapshots { Period, Snapshot }
 
 // An arrow key, or a search, moves a period by this part of its length.
@@ -59,15 +60,22 @@ fn neighbor(
   look_at(history, Period { ..period, end })
 }
 
+type Trouble = finding(Finding) | lapse(Lapse)
+
+fn troubles_in(found: Diagnosis) -> List<Trouble> {
+  found.findings.map(finding => Trouble.finding(finding))
+    + found.snapshot.lapses.map(lapse => Trouble.lapse(lapse))
+}
+
 // Finds the nearest trouble that isn't just more of what `from` has.
 pub fn next_incident(history: History, from: Diagnosis, direction: Direction) -> Period? {
   departures = departures_in(history)
   var previous = copy from
   loop {
     current = try neighbor(history, departures, previous.snapshot.period, direction)
-    for finding in current.findings {
-      if same_trouble(previous, current, finding) is none {
-        return peak(history, departures, current, finding, direction)
+    for trouble in troubles_in(current) {
+      if same_trouble(previous, current, trouble) is none {
+        return peak(history, departures, current, trouble, direction)
       }
     }
 
@@ -80,36 +88,46 @@ fn peak(
   history: History,
   departures: [Duration],
   take start: Diagnosis,
-  take first: Finding,
+  take first: Trouble,
   direction: Direction,
 ) -> Period {
-  var best = start, finding = first
+  var best = start, trouble = first
   while neighbor(history, departures, best.snapshot.period, direction) is some(next)
-      and same_trouble(next, best, finding) is some(again)
-      and severity(next, again) > severity(best, finding) {
-    (best, finding) = (next, again)
+      and same_trouble(next, best, trouble) is some(again)
+      and severity(next, again) > severity(best, trouble) {
+    (best, trouble) = (next, again)
   }
 
   best.snapshot.period
 }
 
-// Looks in `other` for a finding of the same symptom, that may begin at one of the same stops.
-fn same_trouble(other: Diagnosis, own: Diagnosis, finding: Finding) -> Finding? {
-  paths = finding.suspects.map(at => own.snapshot.stops[at].path)
-  other.findings.first_where(candidate => {
-    candidate.symptom == finding.symptom
-      and candidate.suspects.any(at => paths.has(other.snapshot.stops[at].path))
+// Looks in `other` for the same lapse, or for a finding of the same symptom that may begin at one
+// of the same stops.
+fn same_trouble(other: Diagnosis, own: Diagnosis, trouble: Trouble) -> Trouble? {
+  troubles_in(other).first_where(candidate => match (trouble, candidate) {
+    (:finding(ours), :finding(theirs)) => {
+      paths = ours.suspects.map(at => own.snapshot.stops[at].path)
+      theirs.symptom == ours.symptom
+        and theirs.suspects.any(at => paths.has(other.snapshot.stops[at].path))
+    }
+    (:lapse(ours), :lapse(theirs)) => ours.is_like(theirs)
+    else => false
   })
 }
 
-fn severity(found: Diagnosis, finding: Finding) -> F64 {
-  total = found.snapshot.stops[finding.origin].total
-  amount = match finding.symptom {
-    :loss => total.loss()
-    :delay => total.average_extra().map(extra => extra.float_seconds())
-  }
+fn severity(found: Diagnosis, trouble: Trouble) -> F64 {
+  match trouble {
+    :lapse(lapse) => F64(lapse.sweeps)
+    :finding(finding) => {
+      total = found.snapshot.stops[finding.origin].total
+      amount = match finding.symptom {
+        :loss => total.loss()
+        :delay => total.average_extra().map(extra => extra.float_seconds())
+      }
 
-  amount else panic("a stop is only blamed on evidence")
+      amount else panic("a stop is only blamed on evidence")
+    }
+  }
 }
 
 fn edge_of(period: Period, side: Direction) -> Duration {
@@ -135,7 +153,9 @@ pub spec fn can_compare(history: History, period: Period, incident: Period) -> B
 // after.
 pub fn calm_period(history: History, incident: Snapshot) -> Diagnosis? {
   claim if result is some(calm) {
-    calm.findings.is_empty() and can_compare(history, calm.snapshot.period, incident.period)
+    calm.findings.is_empty()
+      and calm.snapshot.lapses.is_empty()
+      and can_compare(history, calm.snapshot.period, incident.period)
   }
 
   var best: Diagnosis? = none

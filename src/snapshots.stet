@@ -2,6 +2,7 @@
 import addr { Addr }
 import ./entries { Hop }
 import ./history { History }
+import ./lapses { Lapse }
 import ./ledger { Probe }
 import ./routes { Route, Trace }
 import ./tallies { Fate, Reading, Symptom, Tally }
@@ -105,6 +106,8 @@ pub data Snapshot {
   stops: List<Stop>,
   // The probes that a target was sent before its path changed. They count toward no stop.
   on_earlier_paths: Tally,
+  // These cover the whole period, earlier paths too.
+  lapses: List<Lapse>,
   provider_is_guessed: Bool,
 }
 
@@ -127,12 +130,14 @@ pub fn Snapshot.of(history: History, period: Period) -> Snapshot {
   claim every stop in result.stops { stop.counts_its_readings() }
 
   var targets = List<Target>(), legs = List<Leg>(), on_earlier_paths = Tally {}
+  var found = List<Lapse>()
   probes = history.ledger.probes
   for name, trace in history.traces {
     from = trace.probes.partition_point(at => probes[at].sent < period.start())
     to = trace.probes.partition_point(at => probes[at].sent < period.end)
     if from == to { continue }
 
+    found.append(lapses.of(history, name, trace, from, to))
     route = trace.route_of(to - 1, history.ledger)
     route_from = max(from, route.first)
     for at in trace.probes[from..route_from] {
@@ -154,6 +159,7 @@ pub fn Snapshot.of(history: History, period: Period) -> Snapshot {
     targets,
     stops,
     on_earlier_paths,
+    lapses: found,
     provider_is_guessed: history.networks.provider.is_empty(),
   }
 }
@@ -379,6 +385,7 @@ pub fn Snapshot.targets_at(self, stop: Stop) -> List<Target> {
 }
 
 // Finds a stop from another snapshot in this one.
-pub fn Snapshot.position_of(self, stop: Stop) -> Size? {
-  @stops.find_where(own => own.path == stop.path)
-}
+pub fn Snapshot.position_of(self, stop: Stop) -> Size? { @end_of(stop.path) }
+
+// Finds the stop that this path leads to.
+pub fn Snapshot.end_of(self, path: [Addr?]) -> Size? { @stops.find_where(own => own.path == path) }
