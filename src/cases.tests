@@ -177,3 +177,19 @@ test "a period in which the target went unprobed is an incident" {
   expect report.contains("video went unprobed.") and report.contains("100.64.0.1 (hop 2)")
   expect report.contains("Compared with the calm") and not report.contains("isn't a fault")
 }
+
+test "a routing loop isn't an all-clear, and is never calm" {
+  looping = each("abcbc", "a" + "bc".repeat(14) + "b")
+  var app = watching(second => Sweep { path: if second >= 300 { looping } else { "abcxv" } })
+  screen = screen_after(edit app)
+  expect screen.contains("UTC video isn't reached, because of a loop.")
+  expect screen.contains("loops between 100.64.0.1 and 198.51.100.1, at the provider.")
+
+  expect explanation(edit app).contains("loops between 100.64.0.1 and 198.51.100.1")
+  expect app.calm is some(calm) and calm.snapshot.period.end <= 300s
+}
+
+test "a target that answers probes aimed past it is no loop" {
+  var app = watching(_ => Sweep { path: "abcxvvvv" })
+  expect screen_after(edit app).contains("UTC No trouble found.")
+}
