@@ -1,6 +1,8 @@
 import ./diagnosis { diagnose }
 import ./explain
-import ./helpers { latest, scripted }
+import ./helpers { address_of, latest, scripted }
+import ./search
+import ./snapshots { Period }
 
 // The target y is at hop 4, by way of b or c.
 table Script  | path: Str | is_short: Bool {
@@ -55,4 +57,77 @@ test "the stop that's named kept answering as well as it ever does" {
 test "other trouble is still told beside a target that went unprobed" {
   text = told(["abxy abz acw"], ["ab* ab* aCW"])
   expect text.starts_with("Trouble begins at the provider. target0 went unprobed.")
+}
+
+table Router | letter: u8 {
+  first      | 'b'
+  second     | 'c'
+  far        | 'x'
+  silent     | '*'
+}
+
+type Routers = List<Router> where 1 <= it.size <= 8
+type Seconds = Int where 1 <= it <= 40
+
+test "a path loops just if its last address comes earlier too, with another between" (
+  routers: Routers,
+  seconds: Seconds,
+) {
+  letters = routers.map(router => router.letter)
+  last = letters[letters.size - 1]
+  since = letters[letters.find(last) else panic("it's there")..].filter(letter => letter != '*')
+  is_told = last != '*' and since.any(letter => letter != last) and seconds >= 20
+
+  found = diagnose(latest(scripted(seconds, _ => "a{letters.utf8_lossy()}")))
+  expect explain.headline(found).contains("because of a loop") == is_told
+  if not is_told { return }
+  expect found.verdict != :calm and not found.is_calm()
+  words = explain.reasons(found).join(" ").replace(",", " ").words().map(word => "{word}")
+  expect words.has(address_of(last))
+  expect words.any(
+    word => word != address_of(last) and since.any(letter => address_of(letter) == word)
+  )
+}
+
+type LapseStart = Int where 120 <= it <= 240
+type LapseSeconds = Int where 26 <= it <= 200
+
+table Mishap | path: Str | words: Str {
+  giving_up  | "ab*"     | "went unprobed"
+  looping    | "abcbc"   | "isn't reached, because of a loop"
+}
+
+// The second target is healthy throughout, which mustn't hide the first one's trouble.
+test "a lapse is found once from either end, and no period with much of it is clear or calm" (
+  mishap: Mishap,
+  start: LapseStart,
+  seconds: LapseSeconds,
+  other_end: u16,
+) {
+  end = start + seconds
+  history =
+    scripted(600, second => "{if start <= second < end { mishap.path } else { "abcxy" }} abz")
+  for (direction, from) in [(search.Direction.later, 2m), (search.Direction.earlier, 599s)] {
+    period = search.next_incident(
+      history,
+      search.look_at(history, Period { end: from, length: 2m }),
+      direction,
+    ) else panic("the lapse wasn't found")
+    incident = search.look_at(history, period)
+    expect explain.headline(incident).contains("target0 {mishap.words}")
+    expect search.next_incident(history, incident, direction) is none
+
+    // It takes six of a period's sweeps for a target to have gone unprobed.
+    calm = search.calm_period(history, incident.snapshot) else panic("the log has some calm")
+    overlap =
+      min(calm.snapshot.period.end, 1s * end) - max(calm.snapshot.period.start(), 1s * start)
+    expect overlap < if mishap is :giving_up { 6s } else { 1s }
+  }
+
+  other = search.look_at(history, Period {
+    end: 1s * (start + 6 + other_end % (seconds + 109)),
+    length: 2m,
+  })
+
+  expect not explain.headline(other).contains("No trouble found") and not other.is_calm()
 }
