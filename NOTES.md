@@ -30,6 +30,7 @@
 - Silent stops at the same place in the tree are drawn as one. A silent stop is never the one that's blamed, and may belong to the zone on either side. A healthy path through it doesn't rule it out, since it may be another router on that path.
 - A plain "No trouble found." needs every target to have been judged. If only some have, the headline says so.
 - A target went unprobed if at least 3, and at least 5%, of its sweeps in the period end at a lost probe short of it. That counts the sweeps on its earlier paths too. No stop is blamed for it. The stop that's named is the farthest that answered in half of those sweeps, or in any if it's known to ignore probes. A saved explanation doesn't call the loss past that stop harmless.
+- A path loops if its last stop's address also answers at an earlier hop, with another address between. That's told once the path has had 20 answered or lost probes at its end. Each address has the zone where it's first reached.
 - A stop needs 20 answered or lost probes in the period to be judged, and loss needs 3 lost probes to be trouble.
 - One set of probes is clearly worse than another if it's at least twice as bad, and 3 standard errors apart. To rule out a stop, or to blame a second one, it takes more the more stops are troubled, since one of them may just be unlucky.
 - A stop that has been seen to ignore probes isn't blamed for loss again on that path. The stop after it is. The same goes for delay, at a stop that has been seen to answer late while a later one was prompt. A habit is learned from any stretch of the path's life that shows it, but not from probes that the later stop wasn't sent.

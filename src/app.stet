@@ -126,8 +126,8 @@ pub fn App.jump_to_incident(edit self, direction: Direction) {
 
   if faults.of(@shown).first() is some(fault) {
     @selected = fault.lead.origin
-  } else {
-    @selected = @shown.snapshot.end_of(@shown.snapshot.lapses[0].path) else 0
+  } else if @shown.snapshot.lapses.first_where(lapse => not lapse.is_over) is some(lapse) {
+    @selected = @shown.snapshot.end_of(lapse.path) else 0
   }
 }
 

@@ -2,7 +2,7 @@
 import time
 import ./diagnosis { Diagnosis, Finding, LoadLink }
 import ./faults { Fault }
-import ./lapses { Lapse }
+import ./lapses { Cause, Lapse, Member }
 import ./snapshots { Snapshot, Stop }
 import ./wording { milliseconds }
 import ./zones { Zone }
@@ -45,26 +45,46 @@ fn trouble_headline(findings: [Finding]) -> List<Text> {
   ["Trouble begins {certain.join(", and also ")}."]
 }
 
+// A sentence for each thing that has happened, with the targets that it happened to.
 fn lapse_headlines(all: [Lapse]) -> List<Text> {
-  if all.is_empty() {
-    []
-  } else {
-    ["{wording.listed(all.map(lapse => lapse.target))} went unprobed."]
-  }
+  all.group_by(lapse => mishap(lapse.cause, lapse.is_over, false)).values().map(alike => {
+    targets = Set.of(alike.map(lapse => lapse.target)).keys()
+    "{wording.listed(targets)} {mishap(alike[0].cause, alike[0].is_over, targets.size > 1)}."
+  })
+}
+
+table mishap(cause: Cause, is_over: Bool, is_plural: Bool) -> Str {
+  :unprobed(_) | _     | _     => "went unprobed"
+  :looped(_)   | false | false => "isn't reached, because of a loop"
+  :looped(_)   | false | true  => "aren't reached, because of a loop"
+  :looped(_)   | true  | false => "wasn't reached for a time, because of a loop"
+  :looped(_)   | true  | true  => "weren't reached for a time, because of a loop"
 }
 
 fn describe_lapse(lapse: Lapse) -> Text {
-  last_stop = if lapse.path.last() is some(some(address)) {
-    some("{address} (hop {lapse.path.size})")
-  } else {
-    none
-  }
-
   match lapse.cause {
-    :unprobed(total) => "{lapse.target} went unprobed in {lapse.sweeps} of its {total} sweeps, which ended at a lost probe short of it. "
-      + (last_stop.map(stop => "The last stop that kept answering is {stop}.")
-        else "No stop kept answering.")
+    :unprobed(total) => {
+      ending = last_stop(lapse).map(stop => "The last stop that kept answering is {stop}.")
+      "{lapse.target} went unprobed in {lapse.sweeps} of its {total} sweeps, which ended at a lost"
+        + " probe short of it. {ending else "No stop kept answering."}"
+    }
+    :looped(members) if lapse.is_over =>
+      "An earlier path to {lapse.target} looped between {round(members)}."
+    :looped(members) => "The path to {lapse.target} loops between {round(members)}."
   }
+}
+
+fn last_stop(lapse: Lapse) -> Text? { "{try (try lapse.path.last())} (hop {lapse.path.size})" }
+
+// Names every address, however many there are.
+fn round(members: [Member]) -> Text {
+  members
+    .chunks_by(member => member.zone)
+    .map(neighbors => {
+      addresses = neighbors.map(member => "{member.address}").join(" and ")
+      "{addresses}, {place(neighbors[0].zone, neighbors[0].zone)}"
+    })
+    .join(", and ")
 }
 
 // The reasons for the headline, most important first, with a paragraph for each.
@@ -73,7 +93,11 @@ pub fn reasons(found: Diagnosis) -> List<Text> {
   var paragraphs =
     faults.of(found).map(fault => describe(snapshot, fault.lead) + describe_others(snapshot, fault))
   paragraphs.append(snapshot.lapses.map(lapse => describe_lapse(lapse)))
-  if snapshot.provider_is_guessed and found.findings.any(finding => finding.farthest is not :home) {
+  is_outside = found.findings.any(finding => finding.farthest is not :home)
+    or snapshot.lapses.any(
+      lapse => lapse.cause is :looped(members) and members.any(member => member.zone is not :home)
+    )
+  if snapshot.provider_is_guessed and is_outside {
     paragraphs.push("The log doesn't name the provider's networks, so where they end is a guess.")
   }
 

@@ -3,25 +3,44 @@ import addr { Addr }
 import ./entries { Hop }
 import ./history { History }
 import ./routes { Route, Sweep, Trace }
+import ./tallies { min_probes }
+import ./zones { Zone }
 
 // A target went unprobed if this many of its sweeps, and this share of them, ended short of it.
 const min_short_sweeps = 3
 const min_short_percent = 5
 
-// `of` is how many sweeps the target had in the period.
-pub type Cause = unprobed(of: Int)
+// One of the addresses that a loop goes round.
+pub data Member { address: Addr, zone: Zone }
 
-// `sweeps` is how many of the period's show it. `path` leads to the stop that's named, and is empty
-// if none answered.
-pub data Lapse { target: Text, cause: Cause, sweeps: Int, path: List<Addr?> }
+// `of` is how many sweeps the target had in the period.
+pub type Cause = unprobed(of: Int) | looped(List<Member>)
+
+pub data Lapse {
+  target: Text,
+  cause: Cause,
+  // How many of the period's sweeps show it.
+  sweeps: Int,
+  // This leads to the stop that's named, and is empty if none answered.
+  path: List<Addr?>,
+  // If it's the fault of one route, this is that route's `first`.
+  route: Size? = none,
+  // True if the target left that route before the period's end.
+  is_over: Bool = false,
+}
 
 // True if these may be the same lapse, seen in two periods.
-pub fn Lapse.is_like(self, other: Lapse) -> Bool { @target == other.target }
+pub fn Lapse.is_like(self, other: Lapse) -> Bool {
+  @target == other.target and @route == other.route
+}
 
 // Looks at the target's sweeps that begin among its probes `from..to`, each on its own path.
 pub fn of(history: History, target: Str, trace: Trace, from: Size, to: Size) -> List<Lapse> {
   var lapses = List<Lapse>(), total = 0, short_total = 0, most_short = 0, path = List<Addr?>()
   trace.for_each_route(from, to, history.ledger, (route, sweeps) => {
+    if edit lapses.last() is some(earlier) { earlier.is_over = true }
+    if wrong_way(history, target, route, sweeps) is some(lapse) { lapses.push(lapse) }
+
     short = sweeps.filter(sweep => is_short(route, sweep))
     total += sweeps.size
     short_total += short.size
@@ -35,6 +54,27 @@ pub fn of(history: History, target: Str, trace: Trace, from: Size, to: Size) -> 
   }
 
   lapses
+}
+
+// A route is judged on its whole life, so that a period with just its first or last few sweeps
+// isn't taken for calm.
+fn wrong_way(history: History, target: Str, route: Route, sweeps: [Sweep]) -> Lapse? {
+  if route.target is not none or route.misses < min_probes { return none }
+  looping = try sweeps.last_where(sweep => route.loops_at(sweep.farthest.hop))
+  members = members_of(history, route, looping.farthest.hop)
+  path = route.path_to(route.first_hop_of(members[0].address))
+  Lapse { target, cause: :looped(members), sweeps: sweeps.size, path, route: route.first }
+}
+
+// Takes a hop where the route loops, and returns the loop's addresses in the order they're reached.
+fn members_of(history: History, route: Route, hop: Hop) -> List<Member> {
+  path = route.path_to(hop)
+  round = path[path.find(path[hop - 1]) else panic("it's the last one")..].filter_map(stop => stop)
+  hops = Set.of(round.map(address => route.first_hop_of(address))).keys().sorted()
+
+  // Zones only lead outward, so they'd be wrong for a path that had already turned back.
+  way_in = zones.of_path(path[..hops[hops.size - 1]], history.networks)
+  hops.map(first => Member { address: route.responders[first].address, zone: way_in[first - 1] })
 }
 
 // A target that hasn't answered on this path is somewhere past the last stop that has.

@@ -131,3 +131,18 @@ test "a lapse is found once from either end, and no period with much of it is cl
 
   expect not explain.headline(other).contains("No trouble found") and not other.is_calm()
 }
+
+test "each of a loop's addresses is named, with its own zone" {
+  expect told(["abxy"], ["abab"])
+    .contains("between 192.168.1.1, in the home, and 198.51.100.1, at the provider.")
+  expect told(["abxy"], ["abcdxcdxc"]).contains(
+    "between 198.51.100.2 and 198.51.100.3, at the provider, and 203.0.113.23, farther away than"
+  )
+}
+
+test "targets that share a lapse share a sentence, and one that's over is told as past" {
+  expect told(["abxy abxz"], ["abcb abcb"])
+    .starts_with("target0 and target1 aren't reached, because of a loop. The path")
+  expect told(["abcb"], ["abxy"])
+    .starts_with("target0 wasn't reached for a time, because of a loop. An earlier path")
+}

@@ -71,7 +71,8 @@ fn harmless_stops(found: Diagnosis, symptom: Symptom) -> Text? {
 // Later stops don't show a stop's loss to be harmless if they went unprobed at the time.
 fn may_have_been_cut_off(snapshot: Snapshot, stop: Stop) -> Bool {
   not stop.ignores_probes and snapshot.lapses.any(lapse => {
-    stop.hop() > lapse.path.size
+    lapse.cause is :unprobed(_)
+      and stop.hop() > lapse.path.size
       and stop.targets.any(at => snapshot.targets[at].name == lapse.target)
   })
 }

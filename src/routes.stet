@@ -29,6 +29,8 @@ pub data Route {
   responders: Map<Hop, Responder> = Map(),
   habits: Habits = Habits.new(),
   sweeps: Int = 0,
+  // How many of those ended in a loop, or at a lost probe past every stop that answers.
+  misses: Int = 0,
   tail: Tail = Tail {},
   // This is none unless the target has answered on this route.
   target: Destination? = none,
@@ -51,7 +53,7 @@ pub fn Route.loops_at(self, hop: Hop) -> Bool {
   @responders.any((between, known) => first < between < hop and known.address != address)
 }
 
-fn Route.first_hop_of(self, address: Addr) -> Hop {
+pub fn Route.first_hop_of(self, address: Addr) -> Hop {
   @responders.filter_map((hop, known) => if known.address == address { hop } else { none }).min()
     else panic("the address is on this route")
 }
@@ -97,16 +99,19 @@ fn Route.learn(edit self, sweep: Map<Hop, Reply>) {
 }
 
 // A log doesn't give a target's address. It's taken to be the farthest one that answers, if the
-// prober usually stops once that has, and it's no loop. `reach` is the sweep's farthest hop.
-fn Route.learn_target(edit self, reach: Hop, sweep: Map<Hop, Reply>) {
+// prober usually stops once that has, and it's no loop. `farthest` is one of the sweep's probes.
+fn Route.learn_target(edit self, farthest: Probe, sweep: Map<Hop, Reply>) {
   claim @first == old @first and identical(@responders, old @responders)
 
   @sweeps += 1
   last_hop = @responders.keys().max() else return
+  is_past = farthest.hop > last_hop
+  if farthest.outcome is not :waiting and (is_past or @loops_at(farthest.hop)) { @misses += 1 }
+
   address = @responders[last_hop].address
   if @tail.address != address { @tail = Tail { address } }
   if sweep.any((_, reply) => reply.address == address) {
-    if reach > last_hop { @tail.passed += 1 } else { @tail.stopped += 1 }
+    if is_past { @tail.passed += 1 } else { @tail.stopped += 1 }
   }
 
   @target = none
@@ -274,8 +279,8 @@ pub fn Trace.add(edit self, position: Size, ledger: Ledger) {
     (is_move, seen) = @look_for_move(@routes, sweep, end, ledger)
     if seen == @probes.size or @probes[seen - 1] >= ledger.closed { return }
     place_sweep(edit @routes, @placed, sweep, is_move)
-    reach = @farthest_probe(@placed, end, ledger).hop
-    @routes[@routes.size - 1].learn_target(reach, sweep)
+    farthest = @farthest_probe(@placed, end, ledger)
+    @routes[@routes.size - 1].learn_target(farthest, sweep)
     expired = @probes[@placed..end].map(at => ledger.probes[at])
     @routes[@routes.size - 1].learn_habits(expired, sweep)
     @sweep_starts.push(@placed)
@@ -363,7 +368,7 @@ fn Trace.latest_routes(self, ledger: Ledger) -> List<Route> {
     (end, sweep) = @sweep_from(next, ledger)
     (is_move, _) = @look_for_move(latest, sweep, end, ledger)
     place_sweep(edit latest, next, sweep, is_move)
-    latest[latest.size - 1].learn_target(@farthest_probe(next, end, ledger).hop, sweep)
+    latest[latest.size - 1].learn_target(@farthest_probe(next, end, ledger), sweep)
     next = end
   }
 

@@ -62,9 +62,10 @@ fn neighbor(
 
 type Trouble = finding(Finding) | lapse(Lapse)
 
+// A lapse that's over is left for the period that ends with its path, where the tree shows it.
 fn troubles_in(found: Diagnosis) -> List<Trouble> {
   found.findings.map(finding => Trouble.finding(finding))
-    + found.snapshot.lapses.map(lapse => Trouble.lapse(lapse))
+    + found.snapshot.lapses.filter(lapse => not lapse.is_over).map(lapse => Trouble.lapse(lapse))
 }
 
 // Finds the nearest trouble that isn't just more of what `from` has.
