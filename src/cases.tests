@@ -193,3 +193,12 @@ test "a target that answers probes aimed past it is no loop" {
   var app = watching(_ => Sweep { path: "abcxvvvv" })
   expect screen_after(edit app).contains("UTC No trouble found.")
 }
+
+test "[ lands on a new path that leads nowhere" {
+  var app = watching(second => Sweep { path: if 180 <= second < 360 { "abd**" } else { "abcxv" } })
+  screen = screen_after(edit app, "[")
+  expect screen.contains("UTC video is no longer reached.")
+  expect screen.contains("The last stop that answers is 198.51.100.2 (hop 3).")
+  expect app.selected == 2
+  expect explanation(edit app).contains("video is no longer reached.")
+}
