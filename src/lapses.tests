@@ -1,3 +1,4 @@
+import time
 import ./diagnosis { diagnose }
 import ./explain
 import ./helpers { address_of, latest, scripted }
@@ -95,6 +96,7 @@ type LapseSeconds = Int where 26 <= it <= 200
 table Mishap | path: Str | words: Str {
   giving_up  | "ab*"     | "went unprobed"
   looping    | "abcbc"   | "isn't reached, because of a loop"
+  dead_end   | "abd**"   | "is no longer reached"
 }
 
 // The second target is healthy throughout, which mustn't hide the first one's trouble.
@@ -145,4 +147,34 @@ test "targets that share a lapse share a sentence, and one that's over is told a
     .starts_with("target0 and target1 aren't reached, because of a loop. The path")
   expect told(["abcb"], ["abxy"])
     .starts_with("target0 wasn't reached for a time, because of a loop. An earlier path")
+}
+
+// No two of these are the same path.
+table Way  | path: Str | is_reached: Bool | is_dead_end: Bool {
+  good     | "abx"     | true             | false
+  detour   | "acx"     | true             | false
+  dead     | "ad*"     | false            | true
+  dead_too | "ae**"    | false            | true
+  circle   | "afgf"    | false            | false
+}
+
+type Ways = List<(Way, Seconds)> where 1 <= it.size <= 4
+
+test "a target is no longer reached just if it once answered, and has lost 20 probes on this path" (
+  ways: Ways,
+) {
+  var sweeps = List<Way>()
+  for (way, seconds) in ways { sweeps.grow_by(seconds, way) }
+  var history = scripted(sweeps.size, second => sweeps[second].path)
+  history.add_line("{time.format(Moment.from_seconds(sweeps.size + 10))} load idle")
+
+  last = sweeps.chunks_by(way => way).last() else panic("there's a sweep")
+  is_cut_off = sweeps.any(way => way.is_reached) and last[0].is_dead_end and last.size >= 20
+  found = diagnose(latest(history))
+  expect explain.headline(found).contains("target0 is no longer reached") == is_cut_off
+  if is_cut_off {
+    expect explain.reasons(found)
+      .join(" ")
+      .contains("answers is {address_of(last[0].path[1])} (hop 2)")
+  }
 }
