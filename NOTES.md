@@ -5,7 +5,6 @@
 - **When is a probe lost?** We say after 5 seconds with no reply, by the log's clock. A later reply doesn't bring it back.
 - **How much loss or delay is trouble?** The limits in README.md are our choice, and haven't been tried on real customers' logs.
 - **Does the prober keep to one path?** Every change of path starts separate statistics, even a change back. If a load balancer spreads one target's probes over several paths, that target never gathers enough probes to be judged.
-- **Should a target that's no longer reached be trouble?** The log doesn't give a target's address, so the last hop that's probed is taken for it. A routing loop in which every hop answers reads "No trouble found." A new path that leads nowhere reads "not every target answers", and `[` and `]` pass over it. The alternative is to log each target's address, and report not reaching it.
 - **Will a log have some calm in it?** A stop is only seen to ignore probes, or to answer late, while the later ones are normal. If trouble past it lasts for the whole log, and its own numbers aren't clearly worse than theirs, it looks like the place where that begins, and it's blamed.
 
 ## Rules that must always hold
@@ -31,6 +30,8 @@
 - A plain "No trouble found." needs every target to have been judged. If only some have, the headline says so.
 - A target went unprobed if at least 3, and at least 5%, of its sweeps in the period end at a lost probe short of it. That counts the sweeps on its earlier paths too. No stop is blamed for it. The stop that's named is the farthest that answered in half of those sweeps, or in any if it's known to ignore probes. A saved explanation doesn't call the loss past that stop harmless.
 - A path loops if its last stop's address also answers at an earlier hop, with another address between. That's told once the path has had 20 answered or lost probes at its end. Each address has the zone where it's first reached.
+- A target is no longer reached if it answered on an earlier path, and on this one has lost 20 probes and answered none. Only a sweep's farthest probe counts toward the 20. A target that has never answered is only said not to answer.
+- A loop or a dead end is judged on its path's whole life, and told in every period that has a sweep on that path. If the path was left before the period's end, it's told in the past tense, and `[` and `]` go to a period that ends on it instead.
 - A stop needs 20 answered or lost probes in the period to be judged, and loss needs 3 lost probes to be trouble.
 - One set of probes is clearly worse than another if it's at least twice as bad, and 3 standard errors apart. To rule out a stop, or to blame a second one, it takes more the more stops are troubled, since one of them may just be unlucky.
 - A stop that has been seen to ignore probes isn't blamed for loss again on that path. The stop after it is. The same goes for delay, at a stop that has been seen to answer late while a later one was prompt. A habit is learned from any stretch of the path's life that shows it, but not from probes that the later stop wasn't sent.

@@ -59,6 +59,10 @@ table mishap(cause: Cause, is_over: Bool, is_plural: Bool) -> Str {
   :looped(_)   | false | true  => "aren't reached, because of a loop"
   :looped(_)   | true  | false => "wasn't reached for a time, because of a loop"
   :looped(_)   | true  | true  => "weren't reached for a time, because of a loop"
+  :dead_end    | false | false => "is no longer reached"
+  :dead_end    | false | true  => "are no longer reached"
+  :dead_end    | true  | false => "was no longer reached, until its path changed"
+  :dead_end    | true  | true  => "were no longer reached, until their paths changed"
 }
 
 fn describe_lapse(lapse: Lapse) -> Text {
@@ -71,6 +75,14 @@ fn describe_lapse(lapse: Lapse) -> Text {
     :looped(members) if lapse.is_over =>
       "An earlier path to {lapse.target} looped between {round(members)}."
     :looped(members) => "The path to {lapse.target} loops between {round(members)}."
+    :dead_end if lapse.is_over => {
+      ending = last_stop(lapse).map(stop => "The last stop that answered was {stop}.")
+      "An earlier path to {lapse.target} led nowhere. {ending else "No stop answered."}"
+    }
+    :dead_end => {
+      ending = last_stop(lapse).map(stop => "The last stop that answers is {stop}.")
+      "{lapse.target} answered on an earlier path, but hasn't on this one. {ending else "No stop answers."}"
+    }
   }
 }
 

@@ -173,5 +173,12 @@ fn History.add_entry(edit self, entry: Entry) {
 fn History.add_probe(edit self, id: ProbeId, target: Str, hop: Hop) {
   position = @ledger.probes.size
   if not @ledger.send(id, hop, @load) { fail Problem.id_in_use }
+  spec before = @traces
+  prove before.values().sum(trace => trace.probes.count(own => own == position)) == 0
   @traces.get_or_insert(target, Trace.new()).add(position, @ledger)
+  prove every at in 0..position + 1 {
+    @traces.values().sum(trace => trace.probes.count(own => own == at))
+      == before.values().sum(trace => trace.probes.count(own => own == at))
+        + if at == position { 1 } else { 0 }
+  }
 }

@@ -14,7 +14,7 @@ const min_short_percent = 5
 pub data Member { address: Addr, zone: Zone }
 
 // `of` is how many sweeps the target had in the period.
-pub type Cause = unprobed(of: Int) | looped(List<Member>)
+pub type Cause = unprobed(of: Int) | looped(List<Member>) | dead_end
 
 pub data Lapse {
   target: Text,
@@ -36,6 +36,8 @@ pub fn Lapse.is_like(self, other: Lapse) -> Bool {
 
 // Looks at the target's sweeps that begin among its probes `from..to`, each on its own path.
 pub fn of(history: History, target: Str, trace: Trace, from: Size, to: Size) -> List<Lapse> {
+  proved require trace.agrees_with(history.ledger)
+
   var lapses = List<Lapse>(), total = 0, short_total = 0, most_short = 0, path = List<Addr?>()
   trace.for_each_route(from, to, history.ledger, (route, sweeps) => {
     if edit lapses.last() is some(earlier) { earlier.is_over = true }
@@ -60,10 +62,17 @@ pub fn of(history: History, target: Str, trace: Trace, from: Size, to: Size) -> 
 // isn't taken for calm.
 fn wrong_way(history: History, target: Str, route: Route, sweeps: [Sweep]) -> Lapse? {
   if route.target is not none or route.misses < min_probes { return none }
-  looping = try sweeps.last_where(sweep => route.loops_at(sweep.farthest.hop))
-  members = members_of(history, route, looping.farthest.hop)
-  path = route.path_to(route.first_hop_of(members[0].address))
-  Lapse { target, cause: :looped(members), sweeps: sweeps.size, path, route: route.first }
+  if sweeps.last_where(sweep => route.loops_at(sweep.farthest.hop)) is some(looping) {
+    members = members_of(history, route, looping.farthest.hop)
+    path = route.path_to(route.first_hop_of(members[0].address))
+    return Lapse { target, cause: :looped(members), sweeps: sweeps.size, path, route: route.first }
+  }
+
+  // On a shorter path the target may answer, and leave the probes aimed past it unanswered.
+  address = try route.former_target
+  if route.responders.any((_, known) => known.address == address) { return none }
+  path = route.path_to(answers_in(history, sweeps).keys().max())
+  Lapse { target, cause: :dead_end, sweeps: sweeps.size, path, route: route.first }
 }
 
 // Takes a hop where the route loops, and returns the loop's addresses in the order they're reached.

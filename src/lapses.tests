@@ -178,3 +178,13 @@ test "a target is no longer reached just if it once answered, and has lost 20 pr
       .contains("answers is {address_of(last[0].path[1])} (hop 2)")
   }
 }
+
+test "a target that still answers is reached, wherever the prober stops" {
+  expect not told(["abcx"], [each("adx*", "adx", "adz")]).contains("no longer reached")
+}
+
+test "a dead end stays one if the prober stops trying to get past it" {
+  history =
+    scripted(600, second => if second < 10 { "abx" } else if second < 60 { "ad*" } else { "ad" })
+  expect explain.headline(diagnose(latest(history))) == "target0 is no longer reached."
+}

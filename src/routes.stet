@@ -34,6 +34,8 @@ pub data Route {
   tail: Tail = Tail {},
   // This is none unless the target has answered on this route.
   target: Destination? = none,
+  // Its address on the latest earlier route where it did.
+  former_target: Addr? = none,
 }
 
 pub fn Route.address_at(self, hop: Hop) -> Addr? { @responders.get(hop)?.address }
@@ -200,7 +202,7 @@ fn place_sweep(
       has_learned(was, sweep, now)
         and identical(routes[..routes.size - 1], (old routes)[..(old routes).size - 1])
     } else {
-      has_learned(Route { first }, sweep, now)
+      has_learned(Route { first, former_target: now.former_target }, sweep, now)
         and identical(routes[..routes.size - 1], (old routes)[..])
     }
 
@@ -208,7 +210,8 @@ fn place_sweep(
   claim every hop, reply in sweep { routes[routes.size - 1].address_at(hop) == reply.address }
 
   if is_move or not (routes.last() is some(current) and current.fits(sweep)) {
-    routes.push(Route { first })
+    former_target = routes.last()?.target?.address else routes.last()?.former_target
+    routes.push(Route { first, former_target })
   }
 
   routes[routes.size - 1].learn(sweep)
