@@ -52,12 +52,17 @@ pub fn Route.stop_of(self, hop: Hop) -> Hop { min(hop, @target?.hop else hop) }
 pub fn Route.loops_at(self, hop: Hop) -> Bool {
   address = @address_at(hop) else return false
   first = @first_hop_of(address)
-  @responders.any((between, known) => first < between < hop and known.address != address)
+  first < hop
+    and @responders.any((between, known) => first < between < hop and known.address != address)
 }
 
 pub fn Route.first_hop_of(self, address: Addr) -> Hop {
-  @responders.filter_map((hop, known) => if known.address == address { hop } else { none }).min()
-    else panic("the address is on this route")
+  var first: Hop? = none
+  for hop, known in @responders {
+    if known.address == address { first = min(first else hop, hop) }
+  }
+
+  first else panic("the address is on this route")
 }
 
 fn Route.fits(self, sweep: Map<Hop, Reply>) -> Bool {
@@ -118,12 +123,12 @@ fn Route.learn_target(edit self, farthest: Probe, sweep: Map<Hop, Reply>) {
 
   @target = none
   if @tail.passed >= min(@tail.stopped, min_probes) or @loops_at(last_hop) { return }
-  var hop = last_hop, best = @responders[last_hop].best
-  for other, known in @responders {
-    if known.address == address { (hop, best) = (min(hop, other), min(best, known.best)) }
+  var best = @responders[last_hop].best
+  for _, known in @responders {
+    if known.address == address { best = min(best, known.best) }
   }
 
-  @target = Destination { hop, address, best }
+  @target = Destination { hop: @first_hop_of(address), address, best }
 }
 
 // Takes in a sweep whose probes have all expired. Those aimed past the target are left out, or it
@@ -277,6 +282,13 @@ pub fn Trace.add(edit self, position: Size, ledger: Ledger) {
   }
 
   @probes.push(position)
+
+  // Looking for a move can take ten sweeps' work, so it isn't repeated all through each new one.
+  if @probes.last_items(2) is [before, _]
+      and ledger.probes[before].hop < ledger.probes[position].hop {
+    return
+  }
+
   while @probes[@placed] < ledger.closed {
     (end, sweep) = @sweep_from(@placed, ledger)
     (is_move, seen) = @look_for_move(@routes, sweep, end, ledger)
