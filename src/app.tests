@@ -198,3 +198,32 @@ test "a jump finds an outage that ended in a new path, however early and at any 
   expect explain.headline(app.shown) == "Trouble begins at the provider."
   expect 1s * start < app.period().end <= 1s * end
 }
+
+type Letter = Int where 0 <= it <= 4
+type Letters = List<Letter> where 1 <= it.size <= 7
+type Repeats = Int where 1 <= it <= 40
+type Spells = List<(Letters, Repeats)> where it.size <= 8
+
+test "whatever the paths do, each jump lands on an incident, and its calm period is calm" (
+  spells: Spells,
+) {
+  var paths = List<Text>()
+  for (letters, repeats) in spells {
+    paths.grow_by(repeats, letters.map(letter => "{Char("abcx*"[letter])}").join(""))
+  }
+
+  var app = App.new(scripted(paths.size, second => paths[second]))
+  app.shorten()
+  loop {
+    end = app.period().end
+    app.jump_to_incident(:earlier)
+    if not app.notice.is_empty() { break }
+    expect app.period().end < end and app.shown.verdict is :trouble | :lapse
+    expect app.selected < app.shown.snapshot.stops.size
+      and not explain.reasons(app.shown).is_empty()
+
+    app.toggle_comparison()
+    expect app.calm?.verdict is not some(:trouble | :lapse)
+    app.toggle_freeze()
+  }
+}

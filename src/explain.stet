@@ -81,7 +81,8 @@ fn describe_lapse(lapse: Lapse) -> Text {
     }
     :dead_end => {
       ending = last_stop(lapse).map(stop => "The last stop that answers is {stop}.")
-      "{lapse.target} answered on an earlier path, but hasn't on this one. {ending else "No stop answers."}"
+      "{lapse.target} answered on an earlier path, but hasn't on this one."
+        + " {ending else "No stop answers."}"
     }
   }
 }
