@@ -1,8 +1,8 @@
 # Notes
 
 ## Open questions
-- **Does a lapse on an earlier path spoil the period?** We say so: a period is no all-clear if a target went unprobed, looped or met a dead end anywhere in it, even though its path has changed since. Loss and delay on an earlier path still aren't told. The alternative is to judge only the path that the period ends with.
-- **May probes aimed past a target get it blamed?** We say not by themselves, because of rule 4. A prober that tries 30 hops in an outage would make one second at the provider read as 18% loss farther away. So a target's row can show more loss than its verdict allows for. The alternative is to blame it on all of its probes.
+- **Is an outage on the line of a busy home the provider's?** We say "in the home or at the provider" if the home was busy throughout, as for any loss there, because of rule 4. The alternative is to go by the stops alone.
+- **Does an answer at the very edge of an outage rule a stop out?** We say not, because of rule 4: a break at the provider that begins partway through a sweep would be listed as farther away. So a stop that isn't known to ignore probes stays open if it was dark for 3 sweeps or more, and for all but the first and last two. The alternative is to begin past any stop that answered at all.
 
 ## Rules that must always hold
 1. Every probe is counted exactly once, as answered, lost or still waiting.
@@ -10,8 +10,11 @@
 3. A changed path starts separate statistics.
 4. Trouble is placed in the home, at the provider or farther away only when the probes rule out the other zones. If they can't, it says so.
 5. A frozen incident doesn't change, however the log grows.
-6. Saving an explanation never overwrites a file.
-7. "No trouble found." is never said of a period in which a target went unprobed, looped or was no longer reached.
+6. Saving an explanation or a summary never overwrites a file.
+7. "No trouble found." is never said of a period with an outage, or in which a target went unprobed, looped or was no longer reached.
+8. The list of incidents depends only on the log, whether it was read at once or followed, and whatever period is shown.
+9. No second counts twice in any one total.
+10. Rules 2 and 4 hold for every row of the list.
 
 ## Other rules
 - Time is the log's own, in UTC. If the log stops, its last probes stay waiting.
@@ -30,7 +33,7 @@
 - A target went unprobed if at least 3, and at least 5%, of its sweeps in the period end at a lost probe short of it. That counts the sweeps on its earlier paths too. No stop is blamed for it. The stop that's named is the farthest that answered in half of those sweeps, or in any if it's known to ignore probes. A saved explanation doesn't call the loss past that stop harmless.
 - A path loops if its last stop's address also answers at an earlier hop, with another address between. That's told once the path has had 20 answered or lost probes at its end. Each address has the zone where it's first reached.
 - A target is no longer reached if it answered on an earlier path, and on this one has lost 20 probes and answered none. Only a sweep's farthest probe counts toward the 20. A target that has never answered is only said not to answer.
-- A loop or a dead end is judged on its path's whole life, and told in every period that has a sweep on that path. If the path was left before the period's end, it's told in the past tense, and `[` and `]` go to a period that ends on it instead.
+- A loop or a dead end is judged on its path's whole life, and told in every period that has a sweep on that path. If the path was left before the period's end, it's told in the past tense.
 - A stop needs 20 answered or lost probes in the period to be judged, and loss needs 3 lost probes to be trouble.
 - One set of probes is clearly worse than another if it's at least twice as bad, and 3 standard errors apart. To rule out a stop, or to blame a second one, it takes more the more stops are troubled, since one of them may just be unlucky.
 - A stop that has been seen to ignore probes isn't blamed for loss again on that path. The stop after it is. The same goes for delay, at a stop that has been seen to answer late while a later one was prompt. A habit is learned from any stretch of the path's life that shows it, but not from probes that the later stop wasn't sent.
@@ -42,6 +45,15 @@
 - Busy and idle probes are compared within the period. If the home was busy throughout, trouble on its line is "in the home or at the provider". So is loss that comes when it's busy but brings no delay. Nor is the home blamed alone if its idle probes are too few to judge and aren't normal, or if another stop outside the home stays normal while it's busy.
 - A busy home is blamed alone only if the delay began within three sweeps of the load, before or after, or ended that close to the load's end. One such moment in the period is enough. The change has to hold for most of the five replies on each side. A reply is late for this from 30 ms of extra delay, or from halfway between the idle and busy averages if that's less.
 - The first hop is always the home's, and the next one outside the home is the provider's. With no `network home` line, the home also has the 192.168 addresses that follow the first hop, unless they're named as the provider's. With no `network provider` line, the provider has the private and carrier NAT addresses after those, and the /16 (or for IPv6 the /32) of the first public one.
-- A calm period has no trouble or lapse, reaches some target, and doesn't overlap the incident. One on the same paths is preferred, then one with no slight trouble, and then the nearest earlier one, or else the nearest later one, in steps of a quarter of its length. If it reaches an end of the log, it's cut short there, and its true length is given. A stop is compared only if it was reached by the same addresses.
-- `[` and `]` look at a period every quarter of its length, and at each one that ends where a target left a path. That one may hang over the start of the log, and then `←` can't move it.
-- `c`, `e` and `s` freeze the period first. If an explanation's name is taken, a number is added to it.
+- A calm period has no trouble, outage or lapse, reaches some target, and doesn't overlap the incident. One on the same paths is preferred, then one with no slight trouble, and then the nearest earlier one, or else the nearest later one, in steps of a quarter of its length. If it reaches an end of the log, it's cut short there, and its true length is given. A stop is compared only if it was reached by the same addresses.
+- An outage is 3 or more sweeps in a row that lose every probe from some hop through the target, where at least two of those stops answered in the sweep before, on the same path. A period with even one of its sweeps has it.
+- An outage begins past the last stop that answered meanwhile, and no later than the next that's neither silent nor known to ignore probes. It's also past any stop that 98% of another target's sweeps got to meanwhile, unless that stop is silent. If that leaves no stop, it's no outage.
+- Overlapping outages that may begin at a shared stop are one. It has the zones of them all, but for any that another narrows down.
+- Other incidents are the trouble and lapses in the 2-minute periods that end every 30 seconds from the log's first line, where a path of 20 sweeps or more was left, and at the log's end.
+- The same symptom or lapse, returning within 5 minutes, is one incident if it may begin at the same stop, reached by the same addresses. There has to be one stop where all of it may begin, so vague trouble doesn't join two faults that are known to be apart.
+- Loss is listed as just its outages if none of its periods would be trouble had their probes been answered. Otherwise, outages within it that may begin at its stop are part of it.
+- An incident is judged over its whole span, with a minute more on each side, on the same path, for comparing busy with idle. If that doesn't show it, its worst period's verdict is used.
+- An incident runs from the first sweep that shows it to the last. For loss or delay, that's a probe in its periods that's lost, or 30 ms late, at the blamed stop. Its length includes both end seconds. It's perhaps continuing if it ends in the log's last 30 seconds.
+- From an ordinary period, `[` goes to the last incident that began before its end, and `]` to the first that began at or after its start. Nothing is later than the live end.
+- An incident that's shown keeps up with its row until it's frozen. It's compared with a calm period of 2 minutes, whatever its own length.
+- `c`, `e` and `s` freeze the period first. In the list, `s` freezes nothing. If a file's name is taken, a number is added to it.
