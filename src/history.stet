@@ -74,9 +74,11 @@ spec fn is_free(id: ProbeId, probes: [Probe], now: Duration) -> Bool {
 }
 
 // True if a `sent` event with a free id added its probe, under its target, and nothing else did.
+// The earlier probes' times are taken from `after`, since the line may have corrected one.
 spec fn adds_probe(before: History, after: History, event: Event) -> Bool {
   (count, now) = (before.ledger.probes.size, after.timeline.now)
-  if event is :sent(id, target, hop) and is_free(id, before.ledger.probes, now) {
+  if after.ledger.probes.size < count { return false }
+  if event is :sent(id, target, hop) and is_free(id, after.ledger.probes[..count], now) {
     after.ledger.probes.size == count + 1
       and after.ledger.probes[count]
         == Probe { id, sent: now, hop, load: before.load, outcome: :waiting }
@@ -94,10 +96,13 @@ spec fn History.is_corrected_by(self, stamp: Moment) -> Bool {
 }
 
 pub fn History.add_line(edit self, line: [u8]) {
-  // Each probe and reply reaches the ledger, and no other line adds or answers a probe. After a
-  // correction, that's true of the corrected history, as `add_entry` claims.
+  // Each probe is filed under its own target, hop and load, and no other line adds one.
+  claim if entries.parse(line) returns some(entry) { adds_probe(old self, self, entry.event) }
+
+  // Each reply reaches the ledger, and no other line answers a probe. After a correction, that's
+  // true of the corrected history, as `add_entry` claims.
   claim if entries.parse(line) returns some(entry) and not (old self).is_corrected_by(entry.stamp) {
-    settles_probes(old self, self, entry.event) and adds_probe(old self, self, entry.event)
+    settles_probes(old self, self, entry.event)
   }
 
   claim if entries.parse(line) returns some(entry) {

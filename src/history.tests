@@ -128,3 +128,14 @@ test "a probe that has been counted stays so, even if only its wrong time freed 
     """)
   expect history.ledger.counts == Counts { answered: 1, lost: 1 }
 }
+
+test "the probe after a line that's stamped ahead is filed under its own target, hop and load" {
+  history = History.of("""
+    2027-01-07T20:00:00Z sent 1 a.example 1
+    2027-01-07T21:00:00Z load busy
+    2027-01-07T20:00:01Z sent 2 b.example 7
+    """)
+  expect history.traces["b.example"].probes == [1]
+  expect history.ledger.probes[1]
+    == Probe { id: 2, sent: 1s, hop: 7, load: :busy, outcome: :waiting }
+}
