@@ -43,7 +43,7 @@ pub fn of(history: History, target: Str, trace: Trace, from: Size, to: Size) -> 
     if edit lapses.last() is some(earlier) { earlier.is_over = true }
     if wrong_way(history, target, route, sweeps) is some(lapse) { lapses.push(lapse) }
 
-    short = sweeps.filter(sweep => is_short(route, sweep))
+    short = sweeps.filter(sweep => route.is_short(sweep))
     total += sweeps.size
     short_total += short.size
     if short.size > most_short {
@@ -84,14 +84,6 @@ fn members_of(history: History, route: Route, hop: Hop) -> List<Member> {
   // Zones only lead outward, so they'd be wrong for a path that had already turned back.
   way_in = zones.of_path(path[..hops[hops.size - 1]], history.networks)
   hops.map(first => Member { address: route.responders[first].address, zone: way_in[first - 1] })
-}
-
-// A target that hasn't answered on this path is somewhere past the last stop that has.
-fn is_short(route: Route, sweep: Sweep) -> Bool {
-  if sweep.farthest.outcome is not :lost { return false }
-  hop = sweep.farthest.hop
-  if route.target is some(target) { return hop < target.hop }
-  route.responders.any((known, _) => known >= hop) and not route.loops_at(hop)
 }
 
 // How many of these sweeps each hop answered in.

@@ -4,6 +4,7 @@
 // twice, and all of it is put on one route.
 import addr { Addr }
 import ./entries { Hop, Reply }
+import ./gaps { Gap, GapFinder, Outline }
 import ./habits { Habits }
 import ./ledger { Ledger, Probe }
 import ./tallies { Fate, min_probes }
@@ -222,8 +223,44 @@ fn place_sweep(
   routes[routes.size - 1].learn(sweep)
 }
 
-// `probes` are positions in the ledger, and `farthest` is the one that was aimed farthest.
-pub data Sweep { probes: [Size], farthest: Probe }
+// `first` is the number of the target's probes that were sent before it. `probes` are positions in
+// the ledger, and `farthest` is the one that was aimed farthest.
+pub data Sweep { first: Size, probes: [Size], farthest: Probe }
+
+// True if the sweep ended at a lost probe short of the target. One that hasn't answered on this
+// path is somewhere past the last stop that has.
+pub fn Route.is_short(self, sweep: Sweep) -> Bool {
+  if sweep.farthest.outcome is not :lost { return false }
+  hop = sweep.farthest.hop
+  if @target is some(target) { return hop < target.hop }
+  @responders.any((known, _) => known >= hop) and not @loops_at(hop)
+}
+
+fn Route.outline(self, sweep: Sweep, ledger: Ledger) -> Outline {
+  var reach: Size = 0, second_reach: Size = 0, farthest_waiting: Size = 0, is_busy = true
+  for at in sweep.probes {
+    probe = ledger.probes[at]
+    is_busy = is_busy and probe.load == :busy
+    stop = @stop_of(probe.hop)
+    if probe.outcome is :waiting { farthest_waiting = max(farthest_waiting, stop) }
+    if probe.outcome is :answered(_) and stop != reach {
+      second_reach = max(second_reach, min(stop, reach))
+      reach = max(reach, stop)
+    }
+  }
+
+  Outline {
+    index: sweep.first,
+    start: sweep.start(ledger),
+    end: ledger.probes[sweep.probes[sweep.probes.size - 1]].sent,
+    reach,
+    second_reach,
+    is_dark: sweep.farthest.outcome is :lost and farthest_waiting <= reach and not @is_short(sweep),
+    is_busy,
+  }
+}
+
+pub fn Sweep.start(self, ledger: Ledger) -> Duration { ledger.probes[@probes[0]].sent }
 
 // One target's probes, and the routes that they took.
 pub type Trace {
@@ -234,6 +271,9 @@ pub type Trace {
   placed: Size = 0,
   // Where each sweep of those probes begins.
   sweep_starts: List<Size> = [],
+  // The gaps that have ended among those sweeps, in the order that they did.
+  gaps: List<Gap> = [],
+  gap_finder: GapFinder = GapFinder.new(),
 }
 
 // True unless the probe's reply came from another address than the route has, or beat its best.
@@ -298,6 +338,10 @@ pub fn Trace.add(edit self, position: Size, ledger: Ledger) {
     @routes[@routes.size - 1].learn_target(farthest, sweep)
     expired = @probes[@placed..end].map(at => ledger.probes[at])
     @routes[@routes.size - 1].learn_habits(expired, sweep)
+    route = @routes[@routes.size - 1]
+    outline =
+      route.outline(Sweep { first: @placed, probes: @probes[@placed..end], farthest }, ledger)
+    @gaps.append(@gap_finder.add(outline, route.first == @placed))
     @sweep_starts.push(@placed)
     @placed = end
   }
@@ -414,6 +458,7 @@ fn Trace.sweeps_in(self, from: Size, to: Size, ledger: Ledger) -> List<Sweep> {
     end = @sweep_starts.get(number) else @sweep_from(first, ledger).0
     if first >= from {
       sweeps.push(Sweep {
+        first,
         probes: @probes[first..end],
         farthest: @farthest_probe(first, end, ledger),
       })
@@ -423,6 +468,22 @@ fn Trace.sweeps_in(self, from: Size, to: Size, ledger: Ledger) -> List<Sweep> {
   }
 
   sweeps
+}
+
+// The whole of each gap that has a probe from the time `start` up to `end`.
+pub fn Trace.gaps_between(self, start: Duration, end: Duration, ledger: Ledger) -> List<Gap> {
+  proved require @agrees_with(ledger)
+
+  var finder = copy @gap_finder, latest = List<Gap>()
+  @for_each_route(@placed, @probes.size, ledger, (route, sweeps) => {
+    for sweep in sweeps {
+      latest.append(finder.add(route.outline(sweep, ledger), route.first == sweep.first))
+    }
+  })
+
+  latest.append(finder.unfinished())
+  @gaps[@gaps.partition_point(gap => gap.last.end < start)..].filter(gap => gap.first.start < end)
+    + latest.filter(gap => start <= gap.last.end and gap.first.start < end)
 }
 
 // The times when this target left a path that had lasted long enough to be judged.

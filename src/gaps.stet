@@ -1,0 +1,95 @@
+// Finds the runs of one target's sweeps that make an outage: 3 or more in a row that lose every
+// probe from some hop through the target, where two of those stops answered in the sweep before.
+//
+// Each hop has its own runs, so a gap that begins far away can hold one that begins nearer.
+
+const min_sweeps = 3
+
+// Up to this many sweeps at an end of a gap are too few to be a gap of their own.
+const edge_sweeps = min_sweeps - 1
+
+// What one sweep shows.
+pub data Outline {
+  // Its first probe's position among the target's, and when its first and last probes were sent.
+  index: Size,
+  start: Duration,
+  end: Duration,
+  // The hops of the farthest two stops that answered, or 0 where there's none.
+  reach: Size,
+  second_reach: Size,
+  // True if it lost every probe past `reach`, and those go through the target.
+  is_dark: Bool,
+  is_busy: Bool,
+}
+
+pub data Gap {
+  first: Outline,
+  last: Outline,
+  // The hop of the last stop that answered meanwhile.
+  reach: Size,
+  // The same without the sweeps at its edges. A break can begin or end partway through a sweep.
+  inner_reach: Size,
+  // True if the home was busy throughout.
+  is_busy: Bool,
+}
+
+// Sweeps in a row that are dark past the hop `level`. `reaches` has an item for each sweep at its
+// edges, and one for the farthest of those between.
+data Run {
+  level: Size,
+  first: Outline,
+  sweeps: Int = 0,
+  reaches: List<Size> = [],
+  is_busy: Bool = true,
+}
+
+fn Run.add(edit self, sweep: Outline) {
+  @sweeps += 1
+  @is_busy = @is_busy and sweep.is_busy
+  @reaches.push(sweep.reach)
+  if @reaches.size > 2 * edge_sweeps + 1 {
+    inner = @reaches.remove(edge_sweeps)
+    @reaches[edge_sweeps] = max(@reaches[edge_sweeps], inner)
+  }
+}
+
+// A run in which the hop `level` never answered is left to the run at a nearer level.
+fn Run.gap(self, last: Outline) -> Gap? {
+  if @sweeps < min_sweeps or not @reaches.has(@level) { return none }
+  var inner_reach = @level
+  for head in 0..=edge_sweeps {
+    for tail in 0..=min(edge_sweeps, @sweeps - min_sweeps - head) {
+      inner = @reaches[head..@reaches.size - tail]
+      inner_reach = min(inner_reach, inner.max() else panic("some sweeps are left"))
+    }
+  }
+
+  Gap { first: @first, last, reach: @level, inner_reach, is_busy: @is_busy }
+}
+
+pub type GapFinder { runs: List<Run> = [], previous: Outline? = none }
+
+pub fn GapFinder.new() -> GapFinder { GapFinder {} }
+
+// Takes the target's next sweep, and returns the gaps that ended just before it.
+pub fn GapFinder.add(edit self, sweep: Outline, is_new_path: Bool) -> List<Gap> {
+  before = replace(edit @previous, sweep) else return []
+  can_go_on = sweep.is_dark and not is_new_path
+  ended = @runs.filter_map(run => {
+    if can_go_on and sweep.reach <= run.level { none } else { run.gap(before) }
+  })
+
+  @runs.retain(run => can_go_on and sweep.reach <= run.level)
+  if can_go_on {
+    for level in sweep.reach..before.second_reach { @runs.push(Run { level, first: sweep }) }
+  }
+
+  for edit run in @runs { run.add(sweep) }
+  ended
+}
+
+// The gaps that the latest sweep is part of.
+pub fn GapFinder.unfinished(self) -> List<Gap> {
+  last = @previous else return []
+  @runs.filter_map(run => run.gap(last))
+}
