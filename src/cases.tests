@@ -123,7 +123,7 @@ test "a period that hangs over the start of the log stays until it's moved later
   expect screen_after(edit app, "[\x1b[D+").contains("5 min up to 2027-01-07 20:01:30 UTC Trouble")
   expect screen_after(edit app, "-[").contains("There's no earlier incident.")
   expect screen_after(edit app, "cf\x1b[C")
-    .contains("2 min up to 2027-01-07 20:02:00 UTC No trouble")
+    .contains("2 min up to 2027-01-07 20:02:00 UTC There was an outage at the provider.")
 }
 
 test "a lossy target is judged, though the prober goes a hop farther after each lost reply" {

@@ -1,5 +1,6 @@
 // Works out what a snapshot means: whether there's trouble, and whose it is.
 import ./blame
+import ./sites { Site }
 import ./snapshots {
   Snapshot, Stop, goes_through, is_tree, later_stops, previous_stop, zones_lead_outward,
 }
@@ -26,7 +27,12 @@ pub data Finding {
   is_confirmed: Bool,
 }
 
-// With `lapse`, no stop is blamed, but probes didn't get to some target.
+pub fn Finding.site(self, stops: [Stop]) -> Site {
+  Site { path: stops[@origin].path, earliest: stops[@earliest].hop() }
+}
+
+// With `lapse`, no stop is blamed, but probes didn't get to some target. `outage` is for one that
+// loses too few of the period's probes to be trouble.
 // `unanswered` means that some target has never answered on its path, and `slight` that something
 // continues downstream but is too small to call trouble. With `partly_judged`, some targets are
 // fine and the others have had too few probes.
@@ -35,6 +41,7 @@ pub type Verdict =
   | too_few_probes
   | trouble
   | lapse
+  | outage
   | unanswered
   | slight
   | partly_judged
@@ -120,6 +127,11 @@ pub fn diagnose(take snapshot: Snapshot) -> Diagnosis {
   // A target that probes didn't get to is an incident, whatever the stops' numbers are.
   claim if not result.snapshot.lapses.is_empty() {
     result.verdict is :trouble | :lapse and not result.is_calm()
+  }
+
+  // So is an outage.
+  claim if not result.snapshot.outages.is_empty() {
+    result.verdict is :trouble | :lapse | :outage and not result.is_calm()
   }
 
   var findings = findings_of(snapshot.stops, :loss) + findings_of(snapshot.stops, :delay)
@@ -212,6 +224,7 @@ fn spares_a_path(stops: [Stop], origin: Stop, symptom: Symptom) -> Bool {
 
 fn verdict_without_trouble(snapshot: Snapshot) -> Verdict {
   if not snapshot.lapses.is_empty() { return :lapse }
+  if not snapshot.outages.is_empty() { return :outage }
   if snapshot.stops.is_empty() { return :no_probes }
   if has_end(snapshot, :unjudged) and not has_end(snapshot, :reached) { return :too_few_probes }
   if has_end(snapshot, :silent) { return :unanswered }
@@ -241,7 +254,10 @@ pub fn has_slight_trouble(stops: [Stop]) -> Bool {
 
 // True if probes are getting through to some target, and there's no trouble.
 pub fn Diagnosis.is_calm(self) -> Bool {
-  @findings.is_empty() and @snapshot.lapses.is_empty() and has_end(@snapshot, :reached)
+  @findings.is_empty()
+    and @snapshot.lapses.is_empty()
+    and @snapshot.outages.is_empty()
+    and has_end(@snapshot, :reached)
 }
 
 // A stop's part in one symptom. `harmless` is a stop whose numbers are bad, but that later stops

@@ -1,11 +1,13 @@
 // Puts a diagnosis into plain sentences.
+import addr { Addr }
 import time
 import ./diagnosis { Diagnosis, Finding, LoadLink }
 import ./faults { Fault }
 import ./lapses { Cause, Lapse, Member }
+import ./outages { Outage }
 import ./snapshots { Snapshot, Stop }
 import ./wording { milliseconds }
-import ./zones { Zone }
+import ./zones { Zone, ZoneRange }
 
 table place(nearest: Zone, farthest: Zone) -> Str {
   _         | :home     => "in the home"
@@ -16,13 +18,16 @@ table place(nearest: Zone, farthest: Zone) -> Str {
   :beyond   | :beyond   => "farther away than the provider"
 }
 
+pub fn place_of(range: ZoneRange) -> Str { place(range.nearest, range.farthest) }
+
 pub fn headline(found: Diagnosis) -> Text {
   match found.verdict {
     :no_probes => "No probes were sent in this period."
     :too_few_probes => "There are too few probes in this period to judge."
-    :trouble | :lapse => (
+    :trouble | :lapse | :outage => (
       trouble_headline(faults.of(found).map(fault => fault.lead))
         + lapse_headlines(found.snapshot.lapses)
+        + outage_headline(untold_outages(found).map(outage => outage.zones()))
     ).join(" ")
     :unanswered if found.is_calm() => "No trouble found, but not every target answers."
     :unanswered => "No target has answered. The line is down, or the far stops ignore probes."
@@ -43,6 +48,40 @@ fn trouble_headline(findings: [Finding]) -> List<Text> {
 
   if certain.is_empty() { return ["Trouble may begin {possible.join(", and also ")}."] }
   ["Trouble begins {certain.join(", and also ")}."]
+}
+
+// The outages that the period's loss doesn't already account for.
+fn untold_outages(found: Diagnosis) -> List<Outage> {
+  snapshot = found.snapshot
+  var untold = copy snapshot.outages
+  for finding in found.findings {
+    if finding.symptom is not :loss or untold.is_empty() { continue }
+    site = finding.site(snapshot.stops)
+    loss = snapshot.outside_outages(snapshot.stops[finding.origin])
+    untold.retain(outage => not outage.meets(site) and not outage.may_be_chance(site.path, loss))
+  }
+
+  untold
+}
+
+// Takes each outage's zones. Returns one sentence, or none if there are no outages.
+fn outage_headline(ranges: [ZoneRange]) -> List<Text> {
+  if ranges.is_empty() { return [] }
+  places = Set.of(ranges).keys().map(range => place_of(range)).join(", and also ")
+  ["There {if ranges.size == 1 { "was an outage" } else { "were outages" }} {places}."]
+}
+
+pub fn describe_outage(outage: Outage) -> Text {
+  stops = Set.of(outage.sites().filter_map(site => end_of(site.path))).keys()
+  var text = "An outage lost every probe toward {wording.listed(outage.targets())}, from"
+    + " {wording.listed(stops)} on."
+  sooner = outage.sites().filter(site => site.earliest < site.path.size)
+  if sooner.map(site => site.earliest).min() is some(hop) {
+    text.add(" It may begin as early as hop {hop}.")
+  }
+
+  if outage.leads.any(lead => lead.may_be_load) { text.add(load_remark(:maybe_when_busy, :home)) }
+  text
 }
 
 // A sentence for each thing that has happened, with the targets that it happened to.
@@ -87,7 +126,10 @@ fn describe_lapse(lapse: Lapse) -> Text {
   }
 }
 
-fn last_stop(lapse: Lapse) -> Text? { "{try (try lapse.path.last())} (hop {lapse.path.size})" }
+fn last_stop(lapse: Lapse) -> Text? { end_of(lapse.path) }
+
+// Names the stop that a path leads to, unless that's silent or the path is empty.
+pub fn end_of(path: [Addr?]) -> Text? { "{try (try path.last())} (hop {path.size})" }
 
 // Names every address, however many there are.
 fn round(members: [Member]) -> Text {
@@ -106,7 +148,10 @@ pub fn reasons(found: Diagnosis) -> List<Text> {
   var paragraphs =
     faults.of(found).map(fault => describe(snapshot, fault.lead) + describe_others(snapshot, fault))
   paragraphs.append(snapshot.lapses.map(lapse => describe_lapse(lapse)))
+  untold = untold_outages(found)
+  for outage in untold { paragraphs.push_unique(describe_outage(outage)) }
   is_outside = found.findings.any(finding => finding.farthest is not :home)
+    or untold.any(outage => outage.zones().farthest is not :home)
     or snapshot.lapses.any(
       lapse => lapse.cause is :looped(members) and members.any(member => member.zone is not :home)
     )

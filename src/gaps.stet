@@ -25,13 +25,14 @@ pub data Outline {
 pub data Gap {
   first: Outline,
   last: Outline,
+  sweeps: Int,
   // The hop of the last stop that answered meanwhile.
   reach: Size,
   // The same without the sweeps at its edges. A break can begin or end partway through a sweep.
   inner_reach: Size,
   // True if the home was busy throughout.
   is_busy: Bool,
-}
+} where inner_reach <= reach
 
 // Sweeps in a row that are dark past the hop `level`. `reaches` has an item for each sweep at its
 // edges, and one for the farthest of those between.
@@ -64,7 +65,7 @@ fn Run.gap(self, last: Outline) -> Gap? {
     }
   }
 
-  Gap { first: @first, last, reach: @level, inner_reach, is_busy: @is_busy }
+  Gap { first: @first, last, sweeps: @sweeps, reach: @level, inner_reach, is_busy: @is_busy }
 }
 
 pub type GapFinder { runs: List<Run> = [], previous: Outline? = none }

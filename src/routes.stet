@@ -236,7 +236,7 @@ pub fn Route.is_short(self, sweep: Sweep) -> Bool {
   @responders.any((known, _) => known >= hop) and not @loops_at(hop)
 }
 
-fn Route.outline(self, sweep: Sweep, ledger: Ledger) -> Outline {
+pub fn Route.outline(self, sweep: Sweep, ledger: Ledger) -> Outline {
   var reach: Size = 0, second_reach: Size = 0, farthest_waiting: Size = 0, is_busy = true
   for at in sweep.probes {
     probe = ledger.probes[at]

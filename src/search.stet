@@ -156,6 +156,7 @@ pub fn calm_period(history: History, incident: Snapshot) -> Diagnosis? {
   claim if result is some(calm) {
     calm.findings.is_empty()
       and calm.snapshot.lapses.is_empty()
+      and calm.snapshot.outages.is_empty()
       and can_compare(history, calm.snapshot.period, incident.period)
   }
 

@@ -4,6 +4,7 @@ import ./entries { Hop }
 import ./history { History }
 import ./lapses { Lapse }
 import ./ledger { Probe }
+import ./outages { Outage }
 import ./routes { Route, Trace }
 import ./tallies { Fate, Reading, Symptom, Tally }
 import ./zones { Zone }
@@ -108,6 +109,7 @@ pub data Snapshot {
   on_earlier_paths: Tally,
   // These cover the whole period, earlier paths too.
   lapses: List<Lapse>,
+  outages: List<Outage>,
   provider_is_guessed: Bool,
 }
 
@@ -160,6 +162,7 @@ pub fn Snapshot.of(history: History, period: Period) -> Snapshot {
     stops,
     on_earlier_paths,
     lapses: found,
+    outages: outages.between(history, period.start(), period.end),
     provider_is_guessed: history.networks.provider.is_empty(),
   }
 }
@@ -389,3 +392,22 @@ pub fn Snapshot.position_of(self, stop: Stop) -> Size? { @end_of(stop.path) }
 
 // Finds the stop that this path leads to.
 pub fn Snapshot.end_of(self, path: [Addr?]) -> Size? { @stops.find_where(own => own.path == path) }
+
+// A stop's direct probes, without those that were lost in an outage.
+pub fn Snapshot.outside_outages(self, stop: Stop) -> Tally {
+  cuts = @outages.flat_map(outage => outage.parts.filter(part => part.gap.reach < stop.hop()))
+  by_target = @targets.map(target => cuts.filter(part => part.target == target.name))
+
+  // Each target's readings are in order, so its gaps can be passed one by one.
+  var pending =
+    by_target.map(parts => parts.map(part => part.gap).sorted_by(gap => -gap.first.start))
+  var tally = Tally {}
+  for reading in stop.readings {
+    edit gaps = pending[reading.target]
+    while gaps.last() is some(gap) and gap.last.end < reading.sent { _ = gaps.pop() }
+    is_cut = reading.fate is :lost and gaps.last() is some(gap) and gap.first.start <= reading.sent
+    if not is_cut and not reading.is_aimed_past { tally.add(reading.fate) }
+  }
+
+  tally
+}

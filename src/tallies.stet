@@ -24,7 +24,7 @@ pub const min_probes = 20
 // A few lost probes can be a large share of a short period.
 const min_lost = 3
 
-const normal_loss_percent = 2
+pub const normal_loss_percent = 2
 const trouble_loss_percent = 5
 const normal_extra = 15ms
 pub const trouble_extra = 30ms

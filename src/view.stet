@@ -23,7 +23,7 @@ const reason_rows = 4
 const graph_heading_width = 12
 
 table verdict_style(verdict: Verdict) -> Style {
-  :trouble or :lapse                       => Style { color: :red, bold: true }
+  :trouble or :lapse or :outage            => Style { color: :red, bold: true }
   :unanswered or :slight or :partly_judged => Style { color: :yellow, bold: true }
   :no_probes or :too_few_probes            => Style { bold: true }
   :calm                                    => Style { color: :green, bold: true }

@@ -14,6 +14,28 @@ pub spec fn lead_outward(zones: [Zone]) -> Bool {
   }
 }
 
+// The zones from `nearest` to `farthest`.
+pub data ZoneRange { nearest: Zone, farthest: Zone }
+
+pub spec fn ZoneRange.has(self, zone: Zone) -> Bool { Int(@nearest) <= Int(zone) <= Int(@farthest) }
+
+pub fn ZoneRange.around(ranges: [ZoneRange]) -> ZoneRange {
+  require not ranges.is_empty()
+  claim every range in ranges {
+    every zone: Zone {
+      if range.has(zone) { result.has(zone) }
+    }
+  }
+
+  var all = ranges[0]
+  for range in ranges {
+    all.nearest = nearer(all.nearest, range.nearest)
+    if Int(range.farthest) > Int(all.farthest) { all.farthest = range.farthest }
+  }
+
+  all
+}
+
 // The networks that the log has named.
 pub data Networks { home: List<Net> = [], provider: List<Net> = [] }
 
