@@ -3,6 +3,7 @@ import addr { Addr }
 import ./entries { Hop }
 import ./history { History }
 import ./routes { Route, Sweep, Trace }
+import ./sites { Site }
 import ./tallies { min_probes }
 import ./zones { Zone }
 
@@ -19,8 +20,10 @@ pub type Cause = unprobed(of: Int) | looped(List<Member>) | dead_end
 pub data Lapse {
   target: Text,
   cause: Cause,
-  // How many of the period's sweeps show it.
+  // How many of the period's sweeps show it, and when the first and the last of those began.
   sweeps: Int,
+  first: Duration,
+  last: Duration,
   // This leads to the stop that's named, and is empty if none answered.
   path: List<Addr?>,
   // If it's the fault of one route, this is that route's `first`.
@@ -28,6 +31,8 @@ pub data Lapse {
   // True if the target left that route before the period's end.
   is_over: Bool = false,
 }
+
+pub fn Lapse.site(self) -> Site { Site { path: @path, earliest: @path.size } }
 
 // True if these may be the same lapse, seen in two periods.
 pub fn Lapse.is_like(self, other: Lapse) -> Bool {
@@ -38,21 +43,24 @@ pub fn Lapse.is_like(self, other: Lapse) -> Bool {
 pub fn of(history: History, target: Str, trace: Trace, from: Size, to: Size) -> List<Lapse> {
   proved require trace.agrees_with(history.ledger)
 
-  var lapses = List<Lapse>(), total = 0, short_total = 0, most_short = 0, path = List<Addr?>()
+  var lapses = List<Lapse>(), total = 0, most_short = 0, path = List<Addr?>()
+  var short_starts = List<Duration>()
   trace.for_each_route(from, to, history.ledger, (route, sweeps) => {
     if edit lapses.last() is some(earlier) { earlier.is_over = true }
     if wrong_way(history, target, route, sweeps) is some(lapse) { lapses.push(lapse) }
 
     short = sweeps.filter(sweep => route.is_short(sweep))
     total += sweeps.size
-    short_total += short.size
+    for sweep in short { short_starts.push(sweep.start(history.ledger)) }
     if short.size > most_short {
       (most_short, path) = (short.size, route.path_to(last_steady_hop(history, route, short)))
     }
   })
 
+  short_total = short_starts.size
   if short_total >= min_short_sweeps and short_total * 100 >= total * min_short_percent {
-    lapses.push(Lapse { target, cause: :unprobed(total), sweeps: short_total, path })
+    (first, last) = (short_starts[0], short_starts[short_total - 1])
+    lapses.push(Lapse { target, cause: :unprobed(total), sweeps: short_total, first, last, path })
   }
 
   lapses
@@ -62,17 +70,26 @@ pub fn of(history: History, target: Str, trace: Trace, from: Size, to: Size) -> 
 // isn't taken for calm.
 fn wrong_way(history: History, target: Str, route: Route, sweeps: [Sweep]) -> Lapse? {
   if route.target is not none or route.misses < min_probes { return none }
+  (first, last) = (sweeps[0].start(history.ledger), sweeps[sweeps.size - 1].start(history.ledger))
   if sweeps.last_where(sweep => route.loops_at(sweep.farthest.hop)) is some(looping) {
     members = members_of(history, route, looping.farthest.hop)
     path = route.path_to(route.first_hop_of(members[0].address))
-    return Lapse { target, cause: :looped(members), sweeps: sweeps.size, path, route: route.first }
+    return Lapse {
+      target,
+      cause: :looped(members),
+      sweeps: sweeps.size,
+      first,
+      last,
+      path,
+      route: route.first,
+    }
   }
 
   // On a shorter path the target may answer, and leave the probes aimed past it unanswered.
   address = try route.former_target
   if route.responders.any((_, known) => known.address == address) { return none }
   path = route.path_to(answers_in(history, sweeps).keys().max())
-  Lapse { target, cause: :dead_end, sweeps: sweeps.size, path, route: route.first }
+  Lapse { target, cause: :dead_end, sweeps: sweeps.size, first, last, path, route: route.first }
 }
 
 // Takes a hop where the route loops, and returns the loop's addresses in the order they're reached.
