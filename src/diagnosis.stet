@@ -76,18 +76,23 @@ spec fn leaves_out_no_zone(stops: [Stop], finding: Finding) -> Bool {
   }
 }
 
+spec fn is_prompt_when_idle(stop: Stop) -> Bool {
+  stop.idle.counts.answered > 0 and stop.idle.extra / stop.idle.counts.answered < 30ms
+}
+
 // Delay that shows outside the home is put down to the home alone only if that stop has answered
 // while the home was idle, and was then under 30 ms late on average.
-spec fn is_fair_to_home(stops: [Stop], finding: Finding) -> Bool {
+spec fn is_fair_to_home(stops: [Stop], around: [Stop], finding: Finding) -> Bool {
   origin = stops.get(finding.origin) else return false
   if finding.symptom is :delay and finding.farthest is :home and origin.zone is not :home {
-    origin.idle.counts.answered > 0 and origin.idle.extra / origin.idle.counts.answered < 30ms
+    is_prompt_when_idle(around.first_where(stop => stop.path == origin.path) else origin)
   } else {
     true
   }
 }
 
-pub fn diagnose(take snapshot: Snapshot) -> Diagnosis {
+// `around` may have the stops of a longer period, to compare busy with idle in that one instead.
+pub fn diagnose(take snapshot: Snapshot, around: [Stop] = []) -> Diagnosis {
   proved require is_tree(snapshot.stops) and zones_lead_outward(snapshot.stops)
   claim identical(result.snapshot, old snapshot)
 
@@ -115,7 +120,7 @@ pub fn diagnose(take snapshot: Snapshot) -> Diagnosis {
   }
 
   claim every finding in result.findings { leaves_out_no_zone(result.snapshot.stops, finding) }
-  claim every finding in result.findings { is_fair_to_home(result.snapshot.stops, finding) }
+  claim every finding in result.findings { is_fair_to_home(result.snapshot.stops, around, finding) }
 
   // The all-clear is given only if every path ends at a stop that has answered and can be judged.
   claim every stop in result.snapshot.stops {
@@ -134,17 +139,18 @@ pub fn diagnose(take snapshot: Snapshot) -> Diagnosis {
     result.verdict is :trouble | :lapse | :outage and not result.is_calm()
   }
 
-  var findings = findings_of(snapshot.stops, :loss) + findings_of(snapshot.stops, :delay)
+  var findings =
+    findings_of(snapshot.stops, around, :loss) + findings_of(snapshot.stops, around, :delay)
   findings.sort_by(finding => (not finding.is_confirmed, Int(finding.nearest)))
   verdict = if findings.is_empty() { verdict_without_trouble(snapshot) } else { :trouble }
   Diagnosis { snapshot, findings, verdict }
 }
 
-fn findings_of(stops: [Stop], symptom: Symptom) -> List<Finding> {
-  blame.origins(stops, symptom).map(origin => finding_at(stops, origin, symptom))
+fn findings_of(stops: [Stop], around: [Stop], symptom: Symptom) -> List<Finding> {
+  blame.origins(stops, symptom).map(origin => finding_at(stops, around, origin, symptom))
 }
 
-fn finding_at(stops: [Stop], origin: Size, symptom: Symptom) -> Finding {
+fn finding_at(stops: [Stop], around: [Stop], origin: Size, symptom: Symptom) -> Finding {
   claim result.origin == origin and result.symptom == symptom
   claim every at in result.suspects {
     at < stops.size
@@ -152,7 +158,7 @@ fn finding_at(stops: [Stop], origin: Size, symptom: Symptom) -> Finding {
   }
 
   claim if is_tree(stops) and zones_lead_outward(stops) { leaves_out_no_zone(stops, result) }
-  claim is_fair_to_home(stops, result)
+  claim is_fair_to_home(stops, around, result)
 
   // It takes a second machine to show that trouble continues.
   claim if result.is_confirmed {
@@ -172,14 +178,16 @@ fn finding_at(stops: [Stop], origin: Size, symptom: Symptom) -> Finding {
 
   earliest = blame.earliest_start(stops, origin, symptom)
   suspects = blame.suspects(stops, earliest, origin, symptom)
-  var load_link = load_link_of(stops[origin], symptom)
+  wider = around.first_where(stop => stop.path == stops[origin].path)
+  compared = wider else stops[origin]
+  var load_link = load_link_of(compared, symptom)
   var nearest = stops[earliest].zone, farthest = stops[origin].zone
 
   // When the home fills its own line, the queue first shows at the provider's end of it.
   if previous_stop(stops, earliest).map(at => stops[at].zone) is none | some(:home) {
     if load_link is :only_when_busy
-        and (spares_a_path(stops, stops[origin], symptom)
-          or not timing.delay_follows_load(stops[origin])) {
+        and (spares_a_path(if wider is none { stops } else { around }, compared, symptom)
+          or not timing.delay_follows_load(compared)) {
       load_link = :maybe_when_busy
     }
 

@@ -38,7 +38,7 @@ pub fn headline(found: Diagnosis) -> Text {
 }
 
 // Returns one sentence, or none if there are no findings.
-fn trouble_headline(findings: [Finding]) -> List<Text> {
+pub fn trouble_headline(findings: [Finding]) -> List<Text> {
   if findings.is_empty() { return [] }
   var certain = List<Text>(), possible = List<Text>()
   for finding in findings {
@@ -65,7 +65,7 @@ fn untold_outages(found: Diagnosis) -> List<Outage> {
 }
 
 // Takes each outage's zones. Returns one sentence, or none if there are no outages.
-fn outage_headline(ranges: [ZoneRange]) -> List<Text> {
+pub fn outage_headline(ranges: [ZoneRange]) -> List<Text> {
   if ranges.is_empty() { return [] }
   places = Set.of(ranges).keys().map(range => place_of(range)).join(", and also ")
   ["There {if ranges.size == 1 { "was an outage" } else { "were outages" }} {places}."]
@@ -85,7 +85,7 @@ pub fn describe_outage(outage: Outage) -> Text {
 }
 
 // A sentence for each thing that has happened, with the targets that it happened to.
-fn lapse_headlines(all: [Lapse]) -> List<Text> {
+pub fn lapse_headlines(all: [Lapse]) -> List<Text> {
   all.group_by(lapse => mishap(lapse.cause, lapse.is_over, false)).values().map(alike => {
     targets = Set.of(alike.map(lapse => lapse.target)).keys()
     "{wording.listed(targets)} {mishap(alike[0].cause, alike[0].is_over, targets.size > 1)}."
@@ -104,7 +104,7 @@ table mishap(cause: Cause, is_over: Bool, is_plural: Bool) -> Str {
   :dead_end    | true  | true  => "were no longer reached, until their paths changed"
 }
 
-fn describe_lapse(lapse: Lapse) -> Text {
+pub fn describe_lapse(lapse: Lapse) -> Text {
   match lapse.cause {
     :unprobed(total) => {
       ending = last_stop(lapse).map(stop => "The last stop that kept answering is {stop}.")
@@ -145,8 +145,7 @@ fn round(members: [Member]) -> Text {
 // The reasons for the headline, most important first, with a paragraph for each.
 pub fn reasons(found: Diagnosis) -> List<Text> {
   snapshot = found.snapshot
-  var paragraphs =
-    faults.of(found).map(fault => describe(snapshot, fault.lead) + describe_others(snapshot, fault))
+  var paragraphs = faults.of(found).map(fault => describe_fault(snapshot, fault))
   paragraphs.append(snapshot.lapses.map(lapse => describe_lapse(lapse)))
   untold = untold_outages(found)
   for outage in untold { paragraphs.push_unique(describe_outage(outage)) }
@@ -168,6 +167,10 @@ pub fn reasons(found: Diagnosis) -> List<Text> {
   }
 
   paragraphs
+}
+
+pub fn describe_fault(snapshot: Snapshot, fault: Fault) -> Text {
+  describe(snapshot, fault.lead) + describe_others(snapshot, fault)
 }
 
 fn describe(snapshot: Snapshot, finding: Finding) -> Text {

@@ -1,0 +1,104 @@
+// Judges one incident, apart from whatever else went wrong at the time.
+import ./diagnosis { Diagnosis, diagnose }
+import ./explain
+import ./faults
+import ./history { History }
+import ./lapses { Lapse }
+import ./outages { Outage }
+import ./search
+import ./sightings { Kind, kind_of_lapse, kind_of_symptom }
+import ./sites { Site, shared_hops }
+import ./snapshots { Period, Snapshot }
+import ./zones { ZoneRange }
+
+// An incident's verdict. It keeps its sentences, since the snapshot that they come from can be as
+// large as the log. A lapse has no zones.
+pub data Ruling {
+  kind: Kind,
+  sites: List<Site>,
+  zones: ZoneRange?,
+  is_confirmed: Bool = true,
+  headline: Text,
+  reasons: List<Text>,
+} where not sites.is_empty()
+
+// `around` is the span with some time on each side, and `worst` is the period that showed it most.
+pub data Question {
+  kind: Kind,
+  site: Site,
+  span: Period,
+  around: Period,
+  worst: Period,
+  worst_site: Site,
+}
+
+pub fn of_outage(outage: Outage) -> Ruling {
+  Ruling {
+    kind: :outage,
+    sites: outage.sites(),
+    zones: outage.zones(),
+    headline: explain.outage_headline([outage.zones()]).join(" "),
+    reasons: [explain.describe_outage(outage)],
+  }
+}
+
+pub fn decide(history: History, question: Question) -> Ruling {
+  span = Snapshot.of(history, question.span)
+  was_busy = span.stops.any(stop => stop.busy.counts.sent() > 0)
+  found = if was_busy and not question.kind.is_lapse() {
+    diagnose(span, Snapshot.of(history, question.around).stops)
+  } else {
+    diagnose(span)
+  }
+
+  if ruling_in(found, question.kind, question.site) is some(ruling) { return ruling }
+  var worst = ruling_in(search.look_at(history, question.worst), question.kind, question.worst_site)
+    else panic("that period showed it")
+  worst.reasons.push(
+    "That's judged on its worst period, since it's too short or slight as a whole."
+  )
+  worst
+}
+
+fn ruling_in(take found: Diagnosis, kind: Kind, site: Site) -> Ruling? {
+  if kind.is_lapse() { lapse_in(found.snapshot, kind, site) } else { trouble_in(found, kind, site) }
+}
+
+fn lapse_in(snapshot: Snapshot, kind: Kind, site: Site) -> Ruling? {
+  own = snapshot.lapses
+    .filter(lapse => kind_of_lapse(lapse.cause) == kind and lapse.site() == site)
+    .map(lapse => Lapse { ..lapse, is_over: false })
+  if own.is_empty() { return none }
+  Ruling {
+    kind,
+    sites: [site],
+    zones: none,
+    headline: explain.lapse_headlines(own).join(" "),
+    reasons: Set.of(own.map(lapse => explain.describe_lapse(lapse))).keys(),
+  }
+}
+
+fn trouble_in(take found: Diagnosis, kind: Kind, site: Site) -> Ruling? {
+  stops = found.snapshot.stops
+  alike = found.findings.filter(finding => {
+    kind_of_symptom(finding.symptom) == kind and finding.site(stops).meets(site)
+  })
+
+  // Of two faults on one path, this is the one that's closer to its stop.
+  depth = try alike.map(finding => shared_hops(stops[finding.origin].path, site.path)).max()
+  found.findings =
+    alike.filter(finding => shared_hops(stops[finding.origin].path, site.path) == depth)
+  own = faults.of(found)
+  leads = own.map(fault => fault.lead)
+  Ruling {
+    kind,
+    sites: (leads + own.flat_map(fault => fault.others)).map(finding => finding.site(stops)),
+    zones: ZoneRange.around(leads.map(lead => ZoneRange {
+      nearest: lead.nearest,
+      farthest: lead.farthest,
+    })),
+    is_confirmed: leads[0].is_confirmed,
+    headline: explain.trouble_headline(leads).join(" "),
+    reasons: own.map(fault => explain.describe_fault(found.snapshot, fault)),
+  }
+}

@@ -1,0 +1,42 @@
+import ./helpers { scripted, simulated }
+import ./sample { Conditions, Fault }
+
+// Judges the seconds `start..end`, for the last thing that the period up to `worst` shows.
+fn ruling_on(history: History, start: Int, end: Int, worst: Int) -> Ruling {
+  seen = sightings.of(search.look_at(history, Period { end: 1s * worst, length: 2m })).last()
+    else panic("the period shows something")
+  span = Period { end: 1s * end, length: 1s * (end - start) }
+  around = Period { end: span.end + 1m, length: span.length + 2m }
+  decide(history, Question {
+    kind: seen.kind,
+    site: seen.site,
+    span,
+    around,
+    worst: seen.period,
+    worst_site: seen.site,
+  })
+}
+
+test "delay that fills a busy spell is compared with the idle time around it" {
+  full = Conditions { is_busy: true, faults: [Fault { at: :access, ms: 150.0 }] }
+  history = simulated([(2m, Conditions {}), (3m, full), (2m, Conditions {})])
+  expect ruling_on(history, 120, 300, 270).headline == "Trouble begins in the home."
+}
+
+test "a span that's too short or slight gets its worst period's verdict" {
+  history =
+    scripted(600, second => if 100 <= second < 116 and second % 2 == 0 { "***" } else { "abx" })
+  ruling = ruling_on(history, 100, each(115, 500), 120)
+  expect ruling.headline == "Trouble begins in the home."
+  expect ruling.reasons[0].starts_with("Loss of 7%") and ruling.reasons[1].contains("worst period")
+}
+
+test "a ruling leaves out the span's other trouble" {
+  history = scripted(200, second => {
+    if second % 10 == 1 { "****" } else if second % 2 == 1 { "ab**" } else { "abxy" }
+  })
+
+  ruling = ruling_on(history, 0, 180, 120)
+  expect ruling.headline == "Trouble begins farther away than the provider."
+  expect ruling.sites.map(site => site.path.size) == [3]
+}
