@@ -70,7 +70,7 @@ fn Network.paths(self) -> List<List<Size>> {
   paths
 }
 
-fn Network.path_to(self, at: Size) -> List<Size> {
+pub fn Network.path_to(self, at: Size) -> List<Size> {
   if @routers[at].parent is some(parent) { @path_to(parent) + [at] } else { [at] }
 }
 

@@ -32,3 +32,13 @@ pub fn Site.meets(self, other: Site) -> Bool {
 pub fn Site.narrows(self, other: Site) -> Bool {
   self != other and @earliest >= other.earliest and other.path.starts_with(@path)
 }
+
+// The stops where both may begin.
+pub fn Site.shared_with(self, other: Site) -> Site {
+  claim every hop in 0..@path.size + 1 {
+    stop = @path[..hop]
+    result.may_begin_at(stop) == (@may_begin_at(stop) and other.may_begin_at(stop))
+  }
+
+  Site { path: @path[..shared_hops(@path, other.path)], earliest: max(@earliest, other.earliest) }
+}

@@ -34,6 +34,14 @@ pub fn Span.of(timeline: Timeline, earlier: Duration, later: Duration) -> Span {
 
 pub fn Span.length(self) -> Duration { 1s * (@last - @first + 1) }
 
+// From the first second of either to the last second of either.
+pub fn Span.joined_with(self, other: Span) -> Span {
+  early = if @period.start() <= other.period.start() { self } else { other }
+  late = if @period.end >= other.period.end { self } else { other }
+  period = Period { end: late.period.end, length: late.period.end - early.period.start() }
+  Span { first: early.first, last: late.last, from: early.from, to: late.to, period }
+}
+
 // How far the end of one is from the start of the other. It's 0 if they share a second.
 pub fn Span.distance(self, other: Span) -> Duration {
   1s * max(max(@first, other.first) - min(@last, other.last), 0)

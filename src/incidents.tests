@@ -1,0 +1,130 @@
+import random
+import ./drawn { Network, Trouble }
+import ./explain
+import ./helpers { scripted, simulated }
+import ./sample { Conditions, Fault, Router }
+import ./survey { Survey }
+import ./zones { Zone }
+
+// Each incident's seconds, kind, hop and zones.
+fn rows(history: History) -> List<Text> {
+  Survey.of(history).incidents.map(incident => {
+    (span, ruling) = (incident.span, incident.ruling)
+    place = ruling.zones.map(range => " {explain.place_of(range)}") else ""
+    "{span.first}-{span.last} {ruling.kind.name} {ruling.sites[0].path.size}{place}"
+  })
+}
+
+fn is_lossy(second: Int, from: Int, to: Int) -> Bool {
+  from <= second <= to and (second - from) % 5 == 0
+}
+
+test "trouble is one incident just if it returns within five minutes" {
+  (back, expected): (Int, List<Text>) = each(
+    (520, ["100-640 loss 2 at the provider"]),
+    (521, ["100-220 loss 2 at the provider", "521-641 loss 2 at the provider"]),
+  )
+  history = scripted(800, second => {
+    if is_lossy(second, 100, 220) or is_lossy(second, back, back + 120) { "a**" } else { "abx" }
+  })
+
+  expect rows(history) == expected
+}
+
+test "faults at two stops stay apart, though the periods at their edges can't place them" {
+  start = each(360..390)
+  history = scripted(700, second => {
+    if is_lossy(second, 100, 220) {
+      "****"
+    } else if is_lossy(second, start, start + 120) {
+      "ab**"
+    } else {
+      "abxy"
+    }
+  })
+
+  expect rows(history)
+    == ["100-220 loss 1 in the home", "{start}-{start + 120} loss 3 farther away than the provider"]
+}
+
+test "a stop that's reached by other addresses has its own incident" {
+  history = scripted(500, second => {
+    way = if second < 250 { "ab" } else { "ac" }
+    way + if is_lossy(second, 101, 401) { "**" } else { "xy" }
+  })
+
+  expect rows(history).map(row => row.first_bytes(12)) == ["101-246 loss", "251-401 loss"]
+}
+
+test "trouble is found where a path was left, and at the log's end" {
+  history = scripted(each(116, 300), second => match second {
+    0..=91 => "abx"
+    92..=115 => ["***", "abx"][second % 2]
+    else => "acx"
+  })
+
+  expect rows(history)
+    == ["92-{if history.timeline.now < 2m { 108 } else { 114 }} loss 1 in the home"]
+}
+
+test "an outage within loss is listed too, if it can't begin at the same stop" {
+  history = scripted(500, second => {
+    if 201 <= second <= 204 { "ab**" } else if is_lossy(second, 100, 400) { "a***" } else { "abxy" }
+  })
+
+  expect rows(history)
+    == ["100-400 loss 2 at the provider", "200-205 outage 3 farther away than the provider"]
+}
+
+test "normal loss beside a long outage doesn't turn it into loss" {
+  history = scripted(900, second => if 305 <= second < 600 or second % 60 is 1 | 20 {
+    "a**"
+  } else {
+    "abx"
+  })
+
+  expect rows(history) == ["305-599 outage 2 at the provider"]
+}
+
+test "a lapse is one incident, though its periods name different stops" {
+  history = scripted(500, second => match second {
+    100..=209 => "abd**"
+    210 => "ab***"
+    else => "abcxy"
+  })
+
+  expect rows(history) == ["100-210 dead_end 3"]
+}
+
+test "targets that share a lapse share its row" {
+  history = scripted(300, second => if 100 <= second < 200 { "abcb abcb" } else { "abxy abxz" })
+  expect Survey.of(history).incidents.map(incident => incident.targets) == [["target0", "target1"]]
+}
+
+fn may_be_in(incident: Incident, zone: Zone) -> Bool {
+  incident.ruling.zones is some(range) and Int(range.nearest) <= Int(zone) <= Int(range.farthest)
+}
+
+// The seeds are fixed, since chance can mislead any test of significance once in a while.
+test "random loss is one incident, with the zone where it's caused" {
+  set_time_limit(120s)
+  (at, zone) = each(
+    (Router.home_router, Zone.home),
+    (Router.access, Zone.provider),
+    (Router.transit, Zone.beyond),
+  )
+  lossy = Conditions { faults: [Fault { at, loss: each(0.08, 0.3, 0.6, 0.9) }] }
+  history = simulated([(3m, Conditions {}), (8m, lossy), (1m, Conditions {})], seed: each(1..=3))
+  expect Survey.of(history).incidents.map(incident => may_be_in(incident, zone)) == [true]
+}
+
+test "in a drawn tree, a fault is one row that has its zone and blames no stop before it" {
+  set_time_limit(120s)
+  (loss, ms) = each((1.0, 0.0), (0.3, 0.0), (0.0, 100.0))
+  var rng = random.new(each(0..40))
+  network = Network.draw(edit rng)
+  at = rng.below(network.routers.size)
+  found = Survey.of(network.history(Trouble { at, loss, ms }, edit rng)).incidents
+  expect found.map(incident => may_be_in(incident, network.routers[at].zone)) == [true]
+  expect found[0].ruling.sites.all(site => site.path.size >= network.path_to(at).size)
+}

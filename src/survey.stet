@@ -1,0 +1,55 @@
+// Goes through the whole log, to list every incident.
+import ./history { History }
+import ./incidents { Incident }
+import ./outages
+import ./rulings
+import ./search
+import ./sightings
+import ./snapshots { Period }
+
+const period_length = 2m
+const period_step = 30s
+
+pub type Survey {
+  // These are oldest first.
+  pub readonly incidents: List<Incident> = [],
+}
+
+pub fn Survey.new() -> Survey { Survey {} }
+
+pub fn Survey.of(history: History) -> Survey {
+  var survey = Survey.new()
+  survey.catch_up(history)
+  survey
+}
+
+pub fn Survey.catch_up(edit self, history: History) {
+  var departures = Map<Text, List<Duration>>()
+  for name, trace in history.traces { departures[name] = trace.departures(history.ledger) }
+  end = search.latest_end(history)
+  seen = period_ends(departures, 0s, end).flat_map(period_end => {
+    sightings.of(search.look_at(history, Period { end: period_end, length: period_length }))
+  })
+
+  @incidents = incidents.gather(
+    history,
+    departures,
+    seen,
+    outages.between(history, 0s, end),
+    question => { rulings.decide(history, question) },
+  )
+}
+
+// The ends of the periods that are looked at, past `after` and up to the log's `end`.
+fn period_ends(
+  departures: Map<Text, List<Duration>>,
+  after: Duration,
+  end: Duration,
+) -> List<Duration> {
+  var ends: List<Duration> = [end]
+  for number in after / period_step + 1..=end / period_step { ends.push(period_step * number) }
+  for _, times in departures { ends.append(times.filter(time => time > after)) }
+  ends.sort()
+  ends.dedup()
+  ends
+}
