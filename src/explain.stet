@@ -142,6 +142,9 @@ fn round(members: [Member]) -> Text {
     .join(", and ")
 }
 
+pub const guessed_provider =
+  "The log doesn't name the provider's networks, so where they end is a guess."
+
 // The reasons for the headline, most important first, with a paragraph for each.
 pub fn reasons(found: Diagnosis) -> List<Text> {
   snapshot = found.snapshot
@@ -154,9 +157,7 @@ pub fn reasons(found: Diagnosis) -> List<Text> {
     or snapshot.lapses.any(
       lapse => lapse.cause is :looped(members) and members.any(member => member.zone is not :home)
     )
-  if snapshot.provider_is_guessed and is_outside {
-    paragraphs.push("The log doesn't name the provider's networks, so where they end is a guess.")
-  }
+  if snapshot.provider_is_guessed and is_outside { paragraphs.push(guessed_provider) }
 
   if busy_and_idle(found) is some(comparison) { paragraphs.push(comparison) }
   for target in snapshot.targets {

@@ -22,6 +22,13 @@ pub const load_margin = 1m
 // `period` is the span's, unless a path was left during its last second.
 pub data Incident { span: Span, period: Period, targets: List<Text>, ruling: Ruling }
 
+// An incident that ends this near the end of the log may not be over.
+const last_moments = 30s
+
+pub fn Incident.may_continue(self, log: Span) -> Bool {
+  1s * (log.last - @span.last) < last_moments
+}
+
 // Sightings of one kind, and the stops where they may all begin.
 data Thread { kind: Kind, site: Site, span: Span, sightings: List<Sighting> }
 

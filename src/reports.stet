@@ -45,7 +45,7 @@ pub fn write(incident: Diagnosis, calm: Diagnosis?, log_damage: Text?) -> Text {
   "{prose.join("\n\n")}\n\n{stop_table(snapshot, calm)}"
 }
 
-fn wrapped(paragraph: Str) -> Text {
+pub fn wrapped(paragraph: Str) -> Text {
   wrapping.at_spaces(paragraph, line_width, text => F64(text.char_count())).join("\n")
 }
 

@@ -48,7 +48,7 @@ pub fn Span.distance(self, other: Span) -> Duration {
 }
 
 // How many of the seconds `from..to` are in any of these spans.
-spec fn seconds_among(spans: [Span], from: Int, to: Int) -> Int {
+pub spec fn seconds_among(spans: [Span], from: Int, to: Int) -> Int {
   decreases max(to - from, 0)
 
   if to <= from { return 0 }

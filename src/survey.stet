@@ -6,6 +6,8 @@ import ./rulings
 import ./search
 import ./sightings
 import ./snapshots { Period }
+import ./spans { Span }
+import ./totals { Totals }
 
 const period_length = 2m
 const period_step = 30s
@@ -13,6 +15,8 @@ const period_step = 30s
 pub type Survey {
   // These are oldest first.
   pub readonly incidents: List<Incident> = [],
+  // This is none while the log is empty.
+  pub readonly totals: Totals? = none,
 }
 
 pub fn Survey.new() -> Survey { Survey {} }
@@ -24,6 +28,8 @@ pub fn Survey.of(history: History) -> Survey {
 }
 
 pub fn Survey.catch_up(edit self, history: History) {
+  timeline = history.timeline
+  if timeline.stamp_at(0s) is none { return }
   var departures = Map<Text, List<Duration>>()
   for name, trace in history.traces { departures[name] = trace.departures(history.ledger) }
   end = search.latest_end(history)
@@ -38,6 +44,8 @@ pub fn Survey.catch_up(edit self, history: History) {
     outages.between(history, 0s, end),
     question => { rulings.decide(history, question) },
   )
+
+  @totals = Totals.of(@incidents, Span.of(timeline, 0s, timeline.now))
 }
 
 // The ends of the periods that are looked at, past `after` and up to the log's `end`.

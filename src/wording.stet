@@ -29,13 +29,12 @@ pub fn milliseconds(length: Duration) -> Text {
   "{(length.float_seconds() * 1000.0).to_fixed(if length < 9950us { 1 } else { 0 })} ms"
 }
 
-// Only a period that an end of the log has cut short has seconds.
+// The longest period is "60 min", and only what's longer than that has hours.
 pub fn minutes(length: Duration) -> Text {
-  match (length / 1m, length.seconds() % 60) {
-    (whole, 0) => "{whole} min"
-    (0, seconds) => "{seconds} s"
-    (whole, seconds) => "{whole} min {seconds} s"
-  }
+  hours = if length > 1h { length / 1h } else { 0 }
+  amounts = [(hours, "h"), (length / 1m - 60 * hours, "min"), (length.seconds() % 60, "s")]
+  parts = amounts.filter(((count, _)) => count > 0).map(((count, unit)) => "{count} {unit}")
+  if parts.is_empty() { "0 s" } else { parts.join(" ") }
 }
 
 // Rounding never turns some into none or all.
@@ -65,14 +64,14 @@ pub fn clock(moment: Moment) -> Text {
   "{at.hour.zero_pad(2)}:{at.minute.zero_pad(2)}:{at.second.zero_pad(2)}"
 }
 
+pub fn all_listed(names: [Text]) -> Text {
+  if names.size < 2 { return names.join("") }
+  "{names[..names.size - 1].join(", ")} and {names[names.size - 1]}"
+}
+
 // Joins up to three names, or else the first two and a count of the others.
 pub fn listed(names: [Text]) -> Text {
-  match names {
-    [a, b] => "{a} and {b}"
-    [a, b, c] => "{a}, {b} and {c}"
-    [a, b, _, _, ..] => "{a}, {b} and {names.size - 2} more"
-    else => names.join("")
-  }
+  if names is [a, b, _, _, ..] { "{a}, {b} and {names.size - 2} more" } else { all_listed(names) }
 }
 
 pub fn address(stop: Stop) -> Text { stop.address().map(known => "{known}") else "(no reply)" }
@@ -94,4 +93,9 @@ test "a long list of names is cut short" {
   names: List<Text> = ["a", "b", "c", "d"]
   expect List.filled_by(4, last => listed(names[..last + 1]))
     == ["a", "a and b", "a, b and c", "a, b and 2 more"]
+}
+
+test "a length has only the units that it needs" {
+  expect [4s, 541s, 1h, 3601s, 24h].map(length => minutes(length))
+    == ["4 s", "9 min 1 s", "60 min", "1 h 1 s", "24 h"]
 }

@@ -1,0 +1,148 @@
+// The words for the list of incidents, which the screen and the saved summary share.
+import time
+import unicode
+import ./explain
+import ./history { History }
+import ./incidents { Incident }
+import ./reports { wrapped }
+import ./sightings { Kind }
+import ./spans { Span }
+import ./totals { Total, Totals }
+import ./wording
+
+pub fn coverage(totals: Totals) -> Text {
+  "The log covers {wording.minutes(totals.log.length())}, from {dated(totals.log)} UTC."
+}
+
+fn dated(span: Span) -> Text {
+  (first_day, last_day) = (time.date(span.from), time.date(span.to))
+  end_day = if last_day == first_day { "" } else { "{last_day} " }
+  "{first_day} {wording.clock(span.from)} to {end_day}{wording.clock(span.to)}"
+}
+
+pub fn headline(totals: Totals) -> Text {
+  if totals.all.count == 0 {
+    return "There are no incidents in the {wording.minutes(totals.log.length())}."
+  }
+
+  "Total time in trouble: {time_of(totals.all)}, in {count_of(totals.all)}."
+}
+
+fn count_of(total: Total) -> Text { total.count.with_noun("incident", "incidents") }
+
+fn time_of(total: Total) -> Text { wording.minutes(1s * total.seconds) }
+
+// A line for each zone or range of zones that has incidents, and one for any lapses.
+pub fn total_lines(totals: Totals) -> List<Text> {
+  rows: List<List<Text>> = totals.by_zones.map(((zones, total)) => [
+    capitalized(zones.map(range => explain.place_of(range)) else "lapses, which have no zone"),
+    count_of(total),
+    time_of(total),
+  ])
+
+  table_text = unicode.format_table(rows, [])
+  table_text.lines().map(line => "{line}")
+}
+
+fn capitalized(words: Str) -> Text { words[..1].upper_ascii() + words[1..] }
+
+table name(kind: Kind) -> Str {
+  :outage   => "outage"
+  :loss     => "loss"
+  :delay    => "delay"
+  :unprobed => "went unprobed"
+  :looped   => "not reached, because of a loop"
+  :dead_end => "no longer reached"
+}
+
+// An incident's kind, and its zones or else its targets.
+pub fn what(incident: Incident) -> Text {
+  ruling = incident.ruling
+  if ruling.zones is some(range) {
+    doubt = if ruling.is_confirmed { "" } else { "possible " }
+    return capitalized("{doubt}{name(ruling.kind)} {explain.place_of(range)}")
+  }
+
+  verb = if ruling.kind is :unprobed {
+    ""
+  } else if incident.targets.size == 1 {
+    "is "
+  } else {
+    "are "
+  }
+
+  "{wording.all_listed(incident.targets)} {verb}{name(ruling.kind)}"
+}
+
+// An incident's stop, and its targets unless `what` has them.
+pub fn whereabouts(incident: Incident) -> Text {
+  sites = incident.ruling.sites
+  names = Set.of(sites.filter_map(site => explain.end_of(site.path))).keys()
+  if names.is_empty() { return "No stop kept answering." }
+  stops = wording.all_listed(names)
+  match incident.ruling.kind {
+    :unprobed => "The last stop that kept answering is {stops}."
+    :looped => "The loop begins at {stops}."
+    :dead_end => "The last stop that answers is {stops}."
+    :outage | :loss | :delay => {
+      at = if sites.any(site => site.earliest < site.path.size) { "At or before" } else { "At" }
+      "{at} {stops}, toward {wording.all_listed(incident.targets)}."
+    }
+  }
+}
+
+table meaning(kind: Kind) -> Str {
+  :outage   => "In an outage, no test message got through."
+  :loss     => "Loss means that some test messages didn't come back."
+  :delay    => "Delay means that test messages took much longer than usual."
+  :unprobed => "A destination went unprobed if the tests stopped short of it, after getting no answer."
+  :looped   => "In a loop, test messages went round in circles."
+  :dead_end => "A destination is no longer reached if the way to it changed, and then led nowhere."
+}
+
+// The summary that's saved, for a customer to read.
+pub fn write(history: History, incidents: [Incident], totals: Totals) -> Text {
+  var parts: List<Text> = ["Connection summary", wrapped(coverage(totals)), headline(totals)]
+  if not incidents.is_empty() { parts.push(total_lines(totals).join("\n")) }
+  for at, incident in incidents {
+    mark = if incident.may_continue(totals.log) { ", perhaps continuing" } else { "" }
+    heading = "{at + 1}. {dated(incident.span)} ({wording.minutes(incident.span.length())}{mark})"
+    parts.push("{heading}\n{wrapped("{what(incident)}.")}\n{wrapped(whereabouts(incident))}")
+  }
+
+  parts.append(remarks(history, incidents, totals).map(remark => wrapped(remark)))
+  "{parts.join("\n\n")}\n"
+}
+
+fn remarks(history: History, incidents: [Incident], totals: Totals) -> List<Text> {
+  var terms =
+    "This comes from test messages that were sent to each stop on the way from the home to"
+      + " a destination. Hop 1 is the first stop."
+  for kind in Kind.all {
+    if incidents.any(incident => incident.ruling.kind == kind) { terms.add(" {meaning(kind)}") }
+  }
+
+  if incidents.any(incident => incident.ruling.zones is none) {
+    terms.add(" That's called a lapse, and the tests can't tell whose fault it is.")
+  }
+
+  var found: List<Text> = [terms]
+  if incidents.any(incident => not incident.ruling.is_confirmed) {
+    found.push(
+      "Possible trouble shows only at the last stop that answers, which may just be neglecting test messages."
+    )
+  }
+
+  if incidents.sum(incident => incident.span.length().seconds()) > totals.all.seconds {
+    found.push("Some incidents overlap. No total counts the same time twice.")
+  }
+
+  is_outside =
+    incidents.any(incident => incident.ruling.zones?.farthest is some(:provider | :beyond))
+  if is_outside and history.networks.provider.is_empty() { found.push(explain.guessed_provider) }
+  if wording.log_damage(history) is some(damage) {
+    found.push("Some of the log couldn't be used. {damage}")
+  }
+
+  found
+}

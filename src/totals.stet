@@ -1,0 +1,46 @@
+// Adds up a log's incidents.
+import ./incidents { Incident }
+import ./spans { Span, seconds_among, seconds_covered }
+import ./zones { ZoneRange }
+
+pub data Total { count: Size, seconds: Int }
+
+pub data Totals {
+  // The time that the log covers.
+  log: Span,
+  all: Total,
+  // These go from the home outward, and end with the lapses, which have no zones.
+  by_zones: List<(ZoneRange?, Total)>,
+}
+
+spec fn Total.is_of(self, incidents: [Incident], log: Span) -> Bool {
+  @count == incidents.size
+    and @seconds == seconds_among(incidents.map(incident => incident.span), log.first, log.last + 1)
+}
+
+fn Total.of(incidents: [Incident], log: Span) -> Total {
+  claim result.is_of(incidents, log)
+
+  Total {
+    count: incidents.size,
+    seconds: seconds_covered(incidents.map(incident => incident.span), log),
+  }
+}
+
+pub fn Totals.of(incidents: [Incident], log: Span) -> Totals {
+  // Each total counts every second of its own incidents once, and no other.
+  claim result.all.is_of(incidents, log)
+  claim every entry in result.by_zones {
+    entry.1.is_of(incidents.filter(incident => incident.ruling.zones == entry.0), log)
+  }
+
+  ranges = Set.of(incidents.map(incident => incident.ruling.zones)).keys().sorted_by(range => {
+    range.map(known => (0, Int(known.nearest), Int(known.farthest))) else (1, 0, 0)
+  })
+
+  by_zones = ranges.map(range => {
+    (range, Total.of(incidents.filter(incident => incident.ruling.zones == range), log))
+  })
+
+  Totals { log, all: Total.of(incidents, log), by_zones }
+}
