@@ -4,6 +4,7 @@ import ./faults
 import ./history { History }
 import ./search { Direction }
 import ./snapshots { Period }
+import ./survey { Survey }
 
 const lengths = [1m, 2m, 5m, 15m, 1h]
 const usual_length = 2m
@@ -32,6 +33,11 @@ pub type App {
   pub readonly is_comparing: Bool = false,
   // A position in the shown stops, if there are any.
   pub selected: Size = 0,
+  // This only keeps up with the log while it's in use.
+  pub readonly survey: Survey = Survey.new(),
+  pub readonly is_listing: Bool = false,
+  // A position in the survey's incidents, if there are any.
+  pub selected_row: Size = 0,
   // A message that stays until the next key.
   pub notice: Text = "",
   // Text that covers the screen until it's closed.
@@ -60,7 +66,25 @@ pub fn App.shown_history(self) -> read History {
 pub fn App.is_live(self) -> Bool { @anchor is :live }
 
 // A period in the past is looked at again too, since some of its probes may have been waiting.
-pub fn App.log_grew(edit self) { @refresh(@period().length) }
+pub fn App.log_grew(edit self) {
+  if @is_listing { @update_survey() }
+  @refresh(@period().length)
+}
+
+pub fn App.toggle_list(edit self) {
+  @is_listing = not @is_listing
+  if @is_listing { @update_survey() }
+}
+
+// The selection stays on the same incident, if that's still listed.
+fn App.update_survey(edit self) {
+  before = copy @survey.incidents.get(@selected_row)
+  @survey.catch_up(@history)
+  if before is some(incident) {
+    @selected_row =
+      @survey.position_of(incident) else min(@selected_row, max(@survey.incidents.size - 1, 0))
+  }
+}
 
 pub fn App.toggle_freeze(edit self) {
   @is_frozen = not @is_frozen
@@ -87,7 +111,8 @@ pub fn App.log_replaced(edit self, take former: History) {
   if @is_frozen and @former_history is none { @former_history = former }
   @notice = "The file holds another log now, so it's being read from the top."
   @anchor = :live
-  @refresh(@period().length)
+  (@survey, @selected_row) = (Survey.new(), 0)
+  @log_grew()
 }
 
 pub fn App.go_live(edit self) { @move_end_to(search.latest_end(@history)) }

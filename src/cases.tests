@@ -1,4 +1,4 @@
-// Whole cases, from a log to the screen. Each is ten minutes of one target, with something amiss.
+// Whole cases, from a log to the screen. Each is ten or thirty minutes, with something amiss.
 import system { FakeDisk }
 import time
 import extra/term_ui as ui
@@ -21,28 +21,39 @@ table address(letter: u8) -> Str {
 // late. With `ahead`, a load line that's stamped so far ahead comes before the replies.
 data Sweep { path: Text = "abcxv", is_busy: Bool = false, ahead: Duration? = none }
 
-// Sweeps video once a second, from 20:00:00 to 20:09:59. Hop n answers in 3n ms.
-fn watching(sweep_at: fn(Int) -> Sweep) -> App {
+// Sweeps video once a second, in these seconds after 20:00:00. Hop n answers in 3n ms. If there's a
+// game too, it shares the first three hops and fares the same.
+fn lines(from: Int, to: Int, has_game: Bool, sweep_at: fn(Int) -> Sweep) -> Text {
   start = time.parse("2027-01-07T20:00:00Z") else panic("it's a valid time")
-  var log = "{time.format(start)} network provider 198.51.100.0/24\n"
-  for second in 0..600 {
+  var log = "{time.format(start + 1s * from)} network provider 198.51.100.0/24\n"
+  targets: List<Str> = if has_game { ["video", "game"] } else { ["video"] }
+  for second in from..to {
     (sweep, now) = (sweep_at(second), start + 1s * second)
     load = if sweep.is_busy { "load busy" } else { "load idle" }
     log.add("{time.format(now)} {load}\n")
-    for hop in 1..=sweep.path.size {
-      log.add("{time.format(now)} sent {100 * second + hop} video {hop}\n")
+    for number, target in targets {
+      for hop in 1..=sweep.path.size {
+        log.add("{time.format(now)} sent {100 * second + 50 * number + hop} {target} {hop}\n")
+      }
     }
 
     if sweep.ahead is some(ahead) { log.add("{time.format(now + ahead)} {load}\n") }
     for at, letter in sweep.path.bytes {
       if letter == '*' { continue }
       ms = 3 * (at + 1) + if letter is 'A'..='Z' { 100 } else { 0 }
-      reply = "reply {100 * second + at + 1} {address(letter.lower_ascii())} {ms}"
-      log.add("{time.format(now + 1ms * ms)} {reply}\n")
+      for number in 0..targets.size {
+        stop = if number == 1 and at >= 3 { "192.0.2.{at}" } else { address(letter.lower_ascii()) }
+        reply = "reply {100 * second + 50 * number + at + 1} {stop} {ms}"
+        log.add("{time.format(now + 1ms * ms)} {reply}\n")
+      }
     }
   }
 
-  App.new(History.of(log))
+  log
+}
+
+fn watching(sweep_at: fn(Int) -> Sweep) -> App {
+  App.new(History.of(lines(0, 600, false, sweep_at)))
 }
 
 // The screen's text after these keys are typed, with its lines run together.
@@ -201,4 +212,140 @@ test "[ lands on a new path that leads nowhere" {
   expect screen.contains("The last stop that answers is 198.51.100.2 (hop 3).")
   expect app.selected == 2
   expect explanation(edit app).contains("video is no longer reached.")
+}
+
+fn half_hour(path_at: fn(Int) -> Text, has_game: Bool = false) -> App {
+  App.new(History.of(lines(0, 1800, has_game, second => Sweep { path: path_at(second) })))
+}
+
+test "a stop that ignores probes is no incident" {
+  var app = half_hour(second => if second % 3 == 0 and not (600 <= second < 630) {
+    "abcxv"
+  } else {
+    "ab*xv"
+  })
+
+  expect screen_after(edit app, "i").contains(
+    "The log covers 30 min, from 2027-01-07 20:00:00 to 20:29:59 UTC. There are no incidents in the 30 min."
+  )
+  expect screen_after(edit app, "i").contains("UTC No trouble found.")
+}
+
+fn with_short_outages(has_game: Bool = false) -> App {
+  half_hour(
+    second => if second is 300..=303 | 360..=404 | 1200..=1201 { "a****" } else { "abcxv" },
+    has_game,
+  )
+}
+
+test "each outage of three sweeps or more has one row, which names all its targets" {
+  (has_game, targets) = each((false, "video"), (true, "video and game"))
+  var app = with_short_outages(has_game)
+  whose = "Outage at the provider At 100.64.0.1 (hop 2), toward {targets}."
+  screen = screen_after(edit app, "i")
+  expect screen.contains(
+    "Total time in trouble: 49 s, in 2 incidents. At the provider 2 incidents 49 s"
+  )
+  expect screen.contains("20:05:00 to 20:05:03 4 s {whose} 20:06:00 to 20:06:44 45 s {whose}")
+}
+
+test "an hour with a four-second outage gets no all-clear" {
+  var app = half_hour(second => if second is 300..=303 { "a****" } else { "abcxv" })
+  expect screen_after(edit app, "+++")
+    .contains("60 min up to 2027-01-07 20:29:59 UTC There was an outage at the provider.")
+}
+
+test "an outage behind a silent stop may be in either zone" {
+  var app = half_hour(second => if second is 300..=303 { "ab***" } else { "ab*xv" })
+  screen = screen_after(edit app, "i")
+  expect screen.contains("4 s, in 1 incident.")
+  expect screen.contains("20:05:00 to 20:05:03 4 s Outage at the provider or farther away")
+}
+
+test "a busy home isn't ruled out for an outage on its own line" {
+  (path, place) = each(("a****", "in the home or at the provider"), ("ab***", "at the provider"))
+  var app = watching(second => Sweep {
+    path: if second is 300..=303 { path } else { "abcxv" },
+    is_busy: true,
+  })
+
+  expect screen_after(edit app, "i").contains("4 s Outage {place} At")
+}
+
+fn with_returning_loss(has_outage: Bool) -> App {
+  half_hour(second => {
+    is_lost = second % 5 == 0 and second is 300..=480 | 720..=840 | 1200..=1320
+    if is_lost or (has_outage and second is 361..=363) { "abc**" } else { "abcxv" }
+  })
+}
+
+test "loss that returns within five minutes is one row, and so are the outages in it" {
+  var app = with_returning_loss(each(false, true))
+  whose = "Loss farther away than the provider At 203.0.113.1 (hop 4), toward video."
+  screen = screen_after(edit app, "i")
+  expect screen.contains("11 min 2 s, in 2 incidents.")
+  expect screen.contains(
+    "20:05:00 to 20:14:00 9 min 1 s {whose} 20:20:00 to 20:22:00 2 min 1 s {whose}"
+  )
+}
+
+fn with_full_line(is_always_busy: Bool) -> App {
+  App.new(History.of(lines(0, 1800, false, second => {
+    is_slow = 600 <= second < 1200
+    Sweep { path: if is_slow { "aBCXV" } else { "abcxv" }, is_busy: is_slow or is_always_busy }
+  })))
+}
+
+test "delay that comes and goes with the load is the home's, however long it lasts" {
+  (is_always_busy, place) = each((false, "in the home"), (true, "in the home or at the provider"))
+  var app = with_full_line(is_always_busy)
+  screen = screen_after(edit app, "i")
+  expect screen.contains("10 min, in 1 incident.")
+  expect screen.contains("20:10:00 to 20:19:59 10 min Delay {place} At")
+}
+
+fn with_two_faults() -> App {
+  half_hour(second => {
+    path = if 780 <= second <= 1020 and second % 5 == 0 { "abc**" } else { "abcxv" }
+    if 600 <= second < 900 { path.upper_ascii() } else { path }
+  })
+}
+
+test "incidents that overlap count once in the total, and each s saves another summary" {
+  var app = with_two_faults()
+  totals = "Total time in trouble: 7 min 1 s, in 2 incidents. In the home 1 incident 5 min"
+    + " Farther away than the provider 1 incident 4 min 1 s"
+  expect screen_after(edit app, "iss").contains(totals) and not app.is_frozen
+  expect Fs.files.size == 2
+  for name in ["summary-2027-01-07-202959.txt", "summary-2027-01-07-202959-2.txt"] {
+    saved = Fs.files[name].utf8_lossy().words().list().join(" ")
+    expect saved.contains(totals)
+    expect saved.contains("20:10:00 to 20:14:59 (5 min) Delay in the home.")
+    expect saved.contains("20:13:00 to 20:17:00 (4 min 1 s) Loss farther away than the provider.")
+  }
+}
+
+test "a lapse counts toward the total, and toward no zone" {
+  var app = half_hour(second => if 180 <= second < 360 { "abd**" } else { "abcxv" })
+  screen = screen_after(edit app, "i")
+  expect screen.contains("3 min, in 1 incident. Lapses, which have no zone 1 incident 3 min ─")
+  expect screen.contains(
+    "20:03:00 to 20:05:59 3 min video is no longer reached The last stop that answers is 198.51.100.2"
+  )
+}
+
+fn grow(edit app: App, from: Int, to: Int, path: Str) {
+  more = lines(from, to, false, _ => Sweep { path })
+  for line in more.lines() { app.history.add_line(line) }
+  app.log_grew()
+}
+
+test "the list keeps up with an outage at the end of the log" {
+  var app = half_hour(second => if second >= 1770 { "ab***" } else { "abcxv" })
+  expect screen_after(edit app, "i")
+    .contains("20:29:30 to 20:29:54 25 s Outage at the provider perhaps continuing")
+  grow(edit app, 1800, 1860, "abcxv")
+  screen = screen_after(edit app)
+  expect screen.contains("20:29:30 to 20:29:59 30 s Outage") and not screen.contains("continuing")
+  expect screen.contains("30 s, in 1 incident.")
 }

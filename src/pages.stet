@@ -7,6 +7,7 @@ pub const help = """
   [ ]   previous or next incident    e   read the whole explanation
   + -   longer or shorter period     s   save the explanation in a file
   g l   go to the start, or live     q   quit
+  i     list every incident. There, Enter shows one and s saves a summary
 
   ◀ BEGINS  trouble first shows here, and no later stop clears it
   or here   it may begin here instead

@@ -113,11 +113,14 @@ fn stop_table(snapshot: Snapshot, calm: Diagnosis?) -> Text {
   unicode.format_table(rows, [:right, :left, :left, :right, :right, :right, :right, :right])
 }
 
+// A file's name begins with this.
+pub type Subject = incident | summary
+
 // Saves a report under a name that's free, and returns that name. `end` is when its period ended.
-pub fn save(folder: Path, end: Moment, report: Str) -> Text {
+pub fn save(folder: Path, subject: Subject, end: Moment, report: Str) -> Text {
   claim if succeeds { io.save_new returned _ }
 
-  stem = "incident-{time.date(end)}-{wording.clock(end).replace(":", "")}"
+  stem = "{subject.name}-{time.date(end)}-{wording.clock(end).replace(":", "")}"
   var copy_number = 1
   loop {
     name = if copy_number == 1 { "{stem}.txt" } else { "{stem}-{copy_number}.txt" }

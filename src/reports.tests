@@ -49,7 +49,8 @@ test "a report owns up to what it leaves out" {
 }
 
 test "saving again leaves the earlier files alone" {
-  names = ["one", "two", "three"].map(report => save(".", Moment.from_seconds(61), report))
+  names =
+    ["one", "two", "three"].map(report => save(".", :incident, Moment.from_seconds(61), report))
   expect names == ["", "-2", "-3"].map(suffix => "incident-1970-01-01-000101{suffix}.txt")
   expect names.map(name => io.read_text("./{name}")) == ["one", "two", "three"]
 }

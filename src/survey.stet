@@ -48,6 +48,23 @@ pub fn Survey.catch_up(edit self, history: History) {
   @totals = Totals.of(@incidents, Span.of(timeline, 0s, timeline.now))
 }
 
+// Finds what has become of an incident that was listed earlier. It may have grown, or become part
+// of another.
+pub fn Survey.position_of(self, earlier: Incident) -> Size? {
+  claim if result is some(at) { at < @incidents.size }
+
+  at = try @incidents.find_max_by(incident => likeness(incident, earlier))
+  if likeness(@incidents[at], earlier) == 0 { none } else { at }
+}
+
+fn likeness(a: Incident, b: Incident) -> Int {
+  if a.span.distance(b.span) > 0s { return 0 }
+  shares_stop = a.ruling.sites.any(site => b.ruling.sites.any(other => site.meets(other)))
+  [shares_stop, a.ruling.kind == b.ruling.kind, a.span.first == b.span.first, a == b].count(
+    holds => holds
+  )
+}
+
 // The ends of the periods that are looked at, past `after` and up to the log's `end`.
 fn period_ends(
   departures: Map<Text, List<Duration>>,

@@ -6,8 +6,10 @@ import ./comparison_view
 import ./diagnosis { Diagnosis, Verdict }
 import ./explain
 import ./graphs
+import ./list_view
 import ./pages
-import ./reports
+import ./reports { Subject }
+import ./summary
 import ./tallies { Symptom, Tally }
 import ./tree_view { muted }
 import ./wording
@@ -37,20 +39,39 @@ pub fn show(edit app: App, report_folder: Path) {
     return
   }
 
-  title(app)
-  ui.label(explain.headline(app.shown), style: verdict_style(app.shown.verdict))
-  ui.column(height: :fixed(reason_rows), () => ui.text(reasons(app).join(" ")))
-  ui.with_size((columns, _) => { app.selected = stops(app, columns) })
-  log_status(app)
-  keys(edit app, report_folder)
-}
-
-fn keys(edit app: App, report_folder: Path) {
   // Returning false lets the key go on to its own handler.
   ui.intercept_keys(_ => {
     app.notice.clear()
     false
   })
+
+  title(app)
+  if app.is_listing { list(edit app, report_folder) } else { tree(edit app, report_folder) }
+  log_status(app)
+  shared_keys(edit app)
+  if app.notice.is_empty() {
+    ui.label(key_hints(app.is_listing, app.is_frozen, app.is_comparing))
+  } else {
+    ui.text(app.notice, style: Style { bold: true })
+  }
+}
+
+fn list(edit app: App, report_folder: Path) {
+  if app.survey.totals is some(totals) {
+    app.selected_row = list_view.show(app.survey.incidents, totals, app.selected_row)
+  } else {
+    ui.text("There are no incidents, since there's nothing in the log yet.")
+    ui.spacer()
+  }
+
+  if ui.is_pressed(:char('s')) { save_summary(edit app, report_folder) }
+  if ui.is_pressed(:escape) { app.toggle_list() }
+}
+
+fn tree(edit app: App, report_folder: Path) {
+  ui.label(explain.headline(app.shown), style: verdict_style(app.shown.verdict))
+  ui.column(height: :fixed(reason_rows), () => ui.text(reasons(app).join(" ")))
+  ui.with_size((columns, _) => { app.selected = stops(app, columns) })
 
   if ui.is_pressed(:left) { app.step(:earlier) }
   if ui.is_pressed(:right) { app.step(:later) }
@@ -60,18 +81,16 @@ fn keys(edit app: App, report_folder: Path) {
   if ui.is_pressed(:char('-')) { app.shorten() }
   if ui.is_pressed(:char('g')) { app.go_to_start() }
   if ui.is_pressed(:char('l')) { app.go_live() }
-  if ui.is_pressed(:char('f')) { app.toggle_freeze() }
   if ui.is_pressed(:char('c')) { app.toggle_comparison() }
   if ui.is_pressed(:char('e')) { app.page = freeze_and_explain(edit app) }
-  if ui.is_pressed(:char('?')) { app.page = pages.help }
   if ui.is_pressed(:char('s')) { save_report(edit app, report_folder) }
-  if ui.is_pressed(:char('q')) { ui.quit() }
+}
 
-  if app.notice.is_empty() {
-    ui.label(key_hints(app.is_frozen, app.is_comparing))
-  } else {
-    ui.text(app.notice, style: Style { bold: true })
-  }
+fn shared_keys(edit app: App) {
+  if ui.is_pressed(:char('i')) { app.toggle_list() }
+  if ui.is_pressed(:char('f')) { app.toggle_freeze() }
+  if ui.is_pressed(:char('?')) { app.page = pages.help }
+  if ui.is_pressed(:char('q')) { ui.quit() }
 }
 
 fn freeze_and_explain(edit app: App) -> Text {
@@ -79,29 +98,42 @@ fn freeze_and_explain(edit app: App) -> Text {
   reports.write(app.shown, app.calm, wording.log_damage(app.shown_history()))
 }
 
+const nothing_to_save = "There's nothing to save yet."
+
 fn save_report(edit app: App, folder: Path) {
-  end = app.shown.snapshot.stamp else {
-    app.notice = "There's nothing to save yet."
-    return
+  app.notice = if app.shown.snapshot.stamp is some(end) {
+    save(folder, :incident, end, freeze_and_explain(edit app))
+  } else {
+    nothing_to_save
   }
-
-  report = freeze_and_explain(edit app)
-  name = reports.save(folder, end, report) catch e {
-    app.notice = "Not saved: {e}"
-    return
-  }
-
-  app.notice = "Saved {name}."
 }
 
-table key_hints(is_frozen: Bool, is_comparing: Bool) -> Str {
-  _     | true  => "←→ move the calm period  c back  f release  e explain  s save  ? help  q quit"
-  true  | false => "f release  c compare  e explain  s save  ? help  q quit"
-  false | false => "←→ time  [] incidents  f freeze  c compare  e explain  s save  ? help  q quit"
+fn save_summary(edit app: App, folder: Path) {
+  app.notice = if app.survey.totals is some(totals) {
+    save(folder, :summary, totals.log.to, summary.write(app.history, app.survey.incidents, totals))
+  } else {
+    nothing_to_save
+  }
+}
+
+// Returns what to tell the user.
+fn save(folder: Path, subject: Subject, end: Moment, text: Str) -> Text {
+  name = reports.save(folder, subject, end, text) catch e { return "Not saved: {e}" }
+  "Saved {name}."
+}
+
+table key_hints(is_listing: Bool, is_frozen: Bool, is_comparing: Bool) -> Str {
+  true | true  | _    => "↑↓ select  f release the frozen period  s save a summary  i back  q quit"
+  true | false | _    => "↑↓ select  Enter show  s save a summary  i back  ? help  q quit"
+  _    | _     | true => "←→ move the calm period  c back  f release  e explain  s save  ? help  q quit"
+  _    | true  | _    => "i list  f release  c compare  e explain  s save  ? help  q quit"
+  _    | false | _    => "←→ time  [] i incidents  f freeze  c compare  e explain  s save  ? help  q quit"
 }
 
 fn title(app: App) {
-  (state, color) = if app.is_frozen {
+  (state, color) = if app.is_listing {
+    (" LIST ", Color.magenta)
+  } else if app.is_frozen {
     (" FROZEN ", Color.cyan)
   } else if app.is_live() {
     (" LIVE ", Color.green)
@@ -109,9 +141,15 @@ fn title(app: App) {
     (" PAST ", Color.yellow)
   }
 
+  subject = if app.is_listing {
+    "Incidents in the whole log"
+  } else {
+    explain.period(app.shown.snapshot)
+  }
+
   runs: List<Run> = [
     Run { text: state, style: Style { color, reverse: true } },
-    Run { text: " {explain.period(app.shown.snapshot)}" },
+    Run { text: " {subject}" },
   ]
   ui.styled_text(runs, wraps: false)
 }

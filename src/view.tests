@@ -46,7 +46,7 @@ test "the screen can be any size" {
   var app = forked()
   expect screen_after(
     edit app,
-    each(down, "c" + left, "?"),
+    each(down, "c" + left, "?", "i" + down),
     (each(0, 1, 20, 49, 50, 300), each(0, 1, 5, 100)),
   ) succeeds
 }
@@ -119,7 +119,7 @@ test "a save that fails says so, and can be tried again" {
 
 test "an empty log has nothing to save" {
   var app = App.new(History.new())
-  expect screen_after(edit app, "s").contains("nothing to save") and Fs.files.is_empty()
+  expect screen_after(edit app, each("s", "is")).contains("nothing to save") and Fs.files.is_empty()
 }
 
 test "? shows the help, and e the explanation that s would save" {
@@ -191,4 +191,20 @@ test "no run of keys breaks the screen, while the log grows or is replaced" (cho
     stop_count = app.shown.snapshot.stops.size
     expect app.selected < stop_count or stop_count == 0
   }
+}
+
+test "the list has its totals above its rows" {
+  var app = forked()
+  expect screen_after(edit app, "i" + down).contains("""
+    The log covers 2 min, from 1970-01-01 00:00:00 to 00:01:59 UTC.
+    Total time in trouble: 1 min, in 2 incidents.
+      At the provider                  1 incident  54 s
+      At the provider or farther away  1 incident  1 min
+    {"─".repeat(80)}
+      00:01:00 to 00:01:53  54 s   Outage at the provider
+      perhaps continuing           At 198.51.100.2 (hop 3), toward target0.
+    › 00:01:00 to 00:01:59  1 min  Possible delay at the provider or farther away
+      perhaps continuing           At or before 203.0.113.24 (hop 4), toward
+                                   target1.
+    """)
 }
