@@ -1,7 +1,7 @@
 // The state of the interface, and what the user can do to it. It uses no ports.
 import ./diagnosis { Diagnosis }
-import ./faults
 import ./history { History }
+import ./incidents { Incident }
 import ./search { Direction }
 import ./snapshots { Period }
 import ./survey { Survey }
@@ -13,8 +13,8 @@ const usual_length = 2m
 pub type Reading = up_to_date | behind(percent: Int) | failed(Text)
 
 // Where the period ends. `live` keeps up with the log, and `at` gives way if the period would hang
-// over the log's start. `pinned` doesn't, since it's on a path that was left soon after that.
-type Anchor = live | at(Duration) | pinned(Duration)
+// over the log's start. `incident` is no ordinary period, but the span of a row in the list.
+type Anchor = live | at(Duration) | incident(Incident)
 
 pub type App {
   // Call `log_grew` or `log_replaced` after changing this.
@@ -24,6 +24,8 @@ pub type App {
   // It's kept apart from `shown`, so that a long period that's pushed along by the start of the log
   // can come back.
   anchor: Anchor = :live,
+  // The length of an ordinary period.
+  length: Duration = usual_length,
   // While this is true, `shown` is the incident.
   pub readonly is_frozen: Bool = false,
   // The log that the frozen incident came from, if the file has held another since.
@@ -68,7 +70,7 @@ pub fn App.is_live(self) -> Bool { @anchor is :live }
 // A period in the past is looked at again too, since some of its probes may have been waiting.
 pub fn App.log_grew(edit self) {
   if @is_listing { @update_survey() }
-  @refresh(@period().length)
+  @refresh()
 }
 
 pub fn App.toggle_list(edit self) {
@@ -91,15 +93,20 @@ pub fn App.toggle_freeze(edit self) {
   @is_comparing = false
   @calm = none
   @former_history = none
-  @refresh(@period().length)
+  @refresh()
 }
 
 // Freezes the shown period, and looks for a calm one unless it has one already.
 pub fn App.freeze_with_calm(edit self) {
   @is_frozen = true
   if @calm is none {
-    @calm = search.calm_period(@shown_history(), @shown.snapshot)
+    @calm = search.calm_period(@shown_history(), @shown.snapshot, @calm_length())
   }
+}
+
+// An incident's span may be too short to be judged calm, or too long for any calm to be found.
+fn App.calm_length(self) -> Duration {
+  if @shown.ruling is none { @length } else { usual_length }
 }
 
 pub fn App.toggle_comparison(edit self) {
@@ -122,13 +129,12 @@ pub fn App.go_to_start(edit self) { @move_end_to(0s) }
 // During a comparison this moves the calm period, and otherwise the shown one.
 pub fn App.step(edit self, direction: Direction) {
   if not @is_comparing {
-    if @refuses_to_move() { return }
-    if direction is :earlier and @anchor is :pinned(_) and @period().start() < 0s { return }
-    return @move_end_to(@period().end + search.step(@period().length, direction))
+    return @move_end_to(@period().end + search.step(@length, direction))
   }
 
   from = if @calm is some(calm) { calm.snapshot.period } else { @period() }
-  if search.step_around(@shown_history(), from, @period(), direction) is some(period) {
+  if search.step_around(@shown_history(), from, @period(), @calm_length(), direction)
+      is some(period) {
     @calm = search.look_at(@shown_history(), period)
   } else {
     @notice = "The log has no {direction.name} period to compare with."
@@ -137,33 +143,47 @@ pub fn App.step(edit self, direction: Direction) {
 
 pub fn App.jump_to_incident(edit self, direction: Direction) {
   if @refuses_to_move() { return }
-  found = search.next_incident(@history, @shown, direction) else {
+  @update_survey()
+  @selected_row = @next_row(direction) else {
     @notice = "There's no {direction.name} incident."
     return
   }
 
-  if search.within(@history, found) == found {
-    @move_end_to(found.end)
-  } else {
-    @anchor = :pinned(found.end)
-    @refresh(found.length)
+  @show_selected_row()
+}
+
+fn App.next_row(self, direction: Direction) -> Size? {
+  all = @survey.incidents
+  if @anchor is :incident(current) and @survey.position_of(current) is some(at) {
+    next = at + direction.sign
+    return if 0 <= next < all.size { next } else { none }
   }
 
-  if faults.of(@shown).first() is some(fault) {
-    @selected = fault.lead.origin
-  } else if @shown.snapshot.lapses.first_where(lapse => not lapse.is_over) is some(lapse) {
-    @selected = @shown.snapshot.end_of(lapse.path) else 0
+  (start, end) = (@period().start(), @period().end)
+  match direction {
+    :earlier => all.find_last_where(incident => incident.period.start() < end)
+    :later if start <= 0s => if all.is_empty() { none } else { 0 }
+    :later if @is_live() => none
+    :later => all.find_where(incident => incident.period.start() >= start)
+  }
+}
+
+pub fn App.show_selected_row(edit self) {
+  if @refuses_to_move() { return }
+  @anchor = :incident(@survey.incidents.get(@selected_row) else return)
+  @is_listing = false
+  @refresh()
+  if @shown.ruling is some(ruling) {
+    @selected = @shown.snapshot.end_of(ruling.sites[0].path) else 0
   }
 }
 
 pub fn App.lengthen(edit self) {
-  if lengths.first_where(length => length > @period().length) is some(length) {
-    @set_length(length)
-  }
+  @set_length(lengths.first_where(length => length > @length) else @length)
 }
 
 pub fn App.shorten(edit self) {
-  if lengths.last_where(length => length < @period().length) is some(length) { @set_length(length) }
+  @set_length(lengths.last_where(length => length < @length) else @length)
 }
 
 fn App.refuses_to_move(edit self) -> Bool {
@@ -172,26 +192,37 @@ fn App.refuses_to_move(edit self) -> Bool {
 }
 
 fn App.set_length(edit self, length: Duration) {
-  if not @refuses_to_move() { @refresh(length) }
+  if length == @length and @anchor is not :incident(_) { return }
+  if @refuses_to_move() { return }
+  @length = length
+  if @anchor is :incident(_) { @move_end_to(@period().end) } else { @refresh() }
 }
 
 fn App.move_end_to(edit self, wanted: Duration) {
   if @refuses_to_move() { return }
-  period = search.within(@history, Period { ..@period(), end: wanted })
+  period = search.within(@history, Period { end: wanted, length: @length })
   @anchor = if period.end == search.latest_end(@history) { :live } else { :at(period.end) }
-  @refresh(period.length)
+  @refresh()
 }
 
 // The selection stays on the same stop, if the new tree has it.
-fn App.refresh(edit self, length: Duration) {
+fn App.refresh(edit self) {
   if @is_frozen { return }
-  period = match @anchor {
-    :live => Period { end: search.latest_end(@history), length }
-    :at(end) => search.within(@history, Period { end, length })
-    :pinned(end) => Period { end, length }
+  if copy @anchor is :incident(earlier) {
+    @update_survey()
+    @anchor = match @survey.position_of(earlier) {
+      some(at) => :incident(@survey.incidents[at])
+      none => :at(earlier.period.end)
+    }
   }
 
-  next = search.look_at(@history, period)
+  length = @length
+  next = match @anchor {
+    :live => search.look_at(@history, Period { end: search.latest_end(@history), length })
+    :at(end) => search.look_at(@history, search.within(@history, Period { end, length }))
+    :incident(incident) => incident.look(@history)
+  }
+
   if @shown.snapshot.stops.get(@selected) is some(stop) {
     @selected = next.snapshot.position_of(stop) else 0
   }

@@ -42,11 +42,11 @@ test "a period is from a minute to an hour long" {
   expect app.period().length == 1m and app.shown.snapshot.stops[0].total.counts.sent() == 60
 }
 
-test "a jump lands on the worst of an incident, and selects where it begins" {
+test "a jump lands on the whole of an incident, and selects where it begins" {
   var app = with_incident()
   app.step(:earlier)
   app.jump_to_incident(:earlier)
-  expect app.period().end.seconds() == 359 and app.selected == 1
+  expect app.period().end.seconds() == 359 and app.period().start() == 4m and app.selected == 1
 
   direction = each(Direction.all)
   app.jump_to_incident(direction)
@@ -61,14 +61,14 @@ test "a jump finds an outage that ended with a change of path" {
   }))
 
   app.jump_to_incident(:earlier)
-  expect explain.headline(app.shown) == "Trouble begins at the provider."
+  expect explain.headline(app.shown) == "There was an outage at the provider."
   expect app.period().end == 500s
 }
 
 test "a jump finds a short outage that's a whole number of periods back" {
   var app = App.new(scripted(900, second => if 536 <= second < 544 { "a**" } else { "abx" }))
   app.jump_to_incident(:earlier)
-  expect app.shown.verdict == :trouble
+  expect app.shown.verdict == :outage
 }
 
 test "jumps visit each of the sample's incidents once" {
@@ -115,9 +115,10 @@ test "a frozen period stays as it was, and catches up when it's released" {
 test "a frozen period can't be moved, and says so" {
   var app = with_incident()
   app.toggle_freeze()
-  match each(0..3) {
+  match each(0..4) {
     0 => app.step(:earlier)
     1 => app.jump_to_incident(:earlier)
+    2 => app.show_selected_row()
     else => app.lengthen()
   }
 
@@ -132,7 +133,7 @@ test "comparing freezes the incident, and finds the nearest calm before it" {
   var app = with_incident()
   app.jump_to_incident(:earlier)
   app.toggle_comparison()
-  expect app.is_frozen and app.period().end.seconds() == 359 and app.calm_end() == 239
+  expect app.is_frozen and app.period().end.seconds() == 359 and app.calm_end() == 240
   app.toggle_freeze()
   expect not app.is_comparing and app.calm is none
 }
@@ -159,9 +160,9 @@ test "the calm period can be moved, but never into the incident or out of the lo
     ends.push(app.calm_end())
   }
 
-  expect ends == [209, 239, 479, 239]
+  expect ends == [210, 240, 479, 240]
   for _ in 0..20 { app.step(:earlier) }
-  expect app.calm_end() == 29 and app.notice.contains("no earlier period")
+  expect app.calm_end() == 30 and app.notice.contains("no earlier period")
 }
 
 test "a calm period that an end of the log has cut short grows back when it's moved away" {
@@ -171,10 +172,10 @@ test "a calm period that an end of the log has cut short grows back when it's mo
   app.hear("1970-01-01T00:10:10Z load idle")
   app.toggle_comparison()
   for _ in 0..20 { app.step(out) }
-  expect app.calm?.snapshot.period.length.seconds() == if out is :earlier { 29 } else { 11 }
+  expect app.calm?.snapshot.period.length.seconds() == if out is :earlier { 30 } else { 11 }
   for _ in 0..4 { app.step(back) }
   expect app.calm?.snapshot.period.length == 2m
-  expect app.calm_end() == if out is :earlier { 149 } else { 599 }
+  expect app.calm_end() == if out is :earlier { 150 } else { 599 }
 }
 
 type EarlySecond = Int where 1 <= it <= 150
@@ -195,8 +196,8 @@ test "a jump finds an outage that ended in a new path, however early and at any 
   for _ in 0..steps { app.lengthen() }
   app.jump_to_incident(:earlier)
   app.hear("1970-01-01T00:06:40Z load idle")
-  expect explain.headline(app.shown) == "Trouble begins at the provider."
-  expect 1s * start < app.period().end <= 1s * end
+  expect explain.headline(app.shown) == "There was an outage at the provider."
+  expect app.period() == Period { end: 1s * end, length: 1s * seconds }
 }
 
 type Letter = Int where 0 <= it <= 4
@@ -204,8 +205,9 @@ type Letters = List<Letter> where 1 <= it.size <= 7
 type Repeats = Int where 1 <= it <= 40
 type Spells = List<(Letters, Repeats)> where it.size <= 8
 
-test "whatever the paths do, each jump lands on an incident, and its calm period is calm" (
+test "whatever the paths do, jumps visit each row once, in order, and its calm period is calm" (
   spells: Spells,
+  direction: Direction,
 ) {
   var paths = List<Text>()
   for (letters, repeats) in spells {
@@ -214,16 +216,50 @@ test "whatever the paths do, each jump lands on an incident, and its calm period
 
   var app = App.new(scripted(paths.size, second => paths[second]))
   app.shorten()
-  loop {
-    end = app.period().end
-    app.jump_to_incident(:earlier)
-    if not app.notice.is_empty() { break }
-    expect app.period().end < end and app.shown.verdict is :trouble | :lapse
+  rows = Survey.of(app.history).incidents
+  if direction is :later { app.go_to_start() }
+  for row in if direction is :later { rows } else { rows.reversed() } {
+    app.jump_to_incident(direction)
+    expect app.period() == row.period and app.shown.ruling == row.ruling and app.notice.is_empty()
+    expect app.shown.verdict is :trouble | :lapse | :outage
     expect app.selected < app.shown.snapshot.stops.size
       and not explain.reasons(app.shown).is_empty()
 
     app.toggle_comparison()
-    expect app.calm?.verdict is not some(:trouble | :lapse)
+    expect app.calm?.verdict is not some(:trouble | :lapse | :outage)
     app.toggle_freeze()
+  }
+
+  app.jump_to_incident(direction)
+  expect app.notice == "There's no {direction.name} incident."
+}
+
+type OutageStart = Int where 120 <= it <= 360
+type OutageSweeps = Int where 3 <= it <= 200
+
+test "an outage is found once from either end of the log, wherever it falls and however it ends" (
+  start: OutageStart,
+  seconds: OutageSweeps,
+  changes_path: Bool,
+) {
+  end = start + seconds
+  history = scripted(700, second => {
+    if start <= second < end {
+      "a**"
+    } else if second >= end and changes_path {
+      "acx"
+    } else {
+      "abx"
+    }
+  })
+
+  for direction in Direction.all {
+    var app = App.new(history)
+    if direction is :later { app.go_to_start() }
+    app.jump_to_incident(direction)
+    expect app.shown.verdict == :outage
+    expect app.period() == Period { end: 1s * end, length: 1s * seconds }
+    app.jump_to_incident(direction)
+    expect app.notice == "There's no {direction.name} incident."
   }
 }

@@ -125,16 +125,23 @@ fn with_early_outage() -> App {
 test "[ lands on an outage on a path that was left within the log's first period" {
   var app = with_early_outage()
   screen = screen_after(edit app, "[")
-  expect screen.contains("20:01:30 UTC Trouble begins at the provider.")
-  expect screen.contains("Loss of 67% shows at 198.51.100.1 (hop 3)")
+  expect screen.contains("1 min up to 2027-01-07 20:01:29 UTC There was an outage at the provider.")
+  expect screen.contains("toward video, from 198.51.100.1 (hop 3) on.")
 }
 
-test "a period that hangs over the start of the log stays until it's moved later" {
+test "other moves go from an incident back to ordinary periods" {
+  (key, title) = each(
+    ("\x1b[D", "PAST 2 min up to 2027-01-07 20:02:00"),
+    ("\x1b[C\x1b[C", "PAST 2 min up to 2027-01-07 20:02:30"),
+    ("+", "PAST 5 min up to 2027-01-07 20:05:00"),
+    ("-", "PAST 1 min up to 2027-01-07 20:01:30"),
+    ("-[-", "PAST 1 min up to 2027-01-07 20:01:30"),
+    ("g", "PAST 2 min up to 2027-01-07 20:02:00"),
+    ("l", "LIVE 2 min up to 2027-01-07 20:09:59"),
+    ("cf", "INCIDENT 1 min up to 2027-01-07 20:01:29"),
+  )
   var app = with_early_outage()
-  expect screen_after(edit app, "[\x1b[D+").contains("5 min up to 2027-01-07 20:01:30 UTC Trouble")
-  expect screen_after(edit app, "-[").contains("There's no earlier incident.")
-  expect screen_after(edit app, "cf\x1b[C")
-    .contains("2 min up to 2027-01-07 20:02:00 UTC There was an outage at the provider.")
+  expect screen_after(edit app, "[{key}").starts_with(title)
 }
 
 test "a lossy target is judged, though the prober goes a hop farther after each lost reply" {
@@ -181,7 +188,7 @@ fn explanation(edit app: App) -> Text {
 
 test "a period in which the target went unprobed is an incident" {
   var app = with_outage(200, "ab**")
-  expect screen_after(edit app, each("[", "g]")).contains("went unprobed in 60 of its 120 sweeps")
+  expect screen_after(edit app, each("[", "g]")).contains("went unprobed in 60 of its 60 sweeps")
   expect app.selected == 1
 
   report = explanation(edit app)
@@ -348,4 +355,62 @@ test "the list keeps up with an outage at the end of the log" {
   screen = screen_after(edit app)
   expect screen.contains("20:29:30 to 20:29:59 30 s Outage") and not screen.contains("continuing")
   expect screen.contains("30 s, in 1 incident.")
+}
+
+const down = "\x1b[B"
+
+test "Enter shows just an outage's span, which can be compared, explained and saved" {
+  var app = with_short_outages()
+  screen = screen_after(edit app, "i\r")
+  expect screen.contains("4 s up to 2027-01-07 20:05:03 UTC There was an outage at the provider.")
+  expect screen.contains("› 2 100.64.0.1") and screen.contains("◀ BEGINS 3 198.51.100.1")
+
+  report = explanation(edit app)
+  expect report.contains("There was an outage at the provider.")
+  expect report.contains("20 sent = 4 answered + 16 lost")
+  expect screen_after(edit app, "ecs")
+    .contains("Compared with the calm 2 min up to 2027-01-07 20:05:00")
+  expect Fs.files.keys() == ["incident-2027-01-07-200503.txt"]
+}
+
+test "[ visits each outage once" {
+  var app = with_short_outages()
+  for shown in [
+    "45 s up to 2027-01-07 20:06:44",
+    "4 s up to 2027-01-07 20:05:03",
+    "no earlier incident",
+  ] {
+    expect screen_after(edit app, "[").contains(shown)
+  }
+}
+
+test "Enter is refused while a period is frozen" {
+  var app = with_short_outages()
+  expect screen_after(edit app, "fi{down}\r").contains("This period is frozen. Press f")
+  expect app.shown.verdict == :calm
+  expect screen_after(edit app, "f\r").contains("45 s up to 2027-01-07 20:06:44")
+}
+
+test "Enter on loss counts its whole span" {
+  (has_outage, counts) = each((false, "479 answered + 62 lost"), (true, "476 answered + 65 lost"))
+  var app = with_returning_loss(has_outage)
+  expect screen_after(edit app, "i\r").contains("203.0.113.1 (hop 4): 541 sent = {counts}")
+}
+
+test "Enter gives the row's verdict, which the span alone might not" {
+  var full = with_full_line(false), both = with_two_faults()
+  expect screen_after(edit full, "i\r").contains("UTC Trouble begins in the home. An extra 100 ms")
+  expect screen_after(edit both, "i\r").contains("UTC Trouble begins in the home. An extra 100 ms")
+  expect screen_after(edit both, "i{down}\r")
+    .contains("UTC Trouble begins farther away than the provider. Loss")
+}
+
+test "an incident that's shown keeps up with its row, until it's frozen" {
+  var app = half_hour(second => if second >= 1770 { "ab***" } else { "abcxv" })
+  expect screen_after(edit app, "[").starts_with("INCIDENT 25 s")
+  grow(edit app, 1800, 1810, "ab***")
+  expect screen_after(edit app, "f").starts_with("FROZEN 35 s")
+  grow(edit app, 1810, 1860, "abcxv")
+  expect screen_after(edit app).starts_with("FROZEN 35 s")
+  expect screen_after(edit app, "f").starts_with("INCIDENT 40 s")
 }

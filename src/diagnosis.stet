@@ -1,5 +1,6 @@
 // Works out what a snapshot means: whether there's trouble, and whose it is.
 import ./blame
+import ./rulings { Ruling }
 import ./sites { Site }
 import ./snapshots {
   Snapshot, Stop, goes_through, is_tree, later_stops, previous_stop, zones_lead_outward,
@@ -48,7 +49,13 @@ pub type Verdict =
   | calm
 
 // `findings` has the confirmed ones first, and then goes from the home outward.
-pub data Diagnosis { snapshot: Snapshot, findings: List<Finding>, verdict: Verdict }
+// With a `ruling`, the period is a listed incident's, and that's its verdict.
+pub data Diagnosis {
+  snapshot: Snapshot,
+  findings: List<Finding>,
+  verdict: Verdict,
+  ruling: Ruling? = none,
+}
 
 spec fn answers_normally(stop: Stop) -> Bool {
   stop.total.counts.answered > 0 and stop.total.counts.lost * 49 <= stop.total.counts.answered

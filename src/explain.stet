@@ -5,6 +5,7 @@ import ./diagnosis { Diagnosis, Finding, LoadLink }
 import ./faults { Fault }
 import ./lapses { Cause, Lapse, Member }
 import ./outages { Outage }
+import ./rulings { Ruling }
 import ./snapshots { Snapshot, Stop }
 import ./wording { milliseconds }
 import ./zones { Zone, ZoneRange }
@@ -21,6 +22,7 @@ table place(nearest: Zone, farthest: Zone) -> Str {
 pub fn place_of(range: ZoneRange) -> Str { place(range.nearest, range.farthest) }
 
 pub fn headline(found: Diagnosis) -> Text {
+  if found.ruling is some(ruling) { return ruling.headline }
   match found.verdict {
     :no_probes => "No probes were sent in this period."
     :too_few_probes => "There are too few probes in this period to judge."
@@ -148,10 +150,15 @@ pub const guessed_provider =
 // The reasons for the headline, most important first, with a paragraph for each.
 pub fn reasons(found: Diagnosis) -> List<Text> {
   snapshot = found.snapshot
-  var paragraphs = faults.of(found).map(fault => describe_fault(snapshot, fault))
-  paragraphs.append(snapshot.lapses.map(lapse => describe_lapse(lapse)))
-  untold = untold_outages(found)
-  for outage in untold { paragraphs.push_unique(describe_outage(outage)) }
+  untold = if found.ruling is none { untold_outages(found) } else { [] }
+  var paragraphs = if found.ruling is some(ruling) {
+    describe_ruling(found, ruling)
+  } else {
+    faults.of(found).map(fault => describe_fault(snapshot, fault))
+      + snapshot.lapses.map(lapse => describe_lapse(lapse))
+      + Set.of(untold.map(outage => describe_outage(outage))).keys()
+  }
+
   is_outside = found.findings.any(finding => finding.farthest is not :home)
     or untold.any(outage => outage.zones().farthest is not :home)
     or snapshot.lapses.any(
@@ -168,6 +175,16 @@ pub fn reasons(found: Diagnosis) -> List<Text> {
   }
 
   paragraphs
+}
+
+fn describe_ruling(found: Diagnosis, ruling: Ruling) -> List<Text> {
+  has_others = found.findings.any(finding => {
+    (finding.symptom is :delay) != (ruling.kind is :delay)
+      or not ruling.sites.has(finding.site(found.snapshot.stops))
+  })
+
+  if not has_others { return ruling.reasons }
+  ruling.reasons + ["The tree marks all the loss and delay of that time, whatever caused it."]
 }
 
 pub fn describe_fault(snapshot: Snapshot, fault: Fault) -> Text {

@@ -4,9 +4,11 @@
 // would tie any two faults together. So sightings are first gathered by the stop that they blame,
 // and each such thread is judged. Threads are then joined by where those rulings say that they may
 // begin.
+import ./diagnosis { Diagnosis }
 import ./history { History }
 import ./outages { Outage }
 import ./rulings { Question, Ruling }
+import ./search
 import ./sightings { Kind, Sighting }
 import ./sites { Site, shared_hops }
 import ./snapshots { Period }
@@ -27,6 +29,13 @@ const last_moments = 30s
 
 pub fn Incident.may_continue(self, log: Span) -> Bool {
   1s * (log.last - @span.last) < last_moments
+}
+
+// The tree for just this incident, with its own verdict.
+pub fn Incident.look(self, history: History) -> Diagnosis {
+  var found = @ruling.apply_to(search.look_at(history, @period))
+  found.snapshot.stamp = @span.to
+  found
 }
 
 // Sightings of one kind, and the stops where they may all begin.

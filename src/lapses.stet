@@ -26,18 +26,11 @@ pub data Lapse {
   last: Duration,
   // This leads to the stop that's named, and is empty if none answered.
   path: List<Addr?>,
-  // If it's the fault of one route, this is that route's `first`.
-  route: Size? = none,
   // True if the target left that route before the period's end.
   is_over: Bool = false,
 }
 
 pub fn Lapse.site(self) -> Site { Site { path: @path, earliest: @path.size } }
-
-// True if these may be the same lapse, seen in two periods.
-pub fn Lapse.is_like(self, other: Lapse) -> Bool {
-  @target == other.target and @route == other.route
-}
 
 // Looks at the target's sweeps that begin among its probes `from..to`, each on its own path.
 pub fn of(history: History, target: Str, trace: Trace, from: Size, to: Size) -> List<Lapse> {
@@ -74,22 +67,14 @@ fn wrong_way(history: History, target: Str, route: Route, sweeps: [Sweep]) -> La
   if sweeps.last_where(sweep => route.loops_at(sweep.farthest.hop)) is some(looping) {
     members = members_of(history, route, looping.farthest.hop)
     path = route.path_to(route.first_hop_of(members[0].address))
-    return Lapse {
-      target,
-      cause: :looped(members),
-      sweeps: sweeps.size,
-      first,
-      last,
-      path,
-      route: route.first,
-    }
+    return Lapse { target, cause: :looped(members), sweeps: sweeps.size, first, last, path }
   }
 
   // On a shorter path the target may answer, and leave the probes aimed past it unanswered.
   address = try route.former_target
   if route.responders.any((_, known) => known.address == address) { return none }
   path = route.path_to(answers_in(history, sweeps).keys().max())
-  Lapse { target, cause: :dead_end, sweeps: sweeps.size, first, last, path, route: route.first }
+  Lapse { target, cause: :dead_end, sweeps: sweeps.size, first, last, path }
 }
 
 // Takes a hop where the route loops, and returns the loop's addresses in the order they're reached.

@@ -1,4 +1,5 @@
 import time
+import ./app { App }
 import ./diagnosis { diagnose }
 import ./explain
 import ./helpers { address_of, latest, scripted }
@@ -109,18 +110,18 @@ test "a lapse is found once from either end, and no period with much of it is cl
   end = start + seconds
   history =
     scripted(600, second => "{if start <= second < end { mishap.path } else { "abcxy" }} abz")
-  for (direction, from) in [(search.Direction.later, 2m), (search.Direction.earlier, 599s)] {
-    period = search.next_incident(
-      history,
-      search.look_at(history, Period { end: from, length: 2m }),
-      direction,
-    ) else panic("the lapse wasn't found")
-    incident = search.look_at(history, period)
+  for direction in search.Direction.all {
+    var app = App.new(history)
+    if direction is :later { app.go_to_start() }
+    app.jump_to_incident(direction)
+    incident = app.shown
     expect explain.headline(incident).contains("target0 {mishap.words}")
-    expect search.next_incident(history, incident, direction) is none
+    expect incident.snapshot.period == Period { end: 1s * end, length: 1s * seconds }
+    app.jump_to_incident(direction)
+    expect app.notice == "There's no {direction.name} incident."
 
     // It takes six of a period's sweeps for a target to have gone unprobed.
-    calm = search.calm_period(history, incident.snapshot) else panic("the log has some calm")
+    calm = search.calm_period(history, incident.snapshot, 2m) else panic("the log has some calm")
     overlap =
       min(calm.snapshot.period.end, 1s * end) - max(calm.snapshot.period.start(), 1s * start)
     expect overlap < if mishap is :giving_up { 6s } else { 1s }

@@ -13,7 +13,7 @@ test "a report gives the verdict, the reasons, the calm period and the numbers" 
   })
 
   incident = diagnose(latest(history))
-  expect write(incident, search.calm_period(history, incident.snapshot), none) == """
+  expect write(incident, search.calm_period(history, incident.snapshot, 2m), none) == """
     Connection report for the 2 min up to 1970-01-01 00:03:59 UTC
 
     Trouble begins at the provider.

@@ -1,5 +1,6 @@
 // Judges one incident, apart from whatever else went wrong at the time.
-import ./diagnosis { Diagnosis, diagnose }
+import ./blame
+import ./diagnosis { Diagnosis, Finding, Verdict, diagnose }
 import ./explain
 import ./faults
 import ./history { History }
@@ -9,6 +10,7 @@ import ./search
 import ./sightings { Kind, kind_of_lapse, kind_of_symptom }
 import ./sites { Site, shared_hops }
 import ./snapshots { Period, Snapshot }
+import ./tallies { Symptom }
 import ./zones { ZoneRange }
 
 // An incident's verdict. It keeps its sentences, since the snapshot that they come from can be as
@@ -100,5 +102,46 @@ fn trouble_in(take found: Diagnosis, kind: Kind, site: Site) -> Ruling? {
     is_confirmed: leads[0].is_confirmed,
     headline: explain.trouble_headline(leads).join(" "),
     reasons: own.map(fault => explain.describe_fault(found.snapshot, fault)),
+  }
+}
+
+table verdict_for(kind: Kind) -> Verdict {
+  :outage                           => :outage
+  :loss or :delay                   => :trouble
+  :unprobed or :looped or :dead_end => :lapse
+}
+
+// Gives the incident's span this verdict, in place of whatever the span alone says of that trouble.
+pub fn Ruling.apply_to(self, take span: Diagnosis) -> Diagnosis {
+  stops = span.snapshot.stops
+  own = @sites.filter_map(site => @finding_at(span.snapshot, site))
+  others = span.findings.filter(other => not own.any(finding => {
+    finding.symptom == other.symptom and finding.site(stops).meets(other.site(stops))
+  }))
+
+  Diagnosis {
+    snapshot: take span.snapshot,
+    findings: own + others,
+    verdict: verdict_for(@kind),
+    ruling: self,
+  }
+}
+
+// Returns none for a lapse, or if the snapshot's paths no longer go by way of this site.
+fn Ruling.finding_at(self, snapshot: Snapshot, site: Site) -> Finding? {
+  ZoneRange { nearest, farthest } = try @zones
+  origin = try snapshot.end_of(site.path)
+  earliest = try snapshot.end_of(site.path[..site.earliest])
+  symptom: Symptom = if @kind is :delay { :delay } else { :loss }
+  suspects = blame.suspects(snapshot.stops, earliest, origin, symptom)
+  Finding {
+    symptom,
+    origin,
+    suspects,
+    earliest,
+    nearest,
+    farthest,
+    load_link: :unknown,
+    is_confirmed: @is_confirmed,
   }
 }

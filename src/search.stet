@@ -1,7 +1,6 @@
-// Moves through the history a period at a time, and looks for incidents.
-import ./diagnosis { Diagnosis, Finding, diagnose, has_slight_trouble }
+// Moves through the history a period at a time, and looks for calm ones.
+import ./diagnosis { Diagnosis, diagnose, has_slight_trouble }
 import ./history { History }
-import ./lapses { Lapse }
 import ./snapshots { Period, Snapshot }
 
 // An arrow key, or a search, moves a period by this part of its length.
@@ -29,108 +28,6 @@ pub fn step(length: Duration, direction: Direction) -> Duration {
   length / steps_per_period * direction.sign
 }
 
-// When any target left a path, in order.
-fn departures_in(history: History) -> List<Duration> {
-  var times = List<Duration>()
-  for _, trace in history.traces { times.append(trace.departures(history.ledger)) }
-  times.sorted()
-}
-
-// The period that's a step away, or none at the end of the log. It stops short at a departure,
-// since trouble on a path doesn't show in any period that ends after the path was left. It does
-// that even if the period then hangs over the start of the log.
-fn neighbor(
-  history: History,
-  departures: [Duration],
-  period: Period,
-  direction: Direction,
-) -> Diagnosis? {
-  stepped = within(history, Period { ..period, end: period.end + step(period.length, direction) })
-  end = try match direction {
-    :earlier => {
-      before = departures[..departures.partition_point(time => time < period.end)]
-      (before.last_items(1) + [stepped.end]).filter(time => time < period.end).max()
-    }
-    :later => {
-      after = departures[departures.partition_point(time => time <= period.end)..]
-      (after.first_items(1) + [stepped.end]).filter(time => time > period.end).min()
-    }
-  }
-
-  look_at(history, Period { ..period, end })
-}
-
-type Trouble = finding(Finding) | lapse(Lapse)
-
-// A lapse that's over is left for the period that ends with its path, where the tree shows it.
-fn troubles_in(found: Diagnosis) -> List<Trouble> {
-  found.findings.map(finding => Trouble.finding(finding))
-    + found.snapshot.lapses.filter(lapse => not lapse.is_over).map(lapse => Trouble.lapse(lapse))
-}
-
-// Finds the nearest trouble that isn't just more of what `from` has.
-pub fn next_incident(history: History, from: Diagnosis, direction: Direction) -> Period? {
-  departures = departures_in(history)
-  var previous = copy from
-  loop {
-    current = try neighbor(history, departures, previous.snapshot.period, direction)
-    for trouble in troubles_in(current) {
-      if same_trouble(previous, current, trouble) is none {
-        return peak(history, departures, current, trouble, direction)
-      }
-    }
-
-    previous = current
-  }
-}
-
-// The first period that shows an incident may hold only its edge, so this goes on while it worsens.
-fn peak(
-  history: History,
-  departures: [Duration],
-  take start: Diagnosis,
-  take first: Trouble,
-  direction: Direction,
-) -> Period {
-  var best = start, trouble = first
-  while neighbor(history, departures, best.snapshot.period, direction) is some(next)
-      and same_trouble(next, best, trouble) is some(again)
-      and severity(next, again) > severity(best, trouble) {
-    (best, trouble) = (next, again)
-  }
-
-  best.snapshot.period
-}
-
-// Looks in `other` for the same lapse, or for a finding of the same symptom that may begin at one
-// of the same stops.
-fn same_trouble(other: Diagnosis, own: Diagnosis, trouble: Trouble) -> Trouble? {
-  troubles_in(other).first_where(candidate => match (trouble, candidate) {
-    (:finding(ours), :finding(theirs)) => {
-      paths = ours.suspects.map(at => own.snapshot.stops[at].path)
-      theirs.symptom == ours.symptom
-        and theirs.suspects.any(at => paths.has(other.snapshot.stops[at].path))
-    }
-    (:lapse(ours), :lapse(theirs)) => ours.is_like(theirs)
-    else => false
-  })
-}
-
-fn severity(found: Diagnosis, trouble: Trouble) -> F64 {
-  match trouble {
-    :lapse(lapse) => F64(lapse.sweeps)
-    :finding(finding) => {
-      total = found.snapshot.stops[finding.origin].total
-      amount = match finding.symptom {
-        :loss => total.loss()
-        :delay => total.average_extra().map(extra => extra.float_seconds())
-      }
-
-      amount else panic("a stop is only blamed on evidence")
-    }
-  }
-}
-
 fn edge_of(period: Period, side: Direction) -> Duration {
   if side is :earlier { period.start() } else { period.end }
 }
@@ -152,7 +49,7 @@ pub spec fn can_compare(history: History, period: Period, incident: Period) -> B
 // Finds a calm period outside the incident. One on the same paths is best, and then one without
 // even slight trouble. Among equals it takes the nearest before the incident, or else the nearest
 // after.
-pub fn calm_period(history: History, incident: Snapshot) -> Diagnosis? {
+pub fn calm_period(history: History, incident: Snapshot, length: Duration) -> Diagnosis? {
   claim if result is some(calm) {
     calm.findings.is_empty()
       and calm.snapshot.lapses.is_empty()
@@ -161,7 +58,6 @@ pub fn calm_period(history: History, incident: Snapshot) -> Diagnosis? {
   }
 
   var best: Diagnosis? = none
-  length = incident.period.length
   for side in Direction.all {
     var edge = edge_of(incident.period, side)
     while beside(history, edge, side, length) is some(period) {
@@ -195,6 +91,7 @@ pub fn step_around(
   history: History,
   from: Period,
   incident: Period,
+  length: Duration,
   direction: Direction,
 ) -> Period? {
   claim if result is some(period) { can_compare(history, period, incident) }
@@ -205,10 +102,10 @@ pub fn step_around(
     (Direction.later, from.start())
   }
 
-  edge = near_edge + step(incident.length, direction)
+  edge = near_edge + step(length, direction)
   if (edge - edge_of(incident, side)) * side.sign < 0s {
-    return beside(history, edge_of(incident, direction), direction, incident.length)
+    return beside(history, edge_of(incident, direction), direction, length)
   }
 
-  beside(history, edge, side, incident.length)
+  beside(history, edge, side, length)
 }

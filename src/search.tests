@@ -4,7 +4,7 @@ import ./helpers { scripted }
 // Says which calm period is chosen for the two minutes up to the second `end`.
 fn calm_for(history: History, end: Int) -> Text? {
   incident = Snapshot.of(history, Period { end: 1s * end, length: 2m })
-  calm_period(history, incident).map(calm => explain.period(calm.snapshot))
+  calm_period(history, incident, 2m).map(calm => explain.period(calm.snapshot))
 }
 
 // Ten minutes, with the provider's line down in the seconds that aren't clean.
@@ -63,35 +63,6 @@ test "the calm period is the nearest clean one before, or else after" (
   )
 
   incident = Snapshot.of(history, Period { end: 15s * start + 1m, length: 1m })
-  expect calm_period(history, incident)?.snapshot.period.end
+  expect calm_period(history, incident, 1m)?.snapshot.period.end
     == expected.map(other => 15s * other + 1m)
-}
-
-type OutageStart = Int where 120 <= it <= 360
-type OutageSeconds = Int where 6 <= it <= 200
-
-// Six seconds is 5% of a period.
-test "an outage is found once from either end of the log, wherever it falls and however it ends" (
-  start: OutageStart,
-  seconds: OutageSeconds,
-  changes_path: Bool,
-) {
-  end = start + seconds
-  history = scripted(700, second => {
-    if start <= second < end {
-      "a**"
-    } else if second >= end and changes_path {
-      "acx"
-    } else {
-      "abx"
-    }
-  })
-
-  for (direction, from) in [(Direction.later, 2m), (Direction.earlier, latest_end(history))] {
-    found = next_incident(history, look_at(history, Period { end: from, length: 2m }), direction)
-      else panic("the outage wasn't found")
-    expect found.start() < 1s * end and 1s * start < found.end
-    incident = look_at(history, found)
-    expect incident.verdict == :trouble and next_incident(history, incident, direction) is none
-  }
 }

@@ -64,6 +64,7 @@ fn list(edit app: App, report_folder: Path) {
     ui.spacer()
   }
 
+  if ui.is_pressed(:enter) { app.show_selected_row() }
   if ui.is_pressed(:char('s')) { save_summary(edit app, report_folder) }
   if ui.is_pressed(:escape) { app.toggle_list() }
 }
@@ -75,8 +76,6 @@ fn tree(edit app: App, report_folder: Path) {
 
   if ui.is_pressed(:left) { app.step(:earlier) }
   if ui.is_pressed(:right) { app.step(:later) }
-  if ui.is_pressed(:char('[')) { app.jump_to_incident(:earlier) }
-  if ui.is_pressed(:char(']')) { app.jump_to_incident(:later) }
   if ui.is_pressed(:char('+')) or ui.is_pressed(:char('=')) { app.lengthen() }
   if ui.is_pressed(:char('-')) { app.shorten() }
   if ui.is_pressed(:char('g')) { app.go_to_start() }
@@ -87,6 +86,8 @@ fn tree(edit app: App, report_folder: Path) {
 }
 
 fn shared_keys(edit app: App) {
+  if ui.is_pressed(:char('[')) { app.jump_to_incident(:earlier) }
+  if ui.is_pressed(:char(']')) { app.jump_to_incident(:later) }
   if ui.is_pressed(:char('i')) { app.toggle_list() }
   if ui.is_pressed(:char('f')) { app.toggle_freeze() }
   if ui.is_pressed(:char('?')) { app.page = pages.help }
@@ -135,6 +136,8 @@ fn title(app: App) {
     (" LIST ", Color.magenta)
   } else if app.is_frozen {
     (" FROZEN ", Color.cyan)
+  } else if app.shown.ruling is not none {
+    (" INCIDENT ", Color.red)
   } else if app.is_live() {
     (" LIVE ", Color.green)
   } else {

@@ -46,7 +46,7 @@ test "the screen can be any size" {
   var app = forked()
   expect screen_after(
     edit app,
-    each(down, "c" + left, "?", "i" + down),
+    each(down, "c" + left, "?", "i" + down, "[[", "[[c"),
     (each(0, 1, 20, 49, 50, 300), each(0, 1, 5, 100)),
   ) succeeds
 }
@@ -76,7 +76,7 @@ test "keys move through time" {
 
 test "a notice stays until the next key" {
   var app = forked()
-  expect screen_after(edit app, "[").contains("There's no earlier incident.")
+  expect screen_after(edit app, "[[[").contains("There's no earlier incident.")
   expect not screen_after(edit app, down).contains("There's no earlier incident.")
 }
 

@@ -57,6 +57,7 @@ finally:
     program.kill()
 
 with open("incident-2027-01-07-010159.txt") as file:
-    report = file.read()
-assert "Trouble begins at the provider." in report, report
-assert "Loss of 100% shows at 198.51.100.1 (hop 2)" in report, report
+    report = " ".join(file.read().split())
+assert "There was an outage at the provider." in report, report
+assert "from 198.51.100.1 (hop 2) on" in report, report
+assert "2,160 sent = 360 answered + 1,800 lost" in report, report
