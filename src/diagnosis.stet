@@ -185,16 +185,16 @@ fn finding_at(stops: [Stop], around: [Stop], origin: Size, symptom: Symptom) -> 
 
   earliest = blame.earliest_start(stops, origin, symptom)
   suspects = blame.suspects(stops, earliest, origin, symptom)
-  wider = around.first_where(stop => stop.path == stops[origin].path)
-  compared = wider else stops[origin]
+  position = around.find_where(stop => stop.path == stops[origin].path)
+  wider = if position is none { stops } else { around }
+  compared = wider[position else origin]
   var load_link = load_link_of(compared, symptom)
   var nearest = stops[earliest].zone, farthest = stops[origin].zone
 
   // When the home fills its own line, the queue first shows at the provider's end of it.
   if previous_stop(stops, earliest).map(at => stops[at].zone) is none | some(:home) {
     if load_link is :only_when_busy
-        and (spares_a_path(if wider is none { stops } else { around }, compared, symptom)
-          or not timing.delay_follows_load(compared)) {
+        and (spares_a_path(wider, compared, symptom) or not timing.delay_follows_load(compared)) {
       load_link = :maybe_when_busy
     }
 

@@ -3,7 +3,7 @@
 //
 // Each hop has its own runs, so a gap that begins far away can hold one that begins nearer.
 
-const min_sweeps = 3
+pub const min_sweeps = 3
 
 // Up to this many sweeps at an end of a gap are too few to be a gap of their own.
 const edge_sweeps = min_sweeps - 1

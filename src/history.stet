@@ -21,7 +21,7 @@ pub type History {
   pub readonly stray_replies: Int = 0,
   pub readonly skipped_lines: Int = 0,
   pub readonly last_skipped: SkippedLine? = none,
-  line_count: Int = 0,
+  pub readonly line_count: Int = 0,
   load: Load? = none,
   leap: Leap? = none,
 }

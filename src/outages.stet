@@ -45,7 +45,7 @@ pub fn Outage.may_be_chance(self, path: [Addr?], loss: Tally) -> Bool {
 }
 
 // Other targets' probes are read only this far outside a period, since an outage can last hours.
-const margin = 1m
+pub const margin = 1m
 
 // The outages that have a probe from the time `start` up to `end`, oldest first.
 pub fn between(history: History, start: Duration, end: Duration) -> List<Outage> {
@@ -174,7 +174,10 @@ fn are_one(a: Part, b: Part) -> Bool {
 
 // Joins the parts that overlap and may begin at a shared stop. The oldest outage comes first.
 pub fn joined(take parts: List<Part>) -> List<Outage> {
-  parts.sort_by(part => part.gap.first.start)
+  // Ties are broken, so that it doesn't matter in which order the parts were found.
+  parts.sort_by(
+    part => (part.gap.first.start, part.target[..], part.gap.first.index, part.gap.reach)
+  )
   var is_taken = List.filled(parts.size, false), outages = List<Outage>()
   for first in 0..parts.size {
     if is_taken[first] { continue }

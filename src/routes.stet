@@ -470,6 +470,14 @@ fn Trace.sweeps_in(self, from: Size, to: Size, ledger: Ledger) -> List<Sweep> {
   sweeps
 }
 
+// The `first` of the oldest route that later lines can still change.
+pub fn Trace.open_route(self) -> Size { @routes.last()?.first else 0 }
+
+// The first of this target's probes that later lines can answer, put on another route or in a gap.
+pub fn Trace.first_unsettled(self) -> Size {
+  @sweep_starts.last_items(gaps.min_sweeps).first() else 0
+}
+
 // The whole of each gap that has a probe from the time `start` up to `end`.
 pub fn Trace.gaps_between(self, start: Duration, end: Duration, ledger: Ledger) -> List<Gap> {
   proved require @agrees_with(ledger)

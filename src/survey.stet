@@ -1,10 +1,12 @@
-// Goes through the whole log, to list every incident.
+// Goes through the whole log, to list every incident. As the log grows, only what may have changed
+// is looked at again.
+import ./bookmarks { Bookmark }
 import ./history { History }
 import ./incidents { Incident }
-import ./outages
-import ./rulings
+import ./outages { Part }
+import ./rulings { Question, Ruling }
 import ./search
-import ./sightings
+import ./sightings { Sighting }
 import ./snapshots { Period }
 import ./spans { Span }
 import ./totals { Totals }
@@ -17,6 +19,11 @@ pub type Survey {
   pub readonly incidents: List<Incident> = [],
   // This is none while the log is empty.
   pub readonly totals: Totals? = none,
+  bookmark: Bookmark = Bookmark.of(History.new()),
+  // These are in the order of their periods.
+  sightings: List<Sighting> = [],
+  parts: List<Part> = [],
+  rulings: Map<Question, Ruling> = Map(),
 }
 
 pub fn Survey.new() -> Survey { Survey {} }
@@ -27,25 +34,59 @@ pub fn Survey.of(history: History) -> Survey {
   survey
 }
 
+// Takes the same history as last time, with any lines that it has gained.
 pub fn Survey.catch_up(edit self, history: History) {
   timeline = history.timeline
   if timeline.stamp_at(0s) is none { return }
+  changed = @bookmark.first_change(history) else return
+
   var departures = Map<Text, List<Duration>>()
   for name, trace in history.traces { departures[name] = trace.departures(history.ledger) }
-  end = search.latest_end(history)
-  seen = period_ends(departures, 0s, end).flat_map(period_end => {
-    sightings.of(search.look_at(history, Period { end: period_end, length: period_length }))
-  })
+  @renew_sightings(history, departures, changed)
+  @renew_parts(history, changed)
 
+  var known = replace(edit @rulings, Map())
+  known.retain((question, _) => max(question.around.end, question.worst.end) <= changed)
+  var asked = Map<Question, Ruling>()
   @incidents = incidents.gather(
     history,
     departures,
-    seen,
-    outages.between(history, 0s, end),
-    question => { rulings.decide(history, question) },
+    @sightings,
+    outages.joined(@parts),
+    question => {
+      asked.get_or_insert_by(
+        question,
+        () => known.swap_remove(question) else rulings.decide(history, question),
+      )
+    },
   )
 
+  @rulings = asked
   @totals = Totals.of(@incidents, Span.of(timeline, 0s, timeline.now))
+  @bookmark = Bookmark.of(history)
+}
+
+fn Survey.renew_sightings(
+  edit self,
+  history: History,
+  departures: Map<Text, List<Duration>>,
+  changed: Duration,
+) {
+  kept_to = max(changed - outages.margin, 0s)
+  @sightings.retain(seen => seen.period.end <= kept_to)
+  for end in period_ends(departures, kept_to, search.latest_end(history)) {
+    @sightings.append(sightings.of(search.look_at(history, Period { end, length: period_length })))
+  }
+}
+
+fn Survey.renew_parts(edit self, history: History, changed: Duration) {
+  @parts.retain(part => part.gap.last.end < changed)
+  end = search.latest_end(history)
+  for target, trace in history.traces {
+    for gap in trace.gaps_between(changed, end, history.ledger) {
+      if outages.of_gap(history, target, gap, 0s, end) is some(part) { @parts.push(part) }
+    }
+  }
 }
 
 // Finds what has become of an incident that was listed earlier. It may have grown, or become part
