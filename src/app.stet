@@ -69,6 +69,8 @@ pub fn App.is_live(self) -> Bool { @anchor is :live }
 
 // A period in the past is looked at again too, since some of its probes may have been waiting.
 pub fn App.log_grew(edit self) {
+  // Listing the incidents after each piece of a long log would take far longer than reading it.
+  if @reading is :behind(_) and (@is_listing or @anchor is :incident(_)) { return }
   if @is_listing { @update_survey() }
   @refresh()
 }
@@ -119,7 +121,8 @@ pub fn App.log_replaced(edit self, take former: History) {
   @notice = "The file holds another log now, so it's being read from the top."
   @anchor = :live
   (@survey, @selected_row) = (Survey.new(), 0)
-  @log_grew()
+  @update_survey()
+  @refresh()
 }
 
 pub fn App.go_live(edit self) { @move_end_to(search.latest_end(@history)) }

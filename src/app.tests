@@ -263,3 +263,31 @@ test "an outage is found once from either end of the log, wherever it falls and 
     expect app.notice == "There's no {direction.name} incident."
   }
 }
+
+test "the list starts again with another log, and waits until that has been read" {
+  var app = with_incident()
+  app.toggle_list()
+  app.reading = :behind(0)
+  app.log_replaced(replace(edit app.history, History.new()))
+  app.history = scripted(100, second => if 10 <= second < 14 { "a**" } else { "abx" })
+  app.log_grew()
+  expect app.survey.totals is none and app.survey.incidents.is_empty()
+  app.reading = :up_to_date
+  app.log_grew()
+  expect app.survey.incidents.map(incident => incident.span.length()) == [4s]
+}
+
+test "the selected row stays on its incident when an earlier one turns up" {
+  var app =
+    App.new(scripted(300, second => if second is 100..=103 | 200..=203 { "A**" } else { "ABX" }))
+  app.toggle_list()
+  app.selected_row = 1
+
+  // These prompt replies show that the path has been slow from the start.
+  for hop, letter in "abx".bytes {
+    app.hear("1970-01-01T00:05:00Z sent {hop} target0 {hop + 1}")
+    app.hear("1970-01-01T00:05:00Z reply {hop} {helpers.address_of(letter)} 10")
+  }
+
+  expect app.survey.incidents.size == 3 and app.selected_row == 2
+}

@@ -31,23 +31,33 @@ const time_to_stop = 5s
 
 const poll_interval = 250ms
 
-fn read_more(log: Path, edit follower: Follower, edit app: App) {
-  match follower.poll(log, edit app.history) {
-    :unchanged => {}
-    :grew => app.log_grew()
-    :replaced(former) => app.log_replaced(former)
-  }
+// An incident that has gone on for hours is slow to judge again. So that keys get most of the time,
+// a poll is followed by a rest that's this many times as long.
+const rest_factor = 5
 
+fn read_more(log: Path, edit follower: Follower, edit app: App) {
+  change = follower.poll(log, edit app.history)
   app.reading = if follower.is_behind() {
     :behind(follower.bytes_read * 100 / follower.file_size)
   } else {
     :up_to_date
   }
+
+  match take change {
+    :unchanged => {}
+    :grew => app.log_grew()
+    :replaced(former) => app.log_replaced(former)
+  }
 }
 
-fn keep_reading(log: Path, edit follower: Follower, edit app: App) {
-  if ui.every("poll", if app.reading is :behind(_) { 1ms } else { poll_interval }) {
+fn keep_reading(log: Path, edit follower: Follower, edit app: App, edit rest_until: MonotonicTime) {
+  is_behind = app.reading is :behind(_)
+  if ui.every("poll", if is_behind { 1ms } else { poll_interval }) {
+    start = Clock.monotonic()
+    if start < rest_until and not is_behind { return }
     read_more(log, edit follower, edit app) catch e { app.reading = :failed("{e}") }
+    end = Clock.monotonic()
+    rest_until = end + (end - start) * rest_factor
   }
 }
 
@@ -58,11 +68,12 @@ fn run_on_screen(
   edit follower: Follower,
   edit app: App,
 ) -> ui.Ending {
+  var rest_until = Clock.monotonic()
   (ending, received) = terminal.full_screen(time_to_stop, screen => with ScreenIo = screen.io() {
     // `ui.run` would copy the whole history at every key. With the mouse off, text can be selected.
     ui.run_without_undo(ui.Options { theme: view.theme, uses_mouse: false }, (edit provider) => {
       with ui.View = edit provider {
-        keep_reading(log, edit follower, edit app)
+        keep_reading(log, edit follower, edit app, edit rest_until)
         view.show(edit app, report_folder)
       }
     })

@@ -60,7 +60,7 @@ fn list(edit app: App, report_folder: Path) {
   if app.survey.totals is some(totals) {
     app.selected_row = list_view.show(app.survey.incidents, totals, app.selected_row)
   } else {
-    ui.text("There are no incidents, since there's nothing in the log yet.")
+    ui.text("Nothing has been read from the log, so there are no incidents yet.")
     ui.spacer()
   }
 

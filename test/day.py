@@ -11,6 +11,7 @@ import time
 
 SECONDS = 24 * 3600
 BREAK = range(3600, 3720)  # The provider's line is down for two minutes, 23 hours before the end.
+BLIPS = {3600 * hour + 1800 + second for hour in range(1, 24) for second in range(4)}  # and then hourly
 SHARED = ["192.168.1.1", "198.51.100.1", "198.51.100.2"]
 PATHS = [SHARED + [f"203.0.113.{10 * target + hop}" for hop in range(3)] for target in range(3)]
 
@@ -25,7 +26,7 @@ def write_log():
                 for hop, address in enumerate(path, 1):
                     probe = (probe + 1) % 65536  # Ids wrap around, as they do in ICMP.
                     log.write(f"{stamp} sent {probe} target{target} {hop}\n")
-                    if hop == 1 or second not in BREAK:
+                    if hop == 1 or not (second in BREAK or second in BLIPS):
                         log.write(f"{stamp} reply {probe} {address} {3 * hop}\n")
 
 
@@ -45,8 +46,13 @@ fcntl.ioctl(terminal, termios.TIOCSWINSZ, struct.pack("4H", 24, 100, 0, 0))
 program = subprocess.Popen([os.environ["PROGRAM"], "day.log"], stdin=terminal, stdout=terminal)
 os.close(terminal)
 try:
-    wait_for(keyboard, "1,555,200 sent = 1,553,400 answered + 1,800 lost + 0 waiting")
-    os.write(keyboard, b"[sq")
+    wait_for(keyboard, "1,555,200 sent = 1,552,020 answered + 3,180 lost + 0 waiting")
+    os.write(keyboard, b"i")
+    wait_for(keyboard, "01:00:00 to 01:01:59")
+    with open("day.log", "a") as log:
+        log.write("2027-01-08T00:00:07Z load idle\n")
+    wait_for(keyboard, "00:00:07")
+    os.write(keyboard, b"si" + b"[" * 24 + b"sq")
     try:
         while os.read(keyboard, 1 << 16):
             pass
@@ -61,3 +67,8 @@ with open("incident-2027-01-07-010159.txt") as file:
 assert "There was an outage at the provider." in report, report
 assert "from 198.51.100.1 (hop 2) on" in report, report
 assert "2,160 sent = 360 answered + 1,800 lost" in report, report
+
+with open("summary-2027-01-08-000007.txt") as file:
+    summary = file.read()
+assert "Total time in trouble: 3 min 32 s, in 24 incidents." in summary, summary
+assert summary.count("(4 s)\nOutage at the provider.") == 23, summary
