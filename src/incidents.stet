@@ -118,10 +118,31 @@ fn goes_on(thread: Thread, seen: Sighting, span: Span) -> Bool {
   })
 }
 
-// Leaves out the loss that's just outages, if there's no other near it that it could be part of.
+// Leaves out flukes, and loss that's just outages with no other near it that it could be part of.
 fn worth_judging(threads: [Thread]) -> List<Thread> {
   real = threads.filter(thread => not thread.is_just_outages())
-  threads.filter(thread => real.any(other => other.is_near(thread.kind, thread.span)))
+  threads.filter(thread => {
+    real.any(other => other.is_near(thread.kind, thread.span))
+      and not real.any(other => is_fluke(thread, other))
+  })
+}
+
+// In hours of loss, some later stop is bound to look clearly worse in a period or two. So the fewer
+// of the earlier stop's periods show that, the clearer it has to be.
+fn is_fluke(thread: Thread, earlier: Thread) -> Bool {
+  hop = earlier.site.path.size
+  tries = earlier.sightings.size / thread.sightings.size
+  thread.kind is :loss
+    and earlier.kind is :loss
+    and tries > 1
+    and earlier.span.first <= thread.span.first
+    and thread.span.last <= earlier.span.last
+    and hop < thread.site.path.size
+    and thread.site.path.starts_with(earlier.site.path)
+    and thread.sightings.all(seen => {
+      (before, own) = (seen.on_path[hop - 1], seen.on_path[seen.on_path.size - 1])
+      not before.is_normal(:loss) and not own.is_clearly_worse(before, :loss, tries)
+    })
 }
 
 // The best placed go first, so that a vague thread can join one of two faults but not both.

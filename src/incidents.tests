@@ -128,3 +128,13 @@ test "in a drawn tree, a fault is one row that has its zone and blames no stop b
   expect found.map(incident => may_be_in(incident, network.routers[at].zone)) == [true]
   expect found[0].ruling.sites.all(site => site.path.size >= network.path_to(at).size)
 }
+
+test "a later stop's one unlucky period in hours of loss is no second fault, but a run of them is" {
+  (seconds, expected) = each((120, 1), (900, 2))
+  history = scripted(7200, second => {
+    is_unlucky = 3000 <= second < 3000 + seconds and second % 10 is 3 | 6
+    if second % 10 == 1 { "a***" } else if is_unlucky { "ab**" } else { "abxy" }
+  })
+
+  expect rows(history).size == expected and rows(history)[0].ends_with("loss 2 at the provider")
+}

@@ -31,6 +31,8 @@ pub data Sighting {
   last: Duration,
   // This can only be compared with another of the same kind.
   severity: F64,
+  // For loss, the direct probes of each stop on the way, ending with the blamed one.
+  on_path: List<Tally> = [],
   // For loss, the blamed stop's probes without those that were lost in outages.
   outside_outages: Tally = Tally {},
   // True for loss that would be no trouble if those had been answered.
@@ -73,6 +75,12 @@ fn of_finding(snapshot: Snapshot, finding: Finding) -> Sighting {
   }
 
   if finding.symptom is :loss {
+    sighting.on_path = snapshot.stops.filter_map(other => if stop.path.starts_with(other.path) {
+      other.direct
+    } else {
+      none
+    })
+
     sighting.outside_outages = snapshot.outside_outages(stop)
 
     // Among the few probes beside a long outage, normal loss would often look like trouble.
