@@ -2,7 +2,8 @@
 
 ## Open questions
 - **Is an outage on the line of a busy home the provider's?** We say "in the home or at the provider" if the home was busy throughout, as for any loss there, because of rule 4. The alternative is to go by the stops alone.
-- **Does an answer at the very edge of an outage rule a stop out?** We say not, because of rule 4: a break at the provider that begins partway through a sweep would be listed as farther away. So a stop that isn't known to ignore probes stays open if it was dark for 3 sweeps or more, and for all but the first and last two. The alternative is to begin past any stop that answered at all.
+- **Does an answer at the very edge of an outage rule a stop out?** Not always, because of rule 4: a break at the provider that begins partway through a sweep would be listed as farther away. An answer doesn't count if its probe went before the first sweep's farthest one, or after the last sweep's. Nor do those in the first and last two sweeps, if a stop that isn't known to ignore probes was dark for the other 3 or more. The alternative is to begin past any stop that answered at all.
+- **Is what chance would explain listed as a fault farther on?** We say not, because of rule 4. The sample's 30% loss at the provider makes one "outage farther away", and a day of such loss makes a row of loss there. So an outage past a lossy stop is part of that loss if its probes had a 1 in 100,000 chance of all being lost to it. And loss past a lossy stop has to be more clearly worse, the smaller the share of that stop's periods that show it. The alternative is to list them all.
 
 ## Rules that must always hold
 1. Every probe is counted exactly once, as answered, lost or still waiting.

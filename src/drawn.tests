@@ -111,3 +111,32 @@ pub fn Network.history(self, trouble: Trouble, edit rng: Rng) -> History {
 
   history
 }
+
+// Probes every hop of every path once a second for four minutes, one after another all through the
+// second. The way into the router `at` is down from `start` to `end`.
+pub fn Network.history_with_break(
+  self,
+  at: Size,
+  start: Duration,
+  end: Duration,
+  edit rng: Rng,
+) -> History {
+  var history = History.of("1970-01-01T00:00:00Z network provider 198.51.100.0/24"), id = 0
+  paths = @paths()
+  per_second = paths.sum(path => path.size)
+  for _ in 0..240 {
+    for target, path in paths {
+      for hop in 1..=path.size {
+        id += 1
+        now = 1s * id / per_second
+        stamp = time.format(Moment.epoch() + now)
+        history.add_line("{stamp} sent {id} target{target} {hop}")
+        router = @routers[path[hop - 1]]
+        if rng.chance(router.ignores) or (start <= now < end and path[..hop].has(at)) { continue }
+        history.add_line("{stamp} reply {id} {prefix(router.zone)}.{path[hop - 1]} 1")
+      }
+    }
+  }
+
+  history
+}

@@ -17,6 +17,8 @@ pub data Outline {
   // The hops of the farthest two stops that answered, or 0 where there's none.
   reach: Size,
   second_reach: Size,
+  // How long before the farthest probe the one that got to `reach` was sent. It may be negative.
+  head_start: Duration,
   // True if it lost every probe past `reach`, and those go through the target.
   is_dark: Bool,
   is_busy: Bool,
@@ -28,11 +30,13 @@ pub data Gap {
   sweeps: Int,
   // The hop of the last stop that answered meanwhile.
   reach: Size,
-  // The same without the sweeps at its edges. A break can begin or end partway through a sweep.
+  // The same without the probes that may have gone just before the break, or just after it.
+  timely_reach: Size,
+  // The same without the sweeps at its edges.
   inner_reach: Size,
   // True if the home was busy throughout.
   is_busy: Bool,
-} where inner_reach <= reach
+} where timely_reach <= reach and inner_reach <= reach
 
 // Sweeps in a row that are dark past the hop `level`. `reaches` has an item for each sweep at its
 // edges, and one for the farthest of those between.
@@ -54,18 +58,32 @@ fn Run.add(edit self, sweep: Outline) {
   }
 }
 
+// Leaves out this many sweeps at its start and its end.
+fn Run.reach_without(self, head: Int, tail: Int) -> Size {
+  @reaches[head..@reaches.size - tail].max() else panic("some sweeps are left")
+}
+
 // A run in which the hop `level` never answered is left to the run at a nearer level.
 fn Run.gap(self, last: Outline) -> Gap? {
   if @sweeps < min_sweeps or not @reaches.has(@level) { return none }
+  (is_early, is_late) = (@first.head_start > 0s, last.head_start < 0s)
+  timely_reach = @reach_without(if is_early { 1 } else { 0 }, if is_late { 1 } else { 0 })
   var inner_reach = @level
   for head in 0..=edge_sweeps {
     for tail in 0..=min(edge_sweeps, @sweeps - min_sweeps - head) {
-      inner = @reaches[head..@reaches.size - tail]
-      inner_reach = min(inner_reach, inner.max() else panic("some sweeps are left"))
+      inner_reach = min(inner_reach, @reach_without(head, tail))
     }
   }
 
-  Gap { first: @first, last, sweeps: @sweeps, reach: @level, inner_reach, is_busy: @is_busy }
+  Gap {
+    first: @first,
+    last,
+    sweeps: @sweeps,
+    reach: @level,
+    timely_reach,
+    inner_reach,
+    is_busy: @is_busy,
+  }
 }
 
 pub type GapFinder { runs: List<Run> = [], previous: Outline? = none }

@@ -138,3 +138,17 @@ test "a later stop's one unlucky period in hours of loss is no second fault, but
 
   expect rows(history).size == expected and rows(history)[0].ends_with("loss 2 at the provider")
 }
+
+test "in a drawn tree, every row for a break has its zone, wherever in a sweep it begins" {
+  set_time_limit(120s)
+  var rng = random.new(each(0..300))
+  network = Network.draw(edit rng)
+  (at, start) = (rng.below(network.routers.size), 3m + 1ms * rng.below(1000))
+  end = start + [3s, 5s, 30s][rng.below(3)] + 1ms * rng.below(1000)
+  found = Survey.of(network.history_with_break(at, start, end, edit rng)).incidents
+  expect not found.is_empty() or end - start < 30s
+  for incident in found {
+    expect may_be_in(incident, network.routers[at].zone)
+    expect incident.ruling.sites.all(site => site.path.size >= network.path_to(at).size)
+  }
+}

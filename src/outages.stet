@@ -87,6 +87,7 @@ fn site_of(path: [Addr?], gap: Gap, passed: Size, ignoring: Set<Hop>) -> Site? {
     max(gap.reach, passed) < site.path.size <= path.size
       and site.path == path[..site.path.size]
       and path[site.path.size - 1] is not none
+      and site.earliest <= site.path.size
   }
 
   // Every stop that was dark before it is silent or ignores probes, and none of them is ruled out.
@@ -106,9 +107,9 @@ fn site_of(path: [Addr?], gap: Gap, passed: Size, ignoring: Set<Hop>) -> Site? {
   }
 
   last = try blamed
-  var reach = gap.reach
+  var reach = gap.timely_reach
   for hop in gap.inner_reach + 1..gap.reach + 1 {
-    if is_reliable(path, Hop(hop), ignoring) { reach = gap.inner_reach }
+    if is_reliable(path, Hop(hop), ignoring) { reach = min(reach, gap.inner_reach) }
   }
 
   Site { path: path[..last], earliest: max(reach, passed) + 1 }

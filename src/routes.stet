@@ -238,12 +238,14 @@ pub fn Route.is_short(self, sweep: Sweep) -> Bool {
 
 pub fn Route.outline(self, sweep: Sweep, ledger: Ledger) -> Outline {
   var reach: Size = 0, second_reach: Size = 0, farthest_waiting: Size = 0, is_busy = true
+  var head_start = 0s
   for at in sweep.probes {
     probe = ledger.probes[at]
     is_busy = is_busy and probe.load == :busy
     stop = @stop_of(probe.hop)
     if probe.outcome is :waiting { farthest_waiting = max(farthest_waiting, stop) }
     if probe.outcome is :answered(_) and stop != reach {
+      if stop > reach { head_start = sweep.farthest.sent - probe.sent }
       second_reach = max(second_reach, min(stop, reach))
       reach = max(reach, stop)
     }
@@ -255,6 +257,7 @@ pub fn Route.outline(self, sweep: Sweep, ledger: Ledger) -> Outline {
     end: ledger.probes[sweep.probes[sweep.probes.size - 1]].sent,
     reach,
     second_reach,
+    head_start,
     is_dark: sweep.farthest.outcome is :lost and farthest_waiting <= reach and not @is_short(sweep),
     is_busy,
   }

@@ -1,6 +1,7 @@
 // A Session runs the view with no terminal.
+import random
 import system { FakeDisk }
-import ./helpers { scripted }
+import ./helpers { address_of, scripted }
 import ./history { History }
 
 with Fs, Disk, FileInfo, FileControl = FakeDisk.new()
@@ -207,4 +208,43 @@ test "the list has its totals above its rows" {
       perhaps continuing           At or before 203.0.113.24 (hop 4), toward
                                    target1.
     """)
+}
+
+test "every row can be shown, compared and saved, whatever the paths and the clock do" {
+  set_time_limit(120s)
+  var rng = random.new(each(0..150))
+  var history = History.new()
+  var now = Moment.from_seconds(86_000)
+  var id = 0
+  for _ in 0..10 {
+    pair = List.filled_by(
+      2,
+      _ => ["abcx", "abcx", "a***", "ab**", "****", "aBCX", "adcx", "ae**", "abcb", "a*"][rng.below(
+        10
+      )],
+    )
+    pause = [0ms, 300ms, 1s, 7s][rng.below(4)]
+    now += [0s, 0s, 0s, -100_400ms, 2h + 700ms][rng.below(5)]
+    for _ in 0..rng.below(60) {
+      now += pause
+      for at, letter in pair[if rng.chance(0.2) { 1 } else { 0 }].bytes {
+        id += 1
+        history.add_line("{now} sent {id} target {at + 1}")
+        ms = if letter is 'A'..='Z' { 110 } else { 10 }
+        if letter != '*' {
+          history.add_line("{now} reply {id} {address_of(letter.lower_ascii())} {ms}")
+        }
+      }
+    }
+  }
+
+  var app = App.new(history)
+  expect screen_after(edit app, "gis").contains("Saved summary")
+  for row in copy app.survey.incidents {
+    expect screen_after(edit app, "]").starts_with(" INCIDENT ") and app.shown.ruling == row.ruling
+    expect screen_after(edit app, "cs").contains("Saved incident")
+    app.toggle_freeze()
+  }
+
+  expect screen_after(edit app, "]").contains("There's no later incident.")
 }
