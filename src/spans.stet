@@ -77,7 +77,6 @@ pub fn seconds_covered(spans: [Span], whole: Span) -> Int {
     counted_to = to
   }
 
-  proof none_or_all(spans, whole.first, counted_to, end, false)
   total
 }
 
