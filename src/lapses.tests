@@ -1,6 +1,6 @@
 import time
 import ./app { App }
-import ./diagnosis { diagnose }
+import ./diagnosis { Diagnosis, diagnose }
 import ./explain
 import ./helpers { address_of, latest, scripted }
 import ./search
@@ -113,12 +113,20 @@ test "a lapse is found once from either end, and no period with much of it is cl
   for direction in search.Direction.all {
     var app = App.new(history)
     if direction is :later { app.go_to_start() }
-    app.jump_to_incident(direction)
-    incident = app.shown
+    var visited = List<Diagnosis>()
+    loop {
+      app.jump_to_incident(direction)
+      if not app.notice.is_empty() { break }
+      visited.push(app.shown)
+    }
+
+    // A period in which the prober never got past hop 3 also shows loss there, with its own row.
+    has_loss = mishap is :giving_up and start.round_up(30) + 120 <= end
+    expect visited.count(found => found.ruling?.kind == :loss) == if has_loss { 1 } else { 0 }
+    [incident] =
+      visited.filter(found => found.ruling?.kind != :loss) else panic("it wasn't found once")
     expect explain.headline(incident).contains("target0 {mishap.words}")
     expect incident.snapshot.period == Period { end: 1s * end, length: 1s * seconds }
-    app.jump_to_incident(direction)
-    expect app.notice == "There's no {direction.name} incident."
 
     // It takes six of a period's sweeps for a target to have gone unprobed.
     calm = search.calm_period(history, incident.snapshot, 2m) else panic("the log has some calm")
