@@ -414,3 +414,29 @@ test "an incident that's shown keeps up with its row, until it's frozen" {
   expect screen_after(edit app).starts_with("FROZEN 35 s")
   expect screen_after(edit app, "f").starts_with("INCIDENT 40 s")
 }
+
+test "an outage farther on doesn't lengthen the loss before it" {
+  var app = half_hour(second => match second {
+    300..=600 if second % 5 == 0 => "*****"
+    870..=877 => "abc**"
+    else => "abcxv"
+  })
+
+  screen = screen_after(edit app, "i")
+  expect screen.contains("Total time in trouble: 5 min 9 s, in 2 incidents.")
+  expect screen.contains("20:05:00 to 20:10:00 5 min 1 s Loss in the home At")
+  expect screen.contains("20:14:30 to 20:14:37 8 s Outage farther away")
+}
+
+test "an outage farther on doesn't lengthen the loss after it" {
+  var app = half_hour(second => match second {
+    330..=337 => "abc**"
+    600..=900 if second % 5 == 0 => "a****"
+    else => "abcxv"
+  })
+
+  screen = screen_after(edit app, "i")
+  expect screen.contains("Total time in trouble: 5 min 9 s, in 2 incidents.")
+  expect screen.contains("20:05:30 to 20:05:37 8 s Outage farther away")
+  expect screen.contains("20:10:00 to 20:15:00 5 min 1 s Loss at the provider At")
+}
