@@ -28,6 +28,15 @@ pub fn Network.extend(edit self, from: Size, zones: [Zone]) -> Size {
 
 pub fn Network.new() -> Network { Network { routers: [Router { parent: none, zone: :home }] } }
 
+// Three targets that share the home's router and two of the provider's. The first path goes on
+// through the routers 3 and 4, the second through 5 and 6, and the third through 7 and 8.
+pub fn Network.with_three_targets() -> Network {
+  var network = Network.new()
+  fork = network.extend(0, [:provider, :provider])
+  for _ in 0..3 { _ = network.extend(fork, [:beyond, :beyond]) }
+  network
+}
+
 // Up to five paths that fork anywhere. Targets answer every probe, since one that didn't would look
 // just like loss.
 pub fn Network.draw(edit rng: Rng) -> Network {
@@ -133,6 +142,37 @@ pub fn Network.history_with_break(
         history.add_line("{stamp} sent {id} target{target} {hop}")
         router = @routers[path[hop - 1]]
         if rng.chance(router.ignores) or (start <= now < end and path[..hop].has(at)) { continue }
+        history.add_line("{stamp} reply {id} {prefix(router.zone)}.{path[hop - 1]} 1")
+      }
+    }
+  }
+
+  history
+}
+
+// In the seconds `from..to`, each probe has the chance `loss` of being lost on the way into `at`.
+pub data Spell { at: Size, loss: F64, from: Int = 0, to: Int = Int.max_value() }
+
+// Probes every hop of every path once a second. A probe's luck depends only on the seed, so a log
+// can be drawn with and without one of its spells.
+pub fn Network.history_with_loss(self, length: Duration, spells: [Spell], seed: Int) -> History {
+  var history = History.of("1970-01-01T00:00:00Z network provider 198.51.100.0/24")
+  var rng = random.new(seed), id = 0
+  paths = @paths()
+  for second in 0..length.seconds() {
+    stamp = time.format(Moment.from_seconds(second))
+    for target, path in paths {
+      for hop in 1..=path.size {
+        id += 1
+        history.add_line("{stamp} sent {id} target{target} {hop}")
+        router = @routers[path[hop - 1]]
+        var answers = 1.0 - router.ignores
+        for spell in spells {
+          is_hit = spell.from <= second < spell.to and path[..hop].has(spell.at)
+          if is_hit { answers *= 1.0 - spell.loss }
+        }
+
+        if rng.float() >= answers { continue }
         history.add_line("{stamp} reply {id} {prefix(router.zone)}.{path[hop - 1]} 1")
       }
     }

@@ -1,5 +1,5 @@
 import random
-import ./drawn { Network, Trouble }
+import ./drawn { Network, Spell, Trouble }
 import ./explain
 import ./helpers { scripted, simulated }
 import ./sample { Conditions, Fault, Router }
@@ -151,4 +151,25 @@ test "in a drawn tree, every row for a break has its zone, wherever in a sweep i
     expect may_be_in(incident, network.routers[at].zone)
     expect incident.ruling.sites.all(site => site.path.size >= network.path_to(at).size)
   }
+}
+
+test "loss and an outage past it each keep their own zone and time, however close they are" {
+  set_time_limit(120s)
+  seed = each(0..150)
+  var rng = random.new(seed)
+  network = Network.with_three_targets()
+  loss = Spell { at: rng.below(3), loss: [0.1, 0.2][rng.below(2)], from: 420, to: 720 }
+  from = 60 + rng.below(960)
+  to = from + [8, 30][rng.below(2)]
+  outage = Spell { at: loss.at + 1 + rng.below(3 - loss.at), loss: 1.0, from, to }
+  found = Survey.of(network.history_with_loss(20m, [loss, outage], seed)).incidents
+  [row] = found.filter(incident => incident.ruling.kind is :loss) else panic("not one row of loss")
+  expect may_be_in(row, network.routers[loss.at].zone)
+  expect loss.from <= row.span.first and row.span.last < loss.to and row.span.length() > 4m
+  expect found.any(incident => {
+    incident.ruling.kind is :outage
+      and may_be_in(incident, network.routers[outage.at].zone)
+      and incident.span.first <= from
+      and incident.span.last >= to - 1
+  })
 }
