@@ -3,7 +3,7 @@
 // The periods at a fault's edges hold so little of it that it "may begin" almost anywhere, and
 // would tie any two faults together. So sightings are first gathered by the stop that they blame,
 // and each such thread is judged. Threads are then joined by where those rulings say that they may
-// begin.
+// begin. Outages join last, once it's known which stop each incident blames.
 import ./diagnosis { Diagnosis }
 import ./history { History }
 import ./outages { Outage }
@@ -38,8 +38,9 @@ pub fn Incident.look(self, history: History) -> Diagnosis {
   found
 }
 
-// Sightings of one kind, and the stops where they may all begin.
-data Thread { kind: Kind, site: Site, span: Span, sightings: List<Sighting> }
+// Sightings of one kind, and the stops where they may all begin. `blamed` is the hop of its
+// incident's stop, once that has been judged.
+data Thread { kind: Kind, site: Site, span: Span, sightings: List<Sighting>, blamed: Size? = none }
 
 fn Thread.is_near(self, kind: Kind, span: Span) -> Bool {
   @kind == kind and @span.distance(span) <= max_pause
@@ -59,14 +60,9 @@ pub fn gather(
   decide: fn(Question) -> Ruling,
 ) -> List<Incident> {
   timeline = history.timeline
-  var threads = worth_judging(by_blamed_stop(timeline, sightings))
-  for edit thread in threads {
-    thread.site = decide(question_about(thread, departures)).sites[0]
-  }
-
+  threads = by_blamed_stop(timeline, sightings)
   var found = List<Incident>()
-  for thread in joined(threads) {
-    if thread.is_just_outages() { continue }
+  for thread in grouped(threads, thread => decide(question_about(thread, departures))) {
     question = question_about(thread, departures)
     ruling = decide(question)
     var targets = thread.targets()
@@ -85,6 +81,18 @@ pub fn gather(
   }
 
   found.sorted_by(incident => (incident.span.first, incident.span.last))
+}
+
+// Returns one thread for each incident that's more than an outage.
+fn grouped(threads: [Thread], judge: fn(Thread) -> Ruling) -> List<Thread> {
+  var real = without_flukes(threads.filter(thread => not thread.is_just_outages()))
+  for edit thread in real { thread.site = judge(thread).sites[0] }
+
+  var groups = joined([], real)
+  for edit group in groups { group.blamed = judge(group).sites[0].path.size }
+  groups = joined(groups, threads.filter(thread => thread.is_just_outages()))
+  groups.retain(group => not group.is_just_outages())
+  groups
 }
 
 fn by_blamed_stop(timeline: Timeline, sightings: [Sighting]) -> List<Thread> {
@@ -110,6 +118,8 @@ fn by_blamed_stop(timeline: Timeline, sightings: [Sighting]) -> List<Thread> {
 
 fn goes_on(thread: Thread, seen: Sighting, span: Span) -> Bool {
   if not thread.is_near(seen.kind, span) { return false }
+  if thread.sightings[0].is_just_outages != seen.is_just_outages { return false }
+  if seen.is_just_outages { return thread.site == seen.site }
   if thread.site.path == seen.site.path { return true }
 
   // Two periods that share a lapse's sweeps may name different stops for it.
@@ -118,13 +128,8 @@ fn goes_on(thread: Thread, seen: Sighting, span: Span) -> Bool {
   })
 }
 
-// Leaves out flukes, and loss that's just outages with no other near it that it could be part of.
-fn worth_judging(threads: [Thread]) -> List<Thread> {
-  real = threads.filter(thread => not thread.is_just_outages())
-  threads.filter(thread => {
-    real.any(other => other.is_near(thread.kind, thread.span))
-      and not real.any(other => is_fluke(thread, other))
-  })
+fn without_flukes(threads: [Thread]) -> List<Thread> {
+  threads.filter(thread => not threads.any(other => is_fluke(thread, other)))
 }
 
 // In hours of loss, some later stop is bound to look clearly worse in a period or two. So the fewer
@@ -146,14 +151,14 @@ fn is_fluke(thread: Thread, earlier: Thread) -> Bool {
 }
 
 // The best placed go first, so that a vague thread can join one of two faults but not both.
-fn joined(take threads: List<Thread>) -> List<Thread> {
+fn joined(take groups: List<Thread>, take threads: List<Thread>) -> List<Thread> {
   threads.sort_by(thread => thread.site.path.size - thread.site.earliest)
-  var groups = List<Thread>()
   for thread in take threads {
     var group = thread
     while closest(groups, group) is some(at) {
       other = groups.remove(at)
       group.site = group.site.shared_with(other.site)
+      group.blamed = nearest_hop([group.blamed, other.blamed])
       group.span = group.span.joined_with(other.span)
       group.sightings.append(other.sightings)
     }
@@ -164,11 +169,19 @@ fn joined(take threads: List<Thread>) -> List<Thread> {
   groups
 }
 
+fn may_be_one(a: Thread, b: Thread) -> Bool {
+  if not a.is_near(b.kind, b.span) or not a.site.meets(b.site) { return false }
+  shared = a.site.shared_with(b.site)
+  not (nearest_hop([a.blamed, b.blamed]) is some(hop) and hop < shared.earliest)
+}
+
+fn nearest_hop(hops: [Size?]) -> Size? { hops.filter_map(hop => hop).min() }
+
 // Finds the group that this thread is likeliest to be part of, if it can be part of any.
 fn closest(groups: [Thread], thread: Thread) -> Int? {
   var found = List<Int>()
   for at, group in groups {
-    if group.is_near(thread.kind, thread.span) and group.site.meets(thread.site) { found.push(at) }
+    if may_be_one(group, thread) { found.push(at) }
   }
 
   found.min_by(at => {
@@ -189,6 +202,8 @@ fn question_about(thread: Thread, departures: Map<Text, List<Duration>>) -> Ques
     around: cut_at(around, left),
     worst: worst.period,
     worst_site: worst.site,
+    span_has_outages: thread.sightings.any(seen => seen.is_just_outages),
+    worst_has_outages: worst.is_just_outages,
   }
 }
 

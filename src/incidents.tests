@@ -162,7 +162,14 @@ test "loss and an outage past it each keep their own zone and time, however clos
   from = 60 + rng.below(960)
   to = from + [8, 30][rng.below(2)]
   outage = Spell { at: loss.at + 1 + rng.below(3 - loss.at), loss: 1.0, from, to }
-  found = Survey.of(network.history_with_loss(20m, [loss, outage], seed)).incidents
+
+  // A break is only an outage if its stops answered in the sweep before.
+  spells = [
+    Spell { ..loss, to: min(loss.to, from - 1) },
+    Spell { ..loss, from: max(loss.from, from) },
+    outage,
+  ]
+  found = Survey.of(network.history_with_loss(20m, spells, seed)).incidents
   [row] = found.filter(incident => incident.ruling.kind is :loss) else panic("not one row of loss")
   expect may_be_in(row, network.routers[loss.at].zone)
   expect loss.from <= row.span.first and row.span.last < loss.to and row.span.length() > 4m

@@ -6,7 +6,6 @@ import ./faults
 import ./history { History }
 import ./lapses { Lapse }
 import ./outages { Outage }
-import ./search
 import ./sightings { Kind, kind_of_lapse, kind_of_symptom }
 import ./sites { Site, shared_hops }
 import ./snapshots { Period, Snapshot }
@@ -32,6 +31,9 @@ pub data Question {
   around: Period,
   worst: Period,
   worst_site: Site,
+  // Loss is judged without the probes that were lost in outages, unless those are part of it.
+  span_has_outages: Bool = false,
+  worst_has_outages: Bool = false,
 }
 
 pub fn of_outage(outage: Outage) -> Ruling {
@@ -45,21 +47,29 @@ pub fn of_outage(outage: Outage) -> Ruling {
 }
 
 pub fn decide(history: History, question: Question) -> Ruling {
-  span = Snapshot.of(history, question.span)
+  (kind, has_outages) = (question.kind, question.span_has_outages)
+  span = evidence(history, question.span, kind, has_outages)
   was_busy = span.stops.any(stop => stop.busy.counts.sent() > 0)
-  found = if was_busy and not question.kind.is_lapse() {
-    diagnose(span, Snapshot.of(history, question.around).stops)
+  found = if was_busy and not kind.is_lapse() {
+    diagnose(span, evidence(history, question.around, kind, has_outages).stops)
   } else {
     diagnose(span)
   }
 
-  if ruling_in(found, question.kind, question.site) is some(ruling) { return ruling }
-  var worst = ruling_in(search.look_at(history, question.worst), question.kind, question.worst_site)
-    else panic("that period showed it")
+  if ruling_in(found, kind, question.site) is some(ruling) { return ruling }
+  period = evidence(history, question.worst, kind, question.worst_has_outages)
+  var worst =
+    ruling_in(diagnose(period), kind, question.worst_site) else panic("that period showed it")
   worst.reasons.push(
     "That's judged on its worst period, since it's too short or slight as a whole."
   )
   worst
+}
+
+fn evidence(history: History, period: Period, kind: Kind, has_outages: Bool) -> Snapshot {
+  var snapshot = Snapshot.of(history, period)
+  if kind is :loss and not has_outages { snapshot.leave_out_outages() }
+  snapshot
 }
 
 fn ruling_in(take found: Diagnosis, kind: Kind, site: Site) -> Ruling? {

@@ -1,5 +1,6 @@
 import ./helpers { scripted, simulated }
 import ./sample { Conditions, Fault }
+import ./search
 
 // Judges the seconds `start..end`, for the last thing that the period up to `worst` shows.
 fn ruling_on(history: History, start: Int, end: Int, worst: Int) -> Ruling {

@@ -1,5 +1,5 @@
 // What one period shows of an incident.
-import ./diagnosis { Diagnosis, Finding }
+import ./diagnosis { Diagnosis, Finding, diagnose }
 import ./lapses { Cause, Lapse }
 import ./ledger { Counts }
 import ./sites { Site }
@@ -35,14 +35,22 @@ pub data Sighting {
   on_path: List<Tally> = [],
   // For loss, the blamed stop's probes without those that were lost in outages.
   outside_outages: Tally = Tally {},
-  // True for loss that would be no trouble if those had been answered.
+  // True if this is the loss of those outages. If the rest is trouble too, it has its own sighting.
   is_just_outages: Bool = false,
 }
 
+// A stop's outages and its other loss may begin at different stops, so each is seen by itself.
 pub fn of(found: Diagnosis) -> List<Sighting> {
   snapshot = found.snapshot
-  found.findings.map(finding => of_finding(snapshot, finding))
-    + snapshot.lapses.map(lapse => of_lapse(snapshot.period, lapse))
+  seen = found.findings.filter_map(finding => {
+    if finding.symptom is :loss and not snapshot.outages.is_empty() {
+      of_outages(snapshot, finding)
+    } else {
+      of_finding(snapshot, finding)
+    }
+  })
+
+  loss_beside_outages(found) + seen + snapshot.lapses.map(lapse => of_lapse(snapshot.period, lapse))
 }
 
 fn shows(fate: Fate, symptom: Symptom) -> Bool {
@@ -82,14 +90,43 @@ fn of_finding(snapshot: Snapshot, finding: Finding) -> Sighting {
     })
 
     sighting.outside_outages = snapshot.outside_outages(stop)
-
-    // Among the few probes beside a long outage, normal loss would often look like trouble.
-    lost = sighting.outside_outages.counts.lost
-    counts = Counts { answered: stop.direct.counts.settled() - lost, lost }
-    sighting.is_just_outages = not Tally { counts }.is_troubled(:loss)
   }
 
   sighting
+}
+
+// Returns none if the blamed stop had no outage.
+fn of_outages(snapshot: Snapshot, finding: Finding) -> Sighting? {
+  stop = snapshot.stops[finding.origin]
+  own = snapshot.outages.filter(outage => not snapshot.cuts_at(stop, outage).is_empty())
+  if own.is_empty() { return none }
+  var sighting = Sighting { ..of_finding(snapshot, finding), is_just_outages: true }
+
+  // An outage is placed by the stops that answered meanwhile, however few probes it cost.
+  for outage in own {
+    if outage.may_be_chance(stop.path, sighting.outside_outages) { continue }
+    for part in snapshot.cuts_at(stop, outage) {
+      sighting.site.earliest = max(sighting.site.earliest, min(part.site.earliest, stop.hop()))
+    }
+  }
+
+  sighting
+}
+
+// The loss that a period with outages would show without them.
+fn loss_beside_outages(found: Diagnosis) -> List<Sighting> {
+  has_loss = found.findings.any(finding => finding.symptom is :loss)
+  if not has_loss or found.snapshot.outages.is_empty() { return [] }
+  var snapshot = copy found.snapshot
+  snapshot.leave_out_outages()
+  rest = diagnose(snapshot)
+  rest.findings.filter_map(finding => {
+    // Among the few probes beside a long outage, normal loss would often look like trouble.
+    lost = rest.snapshot.stops[finding.origin].direct.counts.lost
+    sent = found.snapshot.stops[finding.origin].direct.counts.settled()
+    is_trouble = Tally { counts: Counts { answered: sent - lost, lost } }.is_troubled(:loss)
+    if finding.symptom is :loss and is_trouble { of_finding(rest.snapshot, finding) } else { none }
+  })
 }
 
 fn of_lapse(period: Period, lapse: Lapse) -> Sighting {

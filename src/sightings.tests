@@ -20,5 +20,6 @@ test "a loop or a dead end is seen for as long as its path lasted" {
 
 test "loss is just its outages unless the other lost probes are trouble too" {
   expect seen_when("a***", [10, 11, 12, 20, 30, 40, 50, 60]) == [(:loss, 10, 60, true)]
-  expect seen_when("a***", [10, 11, 12, 20, 30, 40, 50, 60, 70]) == [(:loss, 10, 70, false)]
+  expect seen_when("a***", [10, 11, 12, 20, 30, 40, 50, 60, 70])
+    == [(:loss, 20, 70, false), (:loss, 10, 70, true)]
 }

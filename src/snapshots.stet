@@ -4,7 +4,7 @@ import ./entries { Hop }
 import ./history { History }
 import ./lapses { Lapse }
 import ./ledger { Probe }
-import ./outages { Outage }
+import ./outages { Outage, Part }
 import ./routes { Route, Trace }
 import ./tallies { Fate, Reading, Symptom, Tally }
 import ./zones { Zone }
@@ -33,14 +33,25 @@ pub data Stop {
   // When the first and the last of those targets took their paths, which may be before the period.
   oldest_path: Duration,
   newest_path: Duration,
-  readings: List<Reading>,
-  total: Tally,
+  readings: List<Reading> = [],
+  total: Tally = Tally {},
   // This leaves out the probes that were aimed past it, so it has one for each sweep. In an outage
   // a prober may send dozens of those, which would make a target look worse than the stops before
   // it.
-  direct: Tally,
-  busy: Tally,
-  idle: Tally,
+  direct: Tally = Tally {},
+  busy: Tally = Tally {},
+  idle: Tally = Tally {},
+}
+
+fn Stop.with_readings(self, take readings: List<Reading>) -> Stop {
+  Stop {
+    ..self,
+    total: Tally.of(readings, _ => true),
+    direct: Tally.of(readings, reading => not reading.is_aimed_past),
+    busy: Tally.of(readings, reading => reading.load == :busy),
+    idle: Tally.of(readings, reading => reading.load == :idle),
+    readings,
+  }
 }
 
 pub fn Stop.hop(self) -> Size { @path.size }
@@ -92,6 +103,11 @@ pub spec fn zones_lead_outward(stops: [Stop]) -> Bool {
       if goes_through(later, earlier) { Int(earlier.zone) <= Int(later.zone) }
     }
   }
+}
+
+pub spec fn have_same_places(a: [Stop], b: [Stop]) -> Bool {
+  a.size == b.size
+    and every at in 0..a.size { a[at].path == b[at].path and a[at].zone == b[at].zone }
 }
 
 // `hops` is the length of its path, and `changed` is when it took that path, if that was during the
@@ -363,12 +379,7 @@ fn merged_stop(legs: [Leg], targets: [Size], depth: Size, branch: Branch) -> Sto
     targets,
     oldest_path: starts[0],
     newest_path: starts[starts.size - 1],
-    total: Tally.of(readings, _ => true),
-    direct: Tally.of(readings, reading => not reading.is_aimed_past),
-    busy: Tally.of(readings, reading => reading.load == :busy),
-    idle: Tally.of(readings, reading => reading.load == :idle),
-    readings,
-  }
+  }.with_readings(readings)
 }
 
 // The stops that probes reach by way of this one.
@@ -393,21 +404,41 @@ pub fn Snapshot.position_of(self, stop: Stop) -> Size? { @end_of(stop.path) }
 // Finds the stop that this path leads to.
 pub fn Snapshot.end_of(self, path: [Addr?]) -> Size? { @stops.find_where(own => own.path == path) }
 
-// A stop's direct probes, without those that were lost in an outage.
+// The parts of an outage in which this stop was dark.
+pub fn Snapshot.cuts_at(self, stop: Stop, outage: Outage) -> List<Part> {
+  outage.parts.filter(part => {
+    part.gap.reach < stop.hop() and stop.targets.any(at => @targets[at].name == part.target)
+  })
+}
+
+// Makes it as if the probes that were lost in its outages had never been sent.
+pub fn Snapshot.leave_out_outages(edit self) {
+  claim have_same_places(@stops, old @stops)
+
+  if @outages.is_empty() { return }
+  @stops = @stops.map(stop => stop.with_readings(@readings_outside_outages(stop)))
+  @outages = []
+}
+
 pub fn Snapshot.outside_outages(self, stop: Stop) -> Tally {
-  cuts = @outages.flat_map(outage => outage.parts.filter(part => part.gap.reach < stop.hop()))
+  Tally.of(@readings_outside_outages(stop), _ => true)
+}
+
+// A stop's direct probes, without those that were lost in an outage.
+fn Snapshot.readings_outside_outages(self, stop: Stop) -> List<Reading> {
+  cuts = @outages.flat_map(outage => @cuts_at(stop, outage))
   by_target = @targets.map(target => cuts.filter(part => part.target == target.name))
 
   // Each target's readings are in order, so its gaps can be passed one by one.
   var pending =
     by_target.map(parts => parts.map(part => part.gap).sorted_by(gap => -gap.first.start))
-  var tally = Tally {}
+  var outside = List<Reading>()
   for reading in stop.readings {
     edit gaps = pending[reading.target]
     while gaps.last() is some(gap) and gap.last.end < reading.sent { _ = gaps.pop() }
     is_cut = reading.fate is :lost and gaps.last() is some(gap) and gap.first.start <= reading.sent
-    if not is_cut and not reading.is_aimed_past { tally.add(reading.fate) }
+    if not is_cut and not reading.is_aimed_past { outside.push(reading) }
   }
 
-  tally
+  outside
 }
