@@ -440,3 +440,52 @@ test "an outage farther on doesn't lengthen the loss after it" {
   expect screen.contains("20:05:30 to 20:05:37 8 s Outage farther away")
   expect screen.contains("20:10:00 to 20:15:00 5 min 1 s Loss at the provider At")
 }
+
+fn is_steady(second: Int) -> Bool { second % 30 == 0 }
+
+// Hops 4 and 5 lose ten sweeps, from 20:14:00 to 20:15:48.
+fn with_burst(second: Int) -> Str {
+  if second is 840..=948 and second % 12 == 0 { "abc**" } else { "abcxv" }
+}
+
+test "loss that the home's steady loss could have given isn't placed farther away" {
+  var app = half_hour(second => {
+    if is_steady(second) and second is not 780..=1019 { "*****" } else { with_burst(second) }
+  })
+
+  screen = screen_after(edit app, "i")
+  expect screen.contains("in 1 incident.")
+  expect screen.contains("Loss somewhere that these probes can't narrow down")
+  expect screen_after(edit app, "\r").contains("Trouble begins somewhere that these probes can't")
+}
+
+const far_burst =
+  "20:14:00 to 20:15:48 1 min 49 s Loss farther away than the provider At 203.0.113.1"
+
+test "ignored probes aren't steady loss" {
+  ignoring = each("", "*", "**")
+  var app = half_hour(second => {
+    path = with_burst(second)
+    if is_steady(second) { ignoring + path[ignoring.size..] } else { path }
+  })
+
+  screen = screen_after(edit app, "i")
+  expect screen.contains("in 1 incident.") and screen.contains(far_burst)
+}
+
+test "an outage nearby isn't steady loss" {
+  var app = half_hour(second => if second is 240..=419 { "a****" } else { with_burst(second) })
+  screen = screen_after(edit app, "i")
+  expect screen.contains("in 2 incidents.") and screen.contains(far_burst)
+  expect screen.contains("20:04:00 to 20:06:59 3 min Outage at the provider")
+}
+
+test "a short, heavy fault nearby isn't steady loss" {
+  (path, start) = (each("*****", "a****"), each(30, 330, 510))
+  var app = half_hour(second => {
+    if start <= second < 630 and second % 3 == 0 { path } else { with_burst(second) }
+  })
+
+  screen = screen_after(edit app, "i")
+  expect screen.contains("in 2 incidents.") and screen.contains(far_burst)
+}
