@@ -180,3 +180,12 @@ test "loss and an outage past it each keep their own zone and time, however clos
       and incident.span.last >= to - 1
   })
 }
+
+test "every row of a log with steady slight loss has the zone where it's caused" {
+  set_time_limit(120s)
+  network = Network.with_three_targets()
+  spell = Spell { at: each(0, 1), loss: each(0.02, 0.03, 0.04) }
+  found = Survey.of(network.history_with_loss(2h, [spell], each(0..3))).incidents
+  expect not found.is_empty()
+  for incident in found { expect may_be_in(incident, network.routers[spell.at].zone) }
+}
