@@ -1,9 +1,7 @@
 # Notes
 
 ## Open questions
-- **Is an outage on the line of a busy home the provider's?** We say "in the home or at the provider" if the home was busy throughout, as for any loss there, because of rule 4. The alternative is to go by the stops alone.
-- **Does an answer at the very edge of an outage rule a stop out?** Not always, because of rule 4: a break at the provider that begins partway through a sweep would be listed as farther away. An answer doesn't count if its probe went before the first sweep's farthest one, or after the last sweep's. Nor do those in the first and last two sweeps, if a stop that isn't known to ignore probes was dark for the other 3 or more. The alternative is to begin past any stop that answered at all.
-- **Is what chance would explain listed as a fault farther on?** We say not, because of rule 4. The sample's 30% loss at the provider makes one "outage farther away", and a day of such loss makes a row of loss there. So an outage past a lossy stop is part of that loss if its probes had a 1 in 100,000 chance of all being lost to it. And loss past a lossy stop has to be more clearly worse, the smaller the share of that stop's periods that show it. The alternative is to list them all.
+None.
 
 ## Rules that must always hold
 1. Every probe is counted exactly once, as answered, lost or still waiting.
@@ -49,12 +47,17 @@
 - A calm period has no trouble, outage or lapse, reaches some target, and doesn't overlap the incident. One on the same paths is preferred, then one with no slight trouble, and then the nearest earlier one, or else the nearest later one, in steps of a quarter of its length. If it reaches an end of the log, it's cut short there, and its true length is given. A stop is compared only if it was reached by the same addresses.
 - An outage is 3 or more sweeps in a row that lose every probe from some hop through the target, where at least two of those stops answered in the sweep before, on the same path. A period with even one of its sweeps has it.
 - An outage begins past the last stop that answered meanwhile, and no later than the next that's neither silent nor known to ignore probes. It's also past any stop that 98% of another target's sweeps got to meanwhile, unless that stop is silent. If that leaves no stop, it's no outage.
+- An answer at the edge of an outage rules no stop out if its probe went before the first sweep's farthest one, or after the last sweep's. Nor do those in the first and last two sweeps, if a stop that isn't known to ignore probes was dark for the other 3 or more.
+- An outage on the home's own line is "in the home or at the provider" if the home was busy throughout.
+- An outage past a lossy stop is part of that loss if its probes had a 1 in 100,000 chance of all being lost to it. Loss past a lossy stop has to be more clearly worse, the smaller the share of that stop's periods that show it.
 - Overlapping outages that may begin at a shared stop are one. It has the zones of them all, but for any that another narrows down.
 - Other incidents are the trouble and lapses in the 2-minute periods that end every 30 seconds from the log's first line, where a path of 20 sweeps or more was left, and at the log's end.
 - The same symptom or lapse, returning within 5 minutes, is one incident if it may begin at the same stop, reached by the same addresses. There has to be one stop where all of it may begin, so vague trouble doesn't join two faults that are known to be apart.
 - Loss is listed as just its outages if none of its periods would be trouble had their probes been answered. Otherwise, outages within it that may begin at its stop are part of it.
 - A row of loss is found and placed without the probes that were lost in outages. An outage lengthens it, and counts in its verdict, only if it may begin at that row's stop or sooner.
 - An incident is judged over its whole span, with a minute more on each side, on the same path, for comparing busy with idle. If that doesn't show it, its worst period's verdict is used.
+- A row of loss doesn't rule out an earlier stop whose steady loss has a 1 in 100,000 chance or more of giving the loss that the row was judged on. Nor does it rule out one before that whose steady loss isn't clearly better.
+- A stop's steady loss is measured on the log's whole 2-minute blocks, from 15 minutes before what's judged to 15 minutes after, without outages. The best third of them count, and each next best that isn't clearly worse than those so far. If the stop is silent, is known to ignore probes or is clearly worse than a later one, the nearest later stop that's none of those stands in, but not the blamed stop or one past it.
 - An incident runs from the first sweep that shows it to the last. For loss or delay, that's a probe in its periods that's lost, or 30 ms late, at the blamed stop. Its length includes both end seconds. It's perhaps continuing if it ends in the log's last 30 seconds.
 - From an ordinary period, `[` goes to the last incident that began before its end, and `]` to the first that began at or after its start. Nothing is later than the live end.
 - An incident that's shown keeps up with its row until it's frozen. It's compared with a calm period of 2 minutes, whatever its own length.

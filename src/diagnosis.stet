@@ -191,8 +191,7 @@ fn finding_at(stops: [Stop], around: [Stop], origin: Size, symptom: Symptom) -> 
   var load_link = load_link_of(compared, symptom)
   var nearest = stops[earliest].zone, farthest = stops[origin].zone
 
-  // When the home fills its own line, the queue first shows at the provider's end of it.
-  if previous_stop(stops, earliest).map(at => stops[at].zone) is none | some(:home) {
+  if is_on_home_line(stops, earliest) {
     if load_link is :only_when_busy
         and (spares_a_path(wider, compared, symptom) or not timing.delay_follows_load(compared)) {
       load_link = :maybe_when_busy
@@ -210,6 +209,28 @@ fn finding_at(stops: [Stop], around: [Stop], origin: Size, symptom: Symptom) -> 
   })
 
   Finding { symptom, origin, suspects, earliest, nearest, farthest, load_link, is_confirmed }
+}
+
+// When the home fills its own line, the queue first shows at the provider's end of it.
+fn is_on_home_line(stops: [Stop], at: Size) -> Bool {
+  previous_stop(stops, at).map(before => stops[before].zone) is none | some(:home)
+}
+
+// The same finding, but with no stop ruled out from this hop of its path on.
+pub fn Finding.reaching_back_to(self, stops: [Stop], hop: Size) -> Finding {
+  var earliest = @earliest
+  while stops[earliest].hop() > hop and previous_stop(stops, earliest) is some(before) {
+    earliest = before
+  }
+
+  may_be_load =
+    @load_link is :only_when_busy | :maybe_when_busy and is_on_home_line(stops, earliest)
+  Finding {
+    ..self,
+    earliest,
+    suspects: blame.suspects(stops, earliest, @origin, @symptom),
+    nearest: if may_be_load { :home } else { zones.nearer(@nearest, stops[earliest].zone) },
+  }
 }
 
 fn load_link_of(stop: Stop, symptom: Symptom) -> LoadLink {

@@ -4,7 +4,7 @@ import ./entries { Hop }
 import ./gaps { Gap }
 import ./history { History }
 import ./sites { Site, shared_hops }
-import ./tallies { Tally, normal_loss_percent }
+import ./tallies { Tally, min_chance, normal_loss_percent }
 import ./zones { ZoneRange }
 
 // One target's gap, and where that begins.
@@ -29,9 +29,6 @@ pub fn Outage.sites(self) -> List<Site> { Set.of(@leads.map(lead => lead.site)).
 pub fn Outage.targets(self) -> List<Text> { Set.of(@parts.map(part => part.target)).keys() }
 
 pub fn Outage.meets(self, site: Site) -> Bool { @leads.any(lead => lead.site.meets(site)) }
-
-// Something this likely at each sweep happens about once a day.
-const min_chance = 0.00001
 
 // Heavy loss now and then takes every probe to the farthest stops. This is true if it's that
 // likely to have done so here. `loss` is at the stop that `path` leads to.

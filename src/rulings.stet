@@ -8,7 +8,8 @@ import ./lapses { Lapse }
 import ./outages { Outage }
 import ./sightings { Kind, kind_of_lapse, kind_of_symptom }
 import ./sites { Site, shared_hops }
-import ./snapshots { Period, Snapshot }
+import ./snapshots { Period, Snapshot, Stop }
+import ./steady { Block, SteadyLoss }
 import ./tallies { Symptom }
 import ./zones { ZoneRange }
 
@@ -36,6 +37,12 @@ pub data Question {
   worst_has_outages: Bool = false,
 }
 
+// Its ruling depends on no probe that was sent from this time on.
+pub fn Question.horizon(self) -> Duration {
+  end = max(@around.end, @worst.end)
+  if @kind is :loss { end + steady.reach + outages.margin } else { end }
+}
+
 pub fn of_outage(outage: Outage) -> Ruling {
   Ruling {
     kind: :outage,
@@ -46,7 +53,7 @@ pub fn of_outage(outage: Outage) -> Ruling {
   }
 }
 
-pub fn decide(history: History, question: Question) -> Ruling {
+pub fn decide(history: History, blocks: [Block], question: Question) -> Ruling {
   (kind, has_outages) = (question.kind, question.span_has_outages)
   span = evidence(history, question.span, kind, has_outages)
   was_busy = span.stops.any(stop => stop.busy.counts.sent() > 0)
@@ -56,10 +63,10 @@ pub fn decide(history: History, question: Question) -> Ruling {
     diagnose(span)
   }
 
-  if ruling_in(found, kind, question.site) is some(ruling) { return ruling }
+  if ruling_in(found, blocks, kind, question.site) is some(ruling) { return ruling }
   period = evidence(history, question.worst, kind, question.worst_has_outages)
-  var worst =
-    ruling_in(diagnose(period), kind, question.worst_site) else panic("that period showed it")
+  var worst = ruling_in(diagnose(period), blocks, kind, question.worst_site)
+    else panic("that period showed it")
   worst.reasons.push(
     "That's judged on its worst period, since it's too short or slight as a whole."
   )
@@ -72,8 +79,12 @@ fn evidence(history: History, period: Period, kind: Kind, has_outages: Bool) -> 
   snapshot
 }
 
-fn ruling_in(take found: Diagnosis, kind: Kind, site: Site) -> Ruling? {
-  if kind.is_lapse() { lapse_in(found.snapshot, kind, site) } else { trouble_in(found, kind, site) }
+fn ruling_in(take found: Diagnosis, blocks: [Block], kind: Kind, site: Site) -> Ruling? {
+  if kind.is_lapse() {
+    lapse_in(found.snapshot, kind, site)
+  } else {
+    trouble_in(found, blocks, kind, site)
+  }
 }
 
 fn lapse_in(snapshot: Snapshot, kind: Kind, site: Site) -> Ruling? {
@@ -90,7 +101,7 @@ fn lapse_in(snapshot: Snapshot, kind: Kind, site: Site) -> Ruling? {
   }
 }
 
-fn trouble_in(take found: Diagnosis, kind: Kind, site: Site) -> Ruling? {
+fn trouble_in(take found: Diagnosis, blocks: [Block], kind: Kind, site: Site) -> Ruling? {
   stops = found.snapshot.stops
   alike = found.findings.filter(finding => {
     kind_of_symptom(finding.symptom) == kind and finding.site(stops).meets(site)
@@ -100,6 +111,11 @@ fn trouble_in(take found: Diagnosis, kind: Kind, site: Site) -> Ruling? {
   depth = try alike.map(finding => shared_hops(stops[finding.origin].path, site.path)).max()
   found.findings =
     alike.filter(finding => shared_hops(stops[finding.origin].path, site.path) == depth)
+  if kind is :loss {
+    steady_loss = SteadyLoss.around(blocks, found.snapshot.period)
+    found.findings = found.findings.map(finding => allowing_for(steady_loss, stops, finding))
+  }
+
   own = faults.of(found)
   leads = own.map(fault => fault.lead)
   Ruling {
@@ -113,6 +129,13 @@ fn trouble_in(take found: Diagnosis, kind: Kind, site: Site) -> Ruling? {
     headline: explain.trouble_headline(leads).join(" "),
     reasons: own.map(fault => explain.describe_fault(found.snapshot, fault)),
   }
+}
+
+// A row doesn't rule out a stop whose steady loss could have given the loss that it's judged on.
+fn allowing_for(steady_loss: SteadyLoss, stops: [Stop], finding: Finding) -> Finding {
+  origin = stops[finding.origin]
+  source = steady_loss.source_of(origin.path, origin.direct) else return finding
+  finding.reaching_back_to(stops, source)
 }
 
 table verdict_for(kind: Kind) -> Verdict {

@@ -8,7 +8,7 @@ fn ruling_on(history: History, start: Int, end: Int, worst: Int) -> Ruling {
     else panic("the period shows something")
   span = Period { end: 1s * end, length: 1s * (end - start) }
   around = Period { end: span.end + 1m, length: span.length + 2m }
-  decide(history, Question {
+  decide(history, [], Question {
     kind: seen.kind,
     site: seen.site,
     span,

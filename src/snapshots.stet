@@ -421,6 +421,7 @@ pub fn Snapshot.leave_out_outages(edit self) {
 }
 
 pub fn Snapshot.outside_outages(self, stop: Stop) -> Tally {
+  if @outages.is_empty() { return stop.direct }
   Tally.of(@readings_outside_outages(stop), _ => true)
 }
 

@@ -9,6 +9,7 @@ import ./search
 import ./sightings { Sighting }
 import ./snapshots { Period }
 import ./spans { Span }
+import ./steady { Block }
 import ./totals { Totals }
 
 const period_length = 2m
@@ -22,6 +23,7 @@ pub type Survey {
   bookmark: Bookmark = Bookmark.of(History.new()),
   // These are in the order of their periods.
   sightings: List<Sighting> = [],
+  blocks: List<Block> = [],
   parts: List<Part> = [],
   rulings: Map<Question, Ruling> = Map(),
 }
@@ -46,7 +48,7 @@ pub fn Survey.catch_up(edit self, history: History) {
   @renew_parts(history, changed)
 
   var known = replace(edit @rulings, Map())
-  known.retain((question, _) => max(question.around.end, question.worst.end) <= changed)
+  known.retain((question, _) => question.horizon() <= changed)
   var asked = Map<Question, Ruling>()
   @incidents = incidents.gather(
     history,
@@ -56,7 +58,7 @@ pub fn Survey.catch_up(edit self, history: History) {
     question => {
       asked.get_or_insert_by(
         question,
-        () => known.swap_remove(question) else rulings.decide(history, question),
+        () => known.swap_remove(question) else rulings.decide(history, @blocks, question),
       )
     },
   )
@@ -74,8 +76,11 @@ fn Survey.renew_sightings(
 ) {
   kept_to = max(changed - outages.margin, 0s)
   @sightings.retain(seen => seen.period.end <= kept_to)
+  @blocks.retain(block => block.period.end <= kept_to)
   for end in period_ends(departures, kept_to, search.latest_end(history)) {
-    @sightings.append(sightings.of(search.look_at(history, Period { end, length: period_length })))
+    found = search.look_at(history, Period { end, length: period_length })
+    @sightings.append(sightings.of(found))
+    if end.micros() % period_length.micros() == 0 { @blocks.push(Block.of(found.snapshot)) }
   }
 }
 

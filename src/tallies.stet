@@ -32,6 +32,9 @@ pub const trouble_extra = 30ms
 // How many standard errors apart two averages have to be, for the difference not to be chance.
 const min_standard_errors = 3.0
 
+// Anything less likely isn't put down to chance. At each sweep, this comes about once a day.
+pub const min_chance = 0.00001
+
 // `round_trip` and `extra` are totals, and `extra_squares` is in square seconds.
 pub data Tally {
   counts: Counts = Counts {},
@@ -141,4 +144,26 @@ pub fn Tally.is_clearly_worse(self, other: Tally, symptom: Symptom, tries: Int =
     and high >= 2.0 * low
     and (high - low).powi(2)
       >= (min_standard_errors.powi(2) + 2.0 * F64(tries).ln()) * squared_error
+}
+
+// True if loss at this rate has at least `min_chance` of taking as many of the other's probes as
+// were lost, or more.
+pub fn Tally.could_give(self, other: Tally) -> Bool {
+  (some(rate), some(seen)) = (@loss(), other.loss()) else return false
+  if rate >= seen { return true }
+  if @counts.lost == 0 { return false }
+
+  // These are the terms of the binomial distribution, each worked out from the one before.
+  (lost, answered) = (F64(other.counts.lost), F64(other.counts.answered))
+  ways = (lost + answered + 1.0).ln_gamma() - (lost + 1.0).ln_gamma() - (answered + 1.0).ln_gamma()
+  var term = (ways + lost * rate.ln() + answered * (1.0 - rate).ln()).exp()
+  var chance = 0.0
+  var more = 0.0
+  while chance + term > chance {
+    chance += term
+    term *= (answered - more) / (lost + more + 1.0) * rate / (1.0 - rate)
+    more += 1.0
+  }
+
+  chance >= min_chance
 }
