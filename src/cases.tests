@@ -489,3 +489,30 @@ test "a short, heavy fault nearby isn't steady loss" {
   screen = screen_after(edit app, "i")
   expect screen.contains("in 2 incidents.") and screen.contains(far_burst)
 }
+
+// The steady loss is `lost`. Hops 4 and 5 lose two more sweeps in every fourth minute.
+fn with_slight_loss(second: Int, lost: Str = "*****") -> Text {
+  if is_steady(second) { lost } else if second % 240 is 10 | 20 { "abc**" } else { "abcxv" }
+}
+
+test "half an hour of slight loss is placed where it begins" {
+  (lost, place, stop) = each(
+    ("*****", "in the home", "192.168.1.1 (hop 1)"),
+    ("a****", "at the provider", "100.64.0.1 (hop 2)"),
+  )
+  var app = half_hour(second => with_slight_loss(second, lost))
+  list = screen_after(edit app, "i")
+  expect list.contains("in 1 incident.")
+  expect list.contains("20:00:00 to 20:29:30 29 min 31 s Loss {place}")
+    and list.contains("At {stop}")
+
+  tree = screen_after(edit app, "\r")
+  expect tree.contains("UTC Trouble begins {place}.")
+  expect tree.contains("{stop}: 1,771 sent = 1,711 answered + 60 lost")
+  expect screen_after(edit app, "l+++").contains("UTC There's slight loss or delay")
+}
+
+test "loss that's trouble in no period isn't listed, however long it lasts" {
+  var app = half_hour(second => if is_steady(second) { "*****" } else { "abcxv" })
+  expect screen_after(edit app, "i").contains("There are no incidents")
+}
