@@ -4,7 +4,7 @@ import ./explain
 import ./helpers { scripted, simulated }
 import ./sample { Conditions, Fault, Router }
 import ./survey { Survey }
-import ./zones { Zone }
+import ./zones { Zone, ZoneRange }
 
 // Each incident's seconds, kind, hop and zones.
 fn rows(history: History) -> List<Text> {
@@ -188,4 +188,18 @@ test "every row of a log with steady slight loss has the zone where it's caused"
   found = Survey.of(network.history_with_loss(2h, [spell], each(0..3))).incidents
   expect not found.is_empty()
   for incident in found { expect may_be_in(incident, network.routers[spell.at].zone) }
+}
+
+test "a long row of slight loss blames the stop where it's caused, and has only that zone" {
+  set_time_limit(120s)
+  network = Network.with_three_targets()
+  spell = Spell { at: each(0..=3), loss: each(0.035, 0.04) }
+  zone = network.routers[spell.at].zone
+  found = Survey.of(network.history_with_loss(90m, [spell], each(0..2))).incidents
+  long = found.filter(incident => incident.span.length() >= 20m)
+  expect not long.is_empty()
+  for incident in long {
+    expect incident.ruling.zones == ZoneRange { nearest: zone, farthest: zone }
+    expect incident.ruling.sites.map(site => site.path.size) == [spell.at + 1]
+  }
 }
