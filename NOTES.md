@@ -56,6 +56,7 @@ None.
 - Loss is listed as just its outages if none of its periods would be trouble had their probes been answered. Otherwise, outages within it that may begin at its stop are part of it.
 - A row of loss is found and placed without the probes that were lost in outages. An outage lengthens it, and counts in its verdict, only if it may begin at that row's stop or sooner.
 - An incident is judged over its whole span, with a minute more on each side, on the same path, for comparing busy with idle. If that doesn't show it, its worst period's verdict is used.
+- A row of loss that lasts 10 minutes or more, and is under 5% as a whole at the stop that its worst period blames, is judged with loss over 2% counting as trouble. A stop then counts as ignoring probes if it steadily loses clearly more than a later one that's normal. This makes no new rows.
 - A row of loss doesn't rule out an earlier stop whose steady loss has a 1 in 100,000 chance or more of giving the loss that the row was judged on. Nor does it rule out one before that whose steady loss isn't clearly better.
 - A stop's steady loss is measured on the log's whole 2-minute blocks, from 15 minutes before what's judged to 15 minutes after, without outages. The best third of them count, and each next best that isn't clearly worse than those so far. If the stop is silent, is known to ignore probes or is clearly worse than a later one, the nearest later stop that's none of those stands in, but not the blamed stop or one past it.
 - An incident runs from the first sweep that shows it to the last. For loss or delay, that's a probe in its periods that's lost, or 30 ms late, at the blamed stop. Its length includes both end seconds. It's perhaps continuing if it ends in the log's last 30 seconds.

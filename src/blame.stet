@@ -27,15 +27,15 @@ pub fn is_cleared(stops: [Stop], at: Size, symptom: Symptom) -> Bool {
 // A stop that has never answered can't be seen to get worse.
 fn passes_trouble_on(stops: [Stop], at: Size, symptom: Symptom) -> Bool {
   stops[at].address() is not none
-    and stops[at].total.is_troubled(symptom)
-    and stops[at].direct.is_troubled(symptom)
+    and stops[at].is_troubled(symptom)
+    and stops[at].direct.is_troubled(symptom, stops[at].threshold)
     and not is_cleared(stops, at, symptom)
 }
 
 // The first stop on each path that has trouble which continues downstream, and any later one where
 // it gets clearly worse.
 pub fn origins(stops: [Stop], symptom: Symptom) -> List<Size> {
-  claim every at in result { at < stops.size and stops[at].total.is_troubled(symptom) }
+  claim every at in result { at < stops.size and stops[at].is_troubled(symptom) }
 
   // A stop is never blamed when a later stop answers normally.
   claim every at in result {
@@ -65,7 +65,7 @@ pub fn origins(stops: [Stop], symptom: Symptom) -> List<Size> {
 // How many stops might have stood out just by being the unluckiest.
 pub fn candidates(stops: [Stop], symptom: Symptom) -> Int {
   count = stops.count(stop => {
-    stop.address() is not none and not stop.has_habit(symptom) and stop.total.is_troubled(symptom)
+    stop.address() is not none and not stop.has_habit(symptom) and stop.is_troubled(symptom)
   })
 
   max(count, 1)
@@ -95,7 +95,7 @@ pub fn earliest_start(stops: [Stop], origin: Size, symptom: Symptom) -> Size {
 pub spec fn may_be_named_for_loss(stops: [Stop], at: Int) -> Bool {
   every later in 0..stops.size {
     if is_beyond(stops, later, at) and stops[later].total.is_normal(:loss) {
-      not stops[at].ignores_probes and not stops[at].total.is_troubled(:loss)
+      not stops[at].ignores_probes and not stops[at].is_troubled(:loss)
     }
   }
 }
@@ -131,7 +131,7 @@ fn only_ignores_probes(stops: [Stop], at: Size) -> Bool {
   claim result or may_be_named_for_loss(stops, at)
 
   stop = stops[at]
-  drops_probes = stop.ignores_probes or stop.total.is_troubled(:loss)
+  drops_probes = stop.ignores_probes or stop.is_troubled(:loss)
   later_stops(stops, at).any(later => {
     later.total.is_normal(:loss)
       and (drops_probes or stop.total.is_clearly_worse(later.total, :loss))

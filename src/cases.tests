@@ -516,3 +516,23 @@ test "loss that's trouble in no period isn't listed, however long it lasts" {
   var app = half_hour(second => if is_steady(second) { "*****" } else { "abcxv" })
   expect screen_after(edit app, "i").contains("There are no incidents")
 }
+
+test "a router that ignores a few probes isn't blamed for slight loss past it" {
+  var app = half_hour(second => {
+    path = if 600 <= second < 1320 { with_slight_loss(second, "a****") } else { "abcxv" }
+    if is_steady(second) { "*" + path[1..] } else { path }
+  })
+
+  screen = screen_after(edit app, "i")
+  expect screen.contains("in 1 incident.")
+  expect screen.contains("Loss in the home or at the provider At or before 100.64.0.1")
+}
+
+test "a busy home is ruled out for slight loss on its line only if that's there when it's idle too" {
+  (busy_from, place) = each((900, "at the provider"), (0, "in the home or at the provider"))
+  var app = App.new(History.of(lines(0, 1800, false, second => {
+    Sweep { path: with_slight_loss(second, "a****"), is_busy: second >= busy_from }
+  })))
+
+  expect screen_after(edit app, "i").contains("29 min 31 s Loss {place}")
+}

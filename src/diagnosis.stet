@@ -5,7 +5,7 @@ import ./sites { Site }
 import ./snapshots {
   Snapshot, Stop, goes_through, is_tree, later_stops, previous_stop, zones_lead_outward,
 }
-import ./tallies { Symptom, min_probes }
+import ./tallies { Symptom, Threshold, min_probes }
 import ./timing
 import ./zones { Zone }
 
@@ -188,7 +188,7 @@ fn finding_at(stops: [Stop], around: [Stop], origin: Size, symptom: Symptom) -> 
   position = around.find_where(stop => stop.path == stops[origin].path)
   wider = if position is none { stops } else { around }
   compared = wider[position else origin]
-  var load_link = load_link_of(compared, symptom)
+  var load_link = load_link_of(compared, symptom, stops[origin].threshold)
   var nearest = stops[earliest].zone, farthest = stops[origin].zone
 
   if is_on_home_line(stops, earliest) {
@@ -233,8 +233,8 @@ pub fn Finding.reaching_back_to(self, stops: [Stop], hop: Size) -> Finding {
   }
 }
 
-fn load_link_of(stop: Stop, symptom: Symptom) -> LoadLink {
-  if stop.idle.is_troubled(symptom) { return :also_when_idle }
+fn load_link_of(stop: Stop, symptom: Symptom, threshold: Threshold) -> LoadLink {
+  if stop.idle.is_troubled(symptom, threshold) { return :also_when_idle }
 
   // A full queue delays probes before it drops them, so loss alone may be a coincidence.
   is_queueing = stop.busy.is_clearly_worse(stop.idle, :delay)

@@ -1,7 +1,7 @@
 import random
 import ./drawn { Network, Spell, Trouble }
 import ./explain
-import ./helpers { scripted, simulated }
+import ./helpers { latest, scripted, simulated }
 import ./sample { Conditions, Fault, Router }
 import ./survey { Survey }
 import ./zones { Zone, ZoneRange }
@@ -194,12 +194,15 @@ test "a long row of slight loss blames the stop where it's caused, and has only 
   set_time_limit(120s)
   network = Network.with_three_targets()
   spell = Spell { at: each(0..=3), loss: each(0.035, 0.04) }
-  zone = network.routers[spell.at].zone
-  found = Survey.of(network.history_with_loss(90m, [spell], each(0..2))).incidents
-  long = found.filter(incident => incident.span.length() >= 20m)
+  history = network.history_with_loss(90m, [spell], each(0..2))
+  long = Survey.of(history).incidents.filter(incident => incident.span.length() >= 20m)
   expect not long.is_empty()
+
+  // By chance it may once have seemed to ignore probes, and then the next stop is blamed.
+  blamed = spell.at + if latest(history).stops[spell.at].ignores_probes { 1 } else { 0 }
+  (nearest, farthest) = (network.routers[spell.at].zone, network.routers[blamed].zone)
   for incident in long {
-    expect incident.ruling.zones == ZoneRange { nearest: zone, farthest: zone }
-    expect incident.ruling.sites.map(site => site.path.size) == [spell.at + 1]
+    expect incident.ruling.zones == ZoneRange { nearest, farthest }
+    expect incident.ruling.sites.all(site => site.path.size == blamed + 1)
   }
 }

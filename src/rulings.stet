@@ -55,7 +55,12 @@ pub fn of_outage(outage: Outage) -> Ruling {
 
 pub fn decide(history: History, blocks: [Block], question: Question) -> Ruling {
   (kind, has_outages) = (question.kind, question.span_has_outages)
-  span = evidence(history, question.span, kind, has_outages)
+  var span = evidence(history, question.span, kind, has_outages)
+  if is_long_and_slight(question, span) {
+    steady_loss = SteadyLoss.around(blocks, question.span)
+    span.count_slight_loss(path => steady_loss.is_ignoring(path))
+  }
+
   was_busy = span.stops.any(stop => stop.busy.counts.sent() > 0)
   found = if was_busy and not kind.is_lapse() {
     diagnose(span, evidence(history, question.around, kind, has_outages).stops)
@@ -71,6 +76,16 @@ pub fn decide(history: History, blocks: [Block], question: Question) -> Ruling {
     "That's judged on its worst period, since it's too short or slight as a whole."
   )
   worst
+}
+
+// Loss that lasts this long has enough probes to be placed, even if it's slight as a whole.
+const long_loss = 10m
+
+fn is_long_and_slight(question: Question, span: Snapshot) -> Bool {
+  question.kind is :loss
+    and question.span.length >= long_loss
+    and span.end_of(question.worst_site.path) is some(at)
+    and not span.stops[at].direct.is_troubled(:loss)
 }
 
 fn evidence(history: History, period: Period, kind: Kind, has_outages: Bool) -> Snapshot {

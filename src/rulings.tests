@@ -41,3 +41,21 @@ test "a ruling leaves out the span's other trouble" {
   expect ruling.headline == "Trouble begins farther away than the provider."
   expect ruling.sites.map(site => site.path.size) == [3]
 }
+
+test "loss over 2% counts just in a span of 10 minutes or more that's under 5% as a whole" {
+  // The home loses one sweep in `near`, and the far stops another one in `far`.
+  (seconds, near, far, is_placed) = each(
+    (600, 30, 120, true),
+    (599, 30, 120, false),
+    (600, 30, 60, false),
+    (600, 49, 120, true),
+    (600, 50, 120, false),
+  )
+  history = scripted(700, second => {
+    is_far = second % far == 1 or (far == 120 and second is 11 | 21)
+    if second % near == 0 { "****" } else if is_far { "ab**" } else { "abxy" }
+  })
+
+  place = if is_placed { "in the home" } else { "somewhere that these probes can't narrow down" }
+  expect ruling_on(history, 0, seconds, 120).headline == "Trouble begins {place}."
+}

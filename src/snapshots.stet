@@ -6,7 +6,7 @@ import ./lapses { Lapse }
 import ./ledger { Probe }
 import ./outages { Outage, Part }
 import ./routes { Route, Trace }
-import ./tallies { Fate, Reading, Symptom, Tally }
+import ./tallies { Fate, Reading, Symptom, Tally, Threshold }
 import ./zones { Zone }
 
 // The probes that were sent in `length` before `end`, on the history's steady clock.
@@ -33,6 +33,7 @@ pub data Stop {
   // When the first and the last of those targets took their paths, which may be before the period.
   oldest_path: Duration,
   newest_path: Duration,
+  threshold: Threshold = :usual,
   readings: List<Reading> = [],
   total: Tally = Tally {},
   // This leaves out the probes that were aimed past it, so it has one for each sweep. In an outage
@@ -57,6 +58,8 @@ fn Stop.with_readings(self, take readings: List<Reading>) -> Stop {
 pub fn Stop.hop(self) -> Size { @path.size }
 
 pub fn Stop.address(self) -> Addr? { @path[@path.size - 1] }
+
+pub fn Stop.is_troubled(self, symptom: Symptom) -> Bool { @total.is_troubled(symptom, @threshold) }
 
 // True if it's known to show this symptom even when the way to it is clear.
 pub fn Stop.has_habit(self, symptom: Symptom) -> Bool {
@@ -403,6 +406,17 @@ pub fn Snapshot.position_of(self, stop: Stop) -> Size? { @end_of(stop.path) }
 
 // Finds the stop that this path leads to.
 pub fn Snapshot.end_of(self, path: [Addr?]) -> Size? { @stops.find_where(own => own.path == path) }
+
+// Makes slight loss count as trouble. A stop may then ignore enough probes to be blamed, though too
+// few for that to be learned as a habit, so `ignores_probes` says which others do.
+pub fn Snapshot.count_slight_loss(edit self, ignores_probes: fn([Addr?]) -> Bool) {
+  claim have_same_places(@stops, old @stops)
+
+  for edit stop in @stops {
+    stop.threshold = :slight
+    if ignores_probes(stop.path) { stop.ignores_probes = true }
+  }
+}
 
 // The parts of an outage in which this stop was dark.
 pub fn Snapshot.cuts_at(self, stop: Stop, outage: Outage) -> List<Part> {

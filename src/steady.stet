@@ -70,6 +70,16 @@ fn SteadyLoss.at(self, path: [Addr?], hop: Size) -> Tally? {
   })?.usual
 }
 
+// True if this stop usually loses clearly more than a later one that answers normally.
+pub fn SteadyLoss.is_ignoring(self, path: [Addr?]) -> Bool {
+  own = @levels.first_where(level => level.path == path) else return false
+  @levels.any(later => {
+    later.path.starts_with(path)
+      and later.usual.is_normal(:loss)
+      and own.usual.is_clearly_worse(later.usual, :loss)
+  })
+}
+
 // Takes the loss at the stop that `path` leads to. If an earlier stop's steady loss could have
 // given it, this returns the hop where that steady loss may begin.
 pub fn SteadyLoss.source_of(self, path: [Addr?], loss: Tally) -> Size? {

@@ -109,8 +109,12 @@ pub fn Tally.is_normal(self, symptom: Symptom) -> Bool {
   }
 }
 
-pub fn Tally.is_troubled(self, symptom: Symptom) -> Bool {
+// With `slight`, any loss that isn't normal counts as trouble.
+pub type Threshold = usual | slight
+
+pub fn Tally.is_troubled(self, symptom: Symptom, threshold: Threshold = :usual) -> Bool {
   @evidence(symptom) >= min_probes and match symptom {
+    :loss if threshold is :slight => @counts.lost >= min_lost and not @is_normal(:loss)
     :loss =>
       @counts.lost >= min_lost and @counts.lost * 100 >= @counts.settled() * trouble_loss_percent
     :delay => @average_extra() is some(extra) and extra >= trouble_extra
