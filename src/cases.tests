@@ -536,3 +536,16 @@ test "a busy home is ruled out for slight loss on its line only if that's there 
 
   expect screen_after(edit app, "i").contains("29 min 31 s Loss {place}")
 }
+
+test "a real fault doesn't take on the time of the slight loss around it" {
+  var app = half_hour(second => {
+    is_lost = second is 840..=1080 and second % 3 == 0 and not is_steady(second)
+    if is_lost { "abc**" } else { with_slight_loss(second) }
+  })
+
+  expect screen_after(edit app, "i").contains("Loss farther away than the provider")
+  rows = app.survey.incidents
+  far = rows.filter(row => row.ruling.zones?.nearest != :home)
+  expect far.size == 1 and 720 <= far[0].span.first <= 840 and 1080 <= far[0].span.last <= 1200
+  expect rows.size > 1
+}
