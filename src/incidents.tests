@@ -206,3 +206,18 @@ test "a long row of slight loss blames the stop where it's caused, and has only 
     expect incident.ruling.sites.all(site => site.path.size == blamed + 1)
   }
 }
+
+test "amid steady loss in another zone, a fault has one row, which keeps to its own time" {
+  set_time_limit(120s)
+  (steady_at, at): (Size, Size) = each((0, 1), (0, 2), (0, 3), (1, 3), (1, 0))
+  seed = each(0..12)
+  network = Network.with_three_targets()
+  slight = Spell { at: steady_at, loss: [0.02, 0.03, 0.04][seed % 3] }
+  from = 1200 + 37 * seed
+  fault = Spell { at, loss: 0.3, from, to: from + [600, 240][seed % 2] }
+  found = Survey.of(network.history_with_loss(1h, [slight, fault], seed)).incidents
+  own = found.filter(incident => not may_be_in(incident, network.routers[steady_at].zone))
+  expect own.map(incident => may_be_in(incident, network.routers[at].zone)) == [true]
+  expect fault.from - 120 <= own[0].span.first <= fault.from + 30
+  expect fault.to - 30 <= own[0].span.last <= fault.to + 120
+}
