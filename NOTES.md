@@ -1,7 +1,8 @@
 # Notes
 
 ## Open questions
-None.
+- **Which steady loss explains a period, if two stops have some?** Even 0.5% in the home could give a period of 5% loss, so hours of 4% at the provider could never be placed there, though a long row is meant to be. We put the period down to the later stop if its steady loss is clearly worse, and the period lost at least that much. The alternative is always the earlier stop, and such a row then has the home among its zones.
+- **Should a long row of slight loss overrule a habit?** In about 1 in 10 six-hour logs with 4% loss in the home, chance makes the router seem to ignore probes at some point. We keep the rule that it isn't blamed again, so the row says "in the home or at the provider". The alternative could blame a router that really ignores a few probes.
 
 ## Rules that must always hold
 1. Every probe is counted exactly once, as answered, lost or still waiting.
@@ -58,7 +59,8 @@ None.
 - An incident is judged over its whole span, with a minute more on each side, on the same path, for comparing busy with idle. If that doesn't show it, its worst period's verdict is used.
 - A row of loss that lasts 10 minutes or more, and is under 5% as a whole at the stop that its worst period blames, is judged with loss over 2% counting as trouble. A stop then counts as ignoring probes if it steadily loses clearly more than a later one that's normal. This makes no new rows.
 - A row of loss doesn't rule out an earlier stop whose steady loss has a 1 in 100,000 chance or more of giving the loss that the row was judged on. Nor does it rule out one before that whose steady loss isn't clearly better.
-- A stop's steady loss is measured on the log's whole 2-minute blocks, from 15 minutes before what's judged to 15 minutes after, without outages. The best third of them count, and each next best that isn't clearly worse than those so far. If the stop is silent, is known to ignore probes or is clearly worse than a later one, the nearest later stop that's none of those stands in, but not the blamed stop or one past it.
+- A stop's steady loss is measured on the log's whole 2-minute blocks, from 15 minutes before what's judged to 15 minutes after, without outages. The best third of them count, and each next best that isn't clearly worse than those so far. If the stop is silent, is known to ignore probes and loses 5% or more, or is clearly worse than a later one, the nearest later stop that's none of those stands in, but not the blamed stop or one past it.
+- A period's loss is put down to steady loss in the same way, or else to its own stop's, if that's under 5% and could have given it. Such a period is only part of a row that may begin at that stop. If it overlaps a fault that may begin at one of its stops but rules that one out, it's left out, and otherwise it has a row of its own. An outage that rules that stop out isn't part of the row.
 - An incident runs from the first sweep that shows it to the last. For loss or delay, that's a probe in its periods that's lost, or 30 ms late, at the blamed stop. Its length includes both end seconds. It's perhaps continuing if it ends in the log's last 30 seconds.
 - From an ordinary period, `[` goes to the last incident that began before its end, and `]` to the first that began at or after its start. Nothing is later than the live end.
 - An incident that's shown keeps up with its row until it's frozen. It's compared with a calm period of 2 minutes, whatever its own length.

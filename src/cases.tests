@@ -549,3 +549,23 @@ test "a real fault doesn't take on the time of the slight loss around it" {
   expect far.size == 1 and 720 <= far[0].span.first <= 840 and 1080 <= far[0].span.last <= 1200
   expect rows.size > 1
 }
+
+test "an outage farther on keeps its own row amid slight loss, and doesn't lengthen that" {
+  (start, length) = each((725, 8), (725, 60), (1780, 8))
+  var app = half_hour(second => {
+    is_cut = start <= second < start + length and not is_steady(second)
+    if is_cut { "abc**" } else { with_slight_loss(second) }
+  })
+
+  screen = screen_after(edit app, "i")
+  expect screen.contains("in 2 incidents.") and screen.contains("Outage farther away")
+  expect screen.contains("20:00:00 to 20:29:30 29 min 31 s Loss in the home")
+}
+
+test "a trace of loss in the home doesn't leave the provider's slight loss unplaced" {
+  var app =
+    half_hour(second => with_slight_loss(second, if second % 120 == 0 { "*****" } else { "a****" }))
+  screen = screen_after(edit app, "i")
+  expect screen.contains("in 1 incident.")
+    and screen.contains("29 min 31 s Loss at the provider perhaps")
+}

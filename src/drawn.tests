@@ -155,8 +155,8 @@ pub data Spell { at: Size, loss: F64, from: Int = 0, to: Int = Int.max_value() }
 
 // Probes every hop of every path once a second. A probe's luck depends only on the seed, so a log
 // can be drawn with and without one of its spells.
-pub fn Network.history_with_loss(self, length: Duration, spells: [Spell], seed: Int) -> History {
-  var history = History.of("1970-01-01T00:00:00Z network provider 198.51.100.0/24")
+pub fn Network.log_with_loss(self, length: Duration, spells: [Spell], seed: Int) -> Text {
+  var log = "1970-01-01T00:00:00Z network provider 198.51.100.0/24\n"
   var rng = random.new(seed), id = 0
   paths = @paths()
   for second in 0..length.seconds() {
@@ -164,7 +164,7 @@ pub fn Network.history_with_loss(self, length: Duration, spells: [Spell], seed: 
     for target, path in paths {
       for hop in 1..=path.size {
         id += 1
-        history.add_line("{stamp} sent {id} target{target} {hop}")
+        log.add("{stamp} sent {id} target{target} {hop}\n")
         router = @routers[path[hop - 1]]
         var answers = 1.0 - router.ignores
         for spell in spells {
@@ -173,10 +173,14 @@ pub fn Network.history_with_loss(self, length: Duration, spells: [Spell], seed: 
         }
 
         if rng.float() >= answers { continue }
-        history.add_line("{stamp} reply {id} {prefix(router.zone)}.{path[hop - 1]} 1")
+        log.add("{stamp} reply {id} {prefix(router.zone)}.{path[hop - 1]} 1\n")
       }
     }
   }
 
-  history
+  log
+}
+
+pub fn Network.history_with_loss(self, length: Duration, spells: [Spell], seed: Int) -> History {
+  History.of(@log_with_loss(length, spells, seed))
 }

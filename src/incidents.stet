@@ -4,6 +4,9 @@
 // would tie any two faults together. So sightings are first gathered by the stop that they blame,
 // and each such thread is judged. Threads are then joined by where those rulings say that they may
 // begin. Outages join last, once it's known which stop each incident blames.
+//
+// Steady slight loss is sighted now and then at every later stop, and would stretch a real fault
+// there over hours. So the sightings that it explains have threads of their own.
 import ./diagnosis { Diagnosis }
 import ./history { History }
 import ./outages { Outage }
@@ -38,9 +41,17 @@ pub fn Incident.look(self, history: History) -> Diagnosis {
   found
 }
 
-// Sightings of one kind, and the stops where they may all begin. `blamed` is the hop of its
-// incident's stop, once that has been judged.
-data Thread { kind: Kind, site: Site, span: Span, sightings: List<Sighting>, blamed: Size? = none }
+// Sightings of one kind, and the stops where they may all begin. `source` is the nearest of their
+// sources, which its incident can't rule out. `blamed` is the hop of that incident's stop, once it
+// has been judged.
+data Thread {
+  kind: Kind,
+  site: Site,
+  span: Span,
+  sightings: List<Sighting>,
+  source: Size?,
+  blamed: Size? = none,
+}
 
 fn Thread.is_near(self, kind: Kind, span: Span) -> Bool {
   @kind == kind and @span.distance(span) <= max_pause
@@ -60,9 +71,8 @@ pub fn gather(
   decide: fn(Question) -> Ruling,
 ) -> List<Incident> {
   timeline = history.timeline
-  threads = by_blamed_stop(timeline, sightings)
   var found = List<Incident>()
-  for thread in grouped(threads, thread => decide(question_about(thread, departures))) {
+  for thread in grouped(timeline, sightings, thread => decide(question_about(thread, departures))) {
     question = question_about(thread, departures)
     ruling = decide(question)
     var targets = thread.targets()
@@ -84,15 +94,38 @@ pub fn gather(
 }
 
 // Returns one thread for each incident that's more than an outage.
-fn grouped(threads: [Thread], judge: fn(Thread) -> Ruling) -> List<Thread> {
-  var real = without_flukes(threads.filter(thread => not thread.is_just_outages()))
-  for edit thread in real { thread.site = judge(thread).sites[0] }
+fn grouped(timeline: Timeline, sightings: [Sighting], judge: fn(Thread) -> Ruling) -> List<Thread> {
+  threads = by_blamed_stop(timeline, sightings.filter(seen => not seen.is_just_outages))
+  var faults = threads.filter(thread => {
+    thread.source is none and not threads.any(other => is_fluke(thread, other))
+  })
 
-  var groups = joined([], real)
+  for edit thread in faults { thread.site = judge(thread).sites[0] }
+  var groups = joined([], faults)
+
+  explained = sightings.filter(seen => {
+    seen.source is not none and not groups.any(fault => is_fringe(seen, fault))
+  })
+
+  var background = by_blamed_stop(timeline, explained)
+  for edit thread in background { thread.site = judge(thread).sites[0] }
+  groups = joined(groups, background)
+
   for edit group in groups { group.blamed = judge(group).sites[0].path.size }
-  groups = joined(groups, threads.filter(thread => thread.is_just_outages()))
+  groups = joined(groups, by_blamed_stop(timeline, sightings.filter(seen => seen.is_just_outages)))
   groups.retain(group => not group.is_just_outages())
   groups
+}
+
+// A period at a fault's edge may hold so little of it that steady loss would explain it. It then
+// neither lengthens that fault, nor makes a row of its own.
+fn is_fringe(seen: Sighting, fault: Thread) -> Bool {
+  period = fault.span.period
+  fault.kind == seen.kind
+    and period.start() <= seen.last
+    and seen.first < period.end
+    and fault.site.meets(seen.site)
+    and rules_out(fault.site, seen.source)
 }
 
 fn by_blamed_stop(timeline: Timeline, sightings: [Sighting]) -> List<Thread> {
@@ -103,7 +136,13 @@ fn by_blamed_stop(timeline: Timeline, sightings: [Sighting]) -> List<Thread> {
       thread.span = thread.span.joined_with(span)
       thread.sightings.push(seen)
     } else {
-      threads.push(Thread { kind: seen.kind, site: seen.site, span, sightings: [seen] })
+      threads.push(Thread {
+        kind: seen.kind,
+        site: seen.site,
+        span,
+        sightings: [seen],
+        source: seen.source,
+      })
     }
   }
 
@@ -117,7 +156,7 @@ fn by_blamed_stop(timeline: Timeline, sightings: [Sighting]) -> List<Thread> {
 }
 
 fn goes_on(thread: Thread, seen: Sighting, span: Span) -> Bool {
-  if not thread.is_near(seen.kind, span) { return false }
+  if not thread.is_near(seen.kind, span) or thread.source != seen.source { return false }
   if thread.sightings[0].is_just_outages != seen.is_just_outages { return false }
   if seen.is_just_outages { return thread.site == seen.site }
   if thread.site.path == seen.site.path { return true }
@@ -126,10 +165,6 @@ fn goes_on(thread: Thread, seen: Sighting, span: Span) -> Bool {
   seen.kind.is_lapse() and thread.sightings.any(other => {
     other.first <= seen.last and seen.first <= other.last and other.targets == seen.targets
   })
-}
-
-fn without_flukes(threads: [Thread]) -> List<Thread> {
-  threads.filter(thread => not threads.any(other => is_fluke(thread, other)))
 }
 
 // In hours of loss, some later stop is bound to look clearly worse in a period or two. So the fewer
@@ -158,6 +193,7 @@ fn joined(take groups: List<Thread>, take threads: List<Thread>) -> List<Thread>
     while closest(groups, group) is some(at) {
       other = groups.remove(at)
       group.site = group.site.shared_with(other.site)
+      group.source = nearest_hop([group.source, other.source])
       group.blamed = nearest_hop([group.blamed, other.blamed])
       group.span = group.span.joined_with(other.span)
       group.sightings.append(other.sightings)
@@ -172,7 +208,12 @@ fn joined(take groups: List<Thread>, take threads: List<Thread>) -> List<Thread>
 fn may_be_one(a: Thread, b: Thread) -> Bool {
   if not a.is_near(b.kind, b.span) or not a.site.meets(b.site) { return false }
   shared = a.site.shared_with(b.site)
-  not (nearest_hop([a.blamed, b.blamed]) is some(hop) and hop < shared.earliest)
+  if nearest_hop([a.blamed, b.blamed]) is some(hop) and hop < shared.earliest { return false }
+  not rules_out(shared, nearest_hop([a.source, b.source]))
+}
+
+fn rules_out(site: Site, source: Size?) -> Bool {
+  source is some(hop) and not (site.earliest <= hop <= site.path.size)
 }
 
 fn nearest_hop(hops: [Size?]) -> Size? { hops.filter_map(hop => hop).min() }
@@ -202,6 +243,7 @@ fn question_about(thread: Thread, departures: Map<Text, List<Duration>>) -> Ques
     around: cut_at(around, left),
     worst: worst.period,
     worst_site: worst.site,
+    source: thread.source,
     span_has_outages: thread.sightings.any(seen => seen.is_just_outages),
     worst_has_outages: worst.is_just_outages,
   }
@@ -232,11 +274,12 @@ fn is_part_of(outage: Outage, thread: Thread, ruling: Ruling) -> Bool {
     part => period.start() <= part.gap.first.end and part.gap.last.start < period.end
   )
   if thread.kind is not :loss or not is_within { return false }
-  ruling.sites.any(site => outage.meets(Site { ..site, earliest: site.path.size }))
-    or thread.sightings.any(seen => {
-      seen.first <= outage.start <= seen.last
-        and outage.may_be_chance(seen.site.path, seen.outside_outages)
-    })
+  is_at_its_stop = ruling.sites.any(site => outage.meets(Site { ..site, earliest: site.path.size }))
+    and outage.sites().any(site => not rules_out(site, thread.source))
+  is_at_its_stop or thread.sightings.any(seen => {
+    seen.first <= outage.start <= seen.last
+      and outage.may_be_chance(seen.site.path, seen.outside_outages)
+  })
 }
 
 fn of_outage(

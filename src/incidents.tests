@@ -216,7 +216,10 @@ test "amid steady loss in another zone, a fault has one row, which keeps to its 
   from = 1200 + 37 * seed
   fault = Spell { at, loss: 0.3, from, to: from + [600, 240][seed % 2] }
   found = Survey.of(network.history_with_loss(1h, [slight, fault], seed)).incidents
-  own = found.filter(incident => not may_be_in(incident, network.routers[steady_at].zone))
+  own = found.filter(incident => {
+    incident.ruling.kind is :loss and not may_be_in(incident, network.routers[steady_at].zone)
+  })
+
   expect own.map(incident => may_be_in(incident, network.routers[at].zone)) == [true]
   expect fault.from - 120 <= own[0].span.first <= fault.from + 30
   expect fault.to - 30 <= own[0].span.last <= fault.to + 120

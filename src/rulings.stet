@@ -32,6 +32,8 @@ pub data Question {
   around: Period,
   worst: Period,
   worst_site: Site,
+  // The hop of a stop whose steady loss would explain one of its periods.
+  source: Size? = none,
   // Loss is judged without the probes that were lost in outages, unless those are part of it.
   span_has_outages: Bool = false,
   worst_has_outages: Bool = false,
@@ -68,9 +70,9 @@ pub fn decide(history: History, blocks: [Block], question: Question) -> Ruling {
     diagnose(span)
   }
 
-  if ruling_in(found, blocks, kind, question.site) is some(ruling) { return ruling }
+  if ruling_in(found, blocks, question, question.site) is some(ruling) { return ruling }
   period = evidence(history, question.worst, kind, question.worst_has_outages)
-  var worst = ruling_in(diagnose(period), blocks, kind, question.worst_site)
+  var worst = ruling_in(diagnose(period), blocks, question, question.worst_site)
     else panic("that period showed it")
   worst.reasons.push(
     "That's judged on its worst period, since it's too short or slight as a whole."
@@ -84,8 +86,9 @@ const long_loss = 10m
 fn is_long_and_slight(question: Question, span: Snapshot) -> Bool {
   question.kind is :loss
     and question.span.length >= long_loss
-    and span.end_of(question.worst_site.path) is some(at)
-    and not span.stops[at].direct.is_troubled(:loss)
+    and [question.site, question.worst_site].any(site => {
+      span.end_of(site.path) is some(at) and not span.stops[at].direct.is_troubled(:loss)
+    })
 }
 
 fn evidence(history: History, period: Period, kind: Kind, has_outages: Bool) -> Snapshot {
@@ -94,11 +97,11 @@ fn evidence(history: History, period: Period, kind: Kind, has_outages: Bool) -> 
   snapshot
 }
 
-fn ruling_in(take found: Diagnosis, blocks: [Block], kind: Kind, site: Site) -> Ruling? {
-  if kind.is_lapse() {
-    lapse_in(found.snapshot, kind, site)
+fn ruling_in(take found: Diagnosis, blocks: [Block], question: Question, site: Site) -> Ruling? {
+  if question.kind.is_lapse() {
+    lapse_in(found.snapshot, question.kind, site)
   } else {
-    trouble_in(found, blocks, kind, site)
+    trouble_in(found, blocks, question, site)
   }
 }
 
@@ -116,7 +119,8 @@ fn lapse_in(snapshot: Snapshot, kind: Kind, site: Site) -> Ruling? {
   }
 }
 
-fn trouble_in(take found: Diagnosis, blocks: [Block], kind: Kind, site: Site) -> Ruling? {
+fn trouble_in(take found: Diagnosis, blocks: [Block], question: Question, site: Site) -> Ruling? {
+  kind = question.kind
   stops = found.snapshot.stops
   alike = found.findings.filter(finding => {
     kind_of_symptom(finding.symptom) == kind and finding.site(stops).meets(site)
@@ -128,7 +132,8 @@ fn trouble_in(take found: Diagnosis, blocks: [Block], kind: Kind, site: Site) ->
     alike.filter(finding => shared_hops(stops[finding.origin].path, site.path) == depth)
   if kind is :loss {
     steady_loss = SteadyLoss.around(blocks, found.snapshot.period)
-    found.findings = found.findings.map(finding => allowing_for(steady_loss, stops, finding))
+    found.findings =
+      found.findings.map(finding => allowing_for(steady_loss, question.source, stops, finding))
   }
 
   own = faults.of(found)
@@ -146,11 +151,17 @@ fn trouble_in(take found: Diagnosis, blocks: [Block], kind: Kind, site: Site) ->
   }
 }
 
-// A row doesn't rule out a stop whose steady loss could have given the loss that it's judged on.
-fn allowing_for(steady_loss: SteadyLoss, stops: [Stop], finding: Finding) -> Finding {
+// A row doesn't rule out a stop whose steady loss could have given the loss that it's judged on,
+// nor the `source` of any of its periods.
+fn allowing_for(
+  steady_loss: SteadyLoss,
+  source: Size?,
+  stops: [Stop],
+  finding: Finding,
+) -> Finding {
   origin = stops[finding.origin]
-  source = steady_loss.source_of(origin.path, origin.direct) else return finding
-  finding.reaching_back_to(stops, source)
+  own = steady_loss.source_of(origin.path, origin.direct) else origin.hop()
+  finding.reaching_back_to(stops, min(own, source else own))
 }
 
 table verdict_for(kind: Kind) -> Verdict {

@@ -37,6 +37,8 @@ pub data Sighting {
   outside_outages: Tally = Tally {},
   // True if this is the loss of those outages. If the rest is trouble too, it has its own sighting.
   is_just_outages: Bool = false,
+  // The hop whose steady loss would explain it. The survey sets this, from the periods around it.
+  source: Size? = none,
 }
 
 // A stop's outages and its other loss may begin at different stops, so each is seen by itself.

@@ -9,7 +9,7 @@ import ./search
 import ./sightings { Sighting }
 import ./snapshots { Period }
 import ./spans { Span }
-import ./steady { Block }
+import ./steady { Block, SteadyLoss }
 import ./totals { Totals }
 
 const period_length = 2m
@@ -81,6 +81,15 @@ fn Survey.renew_sightings(
     found = search.look_at(history, Period { end, length: period_length })
     @sightings.append(sightings.of(found))
     if end.micros() % period_length.micros() == 0 { @blocks.push(Block.of(found.snapshot)) }
+  }
+
+  for edit seen in @sightings {
+    if seen.kind is :loss
+        and not seen.is_just_outages
+        and seen.period.end + steady.reach > kept_to {
+      seen.source =
+        SteadyLoss.around(@blocks, seen.period).main_source_of(seen.site.path, seen.outside_outages)
+    }
   }
 }
 

@@ -1,5 +1,6 @@
 import random { Rng }
 import time
+import ./drawn { Network, Spell }
 import ./helpers { address_of, scripted }
 
 // The paths of two targets, as `scripted` takes them. A spell goes back and forth between two.
@@ -51,6 +52,27 @@ test "the list is the same at every point, whether the log was followed or read 
     fresh = Survey.of(history)
     expect followed.incidents == fresh.incidents and followed.totals == fresh.totals
     expect followed.sightings == fresh.sightings
+  }
+}
+
+test "that holds too when steady loss comes to light long after a row has ended" {
+  set_time_limit(120s)
+  seed = each(0..12)
+  var rng = random.new(seed), history = History.new(), followed = Survey.new()
+  var spells: List<Spell> = [Spell { at: rng.below(2), loss: 0.04, from: rng.below(600) }]
+  for loss in [0.12, 0.12, 0.12, 0.3, 1.0] {
+    from = rng.below(900)
+    spells.push(Spell { at: rng.below(9), loss, from, to: from + 60 + rng.below(120) })
+  }
+
+  log = Network.with_three_targets().log_with_loss(35m, spells, seed)
+  for line in log.lines() {
+    history.add_line(line)
+    if not rng.chance(0.0005) { continue }
+    followed.catch_up(history)
+    fresh = Survey.of(history)
+    expect followed.incidents == fresh.incidents and followed.rulings == fresh.rulings
+    expect followed.sightings == fresh.sightings and followed.blocks == fresh.blocks
   }
 }
 
