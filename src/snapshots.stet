@@ -425,21 +425,29 @@ pub fn Snapshot.cuts_at(self, stop: Stop, outage: Outage) -> List<Part> {
   })
 }
 
+fn Snapshot.was_cut(self, stop: Stop) -> Bool {
+  @outages.any(outage => not @cuts_at(stop, outage).is_empty())
+}
+
 // Makes it as if the probes that were lost in its outages had never been sent.
 pub fn Snapshot.leave_out_outages(edit self) {
   claim have_same_places(@stops, old @stops)
 
-  if @outages.is_empty() { return }
-  @stops = @stops.map(stop => stop.with_readings(@readings_outside_outages(stop)))
+  for at in 0..@stops.size {
+    if @was_cut(@stops[at]) {
+      @stops[at] = @stops[at].with_readings(@readings_outside_outages(@stops[at]))
+    }
+  }
+
   @outages = []
 }
 
+// A stop's direct probes, without those that were lost in an outage.
 pub fn Snapshot.outside_outages(self, stop: Stop) -> Tally {
-  if @outages.is_empty() { return stop.direct }
-  Tally.of(@readings_outside_outages(stop), _ => true)
+  if not @was_cut(stop) { return stop.direct }
+  Tally.of(@readings_outside_outages(stop), reading => not reading.is_aimed_past)
 }
 
-// A stop's direct probes, without those that were lost in an outage.
 fn Snapshot.readings_outside_outages(self, stop: Stop) -> List<Reading> {
   cuts = @outages.flat_map(outage => @cuts_at(stop, outage))
   by_target = @targets.map(target => cuts.filter(part => part.target == target.name))
@@ -452,7 +460,7 @@ fn Snapshot.readings_outside_outages(self, stop: Stop) -> List<Reading> {
     edit gaps = pending[reading.target]
     while gaps.last() is some(gap) and gap.last.end < reading.sent { _ = gaps.pop() }
     is_cut = reading.fate is :lost and gaps.last() is some(gap) and gap.first.start <= reading.sent
-    if not is_cut and not reading.is_aimed_past { outside.push(reading) }
+    if not is_cut { outside.push(reading) }
   }
 
   outside
