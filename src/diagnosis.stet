@@ -218,6 +218,15 @@ fn is_on_home_line(stops: [Stop], at: Size) -> Bool {
 
 // The same finding, but with no stop ruled out from this hop of its path on.
 pub fn Finding.reaching_back_to(self, stops: [Stop], hop: Size) -> Finding {
+  // The same stop is blamed, and no zone is lost.
+  claim result.origin == @origin and result.farthest == @farthest
+  claim Int(result.nearest) <= Int(@nearest)
+  claim stops[result.earliest].hop() <= hop or previous_stop(stops, result.earliest) is none
+  claim Int(result.nearest) <= Int(stops[result.earliest].zone)
+  claim every at in result.suspects {
+    at == @origin or @symptom is :delay or blame.may_be_named_for_loss(stops, at)
+  }
+
   var earliest = @earliest
   while stops[earliest].hop() > hop and previous_stop(stops, earliest) is some(before) {
     earliest = before

@@ -3,7 +3,7 @@ import ./diagnosis { Diagnosis, Finding, diagnose }
 import ./lapses { Cause, Lapse }
 import ./ledger { Counts }
 import ./sites { Site }
-import ./snapshots { Period, Snapshot }
+import ./snapshots { Period, Snapshot, is_tree, zones_lead_outward }
 import ./tallies { Fate, Symptom, Tally, trouble_extra }
 
 pub type Kind = outage | loss | delay | unprobed | looped | dead_end
@@ -43,6 +43,8 @@ pub data Sighting {
 
 // A stop's outages and its other loss may begin at different stops, so each is seen by itself.
 pub fn of(found: Diagnosis) -> List<Sighting> {
+  proved require is_tree(found.snapshot.stops) and zones_lead_outward(found.snapshot.stops)
+
   snapshot = found.snapshot
   seen = found.findings.filter_map(finding => {
     if finding.symptom is :loss and not snapshot.outages.is_empty() {
@@ -117,6 +119,8 @@ fn of_outages(snapshot: Snapshot, finding: Finding) -> Sighting? {
 
 // The loss that a period with outages would show without them.
 fn loss_beside_outages(found: Diagnosis) -> List<Sighting> {
+  proved require is_tree(found.snapshot.stops) and zones_lead_outward(found.snapshot.stops)
+
   has_loss = found.findings.any(finding => finding.symptom is :loss)
   if not has_loss or found.snapshot.outages.is_empty() { return [] }
   var snapshot = copy found.snapshot

@@ -149,6 +149,7 @@ spec fn Leg.has_zones_in_order(self) -> Bool {
 pub fn Snapshot.of(history: History, period: Period) -> Snapshot {
   claim is_tree(result.stops) and zones_lead_outward(result.stops) and result.period == period
   claim every stop in result.stops { stop.counts_its_readings() }
+  claim every stop in result.stops { stop.threshold is :usual }
 
   var targets = List<Target>(), legs = List<Leg>(), on_earlier_paths = Tally {}
   var found = List<Lapse>()
@@ -286,6 +287,7 @@ fn add_stops(edit stops: List<Stop>, legs: [Leg], targets: [Size], depth: Size) 
   claim is_tree(stops[(old stops).size..]) and zones_lead_outward(stops[(old stops).size..])
   claim every stop in stops[(old stops).size..] { has_zone_from(stop, legs, targets) }
   claim every stop in stops[(old stops).size..] { stop.counts_its_readings() }
+  claim every stop in stops[(old stops).size..] { stop.threshold is :usual }
   claim every stop in stops[(old stops).size..] {
     stop.path.size > depth
       and targets.size > 0
@@ -356,7 +358,7 @@ proof fn branch_keeps_tree(tree: [Stop], head: Stop, rest: [Stop]) {
 fn merged_stop(legs: [Leg], targets: [Size], depth: Size, branch: Branch) -> Stop {
   claim result.path == legs[targets[0]].path[..depth + 1]
   claim result.readings == targets.flat_map(target => legs[target].readings[depth])
-  claim result.counts_its_readings()
+  claim result.counts_its_readings() and result.threshold is :usual
   claim has_zone_from(result, legs, targets)
   claim every target in targets { Int(result.zone) <= Int(legs[target].zones[depth]) }
 
