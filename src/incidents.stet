@@ -72,7 +72,9 @@ pub fn gather(
 ) -> List<Incident> {
   timeline = history.timeline
   var found = List<Incident>()
-  for thread in grouped(timeline, sightings, thread => decide(question_about(thread, departures))) {
+  groups = grouped(timeline, sightings, thread => decide(question_about(thread, departures)))
+  for thread in joined(groups, by_blamed_stop(timeline, placed_outages(sightings, outages))) {
+    if thread.is_just_outages() { continue }
     question = question_about(thread, departures)
     ruling = decide(question)
     var targets = thread.targets()
@@ -93,7 +95,7 @@ pub fn gather(
   found.sorted_by(incident => (incident.span.first, incident.span.last))
 }
 
-// Returns one thread for each incident that's more than an outage.
+// Returns one thread for each incident, and leaves out the outages.
 fn grouped(timeline: Timeline, sightings: [Sighting], judge: fn(Thread) -> Ruling) -> List<Thread> {
   threads = by_blamed_stop(timeline, sightings.filter(seen => not seen.is_just_outages))
   var faults = threads.filter(thread => {
@@ -112,8 +114,6 @@ fn grouped(timeline: Timeline, sightings: [Sighting], judge: fn(Thread) -> Rulin
   groups = joined(groups, background)
 
   for edit group in groups { group.blamed = judge(group).sites[0].path.size }
-  groups = joined(groups, by_blamed_stop(timeline, sightings.filter(seen => seen.is_just_outages)))
-  groups.retain(group => not group.is_just_outages())
   groups
 }
 
@@ -126,6 +126,31 @@ fn is_fringe(seen: Sighting, fault: Thread) -> Bool {
     and seen.first < period.end
     and fault.site.meets(seen.site)
     and rules_out(fault.site, seen.source)
+}
+
+// The sightings that are just outages. A short one costs too few probes to rule any stop out, so
+// they're given the outages' own places. Those can change for as long as an outage lasts.
+fn placed_outages(sightings: [Sighting], outages: [Outage]) -> List<Sighting> {
+  var placed = sightings.filter(seen => seen.is_just_outages), over = 0
+  for edit seen in placed {
+    (start, end, hop) = (seen.period.start(), seen.period.end, seen.site.path.size)
+    while outages.get(over) is some(outage)
+        and outage.parts.all(part => part.gap.last.end < start) {
+      over += 1
+    }
+
+    for outage in outages[over..outages.partition_point(outage => outage.start < end)] {
+      if outage.may_be_chance(seen.site.path, seen.outside_outages) { continue }
+      for part in outage.parts {
+        is_in_period = start <= part.gap.last.end and part.gap.first.start < end
+        if is_in_period and part.cuts_off(seen.targets, hop) {
+          seen.site.earliest = max(seen.site.earliest, min(part.site.earliest, hop))
+        }
+      }
+    }
+  }
+
+  placed
 }
 
 fn by_blamed_stop(timeline: Timeline, sightings: [Sighting]) -> List<Thread> {

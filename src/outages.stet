@@ -19,6 +19,11 @@ pub data Part {
   missed: Int,
 }
 
+// True if it left this hop dark, on the way to one of these targets.
+pub fn Part.cuts_off(self, targets: [Text], hop: Size) -> Bool {
+  @gap.reach < hop and targets.has(@target)
+}
+
 // `leads` are the parts that place it, since no other part narrows them down.
 pub data Outage { start: Duration, parts: List<Part>, leads: List<Part> }
 

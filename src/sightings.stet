@@ -101,20 +101,8 @@ fn of_finding(snapshot: Snapshot, finding: Finding) -> Sighting {
 
 // Returns none if the blamed stop had no outage.
 fn of_outages(snapshot: Snapshot, finding: Finding) -> Sighting? {
-  stop = snapshot.stops[finding.origin]
-  own = snapshot.outages.filter(outage => not snapshot.cuts_at(stop, outage).is_empty())
-  if own.is_empty() { return none }
-  var sighting = Sighting { ..of_finding(snapshot, finding), is_just_outages: true }
-
-  // An outage is placed by the stops that answered meanwhile, however few probes it cost.
-  for outage in own {
-    if outage.may_be_chance(stop.path, sighting.outside_outages) { continue }
-    for part in snapshot.cuts_at(stop, outage) {
-      sighting.site.earliest = max(sighting.site.earliest, min(part.site.earliest, stop.hop()))
-    }
-  }
-
-  sighting
+  if not snapshot.was_cut(snapshot.stops[finding.origin]) { return none }
+  Sighting { ..of_finding(snapshot, finding), is_just_outages: true }
 }
 
 // The loss that a period with outages would show without them.

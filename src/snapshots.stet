@@ -420,16 +420,13 @@ pub fn Snapshot.count_slight_loss(edit self, ignores_probes: fn([Addr?]) -> Bool
   }
 }
 
-// The parts of an outage in which this stop was dark.
-pub fn Snapshot.cuts_at(self, stop: Stop, outage: Outage) -> List<Part> {
-  outage.parts.filter(part => {
-    part.gap.reach < stop.hop() and stop.targets.any(at => @targets[at].name == part.target)
-  })
+// The parts of the period's outages in which this stop was dark.
+fn Snapshot.cuts_at(self, stop: Stop) -> List<Part> {
+  names = stop.targets.map(at => @targets[at].name)
+  @outages.flat_map(outage => outage.parts.filter(part => part.cuts_off(names, stop.hop())))
 }
 
-fn Snapshot.was_cut(self, stop: Stop) -> Bool {
-  @outages.any(outage => not @cuts_at(stop, outage).is_empty())
-}
+pub fn Snapshot.was_cut(self, stop: Stop) -> Bool { not @cuts_at(stop).is_empty() }
 
 // Makes it as if the probes that were lost in its outages had never been sent.
 pub fn Snapshot.leave_out_outages(edit self) {
@@ -451,7 +448,7 @@ pub fn Snapshot.outside_outages(self, stop: Stop) -> Tally {
 }
 
 fn Snapshot.readings_outside_outages(self, stop: Stop) -> List<Reading> {
-  cuts = @outages.flat_map(outage => @cuts_at(stop, outage))
+  cuts = @cuts_at(stop)
   by_target = @targets.map(target => cuts.filter(part => part.target == target.name))
 
   // Each target's readings are in order, so its gaps can be passed one by one.

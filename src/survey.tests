@@ -43,7 +43,10 @@ fn drawn_log(edit rng: Rng) -> List<Text> {
 
 test "the list is the same at every point, whether the log was followed or read at once" {
   set_time_limit(120s)
-  var rng = random.new(each(0..60)), history = History.new(), followed = Survey.new()
+
+  // With 222, an outage's place changes minutes after it began.
+  seed = each(List.filled_by(60, at => at) + [222])
+  var rng = random.new(seed), history = History.new(), followed = Survey.new()
   for line in drawn_log(edit rng) {
     before = history.timeline.now
     history.add_line(line)
