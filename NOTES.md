@@ -55,9 +55,9 @@
 - Other incidents are the trouble and lapses in the 2-minute periods that end every 30 seconds from the log's first line, where a path of 20 sweeps or more was left, and at the log's end.
 - The same symptom or lapse, returning within 5 minutes, is one incident if it may begin at the same stop, reached by the same addresses. There has to be one stop where all of it may begin, so vague trouble doesn't join two faults that are known to be apart.
 - Loss is listed as just its outages if none of its periods would be trouble had their probes been answered. Otherwise, outages within it that may begin at its stop are part of it.
-- A row of loss is found and placed without the probes that were lost in outages. An outage lengthens it, and counts in its verdict, only if it may begin at that row's stop or sooner.
+- A row of loss is found and placed without the probes that were lost in outages. An outage lengthens it only if it may begin at that row's stop or sooner, and the row is then judged on all its probes.
 - An incident is judged over its whole span, with a minute more on each side, on the same path, for comparing busy with idle. If that doesn't show it, its worst period's verdict is used.
-- A row of loss that lasts 10 minutes or more, and is under 5% as a whole at the stop that its worst period blames, is judged with loss over 2% counting as trouble. A stop then counts as ignoring probes if it steadily loses clearly more than a later one that's normal. This makes no new rows.
+- A row of loss that lasts 10 minutes or more, and is under 5% as a whole at the stop that its worst period blames or the farthest one where all of it may begin, is judged with loss over 2% counting as trouble. A stop then counts as ignoring probes if it steadily loses clearly more than a later one that's normal. This makes no new rows.
 - A row of loss doesn't rule out an earlier stop whose steady loss has a 1 in 100,000 chance or more of giving the loss that the row was judged on. Nor does it rule out one before that whose steady loss isn't clearly better.
 - A stop's steady loss is measured on the log's whole 2-minute blocks, from 15 minutes before what's judged to 15 minutes after, without outages. The best third of them count, and each next best that isn't clearly worse than those so far. If the stop is silent, is known to ignore probes and loses 5% or more, or is clearly worse than a later one, the nearest later stop that's none of those stands in, but not the blamed stop or one past it.
 - A period's loss is put down to steady loss in the same way, or else to its own stop's, if that's under 5% and could have given it. Such a period is only part of a row that may begin at that stop. If it overlaps a fault that may begin at one of its stops but rules that one out, it's left out, and otherwise it has a row of its own. An outage that rules that stop out isn't part of the row.
