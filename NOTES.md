@@ -1,8 +1,8 @@
 # Notes
 
 ## Open questions
-- **Which steady loss explains a period, if two stops have some?** Even 0.5% in the home could give a period of 5% loss, so hours of 4% at the provider could never be placed there, though a long row is meant to be. We put the period down to the later stop if its steady loss is clearly worse, and the period lost at least that much. The alternative is always the earlier stop, and such a row then has the home among its zones.
-- **Should a long row of slight loss overrule a habit?** In about 1 in 10 six-hour logs with 4% loss in the home, chance makes the router seem to ignore probes at some point. We keep the rule that it isn't blamed again, so the row says "in the home or at the provider". The alternative could blame a router that really ignores a few probes.
+- **Should `t` work on a frozen period?** Each press is meant to go on to the next target, but that would change a frozen incident's numbers and verdict, against rule 5. We refuse it, as we do `+` and `←`. So after `c`, `e` or `s`, it takes `f` and then `t` to see the next target.
+- **With one target shown, must the calm period be calm for the others too?** We take "chosen as it is today" to mean the very period that's chosen with all targets shown. So if another target is never calm, there's none, though `←` and `→` can pick any period. The alternative is the nearest period that's calm for that target alone.
 
 ## Rules that must always hold
 1. Every probe is counted exactly once, as answered, lost or still waiting.
@@ -15,6 +15,8 @@
 8. The list of incidents depends only on the log, whether it was read at once or followed, and whatever period is shown.
 9. No second counts twice in any one total.
 10. Rules 2 and 4 hold for every row of the list.
+11. With one target shown, no probe sent toward another is in any stop's numbers. Rules 2 and 4 still hold, so the others' probes still count as evidence.
+12. With all targets shown, no verdict, number or saved file depends on which were shown before.
 
 ## Other rules
 - Time is the log's own, in UTC. If the log stops, its last probes stay waiting.
@@ -57,11 +59,16 @@
 - Loss is listed as just its outages if none of its periods would be trouble had their probes been answered. Otherwise, outages within it that may begin at its stop are part of it.
 - A row of loss is found and placed without the probes that were lost in outages. An outage lengthens it only if it may begin at that row's stop or sooner, and the row is then judged on all its probes.
 - An incident is judged over its whole span, with a minute more on each side, on the same path, for comparing busy with idle. If that doesn't show it, its worst period's verdict is used.
-- A row of loss that lasts 10 minutes or more, and is under 5% as a whole at the stop that its worst period blames or the farthest one where all of it may begin, is judged with loss over 2% counting as trouble. A stop then counts as ignoring probes if it steadily loses clearly more than a later one that's normal. This makes no new rows.
+- A row of loss that lasts 10 minutes or more, and is under 5% as a whole at the stop that its worst period blames or the farthest one where all of it may begin, is judged with loss over 2% counting as trouble. A stop then counts as ignoring probes if it steadily loses clearly more than a later one that's normal. A stop that's known to ignore probes still isn't blamed, even if chance gave it that habit. This makes no new rows.
 - A row of loss doesn't rule out an earlier stop whose steady loss has a 1 in 100,000 chance or more of giving the loss that the row was judged on. Nor does it rule out one before that whose steady loss isn't clearly better.
 - A stop's steady loss is measured on the log's whole 2-minute blocks, from 15 minutes before what's judged to 15 minutes after, without outages. The best third of them count, and each next best that isn't clearly worse than those so far. If the stop is silent, is known to ignore probes and loses 5% or more, or is clearly worse than a later one, the nearest later stop that's none of those stands in, but not the blamed stop or one past it.
-- A period's loss is put down to steady loss in the same way, or else to its own stop's, if that's under 5% and could have given it. Such a period is only part of a row that may begin at that stop. If it overlaps a fault that may begin at one of its stops but rules that one out, it's left out, and otherwise it has a row of its own. An outage that rules that stop out isn't part of the row.
+- A period's loss is put down to steady loss in the same way, or else to its own stop's, if that's under 5% and could have given it. If two stops have steady loss, it's put down to the later one if that one's is clearly worse, and the period lost at least that much. Such a period is only part of a row that may begin at that stop. If it overlaps a fault that may begin at one of its stops but rules that one out, it's left out, and otherwise it has a row of its own. An outage that rules that stop out isn't part of the row.
 - An incident runs from the first sweep that shows it to the last. For loss or delay, that's a probe in its periods that's lost, or 30 ms late, at the blamed stop. Its length includes both end seconds. It's perhaps continuing if it ends in the log's last 30 seconds.
 - From an ordinary period, `[` goes to the last incident that began before its end, and `]` to the first that began at or after its start. Nothing is later than the live end.
 - An incident that's shown keeps up with its row until it's frozen. It's compared with a calm period of 2 minutes, whatever its own length.
 - `c`, `e` and `s` freeze the period first. In the list, `s` freezes nothing. If a file's name is taken, a number is added to it.
+- With one target shown, trouble has to show in its own probes. A stop keeps the zone and the habits that it has in the whole tree, and isn't blamed if the whole tree clears it. Other paths can still rule a stop out, and whether a busy home is the cause goes by every target's probes.
+- One target's all-clear is "No trouble found on the way to" it, since rule 7 covers every target. If other paths go on past its last stop, which isn't normal, and their trouble may begin on the way to it, the headline says that instead.
+- One target's outages are those that cut it off, placed by its own probes and by those of others that went dark no later on its path. An outage at a stop on its path is told even if only other targets' sweeps caught it.
+- `t` is refused while a period is frozen. If the log is replaced meanwhile, the incident keeps its target, and all are shown once it's released.
+- `[` and `]` show a listed incident, so they return to all targets. A target that's chosen there stays chosen in ordinary periods. The row's words may name its other targets and their stops.
