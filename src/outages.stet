@@ -35,6 +35,24 @@ pub fn Outage.targets(self) -> List<Text> { Set.of(@parts.map(part => part.targe
 
 pub fn Outage.meets(self, site: Site) -> Bool { @leads.any(lead => lead.site.meets(site)) }
 
+// What there is of it on the way to one target, whose path this is. Others that went dark at the
+// same stop or sooner help to place it. They stand in if the target's own sweeps missed it.
+pub fn Outage.toward(self, target: Str, path: [Addr?]) -> Outage? {
+  own = @parts.filter(part => part.target == target)
+  on_the_way = @parts.filter(part => {
+    if own.is_empty() { return path.starts_with(part.site.path) }
+    own.any(other => other.site.path.starts_with(part.site.path))
+  })
+
+  if on_the_way.is_empty() { return none }
+  outage = as_one(on_the_way)
+  if own.is_empty() {
+    outage
+  } else {
+    Outage { ..outage, start: own[0].gap.first.start, parts: own }
+  }
+}
+
 // Heavy loss now and then takes every probe to the farthest stops. This is true if it's that
 // likely to have done so here. `loss` is at the stop that `path` leads to.
 pub fn Outage.may_be_chance(self, path: [Addr?], loss: Tally) -> Bool {

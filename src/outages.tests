@@ -1,13 +1,19 @@
 import ./explain
-import ./helpers { scripted }
+import ./helpers { latest, scripted }
 import ./search
 import ./snapshots { Period }
 
 // The outages when these sweeps follow two minutes of the usual ones. Commas separate sweeps.
-fn outages_when(usual: Str, then: Str) -> List<Text> {
+fn outages_when(usual: Str, then: Str, toward: Str? = none) -> List<Text> {
   (calm, others) = (usual.split(',').list(), then.split(',').list())
   history = scripted(150, second => others.get(second - 120) else calm[second % calm.size])
-  between(history, 0s, 1h).map(outage => {
+  found = if toward is some(name) {
+    latest(history, 1h).toward(name).outages
+  } else {
+    between(history, 0s, 1h)
+  }
+
+  found.map(outage => {
     hops = outage.sites().map(site => "{site.earliest}-{site.path.size}").join(" ")
     end = outage.parts.map(part => part.gap.last.end).max() else panic("it has a part")
     range = outage.zones()
@@ -52,6 +58,25 @@ test "a stop isn't blamed while later ones answer on another path" {
   // A silent one may be another router there, so its zone stays open.
   expect outages_when("ab*xy ab*z", "ab*** ab*z,ab*** ab*z,ab*** ab*z")
     == ["3s for 1 at 3-4, provider to beyond"]
+}
+
+test "one target has its own part of an outage, and none that's off its path" {
+  expect outages_when("abx aby", "a** aby,a** a**,a** a**,abx a**", "target1")
+    == ["3s for 1 at 2-2, provider to provider"]
+  expect outages_when("ab*xy ab*cd", "ab*** ab***,ab*** ab***,ab*** ab***", "target1")
+    == ["3s for 1 at 3-4, provider to provider"]
+  expect outages_when("abxy abz", "a*** a*z,a*** a*z,a*** a*z", "target1") == []
+}
+
+test "one target's outage keeps the zone that another path gives its stop" {
+  expect outages_when("abxy abxc", "ab** ab**,ab** ab**,ab** ab**", "target0")
+    == ["3s for 1 at 3-3, provider to beyond"]
+}
+
+test "an outage on a target's path is told even if its own sweeps missed it" {
+  expect outages_when("abx aby", "a**,a**,a**", "target1")
+    == ["3s for 1 at 2-2, provider to provider"]
+  expect outages_when("abx acy", "a**,a**,a**", "target1") == []
 }
 
 type Start = Int where 60 <= it <= 120

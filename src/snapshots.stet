@@ -114,8 +114,8 @@ pub spec fn have_same_places(a: [Stop], b: [Stop]) -> Bool {
 }
 
 // `hops` is the length of its path, and `changed` is when it took that path, if that was during the
-// period.
-pub data Target { name: Text, hops: Size, changed: Moment? }
+// period. `on_earlier_paths` is its share of the snapshot's.
+pub data Target { name: Text, hops: Size, changed: Moment?, on_earlier_paths: Tally }
 
 pub data Snapshot {
   period: Period,
@@ -130,6 +130,8 @@ pub data Snapshot {
   lapses: List<Lapse>,
   outages: List<Outage>,
   provider_is_guessed: Bool,
+  // The target that it has been narrowed to, if any. `targets` still has them all.
+  only: Text? = none,
 }
 
 // One target's path at the end of a period, and the readings at each of its hops.
@@ -162,14 +164,17 @@ pub fn Snapshot.of(history: History, period: Period) -> Snapshot {
     found.append(lapses.of(history, name, trace, from, to))
     route = trace.route_of(to - 1, history.ledger)
     route_from = max(from, route.first)
+    var set_aside = Tally {}
     for at in trace.probes[from..route_from] {
-      on_earlier_paths.add(fate_of(probes[at], Route { first: from }))
+      fate = fate_of(probes[at], Route { first: from })
+      set_aside.add(fate)
+      on_earlier_paths.add(fate)
     }
 
     began = probes[trace.probes[route.first]].sent
     leg = Leg.of(history, trace.probes[route_from..to], route, began, legs.size)
     changed = if route_from > from { history.timeline.stamp_at(began) } else { none }
-    targets.push(Target { name, hops: leg.path.size, changed })
+    targets.push(Target { name, hops: leg.path.size, changed, on_earlier_paths: set_aside })
     legs.push(leg)
   }
 
@@ -408,6 +413,39 @@ pub fn Snapshot.position_of(self, stop: Stop) -> Size? { @end_of(stop.path) }
 
 // Finds the stop that this path leads to.
 pub fn Snapshot.end_of(self, path: [Addr?]) -> Size? { @stops.find_where(own => own.path == path) }
+
+// Finds a target, unless the period has no probes toward it.
+pub fn Snapshot.target_named(self, name: Str) -> Size? {
+  @targets.find_where(target => target.name == name)
+}
+
+pub fn Stop.leads_to(self, target: Size?) -> Bool { target is some(at) and @targets.has(at) }
+
+// The same stop, with just the probes that were sent toward this target.
+pub fn Stop.counting_only(self, target: Size?) -> Stop {
+  @with_readings(@readings.filter(reading => reading.target == target))
+}
+
+// Narrows it to one target's path, probes, lapses and outages.
+pub fn Snapshot.toward(self, name: Str) -> Snapshot {
+  target = @target_named(name)
+  var stops = List<Stop>()
+  for stop in @stops {
+    if target is some(at) and stop.leads_to(at) {
+      stops.push(Stop { ..stop.counting_only(at), branch: :only, targets: [at] })
+    }
+  }
+
+  path = stops.last()?.path else []
+  Snapshot {
+    ..self,
+    stops,
+    on_earlier_paths: target.map(at => @targets[at].on_earlier_paths) else Tally {},
+    lapses: @lapses.filter(lapse => lapse.target == name),
+    outages: @outages.filter_map(outage => outage.toward(name, path)),
+    only: name,
+  }
+}
 
 // Makes slight loss count as trouble. A stop may then ignore enough probes to be blamed, though too
 // few for that to be learned as a habit, so `ignores_probes` says which others do.

@@ -32,6 +32,22 @@ test "a target can be on the way to another" {
     == ["", "target1", "target0"]
 }
 
+test "narrowed to one target, it's a single path on which no other target ends" {
+  alone = latest(scripted(10, _ => "abx ab acy")).toward("target0")
+  expect outline(alone.stops) == "1a 2b 3x" and alone.stops.all(stop => stop.branch is :only)
+  expect alone.stops.map(stop => alone.targets_at(stop).size) == [0, 0, 1]
+}
+
+test "narrowed to one target, a stop keeps the zone that another path shows it to have" {
+  expect latest(scripted(10, _ => "abxy abxc")).toward("target0").stops[2].zone == :provider
+}
+
+test "narrowed to one target, it has no other's lapses" {
+  whole = latest(scripted(60, second => if second < 30 { "abx acy" } else { "abx a*" }))
+  expect whole.toward("target0").lapses.is_empty()
+  expect whole.toward("target1").lapses == whole.lapses and whole.lapses.size == 1
+}
+
 test "a changed path starts from nothing, even at the stops that it keeps" {
   history =
     scripted(60, second => if second == 0 { "abx" } else if second < 50 { "ab*" } else { "acx" })
@@ -375,6 +391,17 @@ fn check_stop(snapshot: Snapshot, stop: Stop, expected: [Counted]) {
   expect stop.idle.counts == counts_of(expected.filter(probe => probe.load == :idle))
 }
 
+fn check_period(snapshot: Snapshot, counted: [Counted], sent: Int) {
+  by_stop = counted.group_by(probe => probe.path)
+  expect snapshot.stops.size == by_stop.size
+  for path, expected in by_stop {
+    stop = snapshot.stops.first_where(stop => stop.path == path) else panic("a stop is missing")
+    check_stop(snapshot, stop, expected)
+  }
+
+  expect snapshot.on_earlier_paths.counts.sent() == sent - counted.size
+}
+
 test "each probe is counted at its own stop, on its own path and under its own load" (
   steps: List<Step>,
   seconds: Seconds,
@@ -387,14 +414,11 @@ test "each probe is counted at its own stop, on its own path and under its own l
   for end in 1..=model.now + 1 {
     snapshot = Snapshot.of(history, Period { end: 1s * end, length: 1s * seconds })
     counted = model.counted_between(end - seconds, end)
-    by_stop = counted.group_by(probe => probe.path)
-    expect snapshot.stops.size == by_stop.size
-    for path, expected in by_stop {
-      stop = snapshot.stops.first_where(stop => stop.path == path) else panic("a stop is missing")
-      check_stop(snapshot, stop, expected)
+    sent = model.sent.filter(probe => end - seconds <= probe.second < end)
+    check_period(snapshot, counted, sent.size)
+    for target in TargetName.all {
+      own = counted.filter(probe => probe.target == target.name)
+      check_period(snapshot.toward(target.name), own, sent.count(probe => probe.target == target))
     }
-
-    in_period = model.sent.count(probe => end - seconds <= probe.second < end)
-    expect snapshot.on_earlier_paths.counts.sent() == in_period - counted.size
   }
 }
