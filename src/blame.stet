@@ -16,7 +16,7 @@ pub fn is_cleared(stops: [Stop], at: Size, symptom: Symptom) -> Bool {
   }
 
   // During an incident the later stops lose probes too, so only its past can speak for a stop.
-  if stops[at].has_habit(symptom) { return true }
+  if stops[at].has_habit(symptom) or stops[at].cleared_of.has(symptom) { return true }
   later_stops(stops, at).any(later => {
     later.total.is_normal(symptom)
       or later.direct.is_normal(symptom)

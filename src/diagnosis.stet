@@ -36,7 +36,8 @@ pub fn Finding.site(self, stops: [Stop]) -> Site {
 // loses too few of the period's probes to be trouble.
 // `unanswered` means that some target has never answered on its path, and `slight` that something
 // continues downstream but is too small to call trouble. With `partly_judged`, some targets are
-// fine and the others have had too few probes.
+// fine and the others have had too few probes. `trouble_past_it` is for a target that's shown
+// alone, and whose own probes can't rule out another path's trouble.
 pub type Verdict =
   | no_probes
   | too_few_probes
@@ -44,6 +45,7 @@ pub type Verdict =
   | lapse
   | outage
   | unanswered
+  | trouble_past_it
   | slight
   | partly_judged
   | calm
@@ -149,7 +151,7 @@ pub fn diagnose(take snapshot: Snapshot, around: [Stop] = []) -> Diagnosis {
   var findings =
     findings_of(snapshot.stops, around, :loss) + findings_of(snapshot.stops, around, :delay)
   findings.sort_by(finding => (not finding.is_confirmed, Int(finding.nearest)))
-  verdict = if findings.is_empty() { verdict_without_trouble(snapshot) } else { :trouble }
+  verdict = verdict_of(snapshot, findings)
   Diagnosis { snapshot, findings, verdict }
 }
 
@@ -267,7 +269,8 @@ fn spares_a_path(stops: [Stop], origin: Stop, symptom: Symptom) -> Bool {
   })
 }
 
-fn verdict_without_trouble(snapshot: Snapshot) -> Verdict {
+pub fn verdict_of(snapshot: Snapshot, findings: [Finding]) -> Verdict {
+  if not findings.is_empty() { return :trouble }
   if not snapshot.lapses.is_empty() { return :lapse }
   if not snapshot.outages.is_empty() { return :outage }
   if snapshot.stops.is_empty() { return :no_probes }
@@ -300,6 +303,7 @@ pub fn has_slight_trouble(stops: [Stop]) -> Bool {
 // True if probes are getting through to some target, and there's no trouble.
 pub fn Diagnosis.is_calm(self) -> Bool {
   @findings.is_empty()
+    and @verdict is not :trouble_past_it
     and @snapshot.lapses.is_empty()
     and @snapshot.outages.is_empty()
     and has_end(@snapshot, :reached)

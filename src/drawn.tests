@@ -70,7 +70,7 @@ pub fn Network.draw(edit rng: Rng) -> Network {
 // True if every target is reached by way of this router.
 pub fn Network.is_on_every_path(self, at: Size) -> Bool { @paths().all(path => path.has(at)) }
 
-fn Network.paths(self) -> List<List<Size>> {
+pub fn Network.paths(self) -> List<List<Size>> {
   var paths = List<List<Size>>()
   for at in 0..@routers.size {
     if not @routers.any(router => router.parent == at) { paths.push(@path_to(at)) }

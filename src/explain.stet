@@ -23,7 +23,9 @@ pub fn place_of(range: ZoneRange) -> Str { place(range.nearest, range.farthest) 
 
 pub fn headline(found: Diagnosis) -> Text {
   if found.ruling is some(ruling) { return ruling.headline }
+  only = found.snapshot.only
   match found.verdict {
+    :no_probes if only is some(name) => none_toward(name)
     :no_probes => "No probes were sent in this period."
     :too_few_probes => "There are too few probes in this period to judge."
     :trouble | :lapse | :outage => (
@@ -31,13 +33,20 @@ pub fn headline(found: Diagnosis) -> Text {
         + lapse_headlines(found.snapshot.lapses)
         + outage_headline(untold_outages(found).map(outage => outage.zones()))
     ).join(" ")
+    :unanswered if only is some(name) =>
+      "{name} hasn't answered. The way to it is down, or its far stops ignore probes."
     :unanswered if found.is_calm() => "No trouble found, but not every target answers."
     :unanswered => "No target has answered. The line is down, or the far stops ignore probes."
+    :trouble_past_it =>
+      "Trouble that shows on another path may begin on the way to {only else panic("it's alone")}."
     :slight => "There's slight loss or delay, too little to call trouble."
     :partly_judged => "No trouble found, but some targets have too few probes to judge."
+    :calm if only is some(name) => "No trouble found on the way to {name}."
     :calm => "No trouble found."
   }
 }
+
+fn none_toward(target: Str) -> Text { "No probes were sent toward {target} in this period." }
 
 // Returns one sentence, or none if there are no findings.
 pub fn trouble_headline(findings: [Finding]) -> List<Text> {
@@ -168,6 +177,7 @@ pub fn reasons(found: Diagnosis) -> List<Text> {
 
   if busy_and_idle(found) is some(comparison) { paragraphs.push(comparison) }
   for target in snapshot.targets {
+    if snapshot.only is some(name) and name != target.name { continue }
     changed = target.changed else continue
     paragraphs.push(
       "The path to {target.name} changed at {wording.clock(changed)}, and its numbers start then."

@@ -28,6 +28,8 @@ pub data Stop {
   // the same route.
   ignores_probes: Bool,
   is_lazy: Bool,
+  // If it counts only one target's probes, the symptoms that the whole tree clears it of.
+  cleared_of: List<Symptom> = [],
   // The targets whose paths include this stop, as positions in the snapshot's list.
   targets: List<Size>,
   // When the first and the last of those targets took their paths, which may be before the period.

@@ -25,10 +25,10 @@ const reason_rows = 4
 const graph_heading_width = 12
 
 table verdict_style(verdict: Verdict) -> Style {
-  :trouble or :lapse or :outage            => Style { color: :red, bold: true }
-  :unanswered or :slight or :partly_judged => Style { color: :yellow, bold: true }
-  :no_probes or :too_few_probes            => Style { bold: true }
-  :calm                                    => Style { color: :green, bold: true }
+  :trouble or :lapse or :outage => Style { color: :red, bold: true }
+  :unanswered or :trouble_past_it or :slight or :partly_judged => Style { color: :yellow, bold: true }
+  :no_probes or :too_few_probes => Style { bold: true }
+  :calm                         => Style { color: :green, bold: true }
 }
 
 // This runs again after every key or timer, so change the state only inside a handler, such as
