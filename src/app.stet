@@ -1,5 +1,6 @@
 // The state of the interface, and what the user can do to it. It uses no ports.
 import ./diagnosis { Diagnosis }
+import ./focus
 import ./history { History }
 import ./incidents { Incident }
 import ./search { Direction }
@@ -26,6 +27,8 @@ pub type App {
   anchor: Anchor = :live,
   // The length of an ordinary period.
   length: Duration = usual_length,
+  // The target that's chosen, or none for all. A frozen incident keeps its own.
+  target: Text? = none,
   // While this is true, `shown` is the incident.
   pub readonly is_frozen: Bool = false,
   // The log that the frozen incident came from, if the file has held another since.
@@ -119,7 +122,7 @@ pub fn App.toggle_comparison(edit self) {
 pub fn App.log_replaced(edit self, take former: History) {
   if @is_frozen and @former_history is none { @former_history = former }
   @notice = "The file holds another log now, so it's being read from the top."
-  @anchor = :live
+  (@anchor, @target) = (:live, none)
   (@survey, @selected_row) = (Survey.new(), 0)
   @update_survey()
   @refresh()
@@ -181,6 +184,15 @@ pub fn App.show_selected_row(edit self) {
   }
 }
 
+// Goes on to the next target in the log's order, or after the last one to them all.
+pub fn App.next_target(edit self) {
+  names = @history.traces.keys()
+  if names.is_empty() or @refuses_to_move() { return }
+  passed = names.find_where(name => name == @target).map(at => at + 1) else 0
+  @target = names[passed..].first()
+  @refresh()
+}
+
 pub fn App.lengthen(edit self) {
   @set_length(lengths.first_where(length => length > @length) else @length)
 }
@@ -220,15 +232,20 @@ fn App.refresh(edit self) {
   }
 
   length = @length
-  next = match @anchor {
+  whole = match @anchor {
     :live => search.look_at(@history, Period { end: search.latest_end(@history), length })
     :at(end) => search.look_at(@history, search.within(@history, Period { end, length }))
     :incident(incident) => incident.look(@history)
   }
 
+  next = narrowed(whole, @target)
   if @shown.snapshot.stops.get(@selected) is some(stop) {
     @selected = next.snapshot.position_of(stop) else 0
   }
 
   @shown = next
+}
+
+fn narrowed(take whole: Diagnosis, target: Text?) -> Diagnosis {
+  if target is some(name) { focus.on(name, whole) } else { whole }
 }

@@ -16,6 +16,8 @@ fn App.hear(edit self, line: Str) {
   @log_grew()
 }
 
+fn App.only(self) -> Text? { @shown.snapshot.only }
+
 test "a live period follows the log, and one in the past stays put" {
   var app = with_incident()
   app.hear("1970-01-01T00:10:30Z load idle")
@@ -115,16 +117,17 @@ test "a frozen period stays as it was, and catches up when it's released" {
 test "a frozen period can't be moved, and says so" {
   var app = with_incident()
   app.toggle_freeze()
-  match each(0..4) {
+  match each(0..5) {
     0 => app.step(:earlier)
     1 => app.jump_to_incident(:earlier)
     2 => app.show_selected_row()
+    3 => app.next_target()
     else => app.lengthen()
   }
 
   expect app.notice.contains("Press f")
   app.toggle_freeze()
-  expect app.is_live() and app.period().length == 2m
+  expect app.is_live() and app.period().length == 2m and app.only() is none
 }
 
 fn App.calm_end(self) -> Int? { @calm.map(calm => calm.snapshot.period.end.seconds()) }
@@ -290,4 +293,45 @@ test "the selected row stays on its incident when an earlier one turns up" {
   }
 
   expect app.survey.incidents.size == 3 and app.selected_row == 2
+}
+
+test "targets come in the order that the log first names them, even if the period lacks them" {
+  var app = App.new(History.new()), seen = List<Text?>()
+  for id, name in ["m", "z", "m", "a"] { app.hear("1970-01-01T00:{id}0:00Z sent {id} {name} 1") }
+  for _ in 0..5 {
+    app.next_target()
+    seen.push(app.only())
+  }
+
+  expect seen == ["m", "z", "a", none, "m"]
+}
+
+test "the chosen target stays as the log grows, and as the period moves or changes its length" {
+  var app = App.new(scripted(600, _ => "abx aby"))
+  app.next_target()
+  match each(0..7) {
+    0 => app.hear("1970-01-01T00:10:00Z sent 9999 another 1")
+    1 => app.step(:earlier)
+    2 => app.go_to_start()
+    3 => app.go_live()
+    4 => app.lengthen()
+    5 => app.shorten()
+    else => app.jump_to_incident(:earlier)
+  }
+
+  expect app.only() == "target0" and app.shown.snapshot.stops.size == 3
+}
+
+test "another log shows all its targets, once any frozen incident is released" {
+  var app = App.new(scripted(60, _ => "abx aby"))
+  app.next_target()
+  is_frozen = each(false, true)
+  if is_frozen { app.toggle_freeze() }
+  app.log_replaced(replace(edit app.history, scripted(30, _ => "abx aby")))
+  if is_frozen {
+    expect app.only() == "target0"
+    app.toggle_freeze()
+  }
+
+  expect app.only() is none and app.shown.snapshot.stops.size == 4
 }

@@ -4,6 +4,7 @@ import time
 import extra/term_ui as ui
 import ./app { App }
 import ./history { History }
+import ./tallies { Symptom }
 import ./view
 
 with Fs, Disk, FileInfo, FileControl = FakeDisk.new()
@@ -568,4 +569,102 @@ test "a trace of loss in the home doesn't leave the provider's slight loss unpla
   screen = screen_after(edit app, "i")
   expect screen.contains("in 1 incident.")
     and screen.contains("29 min 31 s Loss at the provider perhaps")
+}
+
+table game_address(hop: Int) -> Str {
+  4    => "192.0.2.1"
+  5    => "192.0.2.99"
+  else => address("abc"[hop - 1])
+}
+
+// Sweeps video and then game for ten minutes. Each path is written as a Sweep's is.
+fn video_and_game(paths_at: fn(Int) -> (Text, Text)) -> App {
+  start = time.parse("2027-01-07T20:00:00Z") else panic("it's a valid time")
+  var log = "{start} network provider 198.51.100.0/24\n{start} load idle\n", id = 0
+  for second in 0..600 {
+    (now, (video, game)) = (start + 1s * second, paths_at(second))
+    var replies = List<(Int, Text)>()
+    for (target, path) in [("video", video), ("game", game)] {
+      for at, letter in path.bytes {
+        id += 1
+        log.add("{now} sent {id} {target} {at + 1}\n")
+        if letter == '*' { continue }
+        ms = 3 * (at + 1) + if letter is 'A'..='Z' { 100 } else { 0 }
+        stop = if target == "game" { game_address(at + 1) } else { address(letter.lower_ascii()) }
+        replies.push((ms, "{now + 1ms * ms} reply {id} {stop} {ms}\n"))
+      }
+    }
+
+    for (_, reply) in replies.sorted() { log.add(reply) }
+  }
+
+  App.new(History.of(log))
+}
+
+fn is_fifth(second: Int) -> Bool { second >= 300 and second % 5 == 0 }
+
+// Game loses probes past the provider from 20:05:00, and video then takes the path `later`.
+fn with_lossy_game(later: Str) -> App {
+  video_and_game(second => {
+    (if second >= 300 { later } else { "abcxv" }, if is_fifth(second) { "abc**" } else { "abcxv" })
+  })
+}
+
+fn far_stops(app: App) -> List<Text> {
+  app.shown.snapshot.stops[3..].map(stop => "{stop.address() else panic("it answers")}")
+}
+
+test "t shows each target alone, and then all of them again" {
+  var app = video_and_game(_ => ("abcxv", "abcxv"))
+  first = screen_after(edit app)
+  expect first.contains("192.168.1.1 (hop 1): 240 sent") and first.contains("Whole log: 6,000 sent")
+  for (name, fourth, fifth) in [
+    ("video", "203.0.113.1", "203.0.113.50"),
+    ("game", "192.0.2.1", "192.0.2.99"),
+  ] {
+    screen = screen_after(edit app, "t")
+    expect screen.starts_with("LIVE {name}: 2 min up to 2027-01-07 20:09:59 UTC")
+    expect far_stops(app) == [fourth, fifth] and screen.contains("4 {fourth} far")
+    expect screen.contains("192.168.1.1 (hop 1): 120 sent")
+    expect screen.contains("Whole log: 6,000 sent")
+  }
+
+  expect screen_after(edit app, "t") == first
+}
+
+test "one target's loss isn't told of another" {
+  var app = with_lossy_game("abcxv")
+  expect screen_after(edit app, "t").contains("UTC No trouble found on the way to video.")
+  for at in 0..5 {
+    expect Symptom.all.all(symptom => app.shown.role(at, symptom) is :normal)
+  }
+
+  expect screen_after(edit app, "t")
+    .contains("UTC Trouble begins farther away than the provider. Loss of 19% shows at 192.0.2.1")
+}
+
+test "each of two faults is told of just its own target" {
+  var app = with_lossy_game("abcXV")
+  video = screen_after(edit app, "t")
+  expect video.contains("An extra 100 ms of delay shows at 203.0.113.1")
+  expect not video.contains("Loss of")
+  game = screen_after(edit app, "t")
+  expect game.contains("Loss of 19% shows at 192.0.2.1") and not game.contains("of delay")
+}
+
+test "loss in the home is on the way to each target" {
+  var app =
+    video_and_game(second => if is_fifth(second) { ("*****", "*****") } else { ("abcxv", "abcxv") })
+  screen = screen_after(edit app, "tt")
+  expect screen.contains("UTC Trouble begins in the home. Loss of 19% shows at 192.168.1.1")
+  expect screen.contains("192.168.1.1 (hop 1): 120 sent = 96 answered + 23 lost + 1 waiting")
+}
+
+test "a target that's no longer probed can still be chosen" {
+  var app = video_and_game(second => ("abcxv", if second < 300 { "abcxv" } else { "" }))
+  screen = screen_after(edit app, "tt")
+  expect screen.starts_with("LIVE game:")
+  expect screen.contains("No probes were sent toward game in this period.")
+  expect screen_after(edit app, "g").starts_with("PAST game:")
+  expect far_stops(app) == ["192.0.2.1", "192.0.2.99"]
 }

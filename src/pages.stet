@@ -7,6 +7,7 @@ pub const help = """
   [ ]   previous or next incident    e   read the whole explanation
   + -   longer or shorter period     s   save the explanation in a file
   g l   go to the start, or live     q   quit
+  t     show the next target alone, or after the last one, all of them
   i     list every incident. There, Enter shows one and s saves a summary
 
   ◀ BEGINS  trouble first shows here, and no later stop clears it

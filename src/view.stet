@@ -80,6 +80,7 @@ fn tree(edit app: App, report_folder: Path) {
   if ui.is_pressed(:char('-')) { app.shorten() }
   if ui.is_pressed(:char('g')) { app.go_to_start() }
   if ui.is_pressed(:char('l')) { app.go_live() }
+  if ui.is_pressed(:char('t')) { app.next_target() }
   if ui.is_pressed(:char('c')) { app.toggle_comparison() }
   if ui.is_pressed(:char('e')) { app.page = freeze_and_explain(edit app) }
   if ui.is_pressed(:char('s')) { save_report(edit app, report_folder) }
@@ -128,7 +129,7 @@ table key_hints(is_listing: Bool, is_frozen: Bool, is_comparing: Bool) -> Str {
   true | false | _    => "↑↓ select  Enter show  s save a summary  i back  ? help  q quit"
   _    | _     | true => "←→ move the calm period  c back  f release  e explain  s save  ? help  q quit"
   _    | true  | _    => "i list  f release  c compare  e explain  s save  ? help  q quit"
-  _    | false | _    => "←→ time  [] i incidents  f freeze  c compare  e explain  s save  ? help  q quit"
+  _    | false | _    => "←→ time  [] i list  t target  f freeze  c compare  e why  s save  ? help  q quit"
 }
 
 fn title(app: App) {
@@ -146,6 +147,8 @@ fn title(app: App) {
 
   subject = if app.is_listing {
     "Incidents in the whole log"
+  } else if app.shown.snapshot.only is some(name) {
+    "{name}: {explain.period(app.shown.snapshot)}"
   } else {
     explain.period(app.shown.snapshot)
   }

@@ -248,3 +248,19 @@ test "every row can be shown, compared and saved, whatever the paths and the clo
 
   expect screen_after(edit app, "]").contains("There's no later incident.")
 }
+
+test "the line of keys and the help have t, and fit on the screen" {
+  var app = forked()
+  keys = "{screen_after(edit app, "").lines().last() else ""}"
+  expect keys.contains("t target") and keys.ends_with("q quit")
+  help = screen_after(edit app, "?")
+  expect help.contains("t     show the next target alone") and help.contains("above the best")
+}
+
+test "t does nothing in the list, or with no targets" {
+  var app = forked(), empty = App.new(History.new())
+  before = screen_after(edit app, "t")
+  expect screen_after(edit app, "i") == screen_after(edit app, "t")
+  expect screen_after(edit app, "i") == before
+  expect screen_after(edit empty, each("", "f")) == screen_after(edit empty, "t")
+}
