@@ -4,7 +4,7 @@ import ./focus
 import ./history { History }
 import ./incidents { Incident }
 import ./search { Direction }
-import ./snapshots { Period }
+import ./snapshots { Period, Snapshot }
 import ./survey { Survey }
 
 const lengths = [1m, 2m, 5m, 15m, 1h]
@@ -104,9 +104,15 @@ pub fn App.toggle_freeze(edit self) {
 // Freezes the shown period, and looks for a calm one unless it has one already.
 pub fn App.freeze_with_calm(edit self) {
   @is_frozen = true
-  if @calm is none {
-    @calm = search.calm_period(@shown_history(), @shown.snapshot, @calm_length())
-  }
+  if @calm is none { @calm = @find_calm() }
+}
+
+// It's the same period whether one target is shown or all.
+fn App.find_calm(self) -> Diagnosis? {
+  history = @shown_history()
+  name =
+    @shown.snapshot.only else return search.calm_period(history, @shown.snapshot, @calm_length())
+  focus.on(name, try search.calm_period(history, Snapshot.of(history, @period()), @calm_length()))
 }
 
 // An incident's span may be too short to be judged calm, or too long for any calm to be found.
@@ -141,7 +147,7 @@ pub fn App.step(edit self, direction: Direction) {
   from = if @calm is some(calm) { calm.snapshot.period } else { @period() }
   if search.step_around(@shown_history(), from, @period(), @calm_length(), direction)
       is some(period) {
-    @calm = search.look_at(@shown_history(), period)
+    @calm = narrowed(search.look_at(@shown_history(), period), @shown.snapshot.only)
   } else {
     @notice = "The log has no {direction.name} period to compare with."
   }

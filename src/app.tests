@@ -335,3 +335,19 @@ test "another log shows all its targets, once any frozen incident is released" {
 
   expect app.only() is none and app.shown.snapshot.stops.size == 4
 }
+
+test "one target is compared with the same calm period as all, on just its own probes" {
+  var app =
+    App.new(scripted(600, second => if second is 300..=479 { "abx ab*" } else { "abx aby" }))
+  var all = copy app
+  app.next_target()
+  app.toggle_comparison()
+  all.toggle_comparison()
+  expect app.calm_end() == 299
+  for direction in [Direction.later, :earlier, :earlier] {
+    expect app.calm_end() == all.calm_end() and app.calm?.verdict == :calm
+    expect app.calm?.snapshot.stops.map(stop => stop.total.counts.sent()) == [120, 120, 120]
+    app.step(direction)
+    all.step(direction)
+  }
+}

@@ -668,3 +668,15 @@ test "a target that's no longer probed can still be chosen" {
   expect screen_after(edit app, "g").starts_with("PAST game:")
   expect far_stops(app) == ["192.0.2.1", "192.0.2.99"]
 }
+
+test "s saves an explanation of just the target that's shown" {
+  var app = with_lossy_game("abcXV")
+  expect screen_after(edit app, "tts").contains("Saved incident-2027-01-07-200959.txt.")
+  saved = Fs.files["incident-2027-01-07-200959.txt"].utf8_lossy()
+  expect saved.lines()[0]
+    == "Connection report toward game, for the 2 min up to 2027-01-07 20:09:59 UTC"
+  expect saved.contains("600 sent = 552 answered + 46 lost + 2 waiting")
+  expect saved.lines().last_items(6).map(line => "{line.words().first() else ""}")
+    == ["Hop", "1", "2", "3", "4", "5"]
+  expect not saved.contains("203.0.113.1") and not saved.contains("video")
+}

@@ -6,7 +6,7 @@ import unicode/wrapping
 import ./diagnosis { Diagnosis }
 import ./explain
 import ./ledger { Counts }
-import ./snapshots { Snapshot, Stop }
+import ./snapshots { Snapshot }
 import ./tallies { Symptom }
 import ./tree_view
 import ./wording
@@ -23,10 +23,9 @@ table zone_name(zone: Zone) -> Str {
 // `log_damage` says what in the log couldn't be used.
 pub fn write(incident: Diagnosis, calm: Diagnosis?, log_damage: Text?) -> Text {
   snapshot = incident.snapshot
-  var paragraphs: List<Text> = [
-    "Connection report for the {explain.period(snapshot)}",
-    explain.headline(incident),
-  ]
+  toward = snapshot.only.map(name => " toward {name},") else ""
+  title = "Connection report{toward} for the {explain.period(snapshot)}"
+  var paragraphs: List<Text> = [explain.headline(incident)]
   paragraphs.append(explain.reasons(incident))
   paragraphs.append(Symptom.all.filter_map(symptom => harmless_stops(incident, symptom)))
   paragraphs.push(
@@ -42,7 +41,7 @@ pub fn write(incident: Diagnosis, calm: Diagnosis?, log_damage: Text?) -> Text {
   }
 
   prose = paragraphs.map(paragraph => wrapped(paragraph))
-  "{prose.join("\n\n")}\n\n{stop_table(snapshot, calm)}"
+  "{title}\n\n{prose.join("\n\n")}\n\n{stop_table(snapshot, calm)}"
 }
 
 pub fn wrapped(paragraph: Str) -> Text {
@@ -54,7 +53,7 @@ fn harmless_stops(found: Diagnosis, symptom: Symptom) -> Text? {
   var names = List<Text>()
   for at, stop in found.snapshot.stops {
     if found.role(at, symptom) is not :harmless { continue }
-    if symptom is :loss and may_have_been_cut_off(found.snapshot, stop) { continue }
+    if symptom is :loss and found.snapshot.may_have_cut_off(stop) { continue }
     names.push(explain.located(stop))
   }
 
@@ -66,15 +65,6 @@ fn harmless_stops(found: Diagnosis, symptom: Symptom) -> Text? {
 
   "Some stops {habit} but pass traffic on, as later stops show. That alone isn't a fault, and it's"
     + " seen at {wording.listed(names)}."
-}
-
-// Later stops don't show a stop's loss to be harmless if they went unprobed at the time.
-fn may_have_been_cut_off(snapshot: Snapshot, stop: Stop) -> Bool {
-  not stop.ignores_probes and snapshot.lapses.any(lapse => {
-    lapse.cause is :unprobed(_)
-      and stop.hop() > lapse.path.size
-      and stop.targets.any(at => snapshot.targets[at].name == lapse.target)
-  })
 }
 
 fn probe_totals(snapshot: Snapshot) -> Text {

@@ -28,8 +28,10 @@ pub data Stop {
   // the same route.
   ignores_probes: Bool,
   is_lazy: Bool,
-  // If it counts only one target's probes, the symptoms that the whole tree clears it of.
+  // If it counts only one target's probes, the symptoms that the whole tree clears it of, and
+  // whether a lapse in that tree may have cut it off.
   cleared_of: List<Symptom> = [],
+  may_be_cut_off: Bool = false,
   // The targets whose paths include this stop, as positions in the snapshot's list.
   targets: List<Size>,
   // When the first and the last of those targets took their paths, which may be before the period.
@@ -416,6 +418,16 @@ pub fn Snapshot.position_of(self, stop: Stop) -> Size? { @end_of(stop.path) }
 // Finds the stop that this path leads to.
 pub fn Snapshot.end_of(self, path: [Addr?]) -> Size? { @stops.find_where(own => own.path == path) }
 
+// Later stops don't show a stop's loss to be harmless if they went unprobed at the time.
+pub fn Snapshot.may_have_cut_off(self, stop: Stop) -> Bool {
+  if stop.may_be_cut_off { return true }
+  not stop.ignores_probes and @lapses.any(lapse => {
+    lapse.cause is :unprobed(_)
+      and stop.hop() > lapse.path.size
+      and stop.targets.any(at => @targets[at].name == lapse.target)
+  })
+}
+
 // Finds a target, unless the period has no probes toward it.
 pub fn Snapshot.target_named(self, name: Str) -> Size? {
   @targets.find_where(target => target.name == name)
@@ -434,7 +446,12 @@ pub fn Snapshot.toward(self, name: Str) -> Snapshot {
   var stops = List<Stop>()
   for stop in @stops {
     if target is some(at) and stop.leads_to(at) {
-      stops.push(Stop { ..stop.counting_only(at), branch: :only, targets: [at] })
+      stops.push(Stop {
+        ..stop.counting_only(at),
+        branch: :only,
+        targets: [at],
+        may_be_cut_off: @may_have_cut_off(stop),
+      })
     }
   }
 

@@ -133,9 +133,10 @@ test "? shows the help, and e the explanation that s would save" {
 }
 
 // Five minutes and a bad line. The provider's line is down for the last two.
-fn frozen_outage() -> App {
+fn frozen_outage(is_alone: Bool = false) -> App {
   var app = App.new(scripted(300, second => if second < 180 { "abx" } else { "a**" }))
   app.history.add_line("nonsense")
+  if is_alone { app.next_target() }
   app.toggle_freeze()
   app
 }
@@ -161,7 +162,8 @@ table Move | keys: Str {
 }
 
 test "other logs never change what's said of a frozen incident" (moves: List<Move>, seconds: u8) {
-  var undisturbed = frozen_outage(), app = frozen_outage()
+  is_alone = each(false, true)
+  var undisturbed = frozen_outage(is_alone), app = frozen_outage(is_alone)
   for move in moves.first_items(8) {
     if move is :rotate { replace_log(edit app, scripted(seconds, _ => "abx")) }
     _ = screen_after(edit undisturbed, move.keys)
@@ -173,6 +175,7 @@ test "other logs never change what's said of a frozen incident" (moves: List<Mov
   // Once it's released, the next incident comes from the log that's there now.
   app.toggle_freeze()
   var fresh = App.new(app.history)
+  if is_alone and not moves.first_items(8).has(:rotate) { fresh.next_target() }
   expect freeze_and_explain(edit app) == freeze_and_explain(edit fresh)
 }
 
@@ -263,4 +266,18 @@ test "t does nothing in the list, or with no targets" {
   expect screen_after(edit app, "i") == screen_after(edit app, "t")
   expect screen_after(edit app, "i") == before
   expect screen_after(edit empty, each("", "f")) == screen_after(edit empty, "t")
+}
+
+test "the explanation's first line names the target, however long that is" {
+  name = "x".repeat(100)
+  var app = App.new(History.of("2027-01-07T20:00:00Z sent 1 {name} 1"))
+  app.next_target()
+  expect freeze_and_explain(edit app).lines()[0].contains(name)
+}
+
+test "one target's explanation doesn't call loss harmless because another went unprobed past it" {
+  var app = App.new(scripted(120, second => if second < 60 { "abc abxyz" } else { "a** a***" }))
+  app.next_target()
+  expect app.shown.role(1, :loss) == :harmless
+  expect not freeze_and_explain(edit app).contains("ignore test messages")
 }
