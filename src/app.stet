@@ -183,19 +183,21 @@ fn App.next_row(self, direction: Direction) -> Size? {
 pub fn App.show_selected_row(edit self) {
   if @refuses_to_move() { return }
   @anchor = :incident(@survey.incidents.get(@selected_row) else return)
-  @is_listing = false
+  (@is_listing, @target) = (false, none)
   @refresh()
   if @shown.ruling is some(ruling) {
     @selected = @shown.snapshot.end_of(ruling.sites[0].path) else 0
   }
 }
 
-// Goes on to the next target in the log's order, or after the last one to them all.
+// Goes on to the next target in the log's order, or after the last one to them all. A listed
+// incident has only its row's.
 pub fn App.next_target(edit self) {
   names = @history.traces.keys()
   if names.is_empty() or @refuses_to_move() { return }
   passed = names.find_where(name => name == @target).map(at => at + 1) else 0
-  @target = names[passed..].first()
+  offered = if @anchor is :incident(incident) { incident.targets } else { names }
+  @target = names[passed..].first_where(name => offered.has(name))
   @refresh()
 }
 

@@ -680,3 +680,42 @@ test "s saves an explanation of just the target that's shown" {
     == ["Hop", "1", "2", "3", "4", "5"]
   expect not saved.contains("203.0.113.1") and not saved.contains("video")
 }
+
+test "the list covers every target, and in a row t goes through just that row's" {
+  var app = with_lossy_game("abcXV"), all = with_lossy_game("abcXV")
+  list = screen_after(edit app, "tti")
+  expect list.contains("in 2 incidents.") and list == screen_after(edit all, "i")
+  app.selected_row =
+    app.survey.incidents.find_where(row => row.ruling.kind is :delay) else panic("it's listed")
+  row = screen_after(edit app, "\r")
+  expect app.shown.snapshot.stops.size == 7
+  ruling = copy app.shown.ruling else panic("a row is shown")
+
+  video = screen_after(edit app, "t")
+  expect video.starts_with("INCIDENT video:") and far_stops(app) == ["203.0.113.1", "203.0.113.50"]
+  expect video.contains("UTC {ruling.headline} {ruling.reasons.join(" ")} Hop Stop")
+  expect app.shown.role(3, :delay) == :origin
+  expect screen_after(edit app, "t") == row
+}
+
+test "[ returns to all targets, and a row's target stays chosen in ordinary periods" {
+  var app = with_short_outages(true)
+  expect screen_after(edit app, "t[").starts_with("INCIDENT 45 s")
+  expect screen_after(edit app, "tt").starts_with("INCIDENT game: 45 s")
+  expect screen_after(edit app, "l").starts_with("LIVE game: 2 min")
+}
+
+test "the list's summary is the same whichever target is chosen" {
+  var app = with_lossy_game("abcXV")
+  _ = screen_after(edit app, "isitis")
+  expect Fs.files["summary-2027-01-07-200959.txt"] == Fs.files["summary-2027-01-07-200959-2.txt"]
+}
+
+test "a row says so if one of its targets has no probes in its span" {
+  var app = video_and_game(second => {
+    (if second is 310..=399 { "ABCXV" } else { "abcxv" }, if second < 305 { "a" } else { "" })
+  })
+
+  expect screen_after(edit app, "[tt")
+    .contains("UTC Trouble begins in the home. No probes were sent toward game in this period.")
+}

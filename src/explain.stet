@@ -168,6 +168,11 @@ pub fn reasons(found: Diagnosis) -> List<Text> {
       + Set.of(untold.map(outage => describe_outage(outage))).keys()
   }
 
+  // A row's headline stays, so this has to be said here.
+  if found.ruling is not none and snapshot.stops.is_empty() and snapshot.only is some(name) {
+    paragraphs.insert(0, none_toward(name))
+  }
+
   is_outside = found.findings.any(finding => finding.farthest is not :home)
     or untold.any(outage => outage.zones().farthest is not :home)
     or snapshot.lapses.any(

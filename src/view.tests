@@ -281,3 +281,56 @@ test "one target's explanation doesn't call loss harmless because another went u
   expect app.shown.role(1, :loss) == :harmless
   expect not freeze_and_explain(edit app).contains("ignore test messages")
 }
+
+// Three targets, whose paths break, slow down, change, loop and go unprobed at random.
+fn unruly(edit rng: random.Rng) -> History {
+  choices = ["abcx", "abcx", "abcy", "ab", "a***", "ab**", "aBCX", "abcY", "adcx", "abcb", "a*"]
+  var seconds = List<Text>()
+  for _ in 0..8 {
+    paths = List.filled_by(1 + rng.below(3), _ => "{choices[rng.below(choices.size)]}")
+    seconds.grow_by(1 + rng.below(50), paths.join(" "))
+  }
+
+  scripted(seconds.size, second => seconds[second])
+}
+
+test "every target of every row can be shown, compared and explained, and leaves no trace" {
+  set_time_limit(120s)
+  var rng = random.new(each(0..40))
+  var app = App.new(unruly(edit rng))
+  _ = screen_after(edit app, "gii")
+  for row in copy app.survey.incidents {
+    _ = screen_after(edit app, "]")
+    whole = app.shown
+    for target in row.targets {
+      expect screen_after(edit app, "t").starts_with(" INCIDENT  {target}: ")
+      expect app.shown.ruling == row.ruling
+      expect screen_after(edit app, "cee").starts_with(" FROZEN  {target}: ")
+      app.toggle_freeze()
+    }
+
+    _ = screen_after(edit app, "t")
+    expect app.shown == whole
+  }
+}
+
+test "every target of every period can be explained, and has no all-clear if it wasn't reached" {
+  set_time_limit(120s)
+  var rng = random.new(each(0..40))
+  var app = App.new(unruly(edit rng))
+  app.shorten()
+  for _ in 0..12 {
+    whole = app.shown
+    for target in app.history.traces.keys() {
+      _ = screen_after(edit app, "t")
+      is_cut_off = whole.snapshot.lapses.any(lapse => lapse.target == target)
+        or whole.snapshot.outages.any(outage => outage.targets().has(target))
+      report = reports.write(app.shown, none, none)
+      expect not (is_cut_off and report.contains("No trouble found"))
+    }
+
+    _ = screen_after(edit app, "t")
+    expect app.shown == whole
+    app.step(:earlier)
+  }
+}
