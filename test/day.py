@@ -52,7 +52,7 @@ try:
     with open("day.log", "a") as log:
         log.write("2027-01-08T00:00:07Z load idle\n")
     wait_for(keyboard, "00:00:07")
-    os.write(keyboard, b"si" + b"[" * 24 + b"sq")
+    os.write(keyboard, b"si" + b"[" * 24 + b"s" + b"fttsq")
     try:
         while os.read(keyboard, 1 << 16):
             pass
@@ -67,6 +67,11 @@ with open("incident-2027-01-07-010159.txt") as file:
 assert "There was an outage at the provider." in report, report
 assert "from 198.51.100.1 (hop 2) on" in report, report
 assert "2,160 sent = 360 answered + 1,800 lost" in report, report
+
+with open("incident-2027-01-07-010159-2.txt") as file:
+    report = " ".join(file.read().split())
+assert report.startswith("Connection report toward target1,"), report
+assert "720 sent = 120 answered + 600 lost" in report, report
 
 with open("summary-2027-01-08-000007.txt") as file:
     summary = file.read()
