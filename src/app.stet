@@ -4,7 +4,7 @@ import ./focus
 import ./history { History }
 import ./incidents { Incident }
 import ./search { Direction }
-import ./snapshots { Period, Snapshot }
+import ./snapshots { Period, Snapshot, is_tree, zones_lead_outward }
 import ./survey { Survey }
 
 const lengths = [1m, 2m, 5m, 15m, 1h]
@@ -255,5 +255,7 @@ fn App.refresh(edit self) {
 }
 
 fn narrowed(take whole: Diagnosis, target: Text?) -> Diagnosis {
+  proved require is_tree(whole.snapshot.stops) and zones_lead_outward(whole.snapshot.stops)
+
   if target is some(name) { focus.on(name, whole) } else { whole }
 }

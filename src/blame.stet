@@ -44,6 +44,8 @@ pub fn origins(stops: [Stop], symptom: Symptom) -> List<Size> {
     }
   }
 
+  claim every at in result { not stops[at].cleared_of.has(symptom) }
+
   // Trouble that continues is never passed over.
   claim every at in 0..stops.size {
     if passes_trouble_on(stops, at, symptom) { not result.is_empty() }

@@ -59,7 +59,7 @@ pub data Diagnosis {
   ruling: Ruling? = none,
 }
 
-spec fn answers_normally(stop: Stop) -> Bool {
+pub spec fn answers_normally(stop: Stop) -> Bool {
   stop.total.counts.answered > 0 and stop.total.counts.lost * 49 <= stop.total.counts.answered
 }
 
@@ -113,6 +113,10 @@ pub fn diagnose(take snapshot: Snapshot, around: [Stop] = []) -> Diagnosis {
         not answers_normally(later)
       }
     }
+  }
+
+  claim every finding in result.findings {
+    not result.snapshot.stops[finding.origin].cleared_of.has(finding.symptom)
   }
 
   // Nor is a stop that ignores probes so much as a suspect then.

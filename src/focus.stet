@@ -3,14 +3,26 @@
 // Trouble has to show in its own probes. But one path can't show that a shared stop only ignores
 // probes, or that a busy home spares other paths, so the rest of the tree stays on as a witness.
 import ./blame
-import ./diagnosis { Diagnosis, Finding, diagnose }
-import ./snapshots { Snapshot, Stop }
+import ./diagnosis { Diagnosis, Finding, answers_normally, diagnose }
+import ./snapshots { Snapshot, Stop, goes_through, is_tree, zones_lead_outward }
 import ./tallies { Symptom }
 
 // Takes the diagnosis of every target. A listed incident keeps its row's verdict.
 pub fn on(name: Str, whole: Diagnosis) -> Diagnosis {
+  proved require is_tree(whole.snapshot.stops) and zones_lead_outward(whole.snapshot.stops)
+
+  // No probe that was sent toward another target is in any stop's counts.
+  claim result.snapshot.counts_only(name)
+
+  // A target that probes didn't get to, or that an outage cut off, gets no all-clear.
+  claim if whole.snapshot.lapses.any(lapse => lapse.target == name)
+      or whole.snapshot.outages.any(outage => outage.parts.any(part => part.target == name)) {
+    not result.is_calm()
+      and (whole.ruling is not none or result.verdict is :trouble | :lapse | :outage)
+  }
+
   target = whole.snapshot.target_named(name)
-  var tree = diagnose(recounted(whole.snapshot, target), whole.snapshot.stops)
+  var tree = judged_in_tree(whole.snapshot, target)
   if whole.ruling is some(ruling) { tree = ruling.apply_to(tree) }
 
   stops = tree.snapshot.stops
@@ -31,8 +43,40 @@ pub fn on(name: Str, whole: Diagnosis) -> Diagnosis {
   Diagnosis { snapshot, findings, verdict, ruling: tree.ruling }
 }
 
+// The whole tree's findings, when the stops on the target's path count only its probes.
+fn judged_in_tree(whole: Snapshot, target: Size?) -> Diagnosis {
+  proved require is_tree(whole.stops) and zones_lead_outward(whole.stops)
+
+  claim result.ruling is none
+  claim identical(result.snapshot, Snapshot { ..whole, stops: result.snapshot.stops })
+
+  // A stop on that path isn't blamed for loss if a later one answers normally, toward any target.
+  claim every finding in result.findings {
+    origin = whole.stops[finding.origin]
+    every later in whole.stops {
+      if finding.symptom is :loss and origin.leads_to(target) and goes_through(later, origin) {
+        not answers_normally(later)
+      }
+    }
+  }
+
+  diagnose(recounted(whole, target), whole.stops)
+}
+
 // The same tree, in which the stops on the target's path count only its probes.
 fn recounted(whole: Snapshot, target: Size?) -> Snapshot {
+  claim snapshots.have_same_places(result.stops, whole.stops)
+  claim identical(result, Snapshot { ..whole, stops: result.stops })
+  claim every at, stop in whole.stops {
+    every later in 0..whole.stops.size {
+      if stop.leads_to(target)
+          and snapshots.is_beyond(whole.stops, later, at)
+          and whole.stops[later].total.is_normal(:loss) {
+        result.stops[at].cleared_of.has(:loss)
+      }
+    }
+  }
+
   var tree = Snapshot {
     ..whole,
     stops: whole.stops.map(stop => if stop.leads_to(target) {
@@ -44,9 +88,11 @@ fn recounted(whole: Snapshot, target: Size?) -> Snapshot {
 
   for at, stop in whole.stops {
     if not stop.leads_to(target) { continue }
-    tree.stops[at].cleared_of = Symptom.all.filter(symptom => {
-      blame.is_cleared(whole.stops, at, symptom) or blame.is_cleared(tree.stops, at, symptom)
-    })
+    for symptom in Symptom.all {
+      if blame.is_cleared(whole.stops, at, symptom) or blame.is_cleared(tree.stops, at, symptom) {
+        tree.stops[at].cleared_of.push(symptom)
+      }
+    }
   }
 
   tree

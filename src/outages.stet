@@ -38,6 +38,8 @@ pub fn Outage.meets(self, site: Site) -> Bool { @leads.any(lead => lead.site.mee
 // What there is of it on the way to one target, whose path this is. Others that went dark at the
 // same stop or sooner help to place it. They stand in if the target's own sweeps missed it.
 pub fn Outage.toward(self, target: Str, path: [Addr?]) -> Outage? {
+  claim if @parts.any(part => part.target == target) { result is not none }
+
   own = @parts.filter(part => part.target == target)
   on_the_way = @parts.filter(part => {
     if own.is_empty() { return path.starts_with(part.site.path) }

@@ -440,8 +440,36 @@ pub fn Stop.counting_only(self, target: Size?) -> Stop {
   @with_readings(@readings.filter(reading => reading.target == target))
 }
 
+// True if every stop counts its own readings, and all of those were sent toward this target.
+pub spec fn Snapshot.counts_only(self, name: Str) -> Bool {
+  every stop in @stops {
+    stop.counts_its_readings() and every reading in stop.readings {
+      @targets.get(reading.target) is some(target) and target.name == name
+    }
+  }
+}
+
 // Narrows it to one target's path, probes, lapses and outages.
 pub fn Snapshot.toward(self, name: Str) -> Snapshot {
+  claim result.counts_only(name) and result.only == name
+
+  // It loses none of that target's stops, probes or lapses, and no outage that cut it off.
+  claim result.stops.size == @stops.count(stop => stop.leads_to(@target_named(name)))
+  claim every own in result.stops {
+    any stop in @stops {
+      own.path == stop.path
+        and own.readings == stop.readings.filter(reading => reading.target == @target_named(name))
+    }
+  }
+
+  claim every lapse in @lapses {
+    if lapse.target == name { not result.lapses.is_empty() }
+  }
+
+  claim every outage in @outages {
+    if outage.parts.any(part => part.target == name) { not result.outages.is_empty() }
+  }
+
   target = @target_named(name)
   var stops = List<Stop>()
   for stop in @stops {
