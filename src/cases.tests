@@ -577,11 +577,11 @@ table game_address(hop: Int) -> Str {
   else => address("abc"[hop - 1])
 }
 
-// Sweeps video and then game for ten minutes. Each path is written as a Sweep's is.
-fn video_and_game(paths_at: fn(Int) -> (Text, Text)) -> App {
+// Sweeps video and then game once a second. Each path is written as a Sweep's is.
+fn video_and_game(paths_at: fn(Int) -> (Text, Text), seconds: Int = 600) -> App {
   start = time.parse("2027-01-07T20:00:00Z") else panic("it's a valid time")
   var log = "{start} network provider 198.51.100.0/24\n{start} load idle\n", id = 0
-  for second in 0..600 {
+  for second in 0..seconds {
     (now, (video, game)) = (start + 1s * second, paths_at(second))
     var replies = List<(Int, Text)>()
     for (target, path) in [("video", video), ("game", game)] {
@@ -718,4 +718,43 @@ test "a row says so if one of its targets has no probes in its span" {
 
   expect screen_after(edit app, "[tt")
     .contains("UTC Trouble begins in the home. No probes were sent toward game in this period.")
+}
+
+// The list's screen, and the summary that's saved from it.
+fn list_and_summary(edit app: App) -> List<Text> {
+  list = screen_after(edit app, "is")
+  [list, Fs.files.values()[0].utf8_lossy().words().list().join(" ")]
+}
+
+const not_all_judged = "No incidents were found, but not everything could be judged."
+
+test "a prober that's too slow to show heavy loss gets no all-clear" {
+  var app = video_and_game(seconds: 3600, paths_at: second => match second {
+    _ if second % 10 != 0 => ("", "")
+    1200..=2390 => (if second % 30 == 0 { "a****" } else { "aBCXV" }, "")
+    else => ("abcxv", "")
+  })
+
+  for text in list_and_summary(edit app) {
+    expect text.contains("UTC. {not_all_judged} video couldn't be judged for 59 min 51 s.")
+  }
+}
+
+test "a target that never answers, or is no longer probed, couldn't be judged" {
+  (video, game, told) = each(
+    ("a****", "", "video couldn't be judged for 10 min."),
+    ("abcxv", "abcxv", "game couldn't be judged for 7 min 30 s."),
+  )
+  var app = video_and_game(second => (video, if second < 60 { game } else { "" }))
+  for text in list_and_summary(edit app) {
+    expect text.contains("UTC. {not_all_judged} {told}") and text.count("couldn't") == 1
+  }
+}
+
+test "a healthy log that's judged throughout has no incidents" {
+  var app = video_and_game(_ => ("abcxv", "abcxv"))
+  for text in list_and_summary(edit app) {
+    expect text.contains("UTC. There are no incidents in the 10 min.")
+    expect not text.contains("judged")
+  }
 }
