@@ -17,8 +17,9 @@ pub fn simulated(phases: [(Duration, Conditions)], seed: Int = 1) -> History {
 }
 
 // Probes each path once a second. `paths` gives them for each second, with spaces between. In one,
-// each letter is a stop that answers and * is one that doesn't. A capital answers 100 ms late. The
-// stop a is in the home, b to m are the provider's, and the rest are farther away.
+// each letter is a stop that answers, * is one that doesn't, and - is sent no probe. A capital
+// answers 100 ms late. The stop a is in the home, b to m are the provider's, and the rest are
+// farther away.
 pub fn scripted(seconds: Int, paths: fn(Int) -> Text) -> History {
   var log = "1970-01-01T00:00:00Z network provider 198.51.100.0/24\n", id = 0
   for second in 0..seconds {
@@ -26,6 +27,7 @@ pub fn scripted(seconds: Int, paths: fn(Int) -> Text) -> History {
     now = paths(second)
     for target, path in now.words().list() {
       for at, letter in path.bytes {
+        if letter == '-' { continue }
         id += 1
         log.add("{stamp} sent {id} target{target} {at + 1}\n")
         if letter == '*' { continue }

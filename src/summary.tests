@@ -67,3 +67,65 @@ test "a row names every target" {
     scripted(60, second => if 9 <= second < 13 { "a** ".repeat(4) } else { "abw abx aby abz" })
   expect summary_of(history).contains("toward target0, target1, target2 and target3.")
 }
+
+// For a spell, a target is swept this many seconds apart, or not at all.
+type Interval = Int where 1 <= it <= 9
+type SpellSeconds = Int where 1 <= it <= 200
+data Spell { interval: Interval?, seconds: SpellSeconds, is_dark: Bool }
+type Spells = List<Spell> where it.size <= 4
+
+// The sweep in each second, as `scripted` takes it.
+fn sweeps_in(spells: [Spell], path: Str) -> List<Text> {
+  spells.flat_map(spell => List.filled_by(spell.seconds, second => {
+    is_swept = spell.interval is some(interval) and second % interval == 0
+    if not is_swept { "-" } else if spell.is_dark { "a**" } else { "{path}" }
+  }))
+}
+
+// A slow model, which goes by the words of the rule. The log ends in the second `last`.
+fn unjudged_seconds(sweeps: [Text], rows: [Span], last: Int) -> Int {
+  var is_judged =
+    List.filled_by(last + 1, second => rows.any(row => row.first <= second <= row.last))
+  has_answered = sweeps.any(sweep => sweep.starts_with("ab"))
+  for end in 1..=last + 1 {
+    if end % 30 != 0 and end <= last { continue }
+    start = max(end - 120, 0)
+    probes = sweeps.first_items(end)[min(start, sweeps.size)..].count(sweep => sweep != "-")
+    if not has_answered or probes < 20 { continue }
+    for second in start..end { is_judged[second] = true }
+  }
+
+  is_judged.count(judged => not judged)
+}
+
+test "a summary gives each target's unjudged time, and an all-clear only if there's none" (
+  first: Spells,
+  second: Spells,
+) {
+  targets = [sweeps_in(first, "abx"), sweeps_in(second, "aby")]
+  seconds = max(targets[0].size, targets[1].size)
+  var history =
+    scripted(seconds, at => targets.map(sweeps => "{sweeps.get(at) else "-"}").join(" "))
+
+  // This leaves no probe waiting.
+  last = seconds + 5
+  history.add_line("{Moment.from_seconds(last)} load idle")
+
+  rows = Survey.of(history).incidents
+  var expected = List<Text>()
+  for name, _ in history.traces {
+    own = rows.filter(row => row.targets.has(name)).map(row => row.span)
+    unjudged = unjudged_seconds(targets[if name == "target0" { 0 } else { 1 }], own, last)
+    if unjudged > 0 {
+      expected.push("{name} couldn't be judged for {wording.minutes(1s * unjudged)}.")
+    }
+  }
+
+  text = summary_of(history)
+  above_rows = text.cut_text("\n1. ").0
+  expect above_rows.lines().filter(line => line.contains("couldn't")).join("\n")
+    == expected.join("\n")
+  is_judged = expected.is_empty() and not history.traces.is_empty()
+  expect text.contains("There are no incidents") == (rows.is_empty() and is_judged)
+  expect text.contains("not everything could be judged") == (rows.is_empty() and not is_judged)
+}
