@@ -1,8 +1,7 @@
 # Notes
 
 ## Open questions
-- **Should `t` work on a frozen period?** Each press is meant to go on to the next target, but that would change a frozen incident's numbers and verdict, against rule 5. We refuse it, as we do `+` and `←`. So after `c`, `e` or `s`, it takes `f` and then `t` to see the next target.
-- **With one target shown, must the calm period be calm for the others too?** We take "chosen as it is today" to mean the very period that's chosen with all targets shown. So if another target is never calm, there's none, though `←` and `→` can pick any period. The alternative is the nearest period that's calm for that target alone.
+None.
 
 ## Rules that must always hold
 1. Every probe is counted exactly once, as answered, lost or still waiting.
@@ -17,6 +16,7 @@
 10. Rules 2 and 4 hold for every row of the list.
 11. With one target shown, no probe sent toward another is in any stop's numbers. Rules 2 and 4 still hold, so the others' probes still count as evidence.
 12. With all targets shown, no verdict, number or saved file depends on which were shown before.
+13. "There are no incidents" is said only if every target was judged for the whole log.
 
 ## Other rules
 - Time is the log's own, in UTC. If the log stops, its last probes stay waiting.
@@ -64,11 +64,14 @@
 - A stop's steady loss is measured on the log's whole 2-minute blocks, from 15 minutes before what's judged to 15 minutes after, without outages. The best third of them count, and each next best that isn't clearly worse than those so far. If the stop is silent, is known to ignore probes and loses 5% or more, or is clearly worse than a later one, the nearest later stop that's none of those stands in, but not the blamed stop or one past it.
 - A period's loss is put down to steady loss in the same way, or else to its own stop's, if that's under 5% and could have given it. If two stops have steady loss, it's put down to the later one if that one's is clearly worse, and the period lost at least that much. Such a period is only part of a row that may begin at that stop. If it overlaps a fault that may begin at one of its stops but rules that one out, it's left out, and otherwise it has a row of its own. An outage that rules that stop out isn't part of the row.
 - An incident runs from the first sweep that shows it to the last. For loss or delay, that's a probe in its periods that's lost, or 30 ms late, at the blamed stop. Its length includes both end seconds. It's perhaps continuing if it ends in the log's last 30 seconds.
+- A period judges a target if the last stop of the path that it ends with has answered at some time, and has 20 answered or lost probes in the period. That covers every second that begins in the period. A log with no probes counts as not judged.
+- If over 3 targets have unjudged time, the list has one line for them all, with the longest time.
 - From an ordinary period, `[` goes to the last incident that began before its end, and `]` to the first that began at or after its start. Nothing is later than the live end.
 - An incident that's shown keeps up with its row until it's frozen. It's compared with a calm period of 2 minutes, whatever its own length.
 - `c`, `e` and `s` freeze the period first. In the list, `s` freezes nothing. If a file's name is taken, a number is added to it.
 - With one target shown, trouble has to show in its own probes. A stop keeps the zone and the habits that it has in the whole tree, and isn't blamed if the whole tree clears it. Other paths can still rule a stop out, and whether a busy home is the cause goes by every target's probes.
 - One target's all-clear is "No trouble found on the way to" it, since rule 7 covers every target. If other paths go on past its last stop, which isn't normal, and their trouble may begin on the way to it, the headline says that instead.
 - One target's outages are those that cut it off, placed by its own probes and by those of others that went dark no later on its path. An outage at a stop on its path is told even if only other targets' sweeps caught it.
+- One target gets the calm period that all would get, so it has none if another target is never calm.
 - `t` is refused while a period is frozen. If the log is replaced meanwhile, the incident keeps its target, and all are shown once it's released.
 - `[` and `]` show a listed incident, so they return to all targets. A target that's chosen there stays chosen in ordinary periods. The row's words may name its other targets and their stops.

@@ -3,6 +3,7 @@ import system { FakeDisk }
 import time
 import extra/term_ui as ui
 import ./app { App }
+import ./helpers { scripted }
 import ./history { History }
 import ./tallies { Symptom }
 import ./view
@@ -757,4 +758,13 @@ test "a healthy log that's judged throughout has no incidents" {
     expect text.contains("UTC. There are no incidents in the 10 min.")
     expect not text.contains("judged")
   }
+}
+
+test "the list has one line for many unjudged targets, and the summary has one for each" {
+  var app =
+    App.new(scripted(60, second => "{if second is 9..=12 { "a**" } else { "abx" }} a* a* a* a*"))
+  [list, saved] = list_and_summary(edit app) else panic("there are two")
+  expect list.contains("Total time in trouble: 4 s, in 1 incident.")
+  expect list.contains("4 s target1, target2 and 2 more couldn't be judged for up to 1 min. ─")
+  expect saved.count("couldn't be judged for 1 min.") == 4
 }

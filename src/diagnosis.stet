@@ -3,7 +3,7 @@ import ./blame
 import ./rulings { Ruling }
 import ./sites { Site }
 import ./snapshots {
-  Snapshot, Stop, goes_through, is_tree, later_stops, previous_stop, zones_lead_outward,
+  Snapshot, Stop, Target, goes_through, is_tree, later_stops, previous_stop, zones_lead_outward,
 }
 import ./tallies { Symptom, Threshold, min_probes }
 import ./timing
@@ -294,6 +294,15 @@ fn end_at(stop: Stop) -> End {
 
 fn has_end(snapshot: Snapshot, end: End) -> Bool {
   snapshot.stops.any(stop => end_at(stop) == end and not snapshot.targets_at(stop).is_empty())
+}
+
+// The targets that have been judged, as the all-clear requires of them all.
+pub fn judged_targets(snapshot: Snapshot) -> List<Target> {
+  snapshot.stops.flat_map(stop => if end_at(stop) is :reached {
+    snapshot.targets_at(stop)
+  } else {
+    []
+  })
 }
 
 pub fn has_slight_trouble(stops: [Stop]) -> Bool {

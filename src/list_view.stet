@@ -12,11 +12,17 @@ import ./wording
 // The cells that the mark and the two times take.
 const times_width = 22
 
+// Any more would crowd out the rows.
+const max_unjudged_lines = 3
+
 // Returns which row is selected.
 pub fn show(incidents: [Incident], totals: Totals, selected: Size) -> Size {
   ui.text(summary.coverage(totals))
   ui.text(summary.headline(totals), style: Style { bold: true })
   for line in summary.total_lines(totals) { ui.label("  {line}") }
+  for line in summary.unjudged_lines(totals, max_unjudged_lines) {
+    ui.text(line, style: Style { color: :yellow })
+  }
 
   length_width = incidents.map(incident => length_of(incident).size).max() else {
     ui.spacer()

@@ -32,6 +32,12 @@ pub fn Span.of(timeline: Timeline, earlier: Duration, later: Duration) -> Span {
   }
 }
 
+// The seconds that begin in a period. The log's first second begins with its first line.
+pub fn Span.within(timeline: Timeline, period: Period) -> Span {
+  earlier = if period.start() > 0s { period.start() + 1s - 1us } else { 0s }
+  Span.of(timeline, earlier, period.end - 1us)
+}
+
 pub fn Span.length(self) -> Duration { 1s * (@last - @first + 1) }
 
 // From the first second of either to the last second of either.

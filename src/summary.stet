@@ -21,8 +21,12 @@ fn dated(span: Span) -> Text {
 }
 
 pub fn headline(totals: Totals) -> Text {
-  if totals.all.count == 0 {
+  if totals.is_all_clear() {
     return "There are no incidents in the {wording.minutes(totals.log.length())}."
+  }
+
+  if totals.all.count == 0 {
+    return "No incidents were found, but not everything could be judged."
   }
 
   "Total time in trouble: {time_of(totals.all)}, in {count_of(totals.all)}."
@@ -42,6 +46,20 @@ pub fn total_lines(totals: Totals) -> List<Text> {
 
   table_text = unicode.format_table(rows, [])
   table_text.lines().map(line => "{line}")
+}
+
+// A line for each target that has unjudged time, or one for them all if that's over `max_lines`.
+pub fn unjudged_lines(totals: Totals, max_lines: Int = Int.max_value()) -> List<Text> {
+  all = totals.unjudged.filter(own => own.seconds > 0)
+  if all.size <= max_lines {
+    return all.map(
+      own => "{own.target} couldn't be judged for {wording.minutes(1s * own.seconds)}."
+    )
+  }
+
+  names = wording.listed(all.map(own => own.target))
+  longest = all.map(own => own.seconds).max() else panic("there are several")
+  ["{names} couldn't be judged for up to {wording.minutes(1s * longest)}."]
 }
 
 fn capitalized(words: Str) -> Text { words[..1].upper_ascii() + words[1..] }
@@ -104,6 +122,8 @@ table meaning(kind: Kind) -> Str {
 pub fn write(history: History, incidents: [Incident], totals: Totals) -> Text {
   var parts: List<Text> = ["Connection summary", wrapped(coverage(totals)), headline(totals)]
   if not incidents.is_empty() { parts.push(total_lines(totals).join("\n")) }
+  unjudged = unjudged_lines(totals).map(line => wrapped(line))
+  if not unjudged.is_empty() { parts.push(unjudged.join("\n")) }
   for at, incident in incidents {
     mark = if incident.may_continue(totals.log) { ", perhaps continuing" } else { "" }
     heading = "{at + 1}. {dated(incident.span)} ({wording.minutes(incident.span.length())}{mark})"

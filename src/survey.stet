@@ -1,6 +1,7 @@
 // Goes through the whole log, to list every incident. As the log grows, only what may have changed
 // is looked at again.
 import ./bookmarks { Bookmark }
+import ./diagnosis { judged_targets }
 import ./history { History }
 import ./incidents { Incident }
 import ./outages { Part }
@@ -10,7 +11,7 @@ import ./sightings { Sighting }
 import ./snapshots { Period }
 import ./spans { Span }
 import ./steady { Block, SteadyLoss }
-import ./totals { Totals }
+import ./totals { Judged, Totals }
 
 const period_length = 2m
 const period_step = 30s
@@ -24,6 +25,8 @@ pub type Survey {
   // These are in the order of their periods.
   sightings: List<Sighting> = [],
   blocks: List<Block> = [],
+  // The periods that judged each target.
+  judged: Map<Text, List<Period>> = Map(),
   parts: List<Part> = [],
   rulings: Map<Question, Ruling> = Map(),
 }
@@ -64,7 +67,11 @@ pub fn Survey.catch_up(edit self, history: History) {
   )
 
   @rulings = asked
-  @totals = Totals.of(@incidents, Span.of(timeline, 0s, timeline.now))
+  targets = history.traces.keys().map(target => {
+    Judged { target, spans: @judged[target].map(period => Span.within(timeline, period)) }
+  })
+
+  @totals = Totals.of(@incidents, targets, Span.of(timeline, 0s, timeline.now))
   @bookmark = Bookmark.of(history)
 }
 
@@ -77,9 +84,17 @@ fn Survey.renew_sightings(
   kept_to = max(changed - outages.margin, 0s)
   @sightings.retain(seen => seen.period.end <= kept_to)
   @blocks.retain(block => block.period.end <= kept_to)
+  for name, _ in history.traces {
+    @judged.get_or_insert(name, []).retain(period => period.end <= kept_to)
+  }
+
   for end in period_ends(departures, kept_to, search.latest_end(history)) {
     found = search.look_at(history, Period { end, length: period_length })
     @sightings.append(sightings.of(found))
+    for target in judged_targets(found.snapshot) {
+      @judged[target.name].push(found.snapshot.period)
+    }
+
     if end.micros() % period_length.micros() == 0 { @blocks.push(Block.of(found.snapshot)) }
   }
 

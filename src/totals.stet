@@ -1,9 +1,15 @@
-// Adds up a log's incidents.
+// Adds up a log's incidents, and the time in which it couldn't have shown any.
 import ./incidents { Incident }
 import ./spans { Span, seconds_among, seconds_covered }
 import ./zones { ZoneRange }
 
 pub data Total { count: Size, seconds: Int }
+
+// The periods that judged one target.
+pub data Judged { target: Text, spans: List<Span> }
+
+// How much of the log is in none of those, and in none of that target's rows.
+pub data Unjudged { target: Text, seconds: Int }
 
 pub data Totals {
   // The time that the log covers.
@@ -11,6 +17,12 @@ pub data Totals {
   all: Total,
   // These go from the home outward, and end with the lapses, which have no zones.
   by_zones: List<(ZoneRange?, Total)>,
+  // This has every target, in the order that the log first names them.
+  unjudged: List<Unjudged>,
+}
+
+pub fn Totals.is_all_clear(self) -> Bool {
+  @all.count == 0 and not @unjudged.is_empty() and @unjudged.all(own => own.seconds == 0)
 }
 
 spec fn Total.is_of(self, incidents: [Incident], log: Span) -> Bool {
@@ -27,7 +39,13 @@ fn Total.of(incidents: [Incident], log: Span) -> Total {
   }
 }
 
-pub fn Totals.of(incidents: [Incident], log: Span) -> Totals {
+fn Unjudged.of(judged: Judged, incidents: [Incident], log: Span) -> Unjudged {
+  rows = incidents.filter(incident => incident.targets.has(judged.target))
+  known = seconds_covered(judged.spans + rows.map(incident => incident.span), log)
+  Unjudged { target: judged.target, seconds: log.last + 1 - log.first - known }
+}
+
+pub fn Totals.of(incidents: [Incident], targets: [Judged], log: Span) -> Totals {
   // Each total counts every second of its own incidents once, and no other.
   claim result.all.is_of(incidents, log)
   claim every entry in result.by_zones {
@@ -42,5 +60,6 @@ pub fn Totals.of(incidents: [Incident], log: Span) -> Totals {
     (range, Total.of(incidents.filter(incident => incident.ruling.zones == range), log))
   })
 
-  Totals { log, all: Total.of(incidents, log), by_zones }
+  unjudged = targets.map(judged => Unjudged.of(judged, incidents, log))
+  Totals { log, all: Total.of(incidents, log), by_zones, unjudged }
 }
