@@ -572,10 +572,13 @@ test "a trace of loss in the home doesn't leave the provider's slight loss unpla
     and screen.contains("29 min 31 s Loss at the provider perhaps")
 }
 
-table game_address(hop: Int) -> Str {
-  4    => "192.0.2.1"
-  5    => "192.0.2.99"
-  else => address("abc"[hop - 1])
+table game_address(letter: u8) -> Str {
+  'x'  => "192.0.2.1"
+  'p'  => "192.0.2.2"
+  'q'  => "192.0.2.3"
+  'r'  => "192.0.2.4"
+  'v'  => "192.0.2.99"
+  else => address(letter)
 }
 
 // Sweeps video and then game once a second. Each path is written as a Sweep's is.
@@ -591,7 +594,12 @@ fn video_and_game(paths_at: fn(Int) -> (Text, Text), seconds: Int = 600) -> App 
         log.add("{now} sent {id} {target} {at + 1}\n")
         if letter == '*' { continue }
         ms = 3 * (at + 1) + if letter is 'A'..='Z' { 100 } else { 0 }
-        stop = if target == "game" { game_address(at + 1) } else { address(letter.lower_ascii()) }
+        stop = if target == "game" {
+          game_address(letter.lower_ascii())
+        } else {
+          address(letter.lower_ascii())
+        }
+
         replies.push((ms, "{now + 1ms * ms} reply {id} {stop} {ms}\n"))
       }
     }
@@ -767,4 +775,30 @@ test "the list has one line for many unjudged targets, and the summary has one f
   expect list.contains("Total time in trouble: 4 s, in 1 incident.")
   expect list.contains("4 s target1, target2 and 2 more couldn't be judged for up to 1 min. ─")
   expect saved.count("couldn't be judged for 1 min.") == 4
+}
+
+// Game has 8 hops, and the prober gives up on it after 5 lost probes.
+fn with_long_game(is_down: fn(Int) -> Bool) -> App {
+  video_and_game(second => if is_down(second) { ("*****", "*****") } else { ("abcxv", "abcxpqrv") })
+}
+
+const unplaced = "somewhere that these probes can't narrow down"
+
+test "stops that the prober gave up on don't rule out the home for loss on a shorter path" {
+  var app = with_long_game(is_fifth)
+  expect screen_after(edit app).contains("UTC Trouble begins {unplaced}. game went unprobed. Loss")
+  expect screen_after(edit app, "t").contains("UTC Trouble begins {unplaced}. Loss")
+  list = screen_after(edit app, "i")
+  expect list.contains("in 2 incidents.") and list.contains("4 min 51 s Loss {unplaced}")
+  expect list.contains("game went unprobed")
+}
+
+test "an outage in which the prober gave up on a longer path is told as the home's" {
+  var app = with_long_game(second => second is 520..=549)
+  screen = screen_after(edit app)
+  expect screen.contains("UTC game went unprobed. There was an outage in the home.")
+  expect not screen.contains("farther away")
+  list = screen_after(edit app, "i")
+  expect list.contains("30 s, in 2 incidents.") and list.contains("30 s game went unprobed")
+  expect list.contains("30 s Outage in the home At 192.168.1.1 (hop 1), toward video.")
 }
