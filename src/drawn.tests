@@ -184,3 +184,40 @@ pub fn Network.log_with_loss(self, length: Duration, spells: [Spell], seed: Int)
 pub fn Network.history_with_loss(self, length: Duration, spells: [Spell], seed: Int) -> History {
   History.of(@log_with_loss(length, spells, seed))
 }
+
+// A prober that ends a sweep after `patience` lost probes in a row. With `skips_others`, it then
+// leaves out the rest of that second's targets too. With `is_inward`, it goes from far to near.
+pub data Quitter { patience: Int, skips_others: Bool, is_inward: Bool, spacing: Duration }
+
+// Sweeps once a second. In the seconds for which `broken` gives a router, the way into it is down.
+pub fn Network.history_by(
+  self,
+  prober: Quitter,
+  length: Duration,
+  broken: fn(Int) -> Size?,
+) -> History {
+  var history = History.of("1970-01-01T00:00:00Z network provider 198.51.100.0/24"), id = 0
+  paths = @paths()
+  for second in 0..length.seconds() {
+    var now = Moment.from_seconds(second)
+    down = broken(second)
+    for target, path in paths {
+      var misses = 0
+      for sent in 0..path.size {
+        if misses == prober.patience { break }
+        hop = if prober.is_inward { path.size - sent } else { sent + 1 }
+        id += 1
+        now += prober.spacing
+        history.add_line("{now} sent {id} target{target} {hop}")
+        misses = if down is some(at) and path[..hop].has(at) { misses + 1 } else { 0 }
+        if misses > 0 { continue }
+        router = path[hop - 1]
+        history.add_line("{now} reply {id} {prefix(@routers[router].zone)}.{router} 1")
+      }
+
+      if prober.skips_others and misses == prober.patience { break }
+    }
+  }
+
+  history
+}

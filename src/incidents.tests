@@ -1,6 +1,8 @@
 import random
-import ./drawn { Network, Spell, Trouble }
+import ./diagnosis { diagnose }
+import ./drawn { Network, Quitter, Spell, Trouble }
 import ./explain
+import ./focus
 import ./helpers { latest, scripted, simulated }
 import ./sample { Conditions, Fault, Router }
 import ./survey { Survey }
@@ -223,4 +225,35 @@ test "amid steady loss in another zone, a fault has one row, which keeps to its 
   expect own.map(incident => may_be_in(incident, network.routers[at].zone)) == [true]
   expect fault.from - 120 <= own[0].span.first <= fault.from + 30
   expect fault.to - 30 <= own[0].span.last <= fault.to + 120
+}
+
+test "in a drawn tree, no verdict or row leaves out a fault's zone, wherever the prober gives up" {
+  set_time_limit(120s)
+  var rng = random.new(each(0..400))
+  network = Network.draw(edit rng)
+  path = network.paths()[0]
+  at = path[rng.below(min(path.size, 3))]
+  prober = Quitter {
+    patience: 1 + rng.below(6),
+    skips_others: rng.chance(0.25),
+    is_inward: rng.chance(0.25),
+    spacing: [0ms, 15ms][rng.below(2)],
+  }
+
+  // The way is down for `spell` seconds out of every `cycle`.
+  (spell, cycle) = [(1, 2), (1, 3), (1, 5), (1, 12), (2, 5), (4, 20), (30, 100)][rng.below(7)]
+  history = network.history_by(prober, 5m, second => {
+    if second >= 150 and second % cycle < spell { at } else { none }
+  })
+
+  (whole, zone) = (diagnose(latest(history)), network.routers[at].zone)
+  for found in history.traces.keys().map(name => focus.on(name, whole)) + [whole] {
+    for finding in found.findings {
+      expect Int(finding.nearest) <= Int(zone) <= Int(finding.farthest)
+    }
+  }
+
+  for incident in Survey.of(history).incidents {
+    expect incident.ruling.kind.is_lapse() or may_be_in(incident, zone)
+  }
 }
