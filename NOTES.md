@@ -7,7 +7,7 @@ None.
 1. Every probe is counted exactly once, as answered, lost or still waiting.
 2. A stop that ignores probes is never blamed for loss when later stops answer normally.
 3. A changed path starts separate statistics.
-4. Trouble is placed in the home, at the provider or farther away only when the probes rule out the other zones. If they can't, it says so.
+4. Trouble is placed in the home, at the provider or farther away only when the probes rule out the other zones. If they can't, it says so. A probe that was never sent rules out nothing.
 5. A frozen incident doesn't change, however the log grows.
 6. Saving an explanation or a summary never overwrites a file.
 7. "No trouble found." is never said of a period with an outage, or in which a target went unprobed, looped or was no longer reached.
@@ -41,6 +41,7 @@ None.
 - A stop that has been seen to ignore probes isn't blamed for loss again on that path. The stop after it is. The same goes for delay, at a stop that has been seen to answer late while a later one was prompt. A habit is learned from any stretch of the path's life that shows it, but not from probes that the later stop wasn't sent.
 - A later stop's replies clear a stop however few they are, and wherever in the period they came. It isn't blamed then, and isn't marked "or here" for loss if it ignores probes, but its zone stays open until the probes rule that out.
 - A stop is ruled out only by probes from the same time as the troubled ones: its own, or if it neglects probes, those of another path through it. For delay, that path mustn't be newer than the troubled one.
+- In ruling a stop out, and in measuring steady loss, a probe counts as lost if it was left out of a sweep. Another path speaks only for troubled probes that it has one of its own beside: for each of its probes, the one that was sent with it, or else the best since its last.
 - Trouble at the last stop that answers is reported as "may begin", since nothing confirms it. A target that answers probes aimed past it doesn't confirm itself.
 - A later stop is blamed as well if the trouble gets clearly worse there.
 - Trouble on several paths is told as one fault if it may begin at a stop that they share, and none is clearly worse. The path that places it best gives the zone, and the explanation says if a second fault farther on is possible.
@@ -49,10 +50,11 @@ None.
 - The first hop is always the home's, and the next one outside the home is the provider's. With no `network home` line, the home also has the 192.168 addresses that follow the first hop, unless they're named as the provider's. With no `network provider` line, the provider has the private and carrier NAT addresses after those, and the /16 (or for IPv6 the /32) of the first public one.
 - A calm period has no trouble, outage or lapse, reaches some target, and doesn't overlap the incident. One on the same paths is preferred, then one with no slight trouble, and then the nearest earlier one, or else the nearest later one, in steps of a quarter of its length. If it reaches an end of the log, it's cut short there, and its true length is given. A stop is compared only if it was reached by the same addresses.
 - An outage is 3 or more sweeps in a row that lose every probe from some hop through the target, where at least two of those stops answered in the sweep before, on the same path. A period with even one of its sweeps has it.
-- An outage begins past the last stop that answered meanwhile, and no later than the next that's neither silent nor known to ignore probes. It's also past any stop that 98% of another target's sweeps got to meanwhile, unless that stop is silent. If that leaves no stop, it's no outage.
+- An outage begins past the last stop that answered meanwhile, and no later than the next that was probed, and is neither silent nor known to ignore probes. It's also past any stop that 98% of another target's sweeps got to meanwhile, unless that stop is silent. If that leaves no stop, it's no outage.
 - An answer at the edge of an outage rules no stop out if its probe went before the first sweep's farthest one, or after the last sweep's. Nor do those in the first and last two sweeps, if a stop that isn't known to ignore probes was dark for the other 3 or more.
 - An outage on the home's own line is "in the home or at the provider" if the home was busy throughout.
 - An outage past a lossy stop is part of that loss if its probes had a 1 in 100,000 chance of all being lost to it. Loss past a lossy stop has to be more clearly worse, the smaller the share of that stop's periods that show it.
+- If a period's loss shows only past an outage's stop, and that stop is no suspect, the outage is told too. If the loss is nothing but such outages, the headline leaves it out.
 - Overlapping outages that may begin at a shared stop are one. It has the zones of them all, but for any that another narrows down.
 - Other incidents are the trouble and lapses in the 2-minute periods that end every 30 seconds from the log's first line, where a path of 20 sweeps or more was left, and at the log's end.
 - The same symptom or lapse, returning within 5 minutes, is one incident if it may begin at the same stop, reached by the same addresses. There has to be one stop where all of it may begin, so vague trouble doesn't join two faults that are known to be apart.

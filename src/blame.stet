@@ -4,7 +4,7 @@
 // trouble on the way to a stop also shows at every stop beyond it. Stops are compared by their
 // direct probes, since each sweep has one of those for each.
 import ./snapshots { Stop, is_beyond, later_stops, previous_stop }
-import ./tallies { Reading, Symptom, Tally }
+import ./tallies { Fate, Reading, Symptom, Tally }
 
 // A prober starts on its targets one by one, so paths that began this close began together.
 const same_start = 5s
@@ -148,7 +148,8 @@ pub fn is_ruled_out(stops: [Stop], at: Size, origin: Stop, symptom: Symptom) -> 
   readings = stops[at].readings.filter(reading => targets.has(reading.target))
   own = Tally.of(readings, reading => not reading.is_aimed_past)
   tries = candidates(stops, symptom)
-  if is_spared(own, readings, origin, symptom, tries) { return true }
+  unsent = max(tally_during(origin.readings, readings).counts.sent() - own.counts.sent(), 0)
+  if is_spared(own, readings, origin, symptom, tries, unsent) { return true }
 
   // A stop that ignores probes can still be ruled out by another path through it.
   is_neglectful = stops[at].has_habit(symptom)
@@ -158,8 +159,46 @@ pub fn is_ruled_out(stops: [Stop], at: Size, origin: Stop, symptom: Symptom) -> 
   is_neglectful and others.any(other => {
     // A path that began during the delay has it in its best times, and only looks prompt.
     (symptom is :loss or other.newest_path <= origin.oldest_path + same_start)
-      and is_spared(other.direct, other.readings, origin, symptom, tries * others.size)
+      and is_witness(other, origin, symptom, tries * others.size)
   })
+}
+
+// True if another stop was spared the origin's trouble, and not just by going unprobed meanwhile.
+fn is_witness(other: Stop, origin: Stop, symptom: Symptom, tries: Int) -> Bool {
+  is_spared(other.direct, other.readings, origin, symptom, tries, other.unsent)
+    and other.readings.chunks_by(reading => reading.target).all(own => {
+      tally_beside(origin.readings, own).is_clearly_worse(other.direct, symptom)
+    })
+}
+
+// Sums up the direct readings that the others can speak for. Where a target has several for just
+// one of the others, that's the one that was sent with it, or else the one that fared best.
+fn tally_beside(readings: [Reading], others: [Reading]) -> Tally {
+  times = others.map(reading => reading.sent).sorted()
+  direct = readings.filter(reading => not reading.is_aimed_past)
+  var tally = Tally {}
+  for run in direct.chunks_by(reading => (reading.target, next_time(times, reading.sent))) {
+    next = next_time(times, run[0].sent) else continue
+    together = run.filter(reading => reading.sent == next)
+    for reading in together { tally.add(reading.fate) }
+    if together.is_empty() { tally.add(best_fate(run)) }
+  }
+
+  tally
+}
+
+fn next_time(times: [Duration], from: Duration) -> Duration? {
+  times.get(times.partition_point(time => time < from))
+}
+
+fn best_fate(readings: [Reading]) -> Fate {
+  best = readings.min_by(reading => match reading.fate {
+    :answered(_, extra) => (0, extra)
+    :waiting => (1, 0s)
+    :lost => (2, 0s)
+  })
+
+  best?.fate else panic("there's a reading")
 }
 
 // True if one of these stops is so much worse than the other that no one fault explains both.
@@ -170,17 +209,18 @@ pub fn differ_clearly(a: Stop, b: Stop, symptom: Symptom, tries: Int) -> Bool {
 
 // True if these readings, whose direct ones add up to `direct`, are clearly better than the
 // origin's. That has to hold of the time when both were probed too, or they might simply have
-// missed the trouble.
+// missed the trouble. It also has to hold if the stop's `unsent` probes would all have been lost.
 fn is_spared(
   direct: Tally,
   readings: [Reading],
   origin: Stop,
   symptom: Symptom,
   tries: Int,
+  unsent: Int = 0,
 ) -> Bool {
   origin.direct.is_clearly_worse(direct, symptom, tries)
     and tally_during(origin.readings, readings)
-      .is_clearly_worse(tally_during(readings, origin.readings), symptom, tries)
+      .is_clearly_worse(tally_during(readings, origin.readings).with_unsent(unsent), symptom, tries)
 }
 
 fn tally_during(readings: [Reading], others: [Reading]) -> Tally {

@@ -788,9 +788,10 @@ test "stops that the prober gave up on don't rule out the home for loss on a sho
   var app = with_long_game(is_fifth)
   expect screen_after(edit app).contains("UTC Trouble begins {unplaced}. game went unprobed. Loss")
   expect screen_after(edit app, "t").contains("UTC Trouble begins {unplaced}. Loss")
-  list = screen_after(edit app, "i")
-  expect list.contains("in 2 incidents.") and list.contains("4 min 51 s Loss {unplaced}")
-  expect list.contains("game went unprobed")
+  for text in list_and_summary(edit app) {
+    expect text.lower_ascii().contains("in 2 incidents. {unplaced} 1 incident 4 min 51 s lapses")
+    expect text.contains("game went unprobed")
+  }
 }
 
 test "an outage in which the prober gave up on a longer path is told as the home's" {
@@ -801,4 +802,33 @@ test "an outage in which the prober gave up on a longer path is told as the home
   list = screen_after(edit app, "i")
   expect list.contains("30 s, in 2 incidents.") and list.contains("30 s game went unprobed")
   expect list.contains("30 s Outage in the home At 192.168.1.1 (hop 1), toward video.")
+}
+
+test "stops that the prober gave up on don't hide the home's steady loss" {
+  var app = video_and_game(seconds: 1800, paths_at: second => {
+    is_down = is_steady(second) and second is not 780..=1019
+    if is_down { ("*****", "*****") } else { (with_burst(second), "abcxpqrv") }
+  })
+
+  list = screen_after(edit app, "i")
+  expect list.contains("in 1 incident.") and list.contains("Loss {unplaced}")
+}
+
+test "a path that's swept more often doesn't rule out the home, if the prober gave up on it" {
+  var app = video_and_game(second => {
+    (video, game) = if is_fifth(second) { ("*****", "*****") } else { ("abcxv", "abcxpqrv") }
+    (if second % 2 == 0 { video } else { "" }, game)
+  })
+
+  expect screen_after(edit app).contains("UTC Trouble begins {unplaced}.")
+}
+
+test "a path that's swept less often still rules out a stop that ignores probes" {
+  var app = video_and_game(second => {
+    near = if second % 7 < 3 { "abc" } else { "ab*" }
+    is_lost = second >= 300 and second % 3 == 0
+    (near + if is_lost { "**" } else { "xv" }, if second % 2 == 0 { near + "xv" } else { "" })
+  })
+
+  expect screen_after(edit app).contains("UTC Trouble begins farther away than the provider.")
 }

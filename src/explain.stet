@@ -28,11 +28,7 @@ pub fn headline(found: Diagnosis) -> Text {
     :no_probes if only is some(name) => none_toward(name)
     :no_probes => "No probes were sent in this period."
     :too_few_probes => "There are too few probes in this period to judge."
-    :trouble | :lapse | :outage => (
-      trouble_headline(faults.of(found).map(fault => fault.lead))
-        + lapse_headlines(found.snapshot.lapses)
-        + outage_headline(untold_outages(found).map(outage => outage.zones()))
-    ).join(" ")
+    :trouble | :lapse | :outage => incident_headline(found)
     :unanswered if only is some(name) =>
       "{name} hasn't answered. The way to it is down, or its far stops ignore probes."
     :unanswered if found.is_calm() => "No trouble found, but not every target answers."
@@ -44,6 +40,34 @@ pub fn headline(found: Diagnosis) -> Text {
     :calm if only is some(name) => "No trouble found on the way to {name}."
     :calm => "No trouble found."
   }
+}
+
+fn incident_headline(found: Diagnosis) -> Text {
+  untold = untold_outages(found)
+  leads = faults.of(found).map(fault => fault.lead)
+  sentences = trouble_headline(leads.filter(lead => not is_due_to(untold, lead, found.snapshot)))
+    + lapse_headlines(found.snapshot.lapses)
+    + outage_headline(untold.map(outage => outage.zones()))
+  sentences.join(" ")
+}
+
+// True if the finding is only the loss of outages, and each of those is told by itself.
+fn is_due_to(told: [Outage], finding: Finding, snapshot: Snapshot) -> Bool {
+  site = finding.site(snapshot.stops)
+  count = told.count(outage => outage.meets(site))
+  finding.symptom is :loss
+    and count > 0
+    and count == snapshot.outages.count(outage => outage.meets(site))
+    and not snapshot.outside_outages(snapshot.stops[finding.origin]).is_troubled(:loss)
+}
+
+// If the prober gave up past a stop, the later ones seem normal and it's no suspect. An outage
+// there then says more than the loss does.
+fn places_better(outage: Outage, finding: Finding, stops: [Stop]) -> Bool {
+  outage.leads.any(lead => {
+    stops[finding.origin].path.starts_with(lead.site.path)
+      and not finding.suspects.any(at => stops[at].path == lead.site.path)
+  })
 }
 
 fn none_toward(target: Str) -> Text { "No probes were sent toward {target} in this period." }
@@ -69,7 +93,10 @@ fn untold_outages(found: Diagnosis) -> List<Outage> {
     if finding.symptom is not :loss or untold.is_empty() { continue }
     site = finding.site(snapshot.stops)
     loss = snapshot.outside_outages(snapshot.stops[finding.origin])
-    untold.retain(outage => not outage.meets(site) and not outage.may_be_chance(site.path, loss))
+    untold.retain(outage => {
+      is_told = outage.meets(site) and not places_better(outage, finding, snapshot.stops)
+      not is_told and not outage.may_be_chance(site.path, loss)
+    })
   }
 
   untold

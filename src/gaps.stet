@@ -14,6 +14,8 @@ pub data Outline {
   index: Size,
   start: Duration,
   end: Duration,
+  // The nearest hop that it probed.
+  nearest: Size,
   // The hops of the farthest two stops that answered, or 0 where there's none.
   reach: Size,
   second_reach: Size,
@@ -28,6 +30,8 @@ pub data Gap {
   first: Outline,
   last: Outline,
   sweeps: Int,
+  // The nearest hop that was probed meanwhile.
+  nearest: Size,
   // The hop of the last stop that answered meanwhile.
   reach: Size,
   // The same without the probes that may have gone just before the break, or just after it.
@@ -43,6 +47,7 @@ pub data Gap {
 data Run {
   level: Size,
   first: Outline,
+  nearest: Size,
   sweeps: Int = 0,
   reaches: List<Size> = [],
   is_busy: Bool = true,
@@ -50,6 +55,7 @@ data Run {
 
 fn Run.add(edit self, sweep: Outline) {
   @sweeps += 1
+  @nearest = min(@nearest, sweep.nearest)
   @is_busy = @is_busy and sweep.is_busy
   @reaches.push(sweep.reach)
   if @reaches.size > 2 * edge_sweeps + 1 {
@@ -79,6 +85,7 @@ fn Run.gap(self, last: Outline) -> Gap? {
     first: @first,
     last,
     sweeps: @sweeps,
+    nearest: @nearest,
     reach: @level,
     timely_reach,
     inner_reach,
@@ -100,7 +107,9 @@ pub fn GapFinder.add(edit self, sweep: Outline, is_new_path: Bool) -> List<Gap> 
 
   @runs.retain(run => can_go_on and sweep.reach <= run.level)
   if can_go_on {
-    for level in sweep.reach..before.second_reach { @runs.push(Run { level, first: sweep }) }
+    for level in sweep.reach..before.second_reach {
+      @runs.push(Run { level, first: sweep, nearest: sweep.nearest })
+    }
   }
 
   for edit run in @runs { run.add(sweep) }

@@ -229,7 +229,9 @@ test "amid steady loss in another zone, a fault has one row, which keeps to its 
 
 test "in a drawn tree, no verdict or row leaves out a fault's zone, wherever the prober gives up" {
   set_time_limit(120s)
-  var rng = random.new(each(0..400))
+
+  // With 1305, the skipped targets water down the loss at a stop that they share with another.
+  var rng = random.new(each(List.filled_by(300, at => at) + [1305]))
   network = Network.draw(edit rng)
   path = network.paths()[0]
   at = path[rng.below(min(path.size, 3))]

@@ -89,7 +89,10 @@ pub fn of_gap(history: History, target: Str, gap: Gap, start: Duration, end: Dur
   route = history.traces[target].route_of(gap.first.index, history.ledger)
   path = route.path_to(route.target?.hop else route.responders.keys().max())
   others = witnessed(history, target, path, max(gap.first.end, start), min(gap.last.start, end))
-  ignoring = route.habits.ignoring.union(others.ignoring)
+  var ignoring = route.habits.ignoring.union(others.ignoring)
+
+  // If the prober gave up before it came to a stop, that one's silence says just as little.
+  for hop in 1..gap.nearest { ignoring.add(Hop(hop)) }
   site = try site_of(path, gap, others.passed, ignoring)
   on_path = zones.of_path(path, history.networks)
   may_be_load = gap.is_busy and on_path.get(site.earliest - 2) == :home

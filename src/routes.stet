@@ -238,11 +238,12 @@ pub fn Route.is_short(self, sweep: Sweep) -> Bool {
 
 pub fn Route.outline(self, sweep: Sweep, ledger: Ledger) -> Outline {
   var reach: Size = 0, second_reach: Size = 0, farthest_waiting: Size = 0, is_busy = true
-  var head_start = 0s
+  var nearest = sweep.farthest.hop, head_start = 0s
   for at in sweep.probes {
     probe = ledger.probes[at]
     is_busy = is_busy and probe.load == :busy
     stop = @stop_of(probe.hop)
+    nearest = min(nearest, stop)
     if probe.outcome is :waiting { farthest_waiting = max(farthest_waiting, stop) }
     if probe.outcome is :answered(_) and stop != reach {
       if stop > reach { head_start = sweep.farthest.sent - probe.sent }
@@ -255,6 +256,7 @@ pub fn Route.outline(self, sweep: Sweep, ledger: Ledger) -> Outline {
     index: sweep.first,
     start: sweep.start(ledger),
     end: ledger.probes[sweep.probes[sweep.probes.size - 1]].sent,
+    nearest,
     reach,
     second_reach,
     head_start,

@@ -37,6 +37,8 @@ pub data Stop {
   // When the first and the last of those targets took their paths, which may be before the period.
   oldest_path: Duration,
   newest_path: Duration,
+  // How many probes it wasn't sent, in sweeps that did go to other stops on its paths.
+  unsent: Int,
   threshold: Threshold = :usual,
   readings: List<Reading> = [],
   total: Tally = Tally {},
@@ -145,6 +147,7 @@ data Leg {
   ignoring: Set<Hop>,
   lazy: Set<Hop>,
   began: Duration,
+  unsent: List<Int>,
   readings: List<List<Reading>>,
 }
 
@@ -263,9 +266,24 @@ fn Leg.of(history: History, positions: [Size], route: Route, began: Duration, ta
     ignoring: route.habits.ignoring,
     lazy: route.habits.lazy,
     began,
+    unsent: unsent_at_each(readings),
     readings,
   }
 }
+
+// Takes each hop's readings, and counts how many more direct probes the most probed hop was sent
+// between its first and its last. So a sweep that the period's edge cuts in two doesn't count.
+fn unsent_at_each(readings: [List<Reading>]) -> List<Int> {
+  fullest = readings.max_by(own => count_direct(own)) else return []
+  readings.map(own => {
+    (some(first), some(last)) = (own.first(), own.last()) else return 0
+    from = fullest.partition_point(reading => reading.sent < first.sent)
+    to = fullest.partition_point(reading => reading.sent <= last.sent)
+    max(count_direct(fullest[from..to]) - count_direct(own), 0)
+  })
+}
+
+fn count_direct(readings: [Reading]) -> Int { readings.count(reading => not reading.is_aimed_past) }
 
 fn fate_of(probe: Probe, route: Route) -> Fate {
   claim (result is :waiting) == (probe.outcome is :waiting)
@@ -393,6 +411,7 @@ fn merged_stop(legs: [Leg], targets: [Size], depth: Size, branch: Branch) -> Sto
     targets,
     oldest_path: starts[0],
     newest_path: starts[starts.size - 1],
+    unsent: targets.sum(target => legs[target].unsent[depth]),
   }.with_readings(readings)
 }
 

@@ -23,7 +23,7 @@ pub fn Block.of(snapshot: Snapshot) -> Block {
   for stop in snapshot.stops {
     if stop.address() is none { continue }
     if stop.ignores_probes { block.ignoring.add(stop.path) }
-    counts = snapshot.outside_outages(stop).counts
+    counts = snapshot.outside_outages(stop).with_unsent(stop.unsent).counts
     if counts.settled() > 0 { block.counts[stop.path] = counts }
   }
 

@@ -19,8 +19,8 @@ pub const theme = ui.Theme { selection: Style { bold: true } }
 
 const warning = Style { color: :yellow }
 
-// The reasons always get this many rows, so that the tree doesn't jump as they change.
-const reason_rows = 4
+// The headline and its reasons always get this many rows, so that the tree doesn't jump.
+const verdict_rows = 5
 
 const graph_heading_width = 12
 
@@ -70,8 +70,11 @@ fn list(edit app: App, report_folder: Path) {
 }
 
 fn tree(edit app: App, report_folder: Path) {
-  ui.label(explain.headline(app.shown), style: verdict_style(app.shown.verdict))
-  ui.column(height: :fixed(reason_rows), () => ui.text(reasons(app).join(" ")))
+  ui.column(height: :fixed(verdict_rows), () => {
+    ui.text(explain.headline(app.shown), style: verdict_style(app.shown.verdict))
+    ui.text(reasons(app).join(" "))
+  })
+
   ui.with_size((columns, _) => { app.selected = stops(app, columns) })
 
   if ui.is_pressed(:left) { app.step(:earlier) }
