@@ -832,3 +832,26 @@ test "a path that's swept less often still rules out a stop that ignores probes"
 
   expect screen_after(edit app).contains("UTC Trouble begins farther away than the provider.")
 }
+
+test "a loop of one sweep makes no loss before or after it" {
+  var app = video_and_game(second => ("abcxv", if second == 300 { "abcxcxcx" } else { "abcx****" }))
+  for keys in ["", "g"] {
+    expect screen_after(edit app, keys)
+      .contains("UTC No trouble found, but not every target answers.")
+  }
+
+  expect screen_after(edit app, "i").contains(not_all_judged)
+}
+
+test "a loop of one sweep doesn't hide a later outage" {
+  var app = video_and_game(second => match second {
+    300 => ("abcxv", "abcx*xcx")
+    540..=543 => ("abcxv", "abc**")
+    else => ("abcxv", "abcxv")
+  })
+
+  expect screen_after(edit app).contains("UTC There was an outage farther away than the provider.")
+  list = screen_after(edit app, "i")
+  expect list.contains("4 s, in 1 incident.")
+    and list.contains("At 192.0.2.1 (hop 4), toward game.")
+}
