@@ -1,3 +1,4 @@
+import random { Rng }
 import time
 import ./app { App }
 import ./diagnosis { Diagnosis, diagnose }
@@ -5,6 +6,7 @@ import ./explain
 import ./helpers { address_of, latest, scripted }
 import ./search
 import ./snapshots { Period }
+import ./survey { Survey }
 
 // The target y is at hop 4, by way of b or c.
 table Script  | path: Str | is_short: Bool {
@@ -196,4 +198,48 @@ test "a dead end stays one if the prober stops trying to get past it" {
   history =
     scripted(600, second => if second < 10 { "abx" } else if second < 60 { "ad*" } else { "ad" })
   expect explain.headline(diagnose(latest(history))) == "target0 is no longer reached."
+}
+
+// A sweep that goes round some of this path's routers, and may lose some of its replies.
+fn draw_loop(path: Str, edit rng: Rng) -> Text {
+  turn = 2 + rng.below(3)
+  round = path[rng.below(turn)..turn]
+  loss = [0.0, 0.3][rng.below(2)]
+  hops = (path[..turn] + round.repeat(8)).first_bytes(8 + rng.below(2))
+  hops.bytes.map(letter => if rng.chance(loss) { u8('*') } else { letter }).utf8_lossy()
+}
+
+// The rows, and the headlines of the periods before and after the middle of ten minutes.
+fn told_apart_from_middle(history: History) -> List<Text> {
+  rows = Survey.of(history).incidents.map(row => {
+    "{row.span.first}-{row.span.last} {row.ruling.headline} {row.targets}"
+  })
+
+  rows + [2m, 4m, 5m, 8m, 10m].map(end => {
+    explain.headline(search.look_at(history, Period { end, length: 2m }))
+  })
+}
+
+test "a brief loop changes no row, and no verdict before or after it" {
+  set_time_limit(120s)
+  var rng = random.new(each(0..300))
+  path = ["abcxy", "abcx****", "ab*x****", "abc*****", "abcx*y", "abcxyyyy"][rng.below(6)]
+  (looping, sweeps) = (draw_loop(path, edit rng), [1, 1, 3][rng.below(3)])
+
+  // There's also an outage, or loss in every third sweep.
+  (start, reach) = ([130, 490][rng.below(2)], rng.below(4))
+  (seconds, interval) = [(0, 1), (4, 1), (60, 3)][rng.below(3)]
+  broken = path[..reach] + "*".repeat(path.size - reach)
+  [plain, looped] = [0, sweeps].map(length => told_apart_from_middle(scripted(600, second => {
+    is_broken = start <= second < start + seconds and second % interval == 0
+    if 300 <= second < 300 + length {
+      "{looping} abz"
+    } else if is_broken {
+      "{broken} abz"
+    } else {
+      "{path} abz"
+    }
+  }))) else panic("there are two")
+
+  expect looped == plain
 }
