@@ -27,6 +27,8 @@ None.
 - A longer copy of the log is read on from where the last one ended. Any other new contents, such as after a rotation, replace the history. A frozen incident is still compared and explained from its own log, until it's released.
 - The tree shows each target's path as of the period's end. Probes on its earlier paths count toward no stop, even the ones that both paths share. Move back in time to see them.
 - An address that moves to a hop that was silent is a change of path too. But if the only news is that the target answers at a later hop while its own is silent, it takes 10 such sweeps in a row, and the new path starts at the first. A sweep in which it doesn't answer at all ends the row. A target that answers at an earlier hop has moved at once.
+- A sweep whose replies from silent hops would make a path loop is a change of path too, unless that path has had under 10 sweeps. The loop's path ends after 10 sweeps in a row in which nothing comes round, and the next starts at the first. If it has lasted 20 sweeps, the first and last of those have to get as far as the loop. For this, one router that answers at several hops is a loop too, if it was the farthest to answer and the prober went past it in 20 sweeps.
+- A stop that a loop comes back to isn't blamed for loss at its later hop, nor for an outage there unless the target answers on that path.
 - The target is taken to be the farthest address that answers on a path, unless that's a loop, or the prober goes on past its answers to hops that never answer, in 20 sweeps or in half of them.
 - Probes aimed past a target count as its own, in its row, its graphs and its delay. But it's judged only after 20 sweeps, and blamed only if the probes aimed at its own hop show the trouble too.
 - Silent stops at the same place in the tree are drawn as one. A silent stop is never the one that's blamed, and may belong to the zone on either side. A healthy path through it doesn't rule it out, since it may be another router on that path.

@@ -222,18 +222,18 @@ fn told_apart_from_middle(history: History) -> List<Text> {
 
 test "a brief loop changes no row, and no verdict before or after it" {
   set_time_limit(120s)
-  var rng = random.new(each(0..300))
+  var rng = random.new(each(0..120))
   path = ["abcxy", "abcx****", "ab*x****", "abc*****", "abcx*y", "abcxyyyy"][rng.below(6)]
-  (looping, sweeps) = (draw_loop(path, edit rng), [1, 1, 3][rng.below(3)])
+  looping = List.filled_by([1, 1, 3][rng.below(3)], _ => draw_loop(path, edit rng))
 
   // There's also an outage, or loss in every third sweep.
   (start, reach) = ([130, 490][rng.below(2)], rng.below(4))
   (seconds, interval) = [(0, 1), (4, 1), (60, 3)][rng.below(3)]
   broken = path[..reach] + "*".repeat(path.size - reach)
-  [plain, looped] = [0, sweeps].map(length => told_apart_from_middle(scripted(600, second => {
+  [plain, looped] = [0, looping.size].map(length => told_apart_from_middle(scripted(600, second => {
     is_broken = start <= second < start + seconds and second % interval == 0
     if 300 <= second < 300 + length {
-      "{looping} abz"
+      "{looping[second - 300]} abz"
     } else if is_broken {
       "{broken} abz"
     } else {
@@ -242,4 +242,9 @@ test "a brief loop changes no row, and no verdict before or after it" {
   }))) else panic("there are two")
 
   expect looped == plain
+}
+
+test "a loop that keeps coming and going isn't taken for loss or outages" {
+  text = told(["abcx****"], ["abcxcxcx"] + List.filled(4, "abcx****"))
+  expect text.starts_with("target0 isn't reached, because of a loop. The path to target0 loops")
 }

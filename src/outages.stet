@@ -87,7 +87,7 @@ pub fn between(history: History, start: Duration, end: Duration) -> List<Outage>
 // if they show that its stops were only ignoring it.
 pub fn of_gap(history: History, target: Str, gap: Gap, start: Duration, end: Duration) -> Part? {
   route = history.traces[target].route_of(gap.first.index, history.ledger)
-  path = route.path_to(route.target?.hop else route.responders.keys().max())
+  path = route.path_to(route.target?.hop else route.last_new_hop())
   others = witnessed(history, target, path, max(gap.first.end, start), min(gap.last.start, end))
   var ignoring = route.habits.ignoring.union(others.ignoring)
 

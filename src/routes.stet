@@ -10,7 +10,8 @@ import ./ledger { Ledger, Probe }
 import ./tallies { Fate, min_probes }
 
 // It takes this many sweeps in a row to believe that a target is farther away. Some probers go a
-// hop farther whenever a reply is lost, which looks just the same.
+// hop farther whenever a reply is lost, which looks just the same. It takes as many to believe
+// that a loop is over, since its replies may only have been lost.
 const sweeps_to_move = 10
 
 // Who answers at a hop, and the quickest that they have done so.
@@ -37,6 +38,8 @@ pub data Route {
   target: Destination? = none,
   // Its address on the latest earlier route where it did.
   former_target: Addr? = none,
+  // The `last_router` of the route before.
+  former_router: Addr? = none,
 }
 
 pub fn Route.address_at(self, hop: Hop) -> Addr? { @responders.get(hop)?.address }
@@ -57,6 +60,11 @@ pub fn Route.loops_at(self, hop: Hop) -> Bool {
     and @responders.any((between, known) => first < between < hop and known.address != address)
 }
 
+// The farthest hop that answers, leaving out those where a loop has come round.
+pub fn Route.last_new_hop(self) -> Hop? {
+  @responders.keys().filter(hop => not @loops_at(hop)).max()
+}
+
 pub fn Route.first_hop_of(self, address: Addr) -> Hop {
   var first: Hop? = none
   for hop, known in @responders {
@@ -64,6 +72,47 @@ pub fn Route.first_hop_of(self, address: Addr) -> Hop {
   }
 
   first else panic("the address is on this route")
+}
+
+// The latest address that was the farthest to answer, but was passed too often to be the target.
+fn Route.last_router(self) -> Addr? {
+  if @tail.passed >= min_probes { return @tail.address }
+  if @target?.address == @former_router { none } else { @former_router }
+}
+
+// Like `loops_at`, but this also knows a loop in which only the former router answers.
+fn Route.comes_round_at(self, hop: Hop) -> Bool {
+  address = @address_at(hop) else return false
+  if address == @former_router { @first_hop_of(address) < hop } else { @loops_at(hop) }
+}
+
+// True if this sweep's replies from silent hops would give the route its first loop. A route that
+// has only just begun may have had it all along.
+fn Route.would_loop_with(self, sweep: Map<Hop, Reply>) -> Bool {
+  if @sweeps < sweeps_to_move or sweep.all((hop, _) => @responders.has(hop)) { return false }
+  var joined = Route { first: @first, responders: @responders, former_router: @last_router() }
+  if joined.responders.any((hop, _) => joined.comes_round_at(hop)) { return false }
+  joined.learn(sweep)
+  joined.responders.any((hop, _) => joined.comes_round_at(hop))
+}
+
+// If the only news is that nothing comes round in the route's loop, returns that loop's first hop.
+fn Route.loop_missing_from(self, sweep: Map<Hop, Reply>) -> Hop? {
+  missing = @responders.filter_map((hop, known) => {
+    if not sweep.has(hop) and @comes_round_at(hop) { @first_hop_of(known.address) } else { none }
+  })
+
+  start = try missing.min()
+  if @fits(sweep) and not sweep.any((hop, _) => @comes_round_at(hop)) { start } else { none }
+}
+
+// True if this sweep can have this `number`, from 1, among those in a row that show a slow change.
+fn Route.hints_at_change(self, sweep: Map<Hop, Reply>, number: Int) -> Bool {
+  if @has_target_farther(sweep) { return true }
+  start = @loop_missing_from(sweep) else return false
+
+  // A loop that has lasted isn't ended by an outage on the way to it.
+  @sweeps < min_probes or 1 < number < sweeps_to_move or sweep.any((hop, _) => hop >= start)
 }
 
 fn Route.fits(self, sweep: Map<Hop, Reply>) -> Bool {
@@ -123,7 +172,7 @@ fn Route.learn_target(edit self, farthest: Probe, sweep: Map<Hop, Reply>) {
   }
 
   @target = none
-  if @tail.passed >= min(@tail.stopped, min_probes) or @loops_at(last_hop) { return }
+  if @tail.passed >= min(@tail.stopped, min_probes) or @comes_round_at(last_hop) { return }
   var best = @responders[last_hop].best
   for _, known in @responders {
     if known.address == address { best = min(best, known.best) }
@@ -194,7 +243,7 @@ spec fn has_learned(before: Route, sweep: Map<Hop, Reply>, after: Route) -> Bool
 }
 
 // Puts the sweep that begins at probe `first` on the last route, or else on a new one. With
-// `is_move`, it's the first of the sweeps that show the target to be farther away.
+// `is_move`, it's the first to show that the target is farther away, or a loop has begun or ended.
 fn place_sweep(
   edit routes: List<Route>,
   first: Size,
@@ -208,8 +257,11 @@ fn place_sweep(
       has_learned(was, sweep, now)
         and identical(routes[..routes.size - 1], (old routes)[..(old routes).size - 1])
     } else {
-      has_learned(Route { first, former_target: now.former_target }, sweep, now)
-        and identical(routes[..routes.size - 1], (old routes)[..])
+      has_learned(
+        Route { first, former_target: now.former_target, former_router: now.former_router },
+        sweep,
+        now,
+      ) and identical(routes[..routes.size - 1], (old routes)[..])
     }
 
   // No reply is put on a route that has another address at its hop.
@@ -217,7 +269,7 @@ fn place_sweep(
 
   if is_move or not (routes.last() is some(current) and current.fits(sweep)) {
     former_target = routes.last()?.target?.address else routes.last()?.former_target
-    routes.push(Route { first, former_target })
+    routes.push(Route { first, former_target, former_router: routes.last()?.last_router() })
   }
 
   routes[routes.size - 1].learn(sweep)
@@ -378,7 +430,8 @@ fn Trace.farthest_probe(self, first: Size, end: Size, ledger: Ledger) -> read Pr
 }
 
 // Says whether the sweep that ends at `end` is the first of enough to show that the target has
-// moved from the last route. Also returns the end of the last sweep that it took to tell.
+// moved from the last route, or that a loop has begun or ended. Also returns the end of the last
+// sweep that it took to tell.
 fn Trace.look_for_move(
   self,
   routes: [Route],
@@ -390,13 +443,14 @@ fn Trace.look_for_move(
   claim end <= result.1 <= @probes.size
 
   route = routes.last() else return (false, end)
-  if not route.has_target_farther(sweep) { return (false, end) }
+  if route.would_loop_with(sweep) { return (true, end) }
+  if not route.hints_at_change(sweep, 1) { return (false, end) }
   var seen = end
-  for _ in 1..sweeps_to_move {
+  for number in 2..=sweeps_to_move {
     if seen == @probes.size { return (false, seen) }
     (next_end, next) = @sweep_from(seen, ledger)
     seen = next_end
-    if not route.has_target_farther(next) { return (false, seen) }
+    if not route.hints_at_change(next, number) { return (false, seen) }
   }
 
   (true, seen)

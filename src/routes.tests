@@ -90,3 +90,21 @@ test "a route remembers a hop that lost probes while a later one answered" {
   (trace, ledger) = trace_of(sweeps)
   expect trace.route_of(0, ledger).habits.ignoring.keys() == [2]
 }
+
+fn times(count: Int, sweep: Str) -> List<Str> { List.filled(count, sweep) }
+
+test "a loop among silent hops is another path, until ten sweeps in a row lack it" {
+  looping = each("abcbc", "abcb*", "abc*c", "abccc")
+  before = times(20, "abc**") + [looping]
+  expect starts(before + times(9, "abc**") + [looping]) == [0, 100]
+  expect starts(before + times(10, "abc**")) == [0, 100, 105]
+}
+
+test "a loop that has lasted goes on through an outage, but not once it's silent by itself" {
+  expect starts(times(20, "abcbc") + ["abc**"] + times(15, "a****")) == [0]
+  expect starts(times(20, "abcbc") + times(15, "abc**")) == [0, 100]
+}
+
+test "a new path keeps its first sweeps, if they lost its loop's replies" {
+  expect starts(["abcxv", "abd**", "abd**", "abdbd"]) == [0, 5]
+}

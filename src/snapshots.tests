@@ -316,6 +316,27 @@ fn took_another_path(sweep: [Sent], earlier: [Sent]) -> Bool {
   })
 }
 
+// The answers from a router that also answers at an earlier hop, with another between.
+fn loops_in(probes: [Sent]) -> List<(Int, Router)> {
+  answers = answers_in(probes)
+  answers.filter(((hop, router)) => answers.any(earlier => {
+    earlier.1 == router and answers.any(other => other.1 != router and earlier.0 < other.0 < hop)
+  }))
+}
+
+fn begins_loop(sweep: [Sent], earlier: [Sent]) -> Bool {
+  sweeps_of(earlier).size >= 10
+    and loops_in(earlier).is_empty()
+    and not loops_in(earlier + sweep).is_empty()
+}
+
+fn lacks_loop(sweep: [Sent], earlier: [Sent]) -> Bool {
+  known = loops_in(earlier)
+  not known.is_empty()
+    and not answers_in(sweep).any(answer => known.has(answer))
+    and not took_another_path(sweep, earlier)
+}
+
 // One target's probes, cut wherever its path changed.
 fn Model.runs_of(self, target: TargetName) -> List<List<Sent>> {
   sweeps = sweeps_of(@sent.filter(probe => probe.target == target))
@@ -323,7 +344,10 @@ fn Model.runs_of(self, target: TargetName) -> List<List<Sent>> {
   for at, sweep in sweeps {
     is_new = runs.last().map(run => {
       took_another_path(sweep, run)
-        or sweeps[at..].first_items(10).count(next => hints_at_move(next, run)) == 10
+        or begins_loop(sweep, run)
+        or sweeps[at..].first_items(10)
+            .count(next => hints_at_move(next, run) or lacks_loop(next, run))
+          == 10
     })
 
     if is_new else true { runs.push([]) }
