@@ -15,6 +15,7 @@ table address(letter: u8) -> Str {
   'b'  => "100.64.0.1"
   'c'  => "198.51.100.1"
   'd'  => "198.51.100.2"
+  'e'  => "100.64.0.2"
   'x'  => "203.0.113.1"
   else => "203.0.113.50"
 }
@@ -581,7 +582,8 @@ table game_address(letter: u8) -> Str {
   else => address(letter)
 }
 
-// Sweeps video and then game once a second. Each path is written as a Sweep's is.
+// Sweeps video and then game once a second. Each path is written as a Sweep's is, with - for a hop
+// whose probe isn't in the log.
 fn video_and_game(paths_at: fn(Int) -> (Text, Text), seconds: Int = 600) -> App {
   start = time.parse("2027-01-07T20:00:00Z") else panic("it's a valid time")
   var log = "{start} network provider 198.51.100.0/24\n{start} load idle\n", id = 0
@@ -590,6 +592,7 @@ fn video_and_game(paths_at: fn(Int) -> (Text, Text), seconds: Int = 600) -> App 
     var replies = List<(Int, Text)>()
     for (target, path) in [("video", video), ("game", game)] {
       for at, letter in path.bytes {
+        if letter == '-' { continue }
         id += 1
         log.add("{now} sent {id} {target} {at + 1}\n")
         if letter == '*' { continue }
@@ -854,4 +857,36 @@ test "a loop of one sweep doesn't hide a later outage" {
   list = screen_after(edit app, "i")
   expect list.contains("4 s, in 1 incident.")
     and list.contains("At 192.0.2.1 (hop 4), toward game.")
+}
+
+test "an outage is found and placed, though an earlier sweep isn't whole" {
+  (at, partial, dark, seconds, place, stop) = each(
+    (0, "----v", "a****", 4, "at the provider", "100.64.0.1"),
+    (0, "---xv", "*****", 3, "in the home", "192.168.1.1"),
+    (10, "-bcxv", "*****", 3, "in the home", "192.168.1.1"),
+  )
+  var app = video_and_game(second => {
+    (
+      if second == at { partial } else if 540 <= second < 540 + seconds { dark } else { "abcxv" },
+      "",
+    )
+  })
+
+  expect screen_after(edit app).contains("UTC There was an outage {place}.")
+  list = screen_after(edit app, "i")
+  expect list.contains("in 1 incident.") and list.contains("{seconds} s Outage {place} At {stop}")
+}
+
+test "a dead end blames no stop of the old path, though the log begins partway through a sweep" {
+  var app = video_and_game(second => match second {
+    0 => ("--cxv", "")
+    1..=299 => ("abcxv", "")
+    else => ("ae***", "")
+  })
+
+  screen = screen_after(edit app)
+  expect screen.contains("UTC video is no longer reached.")
+  expect screen.contains("The last stop that answers is 100.64.0.2 (hop 2).")
+  list = screen_after(edit app, "i")
+  expect list.contains("in 1 incident.") and list.contains("5 min video is no longer reached")
 }
