@@ -1,3 +1,6 @@
+import random
+import ./history { History }
+
 // Sends a sweep each second. In a sweep, each letter is a hop's address, and * is no reply.
 fn trace_of(sweeps: [Str]) -> (Trace, Ledger) {
   var trace = Trace.new(), ledger = Ledger.new()
@@ -107,4 +110,74 @@ test "a loop that has lasted goes on through an outage, but not once it's silent
 
 test "a new path keeps its first sweeps, if they lost its loop's replies" {
   expect starts(["abcxv", "abd**", "abd**", "abdbd"]) == [0, 5]
+}
+
+// How a prober orders each sweep's hops, and when it sends them. With `even`, nothing but the order
+// shows where a sweep begins. With `waiting`, it waits for each reply, and hop 2 is silent.
+type Order = outward | inward | fixed | shuffled
+type Pace = together | spaced | even | waiting
+
+test "later sweeps are the prober's own, wherever the log begins and whichever probe is missing" {
+  (order, pace, seed) = (each(Order.all), each(Pace.all), each(0..25))
+  is_in_order = order is :outward | :inward
+  has_pauses = pace is :together | :spaced
+  var rng = random.new(seed)
+  var hops = List.filled_by(rng.below(6) + if has_pauses { 2 } else { 3 }, at => at + 1)
+  if order is :inward { hops.reverse() }
+  if order is :fixed { rng.shuffle(edit hops) }
+
+  // With neither order nor pauses, only a whole log can be told apart.
+  (skipped, missing) = if is_in_order or has_pauses {
+    (rng.below(hops.size), rng.below(20 * hops.size))
+  } else {
+    (0, -1)
+  }
+
+  var history = History.new(), now = Moment.epoch(), expected = List<Int>()
+  for number in 0..80 {
+    if order is :shuffled { rng.shuffle(edit hops) }
+    if number >= if order is :shuffled { 60 } else { 21 } {
+      expected.push(history.ledger.probes.size)
+    }
+
+    for at, hop in hops {
+      id = number * hops.size + at
+      is_lost = pace is :waiting and hop == 2
+      if id >= skipped and id != missing {
+        history.add_line("{now} sent {id} target {hop}")
+        if not is_lost { history.add_line("{now} reply {id} 10.0.0.{hop} 10") }
+      }
+
+      now += match pace {
+        :together => 0s
+        :spaced => 20ms
+        :even => 200ms
+        :waiting => if is_lost { 5s } else { 10ms }
+      }
+    }
+
+    if has_pauses { now += 1s }
+  }
+
+  var found = List<Int>()
+  trace = history.traces["target"]
+  trace.for_each_route(expected[0], trace.probes.size, history.ledger, (_, sweeps) => {
+    for sweep in sweeps { found.push(sweep.first) }
+  })
+
+  expect found == expected
+}
+
+test "a path that changes during a sweep keeps none of the old one's far stops" {
+  var rng = random.new(each(0..60)), history = History.new(), hops = [1, 2, 3, 4, 5]
+  rng.shuffle(edit hops)
+  change = 100 + rng.below(5)
+  for id in 0..200 {
+    (now, hop) = (Moment.from_seconds(id / 5), hops[id % 5])
+    history.add_line("{now} sent {id} target {hop}")
+    if id < change or hop == 1 { history.add_line("{now} reply {id} 10.0.0.{hop} 1") }
+    if id >= change and hop == 2 { history.add_line("{now} reply {id} 10.0.1.2 1") }
+  }
+
+  expect history.traces["target"].route_of(199, history.ledger).responders.keys().sorted() == [1, 2]
 }
