@@ -17,6 +17,7 @@ None.
 11. With one target shown, no probe sent toward another is in any stop's numbers. Rules 2 and 4 still hold, so the others' probes still count as evidence.
 12. With all targets shown, no verdict, number or saved file depends on which were shown before.
 13. "There are no incidents" is said only if every target was judged for the whole log.
+14. A stop is never blamed on a path where it never answered.
 
 ## Other rules
 - Time is the log's own, in UTC. If the log stops, its last probes stay waiting.
@@ -25,6 +26,8 @@ None.
 - A line is read once its newline arrives. A bad line, one over 4,096 bytes, or a probe whose id is still in use is skipped, and the screen and explanations say so.
 - A late, repeated or unknown reply is counted as a stray, and changes no probe.
 - A longer copy of the log is read on from where the last one ended. Any other new contents, such as after a rotation, replace the history. A frozen incident is still compared and explained from its own log, until it's released.
+- A sweep ends before a hop comes again. It ends sooner where a prober that goes outward or inward starts over, unless it rests over twice as long where the hop comes again. With any other fixed order, it ends at a rest that's over twice as long as that one.
+- A path may change during a sweep. So if a new path's first sweep had its farthest reply before another, and the next sweep lacks that one, a new path starts there too.
 - The tree shows each target's path as of the period's end. Probes on its earlier paths count toward no stop, even the ones that both paths share. Move back in time to see them.
 - An address that moves to a hop that was silent is a change of path too. But if the only news is that the target answers at a later hop while its own is silent, it takes 10 such sweeps in a row, and the new path starts at the first. A sweep in which it doesn't answer at all ends the row. A target that answers at an earlier hop has moved at once.
 - A sweep whose replies from silent hops would make a path loop is a change of path too, unless that path has had under 10 sweeps. The loop's path ends after 10 sweeps in a row in which nothing comes round, and the next starts at the first. If it has lasted 20 sweeps, the first and last of those have to get as far as the loop. For this, one router that answers at several hops is a loop too, if it was the farthest to answer and the prober went past it in 20 sweeps.

@@ -1,12 +1,12 @@
 // Works out from the replies which path each of a target's probes took.
 //
-// Probes are taken a sweep at a time. A sweep is a run of a target's probes in which no hop comes
-// twice, and all of it is put on one route.
+// Probes are taken a sweep at a time, and all of a sweep is put on one route.
 import addr { Addr }
 import ./entries { Hop, Reply }
 import ./gaps { Gap, GapFinder, Outline }
 import ./habits { Habits }
 import ./ledger { Ledger, Probe }
+import ./sweeps { Order, size_of_first }
 import ./tallies { Fate, min_probes }
 
 // It takes this many sweeps in a row to believe that a target is farther away. Some probers go a
@@ -243,7 +243,7 @@ spec fn has_learned(before: Route, sweep: Map<Hop, Reply>, after: Route) -> Bool
 }
 
 // Puts the sweep that begins at probe `first` on the last route, or else on a new one. With
-// `is_move`, it's the first to show that the target is farther away, or a loop has begun or ended.
+// `is_move`, it has been found to begin one, whatever its addresses are.
 fn place_sweep(
   edit routes: List<Route>,
   first: Size,
@@ -323,6 +323,8 @@ pub fn Sweep.start(self, ledger: Ledger) -> Duration { ledger.probes[@probes[0]]
 pub type Trace {
   // These are positions in the ledger.
   pub readonly probes: List<Size> = [],
+  // How many more of them went farther than the one before, than went nearer.
+  drift: Int = 0,
   // These cover only the first `placed` probes, since the others may still get replies.
   routes: List<Route> = [],
   placed: Size = 0,
@@ -379,11 +381,12 @@ pub fn Trace.add(edit self, position: Size, ledger: Ledger) {
   }
 
   @probes.push(position)
+  if @probes.last_items(2) is [before, _] {
+    step = ledger.probes[position].hop - ledger.probes[before].hop
+    @drift += step.sign()
 
-  // Looking for a move can take ten sweeps' work, so it isn't repeated all through each new one.
-  if @probes.last_items(2) is [before, _]
-      and ledger.probes[before].hop < ledger.probes[position].hop {
-    return
+    // Looking for a move can take ten sweeps' work, so it isn't repeated all through each new one.
+    if step > 0 { return }
   }
 
   while @probes[@placed] < ledger.closed {
@@ -414,14 +417,15 @@ fn Trace.sweep_from(self, first: Size, ledger: Ledger) -> (Size, Map<Hop, Reply>
     }
   }
 
-  var is_probed = [false; 256], replies = Map<Hop, Reply>()
-  for index in first..@probes.size {
+  order = Order.from_drift(@drift, @probes.size)
+  end = first + size_of_first(@probes[first..], ledger.probes, order)
+  var replies = Map<Hop, Reply>()
+  for index in first..end {
     probe = ledger.probes[@probes[index]]
-    if replace(edit is_probed[probe.hop], true) { return (index, replies) }
     if probe.outcome is :answered(reply) { replies[probe.hop] = reply }
   }
 
-  (@probes.size, replies)
+  (end, replies)
 }
 
 fn Trace.farthest_probe(self, first: Size, end: Size, ledger: Ledger) -> read Probe {
@@ -429,9 +433,8 @@ fn Trace.farthest_probe(self, first: Size, end: Size, ledger: Ledger) -> read Pr
   ledger.probes[position]
 }
 
-// Says whether the sweep that ends at `end` is the first of enough to show that the target has
-// moved from the last route, or that a loop has begun or ended. Also returns the end of the last
-// sweep that it took to tell.
+// Says whether the sweep that ends at `end` leaves the last route, even if its addresses fit that.
+// Also returns the end of the last sweep that it took to tell.
 fn Trace.look_for_move(
   self,
   routes: [Route],
@@ -443,7 +446,7 @@ fn Trace.look_for_move(
   claim end <= result.1 <= @probes.size
 
   route = routes.last() else return (false, end)
-  if route.would_loop_with(sweep) { return (true, end) }
+  if route.would_loop_with(sweep) or @shows_leftover(route, sweep, ledger) { return (true, end) }
   if not route.hints_at_change(sweep, 1) { return (false, end) }
   var seen = end
   for number in 2..=sweeps_to_move {
@@ -454,6 +457,15 @@ fn Trace.look_for_move(
   }
 
   (true, seen)
+}
+
+// If a path changes during a sweep, the stops that answered before that may be the old one's. This
+// is true if the route's only sweep had its farthest reply before another, and the next sweep lacks
+// it.
+fn Trace.shows_leftover(self, route: Route, next: Map<Hop, Reply>, ledger: Ledger) -> Bool {
+  if route.sweeps != 1 or route.first == 0 { return false }
+  in_order = @sweep_from(route.first, ledger).1.keys()
+  in_order.max() is some(farthest) and in_order.last() != farthest and not next.has(farthest)
 }
 
 // The route that one of this target's probes took, as far as the replies so far tell.
@@ -514,7 +526,12 @@ fn Trace.sweeps_in(self, from: Size, to: Size, ledger: Ledger) -> List<Sweep> {
   var first = @sweep_starts.get(number) else @placed
   while first < to {
     number += 1
-    end = @sweep_starts.get(number) else @sweep_from(first, ledger).0
+    end = if first < @placed {
+      @sweep_starts.get(number) else @placed
+    } else {
+      @sweep_from(first, ledger).0
+    }
+
     if first >= from {
       sweeps.push(Sweep {
         first,

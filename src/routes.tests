@@ -114,11 +114,16 @@ test "a new path keeps its first sweeps, if they lost its loop's replies" {
 
 // How a prober orders each sweep's hops, and when it sends them. With `even`, nothing but the order
 // shows where a sweep begins. With `waiting`, it waits for each reply, and hop 2 is silent.
-type Order = outward | inward | fixed | shuffled
+type Ordering = outward | inward | fixed | shuffled
 type Pace = together | spaced | even | waiting
 
+fn is_rotated(hops: [Int]) -> Bool {
+  turns = List.filled_by(hops.size - 1, at => hops[at + 1..] + hops[..at + 1])
+  hops.size > 2 and turns.any(turned => turned.is_sorted() or turned.reversed().is_sorted())
+}
+
 test "later sweeps are the prober's own, wherever the log begins and whichever probe is missing" {
-  (order, pace, seed) = (each(Order.all), each(Pace.all), each(0..25))
+  (order, pace, seed) = (each(Ordering.all), each(Pace.all), each(0..25))
   is_in_order = order is :outward | :inward
   has_pauses = pace is :together | :spaced
   var rng = random.new(seed)
@@ -126,8 +131,13 @@ test "later sweeps are the prober's own, wherever the log begins and whichever p
   if order is :inward { hops.reverse() }
   if order is :fixed { rng.shuffle(edit hops) }
 
-  // With neither order nor pauses, only a whole log can be told apart.
-  (skipped, missing) = if is_in_order or has_pauses {
+  // This is the very log of a prober that goes in order, begun partway through a sweep.
+  if order is :fixed and is_rotated(hops) and not has_pauses { return }
+
+  // With neither order nor pauses, a join doesn't show. Nor does it in an order such as 3, 1, 2,
+  // which then looks just like sweeps in order that each cross into the next second.
+  can_tell = is_in_order or (has_pauses and not (order is :fixed and is_rotated(hops)))
+  (skipped, missing) = if can_tell {
     (rng.below(hops.size), rng.below(20 * hops.size))
   } else {
     (0, -1)
