@@ -890,3 +890,33 @@ test "a dead end blames no stop of the old path, though the log begins partway t
   list = screen_after(edit app, "i")
   expect list.contains("in 1 incident.") and list.contains("5 min video is no longer reached")
 }
+
+// An hour with four minutes of 40% loss in the home, in which game's far stops lose 3 sweeps
+// running.
+fn with_home_burst(has_outage: Bool) -> App {
+  video_and_game(seconds: 3600, paths_at: second => match second {
+    600..=839 if second % 5 is 0 | 2 => ("*****", "*****")
+    721 => ("abcxv", "abc**")
+    2400..=2403 if has_outage => ("abcxv", "abc**")
+    else => ("abcxv", "abcxv")
+  })
+}
+
+test "over an hour, an outage that a burst of loss would explain is part of that loss" {
+  var app = with_home_burst(false)
+  for keys in ["+++", "tt"] {
+    screen = screen_after(edit app, keys)
+    expect screen.contains("UTC There's slight loss or delay") and not screen.contains("outage")
+  }
+
+  list = screen_after(edit app, "i")
+  expect list.contains("in 1 incident.") and list.contains("Loss in the home At")
+}
+
+test "an outage at another time in that hour is still told" {
+  var app = with_home_burst(true)
+  expect screen_after(edit app, "+++")
+    .contains("UTC There was an outage farther away than the provider.")
+  list = screen_after(edit app, "i")
+  expect list.contains("in 2 incidents.") and list.contains("20:40:03 4 s Outage farther away")
+}
