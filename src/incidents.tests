@@ -1,4 +1,5 @@
 import random
+import ./app { App }
 import ./diagnosis { diagnose }
 import ./drawn { Network, Quitter, Spell, Trouble }
 import ./explain
@@ -257,5 +258,39 @@ test "in a drawn tree, no verdict or row leaves out a fault's zone, wherever the
 
   for incident in Survey.of(history).incidents {
     expect incident.ruling.kind.is_lapse() or may_be_in(incident, zone)
+  }
+}
+
+test "whatever a period's length, it tells an outage past a burst of loss just if the list does" {
+  set_time_limit(120s)
+  seed = each(0..8)
+  burst = Spell { at: 0, loss: 0.5, from: 300, to: 300 + [60, 240][seed % 2] }
+  outage = Spell { at: 3, loss: 1.0, from: burst.to + 50, to: burst.to + [50, 53][seed / 2 % 2] }
+  var app = App.new(Network.with_three_targets().history_with_loss(50m, [burst, outage], seed))
+  rows = Survey.of(app.history).incidents.filter(row => row.ruling.kind is :outage)
+  app.shorten()
+  for _ in 0..5 {
+    app.go_to_start()
+    loop {
+      period = app.shown.snapshot.period
+      is_listed =
+        rows.any(row => period.start() < row.period.end and row.period.start() < period.end)
+      headline = explain.headline(app.shown)
+      if is_listed {
+        expect headline.contains("outage")
+          or app.shown.findings.any(found => found.farthest is :beyond)
+      } else {
+        expect not headline.contains("outage")
+      }
+
+      if not app.shown.snapshot.outages.is_empty() {
+        expect not headline.contains("No trouble") and not app.shown.is_calm()
+      }
+
+      if app.is_live() or period.start() > 10m { break }
+      app.step(:later)
+    }
+
+    app.lengthen()
   }
 }
