@@ -25,6 +25,7 @@ None.
 - A single line that's over 5 seconds ahead of the lines on both sides of it takes no time and loses no probe. Its event still counts: a reply at the earlier line's time, and a probe at the later one's. While it's the log's last line it's believed, so a probe that's shown as lost can go back to waiting. It stays believed if it sends a probe whose id would otherwise still be in use.
 - A line is read once its newline arrives. A bad line, one over 4,096 bytes, or a probe whose id is still in use is skipped, and the screen and explanations say so.
 - A late, repeated or unknown reply is counted as a stray, and changes no probe.
+- While a long log is being read, the tree and the list wait for its end, or for a key that changes them.
 - A longer copy of the log is read on from where the last one ended. Any other new contents, such as after a rotation, replace the history. A frozen incident is still compared and explained from its own log, until it's released.
 - A sweep ends before a hop comes again. It ends sooner where a prober that goes outward or inward starts over, unless it rests over twice as long where the hop comes again. With any other fixed order, it ends at a rest that's over twice as long as that one.
 - A path may change during a sweep. So if a new path's first sweep had its farthest reply before another, and the next sweep lacks that one, a new path starts there too.
@@ -58,7 +59,8 @@ None.
 - An outage begins past the last stop that answered meanwhile, and no later than the next that was probed, and is neither silent nor known to ignore probes. It's also past any stop that 98% of another target's sweeps got to meanwhile, unless that stop is silent. If that leaves no stop, it's no outage.
 - An answer at the edge of an outage rules no stop out if its probe went before the first sweep's farthest one, or after the last sweep's. Nor do those in the first and last two sweeps, if a stop that isn't known to ignore probes was dark for the other 3 or more.
 - An outage on the home's own line is "in the home or at the provider" if the home was busy throughout.
-- An outage past a lossy stop is part of that loss if its probes had a 1 in 100,000 chance of all being lost to it. Loss past a lossy stop has to be more clearly worse, the smaller the share of that stop's periods that show it.
+- An outage past a lossy stop is part of that loss if its probes had a 1 in 100,000 chance of all being lost to it. That goes by the loss in the list's periods that it began in, whatever period is shown, or by the shown one's own if that's no longer. It has to begin between that loss's first and last lost probes. A period with only such outages is said to have slight loss, and isn't calm.
+- Loss past a lossy stop has to be more clearly worse, the smaller the share of that stop's periods that show it.
 - If a period's loss shows only past an outage's stop, and that stop is no suspect, the outage is told too. If the loss is nothing but such outages, the headline leaves it out.
 - Overlapping outages that may begin at a shared stop are one. It has the zones of them all, but for any that another narrows down.
 - Other incidents are the trouble and lapses in the 2-minute periods that end every 30 seconds from the log's first line, where a path of 20 sweeps or more was left, and at the log's end.

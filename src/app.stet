@@ -5,7 +5,7 @@ import ./history { History }
 import ./incidents { Incident }
 import ./search { Direction }
 import ./snapshots { Period, Snapshot, is_tree, zones_lead_outward }
-import ./survey { Survey }
+import ./survey { Survey, look_closely }
 
 const lengths = [1m, 2m, 5m, 15m, 1h]
 const usual_length = 2m
@@ -57,7 +57,7 @@ pub type App {
   }
 
 pub fn App.new(take history: History) -> App {
-  shown = search.look_at(history, Period { end: search.latest_end(history), length: usual_length })
+  shown = look_closely(history, Period { end: search.latest_end(history), length: usual_length })
   App { history, shown }
 }
 
@@ -72,8 +72,8 @@ pub fn App.is_live(self) -> Bool { @anchor is :live }
 
 // A period in the past is looked at again too, since some of its probes may have been waiting.
 pub fn App.log_grew(edit self) {
-  // Listing the incidents after each piece of a long log would take far longer than reading it.
-  if @reading is :behind(_) and (@is_listing or @anchor is :incident(_)) { return }
+  // Judging a long log after each piece of it could take far longer than reading it.
+  if @reading is :behind(_) { return }
   if @is_listing { @update_survey() }
   @refresh()
 }
@@ -147,7 +147,7 @@ pub fn App.step(edit self, direction: Direction) {
   from = if @calm is some(calm) { calm.snapshot.period } else { @period() }
   if search.step_around(@shown_history(), from, @period(), @calm_length(), direction)
       is some(period) {
-    @calm = narrowed(search.look_at(@shown_history(), period), @shown.snapshot.only)
+    @calm = narrowed(look_closely(@shown_history(), period), @shown.snapshot.only)
   } else {
     @notice = "The log has no {direction.name} period to compare with."
   }
@@ -241,8 +241,8 @@ fn App.refresh(edit self) {
 
   length = @length
   whole = match @anchor {
-    :live => search.look_at(@history, Period { end: search.latest_end(@history), length })
-    :at(end) => search.look_at(@history, search.within(@history, Period { end, length }))
+    :live => look_closely(@history, Period { end: search.latest_end(@history), length })
+    :at(end) => look_closely(@history, search.within(@history, Period { end, length }))
     :incident(incident) => incident.look(@history)
   }
 

@@ -1,5 +1,6 @@
 // Works out what a snapshot means: whether there's trouble, and whose it is.
 import ./blame
+import ./outages { Outage }
 import ./rulings { Ruling }
 import ./sites { Site }
 import ./snapshots {
@@ -100,6 +101,10 @@ spec fn is_fair_to_home(stops: [Stop], around: [Stop], finding: Finding) -> Bool
   }
 }
 
+pub spec fn tells_of(verdict: Verdict, outage: Outage) -> Bool {
+  verdict is :trouble | :lapse | :outage or (verdict is :slight and outage.is_part_of_loss)
+}
+
 // `around` may have the stops of a longer period, to compare busy with idle in that one instead.
 pub fn diagnose(take snapshot: Snapshot, around: [Stop] = []) -> Diagnosis {
   proved require is_tree(snapshot.stops) and zones_lead_outward(snapshot.stops)
@@ -147,9 +152,9 @@ pub fn diagnose(take snapshot: Snapshot, around: [Stop] = []) -> Diagnosis {
     result.verdict is :trouble | :lapse and not result.is_calm()
   }
 
-  // So is an outage.
-  claim if not result.snapshot.outages.is_empty() {
-    result.verdict is :trouble | :lapse | :outage and not result.is_calm()
+  // So is an outage, though one that's part of some loss may be told as slight loss.
+  claim every outage in result.snapshot.outages {
+    tells_of(result.verdict, outage) and not result.is_calm()
   }
 
   var findings =
@@ -276,7 +281,8 @@ fn spares_a_path(stops: [Stop], origin: Stop, symptom: Symptom) -> Bool {
 pub fn verdict_of(snapshot: Snapshot, findings: [Finding]) -> Verdict {
   if not findings.is_empty() { return :trouble }
   if not snapshot.lapses.is_empty() { return :lapse }
-  if not snapshot.outages.is_empty() { return :outage }
+  if snapshot.outages.any(outage => not outage.is_part_of_loss) { return :outage }
+  if not snapshot.outages.is_empty() { return :slight }
   if snapshot.stops.is_empty() { return :no_probes }
   if has_end(snapshot, :unjudged) and not has_end(snapshot, :reached) { return :too_few_probes }
   if has_end(snapshot, :silent) { return :unanswered }

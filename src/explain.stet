@@ -85,18 +85,14 @@ pub fn trouble_headline(findings: [Finding]) -> List<Text> {
   ["Trouble begins {certain.join(", and also ")}."]
 }
 
-// The outages that the period's loss doesn't already account for.
+// The outages that no loss already accounts for.
 fn untold_outages(found: Diagnosis) -> List<Outage> {
-  snapshot = found.snapshot
-  var untold = copy snapshot.outages
+  stops = found.snapshot.stops
+  var untold = found.snapshot.outages.filter(outage => not outage.is_part_of_loss)
   for finding in found.findings {
-    if finding.symptom is not :loss or untold.is_empty() { continue }
-    site = finding.site(snapshot.stops)
-    loss = snapshot.outside_outages(snapshot.stops[finding.origin])
-    untold.retain(outage => {
-      is_told = outage.meets(site) and not places_better(outage, finding, snapshot.stops)
-      not is_told and not outage.may_be_chance(site.path, loss)
-    })
+    if finding.symptom is not :loss { continue }
+    site = finding.site(stops)
+    untold.retain(outage => not outage.meets(site) or places_better(outage, finding, stops))
   }
 
   untold

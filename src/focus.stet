@@ -15,10 +15,15 @@ pub fn on(name: Str, whole: Diagnosis) -> Diagnosis {
   claim result.snapshot.counts_only(name)
 
   // A target that probes didn't get to, or that an outage cut off, gets no all-clear.
-  claim if whole.snapshot.lapses.any(lapse => lapse.target == name)
-      or whole.snapshot.outages.any(outage => outage.parts.any(part => part.target == name)) {
-    not result.is_calm()
-      and (whole.ruling is not none or result.verdict is :trouble | :lapse | :outage)
+  claim if whole.snapshot.lapses.any(lapse => lapse.target == name) {
+    not result.is_calm() and (whole.ruling is not none or result.verdict is :trouble | :lapse)
+  }
+
+  claim every outage in whole.snapshot.outages {
+    if outage.parts.any(part => part.target == name) {
+      not result.is_calm()
+        and (whole.ruling is not none or diagnosis.tells_of(result.verdict, outage))
+    }
   }
 
   target = whole.snapshot.target_named(name)

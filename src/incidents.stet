@@ -301,10 +301,7 @@ fn is_part_of(outage: Outage, thread: Thread, ruling: Ruling) -> Bool {
   if thread.kind is not :loss or not is_within { return false }
   is_at_its_stop = ruling.sites.any(site => outage.meets(Site { ..site, earliest: site.path.size }))
     and outage.sites().any(site => not rules_out(site, thread.source))
-  is_at_its_stop or thread.sightings.any(seen => {
-    seen.first <= outage.start <= seen.last
-      and outage.may_be_chance(seen.site.path, seen.outside_outages)
-  })
+  is_at_its_stop or thread.sightings.any(seen => seen.explains(outage))
 }
 
 fn of_outage(

@@ -261,7 +261,7 @@ test "in a drawn tree, no verdict or row leaves out a fault's zone, wherever the
   }
 }
 
-test "whatever a period's length, it tells an outage past a burst of loss just if the list does" {
+test "whatever a period's length, it tells the outages past a burst of loss as the list does" {
   set_time_limit(120s)
   seed = each(0..8)
   burst = Spell { at: 0, loss: 0.5, from: 300, to: 300 + [60, 240][seed % 2] }
@@ -273,14 +273,13 @@ test "whatever a period's length, it tells an outage past a burst of loss just i
     app.go_to_start()
     loop {
       period = app.shown.snapshot.period
-      is_listed =
-        rows.any(row => period.start() < row.period.end and row.period.start() < period.end)
+      listed =
+        rows.filter(row => period.start() < row.period.end and row.period.start() < period.end)
       headline = explain.headline(app.shown)
-      if is_listed {
+      if listed.is_empty() { expect not headline.contains("outage") }
+      if listed.any(row => row.span.first >= burst.to or period.length > 2m) {
         expect headline.contains("outage")
           or app.shown.findings.any(found => found.farthest is :beyond)
-      } else {
-        expect not headline.contains("outage")
       }
 
       if not app.shown.snapshot.outages.is_empty() {

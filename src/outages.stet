@@ -25,7 +25,13 @@ pub fn Part.cuts_off(self, targets: [Text], hop: Size) -> Bool {
 }
 
 // `leads` are the parts that place it, since no other part narrows them down.
-pub data Outage { start: Duration, parts: List<Part>, leads: List<Part> }
+pub data Outage {
+  start: Duration,
+  parts: List<Part>,
+  leads: List<Part>,
+  // True once it's been found that the loss at that time would explain it.
+  is_part_of_loss: Bool = false,
+}
 
 pub fn Outage.zones(self) -> ZoneRange { ZoneRange.around(@leads.map(lead => lead.zones)) }
 
@@ -38,7 +44,7 @@ pub fn Outage.meets(self, site: Site) -> Bool { @leads.any(lead => lead.site.mee
 // What there is of it on the way to one target, whose path this is. Others that went dark at the
 // same stop or sooner help to place it. They stand in if the target's own sweeps missed it.
 pub fn Outage.toward(self, target: Str, path: [Addr?]) -> Outage? {
-  claim if @parts.any(part => part.target == target) { result is not none }
+  claim if @parts.any(part => part.target == target) { result?.is_part_of_loss == @is_part_of_loss }
 
   own = @parts.filter(part => part.target == target)
   on_the_way = @parts.filter(part => {
@@ -47,7 +53,7 @@ pub fn Outage.toward(self, target: Str, path: [Addr?]) -> Outage? {
   })
 
   if on_the_way.is_empty() { return none }
-  outage = as_one(on_the_way)
+  outage = Outage { ..as_one(on_the_way), is_part_of_loss: @is_part_of_loss }
   if own.is_empty() {
     outage
   } else {

@@ -2,6 +2,7 @@ import ./explain
 import ./helpers { latest, scripted }
 import ./search
 import ./snapshots { Period }
+import ./survey { look_closely }
 
 // The outages when these sweeps follow two minutes of the usual ones. Commas separate sweeps.
 fn outages_when(usual: Str, then: Str, toward: Str? = none) -> List<Text> {
@@ -117,6 +118,6 @@ test "an outage isn't put past heavy loss that would often cause one like it by 
     }
   })
 
-  expect explain.headline(search.look_at(history, Period { end: 110s, length: 100s }))
+  expect explain.headline(look_closely(history, Period { end: 110s, length: 100s }))
     == "Trouble begins at the provider.{told}"
 }

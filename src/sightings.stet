@@ -2,6 +2,7 @@
 import ./diagnosis { Diagnosis, Finding, diagnose }
 import ./lapses { Cause, Lapse }
 import ./ledger { Counts }
+import ./outages { Outage }
 import ./sites { Site }
 import ./snapshots { Period, Snapshot, is_tree, zones_lead_outward }
 import ./tallies { Fate, Symptom, Tally, trouble_extra }
@@ -39,6 +40,11 @@ pub data Sighting {
   is_just_outages: Bool = false,
   // The hop whose steady loss would explain it. The survey sets this, from the periods around it.
   source: Size? = none,
+}
+
+// True if the outage began amid this loss, which may have caused it by chance.
+pub fn Sighting.explains(self, outage: Outage) -> Bool {
+  @first <= outage.start <= @last and outage.may_be_chance(@site.path, @outside_outages)
 }
 
 // A stop's outages and its other loss may begin at different stops, so each is seen by itself.

@@ -486,7 +486,9 @@ pub fn Snapshot.toward(self, name: Str) -> Snapshot {
   }
 
   claim every outage in @outages {
-    if outage.parts.any(part => part.target == name) { not result.outages.is_empty() }
+    if outage.parts.any(part => part.target == name) {
+      result.outages.any(own => own.is_part_of_loss == outage.is_part_of_loss)
+    }
   }
 
   target = @target_named(name)

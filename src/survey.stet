@@ -1,14 +1,14 @@
 // Goes through the whole log, to list every incident. As the log grows, only what may have changed
 // is looked at again.
 import ./bookmarks { Bookmark }
-import ./diagnosis { judged_targets }
+import ./diagnosis { Diagnosis, diagnose, judged_targets }
 import ./history { History }
 import ./incidents { Incident }
 import ./outages { Part }
 import ./rulings { Question, Ruling }
 import ./search
 import ./sightings { Sighting }
-import ./snapshots { Period }
+import ./snapshots { Period, Snapshot }
 import ./spans { Span }
 import ./steady { Block, SteadyLoss }
 import ./totals { Judged, Totals }
@@ -45,8 +45,7 @@ pub fn Survey.catch_up(edit self, history: History) {
   if timeline.stamp_at(0s) is none { return }
   changed = @bookmark.first_change(history) else return
 
-  var departures = Map<Text, List<Duration>>()
-  for name, trace in history.traces { departures[name] = trace.departures(history.ledger) }
+  departures = departures_in(history)
   @renew_sightings(history, departures, changed)
   @renew_parts(history, changed)
 
@@ -133,6 +132,39 @@ fn likeness(a: Incident, b: Incident) -> Int {
   [shares_stop, a.ruling.kind == b.ruling.kind, a.span.first == b.span.first, a == b].count(
     holds => holds
   )
+}
+
+// Judges a period that's to be shown. Its average can hide a burst of loss, so its outages are
+// weighed against the list's periods that they began in, and against itself only if it's as short.
+pub fn look_closely(history: History, period: Period) -> Diagnosis {
+  var snapshot = Snapshot.of(history, period)
+  if snapshot.outages.is_empty() { return diagnose(snapshot) }
+  var nearby = sightings_at(history, snapshot.outages.map(outage => outage.start))
+  if period.length <= period_length { nearby.append(sightings.of(diagnose(snapshot))) }
+  for edit outage in snapshot.outages {
+    outage.is_part_of_loss = nearby.any(seen => seen.explains(outage))
+  }
+
+  diagnose(snapshot)
+}
+
+// What's seen in the list's periods that hold any of these times, which are in order.
+fn sightings_at(history: History, times: [Duration]) -> List<Sighting> {
+  var found = List<Sighting>()
+  for end in period_ends(departures_in(history), times[0], search.latest_end(history)) {
+    period = Period { end, length: period_length }
+    if times.any(time => period.start() <= time < end) {
+      found.append(sightings.of(search.look_at(history, period)))
+    }
+  }
+
+  found
+}
+
+fn departures_in(history: History) -> Map<Text, List<Duration>> {
+  var departures = Map<Text, List<Duration>>()
+  for name, trace in history.traces { departures[name] = trace.departures(history.ledger) }
+  departures
 }
 
 // The ends of the periods that are looked at, past `after` and up to the log's `end`.
