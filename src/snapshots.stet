@@ -51,6 +51,8 @@ pub data Stop {
 }
 
 fn Stop.with_readings(self, take readings: List<Reading>) -> Stop {
+  claim result.counts_its_readings()
+
   Stop {
     ..self,
     total: Tally.of(readings, _ => true),

@@ -100,3 +100,19 @@ proof fn none_or_all(spans: [Span], start: Int, from: Int, to: Int, is_covered: 
 
   if from < to { none_or_all(spans, start, from, to - 1, is_covered) }
 }
+
+pub spec fn covers(spans: [Span], from: Int, to: Int) -> Bool {
+  every second in from..to {
+    any span in spans { span.first <= second <= span.last }
+  }
+}
+
+// If the count is no second short, none is left out.
+pub proof fn all_if_none_short(spans: [Span], from: Int, to: Int) {
+  require from <= to
+  claim seconds_among(spans, from, to) <= to - from
+  claim if seconds_among(spans, from, to) == to - from { covers(spans, from, to) }
+  decreases to - from
+
+  if from < to { all_if_none_short(spans, from, to - 1) }
+}

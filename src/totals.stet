@@ -1,6 +1,6 @@
 // Adds up a log's incidents, and the time in which it couldn't have shown any.
 import ./incidents { Incident }
-import ./spans { Span, seconds_among, seconds_covered }
+import ./spans { Span, all_if_none_short, covers, seconds_among, seconds_covered }
 import ./zones { ZoneRange }
 
 pub data Total { count: Size, seconds: Int }
@@ -40,9 +40,17 @@ fn Total.of(incidents: [Incident], log: Span) -> Total {
 }
 
 fn Unjudged.of(judged: Judged, incidents: [Incident], log: Span) -> Unjudged {
+  claim if incidents.is_empty() and result.seconds == 0 {
+    covers(judged.spans, log.first, log.last + 1)
+  }
+
   rows = incidents.filter(incident => incident.targets.has(judged.target))
-  known = seconds_covered(judged.spans + rows.map(incident => incident.span), log)
-  Unjudged { target: judged.target, seconds: log.last + 1 - log.first - known }
+  known = judged.spans + rows.map(incident => incident.span)
+  proof all_if_none_short(known, log.first, log.last + 1)
+  Unjudged {
+    target: judged.target,
+    seconds: log.last + 1 - log.first - seconds_covered(known, log),
+  }
 }
 
 pub fn Totals.of(incidents: [Incident], targets: [Judged], log: Span) -> Totals {
@@ -50,6 +58,13 @@ pub fn Totals.of(incidents: [Incident], targets: [Judged], log: Span) -> Totals 
   claim result.all.is_of(incidents, log)
   claim every entry in result.by_zones {
     entry.1.is_of(incidents.filter(incident => incident.ruling.zones == entry.0), log)
+  }
+
+  // The all-clear is given only if every target was judged in every second of the log.
+  claim if result.is_all_clear() {
+    incidents.is_empty()
+      and not targets.is_empty()
+      and every judged in targets { covers(judged.spans, log.first, log.last + 1) }
   }
 
   ranges = Set.of(incidents.map(incident => incident.ruling.zones)).keys().sorted_by(range => {
