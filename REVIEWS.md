@@ -1,4 +1,5 @@
 # Reviews
+Each tells of the program as it was then. README.md gives the findings that remain, under "What it can't tell".
 
 ## 2027-01-08, at e7d295e
 I read the code, and ran the built program in a terminal.
