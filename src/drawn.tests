@@ -89,40 +89,81 @@ table prefix(zone: Zone) -> Str {
   :beyond   => "203.0.113"
 }
 
-// Probes every hop of every path once a second, for three calm minutes and then two with the
-// trouble. It takes that long to learn the habits of a router that seldom answers.
-pub fn Network.history(self, trouble: Trouble, edit rng: Rng) -> History {
-  var history = History.of("1970-01-01T00:00:00Z network provider 198.51.100.0/24")
+// When a second's probes are sent: one after another with this pause, or all through the second.
+pub type Pace = apart(Duration) | spread_out
+
+// A prober ends a sweep after `patience` lost probes in a row. With `skips_others`, it then leaves
+// out the rest of that second's targets too. With `is_inward`, it goes from far to near.
+pub data Prober {
+  patience: Int? = none,
+  skips_others: Bool = false,
+  is_inward: Bool = false,
+  pace: Pace = :apart(0s),
+}
+
+// `way` has the routers that a probe has to get to, and ends with the one that it's aimed at.
+data Probe { sent: Duration, way: [Size], aimed_at: Router }
+
+// Sweeps every path once a second. `round_trip_ms` returns none for a probe that's lost. With
+// `busy_from`, the home is idle until that second.
+fn Network.log(
+  self,
+  length: Duration,
+  round_trip_ms: fn(Probe) -> F64?,
+  prober: Prober = Prober {},
+  busy_from: Int? = none,
+) -> Text {
+  var log = "1970-01-01T00:00:00Z network provider 198.51.100.0/24\n", id = 0
   paths = @paths()
-  var id = 0
-  for second in 0..300 {
-    stamp = time.format(Moment.from_seconds(second))
-    if trouble.is_busy {
-      history.add_line("{stamp} load {if second < 180 { "idle" } else { "busy" }}")
+  per_second = paths.sum(path => path.size)
+  for second in 0..length.seconds() {
+    if busy_from is some(start) {
+      log.add("{Moment.from_seconds(second)} load {if second < start { "idle" } else { "busy" }}\n")
     }
 
+    earlier_probes = id
     for target, path in paths {
-      for hop in 1..=path.size {
+      var misses = 0
+      for number in 0..path.size {
+        if misses == prober.patience { break }
         id += 1
-        history.add_line("{stamp} sent {id} target{target} {hop}")
-        router = @routers[path[hop - 1]]
-        is_hit = second >= 180 and path[..hop].has(trouble.at)
-        if rng.chance(router.ignores) or (is_hit and rng.chance(trouble.loss)) { continue }
+        sent = 1s * second + match prober.pace {
+          :apart(pause) => pause * (id - earlier_probes)
+          :spread_out => 1s * (id - earlier_probes) / per_second
+        }
 
-        var ms = 3.0 * F64(hop) + (2.0 + router.lazy_ms) * rng.float()
-        if is_hit { ms += trouble.ms * (0.5 + rng.float()) }
-        history.add_line(
-          "{stamp} reply {id} {prefix(router.zone)}.{path[hop - 1]} {ms.to_fixed(1)}"
-        )
+        hop = if prober.is_inward { path.size - number } else { number + 1 }
+        (stamp, at) = (time.format(Moment.epoch() + sent), path[hop - 1])
+        log.add("{stamp} sent {id} target{target} {hop}\n")
+        if round_trip_ms(Probe { sent, way: path[..hop], aimed_at: @routers[at] }) is some(ms) {
+          log.add("{stamp} reply {id} {prefix(@routers[at].zone)}.{at} {ms.to_fixed(1)}\n")
+          misses = 0
+        } else {
+          misses += 1
+        }
       }
+
+      if prober.skips_others and misses == prober.patience { break }
     }
   }
 
-  history
+  log
 }
 
-// Probes every hop of every path once a second for four minutes, one after another all through the
-// second. The way into the router `at` is down from `start` to `end`.
+// Three calm minutes, and then two with the trouble. It takes that long to learn the habits of a
+// router that seldom answers.
+pub fn Network.history(self, trouble: Trouble, edit rng: Rng) -> History {
+  busy_from = if trouble.is_busy { some(180) } else { none }
+  History.of(@log(5m, busy_from: busy_from, round_trip_ms: probe => {
+    is_hit = probe.sent >= 3m and probe.way.has(trouble.at)
+    if rng.chance(probe.aimed_at.ignores) or (is_hit and rng.chance(trouble.loss)) { return none }
+    ms = 3.0 * F64(probe.way.size) + (2.0 + probe.aimed_at.lazy_ms) * rng.float()
+    if is_hit { ms + trouble.ms * (0.5 + rng.float()) } else { ms }
+  }))
+}
+
+// Four minutes of probes that are spread out. The way into the router `at` is down from `start` to
+// `end`.
 pub fn Network.history_with_break(
   self,
   at: Size,
@@ -130,94 +171,43 @@ pub fn Network.history_with_break(
   end: Duration,
   edit rng: Rng,
 ) -> History {
-  var history = History.of("1970-01-01T00:00:00Z network provider 198.51.100.0/24"), id = 0
-  paths = @paths()
-  per_second = paths.sum(path => path.size)
-  for _ in 0..240 {
-    for target, path in paths {
-      for hop in 1..=path.size {
-        id += 1
-        now = 1s * id / per_second
-        stamp = time.format(Moment.epoch() + now)
-        history.add_line("{stamp} sent {id} target{target} {hop}")
-        router = @routers[path[hop - 1]]
-        if rng.chance(router.ignores) or (start <= now < end and path[..hop].has(at)) { continue }
-        history.add_line("{stamp} reply {id} {prefix(router.zone)}.{path[hop - 1]} 1")
-      }
-    }
-  }
-
-  history
+  History.of(@log(4m, prober: Prober { pace: :spread_out }, round_trip_ms: probe => {
+    is_cut_off = start <= probe.sent < end and probe.way.has(at)
+    if rng.chance(probe.aimed_at.ignores) or is_cut_off { none } else { 1.0 }
+  }))
 }
 
 // In the seconds `from..to`, each probe has the chance `loss` of being lost on the way into `at`.
 pub data Spell { at: Size, loss: F64, from: Int = 0, to: Int = Int.max_value() }
 
-// Probes every hop of every path once a second. A probe's luck depends only on the seed, so a log
-// can be drawn with and without one of its spells.
+// A probe's luck depends only on the seed, so a log can be drawn with and without one of its
+// spells.
 pub fn Network.log_with_loss(self, length: Duration, spells: [Spell], seed: Int) -> Text {
-  var log = "1970-01-01T00:00:00Z network provider 198.51.100.0/24\n"
-  var rng = random.new(seed), id = 0
-  paths = @paths()
-  for second in 0..length.seconds() {
-    stamp = time.format(Moment.from_seconds(second))
-    for target, path in paths {
-      for hop in 1..=path.size {
-        id += 1
-        log.add("{stamp} sent {id} target{target} {hop}\n")
-        router = @routers[path[hop - 1]]
-        var answers = 1.0 - router.ignores
-        for spell in spells {
-          is_hit = spell.from <= second < spell.to and path[..hop].has(spell.at)
-          if is_hit { answers *= 1.0 - spell.loss }
-        }
-
-        if rng.float() >= answers { continue }
-        log.add("{stamp} reply {id} {prefix(router.zone)}.{path[hop - 1]} 1\n")
-      }
+  var rng = random.new(seed)
+  @log(length, probe => {
+    var answers = 1.0 - probe.aimed_at.ignores
+    for spell in spells {
+      is_hit = spell.from <= probe.sent.seconds() < spell.to and probe.way.has(spell.at)
+      if is_hit { answers *= 1.0 - spell.loss }
     }
-  }
 
-  log
+    if rng.float() >= answers { none } else { 1.0 }
+  })
 }
 
 pub fn Network.history_with_loss(self, length: Duration, spells: [Spell], seed: Int) -> History {
   History.of(@log_with_loss(length, spells, seed))
 }
 
-// A prober that ends a sweep after `patience` lost probes in a row. With `skips_others`, it then
-// leaves out the rest of that second's targets too. With `is_inward`, it goes from far to near.
-pub data Quitter { patience: Int, skips_others: Bool, is_inward: Bool, spacing: Duration }
-
-// Sweeps once a second. In the seconds for which `broken` gives a router, the way into it is down.
+// In the seconds for which `broken` gives a router, the way into it is down. Every other probe is
+// answered.
 pub fn Network.history_by(
   self,
-  prober: Quitter,
+  prober: Prober,
   length: Duration,
   broken: fn(Int) -> Size?,
 ) -> History {
-  var history = History.of("1970-01-01T00:00:00Z network provider 198.51.100.0/24"), id = 0
-  paths = @paths()
-  for second in 0..length.seconds() {
-    var now = Moment.from_seconds(second)
-    down = broken(second)
-    for target, path in paths {
-      var misses = 0
-      for sent in 0..path.size {
-        if misses == prober.patience { break }
-        hop = if prober.is_inward { path.size - sent } else { sent + 1 }
-        id += 1
-        now += prober.spacing
-        history.add_line("{now} sent {id} target{target} {hop}")
-        misses = if down is some(at) and path[..hop].has(at) { misses + 1 } else { 0 }
-        if misses > 0 { continue }
-        router = path[hop - 1]
-        history.add_line("{now} reply {id} {prefix(@routers[router].zone)}.{router} 1")
-      }
-
-      if prober.skips_others and misses == prober.patience { break }
-    }
-  }
-
-  history
+  History.of(@log(length, prober: prober, round_trip_ms: probe => {
+    if broken(probe.sent.seconds()) is some(at) and probe.way.has(at) { none } else { 1.0 }
+  }))
 }

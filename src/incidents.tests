@@ -1,7 +1,7 @@
 import random
 import ./app { App }
 import ./diagnosis { diagnose }
-import ./drawn { Network, Quitter, Spell, Trouble }
+import ./drawn { Network, Prober, Spell, Trouble }
 import ./explain
 import ./focus
 import ./helpers { latest, scripted, simulated }
@@ -236,11 +236,11 @@ test "in a drawn tree, no verdict or row leaves out a fault's zone, wherever the
   network = Network.draw(edit rng)
   path = network.paths()[0]
   at = path[rng.below(min(path.size, 3))]
-  prober = Quitter {
+  prober = Prober {
     patience: 1 + rng.below(6),
     skips_others: rng.chance(0.25),
     is_inward: rng.chance(0.25),
-    spacing: [0ms, 15ms][rng.below(2)],
+    pace: :apart([0ms, 15ms][rng.below(2)]),
   }
 
   // The way is down for `spell` seconds out of every `cycle`.
