@@ -12,7 +12,7 @@ test "loss at the provider" {
   // Of each target's 15 probes with no reply, the last is still waiting.
   expect told(scripted(60, second => if second % 4 == 1 { "a** a**" } else { "abx aby" })) == [
     "Trouble begins at the provider.",
-    "Loss of 24% shows at 198.51.100.1 (hop 2) and continues toward target0 and target1.",
+    "Loss of 24% shows at 100.64.0.1 (hop 2) and continues toward target0 and target1.",
   ]
 }
 
@@ -30,7 +30,7 @@ test "delay that the home's own traffic causes" {
 test "delay after a silent stop, which nothing confirms" {
   expect told(scripted(60, second => if second < 30 { "ab*x" } else { "ab*X" })) == [
     "Trouble may begin at the provider or farther away.",
-    "An extra 50 ms of delay shows at 203.0.113.23 (hop 4). No later stop confirms it, so that stop"
+    "An extra 50 ms of delay shows at 203.0.113.1 (hop 4). No later stop confirms it, so that stop"
       + " may only be neglecting probes. It may begin as early as hop 3.",
   ]
 }
@@ -73,16 +73,16 @@ fn told_when(usual: Str, troubled: Str) -> List<Text> {
 test "one fault before a silent fork is told once" {
   expect told_when("ab*xy ab*zw", "ab*** ab***") == [
     "Trouble begins at the provider or farther away.",
-    "Loss of 49% shows at 203.0.113.23 (hop 4) and continues toward target0. It may begin as early"
-      + " as hop 3. The same fault would explain the loss at 203.0.113.25 (hop 4).",
+    "Loss of 49% shows at 203.0.113.1 (hop 4) and continues toward target0. It may begin as early"
+      + " as hop 3. The same fault would explain the loss at 203.0.113.3 (hop 4).",
   ]
 }
 
 test "the path that stays with the provider places the fault, and the doubt is owned up to" {
   expect told_when("ab*xy ab*cd", "ab*** ab***") == [
     "Trouble begins at the provider.",
-    "Loss of 49% shows at 198.51.100.2 (hop 4) and continues toward target1. It may begin as early"
-      + " as hop 3. The same fault would explain the loss at 203.0.113.23 (hop 4), though a second"
+    "Loss of 49% shows at 198.51.100.1 (hop 4) and continues toward target1. It may begin as early"
+      + " as hop 3. The same fault would explain the loss at 203.0.113.1 (hop 4), though a second"
       + " one farther on isn't ruled out.",
   ]
 }

@@ -18,8 +18,7 @@ pub fn simulated(phases: [(Duration, Conditions)], seed: Int = 1) -> History {
 
 // Probes each path once a second. `paths` gives them for each second, with spaces between. In one,
 // each letter is a stop that answers, * is one that doesn't, and - is sent no probe. A capital
-// answers 100 ms late. The stop a is in the home, b to m are the provider's, and the rest are
-// farther away.
+// answers 100 ms late.
 pub fn scripted(seconds: Int, paths: fn(Int) -> Text) -> History {
   var log = "1970-01-01T00:00:00Z network provider 198.51.100.0/24\n", id = 0
   for second in 0..seconds {
@@ -40,10 +39,19 @@ pub fn scripted(seconds: Int, paths: fn(Int) -> Text) -> History {
   History.of(log)
 }
 
+// A letter has the same address in every test. The stop a is in the home, b to n are the
+// provider's, and the rest are farther away.
 pub fn address_of(letter: u8) -> Text {
   match letter {
     'a' => "192.168.1.1"
-    'b'..='m' => "198.51.100.{letter - 'a'}"
-    else => "203.0.113.{letter - 'a'}"
+    'b' => "100.64.0.1"
+    'c'..='m' => "198.51.100.{letter - 'b'}"
+    'n' => "100.64.0.2"
+    'p'..='s' => "192.0.2.{letter - 'o'}"
+    't' => "192.0.2.99"
+    'v' => "203.0.113.50"
+    'w' => "203.0.113.51"
+    'x'..='z' => "203.0.113.{letter - 'w'}"
+    else => panic("no stop has the letter {Char(letter)}")
   }
 }

@@ -52,9 +52,9 @@ fn told(usual: [Str], then: [Str]) -> Text {
 }
 
 test "the stop that's named kept answering as well as it ever does" {
-  expect told(["abcxy"], ["abc*"] + List.filled(9, "ab**")).contains("is 198.51.100.1 (hop 2).")
+  expect told(["abcxy"], ["abc*"] + List.filled(9, "ab**")).contains("is 100.64.0.1 (hop 2).")
   expect told(["abcxy", "a*cxy", "a*cxy"], ["ab**", "a***", "a***"])
-    .contains("is 198.51.100.1 (hop 2).")
+    .contains("is 100.64.0.1 (hop 2).")
   expect told(["abcxy"], ["**"]).contains("No stop kept answering.")
 }
 
@@ -147,9 +147,9 @@ test "a lapse is found once from either end, and no period with much of it is cl
 
 test "each of a loop's addresses is named, with its own zone" {
   expect told(["abxy"], ["abab"])
-    .contains("between 192.168.1.1, in the home, and 198.51.100.1, at the provider.")
+    .contains("between 192.168.1.1, in the home, and 100.64.0.1, at the provider.")
   expect told(["abxy"], ["abcdxcdxc"]).contains(
-    "between 198.51.100.2 and 198.51.100.3, at the provider, and 203.0.113.23, farther away than"
+    "between 198.51.100.1 and 198.51.100.2, at the provider, and 203.0.113.1, farther away than"
   )
 }
 

@@ -101,7 +101,7 @@ test "a period tells an outage that's too short to count as loss" {
   found = search.look_at(history, Period { end: 2m, length: 2m })
   expect explain.headline(found) == "There was an outage at the provider or farther away."
   expect explain.reasons(found) == [
-    "An outage lost every probe toward target0, from 203.0.113.23 (hop 4) on. It may begin as early"
+    "An outage lost every probe toward target0, from 203.0.113.1 (hop 4) on. It may begin as early"
       + " as hop 3.",
   ]
 }

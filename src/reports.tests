@@ -6,10 +6,10 @@ import ./search
 with Fs, Disk, FileInfo, FileControl = FakeDisk.new()
 
 test "a report gives the verdict, the reasons, the calm period and the numbers" {
-  // The stop b answers one probe in four, and from the third minute c loses half of everything.
+  // The stop c answers one probe in four, and from the third minute d loses half of everything.
   history = scripted(240, second => {
-    b = if second % 4 == 0 { "b" } else { "*" }
-    if second >= 120 and second % 2 == 1 { "ad{b}** ad{b}y" } else { "ad{b}cx ad{b}y" }
+    c = if second % 4 == 0 { "c" } else { "*" }
+    if second >= 120 and second % 2 == 1 { "ae{c}** ae{c}y" } else { "ae{c}dx ae{c}y" }
   })
 
   incident = diagnose(latest(history))

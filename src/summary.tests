@@ -29,7 +29,7 @@ test "a summary gives the totals and every row, and explains its words" {
 
     1. 1970-01-01 00:01:40 to 00:03:19 (1 min 40 s)
     target0 is no longer reached.
-    The last stop that answers is 198.51.100.3 (hop 2).
+    The last stop that answers is 198.51.100.2 (hop 2).
 
     2. 1970-01-01 00:05:00 to 00:06:39 (1 min 40 s)
     Delay in the home.
@@ -37,11 +37,11 @@ test "a summary gives the totals and every row, and explains its words" {
 
     3. 1970-01-01 00:05:50 to 00:05:53 (4 s)
     Outage at the provider.
-    At 198.51.100.1 (hop 2), toward target0.
+    At 100.64.0.1 (hop 2), toward target0.
 
     4. 1970-01-01 00:09:40 to 00:09:49 (10 s, perhaps continuing)
     Outage farther away than the provider.
-    At 203.0.113.23 (hop 3), toward target0.
+    At 203.0.113.1 (hop 3), toward target0.
 
     This comes from test messages that were sent to each stop on the way from the
     home to a destination. Hop 1 is the first stop. In an outage, no test message
@@ -58,7 +58,7 @@ test "a summary owns up to doubt, and to lines that it couldn't use" {
   var history = scripted(200, second => if second % 3 == 1 { "ab**" } else { "ab*x" })
   history.add_line("nonsense")
   text = summary_of(history)
-  expect text.contains("Possible loss at the provider or farther away.\nAt or before 203.0.113.23")
+  expect text.contains("Possible loss at the provider or farther away.\nAt or before 203.0.113.1")
   expect text.contains("Possible trouble shows only") and text.contains("Skipped 1 line.")
 }
 

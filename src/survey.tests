@@ -18,7 +18,7 @@ fn drawn_log(edit rng: Rng) -> List<Text> {
     pair = [sweeps[rng.below(sweeps.size)], sweeps[rng.below(sweeps.size)]]
     share = [0.0, 0.1, 0.5][rng.below(3)]
     if rng.chance(0.15) { best = best * 2 / 3 }
-    if rng.chance(0.1) { lines.push((second, "network provider 198.51.100.1/32")) }
+    if rng.chance(0.1) { lines.push((second, "network provider 100.64.0.1/32")) }
     lines.push((second, if rng.chance(0.3) { "load busy" } else { "load idle" }))
     for _ in 0..[4, 30, 120][rng.below(3)] {
       for target, path in pair[if rng.chance(share) { 1 } else { 0 }].words().list() {

@@ -35,8 +35,8 @@ test "the paths are drawn as a tree, with graphs at every stop" {
   expect screen_after(edit app, down).contains("""
     Hop Stop            Zone Loss                   Delay
       1 192.168.1.1     home   0% ▁▁▁▁▁▁▁▁▁▁▁▁▁▁▁   10 ms ▁▁▁▁▁▁▁▁▁▁▁▁▁▁▁
-    › 2 198.51.100.1    ISP   99% ▇██████████████   10 ms ▁               or here
-      3 ├ 198.51.100.2  ISP   47% ▁▁▁▁▁▁▁▆███████   10 ms ▁▁▁▁▁▁▁▁        ◀ BEGINS
+    › 2 100.64.0.1      ISP   99% ▇██████████████   10 ms ▁               or here
+      3 ├ 198.51.100.1  ISP   47% ▁▁▁▁▁▁▁▆███████   10 ms ▁▁▁▁▁▁▁▁        ◀ BEGINS
       4 │ ▸ target0     far   47% ▁▁▁▁▁▁▁▆███████   10 ms ▁▁▁▁▁▁▁▁        carries
       3 └ (no reply)    ?    100% ███████████████       -                 or here
       4   ▸ target1     far    0% ▁▁▁▁▁▁▁▁▁▁▁▁▁▁▁   60 ms ▁▁▁▁▁▁▁▃▄▄▄▄▄▄▄ ◀ BEGINS
@@ -57,7 +57,7 @@ test "the verdict is at the top, and the selected stop's numbers are below the t
   screen = screen_after(edit app, down + down)
   expect screen.lines()[0].contains("2 min up to 1970-01-01 00:01:59 UTC")
   expect screen.lines()[1] == "Trouble begins at the provider."
-  expect screen.contains("198.51.100.2 (hop 3): 120 sent = 60 answered + 54 lost + 6 waiting")
+  expect screen.contains("198.51.100.1 (hop 3): 120 sent = 60 answered + 54 lost + 6 waiting")
 }
 
 const left = "\x1b[D"
@@ -91,7 +91,7 @@ test "c sets the incident beside a calm period, but not across a change of path"
   expect screen.contains("""
     Hop Stop            Zone Loss: calm → this  Delay: calm → this
     › 1 192.168.1.1     home         0% →   0%        10 ms → 10 ms
-      2 198.51.100.1    ISP          0% →  49%        10 ms → 10 ms   worse
+      2 100.64.0.1      ISP          0% →  49%        10 ms → 10 ms   worse
       3 ├ ▸ target0     far          0% →  49%        10 ms → 10 ms   worse
       3 └ ▸ target1     far           - →  49%            - → 10 ms   new path
     """)
@@ -206,9 +206,9 @@ test "the list has its totals above its rows" {
       At the provider or farther away  1 incident  1 min
     {"─".repeat(80)}
       00:01:00 to 00:01:53  54 s   Outage at the provider
-      perhaps continuing           At 198.51.100.2 (hop 3), toward target0.
+      perhaps continuing           At 198.51.100.1 (hop 3), toward target0.
     › 00:01:00 to 00:01:59  1 min  Possible delay at the provider or farther away
-      perhaps continuing           At or before 203.0.113.24 (hop 4), toward
+      perhaps continuing           At or before 203.0.113.2 (hop 4), toward
                                    target1.
     """)
 }
