@@ -1,20 +1,10 @@
-// A Session runs the view with no terminal.
 import random
 import system { FakeDisk }
 import ./helpers { address_of, scripted }
 import ./history { History }
+import ./screens { down, left, right, screen_after }
 
 with Fs, Disk, FileInfo, FileControl = FakeDisk.new()
-
-const down = "\x1b[B"
-
-// Returns the text on the screen after these keys are typed.
-fn screen_after(edit app: App, keys: Str, size: (Int, Int) = (80, 24)) -> Text {
-  var session = ui.Session.new(size, theme)
-  session.send_keys(keys)
-  frame = session.render((edit provider) => with ui.View = edit provider { show(edit app, ".") })
-  frame.text()
-}
 
 // The provider's first stop ignores probes. After a minute one path breaks, and the other slows.
 fn forked() -> App {
@@ -59,9 +49,6 @@ test "the verdict is at the top, and the selected stop's numbers are below the t
   expect screen.lines()[1] == "Trouble begins at the provider."
   expect screen.contains("198.51.100.1 (hop 3): 120 sent = 60 answered + 54 lost + 6 waiting")
 }
-
-const left = "\x1b[D"
-const right = "\x1b[C"
 
 test "keys move through time" {
   var app = App.new(scripted(600, _ => "abx"))
