@@ -2,7 +2,7 @@
 import system { FakeDisk }
 import ../app { App }
 import ../screens { words_after }
-import ./common { explanation, watching }
+import ./common { explanation, list_and_summary, watching }
 
 with Fs, Disk, FileInfo, FileControl = FakeDisk.new()
 
@@ -59,4 +59,13 @@ test "a lapse counts toward the total, and toward no zone" {
   expect screen.contains(
     "20:03:00 to 20:05:59 3 min video is no longer reached The last stop that answers is 198.51.100.2"
   )
+}
+
+test "two targets that come to the same dead end share a headline and a row" {
+  var app = watching(10m, second => if second >= 300 { "an*** an***" } else { "abcxv abcpt" })
+  expect words_after(edit app).contains("UTC video and game are no longer reached.")
+  saved = list_and_summary(edit app)[1]
+  expect saved.contains("in 1 incident.")
+  expect saved.contains("(5 min, perhaps continuing) video and game are no longer reached.")
+  expect saved.contains("The last stop that answers is 100.64.0.2 (hop 2).")
 }

@@ -1,5 +1,8 @@
 // Cases about finding an outage, and placing it.
 import system { FakeDisk }
+import ../app { App }
+import ../helpers { Second, address_of, scripted_log }
+import ../history { History }
 import ../screens { words_after }
 import ./common { watching, with_short_outages }
 
@@ -27,4 +30,24 @@ test "an outage behind a silent stop may be in either zone" {
   screen = words_after(edit app, "i")
   expect screen.contains("4 s, in 1 incident.")
   expect screen.contains("20:05:00 to 20:05:03 4 s Outage at the provider or farther away")
+}
+
+test "an outage on an IPv6 path is placed by the provider's network" {
+  (dark, place, stop) = each(
+    ("ab***", "at the provider", "2001:db8:2::2 (hop 3)"),
+    ("abc**", "farther away than the provider", "2001:db8:3::1 (hop 4)"),
+  )
+  var log = scripted_log(:lifelike, 0, 600, second => {
+    Second { paths: if second is 540..=543 { dark } else { "abcxv" } }
+  })
+
+  log = log.replace("198.51.100.0/24", "2001:db8:2::/48")
+  for at, ending in ["1::1", "2::1", "2::2", "3::1", "3::50"] {
+    log = log.replace(address_of("abcxv"[at]), "2001:db8:{ending}")
+  }
+
+  var app = App.new(History.of(log))
+  expect words_after(edit app).contains("UTC There was an outage {place}.")
+  list = words_after(edit app, "i")
+  expect list.contains("in 1 incident.") and list.contains("4 s Outage {place} At {stop}")
 }
