@@ -11,7 +11,7 @@ const lengths = [1m, 2m, 5m, 15m, 1h]
 const usual_length = 2m
 
 // How the last attempt to read the log went.
-pub type Reading = up_to_date | behind(percent: Int) | failed(Text)
+pub type LogStatus = up_to_date | behind(percent: Int) | failed(Text)
 
 // Where the period ends. `live` keeps up with the log, and `at` gives way if the period would hang
 // over the log's start. `incident` is no ordinary period, but the span of a row in the list.
@@ -20,7 +20,7 @@ type Anchor = live | at(Duration) | incident(Incident)
 pub type App {
   // Call `log_grew` or `log_replaced` after changing this.
   pub history: History,
-  pub reading: Reading = :up_to_date,
+  pub log_status: LogStatus = :up_to_date,
   pub readonly shown: Diagnosis,
   // It's kept apart from `shown`, so that a long period that's pushed along by the start of the log
   // can come back.
@@ -73,7 +73,7 @@ pub fn App.is_live(self) -> Bool { @anchor is :live }
 // A period in the past is looked at again too, since some of its probes may have been waiting.
 pub fn App.log_grew(edit self) {
   // Judging a long log after each piece of it could take far longer than reading it.
-  if @reading is :behind(_) { return }
+  if @log_status is :behind(_) { return }
   if @is_listing { @update_survey() }
   @refresh()
 }

@@ -270,12 +270,12 @@ test "an outage is found once from either end of the log, wherever it falls and 
 test "the list starts again with another log, and waits until that has been read" {
   var app = with_incident()
   app.toggle_list()
-  app.reading = :behind(0)
+  app.log_status = :behind(0)
   app.log_replaced(replace(edit app.history, History.new()))
   app.history = scripted(100, second => if 10 <= second < 14 { "a**" } else { "abx" })
   app.log_grew()
   expect app.survey.totals is none and app.survey.incidents.is_empty()
-  app.reading = :up_to_date
+  app.log_status = :up_to_date
   app.log_grew()
   expect app.survey.incidents.map(incident => incident.span.length()) == [4s]
 }

@@ -14,14 +14,15 @@ import ./zones { Zone }
 // is busy, but the probes can't settle whether that's why.
 pub type LoadLink = only_when_busy | maybe_when_busy | also_when_idle | unknown
 
-// Trouble that begins somewhere from the zone `nearest` to the zone `farthest`.
+// Trouble that begins somewhere from the zone `nearest` to the zone `farthest`. Its stops are
+// positions in its snapshot's list.
 pub data Finding {
   symptom: Symptom,
   // The stop that's blamed, and the stops where the trouble may begin, which end with that one.
   origin: Size,
   suspects: List<Size>,
   // The nearest stop that isn't ruled out. It's left out of the suspects if it only ignores probes.
-  earliest: Size,
+  earliest_stop: Size,
   nearest: Zone,
   farthest: Zone,
   load_link: LoadLink,
@@ -30,7 +31,7 @@ pub data Finding {
 }
 
 pub fn Finding.site(self, stops: [Stop]) -> Site {
-  Site { path: stops[@origin].path, earliest: stops[@earliest].hop() }
+  Site { path: stops[@origin].path, earliest_hop: stops[@earliest_stop].hop() }
 }
 
 // With `lapse`, no stop is blamed, but probes didn't get to some target. `outage` is for one that
@@ -77,7 +78,7 @@ spec fn drops_probes(stop: Stop) -> Bool {
 spec fn leaves_out_no_zone(stops: [Stop], finding: Finding) -> Bool {
   every at, stop in stops {
     if at == finding.origin
-        or (finding.earliest <= at and snapshots.is_beyond(stops, finding.origin, at)) {
+        or (finding.earliest_stop <= at and snapshots.is_beyond(stops, finding.origin, at)) {
       Int(finding.nearest) <= Int(stop.zone) <= Int(finding.farthest)
         or (finding.load_link is :only_when_busy
           and finding.nearest is :home
@@ -188,8 +189,8 @@ fn finding_at(stops: [Stop], around: [Stop], origin: Size, symptom: Symptom) -> 
   }
 
   // The stops before the earliest are left out only because the probes rule out the last of them.
-  claim result.earliest == origin or snapshots.is_beyond(stops, origin, result.earliest)
-  claim if previous_stop(stops, result.earliest) is some(before) {
+  claim result.earliest_stop == origin or snapshots.is_beyond(stops, origin, result.earliest_stop)
+  claim if previous_stop(stops, result.earliest_stop) is some(before) {
     stops[before].address() is not none
       and blame.is_ruled_out(stops, before, stops[origin], symptom)
   }
@@ -219,7 +220,16 @@ fn finding_at(stops: [Stop], around: [Stop], origin: Size, symptom: Symptom) -> 
       and later.total.evidence(symptom) > 0
   })
 
-  Finding { symptom, origin, suspects, earliest, nearest, farthest, load_link, is_confirmed }
+  Finding {
+    symptom,
+    origin,
+    suspects,
+    earliest_stop: earliest,
+    nearest,
+    farthest,
+    load_link,
+    is_confirmed,
+  }
 }
 
 // When the home fills its own line, the queue first shows at the provider's end of it.
@@ -232,13 +242,14 @@ pub fn Finding.reaching_back_to(self, stops: [Stop], hop: Size) -> Finding {
   // The same stop is blamed, and no zone is lost.
   claim result.origin == @origin and result.farthest == @farthest
   claim Int(result.nearest) <= Int(@nearest)
-  claim stops[result.earliest].hop() <= hop or previous_stop(stops, result.earliest) is none
-  claim Int(result.nearest) <= Int(stops[result.earliest].zone)
+  claim stops[result.earliest_stop].hop() <= hop
+    or previous_stop(stops, result.earliest_stop) is none
+  claim Int(result.nearest) <= Int(stops[result.earliest_stop].zone)
   claim every at in result.suspects {
     at == @origin or @symptom is :delay or blame.may_be_named_for_loss(stops, at)
   }
 
-  var earliest = @earliest
+  var earliest = @earliest_stop
   while stops[earliest].hop() > hop and previous_stop(stops, earliest) is some(before) {
     earliest = before
   }
@@ -247,7 +258,7 @@ pub fn Finding.reaching_back_to(self, stops: [Stop], hop: Size) -> Finding {
     @load_link is :only_when_busy | :maybe_when_busy and is_on_home_line(stops, earliest)
   Finding {
     ..self,
-    earliest,
+    earliest_stop: earliest,
     suspects: blame.suspects(stops, earliest, @origin, @symptom),
     nearest: if may_be_load { :home } else { zones.nearer(@nearest, stops[earliest].zone) },
   }

@@ -109,8 +109,8 @@ pub fn describe_outage(outage: Outage) -> Text {
   stops = Set.of(outage.sites().filter_map(site => end_of(site.path))).keys()
   var text = "An outage lost every probe toward {wording.listed(outage.targets())}, from"
     + " {wording.listed(stops)} on."
-  sooner = outage.sites().filter(site => site.earliest < site.path.size)
-  if sooner.map(site => site.earliest).min() is some(hop) {
+  sooner = outage.sites().filter(site => site.earliest_hop < site.path.size)
+  if sooner.map(site => site.earliest_hop).min() is some(hop) {
     text.add(" It may begin as early as hop {hop}.")
   }
 
@@ -247,7 +247,7 @@ fn describe(snapshot: Snapshot, finding: Finding) -> Text {
 
   first_hop = snapshot.stops[finding.suspects[0]].hop()
   if first_hop < origin.hop() { text.add(" It may begin as early as hop {first_hop}.") }
-  if finding.earliest < finding.suspects[0] {
+  if finding.earliest_stop < finding.suspects[0] {
     text.add(" The probes can't rule out that it begins sooner.")
   }
 
@@ -319,5 +319,5 @@ pub fn comparison(incident: Diagnosis, other: Diagnosis) -> List<Text> {
 // Says when a snapshot is from, as in "2 min up to 2027-01-07 20:04:00 UTC".
 pub fn period(snapshot: Snapshot) -> Text {
   end = snapshot.stamp else return "Nothing in the log yet"
-  "{wording.minutes(snapshot.period.length)} up to {time.date(end)} {wording.clock(end)} UTC"
+  "{wording.duration(snapshot.period.length)} up to {time.date(end)} {wording.clock(end)} UTC"
 }

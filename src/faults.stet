@@ -37,7 +37,7 @@ pub fn of(found: Diagnosis) -> List<Fault> {
 
 fn may_be_one(stops: [Stop], a: Finding, b: Finding, tries: Int) -> Bool {
   // If there's a stop where both may begin, this is one.
-  start = stops[max(a.earliest, b.earliest)]
+  start = stops[max(a.earliest_stop, b.earliest_stop)]
   a.symptom == b.symptom
     and stops[a.origin].path.starts_with(start.path)
     and stops[b.origin].path.starts_with(start.path)

@@ -109,7 +109,7 @@ fn by_hop(finding: Finding, stops: [Stop]) -> Finding {
     ..finding,
     origin: stops[finding.origin].hop() - 1,
     suspects: finding.suspects.map(at => Size(stops[at].hop() - 1)),
-    earliest: stops[finding.earliest].hop() - 1,
+    earliest_stop: stops[finding.earliest_stop].hop() - 1,
   }
 }
 
@@ -117,5 +117,6 @@ fn by_hop(finding: Finding, stops: [Stop]) -> Finding {
 // whether it shares the trouble that's found past it.
 fn may_reach(finding: Finding, stops: [Stop], alone: Snapshot) -> Bool {
   end = alone.stops.last() else return false
-  end.path.starts_with(stops[finding.earliest].path) and not end.total.is_normal(finding.symptom)
+  end.path.starts_with(stops[finding.earliest_stop].path)
+    and not end.total.is_normal(finding.symptom)
 }

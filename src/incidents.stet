@@ -144,7 +144,7 @@ fn placed_outages(sightings: [Sighting], outages: [Outage]) -> List<Sighting> {
       for part in outage.parts {
         is_in_period = start <= part.gap.last.end and part.gap.first.start < end
         if is_in_period and part.cuts_off(seen.targets, hop) {
-          seen.site.earliest = max(seen.site.earliest, min(part.site.earliest, hop))
+          seen.site.earliest_hop = max(seen.site.earliest_hop, min(part.site.earliest_hop, hop))
         }
       }
     }
@@ -173,7 +173,7 @@ fn by_blamed_stop(timeline: Timeline, sightings: [Sighting]) -> List<Thread> {
 
   // The middle one is neither from an edge, nor narrowed down by luck.
   for edit thread in threads {
-    all = thread.sightings.map(seen => seen.site).sorted_by(site => -site.earliest)
+    all = thread.sightings.map(seen => seen.site).sorted_by(site => -site.earliest_hop)
     thread.site = all[(all.size - 1) / 2]
   }
 
@@ -212,7 +212,7 @@ fn is_fluke(thread: Thread, earlier: Thread) -> Bool {
 
 // The best placed go first, so that a vague thread can join one of two faults but not both.
 fn joined(take groups: List<Thread>, take threads: List<Thread>) -> List<Thread> {
-  threads.sort_by(thread => thread.site.path.size - thread.site.earliest)
+  threads.sort_by(thread => thread.site.path.size - thread.site.earliest_hop)
   for thread in take threads {
     var group = thread
     while closest(groups, group) is some(at) {
@@ -233,12 +233,12 @@ fn joined(take groups: List<Thread>, take threads: List<Thread>) -> List<Thread>
 fn may_be_one(a: Thread, b: Thread) -> Bool {
   if not a.is_near(b.kind, b.span) or not a.site.meets(b.site) { return false }
   shared = a.site.shared_with(b.site)
-  if nearest_hop([a.blamed, b.blamed]) is some(hop) and hop < shared.earliest { return false }
+  if nearest_hop([a.blamed, b.blamed]) is some(hop) and hop < shared.earliest_hop { return false }
   not rules_out(shared, nearest_hop([a.source, b.source]))
 }
 
 fn rules_out(site: Site, source: Size?) -> Bool {
-  source is some(hop) and not (site.earliest <= hop <= site.path.size)
+  source is some(hop) and not (site.earliest_hop <= hop <= site.path.size)
 }
 
 fn nearest_hop(hops: [Size?]) -> Size? { hops.filter_map(hop => hop).min() }
@@ -299,7 +299,7 @@ fn is_part_of(outage: Outage, thread: Thread, ruling: Ruling) -> Bool {
     part => period.start() <= part.gap.first.end and part.gap.last.start < period.end
   )
   if thread.kind is not :loss or not is_within { return false }
-  is_at_its_stop = ruling.sites.any(site => outage.meets(Site { ..site, earliest: site.path.size }))
+  is_at_its_stop = ruling.sites.any(site => outage.meets(Site.at(site.path)))
     and outage.sites().any(site => not rules_out(site, thread.source))
   is_at_its_stop or thread.sightings.any(seen => seen.explains(outage))
 }

@@ -30,7 +30,7 @@ pub data Lapse {
   is_over: Bool = false,
 }
 
-pub fn Lapse.site(self) -> Site { Site { path: @path, earliest: @path.size } }
+pub fn Lapse.site(self) -> Site { Site.at(@path) }
 
 // Looks at the target's sweeps that begin among its probes `from..to`, each on its own path.
 pub fn of(history: History, target: Str, trace: Trace, from: Size, to: Size) -> List<Lapse> {

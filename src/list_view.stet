@@ -35,7 +35,7 @@ pub fn show(incidents: [Incident], totals: Totals, selected: Size) -> Size {
   })
 }
 
-fn length_of(incident: Incident) -> Text { wording.minutes(incident.span.length()) }
+fn length_of(incident: Incident) -> Text { wording.duration(incident.span.length()) }
 
 fn row(incident: Incident, log: Span, length_width: Size, is_selected: Bool) {
   span = incident.span

@@ -37,7 +37,7 @@ const rest_factor = 5
 
 fn read_more(log: Path, edit follower: Follower, edit app: App) {
   change = follower.poll(log, edit app.history)
-  app.reading = if follower.is_behind() {
+  app.log_status = if follower.is_behind() {
     :behind(follower.bytes_read * 100 / follower.file_size)
   } else {
     :up_to_date
@@ -51,11 +51,11 @@ fn read_more(log: Path, edit follower: Follower, edit app: App) {
 }
 
 fn keep_reading(log: Path, edit follower: Follower, edit app: App, edit rest_until: MonotonicTime) {
-  is_behind = app.reading is :behind(_)
+  is_behind = app.log_status is :behind(_)
   if ui.every("poll", if is_behind { 1ms } else { poll_interval }) {
     start = Clock.monotonic()
     if start < rest_until and not is_behind { return }
-    read_more(log, edit follower, edit app) catch e { app.reading = :failed("{e}") }
+    read_more(log, edit follower, edit app) catch e { app.log_status = :failed("{e}") }
     end = Clock.monotonic()
     rest_until = end + (end - start) * rest_factor
   }

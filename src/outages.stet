@@ -101,7 +101,7 @@ pub fn of_gap(history: History, target: Str, gap: Gap, start: Duration, end: Dur
   for hop in 1..gap.nearest { ignoring.add(Hop(hop)) }
   site = try site_of(path, gap, others.passed, ignoring)
   on_path = zones.of_path(path, history.networks)
-  may_be_load = gap.is_busy and on_path.get(site.earliest - 2) == :home
+  may_be_load = gap.is_busy and on_path.get(site.earliest_hop - 2) == :home
   stops = List.filled_by(path.size, at => Hop(at + 1))
   missed = gap.sweeps * stops.count(hop => hop > gap.reach and is_reliable(path, hop, ignoring))
   Part { target, gap, zones: zones_of(site, on_path, may_be_load), site, may_be_load, missed }
@@ -118,14 +118,14 @@ fn site_of(path: [Addr?], gap: Gap, passed: Size, ignoring: Set<Hop>) -> Site? {
     max(gap.reach, passed) < site.path.size <= path.size
       and site.path == path[..site.path.size]
       and path[site.path.size - 1] is not none
-      and site.earliest <= site.path.size
+      and site.earliest_hop <= site.path.size
   }
 
   // Every stop that was dark before it is silent or ignores probes, and none of them is ruled out.
   claim if result is some(site) {
     every hop: Hop {
       if max(gap.reach, passed) < hop < site.path.size {
-        site.earliest <= hop and (path[hop - 1] is none or ignoring.has(hop))
+        site.earliest_hop <= hop and (path[hop - 1] is none or ignoring.has(hop))
       }
     }
   }
@@ -143,16 +143,16 @@ fn site_of(path: [Addr?], gap: Gap, passed: Size, ignoring: Set<Hop>) -> Site? {
     if is_reliable(path, Hop(hop), ignoring) { reach = min(reach, gap.inner_reach) }
   }
 
-  Site { path: path[..last], earliest: max(reach, passed) + 1 }
+  Site { path: path[..last], earliest_hop: max(reach, passed) + 1 }
 }
 
 fn zones_of(site: Site, on_path: [zones.Zone], may_be_load: Bool) -> ZoneRange {
   proved require zones.lead_outward(on_path)
 
   // It has the zone of every stop where it may begin.
-  claim every hop in site.earliest..site.path.size + 1 { result.has(on_path[hop - 1]) }
+  claim every hop in site.earliest_hop..site.path.size + 1 { result.has(on_path[hop - 1]) }
 
-  nearest = on_path[site.earliest - 1]
+  nearest = on_path[site.earliest_hop - 1]
   ZoneRange {
     nearest: if may_be_load { :home } else { nearest },
     farthest: on_path[site.path.size - 1],

@@ -15,7 +15,7 @@ fn outages_when(usual: Str, then: Str, toward: Str? = none) -> List<Text> {
   }
 
   found.map(outage => {
-    hops = outage.sites().map(site => "{site.earliest}-{site.path.size}").join(" ")
+    hops = outage.sites().map(site => "{site.earliest_hop}-{site.path.size}").join(" ")
     end = outage.parts.map(part => part.gap.last.end).max() else panic("it has a part")
     range = outage.zones()
     "{end - outage.start + 1s} for {outage.targets().size} at {hops},"

@@ -190,14 +190,14 @@ pub fn Ruling.apply_to(self, take span: Diagnosis) -> Diagnosis {
 fn Ruling.finding_at(self, snapshot: Snapshot, site: Site) -> Finding? {
   ZoneRange { nearest, farthest } = try @zones
   origin = try snapshot.end_of(site.path)
-  earliest = try snapshot.end_of(site.path[..site.earliest])
+  earliest = try snapshot.end_of(site.path[..site.earliest_hop])
   symptom: Symptom = if @kind is :delay { :delay } else { :loss }
   suspects = blame.suspects(snapshot.stops, earliest, origin, symptom)
   Finding {
     symptom,
     origin,
     suspects,
-    earliest,
+    earliest_stop: earliest,
     nearest,
     farthest,
     load_link: :unknown,

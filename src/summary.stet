@@ -11,7 +11,7 @@ import ./totals { Total, Totals }
 import ./wording
 
 pub fn coverage(totals: Totals) -> Text {
-  "The log covers {wording.minutes(totals.log.length())}, from {dated(totals.log)} UTC."
+  "The log covers {wording.duration(totals.log.length())}, from {dated(totals.log)} UTC."
 }
 
 fn dated(span: Span) -> Text {
@@ -22,7 +22,7 @@ fn dated(span: Span) -> Text {
 
 pub fn headline(totals: Totals) -> Text {
   if totals.is_all_clear() {
-    return "There are no incidents in the {wording.minutes(totals.log.length())}."
+    return "There are no incidents in the {wording.duration(totals.log.length())}."
   }
 
   if totals.all.count == 0 {
@@ -34,7 +34,7 @@ pub fn headline(totals: Totals) -> Text {
 
 fn count_of(total: Total) -> Text { total.count.with_noun("incident", "incidents") }
 
-fn time_of(total: Total) -> Text { wording.minutes(1s * total.seconds) }
+fn time_of(total: Total) -> Text { wording.duration(1s * total.seconds) }
 
 // A line for each zone or range of zones that has incidents, and one for any lapses.
 pub fn total_lines(totals: Totals) -> List<Text> {
@@ -53,13 +53,13 @@ pub fn unjudged_lines(totals: Totals, max_lines: Int = Int.max_value()) -> List<
   all = totals.unjudged.filter(own => own.seconds > 0)
   if all.size <= max_lines {
     return all.map(
-      own => "{own.target} couldn't be judged for {wording.minutes(1s * own.seconds)}."
+      own => "{own.target} couldn't be judged for {wording.duration(1s * own.seconds)}."
     )
   }
 
   names = wording.listed(all.map(own => own.target))
   longest = all.map(own => own.seconds).max() else panic("there are several")
-  ["{names} couldn't be judged for up to {wording.minutes(1s * longest)}."]
+  ["{names} couldn't be judged for up to {wording.duration(1s * longest)}."]
 }
 
 fn capitalized(words: Str) -> Text { words[..1].upper_ascii() + words[1..] }
@@ -103,7 +103,7 @@ pub fn whereabouts(incident: Incident) -> Text {
     :looped => "The loop begins at {stops}."
     :dead_end => "The last stop that answers is {stops}."
     :outage | :loss | :delay => {
-      at = if sites.any(site => site.earliest < site.path.size) { "At or before" } else { "At" }
+      at = if sites.any(site => site.earliest_hop < site.path.size) { "At or before" } else { "At" }
       "{at} {stops}, toward {wording.all_listed(incident.targets)}."
     }
   }
@@ -126,7 +126,7 @@ pub fn write(history: History, incidents: [Incident], totals: Totals) -> Text {
   if not unjudged.is_empty() { parts.push(unjudged.join("\n")) }
   for at, incident in incidents {
     mark = if incident.may_continue(totals.log) { ", perhaps continuing" } else { "" }
-    heading = "{at + 1}. {dated(incident.span)} ({wording.minutes(incident.span.length())}{mark})"
+    heading = "{at + 1}. {dated(incident.span)} ({wording.duration(incident.span.length())}{mark})"
     parts.push("{heading}\n{wrapped("{what(incident)}.")}\n{wrapped(whereabouts(incident))}")
   }
 

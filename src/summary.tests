@@ -117,7 +117,7 @@ test "a summary gives each target's unjudged time, and an all-clear only if ther
     own = rows.filter(row => row.targets.has(name)).map(row => row.span)
     unjudged = unjudged_seconds(targets[if name == "target0" { 0 } else { 1 }], own, last)
     if unjudged > 0 {
-      expected.push("{name} couldn't be judged for {wording.minutes(1s * unjudged)}.")
+      expected.push("{name} couldn't be judged for {wording.duration(1s * unjudged)}.")
     }
   }
 

@@ -218,7 +218,7 @@ fn under_load(tally: Tally) -> Text {
 }
 
 fn log_status(app: App) {
-  match app.reading {
+  match app.log_status {
     :up_to_date => {}
     :behind(percent) => ui.label("Reading the log: {percent}%", style: warning)
     :failed(reason) =>

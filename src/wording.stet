@@ -30,7 +30,7 @@ pub fn milliseconds(length: Duration) -> Text {
 }
 
 // The longest period is "60 min", and only what's longer than that has hours.
-pub fn minutes(length: Duration) -> Text {
+pub fn duration(length: Duration) -> Text {
   hours = if length > 1h { length / 1h } else { 0 }
   amounts = [(hours, "h"), (length / 1m - 60 * hours, "min"), (length.seconds() % 60, "s")]
   parts = amounts.filter(((count, _)) => count > 0).map(((count, unit)) => "{count} {unit}")
@@ -96,6 +96,6 @@ test "a long list of names is cut short" {
 }
 
 test "a length has only the units that it needs" {
-  expect [4s, 541s, 1h, 3601s, 24h].map(length => minutes(length))
+  expect [4s, 541s, 1h, 3601s, 24h].map(length => duration(length))
     == ["4 s", "9 min 1 s", "60 min", "1 h 1 s", "24 h"]
 }
