@@ -8,14 +8,13 @@ import ./snapshots {
 }
 import ./tallies { Symptom, Threshold, min_probes }
 import ./timing
-import ./zones { Zone }
+import ./zones { Zone, ZoneRange }
 
 // How trouble relates to the home's own traffic. It's `maybe_when_busy` if it shows while the home
 // is busy, but the probes can't settle whether that's why.
 pub type LoadLink = only_when_busy | maybe_when_busy | also_when_idle | unknown
 
-// Trouble that begins somewhere from the zone `nearest` to the zone `farthest`. Its stops are
-// positions in its snapshot's list.
+// Trouble that begins somewhere in `zones`. Its stops are positions in its snapshot's list.
 pub data Finding {
   symptom: Symptom,
   // The stop that's blamed, and the stops where the trouble may begin, which end with that one.
@@ -23,8 +22,7 @@ pub data Finding {
   suspects: List<Size>,
   // The nearest stop that isn't ruled out. It's left out of the suspects if it only ignores probes.
   earliest_stop: Size,
-  nearest: Zone,
-  farthest: Zone,
+  zones: ZoneRange,
   load_link: LoadLink,
   // If no later stop shows the symptom, the origin might just be neglecting probes.
   is_confirmed: Bool,
@@ -79,10 +77,10 @@ spec fn leaves_out_no_zone(stops: [Stop], finding: Finding) -> Bool {
   every at, stop in stops {
     if at == finding.origin
         or (finding.earliest_stop <= at and snapshots.is_beyond(stops, finding.origin, at)) {
-      Int(finding.nearest) <= Int(stop.zone) <= Int(finding.farthest)
+      finding.zones.has(stop.zone)
         or (finding.load_link is :only_when_busy
-          and finding.nearest is :home
-          and finding.farthest is :home)
+          and finding.zones.nearest is :home
+          and finding.zones.farthest is :home)
     }
   }
 }
@@ -95,7 +93,7 @@ spec fn is_prompt_when_idle(stop: Stop) -> Bool {
 // while the home was idle, and was then under 30 ms late on average.
 spec fn is_fair_to_home(stops: [Stop], around: [Stop], finding: Finding) -> Bool {
   origin = stops.get(finding.origin) else return false
-  if finding.symptom is :delay and finding.farthest is :home and origin.zone is not :home {
+  if finding.symptom is :delay and finding.zones.farthest is :home and origin.zone is not :home {
     is_prompt_when_idle(around.first_where(stop => stop.path == origin.path) else origin)
   } else {
     true
@@ -160,7 +158,7 @@ pub fn diagnose(take snapshot: Snapshot, around: [Stop] = []) -> Diagnosis {
 
   var findings =
     findings_of(snapshot.stops, around, :loss) + findings_of(snapshot.stops, around, :delay)
-  findings.sort_by(finding => (not finding.is_confirmed, Int(finding.nearest)))
+  findings.sort_by(finding => (not finding.is_confirmed, Int(finding.zones.nearest)))
   verdict = verdict_of(snapshot, findings)
   Diagnosis { snapshot, findings, verdict }
 }
@@ -225,8 +223,7 @@ fn finding_at(stops: [Stop], around: [Stop], origin: Size, symptom: Symptom) -> 
     origin,
     suspects,
     earliest_stop: earliest,
-    nearest,
-    farthest,
+    zones: ZoneRange { nearest, farthest },
     load_link,
     is_confirmed,
   }
@@ -240,11 +237,11 @@ fn is_on_home_line(stops: [Stop], at: Size) -> Bool {
 // The same finding, but with no stop ruled out from this hop of its path on.
 pub fn Finding.reaching_back_to(self, stops: [Stop], hop: Size) -> Finding {
   // The same stop is blamed, and no zone is lost.
-  claim result.origin == @origin and result.farthest == @farthest
-  claim Int(result.nearest) <= Int(@nearest)
+  claim result.origin == @origin and result.zones.farthest == @zones.farthest
+  claim Int(result.zones.nearest) <= Int(@zones.nearest)
   claim stops[result.earliest_stop].hop() <= hop
     or previous_stop(stops, result.earliest_stop) is none
-  claim Int(result.nearest) <= Int(stops[result.earliest_stop].zone)
+  claim Int(result.zones.nearest) <= Int(stops[result.earliest_stop].zone)
   claim every at in result.suspects {
     at == @origin or @symptom is :delay or blame.may_be_named_for_loss(stops, at)
   }
@@ -256,11 +253,17 @@ pub fn Finding.reaching_back_to(self, stops: [Stop], hop: Size) -> Finding {
 
   may_be_load =
     @load_link is :only_when_busy | :maybe_when_busy and is_on_home_line(stops, earliest)
+  nearest: Zone = if may_be_load {
+    :home
+  } else {
+    zones.nearer(@zones.nearest, stops[earliest].zone)
+  }
+
   Finding {
     ..self,
     earliest_stop: earliest,
     suspects: blame.suspects(stops, earliest, @origin, @symptom),
-    nearest: if may_be_load { :home } else { zones.nearer(@nearest, stops[earliest].zone) },
+    zones: ZoneRange { ..@zones, nearest },
   }
 }
 

@@ -11,7 +11,7 @@ fn after(phases: [(Duration, Conditions)], seed: Int = 1) -> Diagnosis {
 }
 
 fn places(found: Diagnosis) -> List<(Symptom, Zone, Zone)> {
-  found.findings.map(finding => (finding.symptom, finding.nearest, finding.farthest))
+  found.findings.map(finding => (finding.symptom, finding.zones.nearest, finding.zones.farthest))
 }
 
 table Link | router: Router | zone: Zone {
@@ -198,7 +198,7 @@ test "a healthy path doesn't rule out a silent stop, which may be another router
 }
 
 fn may_be_in(finding: Finding, zone: Zone) -> Bool {
-  Int(finding.nearest) <= Int(zone) <= Int(finding.farthest)
+  Int(finding.zones.nearest) <= Int(zone) <= Int(finding.zones.farthest)
 }
 
 test "a lazy stop isn't blamed for delay that begins after it, or for a break there" {
@@ -254,7 +254,7 @@ test "in a drawn tree, delay that comes with the home's traffic is the home's on
   expect found.verdict == :trouble
   for finding in found.findings {
     expect may_be_in(finding, network.routers[at].zone)
-      or (network.is_on_every_path(at) and finding.farthest is :home)
+      or (network.is_on_every_path(at) and finding.zones.farthest is :home)
   }
 }
 

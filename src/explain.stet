@@ -78,7 +78,7 @@ pub fn trouble_headline(findings: [Finding]) -> List<Text> {
   var certain = List<Text>(), possible = List<Text>()
   for finding in findings {
     edit places = if finding.is_confirmed { certain } else { possible }
-    places.push_unique(place(finding.nearest, finding.farthest))
+    places.push_unique(place_of(finding.zones))
   }
 
   if certain.is_empty() { return ["Trouble may begin {possible.join(", and also ")}."] }
@@ -196,7 +196,7 @@ pub fn reasons(found: Diagnosis) -> List<Text> {
     paragraphs.insert(0, none_toward(name))
   }
 
-  is_outside = found.findings.any(finding => finding.farthest is not :home)
+  is_outside = found.findings.any(finding => finding.zones.farthest is not :home)
     or untold.any(outage => outage.zones().farthest is not :home)
     or snapshot.lapses.any(
       lapse => lapse.cause is :looped(members) and members.any(member => member.zone is not :home)
@@ -251,14 +251,14 @@ fn describe(snapshot: Snapshot, finding: Finding) -> Text {
     text.add(" The probes can't rule out that it begins sooner.")
   }
 
-  text + load_remark(finding.load_link, finding.nearest)
+  text + load_remark(finding.load_link, finding.zones.nearest)
 }
 
 fn describe_others(snapshot: Snapshot, fault: Fault) -> Text {
   if fault.others.is_empty() { return "" }
   names = fault.others.map(other => located(snapshot.stops[other.origin]))
   text = " The same fault would explain the {fault.lead.symptom.name} at {wording.listed(names)}"
-  if fault.others.any(other => Int(other.farthest) > Int(fault.lead.farthest)) {
+  if fault.others.any(other => Int(other.zones.farthest) > Int(fault.lead.zones.farthest)) {
     "{text}, though a second one farther on isn't ruled out."
   } else {
     "{text}."

@@ -18,7 +18,7 @@ pub fn of(found: Diagnosis) -> List<Fault> {
   stops = found.snapshot.stops
   pairs = Symptom.all.map(symptom => blame.candidates(stops, symptom).pow(2))
   surest_first = found.findings.sorted_by(finding => {
-    (not finding.is_confirmed, Int(finding.farthest) - Int(finding.nearest))
+    (not finding.is_confirmed, Int(finding.zones.farthest) - Int(finding.zones.nearest))
   })
 
   var faults = List<Fault>()
@@ -31,7 +31,7 @@ pub fn of(found: Diagnosis) -> List<Fault> {
     }
   }
 
-  faults.sort_by(fault => (not fault.lead.is_confirmed, Int(fault.lead.nearest)))
+  faults.sort_by(fault => (not fault.lead.is_confirmed, Int(fault.lead.zones.nearest)))
   faults
 }
 

@@ -28,5 +28,6 @@ test "trouble that gets worse farther on is a second fault, even if only just" {
     else => "abvwxyz"
   })
 
-  expect of(diagnose(latest(history))).map(fault => fault.lead.nearest) == [:provider, :beyond]
+  expect of(diagnose(latest(history))).map(fault => fault.lead.zones.nearest)
+    == [:provider, :beyond]
 }

@@ -104,7 +104,7 @@ test "in a drawn tree, just the targets past a fault have trouble, and never in 
     found = on("target{target}", whole)
     expect found.verdict == if path.has(at) { :trouble } else { :calm }
     for finding in found.findings {
-      expect Int(finding.nearest) <= zone <= Int(finding.farthest)
+      expect Int(finding.zones.nearest) <= zone <= Int(finding.zones.farthest)
       origin = whole.snapshot.position_of(found.snapshot.stops[finding.origin])
         else panic("it's in the tree")
       expect whole.role(origin, finding.symptom) != :harmless

@@ -252,7 +252,7 @@ test "in a drawn tree, no verdict or row leaves out a fault's zone, wherever the
   (whole, zone) = (diagnose(latest(history)), network.routers[at].zone)
   for found in history.traces.keys().map(name => focus.on(name, whole)) + [whole] {
     for finding in found.findings {
-      expect Int(finding.nearest) <= Int(zone) <= Int(finding.farthest)
+      expect Int(finding.zones.nearest) <= Int(zone) <= Int(finding.zones.farthest)
     }
   }
 
@@ -279,7 +279,7 @@ test "whatever a period's length, it tells the outages past a burst of loss as t
       if listed.is_empty() { expect not headline.contains("outage") }
       if listed.any(row => row.span.first >= burst.to or period.length > 2m) {
         expect headline.contains("outage")
-          or app.shown.findings.any(found => found.farthest is :beyond)
+          or app.shown.findings.any(found => found.zones.farthest is :beyond)
       }
 
       if not app.shown.snapshot.outages.is_empty() {

@@ -141,10 +141,7 @@ fn trouble_in(take found: Diagnosis, blocks: [Block], question: Question, site: 
   Ruling {
     kind,
     sites: (leads + own.flat_map(fault => fault.others)).map(finding => finding.site(stops)),
-    zones: ZoneRange.around(leads.map(lead => ZoneRange {
-      nearest: lead.nearest,
-      farthest: lead.farthest,
-    })),
+    zones: ZoneRange.around(leads.map(lead => lead.zones)),
     is_confirmed: leads[0].is_confirmed,
     headline: explain.trouble_headline(leads).join(" "),
     reasons: own.map(fault => explain.describe_fault(found.snapshot, fault)),
@@ -188,7 +185,7 @@ pub fn Ruling.apply_to(self, take span: Diagnosis) -> Diagnosis {
 
 // Returns none for a lapse, or if the snapshot's paths no longer go by way of this site.
 fn Ruling.finding_at(self, snapshot: Snapshot, site: Site) -> Finding? {
-  ZoneRange { nearest, farthest } = try @zones
+  range = try @zones
   origin = try snapshot.end_of(site.path)
   earliest = try snapshot.end_of(site.path[..site.earliest_hop])
   symptom: Symptom = if @kind is :delay { :delay } else { :loss }
@@ -198,8 +195,7 @@ fn Ruling.finding_at(self, snapshot: Snapshot, site: Site) -> Finding? {
     origin,
     suspects,
     earliest_stop: earliest,
-    nearest,
-    farthest,
+    zones: range,
     load_link: :unknown,
     is_confirmed: @is_confirmed,
   }
