@@ -1,25 +1,13 @@
 // Puts a diagnosis into plain sentences.
-import addr { Addr }
 import time
 import ./diagnosis { Diagnosis, Finding, LoadLink }
 import ./faults { Fault }
-import ./lapses { Cause, Lapse, Member }
+import ./lapse_wording
 import ./outages { Outage }
 import ./rulings { Ruling }
 import ./snapshots { Snapshot, Stop }
 import ./wording { milliseconds }
 import ./zones { Zone, ZoneRange }
-
-table place(nearest: Zone, farthest: Zone) -> Str {
-  _         | :home     => "in the home"
-  :home     | :provider => "in the home or at the provider"
-  :home     | :beyond   => "somewhere that these probes can't narrow down"
-  _         | :provider => "at the provider"
-  :provider | :beyond   => "at the provider or farther away"
-  :beyond   | :beyond   => "farther away than the provider"
-}
-
-pub fn place_of(range: ZoneRange) -> Str { place(range.nearest, range.farthest) }
 
 pub fn headline(found: Diagnosis) -> Text {
   if found.ruling is some(ruling) { return ruling.headline }
@@ -46,7 +34,7 @@ fn incident_headline(found: Diagnosis) -> Text {
   untold = untold_outages(found)
   leads = faults.of(found).map(fault => fault.lead)
   sentences = trouble_headline(leads.filter(lead => not is_due_to(untold, lead, found.snapshot)))
-    + lapse_headlines(found.snapshot.lapses)
+    + lapse_wording.headlines(found.snapshot.lapses)
     + outage_headline(untold.map(outage => outage.zones()))
   sentences.join(" ")
 }
@@ -78,7 +66,7 @@ pub fn trouble_headline(findings: [Finding]) -> List<Text> {
   var certain = List<Text>(), possible = List<Text>()
   for finding in findings {
     edit places = if finding.is_confirmed { certain } else { possible }
-    places.push_unique(place_of(finding.zones))
+    places.push_unique(wording.place_of(finding.zones))
   }
 
   if certain.is_empty() { return ["Trouble may begin {possible.join(", and also ")}."] }
@@ -101,12 +89,12 @@ fn untold_outages(found: Diagnosis) -> List<Outage> {
 // Takes each outage's zones. Returns one sentence, or none if there are no outages.
 pub fn outage_headline(ranges: [ZoneRange]) -> List<Text> {
   if ranges.is_empty() { return [] }
-  places = Set.of(ranges).keys().map(range => place_of(range)).join(", and also ")
+  places = Set.of(ranges).keys().map(range => wording.place_of(range)).join(", and also ")
   ["There {if ranges.size == 1 { "was an outage" } else { "were outages" }} {places}."]
 }
 
 pub fn describe_outage(outage: Outage) -> Text {
-  stops = Set.of(outage.sites().filter_map(site => end_of(site.path))).keys()
+  stops = Set.of(outage.sites().filter_map(site => wording.end_of(site.path))).keys()
   var text = "An outage lost every probe toward {wording.listed(outage.targets())}, from"
     + " {wording.listed(stops)} on."
   sooner = outage.sites().filter(site => site.earliest_hop < site.path.size)
@@ -116,64 +104,6 @@ pub fn describe_outage(outage: Outage) -> Text {
 
   if outage.leads.any(lead => lead.may_be_load) { text.add(load_remark(:maybe_when_busy, :home)) }
   text
-}
-
-// A sentence for each thing that has happened, with the targets that it happened to.
-pub fn lapse_headlines(all: [Lapse]) -> List<Text> {
-  all.group_by(lapse => mishap(lapse.cause, lapse.is_over, false)).values().map(alike => {
-    targets = Set.of(alike.map(lapse => lapse.target)).keys()
-    "{wording.listed(targets)} {mishap(alike[0].cause, alike[0].is_over, targets.size > 1)}."
-  })
-}
-
-table mishap(cause: Cause, is_over: Bool, is_plural: Bool) -> Str {
-  :unprobed(_) | _     | _     => "went unprobed"
-  :looped(_)   | false | false => "isn't reached, because of a loop"
-  :looped(_)   | false | true  => "aren't reached, because of a loop"
-  :looped(_)   | true  | false => "wasn't reached for a time, because of a loop"
-  :looped(_)   | true  | true  => "weren't reached for a time, because of a loop"
-  :dead_end    | false | false => "is no longer reached"
-  :dead_end    | false | true  => "are no longer reached"
-  :dead_end    | true  | false => "was no longer reached, until its path changed"
-  :dead_end    | true  | true  => "were no longer reached, until their paths changed"
-}
-
-pub fn describe_lapse(lapse: Lapse) -> Text {
-  match lapse.cause {
-    :unprobed(total) => {
-      ending = last_stop(lapse).map(stop => "The last stop that kept answering is {stop}.")
-      "{lapse.target} went unprobed in {lapse.sweeps} of its {total} sweeps, which ended at a lost"
-        + " probe short of it. {ending else "No stop kept answering."}"
-    }
-    :looped(members) if lapse.is_over =>
-      "An earlier path to {lapse.target} looped between {round(members)}."
-    :looped(members) => "The path to {lapse.target} loops between {round(members)}."
-    :dead_end if lapse.is_over => {
-      ending = last_stop(lapse).map(stop => "The last stop that answered was {stop}.")
-      "An earlier path to {lapse.target} led nowhere. {ending else "No stop answered."}"
-    }
-    :dead_end => {
-      ending = last_stop(lapse).map(stop => "The last stop that answers is {stop}.")
-      "{lapse.target} answered on an earlier path, but hasn't on this one."
-        + " {ending else "No stop answers."}"
-    }
-  }
-}
-
-fn last_stop(lapse: Lapse) -> Text? { end_of(lapse.path) }
-
-// Names the stop that a path leads to, unless that's silent or the path is empty.
-pub fn end_of(path: [Addr?]) -> Text? { "{try (try path.last())} (hop {path.size})" }
-
-// Names every address, however many there are.
-fn round(members: [Member]) -> Text {
-  members
-    .chunks_by(member => member.zone)
-    .map(neighbors => {
-      addresses = neighbors.map(member => "{member.address}").join(" and ")
-      "{addresses}, {place(neighbors[0].zone, neighbors[0].zone)}"
-    })
-    .join(", and ")
 }
 
 pub const guessed_provider =
@@ -187,7 +117,7 @@ pub fn reasons(found: Diagnosis) -> List<Text> {
     describe_ruling(found, ruling)
   } else {
     faults.of(found).map(fault => describe_fault(snapshot, fault))
-      + snapshot.lapses.map(lapse => describe_lapse(lapse))
+      + snapshot.lapses.map(lapse => lapse_wording.describe(lapse))
       + Set.of(untold.map(outage => describe_outage(outage))).keys()
   }
 

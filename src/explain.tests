@@ -104,12 +104,3 @@ test "two faults are still told as two, if their fork is clear or one is far wor
   expect told(unequal)[0]
     == "Trouble begins at the provider, and also at the provider or farther away."
 }
-
-test place {
-  :home, :home         => "in the home"
-  :provider, :provider => "at the provider"
-  :beyond, :beyond     => "farther away than the provider"
-  :home, :provider     => "in the home or at the provider"
-  :provider, :beyond   => "at the provider or farther away"
-  :home, :beyond       => "somewhere that these probes can't narrow down"
-}

@@ -187,7 +187,7 @@ fn goes_on(thread: Thread, seen: Sighting, span: Span) -> Bool {
   if thread.site.path == seen.site.path { return true }
 
   // Two periods that share a lapse's sweeps may name different stops for it.
-  seen.kind.is_lapse() and thread.sightings.any(other => {
+  seen.kind is :lapse(_) and thread.sightings.any(other => {
     other.first <= seen.last and seen.first <= other.last and other.targets == seen.targets
   })
 }

@@ -8,13 +8,15 @@ import ./helpers { latest, scripted, simulated }
 import ./sample { Conditions, Fault, Router }
 import ./survey { Survey }
 import ./zones { Zone, ZoneRange }
+import ./wording
 
 // Each incident's seconds, kind, hop and zones.
 fn rows(history: History) -> List<Text> {
   Survey.of(history).incidents.map(incident => {
     (span, ruling) = (incident.span, incident.ruling)
-    place = ruling.zones.map(range => " {explain.place_of(range)}") else ""
-    "{span.first}-{span.last} {ruling.kind.name} {ruling.sites[0].path.size}{place}"
+    place = ruling.zones.map(range => " {wording.place_of(range)}") else ""
+    kind = if ruling.kind is :lapse(own) { "{own}" } else { "{ruling.kind}" }
+    "{span.first}-{span.last} {kind} {ruling.sites[0].path.size}{place}"
   })
 }
 
@@ -257,7 +259,7 @@ test "in a drawn tree, no verdict or row leaves out a fault's zone, wherever the
   }
 
   for incident in Survey.of(history).incidents {
-    expect incident.ruling.kind.is_lapse() or may_be_in(incident, zone)
+    expect incident.ruling.kind is :lapse(_) or may_be_in(incident, zone)
   }
 }
 

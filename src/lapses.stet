@@ -14,7 +14,9 @@ const min_short_percent = 5
 // One of the addresses that a loop goes round.
 pub data Member { address: Addr, zone: Zone }
 
-// `of` is how many sweeps the target had in the period.
+pub type LapseKind = unprobed | looped | dead_end
+
+// A kind of lapse, with its details. `of` is how many sweeps the target had in the period.
 pub type Cause = unprobed(of: Int) | looped(List<Member>) | dead_end
 
 pub data Lapse {
@@ -28,6 +30,14 @@ pub data Lapse {
   path: List<Addr?>,
   // True if the target left that route before the period's end.
   is_over: Bool = false,
+}
+
+pub fn Lapse.kind(self) -> LapseKind {
+  match @cause {
+    :unprobed(_) => :unprobed
+    :looped(_) => :looped
+    :dead_end => :dead_end
+  }
 }
 
 pub fn Lapse.site(self) -> Site { Site.at(@path) }

@@ -4,9 +4,10 @@ import ./diagnosis { Diagnosis, Finding, Verdict, diagnose }
 import ./explain
 import ./faults
 import ./history { History }
-import ./lapses { Lapse }
+import ./lapse_wording
+import ./lapses { Lapse, LapseKind }
 import ./outages { Outage }
-import ./sightings { Kind, kind_of_lapse, kind_of_symptom }
+import ./sightings { Kind, kind_of_symptom }
 import ./sites { Site, shared_hops }
 import ./snapshots { Period, Snapshot, Stop }
 import ./steady { Block, SteadyLoss }
@@ -14,7 +15,7 @@ import ./tallies { Symptom }
 import ./zones { ZoneRange }
 
 // An incident's verdict. It keeps its sentences, since the snapshot that they come from can be as
-// large as the log. A lapse has no zones.
+// large as the log. A lapse has one site, and no zones.
 pub data Ruling {
   kind: Kind,
   sites: List<Site>,
@@ -64,7 +65,7 @@ pub fn decide(history: History, blocks: [Block], question: Question) -> Ruling {
   }
 
   was_busy = span.stops.any(stop => stop.busy.counts.sent() > 0)
-  found = if was_busy and not kind.is_lapse() {
+  found = if was_busy and kind is not :lapse(_) {
     diagnose(span, evidence(history, question.around, kind, has_outages).stops)
   } else {
     diagnose(span)
@@ -98,24 +99,24 @@ fn evidence(history: History, period: Period, kind: Kind, has_outages: Bool) -> 
 }
 
 fn ruling_in(take found: Diagnosis, blocks: [Block], question: Question, site: Site) -> Ruling? {
-  if question.kind.is_lapse() {
-    lapse_in(found.snapshot, question.kind, site)
+  if question.kind is :lapse(kind) {
+    lapse_in(found.snapshot, kind, site)
   } else {
     trouble_in(found, blocks, question, site)
   }
 }
 
-fn lapse_in(snapshot: Snapshot, kind: Kind, site: Site) -> Ruling? {
+fn lapse_in(snapshot: Snapshot, kind: LapseKind, site: Site) -> Ruling? {
   own = snapshot.lapses
-    .filter(lapse => kind_of_lapse(lapse.cause) == kind and lapse.site() == site)
+    .filter(lapse => lapse.kind() == kind and lapse.site() == site)
     .map(lapse => Lapse { ..lapse, is_over: false })
   if own.is_empty() { return none }
   Ruling {
-    kind,
+    kind: :lapse(kind),
     sites: [site],
     zones: none,
-    headline: explain.lapse_headlines(own).join(" "),
-    reasons: Set.of(own.map(lapse => explain.describe_lapse(lapse))).keys(),
+    headline: lapse_wording.headlines(own).join(" "),
+    reasons: Set.of(own.map(lapse => lapse_wording.describe(lapse))).keys(),
   }
 }
 
@@ -162,9 +163,9 @@ fn allowing_for(
 }
 
 table verdict_for(kind: Kind) -> Verdict {
-  :outage                           => :outage
-  :loss or :delay                   => :trouble
-  :unprobed or :looped or :dead_end => :lapse
+  :outage         => :outage
+  :loss or :delay => :trouble
+  :lapse(_)       => :lapse
 }
 
 // Gives the incident's span this verdict, in place of whatever the span alone says of that trouble.

@@ -1,26 +1,18 @@
 // What one period shows of an incident.
 import ./diagnosis { Diagnosis, Finding, diagnose }
-import ./lapses { Cause, Lapse }
+import ./lapses { Lapse, LapseKind }
 import ./ledger { Counts }
 import ./outages { Outage }
 import ./sites { Site }
 import ./snapshots { Period, Snapshot, is_tree, zones_lead_outward }
 import ./tallies { Fate, Symptom, Tally, trouble_extra }
 
-pub type Kind = outage | loss | delay | unprobed | looped | dead_end
+pub type Kind = outage | loss | delay | lapse(LapseKind)
 
 pub table kind_of_symptom(symptom: Symptom) -> Kind {
   :loss  => :loss
   :delay => :delay
 }
-
-pub table kind_of_lapse(cause: Cause) -> Kind {
-  :unprobed(_) => :unprobed
-  :looped(_)   => :looped
-  :dead_end    => :dead_end
-}
-
-pub fn Kind.is_lapse(self) -> Bool { self is :unprobed | :looped | :dead_end }
 
 pub data Sighting {
   period: Period,
@@ -132,7 +124,7 @@ fn loss_beside_outages(found: Diagnosis) -> List<Sighting> {
 fn of_lapse(period: Period, lapse: Lapse) -> Sighting {
   Sighting {
     period,
-    kind: kind_of_lapse(lapse.cause),
+    kind: :lapse(lapse.kind()),
     site: lapse.site(),
     targets: [lapse.target],
     first: lapse.first,

@@ -9,12 +9,12 @@ fn seen_when(then: Str, seconds: [Int]) -> List<(Kind, Int, Int, Bool)> {
 }
 
 test "a sighting runs from the first sweep that shows it to the last" {
-  (path, kind) = each(("a***", Kind.loss), ("aBXY", Kind.delay), ("ab*", Kind.unprobed))
+  (path, kind) = each(("a***", Kind.loss), ("aBXY", Kind.delay), ("ab*", Kind.lapse(:unprobed)))
   expect seen_when(path, List.filled_by(40, at => 11 + 2 * at)) == [(kind, 11, 89, false)]
 }
 
 test "a loop or a dead end is seen for as long as its path lasted" {
-  (path, kind) = each(("abcbc", Kind.looped), ("ad**", Kind.dead_end))
+  (path, kind) = each(("abcbc", Kind.lapse(:looped)), ("ad**", Kind.lapse(:dead_end)))
   expect seen_when(path, List.filled_by(40, at => 11 + at)) == [(kind, 11, 50, false)]
 }
 

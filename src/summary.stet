@@ -4,6 +4,8 @@ import unicode
 import ./explain
 import ./history { History }
 import ./incidents { Incident }
+import ./lapse_wording
+import ./lapses { LapseKind }
 import ./reports { wrapped }
 import ./sightings { Kind }
 import ./spans { Span }
@@ -39,7 +41,7 @@ fn time_of(total: Total) -> Text { wording.duration(1s * total.seconds) }
 // A line for each zone or range of zones that has incidents, and one for any lapses.
 pub fn total_lines(totals: Totals) -> List<Text> {
   rows: List<List<Text>> = totals.by_zones.map(((zones, total)) => [
-    capitalized(zones.map(range => explain.place_of(range)) else "lapses, which have no zone"),
+    capitalized(zones.map(range => wording.place_of(range)) else lapse_wording.total_label),
     count_of(total),
     time_of(total),
   ])
@@ -64,58 +66,38 @@ pub fn unjudged_lines(totals: Totals, max_lines: Int = Int.max_value()) -> List<
 
 fn capitalized(words: Str) -> Text { words[..1].upper_ascii() + words[1..] }
 
-table name(kind: Kind) -> Str {
-  :outage   => "outage"
-  :loss     => "loss"
-  :delay    => "delay"
-  :unprobed => "went unprobed"
-  :looped   => "not reached, because of a loop"
-  :dead_end => "no longer reached"
-}
-
 // An incident's kind, and its zones or else its targets.
 pub fn what(incident: Incident) -> Text {
   ruling = incident.ruling
-  if ruling.zones is some(range) {
-    doubt = if ruling.is_confirmed { "" } else { "possible " }
-    return capitalized("{doubt}{name(ruling.kind)} {explain.place_of(range)}")
+  name = match ruling.kind {
+    :outage => "outage"
+    :loss => "loss"
+    :delay => "delay"
+    :lapse(kind) => return lapse_wording.row_title(kind, incident.targets)
   }
 
-  verb = if ruling.kind is :unprobed {
-    ""
-  } else if incident.targets.size == 1 {
-    "is "
-  } else {
-    "are "
-  }
-
-  "{wording.all_listed(incident.targets)} {verb}{name(ruling.kind)}"
+  doubt = if ruling.is_confirmed { "" } else { "possible " }
+  range = ruling.zones else panic("only a lapse has no zones")
+  capitalized("{doubt}{name} {wording.place_of(range)}")
 }
 
 // An incident's stop, and its targets unless `what` has them.
 pub fn whereabouts(incident: Incident) -> Text {
   sites = incident.ruling.sites
-  names = Set.of(sites.filter_map(site => explain.end_of(site.path))).keys()
-  if names.is_empty() { return "No stop kept answering." }
-  stops = wording.all_listed(names)
-  match incident.ruling.kind {
-    :unprobed => "The last stop that kept answering is {stops}."
-    :looped => "The loop begins at {stops}."
-    :dead_end => "The last stop that answers is {stops}."
-    :outage | :loss | :delay => {
-      at = if sites.any(site => site.earliest_hop < site.path.size) { "At or before" } else { "At" }
-      "{at} {stops}, toward {wording.all_listed(incident.targets)}."
-    }
+  if incident.ruling.kind is :lapse(kind) {
+    return lapse_wording.row_whereabouts(kind, sites[0].path)
   }
+
+  stops = Set.of(sites.filter_map(site => wording.end_of(site.path))).keys()
+  at = if sites.any(site => site.earliest_hop < site.path.size) { "At or before" } else { "At" }
+  "{at} {wording.all_listed(stops)}, toward {wording.all_listed(incident.targets)}."
 }
 
 table meaning(kind: Kind) -> Str {
-  :outage   => "In an outage, no test message got through."
-  :loss     => "Loss means that some test messages didn't come back."
-  :delay    => "Delay means that test messages took much longer than usual."
-  :unprobed => "A destination went unprobed if the tests stopped short of it, after getting no answer."
-  :looped   => "In a loop, test messages went round in circles."
-  :dead_end => "A destination is no longer reached if the way to it changed, and then led nowhere."
+  :outage     => "In an outage, no test message got through."
+  :loss       => "Loss means that some test messages didn't come back."
+  :delay      => "Delay means that test messages took much longer than usual."
+  :lapse(own) => lapse_wording.meaning(own)
 }
 
 // The summary that's saved, for a customer to read.
@@ -138,12 +120,13 @@ fn remarks(history: History, incidents: [Incident], totals: Totals) -> List<Text
   var terms =
     "This comes from test messages that were sent to each stop on the way from the home to"
       + " a destination. Hop 1 is the first stop."
-  for kind in Kind.all {
+  kinds: List<Kind> = [:outage, :loss, :delay]
+  for kind in kinds + LapseKind.all.map(own => Kind.lapse(own)) {
     if incidents.any(incident => incident.ruling.kind == kind) { terms.add(" {meaning(kind)}") }
   }
 
   if incidents.any(incident => incident.ruling.zones is none) {
-    terms.add(" That's called a lapse, and the tests can't tell whose fault it is.")
+    terms.add(" {lapse_wording.definition}")
   }
 
   var found: List<Text> = [terms]

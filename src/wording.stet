@@ -1,9 +1,11 @@
 // The words and numbers that the screen and a saved explanation share.
+import addr { Addr }
 import time
 import ./history { History }
 import ./ledger { Counts }
 import ./snapshots { Snapshot, Stop }
 import ./tallies { Symptom, Tally }
+import ./zones { Zone, ZoneRange }
 
 pub fn counts(of: Counts) -> Text {
   "{of.sent().with_commas()} sent = {of.answered.with_commas()} answered"
@@ -83,6 +85,20 @@ pub fn stop_name(snapshot: Snapshot, stop: Stop) -> Text {
   "▸ {targets.map(target => target.name).join(", ")}"
 }
 
+pub table place(nearest: Zone, farthest: Zone) -> Str {
+  _         | :home     => "in the home"
+  :home     | :provider => "in the home or at the provider"
+  :home     | :beyond   => "somewhere that these probes can't narrow down"
+  _         | :provider => "at the provider"
+  :provider | :beyond   => "at the provider or farther away"
+  :beyond   | :beyond   => "farther away than the provider"
+}
+
+pub fn place_of(range: ZoneRange) -> Str { place(range.nearest, range.farthest) }
+
+// Names the stop that a path leads to, unless that's silent or the path is empty.
+pub fn end_of(path: [Addr?]) -> Text? { "{try (try path.last())} (hop {path.size})" }
+
 test "numbers are rounded without hiding anything" {
   expect [0.0, 0.001, 0.256, 0.999, 1.0].map(share => percent(share))
     == ["0%", "<1%", "26%", "99%", "100%"]
@@ -98,4 +114,13 @@ test "a long list of names is cut short" {
 test "a length has only the units that it needs" {
   expect [4s, 541s, 1h, 3601s, 24h].map(length => duration(length))
     == ["4 s", "9 min 1 s", "60 min", "1 h 1 s", "24 h"]
+}
+
+test place {
+  :home, :home         => "in the home"
+  :provider, :provider => "at the provider"
+  :beyond, :beyond     => "farther away than the provider"
+  :home, :provider     => "in the home or at the provider"
+  :provider, :beyond   => "at the provider or farther away"
+  :home, :beyond       => "somewhere that these probes can't narrow down"
 }
