@@ -5,6 +5,7 @@
 // direct probes, since each sweep has one of those for each.
 import ./snapshots { Stop, is_beyond, later_stops, previous_stop }
 import ./tallies { Fate, Reading, Symptom, Tally }
+import ./unsent
 
 // A prober starts on its targets one by one, so paths that began this close began together.
 const same_start = 5s
@@ -156,8 +157,9 @@ pub fn is_ruled_out(stops: [Stop], at: Size, origin: Stop, symptom: Symptom) -> 
   readings = stops[at].readings.filter(reading => targets.has(reading.target))
   own = Tally.of(readings, reading => not reading.is_aimed_past)
   tries = candidates(stops, symptom)
-  unsent = max(tally_during(origin.readings, readings).counts.sent() - own.counts.sent(), 0)
-  if is_spared(own, readings, origin, symptom, tries, unsent) { return true }
+  unsent_probes =
+    unsent.count(own.counts.sent(), tally_during(origin.readings, readings).counts.sent())
+  if is_spared(own, readings, origin, symptom, tries, unsent_probes) { return true }
 
   // A stop that ignores probes can still be ruled out by another path through it.
   is_neglectful = stops[at].has_habit(symptom)
@@ -217,18 +219,18 @@ pub fn differ_clearly(a: Stop, b: Stop, symptom: Symptom, tries: Int) -> Bool {
 
 // True if these readings, whose direct ones add up to `direct`, are clearly better than the
 // origin's. That has to hold of the time when both were probed too, or they might simply have
-// missed the trouble. It also has to hold if the stop's `unsent` probes would all have been lost.
+// missed the trouble. It also has to hold if the stop's `unsent_probes` would all have been lost.
 fn is_spared(
   direct: Tally,
   readings: [Reading],
   origin: Stop,
   symptom: Symptom,
   tries: Int,
-  unsent: Int = 0,
+  unsent_probes: Int = 0,
 ) -> Bool {
-  origin.direct.is_clearly_worse(direct, symptom, tries)
-    and tally_during(origin.readings, readings)
-      .is_clearly_worse(tally_during(readings, origin.readings).with_unsent(unsent), symptom, tries)
+  if not origin.direct.is_clearly_worse(direct, symptom, tries) { return false }
+  at_worst = unsent.as_lost(tally_during(readings, origin.readings), unsent_probes)
+  tally_during(origin.readings, readings).is_clearly_worse(at_worst, symptom, tries)
 }
 
 fn tally_during(readings: [Reading], others: [Reading]) -> Tally {

@@ -5,6 +5,7 @@
 import ./entries { Hop }
 import ./ledger { Counts, Probe }
 import ./tallies { Fate, Symptom, Tally, min_probes }
+import ./unsent
 
 // A trial that's still undecided ends here. It's enough to show the least loss that's trouble.
 const max_trial_probes = 600
@@ -51,7 +52,8 @@ pub fn Habits.add_losses(edit self, probes: [Probe]) {
     if own.lost == 0 or @ignoring.has(hop) { continue }
     for later_hop, later in @losses.counts {
       if later_hop <= hop { continue }
-      match weigh(witnessed(own, later), Tally { counts: later }, :loss, @losses.number) {
+      matched = unsent.without_unmatched_loss(own, later)
+      match weigh(matched, Tally { counts: later }, :loss, @losses.number) {
         :no_habit => {}
         :maybe_habit => is_promising = true
         :habit => @ignoring.add(hop)
@@ -60,13 +62,6 @@ pub fn Habits.add_losses(edit self, probes: [Probe]) {
   }
 
   if is_over(most_probes, is_promising) { @losses = LossTrial { number: @losses.number + 1 } }
-}
-
-// A prober may give up on the far hops during an outage. So for each probe fewer that the later hop
-// was sent, this leaves out a lost one.
-fn witnessed(own: Counts, later: Counts) -> Tally {
-  unsent = max(own.settled() - later.settled(), 0)
-  Tally { counts: Counts { ..own, lost: max(own.lost - unsent, 0) } }
 }
 
 // Takes a sweep's replies. Only those from the same sweep are compared, or a later hop that had

@@ -5,6 +5,7 @@ import ./gaps { Gap }
 import ./history { History }
 import ./sites { Site, shared_hops }
 import ./tallies { Tally, min_chance, normal_loss_percent }
+import ./unsent
 import ./zones { ZoneRange }
 
 // One target's gap, and where that begins.
@@ -15,7 +16,7 @@ pub data Part {
   zones: ZoneRange,
   // True if it's on the home's own line, and the home was busy throughout.
   may_be_load: Bool,
-  // How many replies it cost, from stops that are neither silent nor known to ignore probes.
+  // How many replies it cost, from the stops that would have answered.
   missed: Int,
 }
 
@@ -95,20 +96,19 @@ pub fn of_gap(history: History, target: Str, gap: Gap, start: Duration, end: Dur
   route = history.traces[target].route_of(gap.first.index, history.ledger)
   path = route.path_to(route.target?.hop else route.last_new_hop())
   others = witnessed(history, target, path, max(gap.first.end, start), min(gap.last.start, end))
-  var ignoring = route.habits.ignoring.union(others.ignoring)
-
-  // If the prober gave up before it came to a stop, that one's silence says just as little.
-  for hop in 1..gap.nearest { ignoring.add(Hop(hop)) }
+  ignoring = route.habits.ignoring.union(others.ignoring)
   site = try site_of(path, gap, others.passed, ignoring)
   on_path = zones.of_path(path, history.networks)
   may_be_load = gap.is_busy and on_path.get(site.earliest_hop - 2) == :home
   stops = List.filled_by(path.size, at => Hop(at + 1))
-  missed = gap.sweeps * stops.count(hop => hop > gap.reach and is_reliable(path, hop, ignoring))
+  missed =
+    gap.sweeps * stops.count(hop => hop > gap.reach and is_reliable(path, hop, gap, ignoring))
   Part { target, gap, zones: zones_of(site, on_path, may_be_load), site, may_be_load, missed }
 }
 
-fn is_reliable(path: [Addr?], hop: Hop, ignoring: Set<Hop>) -> Bool {
-  path[hop - 1] is not none and not ignoring.has(hop)
+// True if this hop would have answered during the gap, had the way to it been clear.
+fn is_reliable(path: [Addr?], hop: Hop, gap: Gap, ignoring: Set<Hop>) -> Bool {
+  path[hop - 1] is not none and not unsent.is_left_out_of(gap, hop) and not ignoring.has(hop)
 }
 
 // Other targets' probes got through as far as the hop `passed`.
@@ -121,11 +121,13 @@ fn site_of(path: [Addr?], gap: Gap, passed: Size, ignoring: Set<Hop>) -> Site? {
       and site.earliest_hop <= site.path.size
   }
 
-  // Every stop that was dark before it is silent or ignores probes, and none of them is ruled out.
+  // Every stop that was dark before it is silent, wasn't probed or ignores probes, and none of them
+  // is ruled out.
   claim if result is some(site) {
     every hop: Hop {
       if max(gap.reach, passed) < hop < site.path.size {
-        site.earliest_hop <= hop and (path[hop - 1] is none or ignoring.has(hop))
+        site.earliest_hop <= hop
+          and (path[hop - 1] is none or hop < gap.nearest or ignoring.has(hop))
       }
     }
   }
@@ -134,13 +136,13 @@ fn site_of(path: [Addr?], gap: Gap, passed: Size, ignoring: Set<Hop>) -> Site? {
   for hop in max(gap.reach, passed) + 1..path.size + 1 {
     if path[hop - 1] is none { continue }
     blamed = hop
-    if not ignoring.has(Hop(hop)) { break }
+    if is_reliable(path, Hop(hop), gap, ignoring) { break }
   }
 
   last = try blamed
   var reach = gap.timely_reach
   for hop in gap.inner_reach + 1..gap.reach + 1 {
-    if is_reliable(path, Hop(hop), ignoring) { reach = min(reach, gap.inner_reach) }
+    if is_reliable(path, Hop(hop), gap, ignoring) { reach = min(reach, gap.inner_reach) }
   }
 
   Site { path: path[..last], earliest_hop: max(reach, passed) + 1 }

@@ -7,6 +7,7 @@ import ./ledger { Probe }
 import ./outages { Outage, Part }
 import ./routes { Route, Trace }
 import ./tallies { Fate, Reading, Symptom, Tally, Threshold }
+import ./unsent
 import ./zones { Zone }
 
 // The probes that were sent in `length` before `end`, on the history's steady clock.
@@ -268,24 +269,10 @@ fn Leg.of(history: History, positions: [Size], route: Route, began: Duration, ta
     ignoring: route.habits.ignoring,
     lazy: route.habits.lazy,
     began,
-    unsent: unsent_at_each(readings),
+    unsent: unsent.count_at_each(readings),
     readings,
   }
 }
-
-// Takes each hop's readings, and counts how many more direct probes the most probed hop was sent
-// between its first and its last. So a sweep that the period's edge cuts in two doesn't count.
-fn unsent_at_each(readings: [List<Reading>]) -> List<Int> {
-  fullest = readings.max_by(own => count_direct(own)) else return []
-  readings.map(own => {
-    (some(first), some(last)) = (own.first(), own.last()) else return 0
-    from = fullest.partition_point(reading => reading.sent < first.sent)
-    to = fullest.partition_point(reading => reading.sent <= last.sent)
-    max(count_direct(fullest[from..to]) - count_direct(own), 0)
-  })
-}
-
-fn count_direct(readings: [Reading]) -> Int { readings.count(reading => not reading.is_aimed_past) }
 
 fn fate_of(probe: Probe, route: Route) -> Fate {
   claim (result is :waiting) == (probe.outcome is :waiting)

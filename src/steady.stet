@@ -6,6 +6,7 @@ import addr { Addr }
 import ./ledger { Counts }
 import ./snapshots { Period, Snapshot }
 import ./tallies { Tally }
+import ./unsent
 
 // Steady loss is measured over this much more on each side of a period.
 pub const reach = 15m
@@ -23,7 +24,7 @@ pub fn Block.of(snapshot: Snapshot) -> Block {
   for stop in snapshot.stops {
     if stop.address() is none { continue }
     if stop.ignores_probes { block.ignoring.add(stop.path) }
-    counts = snapshot.outside_outages(stop).with_unsent(stop.unsent).counts
+    counts = unsent.as_lost(snapshot.outside_outages(stop), stop.unsent).counts
     if counts.settled() > 0 { block.counts[stop.path] = counts }
   }
 

@@ -81,12 +81,6 @@ pub fn Tally.of(readings: [Reading], includes: fn(Reading) -> Bool) -> Tally {
   tally
 }
 
-// A prober gives up just when probes are being lost, so those that it didn't send may all have
-// been.
-pub fn Tally.with_unsent(self, unsent: Int) -> Tally {
-  Tally { ..self, counts: Counts { ..@counts, lost: @counts.lost + unsent } }
-}
-
 // The share of the probes that were lost, leaving out those that are still waiting.
 pub fn Tally.loss(self) -> F64? {
   if @counts.settled() == 0 { none } else { F64(@counts.lost) / F64(@counts.settled()) }
