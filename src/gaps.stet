@@ -2,6 +2,9 @@
 // probe from some hop through the target, where two of those stops answered in the sweep before.
 //
 // Each hop has its own runs, so a gap that begins far away can hold one that begins nearer.
+import ./ledger { Ledger }
+import ./routes { Route }
+import ./sweeps { Sweep }
 
 pub const min_sweeps = 3
 
@@ -24,6 +27,37 @@ pub data Outline {
   // True if it lost every probe past `reach`, and those go through the target.
   is_dark: Bool,
   is_busy: Bool,
+}
+
+pub fn Outline.of(route: Route, sweep: Sweep, ledger: Ledger) -> Outline {
+  var reach: Size = 0, second_reach: Size = 0, farthest_waiting: Size = 0, is_busy = true
+  var nearest = sweep.farthest.hop, head_start = 0s
+  for at in sweep.probes {
+    probe = ledger.probes[at]
+    is_busy = is_busy and probe.load == :busy
+    stop = route.stop_of(probe.hop)
+    nearest = min(nearest, stop)
+    if probe.outcome is :waiting { farthest_waiting = max(farthest_waiting, stop) }
+    if probe.outcome is :answered(_) and stop != reach {
+      if stop > reach { head_start = sweep.farthest.sent - probe.sent }
+      second_reach = max(second_reach, min(stop, reach))
+      reach = max(reach, stop)
+    }
+  }
+
+  Outline {
+    index: sweep.first,
+    start: sweep.start(ledger),
+    end: ledger.probes[sweep.probes[sweep.probes.size - 1]].sent,
+    nearest,
+    reach,
+    second_reach,
+    head_start,
+    is_dark: sweep.farthest.outcome is :lost
+      and farthest_waiting <= reach
+      and not route.is_short(sweep),
+    is_busy,
+  }
 }
 
 pub data Gap {

@@ -1,8 +1,8 @@
 // All that a log has said so far.
 import ./entries { Entry, Event, Hop, Load, ProbeId, Problem }
 import ./ledger { Ledger, Outcome, Probe }
-import ./routes { Trace }
 import ./timeline { Timeline, max_disorder }
+import ./traces { Trace }
 import ./zones { Networks }
 
 pub data SkippedLine { number: Int, problem: Problem }

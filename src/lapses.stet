@@ -2,9 +2,11 @@
 import addr { Addr }
 import ./entries { Hop }
 import ./history { History }
-import ./routes { Route, Sweep, Trace }
+import ./routes { Route }
 import ./sites { Site }
+import ./sweeps { Sweep }
 import ./tallies { min_probes }
+import ./traces { Trace }
 import ./zones { Zone }
 
 // A target went unprobed if this many of its sweeps, and this share of them, ended short of it.

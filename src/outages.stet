@@ -1,7 +1,7 @@
 // Says where each target's gaps begin, and joins those that are one outage.
 import addr { Addr }
 import ./entries { Hop }
-import ./gaps { Gap }
+import ./gaps { Gap, Outline }
 import ./history { History }
 import ./sites { Site, shared_hops }
 import ./tallies { Tally, min_chance, normal_loss_percent }
@@ -184,7 +184,7 @@ fn witnessed(
       shared = shared_hops(path, route.path_to(Hop.of(path.size)))
       found.ignoring.add_all(route.habits.ignoring.filter(hop => hop <= shared))
       for sweep in sweeps {
-        outline = route.outline(sweep, ledger)
+        outline = Outline.of(route, sweep, ledger)
         if outline.end < before { reaches.push(min(outline.reach, shared)) }
       }
     })

@@ -5,7 +5,7 @@ import ./history { History }
 import ./lapses { Lapse }
 import ./ledger { Probe }
 import ./outages { Outage, Part }
-import ./routes { Route, Trace }
+import ./routes { Route }
 import ./tallies { Fate, Reading, Symptom, Tally, Threshold }
 import ./unsent
 import ./zones { Zone }

@@ -1,9 +1,16 @@
+import ./ledger { Ledger, Probe, timeout }
+
 // Finds where each of a target's sweeps ends.
 //
 // No hop comes twice in a sweep. But if one lacks its first probes, the next one's would fill it
 // up, and every later sweep would hold parts of two. The prober's order or its pauses show the
 // join.
-import ./ledger { Probe, timeout }
+
+// `first` is the number of the target's probes that were sent before it. `probes` are positions in
+// the ledger, and `farthest` is the one that was aimed farthest.
+pub data Sweep { first: Size, probes: [Size], farthest: Probe }
+
+pub fn Sweep.start(self, ledger: Ledger) -> Duration { ledger.probes[@probes[0]].sent }
 
 pub table Order | sign: Int {
   outward       | 1
