@@ -6,11 +6,6 @@ import ./ledger { Probe }
 import ./sweeps { Sweep }
 import ./tallies { Fate, min_probes }
 
-// It takes this many sweeps in a row to believe that a target is farther away. Some probers go a
-// hop farther whenever a reply is lost, which looks just the same. It takes as many to believe
-// that a loop is over, since its replies may only have been lost.
-pub const sweeps_to_move = 10
-
 // Who answers at a hop, and the quickest that they have done so.
 pub data Responder { address: Addr, best: Duration }
 
@@ -89,77 +84,18 @@ pub spec fn Route.explains(self, probe: Probe) -> Bool {
 }
 
 // The latest address that was the farthest to answer, but was passed too often to be the target.
-fn Route.last_router(self) -> Addr? {
+pub fn Route.last_router(self) -> Addr? {
   if @tail.passed >= min_probes { return @tail.address }
   if @target?.address == @former_router { none } else { @former_router }
 }
 
 // Like `loops_at`, but this also knows a loop in which only the former router answers.
-fn Route.comes_round_at(self, hop: Hop) -> Bool {
+pub fn Route.comes_round_at(self, hop: Hop) -> Bool {
   address = @address_at(hop) else return false
   if address == @former_router { @first_hop_of(address) < hop } else { @loops_at(hop) }
 }
 
-// True if this sweep's replies from silent hops would give the route its first loop. A route that
-// has only just begun may have had it all along.
-pub fn Route.would_loop_with(self, sweep: Map<Hop, Reply>) -> Bool {
-  if @sweeps < sweeps_to_move or sweep.all((hop, _) => @responders.has(hop)) { return false }
-  var joined = Route { first: @first, responders: @responders, former_router: @last_router() }
-  if joined.responders.any((hop, _) => joined.comes_round_at(hop)) { return false }
-  joined.learn(sweep)
-  joined.responders.any((hop, _) => joined.comes_round_at(hop))
-}
-
-// If the only news is that nothing comes round in the route's loop, returns that loop's first hop.
-fn Route.loop_missing_from(self, sweep: Map<Hop, Reply>) -> Hop? {
-  missing = @responders.filter_map((hop, known) => {
-    if not sweep.has(hop) and @comes_round_at(hop) { @first_hop_of(known.address) } else { none }
-  })
-
-  start = try missing.min()
-  if @fits(sweep) and not sweep.any((hop, _) => @comes_round_at(hop)) { start } else { none }
-}
-
-// True if this sweep can have this `number`, from 1, among those in a row that show a slow change.
-pub fn Route.hints_at_change(self, sweep: Map<Hop, Reply>, number: Int) -> Bool {
-  if @has_target_farther(sweep) { return true }
-  start = @loop_missing_from(sweep) else return false
-
-  // A loop that has lasted isn't ended by an outage on the way to it.
-  @sweeps < min_probes or 1 < number < sweeps_to_move or sweep.any((hop, _) => hop >= start)
-}
-
-fn Route.fits(self, sweep: Map<Hop, Reply>) -> Bool {
-  sweep.all((hop, reply) => {
-    if @address_at(hop) is some(known) {
-      known == reply.address
-    } else {
-      @is_overshoot(hop, sweep) or not @has_moved(hop, reply.address, sweep)
-    }
-  })
-}
-
-// True if this hop is past the target, and nobody else answers there.
-fn Route.is_overshoot(self, hop: Hop, sweep: Map<Hop, Reply>) -> Bool {
-  target = @target else return false
-  hop > target.hop
-    and sweep.all((other, reply) => other <= target.hop or reply.address == target.address)
-}
-
-// True if the only news is that the target answers at a later hop while its own is silent.
-fn Route.has_target_farther(self, sweep: Map<Hop, Reply>) -> Bool {
-  target = @target else return false
-  not sweep.has(target.hop) and sweep.any((hop, _) => @is_overshoot(hop, sweep)) and @fits(sweep)
-}
-
-// For an address that turns up at a hop that was silent. If it still answers where it used to, it
-// hasn't moved, unless it's a target that has come nearer and now answers probes aimed past it.
-fn Route.has_moved(self, new_hop: Hop, address: Addr, sweep: Map<Hop, Reply>) -> Bool {
-  if @target is some(target) and target.address == address and new_hop < target.hop { return true }
-  @responders.any((hop, known) => known.address == address and sweep.get(hop)?.address != address)
-}
-
-fn Route.learn(edit self, sweep: Map<Hop, Reply>) {
+pub fn Route.learn(edit self, sweep: Map<Hop, Reply>) {
   claim has_learned(old self, sweep, self)
 
   for hop, reply in sweep {
@@ -218,33 +154,8 @@ pub fn Route.fate_of_reply(self, hop: Hop, reply: Reply) -> Fate {
   :answered(reply.round_trip, reply.round_trip - best)
 }
 
-// True if another address answers at a hop, an address has left its hop for one that was silent, or
-// the target has come nearer. It's no change if just the target answers past its own hop.
-spec fn shows_change(route: Route, sweep: Map<Hop, Reply>) -> Bool {
-  any hop, reply in sweep {
-    is_nearer =
-      route.target is some(target) and target.address == reply.address and hop < target.hop
-    is_just_target = route.target is some(target)
-      and hop > target.hop
-      and every later, other in sweep {
-        if later > target.hop { other.address == target.address }
-      }
-
-    (is_nearer and not route.responders.has(hop)) or any known_hop, known in route.responders {
-      if known_hop == hop {
-        known.address != reply.address
-      } else {
-        known.address == reply.address
-          and not route.responders.has(hop)
-          and sweep.get(known_hop)?.address != known.address
-          and not is_just_target
-      }
-    }
-  }
-}
-
 // True if `after` is `before` with this sweep's addresses and best times, and nothing else.
-spec fn has_learned(before: Route, sweep: Map<Hop, Reply>, after: Route) -> Bool {
+pub spec fn has_learned(before: Route, sweep: Map<Hop, Reply>, after: Route) -> Bool {
   identical(after, Route { ..before, responders: after.responders }) and every hop: Hop {
     after.responders.get(hop) == match (before.responders.get(hop), sweep.get(hop)) {
       (none, none) => none
@@ -254,37 +165,4 @@ spec fn has_learned(before: Route, sweep: Map<Hop, Reply>, after: Route) -> Bool
         some(Responder { ..known, best: min(known.best, reply.round_trip) })
     }
   }
-}
-
-// Puts the sweep that begins at probe `first` on the last route, or else on a new one. With
-// `is_move`, it has been found to begin one, whatever its addresses are.
-pub fn place_sweep(
-  edit routes: List<Route>,
-  first: Size,
-  sweep: Map<Hop, Reply>,
-  is_move: Bool = false,
-) {
-  // A route goes on until a sweep shows a change. The next one then inherits no best time or
-  // habit, and the old ones stay as they were.
-  claim routes.last() is some(now)
-    and if (old routes).last() is some(was) and not is_move and not shows_change(was, sweep) {
-      has_learned(was, sweep, now)
-        and identical(routes[..routes.size - 1], (old routes)[..(old routes).size - 1])
-    } else {
-      has_learned(
-        Route { first, former_target: now.former_target, former_router: now.former_router },
-        sweep,
-        now,
-      ) and identical(routes[..routes.size - 1], (old routes)[..])
-    }
-
-  // No reply is put on a route that has another address at its hop.
-  claim every hop, reply in sweep { routes[routes.size - 1].address_at(hop) == reply.address }
-
-  if is_move or not (routes.last() is some(current) and current.fits(sweep)) {
-    former_target = routes.last()?.target?.address else routes.last()?.former_target
-    routes.push(Route { first, former_target, former_router: routes.last()?.last_router() })
-  }
-
-  routes[routes.size - 1].learn(sweep)
 }

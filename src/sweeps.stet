@@ -1,3 +1,4 @@
+import ./entries { Hop, Reply }
 import ./ledger { Ledger, Probe, timeout }
 
 // Finds where each of a target's sweeps ends.
@@ -9,6 +10,11 @@ import ./ledger { Ledger, Probe, timeout }
 // `first` is the number of the target's probes that were sent before it. `probes` are positions in
 // the ledger, and `farthest` is the one that was aimed farthest.
 pub data Sweep { first: Size, probes: [Size], farthest: Probe }
+
+pub fn Sweep.of(first: Size, probes: [Size], ledger: Ledger) -> Sweep {
+  position = probes.max_by(at => ledger.probes[at].hop) else panic("it has a probe")
+  Sweep { first, probes, farthest: ledger.probes[position] }
+}
 
 pub fn Sweep.start(self, ledger: Ledger) -> Duration { ledger.probes[@probes[0]].sent }
 
@@ -24,8 +30,35 @@ pub fn Order.from_drift(drift: Int, probes: Size) -> Order {
   if 4 * drift.abs() <= probes { :unknown } else if drift > 0 { :outward } else { :inward }
 }
 
+// One target's probes, in the order that they were sent. They're at these `positions` in `probes`.
+pub data Series { positions: [Size], probes: [Probe], order: Order }
+
+pub fn Series.end_of_sweep(self, first: Size) -> Size {
+  first + size_of_first(@positions[first..], @probes, @order)
+}
+
+// Returns where the sweep that begins at `first` ends, and its replies so far.
+pub fn Series.replies_from(self, first: Size) -> (Size, Map<Hop, Reply>) {
+  require first < @positions.size
+  claim first < result.0 <= @positions.size
+  claim every index in first..result.0 {
+    if @probes.get(@positions[index]) is some(probe) and probe.outcome is :answered(reply) {
+      result.1.get(probe.hop) == reply
+    }
+  }
+
+  end = @end_of_sweep(first)
+  var replies = Map<Hop, Reply>()
+  for index in first..end {
+    probe = @probes[@positions[index]]
+    if probe.outcome is :answered(reply) { replies[probe.hop] = reply }
+  }
+
+  (end, replies)
+}
+
 // Takes a target's probes from the start of a sweep on, and returns how many are in that sweep.
-pub fn size_of_first(positions: [Size], probes: [Probe], order: Order) -> Size {
+fn size_of_first(positions: [Size], probes: [Probe], order: Order) -> Size {
   claim min(positions.size, 1) <= result <= positions.size
   claim every later in 0..result {
     every earlier in 0..later {

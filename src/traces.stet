@@ -1,11 +1,11 @@
 // Follows one target's probes, and works out from the replies which route each of them took.
 //
 // Probes are taken a sweep at a time, and all of a sweep is put on one route.
-import ./entries { Hop, Reply }
 import ./gaps { Gap, GapFinder, Outline }
 import ./ledger { Ledger, Probe }
-import ./routes { Route, place_sweep, sweeps_to_move }
-import ./sweeps { Order, Sweep, size_of_first }
+import ./path_changes { look_for_hidden_change, place_sweep }
+import ./routes { Route }
+import ./sweeps { Order, Series, Sweep }
 import ./tallies { min_probes }
 
 // One target's probes, and the routes that they took.
@@ -66,87 +66,31 @@ pub fn Trace.add(edit self, position: Size, ledger: Ledger) {
     step = ledger.probes[position].hop - ledger.probes[before].hop
     @drift += step.sign()
 
-    // Looking for a move can take ten sweeps' work, so it isn't repeated all through each new one.
+    // Finding a change can take ten sweeps' work, so it isn't repeated all through each new one.
     if step > 0 { return }
   }
 
   while @probes[@placed] < ledger.closed {
-    (end, sweep) = @sweep_from(@placed, ledger)
-    (is_move, seen) = @look_for_move(@routes, sweep, end, ledger)
+    (end, replies) = @series(ledger).replies_from(@placed)
+    (has_hidden_change, seen) = look_for_hidden_change(@routes, replies, end, @series(ledger))
     if seen == @probes.size or @probes[seen - 1] >= ledger.closed { return }
-    place_sweep(edit @routes, @placed, sweep, is_move)
-    farthest = @farthest_probe(@placed, end, ledger)
-    @routes[@routes.size - 1].learn_target(farthest, sweep)
-    expired = @probes[@placed..end].map(at => ledger.probes[at])
-    @routes[@routes.size - 1].learn_habits(expired, sweep)
+    place_sweep(edit @routes, @placed, replies, has_hidden_change)
+    sweep = Sweep.of(@placed, @probes[@placed..end], ledger)
+    @routes[@routes.size - 1].learn_target(sweep.farthest, replies)
+    @routes[@routes.size - 1].learn_habits(sweep.probes.map(at => ledger.probes[at]), replies)
     route = @routes[@routes.size - 1]
-    outline =
-      Outline.of(route, Sweep { first: @placed, probes: @probes[@placed..end], farthest }, ledger)
-    @gaps.append(@gap_finder.add(outline, route.first == @placed))
+    @gaps.append(@gap_finder.add(Outline.of(route, sweep, ledger), route.first == @placed))
     @sweep_starts.push(@placed)
     @placed = end
   }
 }
 
-// Returns where the sweep ends, and its replies so far.
-fn Trace.sweep_from(self, first: Size, ledger: Ledger) -> (Size, Map<Hop, Reply>) {
-  require first < @probes.size
-  claim first < result.0 <= @probes.size
-  claim every index in first..result.0 {
-    if ledger.probes.get(@probes[index]) is some(probe) and probe.outcome is :answered(reply) {
-      result.1.get(probe.hop) == reply
-    }
+fn Trace.series(self, ledger: Ledger) -> Series {
+  Series {
+    positions: @probes,
+    probes: ledger.probes,
+    order: Order.from_drift(@drift, @probes.size),
   }
-
-  order = Order.from_drift(@drift, @probes.size)
-  end = first + size_of_first(@probes[first..], ledger.probes, order)
-  var replies = Map<Hop, Reply>()
-  for index in first..end {
-    probe = ledger.probes[@probes[index]]
-    if probe.outcome is :answered(reply) { replies[probe.hop] = reply }
-  }
-
-  (end, replies)
-}
-
-fn Trace.farthest_probe(self, first: Size, end: Size, ledger: Ledger) -> read Probe {
-  position = @probes[first..end].max_by(at => ledger.probes[at].hop) else panic("it has a probe")
-  ledger.probes[position]
-}
-
-// Says whether the sweep that ends at `end` leaves the last route, even if its addresses fit that.
-// Also returns the end of the last sweep that it took to tell.
-fn Trace.look_for_move(
-  self,
-  routes: [Route],
-  sweep: Map<Hop, Reply>,
-  end: Size,
-  ledger: Ledger,
-) -> (Bool, Size) {
-  require end <= @probes.size
-  claim end <= result.1 <= @probes.size
-
-  route = routes.last() else return (false, end)
-  if route.would_loop_with(sweep) or @shows_leftover(route, sweep, ledger) { return (true, end) }
-  if not route.hints_at_change(sweep, 1) { return (false, end) }
-  var seen = end
-  for number in 2..=sweeps_to_move {
-    if seen == @probes.size { return (false, seen) }
-    (next_end, next) = @sweep_from(seen, ledger)
-    seen = next_end
-    if not route.hints_at_change(next, number) { return (false, seen) }
-  }
-
-  (true, seen)
-}
-
-// If a path changes during a sweep, the stops that answered before that may be the old one's. This
-// is true if the route's only sweep had its farthest reply before another, and the next sweep lacks
-// it.
-fn Trace.shows_leftover(self, route: Route, next: Map<Hop, Reply>, ledger: Ledger) -> Bool {
-  if route.sweeps != 1 or route.first == 0 { return false }
-  in_order = @sweep_from(route.first, ledger).1.keys()
-  in_order.max() is some(farthest) and in_order.last() != farthest and not next.has(farthest)
 }
 
 // The route that one of this target's probes took, as far as the replies so far tell.
@@ -176,10 +120,11 @@ fn Trace.latest_routes(self, ledger: Ledger) -> List<Route> {
     invariant are_routes_of(latest, @probes, next, ledger.probes)
     invariant (latest.first()?.first else next) == (@routes.last()?.first else 0)
 
-    (end, sweep) = @sweep_from(next, ledger)
-    (is_move, _) = @look_for_move(latest, sweep, end, ledger)
-    place_sweep(edit latest, next, sweep, is_move)
-    latest[latest.size - 1].learn_target(@farthest_probe(next, end, ledger), sweep)
+    (end, replies) = @series(ledger).replies_from(next)
+    (has_hidden_change, _) = look_for_hidden_change(latest, replies, end, @series(ledger))
+    place_sweep(edit latest, next, replies, has_hidden_change)
+    sweep = Sweep.of(next, @probes[next..end], ledger)
+    latest[latest.size - 1].learn_target(sweep.farthest, replies)
     next = end
   }
 
@@ -210,17 +155,10 @@ fn Trace.sweeps_in(self, from: Size, to: Size, ledger: Ledger) -> List<Sweep> {
     end = if first < @placed {
       @sweep_starts.get(number) else @placed
     } else {
-      @sweep_from(first, ledger).0
+      @series(ledger).end_of_sweep(first)
     }
 
-    if first >= from {
-      sweeps.push(Sweep {
-        first,
-        probes: @probes[first..end],
-        farthest: @farthest_probe(first, end, ledger),
-      })
-    }
-
+    if first >= from { sweeps.push(Sweep.of(first, @probes[first..end], ledger)) }
     first = end
   }
 

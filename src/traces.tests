@@ -1,4 +1,5 @@
 import random
+import ./entries { Hop, Reply }
 import ./history { History }
 
 // Sends a sweep each second. In a sweep, each letter is a hop's address, and * is no reply.
