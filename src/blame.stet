@@ -18,19 +18,14 @@ pub fn is_cleared(stops: [Stop], at: Size, symptom: Symptom) -> Bool {
 
   // During an incident the later stops lose probes too, so only its past can speak for a stop.
   if stops[at].has_habit(symptom) or stops[at].cleared_of.has(symptom) { return true }
-  if symptom is :loss and is_round_again(stops[at]) { return true }
+
+  // A router that a loop comes back to is silent at that hop whenever the loop pauses.
+  if symptom is :loss and stops[at].is_looped_back_to { return true }
   later_stops(stops, at).any(later => {
     later.total.is_normal(symptom)
       or later.direct.is_normal(symptom)
       or stops[at].direct.is_clearly_worse(later.direct, symptom)
   })
-}
-
-// A router that a loop comes back to is silent at that hop whenever the loop pauses.
-fn is_round_again(stop: Stop) -> Bool {
-  address = stop.address() else return false
-  first = stop.path.find(address) else panic("it's the last one")
-  stop.path[first..].any(other => other is some(between) and between != address)
 }
 
 // A stop that has never answered can't be seen to get worse.

@@ -76,7 +76,7 @@ pub fn of(history: History, target: Str, trace: Trace, from: Size, to: Size) -> 
 fn wrong_way(history: History, target: Str, route: Route, sweeps: [Sweep]) -> Lapse? {
   if route.target is not none or route.misses < min_probes { return none }
   (first, last) = (sweeps[0].start(history.ledger), sweeps[sweeps.size - 1].start(history.ledger))
-  if sweeps.last_where(sweep => route.loops_at(sweep.farthest.hop)) is some(looping) {
+  if sweeps.last_where(sweep => route.loop_at(sweep.farthest.hop) == :certain) is some(looping) {
     members = members_of(history, route, looping.farthest.hop)
     path = route.path_to(route.first_hop_of(members[0].address))
     return Lapse { target, cause: :looped(members), sweeps: sweeps.size, first, last, path }

@@ -146,9 +146,13 @@ fn begins_loop(route: Route, sweep: Map<Hop, Reply>) -> Bool {
     former_router: route.last_router(),
   }
 
-  if joined.responders.any((hop, _) => joined.comes_round_at(hop)) { return false }
+  if has_loop(joined) { return false }
   joined.learn(sweep)
-  joined.responders.any((hop, _) => joined.comes_round_at(hop))
+  has_loop(joined)
+}
+
+fn has_loop(route: Route) -> Bool {
+  route.responders.any((hop, _) => route.loop_at(hop) is not none)
 }
 
 // If a path changes during a sweep, the stops that answered before that may be the old one's. This
@@ -184,7 +188,7 @@ fn has_target_farther(route: Route, sweep: Map<Hop, Reply>) -> Bool {
 // If the only news is that nothing comes round in the route's loop, returns that loop's first hop.
 fn missing_loop(route: Route, sweep: Map<Hop, Reply>) -> Hop? {
   missing = route.responders.filter_map((hop, known) => {
-    if not sweep.has(hop) and route.comes_round_at(hop) {
+    if not sweep.has(hop) and route.loop_at(hop) is not none {
       route.first_hop_of(known.address)
     } else {
       none
@@ -192,7 +196,7 @@ fn missing_loop(route: Route, sweep: Map<Hop, Reply>) -> Hop? {
   })
 
   start = try missing.min()
-  if fits(route, sweep) and not sweep.any((hop, _) => route.comes_round_at(hop)) {
+  if fits(route, sweep) and sweep.all((hop, _) => route.loop_at(hop) is none) {
     start
   } else {
     none

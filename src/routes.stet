@@ -44,17 +44,26 @@ pub fn Route.path_to(self, hop: Hop?) -> List<Addr?> {
 // The hop of the stop that a probe counts toward. One that's aimed past the target is the target's.
 pub fn Route.stop_of(self, hop: Hop) -> Hop { min(hop, @target?.hop else hop) }
 
-// True if the address at this hop also answers at an earlier one, with another address between.
-pub fn Route.loops_at(self, hop: Hop) -> Bool {
-  address = @address_at(hop) else return false
+// An address that also answers at an earlier hop may just be a target that answers probes aimed
+// past it. A loop is `certain` if another address answers between the two, and otherwise `likely`
+// if that address is the former router. Either can change the path, but only a certain one is told.
+pub type Loop = certain | likely
+
+// Returns none unless a loop comes round at this hop.
+pub fn Route.loop_at(self, hop: Hop) -> Loop? {
+  address = try @address_at(hop)
   first = @first_hop_of(address)
-  first < hop
-    and @responders.any((between, known) => first < between < hop and known.address != address)
+  if first == hop { return none }
+  if @responders.any((between, known) => first < between < hop and known.address != address) {
+    return :certain
+  }
+
+  if address == @former_router { :likely } else { none }
 }
 
 // The farthest hop that answers, leaving out those where a loop has come round.
 pub fn Route.last_new_hop(self) -> Hop? {
-  @responders.keys().filter(hop => not @loops_at(hop)).max()
+  @responders.keys().filter(hop => @loop_at(hop) != :certain).max()
 }
 
 pub fn Route.first_hop_of(self, address: Addr) -> Hop {
@@ -72,7 +81,7 @@ pub fn Route.is_short(self, sweep: Sweep) -> Bool {
   if sweep.farthest.outcome is not :lost { return false }
   hop = sweep.farthest.hop
   if @target is some(target) { return hop < target.hop }
-  @responders.any((known, _) => known >= hop) and not @loops_at(hop)
+  @responders.any((known, _) => known >= hop) and @loop_at(hop) != :certain
 }
 
 // True unless the probe's reply came from another address than the route has, or beat its best.
@@ -87,12 +96,6 @@ pub spec fn Route.explains(self, probe: Probe) -> Bool {
 pub fn Route.last_router(self) -> Addr? {
   if @tail.passed >= min_probes { return @tail.address }
   if @target?.address == @former_router { none } else { @former_router }
-}
-
-// Like `loops_at`, but this also knows a loop in which only the former router answers.
-pub fn Route.comes_round_at(self, hop: Hop) -> Bool {
-  address = @address_at(hop) else return false
-  if address == @former_router { @first_hop_of(address) < hop } else { @loops_at(hop) }
 }
 
 pub fn Route.learn(edit self, sweep: Map<Hop, Reply>) {
@@ -113,7 +116,9 @@ pub fn Route.learn_target(edit self, farthest: Probe, sweep: Map<Hop, Reply>) {
   @sweeps += 1
   last_hop = @responders.keys().max() else return
   is_past = farthest.hop > last_hop
-  if farthest.outcome is not :waiting and (is_past or @loops_at(farthest.hop)) { @misses += 1 }
+  if farthest.outcome is not :waiting and (is_past or @loop_at(farthest.hop) == :certain) {
+    @misses += 1
+  }
 
   address = @responders[last_hop].address
   if @tail.address != address { @tail = Tail { address } }
@@ -122,7 +127,7 @@ pub fn Route.learn_target(edit self, farthest: Probe, sweep: Map<Hop, Reply>) {
   }
 
   @target = none
-  if @tail.passed >= min(@tail.stopped, min_probes) or @comes_round_at(last_hop) { return }
+  if @tail.passed >= min(@tail.stopped, min_probes) or @loop_at(last_hop) is not none { return }
   var best = @responders[last_hop].best
   for _, known in @responders {
     if known.address == address { best = min(best, known.best) }

@@ -29,6 +29,8 @@ pub data Stop {
   // the same route.
   ignores_probes: Bool,
   is_lazy: Bool,
+  // True if a certain loop comes round here.
+  is_looped_back_to: Bool,
   // If it counts only one target's probes, the symptoms that the whole tree clears it of, and
   // whether a lapse in that tree may have cut it off.
   cleared_of: List<Symptom> = [],
@@ -149,6 +151,7 @@ data Leg {
   zones: List<Zone>,
   ignoring: Set<Hop>,
   lazy: Set<Hop>,
+  looped: List<Hop>,
   began: Duration,
   unsent: List<Int>,
   readings: List<List<Reading>>,
@@ -268,6 +271,7 @@ fn Leg.of(history: History, positions: [Size], route: Route, began: Duration, ta
     zones: zones.of_path(path, history.networks),
     ignoring: route.habits.ignoring,
     lazy: route.habits.lazy,
+    looped: route.responders.keys().filter(hop => route.loop_at(hop) == :certain),
     began,
     unsent: unsent.count_at_each(readings),
     readings,
@@ -397,6 +401,7 @@ fn merged_stop(legs: [Leg], targets: [Size], depth: Size, branch: Branch) -> Sto
     branch,
     ignores_probes: targets.any(target => legs[target].ignoring.has(Hop(depth + 1))),
     is_lazy: targets.any(target => legs[target].lazy.has(Hop(depth + 1))),
+    is_looped_back_to: legs[targets[0]].looped.has(Hop(depth + 1)),
     targets,
     oldest_path: starts[0],
     newest_path: starts[starts.size - 1],
