@@ -31,16 +31,15 @@ pub fn describe(lapse: Lapse) -> Text {
     :looped(members) if lapse.is_over =>
       "An earlier path to {lapse.target} looped between {round(members)}."
     :looped(members) => "The path to {lapse.target} loops between {round(members)}."
-    :dead_end if lapse.is_over =>
-      "An earlier path to {lapse.target} led nowhere. {last_stop_that("answered", lapse.path)}"
+    :dead_end if lapse.is_over => "An earlier path to {lapse.target} led nowhere. {last_stop_that("answered", lapse.path, "was")}"
     :dead_end => "{lapse.target} answered on an earlier path, but hasn't on this one."
       + " {last_stop_that("answers", lapse.path)}"
   }
 }
 
-fn last_stop_that(verb: Str, path: [Addr?]) -> Text {
+fn last_stop_that(verb: Str, path: [Addr?], is_or_was: Str = "is") -> Text {
   stop = wording.end_of(path) else return "No stop {verb}."
-  "The last stop that {verb} is {stop}."
+  "The last stop that {verb} {is_or_was} {stop}."
 }
 
 // Names every address, however many there are.

@@ -160,6 +160,13 @@ test "targets that share a lapse share a sentence, and one that's over is told a
     .starts_with("target0 wasn't reached for a time, because of a loop. An earlier path")
 }
 
+test "a dead end that's over is told as past, and so is its last stop" {
+  expect told(["abx"] + List.filled(119, "ad*"), ["abx"]).starts_with(
+    "target0 was no longer reached, until its path changed. An earlier path to target0 led nowhere."
+      + " The last stop that answered was 198.51.100.2 (hop 2)."
+  )
+}
+
 // No two of these are the same path.
 table Way  | path: Str | is_reached: Bool | is_dead_end: Bool {
   good     | "abx"     | true             | false
