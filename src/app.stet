@@ -3,8 +3,9 @@ import ./diagnosis { Diagnosis }
 import ./focus
 import ./history { History }
 import ./incidents { Incident }
+import ./periods { Period }
 import ./search { Direction }
-import ./snapshots { Period, Snapshot, is_tree, zones_lead_outward }
+import ./snapshots { Snapshot, is_tree, zones_lead_outward }
 import ./survey { Survey, look_closely }
 
 const lengths = [1m, 2m, 5m, 15m, 1h]

@@ -3,7 +3,8 @@
 // Routers answer probes only when they have time, so a stop's own numbers prove nothing. Real
 // trouble on the way to a stop also shows at every stop beyond it. Stops are compared by their
 // direct probes, since each sweep has one of those for each.
-import ./snapshots { Stop, is_beyond, later_stops, previous_stop }
+import ./snapshots { is_beyond, later_stops, previous_stop }
+import ./stops { Stop }
 import ./tallies { Fate, Reading, Symptom, Tally }
 import ./unsent
 

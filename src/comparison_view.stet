@@ -2,7 +2,8 @@
 import extra/term_ui as ui
 import extra/tui { Run, Style }
 import ./diagnosis { Diagnosis }
-import ./snapshots { Snapshot, Stop }
+import ./snapshots { Snapshot }
+import ./stops { Stop }
 import ./tallies { Symptom }
 import ./tree_view { muted }
 import ./wording

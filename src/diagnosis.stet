@@ -4,8 +4,9 @@ import ./outages { Outage }
 import ./rulings { Ruling }
 import ./sites { Site }
 import ./snapshots {
-  Snapshot, Stop, Target, goes_through, is_tree, later_stops, previous_stop, zones_lead_outward,
+  Snapshot, Target, goes_through, is_tree, later_stops, previous_stop, zones_lead_outward,
 }
+import ./stops { Stop }
 import ./tallies { Symptom, Threshold, min_probes }
 import ./timing
 import ./zones { Zone, ZoneRange }

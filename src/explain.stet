@@ -5,7 +5,8 @@ import ./faults { Fault }
 import ./lapse_wording
 import ./outages { Outage }
 import ./rulings { Ruling }
-import ./snapshots { Snapshot, Stop }
+import ./snapshots { Snapshot }
+import ./stops { Stop }
 import ./wording { milliseconds }
 import ./zones { Zone, ZoneRange }
 

@@ -4,7 +4,7 @@
 // found once on each path.
 import ./blame
 import ./diagnosis { Diagnosis, Finding }
-import ./snapshots { Stop }
+import ./stops { Stop }
 import ./tallies { Symptom }
 
 // `lead` is the finding that places the fault best.

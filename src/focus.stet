@@ -4,7 +4,8 @@
 // probes, or that a busy home spares other paths, so the rest of the tree stays on as a witness.
 import ./blame
 import ./diagnosis { Diagnosis, Finding, answers_normally, diagnose }
-import ./snapshots { Snapshot, Stop, goes_through, is_tree, zones_lead_outward }
+import ./snapshots { Snapshot, goes_through, is_tree, zones_lead_outward }
+import ./stops { Stop }
 import ./tallies { Symptom }
 
 // Takes the diagnosis of every target. A listed incident keeps its row's verdict.

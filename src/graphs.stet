@@ -1,7 +1,7 @@
 // One-row graphs of a stop's loss and extra delay. Their scales are fixed, so that any two can be
 // compared by eye.
 import extra/tui { Run, Style }
-import ./snapshots { Period }
+import ./periods { Period }
 import ./tallies { Reading, Symptom, Tally }
 
 const bars = ["▁", "▂", "▃", "▄", "▅", "▆", "▇", "█"]

@@ -2,8 +2,9 @@
 import time
 import ./entries { Load }
 import ./history { History }
+import ./periods { Period }
 import ./sample { Conditions, Prober }
-import ./snapshots { Period, Snapshot }
+import ./snapshots { Snapshot }
 
 // The last `length` of the history.
 pub fn latest(history: History, length: Duration = 2m) -> Snapshot {

@@ -10,11 +10,11 @@
 import ./diagnosis { Diagnosis }
 import ./history { History }
 import ./outages { Outage }
+import ./periods { Period }
 import ./rulings { Question, Ruling }
 import ./search
 import ./sightings { Kind, Sighting }
 import ./sites { Site, shared_hops }
-import ./snapshots { Period }
 import ./spans { Span }
 import ./timeline { Timeline }
 

@@ -4,8 +4,8 @@ import ./app { App }
 import ./diagnosis { Diagnosis, diagnose }
 import ./explain
 import ./helpers { address_of, latest, scripted }
+import ./periods { Period }
 import ./search
-import ./snapshots { Period }
 import ./survey { Survey }
 
 // The target y is at hop 4, by way of b or c.

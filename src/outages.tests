@@ -1,7 +1,7 @@
 import ./explain
 import ./helpers { latest, scripted }
+import ./periods { Period }
 import ./search
-import ./snapshots { Period }
 import ./survey { look_closely }
 
 // The outages when these sweeps follow two minutes of the usual ones. Commas separate sweeps.

@@ -7,10 +7,12 @@ import ./history { History }
 import ./lapse_wording
 import ./lapses { Lapse, LapseKind }
 import ./outages { Outage }
+import ./periods { Period }
 import ./sightings { Kind, kind_of_symptom }
 import ./sites { Site, shared_hops }
-import ./snapshots { Period, Snapshot, Stop }
+import ./snapshots { Snapshot }
 import ./steady { Block, SteadyLoss }
+import ./stops { Stop }
 import ./tallies { Symptom }
 import ./zones { ZoneRange }
 

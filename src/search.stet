@@ -1,7 +1,8 @@
 // Moves through the history a period at a time, and looks for calm ones.
 import ./diagnosis { Diagnosis, diagnose, has_slight_trouble }
 import ./history { History }
-import ./snapshots { Period, Snapshot }
+import ./periods { Period }
+import ./snapshots { Snapshot }
 
 // An arrow key, or a search, moves a period by this part of its length.
 const steps_per_period = 4

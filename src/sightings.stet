@@ -3,8 +3,9 @@ import ./diagnosis { Diagnosis, Finding, diagnose }
 import ./lapses { Lapse, LapseKind }
 import ./ledger { Counts }
 import ./outages { Outage }
+import ./periods { Period }
 import ./sites { Site }
-import ./snapshots { Period, Snapshot, is_tree, zones_lead_outward }
+import ./snapshots { Snapshot, is_tree, zones_lead_outward }
 import ./tallies { Fate, Symptom, Tally, trouble_extra }
 
 pub type Kind = outage | loss | delay | lapse(LapseKind)

@@ -3,89 +3,13 @@ import addr { Addr }
 import ./entries { Hop }
 import ./history { History }
 import ./lapses { Lapse }
-import ./ledger { Probe }
+import ./legs { Leg, fate_of }
 import ./outages { Outage, Part }
+import ./periods { Period }
 import ./routes { Route }
-import ./tallies { Fate, Reading, Symptom, Tally, Threshold }
-import ./unsent
+import ./stops { Branch, Stop }
+import ./tallies { Reading, Tally }
 import ./zones { Zone }
-
-// The probes that were sent in `length` before `end`, on the history's steady clock.
-pub data Period { end: Duration, length: Duration }
-
-pub fn Period.start(self) -> Duration { @end - @length }
-
-// Where a stop comes among those that directly follow the same stop.
-pub type Branch = only | fork | last_fork
-
-pub data Stop {
-  // The address at each hop up to and including this one, or none where nobody has answered. Two
-  // stops are the same only if all of these are, so a router that's reached another way is another
-  // stop.
-  path: List<Addr?>,
-  zone: Zone,
-  branch: Branch,
-  // Whether it's known to ignore probes, or to answer them late, from this period or any other on
-  // the same route.
-  ignores_probes: Bool,
-  is_lazy: Bool,
-  // True if a certain loop comes round here.
-  is_looped_back_to: Bool,
-  // If it counts only one target's probes, the symptoms that the whole tree clears it of, and
-  // whether a lapse in that tree may have cut it off.
-  cleared_of: List<Symptom> = [],
-  may_be_cut_off: Bool = false,
-  // The targets whose paths include this stop, as positions in the snapshot's list.
-  targets: List<Size>,
-  // When the first and the last of those targets took their paths, which may be before the period.
-  oldest_path: Duration,
-  newest_path: Duration,
-  // How many probes it wasn't sent, in sweeps that did go to other stops on its paths.
-  unsent: Int,
-  threshold: Threshold = :usual,
-  readings: List<Reading> = [],
-  total: Tally = Tally {},
-  // This leaves out the probes that were aimed past it, so it has one for each sweep. In an outage
-  // a prober may send dozens of those, which would make a target look worse than the stops before
-  // it.
-  direct: Tally = Tally {},
-  busy: Tally = Tally {},
-  idle: Tally = Tally {},
-}
-
-fn Stop.with_readings(self, take readings: List<Reading>) -> Stop {
-  claim result.counts_its_readings()
-
-  Stop {
-    ..self,
-    total: Tally.of(readings, _ => true),
-    direct: Tally.of(readings, reading => not reading.is_aimed_past),
-    busy: Tally.of(readings, reading => reading.load == :busy),
-    idle: Tally.of(readings, reading => reading.load == :idle),
-    readings,
-  }
-}
-
-pub fn Stop.hop(self) -> Size { @path.size }
-
-pub fn Stop.address(self) -> Addr? { @path[@path.size - 1] }
-
-pub fn Stop.is_troubled(self, symptom: Symptom) -> Bool { @total.is_troubled(symptom, @threshold) }
-
-// True if it's known to show this symptom even when the way to it is clear.
-pub fn Stop.has_habit(self, symptom: Symptom) -> Bool {
-  match symptom {
-    :loss => @ignores_probes
-    :delay => @is_lazy
-  }
-}
-
-pub spec fn Stop.counts_its_readings(self) -> Bool {
-  @total.counts_just(@readings)
-    and @direct.counts_just(@readings.filter(reading => not reading.is_aimed_past))
-    and @busy.counts_just(@readings.filter(reading => reading.load == :busy))
-    and @idle.counts_just(@readings.filter(reading => reading.load == :idle))
-}
 
 // True if probes reach `later` by way of `earlier`.
 pub spec fn goes_through(later: Stop, earlier: Stop) -> Bool {
@@ -145,22 +69,6 @@ pub data Snapshot {
   only: Text? = none,
 }
 
-// One target's path at the end of a period, and the readings at each of its hops.
-data Leg {
-  path: List<Addr?>,
-  zones: List<Zone>,
-  ignoring: Set<Hop>,
-  lazy: Set<Hop>,
-  looped: List<Hop>,
-  began: Duration,
-  unsent: List<Int>,
-  readings: List<List<Reading>>,
-}
-
-spec fn Leg.has_zones_in_order(self) -> Bool {
-  @zones.size == @path.size and zones.lead_outward(@zones)
-}
-
 pub fn Snapshot.of(history: History, period: Period) -> Snapshot {
   claim is_tree(result.stops) and zones_lead_outward(result.stops) and result.period == period
   claim every stop in result.stops { stop.counts_its_readings() }
@@ -202,90 +110,6 @@ pub fn Snapshot.of(history: History, period: Period) -> Snapshot {
     lapses: found,
     outages: outages.between(history, period.start(), period.end),
     provider_is_guessed: history.networks.provider.is_empty(),
-  }
-}
-
-spec fn readings_at(
-  hop: Hop,
-  positions: [Size],
-  probes: [Probe],
-  route: Route,
-  target: Size,
-) -> [Reading] {
-  at = positions.last() else return []
-  earlier = readings_at(hop, positions[..positions.size - 1], probes, route, target)
-  if probes.get(at) is some(probe) and route.stop_of(probe.hop) == hop {
-    earlier + [
-      Reading {
-        target,
-        sent: probe.sent,
-        load: probe.load,
-        fate: fate_of(probe, route),
-        is_aimed_past: probe.hop > hop,
-      },
-    ]
-  } else {
-    earlier
-  }
-}
-
-fn Leg.of(history: History, positions: [Size], route: Route, began: Duration, target: Size) -> Leg {
-  // A reply from another path is never counted on this one.
-  proved require every at in positions {
-    at < history.ledger.probes.size and route.explains(history.ledger.probes[at])
-  }
-
-  // Each probe is read once, at its own stop, and with its own time, load and outcome.
-  spec probes = history.ledger.probes
-  claim result.path.size == result.readings.size and result.has_zones_in_order()
-  claim every at in positions { route.stop_of(probes[at].hop) <= result.readings.size }
-  claim every hop: Hop {
-    if hop <= result.readings.size {
-      result.path[hop - 1] == route.address_at(hop)
-        and result.readings[hop - 1] == readings_at(hop, positions, probes, route, target)
-    }
-  }
-
-  var readings = List<List<Reading>>()
-  for done, at in positions {
-    invariant every hop: Hop {
-      readings_at(hop, positions[..done], probes, route, target)
-        == if hop <= readings.size { readings[hop - 1][..] } else { [] }
-    }
-
-    probe = history.ledger.probes[at]
-    stop = route.stop_of(probe.hop)
-    readings.grow_to(stop, [])
-    readings[stop - 1].push(Reading {
-      target,
-      sent: probe.sent,
-      load: probe.load,
-      fate: fate_of(probe, route),
-      is_aimed_past: probe.hop > stop,
-    })
-  }
-
-  path = List.filled_by(readings.size, at => route.address_at(Hop(at + 1)))
-  Leg {
-    path,
-    zones: zones.of_path(path, history.networks),
-    ignoring: route.habits.ignoring,
-    lazy: route.habits.lazy,
-    looped: route.responders.keys().filter(hop => route.loop_at(hop) == :certain),
-    began,
-    unsent: unsent.count_at_each(readings),
-    readings,
-  }
-}
-
-fn fate_of(probe: Probe, route: Route) -> Fate {
-  claim (result is :waiting) == (probe.outcome is :waiting)
-  claim (result is :lost) == (probe.outcome is :lost)
-
-  match probe.outcome {
-    :waiting => :waiting
-    :lost => :lost
-    :answered(reply) => route.fate_of_reply(probe.hop, reply)
   }
 }
 
@@ -444,13 +268,6 @@ pub fn Snapshot.may_have_cut_off(self, stop: Stop) -> Bool {
 // Finds a target, unless the period has no probes toward it.
 pub fn Snapshot.target_named(self, name: Str) -> Size? {
   @targets.find_where(target => target.name == name)
-}
-
-pub fn Stop.leads_to(self, target: Size?) -> Bool { target is some(at) and @targets.has(at) }
-
-// The same stop, with just the probes that were sent toward this target.
-pub fn Stop.counting_only(self, target: Size?) -> Stop {
-  @with_readings(@readings.filter(reading => reading.target == target))
 }
 
 // True if every stop counts its own readings, and all of those were sent toward this target.

@@ -2,6 +2,7 @@ import time
 import ./entries { Load }
 import ./helpers { address_of, latest, scripted }
 import ./ledger { Counts }
+import ./tallies { Fate, Symptom }
 
 // Each stop as its hop and its letter.
 fn outline(stops: [Stop]) -> Text {

@@ -1,5 +1,5 @@
 // Stretches of the log in whole seconds, as its own clock counts them.
-import ./snapshots { Period }
+import ./periods { Period }
 import ./timeline { Timeline }
 
 // It includes both of the seconds `first` and `last`, which are numbered from the log's start.

@@ -4,7 +4,8 @@
 // a good one. That minute's own probes then seem to rule them out.
 import addr { Addr }
 import ./ledger { Counts }
-import ./snapshots { Period, Snapshot }
+import ./periods { Period }
+import ./snapshots { Snapshot }
 import ./tallies { Tally }
 import ./unsent
 

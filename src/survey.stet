@@ -5,10 +5,11 @@ import ./diagnosis { Diagnosis, diagnose, judged_targets }
 import ./history { History }
 import ./incidents { Incident }
 import ./outages { Part }
+import ./periods { Period }
 import ./rulings { Question, Ruling }
 import ./search
 import ./sightings { Sighting }
-import ./snapshots { Period, Snapshot }
+import ./snapshots { Snapshot }
 import ./spans { Span }
 import ./steady { Block, SteadyLoss }
 import ./totals { Judged, Totals }

@@ -1,6 +1,6 @@
 // Says whether a stop's delay began or ended together with the home's load. Averages can't tell a
 // full line from delay that just happened to fall in a busy spell.
-import ./snapshots { Stop }
+import ./stops { Stop }
 import ./tallies { Reading, trouble_extra }
 
 // How many sweeps from a change of load the delay may begin or end.

@@ -3,7 +3,8 @@ import extra/term_ui as ui
 import extra/tui { Run, Style }
 import ./diagnosis { Diagnosis, Role }
 import ./graphs
-import ./snapshots { Snapshot, Stop }
+import ./snapshots { Snapshot }
+import ./stops { Stop }
 import ./tallies { Symptom }
 import ./wording
 import ./zones { Zone }

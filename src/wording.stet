@@ -3,7 +3,8 @@ import addr { Addr }
 import time
 import ./history { History }
 import ./ledger { Counts }
-import ./snapshots { Snapshot, Stop }
+import ./snapshots { Snapshot }
+import ./stops { Stop }
 import ./tallies { Symptom, Tally }
 import ./zones { Zone, ZoneRange }
 
