@@ -5,8 +5,9 @@ import ./history { History }
 import ./incidents { Incident }
 import ./periods { Period }
 import ./search { Direction }
-import ./snapshots { Snapshot, is_tree, zones_lead_outward }
+import ./snapshots { Snapshot }
 import ./survey { Survey, look_closely }
+import ./trees { is_tree, zones_lead_outward }
 
 const lengths = [1m, 2m, 5m, 15m, 1h]
 const usual_length = 2m

@@ -3,9 +3,9 @@
 // Routers answer probes only when they have time, so a stop's own numbers prove nothing. Real
 // trouble on the way to a stop also shows at every stop beyond it. Stops are compared by their
 // direct probes, since each sweep has one of those for each.
-import ./snapshots { is_beyond, later_stops, previous_stop }
 import ./stops { Stop }
 import ./tallies { Fate, Reading, Symptom, Tally }
+import ./trees { is_beyond, later_stops, previous_stop }
 import ./unsent
 
 // A prober starts on its targets one by one, so paths that began this close began together.

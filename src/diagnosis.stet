@@ -3,12 +3,11 @@ import ./blame
 import ./outages { Outage }
 import ./rulings { Ruling }
 import ./sites { Site }
-import ./snapshots {
-  Snapshot, Target, goes_through, is_tree, later_stops, previous_stop, zones_lead_outward,
-}
+import ./snapshots { Snapshot, Target }
 import ./stops { Stop }
 import ./tallies { Symptom, Threshold, min_probes }
 import ./timing
+import ./trees { goes_through, is_beyond, is_tree, later_stops, previous_stop, zones_lead_outward }
 import ./zones { Zone, ZoneRange }
 
 // How trouble relates to the home's own traffic. It's `maybe_when_busy` if it shows while the home
@@ -77,7 +76,7 @@ spec fn drops_probes(stop: Stop) -> Bool {
 spec fn leaves_out_no_zone(stops: [Stop], finding: Finding) -> Bool {
   every at, stop in stops {
     if at == finding.origin
-        or (finding.earliest_stop <= at and snapshots.is_beyond(stops, finding.origin, at)) {
+        or (finding.earliest_stop <= at and is_beyond(stops, finding.origin, at)) {
       finding.zones.has(stop.zone)
         or (finding.load_link is :only_when_busy
           and finding.zones.nearest is :home
@@ -181,14 +180,14 @@ fn finding_at(stops: [Stop], around: [Stop], origin: Size, symptom: Symptom) -> 
   // It takes a second machine to show that trouble continues.
   claim if result.is_confirmed {
     any at, later in stops {
-      snapshots.is_beyond(stops, at, origin)
+      is_beyond(stops, at, origin)
         and later.address() is not none
         and later.address() != stops[origin].address()
     }
   }
 
   // The stops before the earliest are left out only because the probes rule out the last of them.
-  claim result.earliest_stop == origin or snapshots.is_beyond(stops, origin, result.earliest_stop)
+  claim result.earliest_stop == origin or is_beyond(stops, origin, result.earliest_stop)
   claim if previous_stop(stops, result.earliest_stop) is some(before) {
     stops[before].address() is not none
       and blame.is_ruled_out(stops, before, stops[origin], symptom)

@@ -1,5 +1,6 @@
 // Puts a diagnosis into plain sentences.
 import time
+import ./cuts { outside_outages }
 import ./diagnosis { Diagnosis, Finding, LoadLink }
 import ./faults { Fault }
 import ./lapse_wording
@@ -47,7 +48,7 @@ fn is_due_to(told: [Outage], finding: Finding, snapshot: Snapshot) -> Bool {
   finding.symptom is :loss
     and count > 0
     and count == snapshot.outages.count(outage => outage.meets(site))
-    and not snapshot.outside_outages(snapshot.stops[finding.origin]).is_troubled(:loss)
+    and not outside_outages(snapshot, snapshot.stops[finding.origin]).is_troubled(:loss)
 }
 
 // If the prober gave up past a stop, the later ones seem normal and it's no suspect. An outage

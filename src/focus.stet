@@ -4,9 +4,10 @@
 // probes, or that a busy home spares other paths, so the rest of the tree stays on as a witness.
 import ./blame
 import ./diagnosis { Diagnosis, Finding, answers_normally, diagnose }
-import ./snapshots { Snapshot, goes_through, is_tree, zones_lead_outward }
+import ./snapshots { Snapshot }
 import ./stops { Stop }
 import ./tallies { Symptom }
+import ./trees { goes_through, have_same_places, is_beyond, is_tree, zones_lead_outward }
 
 // Takes the diagnosis of every target. A listed incident keeps its row's verdict.
 pub fn on(name: Str, whole: Diagnosis) -> Diagnosis {
@@ -71,12 +72,12 @@ fn judged_in_tree(whole: Snapshot, target: Size?) -> Diagnosis {
 
 // The same tree, in which the stops on the target's path count only its probes.
 fn recounted(whole: Snapshot, target: Size?) -> Snapshot {
-  claim snapshots.have_same_places(result.stops, whole.stops)
+  claim have_same_places(result.stops, whole.stops)
   claim identical(result, Snapshot { ..whole, stops: result.stops })
   claim every at, stop in whole.stops {
     every later in 0..whole.stops.size {
       if stop.leads_to(target)
-          and snapshots.is_beyond(whole.stops, later, at)
+          and is_beyond(whole.stops, later, at)
           and whole.stops[later].total.is_normal(:loss) {
         result.stops[at].cleared_of.has(:loss)
       }

@@ -1,5 +1,6 @@
 // Judges one incident, apart from whatever else went wrong at the time.
 import ./blame
+import ./cuts { leave_out_outages }
 import ./diagnosis { Diagnosis, Finding, Verdict, diagnose }
 import ./explain
 import ./faults
@@ -96,7 +97,7 @@ fn is_long_and_slight(question: Question, span: Snapshot) -> Bool {
 
 fn evidence(history: History, period: Period, kind: Kind, has_outages: Bool) -> Snapshot {
   var snapshot = Snapshot.of(history, period)
-  if kind is :loss and not has_outages { snapshot.leave_out_outages() }
+  if kind is :loss and not has_outages { leave_out_outages(edit snapshot) }
   snapshot
 }
 

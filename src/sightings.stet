@@ -1,12 +1,14 @@
 // What one period shows of an incident.
+import ./cuts { leave_out_outages, outside_outages, was_cut }
 import ./diagnosis { Diagnosis, Finding, diagnose }
 import ./lapses { Lapse, LapseKind }
 import ./ledger { Counts }
 import ./outages { Outage }
 import ./periods { Period }
 import ./sites { Site }
-import ./snapshots { Snapshot, is_tree, zones_lead_outward }
+import ./snapshots { Snapshot }
 import ./tallies { Fate, Symptom, Tally, trouble_extra }
+import ./trees { is_tree, zones_lead_outward }
 
 pub type Kind = outage | loss | delay | lapse(LapseKind)
 
@@ -92,7 +94,7 @@ fn of_finding(snapshot: Snapshot, finding: Finding) -> Sighting {
       none
     })
 
-    sighting.outside_outages = snapshot.outside_outages(stop)
+    sighting.outside_outages = outside_outages(snapshot, stop)
   }
 
   sighting
@@ -100,7 +102,7 @@ fn of_finding(snapshot: Snapshot, finding: Finding) -> Sighting {
 
 // Returns none if the blamed stop had no outage.
 fn of_outages(snapshot: Snapshot, finding: Finding) -> Sighting? {
-  if not snapshot.was_cut(snapshot.stops[finding.origin]) { return none }
+  if not was_cut(snapshot, snapshot.stops[finding.origin]) { return none }
   Sighting { ..of_finding(snapshot, finding), is_just_outages: true }
 }
 
@@ -111,7 +113,7 @@ fn loss_beside_outages(found: Diagnosis) -> List<Sighting> {
   has_loss = found.findings.any(finding => finding.symptom is :loss)
   if not has_loss or found.snapshot.outages.is_empty() { return [] }
   var snapshot = copy found.snapshot
-  snapshot.leave_out_outages()
+  leave_out_outages(edit snapshot)
   rest = diagnose(snapshot)
   rest.findings.filter_map(finding => {
     // Among the few probes beside a long outage, normal loss would often look like trouble.

@@ -3,6 +3,7 @@ import ./entries { Load }
 import ./helpers { address_of, latest, scripted }
 import ./ledger { Counts }
 import ./tallies { Fate, Symptom }
+import ./trees { later_stops, previous_stop }
 
 // Each stop as its hop and its letter.
 fn outline(stops: [Stop]) -> Text {

@@ -3,6 +3,7 @@
 // In hours of slight loss, a far stop is bound to have a bad minute while the stops before it have
 // a good one. That minute's own probes then seem to rule them out.
 import addr { Addr }
+import ./cuts { outside_outages }
 import ./ledger { Counts }
 import ./periods { Period }
 import ./snapshots { Snapshot }
@@ -25,7 +26,7 @@ pub fn Block.of(snapshot: Snapshot) -> Block {
   for stop in snapshot.stops {
     if stop.address() is none { continue }
     if stop.ignores_probes { block.ignoring.add(stop.path) }
-    counts = unsent.as_lost(snapshot.outside_outages(stop), stop.unsent).counts
+    counts = unsent.as_lost(outside_outages(snapshot, stop), stop.unsent).counts
     if counts.settled() > 0 { block.counts[stop.path] = counts }
   }
 
