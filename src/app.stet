@@ -113,7 +113,7 @@ pub fn App.freeze_with_calm(edit self) {
 fn App.find_calm(self) -> Diagnosis? {
   history = @shown_history()
   name =
-    @shown.snapshot.only else return search.calm_period(history, @shown.snapshot, @calm_length())
+    @shown.snapshot.only() else return search.calm_period(history, @shown.snapshot, @calm_length())
   focus.on(name, try search.calm_period(history, Snapshot.of(history, @period()), @calm_length()))
 }
 
@@ -149,7 +149,7 @@ pub fn App.step(edit self, direction: Direction) {
   from = if @calm is some(calm) { calm.snapshot.period } else { @period() }
   if search.step_around(@shown_history(), from, @period(), @calm_length(), direction)
       is some(period) {
-    @calm = narrowed(look_closely(@shown_history(), period), @shown.snapshot.only)
+    @calm = narrowed(look_closely(@shown_history(), period), @shown.snapshot.only())
   } else {
     @notice = "The log has no {direction.name} period to compare with."
   }

@@ -16,7 +16,7 @@ fn App.hear(edit self, line: Str) {
   @log_grew()
 }
 
-fn App.only(self) -> Text? { @shown.snapshot.only }
+fn App.only(self) -> Text? { @shown.snapshot.only() }
 
 test "a live period follows the log, and one in the past stays put" {
   var app = with_incident()

@@ -3,6 +3,7 @@
 // Routers answer probes only when they have time, so a stop's own numbers prove nothing. Real
 // trouble on the way to a stop also shows at every stop beyond it. Stops are compared by their
 // direct probes, since each sweep has one of those for each.
+import ./snapshots { Snapshot }
 import ./stops { Stop }
 import ./tallies { Fate, Reading, Symptom, Tally }
 import ./trees { is_beyond, later_stops, previous_stop }
@@ -12,13 +13,18 @@ import ./unsent
 const same_start = 5s
 
 // True if a later stop shows that this one passes traffic on better than it answers probes.
-pub fn is_cleared(stops: [Stop], at: Size, symptom: Symptom) -> Bool {
-  claim every later in 0..stops.size {
-    if is_beyond(stops, later, at) and stops[later].total.is_normal(symptom) { result }
+pub fn is_cleared(snapshot: Snapshot, at: Size, symptom: Symptom) -> Bool {
+  claim every later in 0..snapshot.stops.size {
+    if is_beyond(snapshot.stops, later, at) and snapshot.stops[later].total.is_normal(symptom) {
+      result
+    }
   }
 
+  stops = snapshot.stops
+  if snapshot.is_cleared_by_whole_tree(stops[at], symptom) { return true }
+
   // During an incident the later stops lose probes too, so only its past can speak for a stop.
-  if stops[at].has_habit(symptom) or stops[at].cleared_of.has(symptom) { return true }
+  if stops[at].has_habit(symptom) { return true }
 
   // A router that a loop comes back to is silent at that hop whenever the loop pauses.
   if symptom is :loss and stops[at].is_looped_back_to { return true }
@@ -30,36 +36,42 @@ pub fn is_cleared(stops: [Stop], at: Size, symptom: Symptom) -> Bool {
 }
 
 // A stop that has never answered can't be seen to get worse.
-fn passes_trouble_on(stops: [Stop], at: Size, symptom: Symptom) -> Bool {
-  stops[at].address() is not none
-    and stops[at].is_troubled(symptom)
-    and stops[at].direct.is_troubled(symptom, stops[at].threshold)
-    and not is_cleared(stops, at, symptom)
+fn passes_trouble_on(snapshot: Snapshot, at: Size, symptom: Symptom) -> Bool {
+  stop = snapshot.stops[at]
+  stop.address() is not none
+    and stop.is_troubled(symptom)
+    and stop.direct.is_troubled(symptom, stop.threshold)
+    and not is_cleared(snapshot, at, symptom)
 }
 
 // The first stop on each path that has trouble which continues downstream, and any later one where
 // it gets clearly worse.
-pub fn origins(stops: [Stop], symptom: Symptom) -> List<Size> {
-  claim every at in result { at < stops.size and stops[at].is_troubled(symptom) }
+pub fn origins(snapshot: Snapshot, symptom: Symptom) -> List<Size> {
+  claim every at in result {
+    at < snapshot.stops.size and snapshot.stops[at].is_troubled(symptom)
+  }
 
   // A stop is never blamed when a later stop answers normally.
   claim every at in result {
-    every later in 0..stops.size {
-      if is_beyond(stops, later, at) { not stops[later].total.is_normal(symptom) }
+    every later in 0..snapshot.stops.size {
+      if is_beyond(snapshot.stops, later, at) { not snapshot.stops[later].total.is_normal(symptom) }
     }
   }
 
-  claim every at in result { not stops[at].cleared_of.has(symptom) }
-
-  // Trouble that continues is never passed over.
-  claim every at in 0..stops.size {
-    if passes_trouble_on(stops, at, symptom) { not result.is_empty() }
+  claim every at in result {
+    not snapshot.is_cleared_by_whole_tree(snapshot.stops[at], symptom)
   }
 
+  // Trouble that continues is never passed over.
+  claim every at in 0..snapshot.stops.size {
+    if passes_trouble_on(snapshot, at, symptom) { not result.is_empty() }
+  }
+
+  stops = snapshot.stops
   tries = candidates(stops, symptom)
   var found = List<Size>()
   for at, stop in stops {
-    if not passes_trouble_on(stops, at, symptom) { continue }
+    if not passes_trouble_on(snapshot, at, symptom) { continue }
     upstream = found.last_where(origin => stop.path.starts_with(stops[origin].path))
     is_worse =
       upstream.map(origin => stop.direct.is_clearly_worse(stops[origin].direct, symptom, tries))

@@ -2,8 +2,9 @@ import ./helpers { address_of, latest, scripted }
 
 // Each origin's suspects, as the letters that `scripted` uses.
 fn blamed(symptom: Symptom, seconds: Int = 120, paths: fn(Int) -> Text) -> List<Text> {
-  stops = latest(scripted(seconds, paths), 1s * seconds).stops
-  origins(stops, symptom).map(origin => {
+  snapshot = latest(scripted(seconds, paths), 1s * seconds)
+  stops = snapshot.stops
+  origins(snapshot, symptom).map(origin => {
     earliest = earliest_start(stops, origin, symptom)
     suspects(stops, earliest, origin, symptom).map(at => letter_of(stops[at])).join("")
   })

@@ -120,7 +120,10 @@ pub fn diagnose(take snapshot: Snapshot, around: [Stop] = []) -> Diagnosis {
   }
 
   claim every finding in result.findings {
-    not result.snapshot.stops[finding.origin].cleared_of.has(finding.symptom)
+    not result.snapshot.is_cleared_by_whole_tree(
+      result.snapshot.stops[finding.origin],
+      finding.symptom,
+    )
   }
 
   // Nor is a stop that ignores probes so much as a suspect then.
@@ -156,15 +159,15 @@ pub fn diagnose(take snapshot: Snapshot, around: [Stop] = []) -> Diagnosis {
     tells_of(result.verdict, outage) and not result.is_calm()
   }
 
-  var findings =
-    findings_of(snapshot.stops, around, :loss) + findings_of(snapshot.stops, around, :delay)
+  var findings = findings_of(snapshot, around, :loss) + findings_of(snapshot, around, :delay)
   findings.sort_by(finding => (not finding.is_confirmed, Int(finding.zones.nearest)))
   verdict = verdict_of(snapshot, findings)
   Diagnosis { snapshot, findings, verdict }
 }
 
-fn findings_of(stops: [Stop], around: [Stop], symptom: Symptom) -> List<Finding> {
-  blame.origins(stops, symptom).map(origin => finding_at(stops, around, origin, symptom))
+fn findings_of(snapshot: Snapshot, around: [Stop], symptom: Symptom) -> List<Finding> {
+  blame.origins(snapshot, symptom)
+    .map(origin => finding_at(snapshot.stops, around, origin, symptom))
 }
 
 fn finding_at(stops: [Stop], around: [Stop], origin: Size, symptom: Symptom) -> Finding {
@@ -300,7 +303,7 @@ pub fn verdict_of(snapshot: Snapshot, findings: [Finding]) -> Verdict {
   if snapshot.stops.is_empty() { return :no_probes }
   if has_end(snapshot, :unjudged) and not has_end(snapshot, :reached) { return :too_few_probes }
   if has_end(snapshot, :silent) { return :unanswered }
-  if has_slight_trouble(snapshot.stops) { return :slight }
+  if has_slight_trouble(snapshot) { return :slight }
   if has_end(snapshot, :unjudged) { :partly_judged } else { :calm }
 }
 
@@ -325,9 +328,9 @@ pub fn judged_targets(snapshot: Snapshot) -> List<Target> {
   })
 }
 
-pub fn has_slight_trouble(stops: [Stop]) -> Bool {
-  for at in 0..stops.size {
-    if Symptom.all.any(symptom => own_role(stops, at, symptom) is :slight) { return true }
+pub fn has_slight_trouble(snapshot: Snapshot) -> Bool {
+  for at in 0..snapshot.stops.size {
+    if Symptom.all.any(symptom => own_role(snapshot, at, symptom) is :slight) { return true }
   }
 
   false
@@ -355,18 +358,18 @@ pub fn Diagnosis.role(self, at: Size, symptom: Symptom) -> Role {
     return :downstream
   }
 
-  own_role(stops, at, symptom)
+  own_role(@snapshot, at, symptom)
 }
 
 fn Diagnosis.has_finding(self, symptom: Symptom, matches: fn(Finding) -> Bool) -> Bool {
   @findings.any(finding => finding.symptom == symptom and matches(finding))
 }
 
-fn own_role(stops: [Stop], at: Size, symptom: Symptom) -> Role {
-  stop = stops[at]
+fn own_role(snapshot: Snapshot, at: Size, symptom: Symptom) -> Role {
+  stop = snapshot.stops[at]
   if stop.direct.counts.settled() < min_probes { return :unjudged }
   if stop.address() is none { return :silent }
   if stop.total.is_normal(symptom) { return :normal }
   if stop.total.evidence(symptom) < min_probes { return :unjudged }
-  if blame.is_cleared(stops, at, symptom) { :harmless } else { :slight }
+  if blame.is_cleared(snapshot, at, symptom) { :harmless } else { :slight }
 }

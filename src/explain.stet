@@ -13,7 +13,7 @@ import ./zones { Zone, ZoneRange }
 
 pub fn headline(found: Diagnosis) -> Text {
   if found.ruling is some(ruling) { return ruling.headline }
-  only = found.snapshot.only
+  only = found.snapshot.only()
   match found.verdict {
     :no_probes if only is some(name) => none_toward(name)
     :no_probes => "No probes were sent in this period."
@@ -124,7 +124,7 @@ pub fn reasons(found: Diagnosis) -> List<Text> {
   }
 
   // A row's headline stays, so this has to be said here.
-  if found.ruling is not none and snapshot.stops.is_empty() and snapshot.only is some(name) {
+  if found.ruling is not none and snapshot.stops.is_empty() and snapshot.only() is some(name) {
     paragraphs.insert(0, none_toward(name))
   }
 
@@ -137,7 +137,7 @@ pub fn reasons(found: Diagnosis) -> List<Text> {
 
   if busy_and_idle(found) is some(comparison) { paragraphs.push(comparison) }
   for target in snapshot.targets {
-    if snapshot.only is some(name) and name != target.name { continue }
+    if snapshot.only() is some(name) and name != target.name { continue }
     changed = target.changed else continue
     paragraphs.push(
       "The path to {target.name} changed at {wording.clock(changed)}, and its numbers start then."

@@ -2,19 +2,18 @@
 //
 // Trouble has to show in its own probes. But one path can't show that a shared stop only ignores
 // probes, or that a busy home spares other paths, so the rest of the tree stays on as a witness.
-import ./blame
 import ./diagnosis { Diagnosis, Finding, answers_normally, diagnose }
+import ./narrowing { counts_only, recounted, toward }
 import ./snapshots { Snapshot }
 import ./stops { Stop }
-import ./tallies { Symptom }
-import ./trees { goes_through, have_same_places, is_beyond, is_tree, zones_lead_outward }
+import ./trees { goes_through, is_tree, zones_lead_outward }
 
 // Takes the diagnosis of every target. A listed incident keeps its row's verdict.
 pub fn on(name: Str, whole: Diagnosis) -> Diagnosis {
   proved require is_tree(whole.snapshot.stops) and zones_lead_outward(whole.snapshot.stops)
 
   // No probe that was sent toward another target is in any stop's counts.
-  claim result.snapshot.counts_only(name)
+  claim counts_only(result.snapshot, name)
 
   // A target that probes didn't get to, or that an outage cut off, gets no all-clear.
   claim if whole.snapshot.lapses.any(lapse => lapse.target == name) {
@@ -29,11 +28,11 @@ pub fn on(name: Str, whole: Diagnosis) -> Diagnosis {
   }
 
   target = whole.snapshot.target_named(name)
-  var tree = judged_in_tree(whole.snapshot, target)
+  var tree = judged_in_tree(whole.snapshot, name)
   if whole.ruling is some(ruling) { tree = ruling.apply_to(tree) }
 
   stops = tree.snapshot.stops
-  snapshot = tree.snapshot.toward(name)
+  snapshot = toward(tree.snapshot, name)
   findings = tree.findings
     .filter(finding => stops[finding.origin].leads_to(target))
     .map(finding => by_hop(finding, stops))
@@ -51,58 +50,29 @@ pub fn on(name: Str, whole: Diagnosis) -> Diagnosis {
 }
 
 // The whole tree's findings, when the stops on the target's path count only its probes.
-fn judged_in_tree(whole: Snapshot, target: Size?) -> Diagnosis {
+fn judged_in_tree(whole: Snapshot, name: Str) -> Diagnosis {
   proved require is_tree(whole.stops) and zones_lead_outward(whole.stops)
 
   claim result.ruling is none
-  claim identical(result.snapshot, Snapshot { ..whole, stops: result.snapshot.stops })
+  claim identical(result.snapshot, Snapshot {
+    ..whole,
+    stops: result.snapshot.stops,
+    narrowing: result.snapshot.narrowing,
+  })
 
   // A stop on that path isn't blamed for loss if a later one answers normally, toward any target.
   claim every finding in result.findings {
     origin = whole.stops[finding.origin]
     every later in whole.stops {
-      if finding.symptom is :loss and origin.leads_to(target) and goes_through(later, origin) {
+      if finding.symptom is :loss
+          and origin.leads_to(whole.target_named(name))
+          and goes_through(later, origin) {
         not answers_normally(later)
       }
     }
   }
 
-  diagnose(recounted(whole, target), whole.stops)
-}
-
-// The same tree, in which the stops on the target's path count only its probes.
-fn recounted(whole: Snapshot, target: Size?) -> Snapshot {
-  claim have_same_places(result.stops, whole.stops)
-  claim identical(result, Snapshot { ..whole, stops: result.stops })
-  claim every at, stop in whole.stops {
-    every later in 0..whole.stops.size {
-      if stop.leads_to(target)
-          and is_beyond(whole.stops, later, at)
-          and whole.stops[later].total.is_normal(:loss) {
-        result.stops[at].cleared_of.has(:loss)
-      }
-    }
-  }
-
-  var tree = Snapshot {
-    ..whole,
-    stops: whole.stops.map(stop => if stop.leads_to(target) {
-      stop.counting_only(target)
-    } else {
-      stop
-    }),
-  }
-
-  for at, stop in whole.stops {
-    if not stop.leads_to(target) { continue }
-    for symptom in Symptom.all {
-      if blame.is_cleared(whole.stops, at, symptom) or blame.is_cleared(tree.stops, at, symptom) {
-        tree.stops[at].cleared_of.push(symptom)
-      }
-    }
-  }
-
-  tree
+  diagnose(recounted(whole, name), whole.stops)
 }
 
 // On a single path, a stop's position goes by its hop.

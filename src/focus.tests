@@ -3,6 +3,7 @@ import ./drawn { Network, Trouble }
 import ./explain
 import ./helpers { latest, scripted }
 import ./history { History }
+import ./tallies { Symptom }
 
 // The last two minutes, toward the first path's target unless another is given.
 fn alone(history: History, target: Int = 0) -> Diagnosis {

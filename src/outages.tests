@@ -1,15 +1,16 @@
 import ./explain
 import ./helpers { latest, scripted }
+import ./narrowing { toward }
 import ./periods { Period }
 import ./search
 import ./survey { look_closely }
 
 // The outages when these sweeps follow two minutes of the usual ones. Commas separate sweeps.
-fn outages_when(usual: Str, then: Str, toward: Str? = none) -> List<Text> {
+fn outages_when(usual: Str, then: Str, target: Str? = none) -> List<Text> {
   (calm, others) = (usual.split(',').list(), then.split(',').list())
   history = scripted(150, second => others.get(second - 120) else calm[second % calm.size])
-  found = if toward is some(name) {
-    latest(history, 1h).toward(name).outages
+  found = if target is some(name) {
+    toward(latest(history, 1h), name).outages
   } else {
     between(history, 0s, 1h)
   }

@@ -23,7 +23,7 @@ table zone_name(zone: Zone) -> Str {
 // `log_damage` says what in the log couldn't be used.
 pub fn write(incident: Diagnosis, calm: Diagnosis?, log_damage: Text?) -> Text {
   snapshot = incident.snapshot
-  toward = snapshot.only.map(name => " toward {name},") else ""
+  toward = snapshot.only().map(name => " toward {name},") else ""
   title = "Connection report{toward} for the {explain.period(snapshot)}"
   var paragraphs: List<Text> = [explain.headline(incident)]
   paragraphs.append(explain.reasons(incident))

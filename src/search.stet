@@ -83,7 +83,7 @@ pub fn calm_period(history: History, incident: Snapshot, length: Duration) -> Di
 
 fn merits_of(candidate: Diagnosis, incident: Snapshot) -> (Bool, Bool) {
   has_same_paths = incident.stops.all(stop => candidate.snapshot.position_of(stop) is not none)
-  (has_same_paths, not has_slight_trouble(candidate.snapshot.stops))
+  (has_same_paths, not has_slight_trouble(candidate.snapshot))
 }
 
 // Moves the period that an incident is compared with by a step, and on past the incident if they

@@ -3,11 +3,12 @@ import addr { Addr }
 import ./history { History }
 import ./lapses { Lapse }
 import ./legs { Leg, fate_of }
+import ./narrowing { Narrowing }
 import ./outages { Outage }
 import ./periods { Period }
 import ./routes { Route }
 import ./stops { Stop }
-import ./tallies { Tally }
+import ./tallies { Symptom, Tally }
 import ./trees { add_stops, have_same_places, is_tree, zones_lead_outward }
 
 // `hops` is the length of its path, and `changed` is when it took that path, if that was during the
@@ -27,8 +28,8 @@ pub data Snapshot {
   lapses: List<Lapse>,
   outages: List<Outage>,
   provider_is_guessed: Bool,
-  // The target that it has been narrowed to, if any. `targets` still has them all.
-  only: Text? = none,
+  // This is none unless it has been narrowed to one target. `targets` then still has them all.
+  narrowing: Narrowing? = none,
 }
 
 pub fn Snapshot.of(history: History, period: Period) -> Snapshot {
@@ -86,9 +87,17 @@ pub fn Snapshot.position_of(self, stop: Stop) -> Size? { @end_of(stop.path) }
 // Finds the stop that this path leads to.
 pub fn Snapshot.end_of(self, path: [Addr?]) -> Size? { @stops.find_where(own => own.path == path) }
 
+// The target that it has been narrowed to, if any.
+pub fn Snapshot.only(self) -> Text? { @narrowing?.target }
+
+pub fn Snapshot.is_cleared_by_whole_tree(self, stop: Stop, symptom: Symptom) -> Bool {
+  @narrowing is some(known)
+    and known.cleared.any(own => own.symptom == symptom and own.path == stop.path)
+}
+
 // Later stops don't show a stop's loss to be harmless if they went unprobed at the time.
 pub fn Snapshot.may_have_cut_off(self, stop: Stop) -> Bool {
-  if stop.may_be_cut_off { return true }
+  if @narrowing is some(known) and known.cut_off.has(stop.path) { return true }
   not stop.ignores_probes and @lapses.any(lapse => {
     lapse.cause is :unprobed(_)
       and stop.hop() > lapse.path.size
@@ -99,62 +108,6 @@ pub fn Snapshot.may_have_cut_off(self, stop: Stop) -> Bool {
 // Finds a target, unless the period has no probes toward it.
 pub fn Snapshot.target_named(self, name: Str) -> Size? {
   @targets.find_where(target => target.name == name)
-}
-
-// True if every stop counts its own readings, and all of those were sent toward this target.
-pub spec fn Snapshot.counts_only(self, name: Str) -> Bool {
-  every stop in @stops {
-    stop.counts_its_readings() and every reading in stop.readings {
-      @targets.get(reading.target) is some(target) and target.name == name
-    }
-  }
-}
-
-// Narrows it to one target's path, probes, lapses and outages.
-pub fn Snapshot.toward(self, name: Str) -> Snapshot {
-  claim result.counts_only(name) and result.only == name
-
-  // It loses none of that target's stops, probes or lapses, and no outage that cut it off.
-  claim result.stops.size == @stops.count(stop => stop.leads_to(@target_named(name)))
-  claim every own in result.stops {
-    any stop in @stops {
-      own.path == stop.path
-        and own.readings == stop.readings.filter(reading => reading.target == @target_named(name))
-    }
-  }
-
-  claim every lapse in @lapses {
-    if lapse.target == name { not result.lapses.is_empty() }
-  }
-
-  claim every outage in @outages {
-    if outage.parts.any(part => part.target == name) {
-      result.outages.any(own => own.is_part_of_loss == outage.is_part_of_loss)
-    }
-  }
-
-  target = @target_named(name)
-  var stops = List<Stop>()
-  for stop in @stops {
-    if target is some(at) and stop.leads_to(at) {
-      stops.push(Stop {
-        ..stop.counting_only(at),
-        branch: :only,
-        targets: [at],
-        may_be_cut_off: @may_have_cut_off(stop),
-      })
-    }
-  }
-
-  path = stops.last()?.path else []
-  Snapshot {
-    ..self,
-    stops,
-    on_earlier_paths: target.map(at => @targets[at].on_earlier_paths) else Tally {},
-    lapses: @lapses.filter(lapse => lapse.target == name),
-    outages: @outages.filter_map(outage => outage.toward(name, path)),
-    only: name,
-  }
 }
 
 // Makes slight loss count as trouble. A stop may then ignore enough probes to be blamed, though too

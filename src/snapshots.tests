@@ -2,6 +2,7 @@ import time
 import ./entries { Load }
 import ./helpers { address_of, latest, scripted }
 import ./ledger { Counts }
+import ./narrowing { toward }
 import ./tallies { Fate, Symptom }
 import ./trees { later_stops, previous_stop }
 
@@ -35,19 +36,19 @@ test "a target can be on the way to another" {
 }
 
 test "narrowed to one target, it's a single path on which no other target ends" {
-  alone = latest(scripted(10, _ => "abx ab acy")).toward("target0")
+  alone = toward(latest(scripted(10, _ => "abx ab acy")), "target0")
   expect outline(alone.stops) == "1a 2b 3x" and alone.stops.all(stop => stop.branch is :only)
   expect alone.stops.map(stop => alone.targets_at(stop).size) == [0, 0, 1]
 }
 
 test "narrowed to one target, a stop keeps the zone that another path shows it to have" {
-  expect latest(scripted(10, _ => "abxy abxc")).toward("target0").stops[2].zone == :provider
+  expect toward(latest(scripted(10, _ => "abxy abxc")), "target0").stops[2].zone == :provider
 }
 
 test "narrowed to one target, it has no other's lapses" {
   whole = latest(scripted(60, second => if second < 30 { "abx acy" } else { "abx a*" }))
-  expect whole.toward("target0").lapses.is_empty()
-  expect whole.toward("target1").lapses == whole.lapses and whole.lapses.size == 1
+  expect toward(whole, "target0").lapses.is_empty()
+  expect toward(whole, "target1").lapses == whole.lapses and whole.lapses.size == 1
 }
 
 test "a changed path starts from nothing, even at the stops that it keeps" {
@@ -444,7 +445,7 @@ test "each probe is counted at its own stop, on its own path and under its own l
     check_period(snapshot, counted, sent.size)
     for target in TargetName.all {
       own = counted.filter(probe => probe.target == target.name)
-      check_period(snapshot.toward(target.name), own, sent.count(probe => probe.target == target))
+      check_period(toward(snapshot, target.name), own, sent.count(probe => probe.target == target))
     }
   }
 }

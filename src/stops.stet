@@ -19,10 +19,6 @@ pub data Stop {
   is_lazy: Bool,
   // True if a certain loop comes round here.
   is_looped_back_to: Bool,
-  // If it counts only one target's probes, the symptoms that the whole tree clears it of, and
-  // whether a lapse in that tree may have cut it off.
-  cleared_of: List<Symptom> = [],
-  may_be_cut_off: Bool = false,
   // The targets whose paths include this stop, as positions in the snapshot's list.
   targets: List<Size>,
   // When the first and the last of those targets took their paths, which may be before the period.

@@ -150,7 +150,7 @@ fn title(app: App) {
 
   subject = if app.is_listing {
     "Incidents in the whole log"
-  } else if app.shown.snapshot.only is some(name) {
+  } else if app.shown.snapshot.only() is some(name) {
     "{name}: {explain.period(app.shown.snapshot)}"
   } else {
     explain.period(app.shown.snapshot)
