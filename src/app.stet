@@ -3,10 +3,11 @@ import ./diagnosis { Diagnosis }
 import ./focus
 import ./history { History }
 import ./incidents { Incident }
-import ./periods { Period }
+import ./judging
+import ./periods { Period, latest_end }
 import ./search { Direction }
 import ./snapshots { Snapshot }
-import ./survey { Survey, look_closely }
+import ./survey { Survey }
 import ./trees { is_tree, zones_lead_outward }
 
 const lengths = [1m, 2m, 5m, 15m, 1h]
@@ -59,7 +60,7 @@ pub type App {
   }
 
 pub fn App.new(take history: History) -> App {
-  shown = look_closely(history, Period { end: search.latest_end(history), length: usual_length })
+  shown = judging.for_showing(history, Period { end: latest_end(history), length: usual_length })
   App { history, shown }
 }
 
@@ -136,7 +137,7 @@ pub fn App.log_replaced(edit self, take former: History) {
   @refresh()
 }
 
-pub fn App.go_live(edit self) { @move_end_to(search.latest_end(@history)) }
+pub fn App.go_live(edit self) { @move_end_to(latest_end(@history)) }
 
 pub fn App.go_to_start(edit self) { @move_end_to(0s) }
 
@@ -149,7 +150,7 @@ pub fn App.step(edit self, direction: Direction) {
   from = if @calm is some(calm) { calm.snapshot.period } else { @period() }
   if search.step_around(@shown_history(), from, @period(), @calm_length(), direction)
       is some(period) {
-    @calm = narrowed(look_closely(@shown_history(), period), @shown.snapshot.only())
+    @calm = narrowed(judging.for_showing(@shown_history(), period), @shown.snapshot.only())
   } else {
     @notice = "The log has no {direction.name} period to compare with."
   }
@@ -225,8 +226,8 @@ fn App.set_length(edit self, length: Duration) {
 
 fn App.move_end_to(edit self, wanted: Duration) {
   if @refuses_to_move() { return }
-  period = search.within(@history, Period { end: wanted, length: @length })
-  @anchor = if period.end == search.latest_end(@history) { :live } else { :at(period.end) }
+  period = periods.within(@history, Period { end: wanted, length: @length })
+  @anchor = if period.end == latest_end(@history) { :live } else { :at(period.end) }
   @refresh()
 }
 
@@ -243,8 +244,8 @@ fn App.refresh(edit self) {
 
   length = @length
   whole = match @anchor {
-    :live => look_closely(@history, Period { end: search.latest_end(@history), length })
-    :at(end) => look_closely(@history, search.within(@history, Period { end, length }))
+    :live => judging.for_showing(@history, Period { end: latest_end(@history), length })
+    :at(end) => judging.for_showing(@history, periods.within(@history, Period { end, length }))
     :incident(incident) => incident.look(@history)
   }
 

@@ -101,7 +101,8 @@ spec fn is_fair_to_home(stops: [Stop], around: [Stop], finding: Finding) -> Bool
 }
 
 pub spec fn tells_of(verdict: Verdict, outage: Outage) -> Bool {
-  verdict is :trouble | :lapse | :outage or (verdict is :slight and outage.is_part_of_loss)
+  verdict is :trouble | :lapse | :outage
+    or (verdict is :slight and outage.standing is :part_of_loss)
 }
 
 // `around` may have the stops of a longer period, to compare busy with idle in that one instead.
@@ -298,7 +299,7 @@ fn spares_a_path(stops: [Stop], origin: Stop, symptom: Symptom) -> Bool {
 pub fn verdict_of(snapshot: Snapshot, findings: [Finding]) -> Verdict {
   if not findings.is_empty() { return :trouble }
   if not snapshot.lapses.is_empty() { return :lapse }
-  if snapshot.outages.any(outage => not outage.is_part_of_loss) { return :outage }
+  if snapshot.outages.any(outage => outage.standing is not :part_of_loss) { return :outage }
   if not snapshot.outages.is_empty() { return :slight }
   if snapshot.stops.is_empty() { return :no_probes }
   if has_end(snapshot, :unjudged) and not has_end(snapshot, :reached) { return :too_few_probes }

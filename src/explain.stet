@@ -78,7 +78,7 @@ pub fn trouble_headline(findings: [Finding]) -> List<Text> {
 // The outages that no loss already accounts for.
 fn untold_outages(found: Diagnosis) -> List<Outage> {
   stops = found.snapshot.stops
-  var untold = found.snapshot.outages.filter(outage => not outage.is_part_of_loss)
+  var untold = found.snapshot.outages.filter(outage => outage.standing is not :part_of_loss)
   for finding in found.findings {
     if finding.symptom is not :loss { continue }
     site = finding.site(stops)

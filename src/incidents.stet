@@ -9,10 +9,10 @@
 // there over hours. So the sightings that it explains have threads of their own.
 import ./diagnosis { Diagnosis }
 import ./history { History }
+import ./judging
 import ./outages { Outage }
 import ./periods { Period }
 import ./rulings { Question, Ruling }
-import ./search
 import ./sightings { Kind, Sighting }
 import ./sites { Site, shared_hops }
 import ./spans { Span }
@@ -34,9 +34,9 @@ pub fn Incident.may_continue(self, log: Span) -> Bool {
   1s * (log.last - @span.last) < last_moments
 }
 
-// The tree for just this incident, with its own verdict.
+// The tree for just this incident. Its ruling gives the verdict, so no outage needs weighing.
 pub fn Incident.look(self, history: History) -> Diagnosis {
-  var found = @ruling.apply_to(search.look_at(history, @period))
+  var found = @ruling.apply_to(judging.for_scanning(history, @period))
   found.snapshot.stamp = @span.to
   found
 }

@@ -4,6 +4,7 @@ import ./app { App }
 import ./diagnosis { Diagnosis, diagnose }
 import ./explain
 import ./helpers { address_of, latest, scripted }
+import ./judging
 import ./periods { Period }
 import ./search
 import ./survey { Survey }
@@ -137,7 +138,7 @@ test "a lapse is found once from either end, and no period with much of it is cl
     expect overlap < if mishap is :giving_up { 6s } else { 1s }
   }
 
-  other = search.look_at(history, Period {
+  other = judging.for_scanning(history, Period {
     end: 1s * (start + 6 + other_end % (seconds + 109)),
     length: 2m,
   })
@@ -223,7 +224,7 @@ fn told_apart_from_middle(history: History) -> List<Text> {
   })
 
   rows + [2m, 4m, 5m, 8m, 10m].map(end => {
-    explain.headline(search.look_at(history, Period { end, length: 2m }))
+    explain.headline(judging.for_scanning(history, Period { end, length: 2m }))
   })
 }
 

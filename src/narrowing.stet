@@ -86,7 +86,7 @@ pub fn toward(tree: Snapshot, name: Str) -> Snapshot {
 
   claim every outage in tree.outages {
     if outage.parts.any(part => part.target == name) {
-      result.outages.any(own => own.is_part_of_loss == outage.is_part_of_loss)
+      result.outages.any(own => own.standing == outage.standing)
     }
   }
 

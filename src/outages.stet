@@ -25,13 +25,16 @@ pub fn Part.cuts_off(self, targets: [Text], hop: Size) -> Bool {
   @gap.reach < hop and targets.has(@target)
 }
 
+// Whether the loss at an outage's time would explain it. Only `judging.for_showing` asks that.
+// Until then it's `unweighed`, and a verdict treats it as an outage on its own.
+pub type Standing = unweighed | on_its_own | part_of_loss
+
 // `leads` are the parts that place it, since no other part narrows them down.
 pub data Outage {
   start: Duration,
   parts: List<Part>,
   leads: List<Part>,
-  // True once it's been found that the loss at that time would explain it.
-  is_part_of_loss: Bool = false,
+  standing: Standing = :unweighed,
 }
 
 pub fn Outage.zones(self) -> ZoneRange { ZoneRange.around(@leads.map(lead => lead.zones)) }
@@ -45,7 +48,7 @@ pub fn Outage.meets(self, site: Site) -> Bool { @leads.any(lead => lead.site.mee
 // What there is of it on the way to one target, whose path this is. Others that went dark at the
 // same stop or sooner help to place it. They stand in if the target's own sweeps missed it.
 pub fn Outage.toward(self, target: Str, path: [Addr?]) -> Outage? {
-  claim if @parts.any(part => part.target == target) { result?.is_part_of_loss == @is_part_of_loss }
+  claim if @parts.any(part => part.target == target) { result?.standing == @standing }
 
   own = @parts.filter(part => part.target == target)
   on_the_way = @parts.filter(part => {
@@ -54,7 +57,7 @@ pub fn Outage.toward(self, target: Str, path: [Addr?]) -> Outage? {
   })
 
   if on_the_way.is_empty() { return none }
-  outage = Outage { ..as_one(on_the_way), is_part_of_loss: @is_part_of_loss }
+  outage = Outage { ..as_one(on_the_way), standing: @standing }
   if own.is_empty() {
     outage
   } else {

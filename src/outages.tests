@@ -1,9 +1,8 @@
 import ./explain
 import ./helpers { latest, scripted }
+import ./judging
 import ./narrowing { toward }
 import ./periods { Period }
-import ./search
-import ./survey { look_closely }
 
 // The outages when these sweeps follow two minutes of the usual ones. Commas separate sweeps.
 fn outages_when(usual: Str, then: Str, target: Str? = none) -> List<Text> {
@@ -91,7 +90,7 @@ test "a period is clear and calm just if it has none of an outage" (
   end: End,
 ) {
   history = scripted(220, second => if start <= second < start + seconds { "a**" } else { "abx" })
-  found = search.look_at(history, Period { end: 1s * end, length: 1m })
+  found = judging.for_scanning(history, Period { end: 1s * end, length: 1m })
   is_clear = end <= start or start + seconds <= end - 60
   expect found.is_calm() == is_clear
   expect explain.headline(found).contains("No trouble") == is_clear
@@ -99,7 +98,7 @@ test "a period is clear and calm just if it has none of an outage" (
 
 test "a period tells an outage that's too short to count as loss" {
   history = scripted(120, second => if 60 <= second < 64 { "ab***" } else { "ab*xy" })
-  found = search.look_at(history, Period { end: 2m, length: 2m })
+  found = judging.for_scanning(history, Period { end: 2m, length: 2m })
   expect explain.headline(found) == "There was an outage at the provider or farther away."
   expect explain.reasons(found) == [
     "An outage lost every probe toward target0, from 203.0.113.1 (hop 4) on. It may begin as early"
@@ -119,6 +118,6 @@ test "an outage isn't put past heavy loss that would often cause one like it by 
     }
   })
 
-  expect explain.headline(look_closely(history, Period { end: 110s, length: 100s }))
+  expect explain.headline(judging.for_showing(history, Period { end: 110s, length: 100s }))
     == "Trouble begins at the provider.{told}"
 }

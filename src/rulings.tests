@@ -1,10 +1,10 @@
 import ./helpers { scripted, simulated }
+import ./judging
 import ./sample { Conditions, Fault }
-import ./search
 
 // Judges the seconds `start..end`, for the last thing that the period up to `worst` shows.
 fn ruling_on(history: History, start: Int, end: Int, worst: Int) -> Ruling {
-  seen = sightings.of(search.look_at(history, Period { end: 1s * worst, length: 2m })).last()
+  seen = sightings.of(judging.for_scanning(history, Period { end: 1s * worst, length: 2m })).last()
     else panic("the period shows something")
   span = Period { end: 1s * end, length: 1s * (end - start) }
   around = Period { end: span.end + 1m, length: span.length + 2m }

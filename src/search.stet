@@ -1,7 +1,8 @@
 // Moves through the history a period at a time, and looks for calm ones.
-import ./diagnosis { Diagnosis, diagnose, has_slight_trouble }
+import ./diagnosis { Diagnosis, has_slight_trouble }
 import ./history { History }
-import ./periods { Period }
+import ./judging
+import ./periods { Period, latest_end }
 import ./snapshots { Snapshot }
 
 // An arrow key, or a search, moves a period by this part of its length.
@@ -10,19 +11,6 @@ const steps_per_period = 4
 pub table Direction | sign: Int {
   earlier           | -1
   later             | 1
-}
-
-// A period leaves out its own end, so the latest one ends just after the log does.
-pub fn latest_end(history: History) -> Duration { history.timeline.now + 1us }
-
-// Moves a period just far enough that it doesn't hang over either end of the log. If the log is too
-// short for that, they end together.
-pub fn within(history: History, period: Period) -> Period {
-  Period { ..period, end: min(max(period.end, period.length), latest_end(history)) }
-}
-
-pub fn look_at(history: History, period: Period) -> Diagnosis {
-  diagnose(Snapshot.of(history, period))
 }
 
 pub fn step(length: Duration, direction: Direction) -> Duration {
@@ -69,7 +57,7 @@ pub fn calm_period(history: History, incident: Snapshot, length: Duration) -> Di
       }
 
       edge += step(length, side)
-      candidate = look_at(history, period)
+      candidate = judging.for_scanning(history, period)
       if not candidate.is_calm() { continue }
       merits = merits_of(candidate, incident)
       if merits == (true, true) { return candidate }

@@ -1,10 +1,10 @@
 import ./helpers { scripted }
-import ./search
+import ./judging
 
 // Takes two minutes in which the path is `then` in these seconds.
 fn seen_when(then: Str, seconds: [Int]) -> List<(Kind, Int, Int, Bool)> {
   history = scripted(130, second => if seconds.has(second) { then } else { "abxy" })
-  of(search.look_at(history, Period { end: 2m, length: 2m }))
+  of(judging.for_scanning(history, Period { end: 2m, length: 2m }))
     .map(seen => (seen.kind, seen.first.seconds(), seen.last.seconds(), seen.is_just_outages))
 }
 

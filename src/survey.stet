@@ -1,21 +1,18 @@
 // Goes through the whole log, to list every incident. As the log grows, only what may have changed
 // is looked at again.
 import ./bookmarks { Bookmark }
-import ./diagnosis { Diagnosis, diagnose, judged_targets }
+import ./diagnosis { judged_targets }
+import ./grid
 import ./history { History }
 import ./incidents { Incident }
+import ./judging
 import ./outages { Part }
-import ./periods { Period }
+import ./periods { Period, latest_end }
 import ./rulings { Question, Ruling }
-import ./search
 import ./sightings { Sighting }
-import ./snapshots { Snapshot }
 import ./spans { Span }
 import ./steady { Block, SteadyLoss }
 import ./totals { Judged, Totals }
-
-const period_length = 2m
-const period_step = 30s
 
 pub type Survey {
   // These are oldest first.
@@ -46,7 +43,7 @@ pub fn Survey.catch_up(edit self, history: History) {
   if timeline.stamp_at(0s) is none { return }
   changed = @bookmark.first_change(history) else return
 
-  departures = departures_in(history)
+  departures = grid.departures_in(history)
   @renew_sightings(history, departures, changed)
   @renew_parts(history, changed)
 
@@ -88,14 +85,12 @@ fn Survey.renew_sightings(
     @judged.get_or_insert(name, []).retain(period => period.end <= kept_to)
   }
 
-  for end in period_ends(departures, kept_to, search.latest_end(history)) {
-    found = search.look_at(history, Period { end, length: period_length })
+  for period in grid.between(departures, kept_to, latest_end(history)) {
+    found = judging.for_scanning(history, period)
     @sightings.append(sightings.of(found))
-    for target in judged_targets(found.snapshot) {
-      @judged[target.name].push(found.snapshot.period)
-    }
+    for target in judged_targets(found.snapshot) { @judged[target.name].push(period) }
 
-    if end.micros() % period_length.micros() == 0 { @blocks.push(Block.of(found.snapshot)) }
+    if period.end.micros() % grid.length.micros() == 0 { @blocks.push(Block.of(found.snapshot)) }
   }
 
   for edit seen in @sightings {
@@ -110,7 +105,7 @@ fn Survey.renew_sightings(
 
 fn Survey.renew_parts(edit self, history: History, changed: Duration) {
   @parts.retain(part => part.gap.last.end < changed)
-  end = search.latest_end(history)
+  end = latest_end(history)
   for target, trace in history.traces {
     for gap in trace.gaps_between(changed, end, history.ledger) {
       if outages.of_gap(history, target, gap, 0s, end) is some(part) { @parts.push(part) }
@@ -133,51 +128,4 @@ fn likeness(a: Incident, b: Incident) -> Int {
   [shares_stop, a.ruling.kind == b.ruling.kind, a.span.first == b.span.first, a == b].count(
     holds => holds
   )
-}
-
-// Judges a period that's to be shown. Its average can hide a burst of loss, so its outages are
-// weighed against the list's periods that they began in, and against itself only if it's as short.
-pub fn look_closely(history: History, period: Period) -> Diagnosis {
-  var snapshot = Snapshot.of(history, period)
-  if snapshot.outages.is_empty() { return diagnose(snapshot) }
-  var nearby = sightings_at(history, snapshot.outages.map(outage => outage.start))
-  if period.length <= period_length { nearby.append(sightings.of(diagnose(snapshot))) }
-  for edit outage in snapshot.outages {
-    outage.is_part_of_loss = nearby.any(seen => seen.explains(outage))
-  }
-
-  diagnose(snapshot)
-}
-
-// What's seen in the list's periods that hold any of these times, which are in order.
-fn sightings_at(history: History, times: [Duration]) -> List<Sighting> {
-  var found = List<Sighting>()
-  for end in period_ends(departures_in(history), times[0], search.latest_end(history)) {
-    period = Period { end, length: period_length }
-    if times.any(time => period.start() <= time < end) {
-      found.append(sightings.of(search.look_at(history, period)))
-    }
-  }
-
-  found
-}
-
-fn departures_in(history: History) -> Map<Text, List<Duration>> {
-  var departures = Map<Text, List<Duration>>()
-  for name, trace in history.traces { departures[name] = trace.departures(history.ledger) }
-  departures
-}
-
-// The ends of the periods that are looked at, past `after` and up to the log's `end`.
-fn period_ends(
-  departures: Map<Text, List<Duration>>,
-  after: Duration,
-  end: Duration,
-) -> List<Duration> {
-  var ends: List<Duration> = [end]
-  for number in after / period_step + 1..=end / period_step { ends.push(period_step * number) }
-  for _, times in departures { ends.append(times.filter(time => time > after)) }
-  ends.sort()
-  ends.dedup()
-  ends
 }
