@@ -5,10 +5,10 @@ import ./history { History }
 import ./incidents { Incident }
 import ./judging
 import ./periods { Period, latest_end }
+import ./scenes { Scene }
 import ./search { Direction }
 import ./snapshots { Snapshot }
 import ./survey { Survey }
-import ./trees { is_tree, zones_lead_outward }
 
 const lengths = [1m, 2m, 5m, 15m, 1h]
 const usual_length = 2m
@@ -24,7 +24,7 @@ pub type App {
   // Call `log_grew` or `log_replaced` after changing this.
   pub history: History,
   pub log_status: LogStatus = :up_to_date,
-  pub readonly shown: Diagnosis,
+  pub readonly shown: Scene,
   // It's kept apart from `shown`, so that a long period that's pushed along by the start of the log
   // can come back.
   anchor: Anchor = :live,
@@ -60,11 +60,11 @@ pub type App {
   }
 
 pub fn App.new(take history: History) -> App {
-  shown = judging.for_showing(history, Period { end: latest_end(history), length: usual_length })
-  App { history, shown }
+  latest = judging.for_showing(history, Period { end: latest_end(history), length: usual_length })
+  App { history, shown: :period(latest) }
 }
 
-fn App.period(self) -> Period { @shown.snapshot.period }
+fn App.period(self) -> Period { @shown.snapshot().period }
 
 // The log that the shown period is from. A period means nothing on another log's clock.
 pub fn App.shown_history(self) -> read History {
@@ -113,14 +113,14 @@ pub fn App.freeze_with_calm(edit self) {
 // It's the same period whether one target is shown or all.
 fn App.find_calm(self) -> Diagnosis? {
   history = @shown_history()
-  name =
-    @shown.snapshot.only() else return search.calm_period(history, @shown.snapshot, @calm_length())
+  name = @shown.snapshot().only()
+    else return search.calm_period(history, @shown.snapshot(), @calm_length())
   focus.on(name, try search.calm_period(history, Snapshot.of(history, @period()), @calm_length()))
 }
 
 // An incident's span may be too short to be judged calm, or too long for any calm to be found.
 fn App.calm_length(self) -> Duration {
-  if @shown.ruling is none { @length } else { usual_length }
+  if @shown is :period(_) { @length } else { usual_length }
 }
 
 pub fn App.toggle_comparison(edit self) {
@@ -150,7 +150,8 @@ pub fn App.step(edit self, direction: Direction) {
   from = if @calm is some(calm) { calm.snapshot.period } else { @period() }
   if search.step_around(@shown_history(), from, @period(), @calm_length(), direction)
       is some(period) {
-    @calm = narrowed(judging.for_showing(@shown_history(), period), @shown.snapshot.only())
+    whole = judging.for_showing(@shown_history(), period)
+    @calm = if @shown.snapshot().only() is some(name) { focus.on(name, whole) } else { whole }
   } else {
     @notice = "The log has no {direction.name} period to compare with."
   }
@@ -188,8 +189,8 @@ pub fn App.show_selected_row(edit self) {
   @anchor = :incident(@survey.incidents.get(@selected_row) else return)
   (@is_listing, @target) = (false, none)
   @refresh()
-  if @shown.ruling is some(ruling) {
-    @selected = @shown.snapshot.end_of(ruling.sites[0].path) else 0
+  if @shown is :incident(_, ruling) {
+    @selected = @shown.snapshot().end_of(ruling.sites[0].path) else 0
   }
 }
 
@@ -243,22 +244,17 @@ fn App.refresh(edit self) {
   }
 
   length = @length
-  whole = match @anchor {
-    :live => judging.for_showing(@history, Period { end: latest_end(@history), length })
-    :at(end) => judging.for_showing(@history, periods.within(@history, Period { end, length }))
-    :incident(incident) => incident.look(@history)
+  whole: Scene = match @anchor {
+    :live => :period(judging.for_showing(@history, Period { end: latest_end(@history), length }))
+    :at(end) =>
+      :period(judging.for_showing(@history, periods.within(@history, Period { end, length })))
+    :incident(incident) => Scene.of_incident(@history, incident)
   }
 
-  next = narrowed(whole, @target)
-  if @shown.snapshot.stops.get(@selected) is some(stop) {
-    @selected = next.snapshot.position_of(stop) else 0
+  next = if @target is some(name) { whole.toward(name) } else { whole }
+  if @shown.snapshot().stops.get(@selected) is some(stop) {
+    @selected = next.snapshot().position_of(stop) else 0
   }
 
   @shown = next
-}
-
-fn narrowed(take whole: Diagnosis, target: Text?) -> Diagnosis {
-  proved require is_tree(whole.snapshot.stops) and zones_lead_outward(whole.snapshot.stops)
-
-  if target is some(name) { focus.on(name, whole) } else { whole }
 }

@@ -1,4 +1,3 @@
-import ./explain
 import ./helpers { scripted }
 import ./sample
 
@@ -16,7 +15,7 @@ fn App.hear(edit self, line: Str) {
   @log_grew()
 }
 
-fn App.only(self) -> Text? { @shown.snapshot.only() }
+fn App.only(self) -> Text? { @shown.snapshot().only() }
 
 test "a live period follows the log, and one in the past stays put" {
   var app = with_incident()
@@ -39,9 +38,9 @@ test "moving stops at the ends of the log, and the far end is live" {
 test "a period is from a minute to an hour long" {
   var app = with_incident()
   for _ in 0..9 { app.lengthen() }
-  expect app.period().length == 1h and app.shown.snapshot.stops[0].total.counts.sent() == 600
+  expect app.period().length == 1h and app.shown.snapshot().stops[0].total.counts.sent() == 600
   for _ in 0..9 { app.shorten() }
-  expect app.period().length == 1m and app.shown.snapshot.stops[0].total.counts.sent() == 60
+  expect app.period().length == 1m and app.shown.snapshot().stops[0].total.counts.sent() == 60
 }
 
 test "a jump lands on the whole of an incident, and selects where it begins" {
@@ -63,14 +62,14 @@ test "a jump finds an outage that ended with a change of path" {
   }))
 
   app.jump_to_incident(:earlier)
-  expect explain.headline(app.shown) == "There was an outage at the provider."
+  expect app.shown.headline() == "There was an outage at the provider."
   expect app.period().end == 500s
 }
 
 test "a jump finds a short outage that's a whole number of periods back" {
   var app = App.new(scripted(900, second => if 536 <= second < 544 { "a**" } else { "abx" }))
   app.jump_to_incident(:earlier)
-  expect app.shown.verdict == :outage
+  expect app.shown.diagnosis().verdict == :outage
 }
 
 test "jumps visit each of the sample's incidents once" {
@@ -79,7 +78,7 @@ test "jumps visit each of the sample's incidents once" {
   loop {
     app.jump_to_incident(:later)
     if not app.notice.is_empty() { break }
-    headlines.push(explain.headline(app.shown))
+    headlines.push(app.shown.headline())
   }
 
   expect headlines == [
@@ -101,7 +100,7 @@ test "another log is shown from its end" {
   var app = with_incident()
   app.go_to_start()
   app.log_replaced(replace(edit app.history, History.new()))
-  expect app.is_live() and app.shown.verdict == :no_probes
+  expect app.is_live() and app.shown.diagnosis().verdict == :no_probes
 }
 
 test "a frozen period stays as it was, and catches up when it's released" {
@@ -199,7 +198,7 @@ test "a jump finds an outage that ended in a new path, however early and at any 
   for _ in 0..steps { app.lengthen() }
   app.jump_to_incident(:earlier)
   app.hear("1970-01-01T00:06:40Z load idle")
-  expect explain.headline(app.shown) == "There was an outage at the provider."
+  expect app.shown.headline() == "There was an outage at the provider."
   expect app.period() == Period { end: 1s * end, length: 1s * seconds }
 }
 
@@ -223,10 +222,12 @@ test "whatever the paths do, jumps visit each row once, in order, and its calm p
   if direction is :later { app.go_to_start() }
   for row in if direction is :later { rows } else { rows.reversed() } {
     app.jump_to_incident(direction)
-    expect app.period() == row.period and app.shown.ruling == row.ruling and app.notice.is_empty()
-    expect app.shown.verdict is :trouble | :lapse | :outage
-    expect app.selected < app.shown.snapshot.stops.size
-      and not explain.reasons(app.shown).is_empty()
+    expect app.period() == row.period
+      and app.shown is :incident(_, ruling)
+      and ruling == row.ruling
+      and app.notice.is_empty()
+    expect app.shown.diagnosis().verdict is :trouble | :lapse | :outage
+    expect app.selected < app.shown.snapshot().stops.size and not app.shown.reasons().is_empty()
 
     app.toggle_comparison()
     expect app.calm?.verdict is not some(:trouble | :lapse | :outage)
@@ -260,7 +261,7 @@ test "an outage is found once from either end of the log, wherever it falls and 
     var app = App.new(history)
     if direction is :later { app.go_to_start() }
     app.jump_to_incident(direction)
-    expect app.shown.verdict == :outage
+    expect app.shown.diagnosis().verdict == :outage
     expect app.period() == Period { end: 1s * end, length: 1s * seconds }
     app.jump_to_incident(direction)
     expect app.notice == "There's no {direction.name} incident."
@@ -319,7 +320,7 @@ test "the chosen target stays as the log grows, and as the period moves or chang
     else => app.jump_to_incident(:earlier)
   }
 
-  expect app.only() == "target0" and app.shown.snapshot.stops.size == 3
+  expect app.only() == "target0" and app.shown.snapshot().stops.size == 3
 }
 
 test "another log shows all its targets, once any frozen incident is released" {
@@ -333,7 +334,7 @@ test "another log shows all its targets, once any frozen incident is released" {
     app.toggle_freeze()
   }
 
-  expect app.only() is none and app.shown.snapshot.stops.size == 4
+  expect app.only() is none and app.shown.snapshot().stops.size == 4
 }
 
 test "one target is compared with the same calm period as all, on just its own probes" {

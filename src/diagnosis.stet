@@ -1,7 +1,6 @@
 // Works out what a snapshot means: whether there's trouble, and whose it is.
 import ./blame
 import ./outages { Outage }
-import ./rulings { Ruling }
 import ./sites { Site }
 import ./snapshots { Snapshot, Target }
 import ./stops { Stop }
@@ -51,13 +50,7 @@ pub type Verdict =
   | calm
 
 // `findings` has the confirmed ones first, and then goes from the home outward.
-// With a `ruling`, the period is a listed incident's, and that's its verdict.
-pub data Diagnosis {
-  snapshot: Snapshot,
-  findings: List<Finding>,
-  verdict: Verdict,
-  ruling: Ruling? = none,
-}
+pub data Diagnosis { snapshot: Snapshot, findings: List<Finding>, verdict: Verdict }
 
 pub spec fn answers_normally(stop: Stop) -> Bool {
   stop.total.counts.answered > 0 and stop.total.counts.lost * 49 <= stop.total.counts.answered

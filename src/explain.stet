@@ -5,14 +5,12 @@ import ./diagnosis { Diagnosis, Finding, LoadLink }
 import ./faults { Fault }
 import ./lapse_wording
 import ./outages { Outage }
-import ./rulings { Ruling }
 import ./snapshots { Snapshot }
 import ./stops { Stop }
 import ./wording { milliseconds }
 import ./zones { Zone, ZoneRange }
 
 pub fn headline(found: Diagnosis) -> Text {
-  if found.ruling is some(ruling) { return ruling.headline }
   only = found.snapshot.only()
   match found.verdict {
     :no_probes if only is some(name) => none_toward(name)
@@ -60,7 +58,7 @@ fn places_better(outage: Outage, finding: Finding, stops: [Stop]) -> Bool {
   })
 }
 
-fn none_toward(target: Str) -> Text { "No probes were sent toward {target} in this period." }
+pub fn none_toward(target: Str) -> Text { "No probes were sent toward {target} in this period." }
 
 // Returns one sentence, or none if there are no findings.
 pub fn trouble_headline(findings: [Finding]) -> List<Text> {
@@ -114,22 +112,20 @@ pub const guessed_provider =
 // The reasons for the headline, most important first, with a paragraph for each.
 pub fn reasons(found: Diagnosis) -> List<Text> {
   snapshot = found.snapshot
-  untold = if found.ruling is none { untold_outages(found) } else { [] }
-  var paragraphs = if found.ruling is some(ruling) {
-    describe_ruling(found, ruling)
-  } else {
-    faults.of(found).map(fault => describe_fault(snapshot, fault))
-      + snapshot.lapses.map(lapse => lapse_wording.describe(lapse))
-      + Set.of(untold.map(outage => describe_outage(outage))).keys()
-  }
+  untold = untold_outages(found)
+  faults.of(found).map(fault => describe_fault(snapshot, fault))
+    + snapshot.lapses.map(lapse => lapse_wording.describe(lapse))
+    + Set.of(untold.map(outage => describe_outage(outage))).keys()
+    + remarks(found, untold)
+}
 
-  // A row's headline stays, so this has to be said here.
-  if found.ruling is not none and snapshot.stops.is_empty() and snapshot.only() is some(name) {
-    paragraphs.insert(0, none_toward(name))
-  }
-
+// The paragraphs that follow those on the trouble. `outages` are any that were told apart from the
+// findings.
+pub fn remarks(found: Diagnosis, outages: [Outage] = []) -> List<Text> {
+  snapshot = found.snapshot
+  var paragraphs = List<Text>()
   is_outside = found.findings.any(finding => finding.zones.farthest is not :home)
-    or untold.any(outage => outage.zones().farthest is not :home)
+    or outages.any(outage => outage.zones().farthest is not :home)
     or snapshot.lapses.any(
       lapse => lapse.cause is :looped(members) and members.any(member => member.zone is not :home)
     )
@@ -145,16 +141,6 @@ pub fn reasons(found: Diagnosis) -> List<Text> {
   }
 
   paragraphs
-}
-
-fn describe_ruling(found: Diagnosis, ruling: Ruling) -> List<Text> {
-  has_others = found.findings.any(finding => {
-    (finding.symptom is :delay) != (ruling.kind is :delay)
-      or not ruling.sites.has(finding.site(found.snapshot.stops))
-  })
-
-  if not has_others { return ruling.reasons }
-  ruling.reasons + ["The tree marks all the loss and delay of that time, whatever caused it."]
 }
 
 pub fn describe_fault(snapshot: Snapshot, fault: Fault) -> Text {

@@ -4,11 +4,12 @@
 // probes, or that a busy home spares other paths, so the rest of the tree stays on as a witness.
 import ./diagnosis { Diagnosis, Finding, answers_normally, diagnose }
 import ./narrowing { counts_only, recounted, toward }
+import ./rulings { Ruling }
 import ./snapshots { Snapshot }
 import ./stops { Stop }
 import ./trees { goes_through, is_tree, zones_lead_outward }
 
-// Takes the diagnosis of every target. A listed incident keeps its row's verdict.
+// Takes the diagnosis of every target.
 pub fn on(name: Str, whole: Diagnosis) -> Diagnosis {
   proved require is_tree(whole.snapshot.stops) and zones_lead_outward(whole.snapshot.stops)
 
@@ -17,43 +18,50 @@ pub fn on(name: Str, whole: Diagnosis) -> Diagnosis {
 
   // A target that probes didn't get to, or that an outage cut off, gets no all-clear.
   claim if whole.snapshot.lapses.any(lapse => lapse.target == name) {
-    not result.is_calm() and (whole.ruling is not none or result.verdict is :trouble | :lapse)
+    not result.is_calm() and result.verdict is :trouble | :lapse
   }
 
   claim every outage in whole.snapshot.outages {
     if outage.parts.any(part => part.target == name) {
-      not result.is_calm()
-        and (whole.ruling is not none or diagnosis.tells_of(result.verdict, outage))
+      not result.is_calm() and diagnosis.tells_of(result.verdict, outage)
     }
   }
 
-  target = whole.snapshot.target_named(name)
-  var tree = judged_in_tree(whole.snapshot, name)
-  if whole.ruling is some(ruling) { tree = ruling.apply_to(tree) }
-
-  stops = tree.snapshot.stops
-  snapshot = toward(tree.snapshot, name)
-  findings = tree.findings
-    .filter(finding => stops[finding.origin].leads_to(target))
-    .map(finding => by_hop(finding, stops))
-  var verdict = if tree.ruling is none {
-    diagnosis.verdict_of(snapshot, findings)
-  } else {
-    tree.verdict
-  }
-
-  if verdict is :calm and tree.findings.any(finding => may_reach(finding, stops, snapshot)) {
+  tree = judged_in_tree(whole.snapshot, name)
+  (snapshot, findings) = (toward(tree.snapshot, name), findings_toward(tree, name))
+  var verdict = diagnosis.verdict_of(snapshot, findings)
+  if verdict is :calm
+      and tree.findings.any(finding => may_reach(finding, tree.snapshot.stops, snapshot)) {
     verdict = :trouble_past_it
   }
 
-  Diagnosis { snapshot, findings, verdict, ruling: tree.ruling }
+  Diagnosis { snapshot, findings, verdict }
+}
+
+// The same for a listed incident's span, which keeps its row's verdict.
+pub fn on_incident(name: Str, span: Diagnosis, ruling: Ruling) -> Diagnosis {
+  proved require is_tree(span.snapshot.stops) and zones_lead_outward(span.snapshot.stops)
+
+  claim counts_only(result.snapshot, name)
+  claim if span.snapshot.lapses.any(lapse => lapse.target == name) { not result.is_calm() }
+  claim every outage in span.snapshot.outages {
+    if outage.parts.any(part => part.target == name) { not result.is_calm() }
+  }
+
+  claim result.verdict is :trouble | :lapse | :outage
+
+  tree = ruling.apply_to(judged_in_tree(span.snapshot, name))
+  Diagnosis {
+    snapshot: toward(tree.snapshot, name),
+    findings: findings_toward(tree, name),
+    verdict: tree.verdict,
+  }
 }
 
 // The whole tree's findings, when the stops on the target's path count only its probes.
 fn judged_in_tree(whole: Snapshot, name: Str) -> Diagnosis {
   proved require is_tree(whole.stops) and zones_lead_outward(whole.stops)
 
-  claim result.ruling is none
   claim identical(result.snapshot, Snapshot {
     ..whole,
     stops: result.snapshot.stops,
@@ -73,6 +81,14 @@ fn judged_in_tree(whole: Snapshot, name: Str) -> Diagnosis {
   }
 
   diagnose(recounted(whole, name), whole.stops)
+}
+
+fn findings_toward(tree: Diagnosis, name: Str) -> List<Finding> {
+  stops = tree.snapshot.stops
+  target = tree.snapshot.target_named(name)
+  tree.findings
+    .filter(finding => stops[finding.origin].leads_to(target))
+    .map(finding => by_hop(finding, stops))
 }
 
 // On a single path, a stop's position goes by its hop.

@@ -7,9 +7,7 @@
 //
 // Steady slight loss is sighted now and then at every later stop, and would stretch a real fault
 // there over hours. So the sightings that it explains have threads of their own.
-import ./diagnosis { Diagnosis }
 import ./history { History }
-import ./judging
 import ./outages { Outage }
 import ./periods { Period }
 import ./rulings { Question, Ruling }
@@ -32,13 +30,6 @@ const last_moments = 30s
 
 pub fn Incident.may_continue(self, log: Span) -> Bool {
   1s * (log.last - @span.last) < last_moments
-}
-
-// The tree for just this incident. Its ruling gives the verdict, so no outage needs weighing.
-pub fn Incident.look(self, history: History) -> Diagnosis {
-  var found = @ruling.apply_to(judging.for_scanning(history, @period))
-  found.snapshot.stamp = @span.to
-  found
 }
 
 // Sightings of one kind, and the stops where they may all begin. `source` is the nearest of their

@@ -2,7 +2,6 @@ import random
 import ./app { App }
 import ./diagnosis { diagnose }
 import ./drawn { Network, Prober, Spell, Trouble }
-import ./explain
 import ./focus
 import ./helpers { latest, scripted, simulated }
 import ./sample { Conditions, Fault, Router }
@@ -274,18 +273,18 @@ test "whatever a period's length, it tells the outages past a burst of loss as t
   for _ in 0..5 {
     app.go_to_start()
     loop {
-      period = app.shown.snapshot.period
+      period = app.shown.snapshot().period
       listed =
         rows.filter(row => period.start() < row.period.end and row.period.start() < period.end)
-      headline = explain.headline(app.shown)
+      headline = app.shown.headline()
       if listed.is_empty() { expect not headline.contains("outage") }
       if listed.any(row => row.span.first >= burst.to or period.length > 2m) {
         expect headline.contains("outage")
-          or app.shown.findings.any(found => found.zones.farthest is :beyond)
+          or app.shown.diagnosis().findings.any(found => found.zones.farthest is :beyond)
       }
 
-      if not app.shown.snapshot.outages.is_empty() {
-        expect not headline.contains("No trouble") and not app.shown.is_calm()
+      if not app.shown.snapshot().outages.is_empty() {
+        expect not headline.contains("No trouble") and not app.shown.diagnosis().is_calm()
       }
 
       if app.is_live() or period.start() > 10m { break }

@@ -1,11 +1,12 @@
 import random { Rng }
 import time
 import ./app { App }
-import ./diagnosis { Diagnosis, diagnose }
+import ./diagnosis { diagnose }
 import ./explain
 import ./helpers { address_of, latest, scripted }
 import ./judging
 import ./periods { Period }
+import ./scenes { Scene }
 import ./search
 import ./survey { Survey }
 
@@ -103,6 +104,8 @@ table Mishap | path: Str | words: Str {
   dead_end   | "abd**"   | "is no longer reached"
 }
 
+fn is_loss(scene: Scene) -> Bool { scene is :incident(_, ruling) and ruling.kind is :loss }
+
 // The second target is healthy throughout, which mustn't hide the first one's trouble.
 test "a lapse is found once from either end, and no period with much of it is clear or calm" (
   mishap: Mishap,
@@ -116,7 +119,7 @@ test "a lapse is found once from either end, and no period with much of it is cl
   for direction in search.Direction.all {
     var app = App.new(history)
     if direction is :later { app.go_to_start() }
-    var visited = List<Diagnosis>()
+    var visited = List<Scene>()
     loop {
       app.jump_to_incident(direction)
       if not app.notice.is_empty() { break }
@@ -125,14 +128,13 @@ test "a lapse is found once from either end, and no period with much of it is cl
 
     // A period in which the prober never got past hop 3 also shows loss there, with its own row.
     has_loss = mishap is :giving_up and start.round_up(30) + 120 <= end
-    expect visited.count(found => found.ruling?.kind == :loss) == if has_loss { 1 } else { 0 }
-    [incident] =
-      visited.filter(found => found.ruling?.kind != :loss) else panic("it wasn't found once")
-    expect explain.headline(incident).contains("target0 {mishap.words}")
-    expect incident.snapshot.period == Period { end: 1s * end, length: 1s * seconds }
+    expect visited.count(is_loss) == if has_loss { 1 } else { 0 }
+    [incident] = visited.filter(scene => not is_loss(scene)) else panic("it wasn't found once")
+    expect incident.headline().contains("target0 {mishap.words}")
+    expect incident.snapshot().period == Period { end: 1s * end, length: 1s * seconds }
 
     // It takes six of a period's sweeps for a target to have gone unprobed.
-    calm = search.calm_period(history, incident.snapshot, 2m) else panic("the log has some calm")
+    calm = search.calm_period(history, incident.snapshot(), 2m) else panic("the log has some calm")
     overlap =
       min(calm.snapshot.period.end, 1s * end) - max(calm.snapshot.period.start(), 1s * start)
     expect overlap < if mishap is :giving_up { 6s } else { 1s }

@@ -6,6 +6,7 @@ import unicode/wrapping
 import ./diagnosis { Diagnosis }
 import ./explain
 import ./ledger { Counts }
+import ./scenes { Scene }
 import ./snapshots { Snapshot }
 import ./tallies { Symptom }
 import ./tree_view
@@ -21,12 +22,13 @@ table zone_name(zone: Zone) -> Str {
 }
 
 // `log_damage` says what in the log couldn't be used.
-pub fn write(incident: Diagnosis, calm: Diagnosis?, log_damage: Text?) -> Text {
+pub fn write(scene: Scene, calm: Diagnosis?, log_damage: Text?) -> Text {
+  incident = scene.diagnosis()
   snapshot = incident.snapshot
   toward = snapshot.only().map(name => " toward {name},") else ""
   title = "Connection report{toward} for the {explain.period(snapshot)}"
-  var paragraphs: List<Text> = [explain.headline(incident)]
-  paragraphs.append(explain.reasons(incident))
+  var paragraphs: List<Text> = [scene.headline()]
+  paragraphs.append(scene.reasons())
   paragraphs.append(Symptom.all.filter_map(symptom => harmless_stops(incident, symptom)))
   paragraphs.push(
     if calm is some(other) {

@@ -13,7 +13,7 @@ test "a report gives the verdict, the reasons, the calm period and the numbers" 
   })
 
   incident = diagnose(latest(history))
-  expect write(incident, search.calm_period(history, incident.snapshot, 2m), none) == """
+  expect write(:period(incident), search.calm_period(history, incident.snapshot, 2m), none) == """
     Connection report for the 2 min up to 1970-01-01 00:03:59 UTC
 
     Trouble begins at the provider.
@@ -42,7 +42,7 @@ test "a report gives the verdict, the reasons, the calm period and the numbers" 
 
 test "a report owns up to what it leaves out" {
   history = scripted(60, second => if second < 20 { "abx" } else { "acx" })
-  report = write(diagnose(latest(history)), none, "Skipped 1 line.").replace("\n", " ")
+  report = write(:period(diagnose(latest(history))), none, "Skipped 1 line.").replace("\n", " ")
   expect report.contains("The log has no calm period")
   expect report.contains("180 sent = 180 answered") and report.contains("leaves out the 60 that")
   expect report.contains("Some of the log couldn't be used. Skipped 1 line.")

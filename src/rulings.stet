@@ -179,12 +179,7 @@ pub fn Ruling.apply_to(self, take span: Diagnosis) -> Diagnosis {
     finding.symptom == other.symptom and finding.site(stops).meets(other.site(stops))
   }))
 
-  Diagnosis {
-    snapshot: take span.snapshot,
-    findings: own + others,
-    verdict: verdict_for(@kind),
-    ruling: self,
-  }
+  Diagnosis { snapshot: take span.snapshot, findings: own + others, verdict: verdict_for(@kind) }
 }
 
 // Returns none for a lapse, or if the snapshot's paths no longer go by way of this site.

@@ -71,7 +71,7 @@ fn list(edit app: App, report_folder: Path) {
 
 fn tree(edit app: App, report_folder: Path) {
   ui.column(height: :fixed(verdict_rows), () => {
-    ui.text(explain.headline(app.shown), style: verdict_style(app.shown.verdict))
+    ui.text(app.shown.headline(), style: verdict_style(app.shown.diagnosis().verdict))
     ui.text(reasons(app).join(" "))
   })
 
@@ -106,7 +106,7 @@ fn freeze_and_explain(edit app: App) -> Text {
 const nothing_to_save = "There's nothing to save yet."
 
 fn save_report(edit app: App, folder: Path) {
-  app.notice = if app.shown.snapshot.stamp is some(end) {
+  app.notice = if app.shown.snapshot().stamp is some(end) {
     save(folder, :incident, end, freeze_and_explain(edit app))
   } else {
     nothing_to_save
@@ -140,7 +140,7 @@ fn title(app: App) {
     (" LIST ", Color.magenta)
   } else if app.is_frozen {
     (" FROZEN ", Color.cyan)
-  } else if app.shown.ruling is not none {
+  } else if app.shown is :incident(_, _) {
     (" INCIDENT ", Color.red)
   } else if app.is_live() {
     (" LIVE ", Color.green)
@@ -150,10 +150,10 @@ fn title(app: App) {
 
   subject = if app.is_listing {
     "Incidents in the whole log"
-  } else if app.shown.snapshot.only() is some(name) {
-    "{name}: {explain.period(app.shown.snapshot)}"
+  } else if app.shown.snapshot().only() is some(name) {
+    "{name}: {explain.period(app.shown.snapshot())}"
   } else {
-    explain.period(app.shown.snapshot)
+    explain.period(app.shown.snapshot())
   }
 
   runs: List<Run> = [
@@ -164,22 +164,22 @@ fn title(app: App) {
 }
 
 fn reasons(app: App) -> List<Text> {
-  if not app.is_comparing { return explain.reasons(app.shown) }
-  if app.calm is some(calm) { return explain.comparison(app.shown, calm) }
+  if not app.is_comparing { return app.shown.reasons() }
+  if app.calm is some(calm) { return explain.comparison(app.shown.diagnosis(), calm) }
   ["The log has no calm period outside this one. Press ← or → to compare with any other."]
 }
 
 // Draws the stops and the details of one, and returns which that is.
 fn stops(app: App, columns: Size) -> Size {
-  if app.shown.snapshot.stops.is_empty() { return 0 }
+  if app.shown.snapshot().stops.is_empty() { return 0 }
   if app.is_comparing and app.calm is some(calm) {
-    selected = comparison_view.show(app.shown, calm.snapshot, app.selected, columns)
-    compared_details(app.shown, selected, calm, columns)
+    selected = comparison_view.show(app.shown.diagnosis(), calm.snapshot, app.selected, columns)
+    compared_details(app.shown.diagnosis(), selected, calm, columns)
     return selected
   }
 
-  selected = tree_view.show(app.shown, app.selected, columns)
-  stop_details(app.shown, selected, columns)
+  selected = tree_view.show(app.shown.diagnosis(), app.selected, columns)
+  stop_details(app.shown.diagnosis(), selected, columns)
   selected
 }
 

@@ -179,7 +179,7 @@ test "no run of keys breaks the screen, while the log grows or is replaced" (cho
       app.log_grew()
     }
 
-    stop_count = app.shown.snapshot.stops.size
+    stop_count = app.shown.snapshot().stops.size
     expect app.selected < stop_count or stop_count == 0
   }
 }
@@ -231,7 +231,9 @@ test "every row can be shown, compared and saved, whatever the paths and the clo
   var app = App.new(history)
   expect screen_after(edit app, "gis").contains("Saved summary")
   for row in copy app.survey.incidents {
-    expect screen_after(edit app, "]").starts_with(" INCIDENT ") and app.shown.ruling == row.ruling
+    expect screen_after(edit app, "]").starts_with(" INCIDENT ")
+      and app.shown is :incident(_, ruling)
+      and ruling == row.ruling
     expect screen_after(edit app, "cs").contains("Saved incident")
     app.toggle_freeze()
   }
@@ -265,7 +267,7 @@ test "the explanation's first line names the target, however long that is" {
 test "one target's explanation doesn't call loss harmless because another went unprobed past it" {
   var app = App.new(scripted(120, second => if second < 60 { "abc abxyz" } else { "a** a***" }))
   app.next_target()
-  expect app.shown.role(1, :loss) == :harmless
+  expect app.shown.diagnosis().role(1, :loss) == :harmless
   expect not freeze_and_explain(edit app).contains("ignore test messages")
 }
 
@@ -291,7 +293,7 @@ test "every target of every row can be shown, compared and explained, and leaves
     whole = app.shown
     for target in row.targets {
       expect screen_after(edit app, "t").starts_with(" INCIDENT  {target}: ")
-      expect app.shown.ruling == row.ruling
+      expect app.shown is :incident(_, ruling) and ruling == row.ruling
       expect screen_after(edit app, "cee").starts_with(" FROZEN  {target}: ")
       app.toggle_freeze()
     }
@@ -310,8 +312,8 @@ test "every target of every period can be explained, and has no all-clear if it 
     whole = app.shown
     for target in app.history.traces.keys() {
       _ = screen_after(edit app, "t")
-      is_cut_off = whole.snapshot.lapses.any(lapse => lapse.target == target)
-        or whole.snapshot.outages.any(outage => outage.targets().has(target))
+      is_cut_off = whole.snapshot().lapses.any(lapse => lapse.target == target)
+        or whole.snapshot().outages.any(outage => outage.targets().has(target))
       report = reports.write(app.shown, none, none)
       expect not (is_cut_off and report.contains("No trouble found"))
     }

@@ -16,7 +16,7 @@ test "an outage in which the prober gave up on the target isn't an all-clear, an
   expect screen.contains("UTC video went unprobed.")
   expect screen.contains("The last stop that kept answering is 100.64.0.1 (hop 2).")
   expect screen.contains("2,940 sent = 2,820 answered + 120 lost")
-  expect app.shown.findings.is_empty()
+  expect app.shown.diagnosis().findings.is_empty()
 
   var probed = with_outage(500, "ab***")
   expect words_after(edit probed).contains("UTC Trouble begins at the provider. Loss of 50%")

@@ -63,7 +63,7 @@ test "Enter shows just an outage's span, which can be compared, explained and sa
 test "Enter is refused while a period is frozen" {
   var app = with_short_outages()
   expect words_after(edit app, "fi{down}\r").contains("This period is frozen. Press f")
-  expect app.shown.verdict == :calm
+  expect app.shown.diagnosis().verdict == :calm
   expect words_after(edit app, "f\r").contains("45 s up to 2027-01-07 20:06:44")
 }
 

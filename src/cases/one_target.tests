@@ -16,7 +16,7 @@ fn with_lossy_game(later: Str) -> App {
 }
 
 fn far_stops(app: App) -> List<Text> {
-  app.shown.snapshot.stops[3..].map(stop => "{stop.address() else panic("it answers")}")
+  app.shown.snapshot().stops[3..].map(stop => "{stop.address() else panic("it answers")}")
 }
 
 test "t shows each target alone, and then all of them again" {
@@ -41,7 +41,7 @@ test "one target's loss isn't told of another" {
   var app = with_lossy_game("abcxv")
   expect words_after(edit app, "t").contains("UTC No trouble found on the way to video.")
   for at in 0..5 {
-    expect Symptom.all.all(symptom => app.shown.role(at, symptom) is :normal)
+    expect Symptom.all.all(symptom => app.shown.diagnosis().role(at, symptom) is :normal)
   }
 
   expect words_after(edit app, "t")
@@ -92,13 +92,13 @@ test "the list covers every target, and in a row t goes through just that row's"
   app.selected_row =
     app.survey.incidents.find_where(row => row.ruling.kind is :delay) else panic("it's listed")
   row = words_after(edit app, "\r")
-  expect app.shown.snapshot.stops.size == 7
-  ruling = copy app.shown.ruling else panic("a row is shown")
+  expect app.shown.snapshot().stops.size == 7
+  :incident(_, ruling) = copy app.shown else panic("a row is shown")
 
   video = words_after(edit app, "t")
   expect video.starts_with("INCIDENT video:") and far_stops(app) == ["203.0.113.1", "203.0.113.50"]
   expect video.contains("UTC {ruling.headline} {ruling.reasons.join(" ")} Hop Stop")
-  expect app.shown.role(3, :delay) == :origin
+  expect app.shown.diagnosis().role(3, :delay) == :origin
   expect words_after(edit app, "t") == row
 }
 

@@ -14,7 +14,8 @@ test "a lossy target is judged, though the prober goes a hop farther after each 
   expect screen.contains("UTC Trouble begins farther away than the provider.")
   expect screen.contains("shows at 203.0.113.1 (hop 4)") and not screen.contains("changed")
   expect screen.contains("3,060 sent = 2,940 answered + 118 lost + 2 waiting")
-  expect app.shown.snapshot.stops.map(stop => stop.total.counts.sent()) == [120, 120, 120, 120, 144]
+  expect app.shown.snapshot().stops.map(stop => stop.total.counts.sent())
+    == [120, 120, 120, 120, 144]
 }
 
 test "a target that stays a hop farther has moved, as of the first sweep that showed it" {
