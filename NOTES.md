@@ -36,7 +36,7 @@ These add to what SPEC.md and README.md say.
 - A loop among silent hops is no change for a path that has had under 10 sweeps. The path after a loop starts at the first of the 10 sweeps without it. If the loop has lasted 20 sweeps, the first and last of those have to get as far as the loop.
 
 ### Blame
-- Loss needs 3 lost probes to be trouble. A target is blamed only if the probes aimed at its own hop show the trouble too.
+- In a period of any length, it takes 20 probes to judge a stop, and 3 lost ones for loss to be trouble. A target is judged only after 20 sweeps, and blamed only if the probes aimed at its own hop show the trouble too.
 - One set of probes is clearly worse than another if it's at least twice as bad, and 3 standard errors apart. To rule out a stop, or to blame a second one, it takes more the more stops are troubled, since one of them may just be unlucky.
 - A later stop is blamed as well if the trouble gets clearly worse there. In the list, loss has to be more clearly worse, the smaller the share of the earlier stop's periods that show it.
 - Trouble that no later stop confirms is reported as "may begin".

@@ -17,7 +17,7 @@ pub data Stop {
   // the same route.
   ignores_probes: Bool,
   is_lazy: Bool,
-  // True if a certain loop comes round here.
+  // True if `Route.loop_at` is certain that a loop comes round here.
   is_looped_back_to: Bool,
   // The targets whose paths include this stop, as positions in the snapshot's list.
   targets: List<Size>,
